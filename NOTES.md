@@ -1,0 +1,22 @@
+# Notes
+
+## Open questions
+SPEC.md is a short brief, so these were decided here.
+
+- **Which game?** It names none. The game is Pinch, invented for this program: a 16 by 16 board,
+  on which a line of stones that's trapped between two enemy stones is captured.
+- **Does a shape count again if it's broken up and rebuilt in the same place?** No. It counts once
+  in a game at each place, at the move where it first appears.
+- **Is "what was played next" the very next move?** It's the first later move inside the drawing,
+  however long the players stayed away. The report also says how often that was the very next move.
+- **Does "any orientation" include swapped colors?** Yes, since moves are reported in "the colors
+  of the user's drawing". An option turns that off.
+
+## Rules that must always hold
+1. The quick screening never discards a game that contains my pattern.
+2. I get every place where my pattern appeared, in any position or orientation, and no place where
+   it didn't.
+3. A symmetric pattern counts once at each place it appears.
+4. Following moves and results are reported in the orientation and colors of my drawing.
+5. A bad record or a damaged index is refused. It's never skipped, or searched as if it were sound.
+6. A million games are searched within seconds.

@@ -1,0 +1,78 @@
+// The rules of Pinch, on bitboards.
+//
+// Black and White take turns to put a stone on an empty cell. An unbroken line of enemy stones,
+// along a row or a column, is captured if it has the new stone at one end and another of the
+// mover's stones at the other.
+import ./grid { Bitboard, Cell, Line, bit, column_of, each_bit, has_bit, row_of, side }
+
+pub type Color = black | white
+
+pub inline fn Color.other(self) -> Color {
+  if self is :black { :white } else { :black }
+}
+
+// Says who makes a game's next move.
+pub inline fn mover(moves_made: Size) -> Color {
+  if moves_made % 2 == 0 { :black } else { :white }
+}
+
+// Each color's stones are kept twice, by rows and by columns, so that a capture in either
+// direction is a few operations on one word.
+pub type Board {
+  pub readonly rows: [Bitboard; 2] = [grid.no_cells; 2],
+  columns: [Bitboard; 2] = [grid.no_cells; 2],
+}
+
+pub fn Board.new() -> Board { Board {} }
+
+pub inline fn Board.has(self, color: Color, cell: Cell) -> Bool {
+  has_bit(@rows[Int(color)][row_of(cell)], column_of(cell))
+}
+
+pub inline fn Board.is_free(self, cell: Cell) -> Bool {
+  not has_bit(@rows[0][row_of(cell)] | @rows[1][row_of(cell)], column_of(cell))
+}
+
+// Puts a stone on a free cell, and returns how many stones it captured.
+pub inline fn Board.play(edit self, color: Color, cell: Cell) -> Int {
+  own = Int(color)
+  enemy = Int(color.other())
+  row = row_of(cell)
+  column = column_of(cell)
+  (in_row, in_column) = @pinched_by(color, cell)
+  @rows[own][row] |= bit(column)
+  @columns[own][column] |= bit(row)
+  if in_row | in_column == 0 { return 0 }
+
+  @rows[enemy][row] &= ~in_row
+  @columns[enemy][column] &= ~in_column
+  each_bit(in_row, at => { @columns[enemy][at] &= ~bit(row) })
+  each_bit(in_column, at => { @rows[enemy][at] &= ~bit(column) })
+  in_row.count_ones() + in_column.count_ones()
+}
+
+// Returns the stones that a move would capture in its row, and those in its column.
+inline fn Board.pinched_by(self, color: Color, cell: Cell) -> (u16, u16) {
+  own = Int(color)
+  enemy = Int(color.other())
+  row = row_of(cell)
+  column = column_of(cell)
+  (
+    pinched(@rows[own][row], @rows[enemy][row], column),
+    pinched(@columns[own][column], @columns[enemy][column], row),
+  )
+}
+
+// Returns the enemy stones in one line that a new stone captures.
+inline fn pinched(own: u16, enemy: u16, at: Line) -> u16 {
+  // Adding 1 just above the new stone carries through the enemy's run, and stops at its end.
+  above = u32(2) << at
+  upper_end = (u32(enemy) + above) & ~u32(enemy) & u32(own)
+  upper = if upper_end != 0 { upper_end -% above } else { 0 }
+
+  // The lower run ends at the highest cell below the new stone that isn't the enemy's.
+  here = u32(1) << at
+  past_lower_end = u32(1) << (~u32(enemy) & (here - 1)).bit_width()
+  lower = if (past_lower_end >> 1) & u32(own) != 0 { here -% past_lower_end } else { 0 }
+  u16.wrap(upper | lower)
+}

@@ -1,0 +1,66 @@
+// Game records as text. Each line has a result and then the moves, as in `B d4 m13 d5`.
+import ./board { Board, mover }
+import ./games { Games, Outcome }
+import ./grid { Cell }
+
+// Moves are counted from 1.
+pub type Problem = no_result | not_a_cell(move: Int) | occupied(move: Int, cell: Cell)
+
+// Lines are counted from 1.
+pub data BadRecord { line: Int, problem: Problem }
+
+pub fn BadRecord.message(self) -> Text {
+  reason = match @problem {
+    :no_result => "a game has to begin with its result: B, W or D"
+    :not_a_cell(move) => "move {move} isn't a cell from a1 to p16"
+    :occupied(move, cell) => "move {move} is at {grid.name(cell)}, which already has a stone"
+  }
+
+  "line {@line}: {reason}"
+}
+
+// Reads whole lines, and replays each game to see that it's legal.
+pub fn parse(text: [u8], first_line: Int = 1) -> Games {
+  var parsed = Games.new(), moves = List<Cell>(), line_number = first_line
+  for line in text.split('\n') {
+    (record, _comment) = line.cut('#')
+    outcome = parse_game(record, edit moves) catch problem {
+      fail BadRecord { line: line_number, problem }
+    }
+
+    if outcome is some(known) { parsed.add(known, moves) }
+    line_number += 1
+  }
+
+  parsed
+}
+
+// Returns none for a blank line.
+fn parse_game(record: [u8], edit moves: List<Cell>) -> Outcome? {
+  var words = record.words(), position = Board.new()
+  first = try words.next()
+  outcome =
+    Outcome.all.first_where(each_one => each_one.letter.bytes == first) else fail Problem.no_result
+  moves.clear()
+  while words.next() is some(word) {
+    cell = grid.parse_cell(word) else fail Problem.not_a_cell(moves.size + 1)
+    if not position.is_free(cell) { fail Problem.occupied(moves.size + 1, cell) }
+    _ = position.play(mover(moves.size), cell)
+    moves.push(cell)
+  }
+
+  outcome
+}
+
+const spaced_names: List<Text> = List.filled_by(256, cell => " {grid.name(u8(cell))}")
+
+pub fn format(batch: Games) -> Text {
+  var text = ""
+  for game, outcome in batch.outcomes {
+    text.add(outcome.letter)
+    for cell in batch.moves_of(game) { text.add(spaced_names[cell]) }
+    text.push('\n')
+  }
+
+  text
+}

@@ -51,6 +51,11 @@ pub inline fn Board.play(edit self, color: Color, cell: Cell) -> Int {
   in_row.count_ones() + in_column.count_ones()
 }
 
+pub inline fn Board.would_capture(self, color: Color, cell: Cell) -> Int {
+  (in_row, in_column) = @pinched_by(color, cell)
+  in_row.count_ones() + in_column.count_ones()
+}
+
 // Returns the stones that a move would capture in its row, and those in its column.
 inline fn Board.pinched_by(self, color: Color, cell: Cell) -> (u16, u16) {
   own = Int(color)

@@ -28,7 +28,8 @@ test "it agrees with the plain rules" (seed: u64, corner: u8) {
   for made, move in model.crowded_game(rng.bytes(80), corner) {
     free_before = position.count(stone => stone == '.')
     model.play(edit position, if made % 2 == 0 { 'B' } else { 'W' }, move)
-    captured = board.play(mover(made), move)
+    captured = board.would_capture(mover(made), move)
+    expect board.play(mover(made), move) == captured
     expect position.count(stone => stone == '.') == free_before - 1 + captured
     for at, stone in position {
       expect board.has(:black, u8(at)) == (stone == 'B')

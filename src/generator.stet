@@ -1,0 +1,77 @@
+// Makes up games between two casual players. They open in the corners, mostly answer close to the
+// last move, and like to capture, so the same shapes come up again and again.
+import random
+import ./board { Board, Color, mover }
+import ./games { Games, Outcome }
+import ./grid { Cell, Line, cell_at, column_of, row_of }
+
+const shortest_game = 30
+const longest_game = 90
+
+// A player looks at this many cells, and prefers the one that captures most.
+const cells_considered = 4
+
+// On one move in this many, a player goes back to an earlier fight.
+const moves_per_switch = 6
+
+// The steps from a stone to a reply, as (down, right). The likelier ones are listed more than once.
+const quarter_of_steps = [(0, 1), (0, 1), (0, 1), (1, 1), (1, 1), (0, 2), (1, 2), (2, 1)]
+
+const reply_steps: List<(Int, Int)> = quarter_of_steps.flat_map(((down, right)) => {
+  [(down, right), (right, -down), (-down, -right), (-right, down)]
+})
+
+// A game depends only on the seed and its number, so batches can be made in any order.
+pub fn generate(seed: Int, first: Size, count: Size) -> Games {
+  var batch = Games.new(), moves = List<Cell>()
+  for number in first..first + count {
+    var rng = random.stream(seed, number)
+    outcome = play_game(edit rng, edit moves)
+    batch.add(outcome, moves)
+  }
+
+  batch
+}
+
+fn play_game(edit rng: random.Rng, edit moves: List<Cell>) -> Outcome {
+  var position = Board.new(), captures = [0; 2], corners: [Cell; 4] = [0x00, 0x0f, 0xf0, 0xff]
+  rng.shuffle(edit corners)
+  moves.clear()
+  for made in 0..rng.between(shortest_game, longest_game) {
+    color = mover(made)
+    cell = if corners.get(made) is some(corner) {
+      // The xor mirrors a cell near the top left into the chosen corner.
+      cell_at(rng.between(2, 3), rng.between(2, 3)) ^ corner
+    } else {
+      choose_reply(edit rng, position, color, moves)
+    }
+
+    captures[Int(color)] += position.play(color, cell)
+    moves.push(cell)
+  }
+
+  [by_black, by_white] = captures
+  if by_black > by_white { :black_won } else if by_white > by_black { :white_won } else { :drawn }
+}
+
+fn choose_reply(edit rng: random.Rng, position: Board, color: Color, moves: [Cell]) -> Cell {
+  require moves.size > 0
+
+  var focus = moves[moves.size - 1]
+  if rng.below(moves_per_switch) == 0 { focus = moves[rng.below(moves.size)] }
+  loop {
+    var best = focus, most_captured = -1, dice = rng.next()
+    for _ in 0..cells_considered {
+      (down, right) = reply_steps[Int(dice % 32)]
+      dice /= 32
+      row = Line.of(row_of(focus) + down) else continue
+      column = Line.of(column_of(focus) + right) else continue
+      cell = cell_at(row, column)
+      captured = if position.is_free(cell) { position.would_capture(color, cell) } else { -1 }
+      if captured > most_captured { (best, most_captured) = (cell, captured) }
+    }
+
+    if most_captured >= 0 { return best }
+    focus = moves[rng.below(moves.size)]  // It's crowded here, so try somewhere else.
+  }
+}

@@ -37,3 +37,102 @@ pub fn crowded_game(choices: [u8], corner: u8) -> List<u8> {
 
   moves
 }
+
+// `origin` is the top left of the cells that the drawing asks about. `reply` is the player, the
+// drawing's row and column, and the move's number.
+pub data PlainMatch { move: Int, origin: Int, x_stone: u8, reply: (u8, Int, Int, Int)? }
+
+// A drawing laid on a board that has been turned. `cells` has the real cell under each symbol, or
+// -1 where a wildcard hangs off the board.
+data Placement { cells: List<Int>, x_stone: u8 }
+
+// Tries the drawing at every offset, on the board in each of its orientations, after every move.
+// `edges` has the first letters of the sides that lie on an edge.
+pub fn plain_search(rows: [List<u8>], edges: Str, may_swap: Bool, moves: [u8]) -> List<PlainMatch> {
+  var positions = [empty_position()].list()
+  for made, cell in moves {
+    var next = copy positions[made]
+    play(edit next, if made % 2 == 0 { 'B' } else { 'W' }, cell)
+    positions.push(next)
+  }
+
+  // A place is what's asked of which cells.
+  var places = Map<List<(Int, Text)>, List<Placement>>()
+  symbols = rows.flatten()
+  for placement in placements(rows, edges, may_swap) {
+    var asked = List<(Int, Text)>()
+    for at, symbol in symbols {
+      if symbol != '?' {
+        asked.push((placement.cells[at], allowed(symbol, placement.x_stone)))
+      }
+    }
+
+    if asked.all(((cell, _)) => cell >= 0) {
+      places.get_or_insert(asked.sorted(), []).push(placement)
+    }
+  }
+
+  var found = List<PlainMatch>()
+  for asked, ways in places {
+    move = positions.find_where(stones => asked.all(((cell, ok)) => ok.bytes.has(stones[cell])))
+      else continue
+    x_stone: u8 = if ways.any(way => way.x_stone == 'B') { 'B' } else { 'W' }
+    left = asked.map(((cell, _)) => cell % 16).min() else panic("nothing is asked")
+    reply = first_reply(ways.filter(way => way.x_stone == x_stone), rows[0].size, moves, move)
+    found.push(PlainMatch { move, origin: asked[0].0 / 16 * 16 + left, x_stone, reply })
+  }
+
+  found
+}
+
+fn first_reply(ways: [Placement], width: Int, moves: [u8], start: Int) -> (u8, Int, Int, Int)? {
+  for made in start..moves.size {
+    at = ways.filter_map(way => way.cells.find(Int(moves[made]))).min() else continue
+    is_x = (made % 2 == 0) == (ways[0].x_stone == 'B')
+    return (if is_x { 'X' } else { 'O' }, at / width, at % width, made + 1)
+  }
+
+  none
+}
+
+fn allowed(symbol: u8, x_stone: u8) -> Text {
+  (x, o) = if x_stone == 'B' { ("B", "W") } else { ("W", "B") }
+  match symbol {
+    'X' => x
+    'O' => o
+    'x' => "{x}."
+    'o' => "{o}."
+    '*' => "BW"
+    else => "."
+  }
+}
+
+fn placements(rows: [List<u8>], edges: Str, may_swap: Bool) -> List<Placement> {
+  height = rows.size
+  width = rows[0].size
+  var all = List<Placement>()
+  for top in 1 - height..16 {
+    if (edges.has('t') and top != 0) or (edges.has('b') and top + height != 16) { continue }
+    for left in 1 - width..16 {
+      if (edges.has('l') and left != 0) or (edges.has('r') and left + width != 16) { continue }
+      for orientation in 0..8 {
+        cells = List.filled_by(height * width, at => {
+          turned_cell(top + at / width, left + at % width, orientation)
+        })
+
+        all.push(Placement { cells, x_stone: 'B' })
+        if may_swap { all.push(Placement { cells, x_stone: 'W' }) }
+      }
+    }
+  }
+
+  all
+}
+
+// The orientations are zero to three quarter turns, and then the same of a mirror image.
+pub fn turned_cell(row: Int, column: Int, orientation: Int) -> Int {
+  if not (0 <= row < 16 and 0 <= column < 16) { return -1 }
+  var at = (row, if orientation >= 4 { 15 - column } else { column })
+  for _ in 0..orientation % 4 { at = (at.1, 15 - at.0) }
+  16 * at.0 + at.1
+}

@@ -1,50 +1,124 @@
 // The command line. README.md describes it.
 import cli
 import io
-import parallel
 import system
-import ./generator
+import ./drawing
 import ./records
+import ./report
+import ./search { Totals }
+import ./shape { Shape }
+import ./source { Source }
 
 // Finds a shape in recorded games of Pinch, and shows what was played next.
 type Command =
+  | search(Search)                    // find a drawing in some games
   | generate(count: Count, Generate)  // make up some game records
 
+data Search {
+  drawing: cli.FileOrDash,  // a file with the pattern, in X O x o * . ? and #
+  games: cli.FileOrDash?,   // a file of game records
+  generate: Count?,         // search this many made-up games instead
+  seed: Int?,               // the seed for those games, or else 1
+  list: Count = 10,         // list this many matches
+  all: Bool,                // list every match
+  fixed_colors: Bool,       // only let X be Black
+}
+  where (games is none) != (generate is none), "give either a file of games or --generate",
+    seed is none or generate is not none, "--seed only goes with --generate",
+    drawing.text() != "-" or games?.text() != "-", "only one input can be standard input"
+
 data Generate {
-  seed: Int = 1,         // the same seed gives the same games
-  out: cli.FileOrDash?,  // save the records here, instead of printing them
+  seed: Int = default_seed,  // the same seed gives the same games
+  out: cli.FileOrDash?,      // save the records here, instead of printing them
 }
 
 type Count = Int where 0 <= it <= 1 << 56, "has to be from 0 to 2^56"
 
+const default_seed = 1
+
 Command is cli.Cli
+
+Search is cli.Cli {
+  drawing as "DRAWING",
+  games as "GAMES",
+  generate as "--generate N",
+  seed as "--seed N",
+  list as "-n --list N"
+}
+
 Generate is cli.Cli { seed as "--seed N", out as "-o --out FILE" }
 
-const games_per_batch = 4096
-const batches_at_once = 16
+fn run_search(options: Search) {
+  drawn = drawing.parse(io.reader_or_stdin(options.drawing.path()).read_all())
+  games = if options.generate is some(count) {
+    source.generated(options.seed else default_seed, count)
+  } else {
+    source.open(options.games?.path())
+  }
 
-fn write_generated(count: Size, seed: Int, out: Path?) {
-  io.save_or_print(out, add => {
-    for start in 0..count by games_per_batch * batches_at_once {
-      size = min(count - start, games_per_batch * batches_at_once)
-      texts = parallel.filled_by(size.ceil_div(games_per_batch), batch => {
-        first = start + batch * games_per_batch
-        records.format(generator.generate(seed, first, min(games_per_batch, count - first)))
-      })
+  most_listed = if options.all { Int.max_value() } else { options.list }
+  print_search(Shape(drawn, not options.fixed_colors), games, most_listed)
+}
 
-      for text in texts { add(text) }
+fn print_search(wanted: Shape, take games: Source, most_listed: Int) {
+  io.with_stdout(add => {
+    var totals = Totals.new(), listed = 0
+    loop {
+      room = most_listed - listed
+      results = games.next_results(batch => search.search(wanted, batch, room))
+      if results.is_empty() { break }
+      for findings in results {
+        for (game, found) in findings.listed.first_items(most_listed - listed) {
+          if listed == 0 { add(report.match_heading()) }
+          add(report.match_line(wanted, totals.games + game + 1, found))
+          listed += 1
+        }
+
+        totals.add(findings.totals)
+      }
     }
+
+    unlisted = totals.overall().matches() - listed
+    if listed > 0 {
+      add(if unlisted > 0 { "...and {unlisted.with_commas()} more.\n\n" } else { "\n" })
+    }
+
+    add(report.summary(wanted.drawing, totals))
   })
+}
+
+fn write_records(take games: Source, out: Path?) {
+  io.save_or_print(
+    out,
+    add => loop {
+      texts = games.next_results(records.format)
+      if texts.is_empty() { break }
+      for text in texts { add(text) }
+    },
+  )
 }
 
 fn run(command: Command) {
   match command {
-    :generate(count, options) => write_generated(count, options.seed, options.out?.path())
+    :search(options) => run_search(options)
+    :generate(count, options) =>
+      write_records(source.generated(options.seed, count), options.out?.path())
   }
+}
+
+fn complain(exit_code: u8, message: Str) -> u8 {
+  io.report(exit_code, "shapes: {system.unquoted_line(message)}")
 }
 
 fn main() -> u8 {
   command = cli.read<Command>("shapes") catch e { return cli.report(e) }
-  run(command) catch e { return io.report(2, "shapes: {e}") }
+  run(command) catch e {
+    return match e {
+      drawing.Problem(problem) => complain(1, problem.message)
+      records.BadRecord(bad) => complain(1, bad.message())
+      io.Error(failure) => complain(2, "{failure}")
+    }
+  }
+
   0
 }

@@ -1,7 +1,95 @@
 // These tests run the real main on a simulated machine.
 import server/scenarios { CommandResult, read_file, run_command }
 
-fn with_tool(scene: fn()) { scenarios.run(main, autostart: false, files: [], scene) }
+const club_games = """
+  # The corner comes up in all but the third game.
+  B b2 c2 c1
+  W o2 o3 p3
+  D h8 h9
+
+  B c15 b15 h8 c16
+  D b2 c2 h8 b1
+  W b2 c2
+  """
+
+const corner = """
+  # # # #
+  # . . .
+  # . X O
+  """
+
+fn with_tool(scene: fn()) {
+  scenarios.run(main, autostart: false, files: [("club", club_games), ("corner", corner)], scene)
+}
+
+const corner_report = """
+      game  move  place    orientation          X is   next (in the game)          winner
+         1     2  a1-c2    as drawn             Black  X c1 (c1, move 3)           X
+         2     2  o1-p3    turned right         Black  X c1 (p3, move 3)           O
+         4     2  a15-c16  mirrored top-bottom  White  X c1 (c16, move 4)          O
+         5     2  a1-c2    as drawn             Black  O b1 (b1, move 4)           draw
+         6     2  a1-c2    as drawn             Black  none                        O
+
+  Searched 6 games. The screening ruled out 1.
+  Found 5 matches in 5 games.
+
+       a b c         a b c
+     # # # #       # # # #
+   1 # . . .     1 # . 2 1
+   2 # . X O     2 # . X O
+
+     next  matches   share  at once  X won   O won   drawn
+  1  X c1        3   60.0%    66.7%  33.3%   66.7%    0.0%
+  2  O b1        1   20.0%     0.0%   0.0%    0.0%  100.0%
+     none        1   20.0%     0.0%   0.0%  100.0%    0.0%
+     all         5  100.0%    40.0%  20.0%   60.0%   20.0%
+
+  """
+
+test "search lists the matches, the following moves and their results" with scenarios {
+  with_tool(() => {
+    expected = CommandResult { stdout: corner_report }
+    expect run_command("search corner club") == expected
+    expect run_command("search - club", input: corner) == expected
+    expect run_command("search corner -", input: club_games) == expected
+    expect run_command("search - club", input: "XXX").stdout
+      == "Searched 6 games. The screening ruled out 6.\nFound no matches.\n"
+  })
+}
+
+test "options shorten the list, and fix the colors" with scenarios {
+  with_tool(() => {
+    expect run_command("search corner club -n 2").stdout.contains("O\n...and 3 more.\n\nSearched")
+    expect run_command("search corner club -n 0").stdout.starts_with("Searched")
+    expect run_command("search corner club -n 0 --all").stdout == corner_report
+    expect run_command("search corner club --fixed-colors").stdout.contains("4 matches in 4 games")
+  })
+}
+
+test "searching made-up games is the same as searching their records" with scenarios {
+  with_tool(() => {
+    _ = run_command("generate 20 --seed 3 -o made")
+    expect run_command("search - --generate 20 --seed 3", input: "?XO./?X..")
+      == run_command("search - made", input: "?XO./?X..")
+  })
+}
+
+fn refusal(exit_code: u8, message: Str) -> CommandResult {
+  CommandResult { exit_code, stderr: "shapes: {message}\n" }
+}
+
+test "bad input is refused" with scenarios {
+  with_tool(() => {
+    expect run_command("search - club", input: "XO/X")
+      == refusal(1, "the drawing's rows aren't all the same length")
+    expect run_command("search corner -", input: "B b2 c2\nW a1 a1")
+      == refusal(1, "line 2: move 2 is at a1, which already has a stone")
+    expect run_command("search corner lost") == refusal(2, "\"lost\": no such file or folder")
+    for wrong in ["corner", "corner club --generate 1", "corner club --seed 1", "- -"] {
+      expect run_command("search {wrong}").exit_code == 2
+    }
+  })
+}
 
 test "generate prints or saves the same games for the same seed" with scenarios {
   with_tool(() => {

@@ -1,0 +1,7 @@
+# # # # # # #
+# ? ? ? ? ? ?
+# ? . . . . ?
+# ? . X O . ?
+# ? . . X . ?
+# ? . . . . ?
+# ? ? ? ? ? ?

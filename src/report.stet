@@ -1,0 +1,130 @@
+// Words a search's findings for the student.
+import unicode
+import ./drawing { Drawing }
+import ./follow { Match, Player }
+import ./grid { Cell, cell_at, column_of, row_of }
+import ./search { Tally, Totals }
+import ./shape { Shape }
+
+// Matches are printed as they're found, so their columns have fixed widths.
+fn match_row(cells: [Text; 7]) -> Text {
+  [game, move, place, orientation, x_color, next, winner] = cells
+  "{game.pad_start(8)}  {move.pad_start(4)}  {place.pad_end(7)}  {orientation.pad_end(19)}  "
+    + "{x_color.pad_end(5)}  {next.pad_end(26)}  {winner}\n"
+}
+
+pub fn match_heading() -> Text {
+  match_row(["game", "move", "place", "orientation", "X is", "next (in the game)", "winner"])
+}
+
+pub fn match_line(wanted: Shape, game_number: Int, found: Match) -> Text {
+  origin = found.sighting.origin
+  far = wanted.variants[found.sighting.variant].pattern.far_corner()
+  last = cell_at(row_of(origin) + far.row, column_of(origin) + far.column)
+  next = found.reply.map(reply => {
+    in_drawing = grid.name(cell_at(reply.row, reply.column))
+    "{reply.player.symbol} {in_drawing} ({grid.name(reply.cell)}, move {reply.move})"
+  })
+
+  match_row([
+    "{game_number}",
+    "{found.sighting.move}",
+    "{grid.name(origin)}-{grid.name(last)}",
+    found.turn.label,
+    if found.x_color is :black { "Black" } else { "White" },
+    next else "none",
+    found.winner?.symbol else "draw",
+  ])
+}
+
+// A following move, at a cell of the drawing.
+data Continuation { player: Player, cell: Cell, tally: Tally }
+
+// The commonest come first.
+fn continuations(drawn: Drawing, totals: Totals) -> List<Continuation> {
+  var played = List<Continuation>()
+  for row in 0..drawn.height {
+    for column in 0..drawn.width {
+      for player in Player.all {
+        tally = totals.after(player, row, column)
+        if tally.matches() > 0 {
+          played.push(Continuation { player, cell: cell_at(row, column), tally })
+        }
+      }
+    }
+  }
+
+  played.sorted_by(it => -it.tally.matches())
+}
+
+pub fn summary(drawn: Drawing, totals: Totals) -> Text {
+  overall = totals.overall()
+  var text = "Searched {counted(totals.games, "game", "games")}. "
+  text.add("The screening ruled out {(totals.games - totals.games_replayed).with_commas()}.\n")
+  if overall.matches() == 0 { return "{text}Found no matches.\n" }
+
+  text.add("Found {counted(overall.matches(), "match", "matches")} ")
+  text.add("in {counted(totals.games_matched, "game", "games")}.\n\n")
+  played = continuations(drawn, totals)
+  text.add(diagram(drawn, played))
+  "{text}\n{results_table(played, totals.unanswered, overall)}"
+}
+
+fn results_table(played: [Continuation], unanswered: Tally, overall: Tally) -> Text {
+  var rows: List<List<Text>> = [
+    ["", "next", "matches", "share", "at once", "X won", "O won", "drawn"],
+  ]
+  for rank, it in played {
+    label = "{it.player.symbol} {grid.name(it.cell)}"
+    rows.push(tally_row("{rank + 1}", label, it.tally, overall))
+  }
+
+  if unanswered.matches() > 0 { rows.push(tally_row("", "none", unanswered, overall)) }
+  rows.push(tally_row("", "all", overall, overall))
+  unicode.format_table(rows, [:right, :left, :right, :right, :right, :right, :right, :right])
+}
+
+fn tally_row(rank: Str, label: Str, tally: Tally, overall: Tally) -> List<Text> {
+  count = tally.matches()
+  [rank, label, count.with_commas(), percent(count, overall.matches())].list()
+    + [tally.at_once, tally.x_wins, tally.o_wins, tally.draws].map(part => percent(part, count))
+}
+
+fn percent(part: Int, whole: Int) -> Text { "{(100.0 * F64(part) / F64(whole)).to_fixed(1)}%" }
+
+fn counted(count: Int, one: Str, many: Str) -> Text {
+  "{count.with_commas()} {if count == 1 { one } else { many }}"
+}
+
+// Repeats the drawing with its coordinates, and beside it numbers the cells of the nine commonest
+// moves. A cell that both players chose has the better of their numbers.
+fn diagram(drawn: Drawing, played: [Continuation]) -> Text {
+  symbols = drawn.marks.map(mark => mark.symbol)
+  var numbered = copy symbols
+  for rank, it in reverse played.first_items(9) {
+    numbered[row_of(it.cell) * drawn.width + column_of(it.cell)] = u8(Int('1') + rank)
+  }
+
+  left = picture(drawn, symbols)
+  right = picture(drawn, numbered)
+  width = left.map(line => line.size).max() else 0
+  var text = ""
+  for at, line in left { text.add("{line.pad_end(width)}    {right[at]}\n") }
+  text
+}
+
+fn picture(drawn: Drawing, symbols: [u8]) -> List<Text> {
+  left = if drawn.edges.left { " #" } else { "" }
+  right = if drawn.edges.right { " #" } else { "" }
+  edge = "  {left}{" #".repeat(drawn.width)}{right}"
+  letters = List.filled_by(drawn.width, column => " {grid.column_letter(column)}").join("")
+  var lines = ["  {" ".repeat(left.size)}{letters}"].list()
+  if drawn.edges.top { lines.push(edge) }
+  for row in 0..drawn.height {
+    cells = symbols.chunk(row, drawn.width).map(symbol => " {Char(symbol)}").join("")
+    lines.push("{"{row + 1}".pad_start(2)}{left}{cells}{right}")
+  }
+
+  if drawn.edges.bottom { lines.push(edge) }
+  lines
+}

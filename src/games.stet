@@ -1,4 +1,5 @@
 // A batch of games, laid out so that the screening reads only their masks.
+import bytes { Bytes }
 import ./board { mover }
 import ./grid { Bitboard, Cell, bit, column_of, row_of }
 
@@ -27,6 +28,11 @@ pub type Games {
   ends: List<Size> = [],
   moves: List<Cell> = [],
 }
+  claim @masks.size == @ends.size and @outcomes.size == @ends.size
+  claim every end in @ends { end <= @moves.size }
+  claim every game in 1..@ends.size { @ends[game - 1] <= @ends[game] }
+
+pub Games is Bytes { is_saved = true }
 
 pub fn Games.new() -> Games { Games {} }
 

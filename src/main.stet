@@ -3,6 +3,7 @@ import cli
 import io
 import system
 import ./drawing
+import ./index
 import ./records
 import ./report
 import ./search { Totals }
@@ -11,12 +12,13 @@ import ./source { Source }
 
 // Finds a shape in recorded games of Pinch, and shows what was played next.
 type Command =
-  | search(Search)                    // find a drawing in some games
-  | generate(count: Count, Generate)  // make up some game records
+  | search(Search)                       // find a drawing in some games
+  | index(games: cli.FileOrDash, Index)  // check game records, and save them with their masks
+  | generate(count: Count, Generate)     // make up some game records
 
 data Search {
   drawing: cli.FileOrDash,  // a file with the pattern, in X O x o * . ? and #
-  games: cli.FileOrDash?,   // a file of game records
+  games: cli.FileOrDash?,   // a file of game records, or an index
   generate: Count?,         // search this many made-up games instead
   seed: Int?,               // the seed for those games, or else 1
   list: Count = 10,         // list this many matches
@@ -26,6 +28,10 @@ data Search {
   where (games is none) != (generate is none), "give either a file of games or --generate",
     seed is none or generate is not none, "--seed only goes with --generate",
     drawing.text() != "-" or games?.text() != "-", "only one input can be standard input"
+
+data Index {
+  out: cli.File,  // save the index here
+}
 
 data Generate {
   seed: Int = default_seed,  // the same seed gives the same games
@@ -46,6 +52,7 @@ Search is cli.Cli {
   list as "-n --list N"
 }
 
+Index is cli.Cli { out as "-o --out FILE" }
 Generate is cli.Cli { seed as "--seed N", out as "-o --out FILE" }
 
 fn run_search(options: Search) {
@@ -98,9 +105,27 @@ fn write_records(take games: Source, out: Path?) {
   )
 }
 
+type WouldReplaceInput {}
+
+fn write_index(input: Path?, out: Path) {
+  if input is some(path) and io.is_same_file(path, out) { fail WouldReplaceInput {} }
+  var games = source.open(input)
+  io.save_or_print(out, add => {
+    var writer = index.Writer.start(add)
+    loop {
+      blocks = games.next_results(index.encode)
+      if blocks.is_empty() { break }
+      for block in blocks { writer.write(block, add) }
+    }
+
+    writer.finish(add)
+  })
+}
+
 fn run(command: Command) {
   match command {
     :search(options) => run_search(options)
+    :index(games, options) => write_index(games.path(), options.out.path())
     :generate(count, options) =>
       write_records(source.generated(options.seed, count), options.out?.path())
   }
@@ -116,6 +141,8 @@ fn main() -> u8 {
     return match e {
       drawing.Problem(problem) => complain(1, problem.message)
       records.BadRecord(bad) => complain(1, bad.message())
+      index.Damaged(_) => complain(1, "the index is damaged or incomplete, so make it again")
+      WouldReplaceInput(_) => complain(2, "--out is the file of games itself")
       io.Error(failure) => complain(2, "{failure}")
     }
   }

@@ -1,5 +1,7 @@
 // These tests run the real main on a simulated machine.
-import server/scenarios { CommandResult, read_file, run_command }
+import server/scenarios {
+  CommandResult, check_all_or_nothing, read_file, read_file_bytes, run_command, write_file,
+}
 
 const club_games = """
   # The corner comes up in all but the third game.
@@ -100,5 +102,48 @@ test "generate prints or saves the same games for the same seed" with scenarios 
     expect run_command("generate 3").stdout != printed
     expect run_command("generate 0") == CommandResult {}
     expect run_command("generate -1").exit_code == 2
+  })
+}
+
+test "an index gives the same report as its records" with scenarios {
+  with_tool(() => {
+    expect run_command("index club -o club.index") == CommandResult {}
+    expect run_command("search corner club.index") == CommandResult { stdout: corner_report }
+    expect run_command("index - -o empty.index", input: "") == CommandResult {}
+    expect run_command("search corner empty.index").stdout.starts_with("Searched 0 games.")
+  })
+}
+
+test "a failed index leaves the files as they were" with scenarios {
+  with_tool(() => {
+    expect run_command("index club -o ./club") == refusal(2, "--out is the file of games itself")
+    expect run_command("index - -o club", input: "B a1\nB z1")
+      == refusal(1, "line 2: move 1 isn't a cell from a1 to p16")
+    expect read_file("club") == club_games
+  })
+}
+
+test "whatever fails, an index is saved whole or not at all" with scenarios {
+  with_tool(() => check_all_or_nothing("index club -o saved", reads: ["search corner saved"]))
+}
+
+test "an index that's changed, cut short or added to is refused" with scenarios {
+  set_time_limit(120s)
+  with_tool(() => {
+    _ = run_command("index - -o sound", input: "B b2 c2 c1")
+    sound = read_file_bytes("sound") else panic("it wasn't saved")
+    var damaged = [sound + [0], sound + sound].list()
+    for at in 0..sound.size {
+      var changed = copy sound
+      changed[at] ^= 0x10
+      damaged.push(changed)
+      if at > 0 { damaged.push(copy sound[..at]) }
+    }
+
+    for contents in damaged {
+      write_file("damaged", contents)
+      ran = run_command("search corner damaged")
+      expect ran.exit_code == 1 and ran.stdout == ""
+    }
   })
 }

@@ -6,6 +6,7 @@ import streams
 import system
 import ./games { Games }
 import ./generator
+import ./index
 import ./records
 
 const games_per_piece = 4096
@@ -14,16 +15,22 @@ const pieces_at_once = 16
 pub unique type Source =
   | generated(seed: Int, made: Size, count: Size)
   | text(io.Reader, streams.LineReader)
+  | indexed(index.Reader)
 
 pub fn generated(seed: Int, count: Size) -> Source { :generated(seed, 0, count) }
 
-// Reads standard input if there's no path.
+// Opens records or an index, whichever the file has. It reads standard input if there's no path.
 pub fn open(path: Path?) -> Source {
-  :text(io.reader_or_stdin(path), streams.LineReader.new_batching(system.no_limit))
+  var input = io.reader_or_stdin(path)
+  if index.skip_signature(edit input) { return :indexed(index.Reader(input)) }
+  :text(input, streams.LineReader.new_batching(system.no_limit))
 }
 
 // A batch of games that hasn't been decoded yet.
-type Piece = to_generate(seed: Int, first: Size, count: Size) | lines(List<u8>, first_line: Int)
+type Piece =
+  | to_generate(seed: Int, first: Size, count: Size)
+  | lines(List<u8>, first_line: Int)
+  | block(index.Block)
 
 fn Source.next_piece(edit self) -> Piece? {
   match edit self {
@@ -42,6 +49,7 @@ fn Source.next_piece(edit self) -> Piece? {
       if not has_more { return none }
       :lines(lines.take_line_with_ending(), first_line)
     }
+    :indexed(reader) => :block(try reader.next_block())
   }
 }
 
@@ -49,6 +57,7 @@ fn Piece.decode(self) -> Games {
   match self {
     :to_generate(seed, first, count) => generator.generate(seed, first, count)
     :lines(text, first_line) => records.parse(text, first_line)
+    :block(block) => block.decode()
   }
 }
 

@@ -2,7 +2,7 @@
 import ./board { Color, mover }
 import ./drawing { Drawing }
 import ./games { Outcome }
-import ./grid { Cell, Line, column_of, has_bit, row_of }
+import ./grid { Cell, Line, cell_count, column_of, has_bit, row_of }
 import ./scan { Sighting }
 import ./shape { Reading, Shape }
 import ./turn { Point, Turn }
@@ -19,43 +19,84 @@ pub data Reply { player: Player, row: Line, column: Line, move: Size, cell: Cell
 // A sighting, as the student reads it. A drawn game has no winner.
 pub data Match { sighting: Sighting, turn: Turn, x_color: Color, reply: Reply?, winner: Player? }
 
-// A symmetric drawing can be read in several ways at one place. X is Black if any of those allows
-// it, and then a reply is put at the earliest cell that it can be. So moves that mirror each other
-// are counted together.
-pub fn follow(wanted: Shape, sighting: Sighting, moves: [Cell], outcome: Outcome) -> Match {
-  readings = wanted.variants[sighting.variant].readings
-  origin = sighting.origin
-  first = readings.first_where(reading => fits_at(reading, origin)) else panic("no reading fits")
-  x_color: Color = if first.swaps_colors { :white } else { :black }
-  var turn = first.turn, reply: Reply? = none
-  for made in sighting.move..moves.size {
-    cell = moves[made]
-    for reading in readings {
-      (row, column) = in_drawing(wanted.drawing, reading, origin, cell) else continue
-      if reading.swaps_colors != first.swaps_colors or not fits_at(reading, origin) { continue }
-      if reply is some(best) and (best.row, best.column) <= (row, column) { continue }
-      reply = Reply { player: player_of(mover(made), x_color), row, column, move: made + 1, cell }
-      turn = reading.turn
-    }
+// How to read the drawing at one origin of a variant. The numbers are positions in the variant's
+// readings: `usual` is for a match with no reply, and `by_cell` for a reply at each cell.
+type Place { usual: u8 = outside, by_cell: [u8; cell_count] = [outside; cell_count] }
 
-    if reply is not none { break }
+const outside: u8 = 255
+
+// A common shape has millions of matches, so each place is worked out once, before the search.
+pub type Places { by_variant: List<List<Place>> }
+
+pub fn Places.new(wanted: Shape) -> Places {
+  Places {
+    by_variant: wanted.variants.map(variant => {
+      List.filled_by(cell_count, origin => place_at(wanted.drawing, variant.readings, u8(origin)))
+    }),
+  }
+}
+
+// A symmetric drawing can be read in several ways at one place. X is Black if any of those allows
+// it, and then a reply is put at the earliest cell of the drawing that it can be. So moves that
+// mirror each other are counted together.
+fn place_at(drawn: Drawing, readings: [Reading], origin: Cell) -> Place {
+  usual = readings.find_where(reading => fits_at(reading, origin)) else return Place {}
+  var place = Place { usual: u8(usual) }
+  for row in 0..drawn.height {
+    for column in 0..drawn.width {
+      for index, reading in readings {
+        if reading.swaps_colors != readings[usual].swaps_colors { continue }
+        if not fits_at(reading, origin) { continue }
+        cell = on_board(reading, origin, Point { row, column }) else continue
+        if place.by_cell[cell] == outside { place.by_cell[cell] = u8(index) }
+      }
+    }
   }
 
-  Match { sighting, turn, x_color, reply, winner: winner_of(outcome, x_color) }
+  place
+}
+
+pub inline fn Places.follow(
+  self,
+  wanted: Shape,
+  sighting: Sighting,
+  moves: [Cell],
+  outcome: Outcome,
+) -> Match {
+  readings = wanted.variants[sighting.variant].readings
+  place = @by_variant[sighting.variant][sighting.origin]
+  usual = readings[place.usual]
+  x_color: Color = if usual.swaps_colors { :white } else { :black }
+  winner = winner_of(outcome, x_color)
+  for made in sighting.move..moves.size {
+    cell = moves[made]
+    if place.by_cell[cell] == outside { continue }
+    reading = readings[place.by_cell[cell]]
+    Point { row, column } = in_drawing(reading, sighting.origin, cell)
+    reply = Reply { player: player_of(mover(made), x_color), row, column, move: made + 1, cell }
+    return Match { sighting, turn: reading.turn, x_color, reply, winner }
+  }
+
+  Match { sighting, turn: usual.turn, x_color, reply: none, winner }
 }
 
 inline fn fits_at(reading: Reading, origin: Cell) -> Bool {
   has_bit(reading.origins[row_of(origin)], column_of(origin))
 }
 
-// Returns the row and column of the drawing that lie on a cell of the board.
-inline fn in_drawing(drawn: Drawing, reading: Reading, origin: Cell, cell: Cell) -> (Line, Line)? {
-  Point { row, column } = reading.turn.undo(Point {
+// Returns the cell that a point of the drawing lies on, or none if it hangs off the board.
+fn on_board(reading: Reading, origin: Cell, point: Point) -> Cell? {
+  turned = reading.turn.apply(point)
+  row = try Line.of(row_of(origin) + turned.row - reading.anchor.row)
+  column = try Line.of(column_of(origin) + turned.column - reading.anchor.column)
+  grid.cell_at(row, column)
+}
+
+inline fn in_drawing(reading: Reading, origin: Cell, cell: Cell) -> Point {
+  reading.turn.undo(Point {
     row: row_of(cell) - row_of(origin) + reading.anchor.row,
     column: column_of(cell) - column_of(origin) + reading.anchor.column,
   })
-
-  if 0 <= row < drawn.height and 0 <= column < drawn.width { (row, column) } else { none }
 }
 
 inline fn player_of(color: Color, x_color: Color) -> Player {

@@ -1,6 +1,7 @@
 // The board's cells, and sets of them as bitboards.
 
 pub const side = 16
+pub const cell_count = side * side
 
 // A row, counted from the top, or a column, counted from the left.
 pub type Line = Int where 0 <= it < side

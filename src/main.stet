@@ -3,6 +3,7 @@ import cli
 import io
 import system
 import ./drawing
+import ./follow { Places }
 import ./index
 import ./records
 import ./report
@@ -68,11 +69,12 @@ fn run_search(options: Search) {
 }
 
 fn print_search(wanted: Shape, take games: Source, most_listed: Int) {
+  places = Places(wanted)
   io.with_stdout(add => {
     var totals = Totals.new(), listed = 0
     loop {
       room = most_listed - listed
-      results = games.next_results(batch => search.search(wanted, batch, room))
+      results = games.next_results(batch => search.search(wanted, places, batch, room))
       if results.is_empty() { break }
       for findings in results {
         for (game, found) in findings.listed.first_items(most_listed - listed) {

@@ -1,5 +1,5 @@
 // Searches a batch of games, and adds up what it finds.
-import ./follow { Match, Player }
+import ./follow { Match, Places, Player }
 import ./games { Games }
 import ./grid { Line, side }
 import ./scan { Candidate, Sighting }
@@ -71,7 +71,7 @@ fn Totals.count(edit self, found: Match) {
 pub data Findings { totals: Totals, listed: List<(Size, Match)> }
 
 // Counts every match, and lists the first `most_listed`.
-pub fn search(wanted: Shape, batch: Games, most_listed: Int) -> Findings {
+pub fn search(wanted: Shape, places: Places, batch: Games, most_listed: Int) -> Findings {
   var totals = Totals { games: batch.size() }, listed = List<(Size, Match)>()
   var candidates = List<Candidate>(), sightings = List<Sighting>()
   for game, masks in batch.masks {
@@ -82,7 +82,7 @@ pub fn search(wanted: Shape, batch: Games, most_listed: Int) -> Findings {
     totals.games_replayed += 1
     if not sightings.is_empty() { totals.games_matched += 1 }
     for sighting in sightings {
-      found = follow.follow(wanted, sighting, moves, batch.outcomes[game])
+      found = places.follow(wanted, sighting, moves, batch.outcomes[game])
       totals.count(found)
       if listed.size < most_listed { listed.push((game, found)) }
     }

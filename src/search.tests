@@ -5,7 +5,8 @@ import ./model { PlainMatch }
 import ./records
 
 fn search_for(drawn: Str, batch: Games, may_swap: Bool = true) -> Findings {
-  search(Shape(drawing.parse(drawn), may_swap), batch, Int.max_value())
+  wanted = Shape(drawing.parse(drawn), may_swap)
+  search(wanted, Places(wanted), batch, Int.max_value())
 }
 
 // Lists each match's reply, at the drawing's cell, and its winner.

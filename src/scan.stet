@@ -4,7 +4,7 @@
 // that it looks at lies on the origin, and ands that with the origins that are left.
 import ./board { Board, mover }
 import ./games { Masks }
-import ./grid { Bitboard, Cell, cell_at, each_bit, side }
+import ./grid { Bitboard, Cell, cell_at, column_of, each_bit, has_bit, row_of, side }
 import ./shape { Pattern, Probe, Shape }
 
 // A bitboard for each Layer. The empty rows below it let one load do a shift by rows.
@@ -74,9 +74,19 @@ pub simd fn replay(
   edit sightings: List<Sighting>,
 ) {
   var position = Board.new()
+  useful = useful_moves(wanted, candidates)
   sightings.clear()
   for made in 0..=moves.size {
-    if made > 0 { _ = position.play(mover(made - 1), moves[made - 1]) }
+    if made > 0 {
+      color = mover(made - 1)
+      cell = moves[made - 1]
+      captured = position.play(color, cell)
+
+      // A move can only complete the shape by adding one of its stones, or by freeing a cell.
+      is_useful = has_bit(useful[Int(color)][row_of(cell)], column_of(cell))
+      if captured == 0 and not is_useful { continue }
+    }
+
     stones = layers_of(position.rows)
     for edit candidate in candidates {
       found = matches(wanted.variants[candidate.variant].pattern, candidate.origins, stones)
@@ -93,6 +103,26 @@ pub simd fn replay(
       }
     }
   }
+}
+
+// Returns, for each color, the cells where some candidate needs its stone.
+inline fn useful_moves(wanted: Shape, candidates: [Candidate]) -> [Bitboard; 2] {
+  var needed: Layers = [[0; 2 * side]; 3], useful = [grid.no_cells; 2]
+  for candidate in candidates {
+    for probe in wanted.variants[candidate.variant].pattern.required {
+      edit layer = needed[Int(probe.layer)]
+      for row in 0..side {
+        layer[row + probe.row] |= candidate.origins[row] <<% probe.column
+      }
+    }
+  }
+
+  for row in 0..side {
+    useful[0][row] = needed[0][row] | needed[2][row]
+    useful[1][row] = needed[1][row] | needed[2][row]
+  }
+
+  useful
 }
 
 inline fn matches(pattern: Pattern, origins: Bitboard, stones: Layers) -> Bitboard {

@@ -70,6 +70,10 @@ inline fn Board.pinched_by(self, color: Color, cell: Cell) -> (u16, u16) {
 
 // Returns the enemy stones in one line that a new stone captures.
 inline fn pinched(own: u16, enemy: u16, at: Line) -> u16 {
+  claim if own & enemy == 0 {
+    every stone in 0..16 { has_bit(result, stone) == is_pinched(own, enemy, at, stone) }
+  } by bits
+
   // Adding 1 just above the new stone carries through the enemy's run, and stops at its end.
   above = u32(2) << at
   upper_end = (u32(enemy) + above) & ~u32(enemy) & u32(own)
@@ -80,4 +84,18 @@ inline fn pinched(own: u16, enemy: u16, at: Line) -> u16 {
   past_lower_end = u32(1) << (~u32(enemy) & (here - 1)).bit_width()
   lower = if (past_lower_end >> 1) & u32(own) != 0 { here -% past_lower_end } else { 0 }
   u16.wrap(upper | lower)
+}
+
+// The rule, a cell at a time: the stone is between the new one and another of the mover's, with
+// only enemy stones between those two.
+spec fn is_pinched(own: u16, enemy: u16, at: Line, stone: Line) -> Bool {
+  any end in 0..16 {
+    has_bit(own, end)
+      and is_between(stone, at, end)
+      and every cell in 0..16 { if is_between(cell, at, end) { has_bit(enemy, cell) } }
+  }
+}
+
+spec fn is_between(cell: Int, one_end: Int, other_end: Int) -> Bool {
+  one_end < cell < other_end or other_end < cell < one_end
 }

@@ -86,6 +86,8 @@ inline fn fits_at(reading: Reading, origin: Cell) -> Bool {
 
 // Returns the cell that a point of the drawing lies on, or none if it hangs off the board.
 fn on_board(reading: Reading, origin: Cell, point: Point) -> Cell? {
+  claim if result is some(cell) { in_drawing(reading, origin, cell) == point }
+
   turned = reading.turn.apply(point)
   row = try Line.of(row_of(origin) + turned.row - reading.anchor.row)
   column = try Line.of(column_of(origin) + turned.column - reading.anchor.column)

@@ -21,6 +21,10 @@ pub inline fn column_of(cell: Cell) -> Line { Int(cell & 15) }
 pub inline fn bit(at: Line) -> u16 { u16(1) << at }
 pub inline fn has_bit(word: u16, at: Line) -> Bool { (word >> at) & 1 == 1 }
 
+pub spec fn has(cells: Bitboard, row: Int, column: Int) -> Bool {
+  0 <= row < side and 0 <= column < side and has_bit(cells[row], column)
+}
+
 pub inline fn each_bit(word: u16, visit: fn(Line)) {
   var remaining = word
   while remaining != 0 {

@@ -27,6 +27,10 @@ pub data Reading {
 pub data Variant { pattern: Pattern, origins: Bitboard, readings: List<Reading> }
 
 pub type Shape { pub readonly drawing: Drawing, pub readonly variants: List<Variant> }
+  // No two variants ask for the same, so no place can be found by two of them.
+  claim every later in 0..@variants.size {
+    every earlier in 0..later { @variants[earlier].pattern != @variants[later].pattern }
+  }
 
 pub fn Shape.new(take drawn: Drawing, may_swap_colors: Bool) -> Shape {
   var shape = Shape { drawing: drawn, variants: [] }

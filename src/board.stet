@@ -35,6 +35,18 @@ pub inline fn Board.is_free(self, cell: Cell) -> Bool {
 
 // Puts a stone on a free cell, and returns how many stones it captured.
 pub inline fn Board.play(edit self, color: Color, cell: Cell) -> Int {
+  // The only stone that a move adds is its own.
+  claim every shade in 0..2 {
+    every r in 0..side {
+      every c in 0..side {
+        if grid.has(@rows[shade], r, c) {
+          grid.has((old @rows)[shade], r, c)
+            or (shade == Int(color) and r == row_of(cell) and c == column_of(cell))
+        }
+      }
+    }
+  }
+
   own = Int(color)
   enemy = Int(color.other())
   row = row_of(cell)
@@ -49,6 +61,34 @@ pub inline fn Board.play(edit self, color: Color, cell: Cell) -> Int {
   each_bit(in_row, at => { @columns[enemy][at] &= ~bit(row) })
   each_bit(in_column, at => { @rows[enemy][at] &= ~bit(column) })
   in_row.count_ones() + in_column.count_ones()
+}
+
+pub fn position_after(moves: [Cell]) -> Board {
+  claim was_played(result, moves)
+
+  var position = Board.new()
+  for made, cell in moves {
+    invariant was_played(position, moves[..made])
+
+    _ = position.play(mover(made), cell)
+  }
+
+  position
+}
+
+// Every stone on the board was put there by one of its color's moves.
+pub spec fn was_played(position: Board, moves: [Cell]) -> Bool {
+  every shade in 0..2 {
+    every row in 0..side {
+      every column in 0..side {
+        if grid.has(position.rows[shade], row, column) {
+          any made in 0..moves.size {
+            made % 2 == shade and row_of(moves[made]) == row and column_of(moves[made]) == column
+          }
+        }
+      }
+    }
+  }
 }
 
 pub inline fn Board.would_capture(self, color: Color, cell: Cell) -> Int {
@@ -90,9 +130,9 @@ inline fn pinched(own: u16, enemy: u16, at: Line) -> u16 {
 // only enemy stones between those two.
 spec fn is_pinched(own: u16, enemy: u16, at: Line, stone: Line) -> Bool {
   any end in 0..16 {
-    has_bit(own, end)
-      and is_between(stone, at, end)
-      and every cell in 0..16 { if is_between(cell, at, end) { has_bit(enemy, cell) } }
+    has_bit(own, end) and is_between(stone, at, end) and every cell in 0..16 {
+      if is_between(cell, at, end) { has_bit(enemy, cell) }
+    }
   }
 }
 

@@ -1,7 +1,7 @@
 // A batch of games, laid out so that the screening reads only their masks.
 import bytes { Bytes }
 import ./board { mover }
-import ./grid { Bitboard, Cell, bit, column_of, row_of }
+import ./grid { Bitboard, Cell, bit, column_of, has, row_of }
 
 pub table Outcome | letter: Str {
   black_won       | "B"
@@ -13,6 +13,8 @@ pub table Outcome | letter: Str {
 pub type Masks = [Bitboard; 2]
 
 pub fn masks_of(moves: [Cell]) -> Masks {
+  claim every made, cell in moves { has(result[Int(mover(made))], row_of(cell), column_of(cell)) }
+
   var masks = [grid.no_cells; 2]
   for made, cell in moves {
     masks[Int(mover(made))][row_of(cell)] |= bit(column_of(cell))

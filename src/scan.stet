@@ -4,13 +4,15 @@
 // that it looks at lies on the origin, and ands that with the origins that are left.
 import ./board { Board, mover }
 import ./games { Masks }
-import ./grid { Bitboard, Cell, cell_at, column_of, each_bit, has_bit, row_of, side }
+import ./grid { Bitboard, Cell, cell_at, column_of, each_bit, has, has_bit, row_of, side }
 import ./shape { Pattern, Probe, Shape }
 
 // A bitboard for each Layer. The empty rows below it let one load do a shift by rows.
 type Layers = [[u16; 2 * side]; 3]
 
 inline fn layers_of(stones: [Bitboard; 2]) -> Layers {
+  claim holds(result, stones)
+
   var layers = [[u16(0); 2 * side]; 3]
   for row in 0..side {
     layers[0][row] = stones[0][row]
@@ -26,6 +28,14 @@ inline fn seen_by(probe: Probe, layers: Layers, row: grid.Line) -> u16 {
 }
 
 inline fn keep_filled(origins: Bitboard, probes: [Probe], layers: Layers) -> Bitboard {
+  claim every row in 0..side {
+    every column in 0..side {
+      has(result, row, column)
+        == (has(origins, row, column)
+          and every probe in probes { has_bit(seen_by(probe, layers, row), column) })
+    }
+  }
+
   var kept = origins
   for probe in probes {
     for row in 0..side { kept[row] &= seen_by(probe, layers, row) }
@@ -35,6 +45,14 @@ inline fn keep_filled(origins: Bitboard, probes: [Probe], layers: Layers) -> Bit
 }
 
 inline fn keep_unfilled(origins: Bitboard, probes: [Probe], layers: Layers) -> Bitboard {
+  claim every row in 0..side {
+    every column in 0..side {
+      has(result, row, column)
+        == (has(origins, row, column)
+          and every probe in probes { not has_bit(seen_by(probe, layers, row), column) })
+    }
+  }
+
   var kept = origins
   for probe in probes {
     for row in 0..side { kept[row] &= ~seen_by(probe, layers, row) }
@@ -44,6 +62,8 @@ inline fn keep_unfilled(origins: Bitboard, probes: [Probe], layers: Layers) -> B
 }
 
 inline fn is_empty(cells: Bitboard) -> Bool {
+  claim result == every row in 0..side { cells[row] == 0 }
+
   var merged: u16 = 0
   for row in 0..side { merged |= cells[row] }
   merged == 0
@@ -55,9 +75,30 @@ pub data Candidate { variant: Size, origins: Bitboard }
 // Lists the places where every stone of the shape was played at some time. It ignores the cells
 // that have to be free, since a cell that was filled may have been free earlier or later.
 pub simd fn screen(wanted: Shape, masks: Masks, edit candidates: List<Candidate>) {
+  claim every index, variant in wanted.variants {
+    every row in 0..side {
+      every column in 0..side {
+        is_listed(candidates, index, row, column)
+          == (has(variant.origins, row, column)
+            and has_all(masks, variant.pattern.required, row, column))
+      }
+    }
+  }
+
   ever_filled = layers_of(masks)
   candidates.clear()
   for index, variant in wanted.variants {
+    invariant every candidate in candidates { candidate.variant < index }
+    invariant every done in 0..index {
+      every row in 0..side {
+        every column in 0..side {
+          is_listed(candidates, done, row, column)
+            == (has(wanted.variants[done].origins, row, column)
+              and has_all(masks, wanted.variants[done].pattern.required, row, column))
+        }
+      }
+    }
+
     origins = keep_filled(variant.origins, variant.pattern.required, ever_filled)
     if not is_empty(origins) { candidates.push(Candidate { variant: index, origins }) }
   }
@@ -127,4 +168,58 @@ inline fn useful_moves(wanted: Shape, candidates: [Candidate]) -> [Bitboard; 2] 
 
 inline fn matches(pattern: Pattern, origins: Bitboard, stones: Layers) -> Bitboard {
   keep_unfilled(keep_filled(origins, pattern.required, stones), pattern.forbidden, stones)
+}
+
+spec fn holds(layers: Layers, stones: [Bitboard; 2]) -> Bool {
+  every row in 0..2 * side {
+    layers[0][row] == (if row < side { stones[0][row] } else { 0 })
+      and layers[1][row] == (if row < side { stones[1][row] } else { 0 })
+      and layers[2][row] == layers[0][row] | layers[1][row]
+  }
+}
+
+// Says whether a probe finds its stone, when the pattern's origin is at this row and column.
+spec fn finds(stones: [Bitboard; 2], probe: Probe, row: Int, column: Int) -> Bool {
+  black = has(stones[0], row + probe.row, column + probe.column)
+  white = has(stones[1], row + probe.row, column + probe.column)
+  match probe.layer {
+    :black => black
+    :white => white
+    :either => black or white
+  }
+}
+
+spec fn has_all(stones: [Bitboard; 2], probes: [Probe], row: Int, column: Int) -> Bool {
+  every probe in probes { finds(stones, probe, row, column) }
+}
+
+spec fn is_listed(candidates: [Candidate], variant: Int, row: Int, column: Int) -> Bool {
+  any candidate in candidates {
+    candidate.variant == variant and has(candidate.origins, row, column)
+  }
+}
+
+// The screening never discards a game that contains the pattern. If a variant's stones are on the
+// board after any number of a game's moves, the screening of that game's masks lists their place.
+pub fn screening_keeps(
+  wanted: Shape,
+  moves: [Cell],
+  made: Size,
+  variant: Size,
+  row: grid.Line,
+  column: grid.Line,
+) -> ProofOnly<Bool> {
+  require made <= moves.size, variant < wanted.variants.size
+  claim result
+
+  position = board.position_after(moves[..made])
+  var candidates = List<Candidate>()
+  screen(wanted, games.masks_of(moves), edit candidates)
+  sought = wanted.variants[variant]
+  proof_only(
+    if has(sought.origins, row, column)
+        and has_all(position.rows, sought.pattern.required, row, column) {
+      is_listed(candidates, variant, row, column)
+    }
+  )
 }

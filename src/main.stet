@@ -13,7 +13,9 @@ import ./source { Source }
 
 // Finds a shape in recorded games of Pinch, and shows what was played next.
 type Command =
-  | search(Search)                       // find a drawing in some games
+  | search(Search)  // find a drawing in some games
+  // print the board in one game, to look at a match
+  | show(games: cli.FileOrDash, game: Count, Show)
   | index(games: cli.FileOrDash, Index)  // check game records, and save them with their masks
   | generate(count: Count, Generate)     // make up some game records
 
@@ -30,6 +32,10 @@ data Search {
     seed is none or generate is not none, "--seed only goes with --generate",
     drawing.text() != "-" or games?.text() != "-", "only one input can be standard input"
 
+data Show {
+  move: Count?,  // stop after this move, instead of at the end
+}
+
 data Index {
   out: cli.File,  // save the index here
 }
@@ -43,6 +49,12 @@ type Count = Int where 0 <= it <= 1 << 56, "has to be from 0 to 2^56"
 
 const default_seed = 1
 
+table WrongArgument | message: Str {
+  no_such_game      | "there's no game with that number"
+  no_such_move      | "the game doesn't have that many moves"
+  out_is_input      | "--out is the file of games itself"
+}
+
 Command is cli.Cli
 
 Search is cli.Cli {
@@ -53,6 +65,7 @@ Search is cli.Cli {
   list as "-n --list N"
 }
 
+Show is cli.Cli { move as "--move N" }
 Index is cli.Cli { out as "-o --out FILE" }
 Generate is cli.Cli { seed as "--seed N", out as "-o --out FILE" }
 
@@ -96,6 +109,12 @@ fn print_search(wanted: Shape, take games: Source, most_listed: Int) {
   })
 }
 
+fn show_game(take games: Source, number: Size, move: Size?) {
+  moves = games.moves_of(number) else fail WrongArgument.no_such_game
+  made = moves.slice(0, move else moves.size) else fail WrongArgument.no_such_move
+  io.with_stdout(add => add(report.position(made)))
+}
+
 fn write_records(take games: Source, out: Path?) {
   io.save_or_print(
     out,
@@ -107,10 +126,8 @@ fn write_records(take games: Source, out: Path?) {
   )
 }
 
-type WouldReplaceInput {}
-
 fn write_index(input: Path?, out: Path) {
-  if input is some(path) and io.is_same_file(path, out) { fail WouldReplaceInput {} }
+  if input is some(path) and io.is_same_file(path, out) { fail WrongArgument.out_is_input }
   var games = source.open(input)
   io.save_or_print(out, add => {
     var writer = index.Writer.start(add)
@@ -127,6 +144,7 @@ fn write_index(input: Path?, out: Path) {
 fn run(command: Command) {
   match command {
     :search(options) => run_search(options)
+    :show(games, number, options) => show_game(source.open(games.path()), number, options.move)
     :index(games, options) => write_index(games.path(), options.out.path())
     :generate(count, options) =>
       write_records(source.generated(options.seed, count), options.out?.path())
@@ -144,7 +162,7 @@ fn main() -> u8 {
       drawing.Problem(problem) => complain(1, problem.message)
       records.BadRecord(bad) => complain(1, bad.message())
       index.Damaged(_) => complain(1, "the index is damaged or incomplete, so make it again")
-      WouldReplaceInput(_) => complain(2, "--out is the file of games itself")
+      WrongArgument(wrong) => complain(2, wrong.message)
       io.Error(failure) => complain(2, "{failure}")
     }
   }

@@ -1,8 +1,9 @@
 // Words a search's findings for the student.
 import unicode
+import ./board
 import ./drawing { Drawing }
 import ./follow { Match, Player }
-import ./grid { Cell, cell_at, column_of, row_of }
+import ./grid { Cell, cell_at, column_of, row_of, side }
 import ./search { Tally, Totals }
 import ./shape { Shape }
 
@@ -127,4 +128,21 @@ fn picture(drawn: Drawing, symbols: [u8]) -> List<Text> {
 
   if drawn.edges.bottom { lines.push(edge) }
   lines
+}
+
+// Draws the board after some moves. The last stone that was played is in brackets.
+pub fn position(moves: [Cell]) -> Text {
+  stones = board.position_after(moves)
+  var text = "  {List.filled_by(side, column => "  {grid.column_letter(column)}").join("")}\n"
+  for row in 0..side {
+    cells = List.filled_by(side, column => {
+      cell = cell_at(row, column)
+      symbol = if stones.is_free(cell) { "." } else if stones.has(:black, cell) { "B" } else { "W" }
+      if moves.last() == cell { "[{symbol}]" } else { " {symbol} " }
+    })
+
+    text.add("{"{row + 1}".pad_start(2)} {cells.join("").trim_end()}\n")
+  }
+
+  text
 }

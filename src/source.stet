@@ -6,6 +6,7 @@ import streams
 import system
 import ./games { Games }
 import ./generator
+import ./grid { Cell }
 import ./index
 import ./records
 
@@ -66,4 +67,16 @@ pub fn Source.next_results<T: Owned>(edit self, work: pure fn(Games) -> T) -> Li
   var pieces = List<Piece>()
   while pieces.size < pieces_at_once and @next_piece() is some(piece) { pieces.push(piece) }
   parallel.map(pieces, piece => work(piece.decode()))
+}
+
+// Reads on as far as one game. Games are numbered from 1.
+pub fn Source.moves_of(edit self, number: Size) -> List<Cell>? {
+  var to_skip = try Size.of(number - 1)
+  while @next_piece() is some(piece) {
+    batch = piece.decode()
+    if to_skip < batch.size() { return copy batch.moves_of(to_skip) }
+    to_skip -= batch.size()
+  }
+
+  none
 }

@@ -1,6 +1,7 @@
 test "edges are taken off, and spaces don't matter" {
   drawn = parse("\n# # # #\r\n# . X ?\r\n# o * O\r\n")
   expect drawn == parse("####/#.X?/#o*O")
+  expect drawn == parse("\u{feff}####/#.X?/#o*O")
   expect drawn.height == 2 and drawn.width == 3
   expect drawn.edges == Edges { top: true, bottom: false, left: true, right: false }
   expect drawn.marks == [:empty, :x_stone, :anything, :o_or_empty, :any_stone, :o_stone]

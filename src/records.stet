@@ -19,10 +19,12 @@ pub fn BadRecord.message(self) -> Text {
   "line {@line}: {reason}"
 }
 
-// Reads whole lines, and replays each game to see that it's legal.
+// Reads whole lines, and replays each game to see that it's legal. A file may begin with a
+// byte-order mark.
 pub fn parse(text: [u8], first_line: Int = 1) -> Games {
   var parsed = Games.new(), moves = List<Cell>(), line_number = first_line
-  for line in text.split('\n') {
+  unmarked = if first_line == 1 { text.strip_prefix("\u{feff}") else text } else { text }
+  for line in unmarked.split('\n') {
     (record, _comment) = line.cut('#')
     outcome = parse_game(record, edit moves) catch problem {
       fail BadRecord { line: line_number, problem }

@@ -9,6 +9,7 @@ test "comments, blank lines and any spacing are allowed" {
   expect format(parse("# club night\r\n\n B  d4\tp16 # resigned\r\nD\nW a1"))
     == "B d4 p16\nD\nW a1\n"
   expect parse("").size() == 0
+  expect parse("\u{feff}B a1").size() == 1
 }
 
 test error_in {

@@ -21,6 +21,8 @@ const reply_steps: List<(Int, Int)> = quarter_of_steps.flat_map(((down, right)) 
   [(down, right), (right, -down), (-down, -right), (-right, down)]
 })
 
+const step_count = u64(reply_steps.size)
+
 // A game depends only on the seed and its number, so batches can be made in any order.
 pub fn generate(seed: Int, first: Size, count: Size) -> Games {
   var batch = Games.new(), moves = List<Cell>()
@@ -62,8 +64,8 @@ fn choose_reply(edit rng: random.Rng, position: Board, color: Color, moves: [Cel
   loop {
     var best = focus, most_captured = -1, dice = rng.next()
     for _ in 0..cells_considered {
-      (down, right) = reply_steps[Int(dice % 32)]
-      dice /= 32
+      (down, right) = reply_steps[Int(dice % step_count)]
+      dice /= step_count
       row = Line.of(row_of(focus) + down) else continue
       column = Line.of(column_of(focus) + right) else continue
       cell = cell_at(row, column)

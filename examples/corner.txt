@@ -1,7 +1,5 @@
-# # # # # # #
-# ? ? ? ? ? ?
-# ? . . . . ?
-# ? . X O . ?
-# ? . . X . ?
-# ? . . . . ?
-# ? ? ? ? ? ?
+# # # # #
+# . . . .
+# . . . .
+# . . X O
+# . . O .

@@ -148,6 +148,28 @@ test "an index that's changed, cut short or added to is refused" with scenarios 
   })
 }
 
+test "an index that has lost a block, or has two out of order, is refused" with scenarios {
+  var parts = List<List<u8>>()
+  var writer = index.Writer.start(piece => parts.push(copy piece))
+  for record in ["B a1", "W b2", "D c3"] {
+    var block = List<u8>()
+    writer.write(index.encode(records.parse(record)), piece => block.extend(piece))
+    parts.push(block)
+  }
+
+  var end = List<u8>()
+  writer.finish(piece => end.extend(piece))
+  parts.push(end)
+  with_tool(() => {
+    write_file("whole", parts.flatten())
+    expect run_command("search corner whole").stdout.starts_with("Searched 3 games.")
+    order = each([0, 1, 3, 4].list(), [0, 1, 2, 4].list(), [0, 2, 1, 3, 4].list())
+    write_file("damaged", order.flat_map(at => parts[at]))
+    expect run_command("search corner damaged")
+      == refusal(1, "the index is damaged or incomplete, so make it again")
+  })
+}
+
 test "show draws a game's board" with scenarios {
   with_tool(() => {
     expect run_command("show club 2 --move 2").stdout.lines()[..4] == [

@@ -167,7 +167,15 @@ inline fn useful_moves(wanted: Shape, candidates: [Candidate]) -> [Bitboard; 2] 
 }
 
 inline fn matches(pattern: Pattern, origins: Bitboard, stones: Layers) -> Bitboard {
-  keep_unfilled(keep_filled(origins, pattern.required, stones), pattern.forbidden, stones)
+  var kept = keep_filled(origins, pattern.required, stones)
+
+  // A large drawing is mostly free cells, and the first few usually settle it.
+  for probes in pattern.forbidden.chunks(8) {
+    if is_empty(kept) { break }
+    kept = keep_unfilled(kept, probes, stones)
+  }
+
+  kept
 }
 
 spec fn holds(layers: Layers, stones: [Bitboard; 2]) -> Bool {

@@ -34,6 +34,12 @@ test sightings_in {
   "##/#*", "B h8 p1"                    => "2:p1"
 }
 
+test "every free cell of a large drawing is looked at" {
+  drawn = "######/#X..../#...../#...../#...../#....."
+  expect sightings_in(drawn, "B h8 e5 h9 a1") == ""
+  expect sightings_in(drawn, "B h8 e6 h9 a1") == "4:a1"
+}
+
 test "a shape that's broken up and rebuilt counts once" {
   expect sightings_in("#XO", "B a5 b5 c5 b5") == "2:a5"
 }

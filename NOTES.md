@@ -9,6 +9,7 @@ SPEC.md is a short brief, so these were decided here.
   in a game at each place, at the move where it first appears.
 - **Is "what was played next" the very next move?** It's the first later move inside the drawing,
   however long the players stayed away. The report also says how often that was the very next move.
+  If a move outside captures one of the shape's stones first, the match is counted as "broken".
 - **Does "any orientation" include swapped colors?** Yes, since moves are reported in "the colors
   of the user's drawing". An option turns that off.
 

@@ -2,9 +2,9 @@
 import ./board { Color, mover }
 import ./drawing { Drawing }
 import ./games { Outcome }
-import ./grid { Cell, Line, cell_count, column_of, has_bit, row_of }
-import ./scan { Sighting }
-import ./shape { Reading, Shape }
+import ./grid { Bitboard, Cell, Line, bit, cell_count, column_of, has_bit, row_of }
+import ./scan { Capture, Sighting }
+import ./shape { Reading, Shape, Variant }
 import ./turn { Point, Turn }
 
 pub table Player | symbol: Str {
@@ -16,12 +16,20 @@ pub table Player | symbol: Str {
 // `cell` say when and where it was in the game.
 pub data Reply { player: Player, row: Line, column: Line, move: Size, cell: Cell }
 
+// The shape is broken if a move outside the drawing captures one of its stones before any reply.
+pub type Next = reply(Reply) | broken(move: Size) | nothing
+
 // A sighting, as the student reads it. A drawn game has no winner.
-pub data Match { sighting: Sighting, turn: Turn, x_color: Color, reply: Reply?, winner: Player? }
+pub data Match { sighting: Sighting, turn: Turn, x_color: Color, next: Next, winner: Player? }
 
 // How to read the drawing at one origin of a variant. The numbers are positions in the variant's
 // readings: `usual` is for a match with no reply, and `by_cell` for a reply at each cell.
-type Place { usual: u8 = outside, by_cell: [u8; cell_count] = [outside; cell_count] }
+// `stones` has the cells where the shape needs a stone.
+type Place {
+  usual: u8 = outside,
+  by_cell: [u8; cell_count] = [outside; cell_count],
+  stones: Bitboard = grid.no_cells,
+}
 
 const outside: u8 = 255
 
@@ -31,7 +39,7 @@ pub type Places { by_variant: List<List<Place>> }
 pub fn Places.new(wanted: Shape) -> Places {
   Places {
     by_variant: wanted.variants.map(variant => {
-      List.filled_by(cell_count, origin => place_at(wanted.drawing, variant.readings, u8(origin)))
+      List.filled_by(cell_count, origin => place_at(wanted.drawing, variant, u8(origin)))
     }),
   }
 }
@@ -39,9 +47,14 @@ pub fn Places.new(wanted: Shape) -> Places {
 // A symmetric drawing can be read in several ways at one place. X is Black if any of those allows
 // it, and then a reply is put at the earliest cell of the drawing that it can be. So moves that
 // mirror each other are counted together.
-fn place_at(drawn: Drawing, readings: [Reading], origin: Cell) -> Place {
+fn place_at(drawn: Drawing, variant: Variant, origin: Cell) -> Place {
+  readings = variant.readings
   usual = readings.find_where(reading => fits_at(reading, origin)) else return Place {}
   var place = Place { usual: u8(usual) }
+  for probe in variant.pattern.required {
+    place.stones[row_of(origin) + probe.row] |= bit(column_of(origin) + probe.column)
+  }
+
   for row in 0..drawn.height {
     for column in 0..drawn.width {
       for index, reading in readings {
@@ -61,6 +74,7 @@ pub inline fn Places.follow(
   wanted: Shape,
   sighting: Sighting,
   moves: [Cell],
+  captures: [Capture],
   outcome: Outcome,
 ) -> Match {
   readings = wanted.variants[sighting.variant].readings
@@ -68,16 +82,24 @@ pub inline fn Places.follow(
   usual = readings[place.usual]
   x_color: Color = if usual.swaps_colors { :white } else { :black }
   winner = winner_of(outcome, x_color)
-  for made in sighting.move..moves.size {
-    cell = moves[made]
-    if place.by_cell[cell] == outside { continue }
-    reading = readings[place.by_cell[cell]]
-    Point { row, column } = in_drawing(reading, sighting.origin, cell)
-    reply = Reply { player: player_of(mover(made), x_color), row, column, move: made + 1, cell }
-    return Match { sighting, turn: reading.turn, x_color, reply, winner }
+  var made = sighting.move
+  while made < moves.size and place.by_cell[moves[made]] == outside { made += 1 }
+
+  // The moves so far were outside the drawing, so only a capture can have changed it.
+  for capture in captures {
+    if capture.move > made { break }
+    is_in_shape = has_bit(place.stones[row_of(capture.cell)], column_of(capture.cell))
+    if is_in_shape and capture.move > sighting.move {
+      return Match { sighting, turn: usual.turn, x_color, next: :broken(capture.move), winner }
+    }
   }
 
-  Match { sighting, turn: usual.turn, x_color, reply: none, winner }
+  cell = moves.get(made)
+    else return Match { sighting, turn: usual.turn, x_color, next: :nothing, winner }
+  reading = readings[place.by_cell[cell]]
+  Point { row, column } = in_drawing(reading, sighting.origin, cell)
+  reply = Reply { player: player_of(mover(made), x_color), row, column, move: made + 1, cell }
+  Match { sighting, turn: reading.turn, x_color, next: :reply(reply), winner }
 }
 
 inline fn fits_at(reading: Reading, origin: Cell) -> Bool {

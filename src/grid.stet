@@ -33,6 +33,22 @@ pub inline fn each_bit(word: u16, visit: fn(Line)) {
   }
 }
 
+// Visits the cells in reading order.
+pub inline fn each_cell(cells: Bitboard, visit: fn(Cell)) {
+  var rows_in_use: u16 = 0
+  for row in 0..side {
+    rows_in_use |= if cells[row] != 0 { bit(row) } else { 0 }
+  }
+
+  each_bit(rows_in_use, row => each_bit(cells[row], column => visit(cell_at(row, column))))
+}
+
+pub inline fn without(cells: Bitboard, removed: Bitboard) -> Bitboard {
+  var left = cells
+  for row in 0..side { left[row] &= ~removed[row] }
+  left
+}
+
 pub fn column_letter(column: Line) -> Char { Char(u8(Int('a') + column)) }
 
 // Names run from a1, at the top left, to p16.

@@ -59,6 +59,14 @@ test "search lists the matches, the following moves and their results" with scen
   })
 }
 
+test "a shape that's captured from outside has a row of its own" with scenarios {
+  with_tool(() => {
+    printed = run_command("search corner -", input: "W b2 c2 d2 c2").stdout
+    expect printed.contains("Black  broken (move 3)             O\n")
+    expect printed.contains("broken        1  100.0%   100.0%   0.0%  100.0%   0.0%\n")
+  })
+}
+
 test "options shorten the list, and fix the colors" with scenarios {
   with_tool(() => {
     expect run_command("search corner club -n 2").stdout.contains("O\n...and 3 more.\n\nSearched")

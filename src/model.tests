@@ -38,9 +38,10 @@ pub fn crowded_game(choices: [u8], corner: u8) -> List<u8> {
   moves
 }
 
-// `origin` is the top left of the cells that the drawing asks about. `reply` is the player, the
-// drawing's row and column, and the move's number.
-pub data PlainMatch { move: Int, origin: Int, x_stone: u8, reply: (u8, Int, Int, Int)? }
+// `origin` is the top left of the cells that the drawing asks about. A reply has the player,
+// the drawing's row and column, and the move's number.
+pub data PlainMatch { move: Int, origin: Int, x_stone: u8, next: PlainNext }
+pub type PlainNext = reply(u8, Int, Int, Int) | broken(Int) | nothing
 
 // A drawing laid on a board that has been turned. `cells` has the real cell under each symbol, or
 // -1 where a wildcard hangs off the board.
@@ -74,25 +75,35 @@ pub fn plain_search(rows: [List<u8>], edges: Str, may_swap: Bool, moves: [u8]) -
 
   var found = List<PlainMatch>()
   for asked, ways in places {
-    move = positions.find_where(stones => asked.all(((cell, ok)) => ok.bytes.has(stones[cell])))
-      else continue
+    is_shown = positions.map(stones => asked.all(((cell, ok)) => ok.bytes.has(stones[cell])))
+    move = is_shown.find(true) else continue
     x_stone: u8 = if ways.any(way => way.x_stone == 'B') { 'B' } else { 'W' }
     left = asked.map(((cell, _)) => cell % 16).min() else panic("nothing is asked")
-    reply = first_reply(ways.filter(way => way.x_stone == x_stone), rows[0].size, moves, move)
-    found.push(PlainMatch { move, origin: asked[0].0 / 16 * 16 + left, x_stone, reply })
+    next =
+      next_after(move, ways.filter(way => way.x_stone == x_stone), rows[0].size, moves, is_shown)
+    found.push(PlainMatch { move, origin: asked[0].0 / 16 * 16 + left, x_stone, next })
   }
 
   found
 }
 
-fn first_reply(ways: [Placement], width: Int, moves: [u8], start: Int) -> (u8, Int, Int, Int)? {
+fn next_after(
+  start: Int,
+  ways: [Placement],
+  width: Int,
+  moves: [u8],
+  is_shown: [Bool],
+) -> PlainNext {
   for made in start..moves.size {
-    at = ways.filter_map(way => way.cells.find(Int(moves[made]))).min() else continue
-    is_x = (made % 2 == 0) == (ways[0].x_stone == 'B')
-    return (if is_x { 'X' } else { 'O' }, at / width, at % width, made + 1)
+    if ways.filter_map(way => way.cells.find(Int(moves[made]))).min() is some(at) {
+      is_x = (made % 2 == 0) == (ways[0].x_stone == 'B')
+      return :reply(if is_x { 'X' } else { 'O' }, at / width, at % width, made + 1)
+    }
+
+    if not is_shown[made + 1] { return :broken(made + 1) }
   }
 
-  none
+  :nothing
 }
 
 fn allowed(symbol: u8, x_stone: u8) -> Text {

@@ -22,10 +22,14 @@ pub fn match_line(wanted: Shape, game_number: Int, found: Match) -> Text {
   origin = found.sighting.origin
   far = wanted.variants[found.sighting.variant].pattern.far_corner()
   last = cell_at(row_of(origin) + far.row, column_of(origin) + far.column)
-  next = found.reply.map(reply => {
-    in_drawing = grid.name(cell_at(reply.row, reply.column))
-    "{reply.player.symbol} {in_drawing} ({grid.name(reply.cell)}, move {reply.move})"
-  })
+  next = match found.next {
+    :reply(reply) => {
+      in_drawing = grid.name(cell_at(reply.row, reply.column))
+      "{reply.player.symbol} {in_drawing} ({grid.name(reply.cell)}, move {reply.move})"
+    }
+    :broken(move) => "broken (move {move})"
+    :nothing => "none"
+  }
 
   match_row([
     "{game_number}",
@@ -33,7 +37,7 @@ pub fn match_line(wanted: Shape, game_number: Int, found: Match) -> Text {
     "{grid.name(origin)}-{grid.name(last)}",
     found.turn.label,
     if found.x_color is :black { "Black" } else { "White" },
-    next else "none",
+    next,
     found.winner?.symbol else "draw",
   ])
 }
@@ -68,10 +72,11 @@ pub fn summary(drawn: Drawing, totals: Totals) -> Text {
   text.add("in {counted(totals.games_matched, "game", "games")}.\n\n")
   played = continuations(drawn, totals)
   text.add(diagram(drawn, played))
-  "{text}\n{results_table(played, totals.unanswered, overall)}"
+  "{text}\n{results_table(played, totals)}"
 }
 
-fn results_table(played: [Continuation], unanswered: Tally, overall: Tally) -> Text {
+fn results_table(played: [Continuation], totals: Totals) -> Text {
+  overall = totals.overall()
   var rows: List<List<Text>> = [
     ["", "next", "matches", "share", "at once", "X won", "O won", "drawn"],
   ]
@@ -80,8 +85,10 @@ fn results_table(played: [Continuation], unanswered: Tally, overall: Tally) -> T
     rows.push(tally_row("{rank + 1}", label, it.tally, overall))
   }
 
-  if unanswered.matches() > 0 { rows.push(tally_row("", "none", unanswered, overall)) }
-  rows.push(tally_row("", "all", overall, overall))
+  for (label, tally) in [("broken", totals.broken), ("none", totals.unanswered), ("all", overall)] {
+    if tally.matches() > 0 { rows.push(tally_row("", label, tally, overall)) }
+  }
+
   unicode.format_table(rows, [:right, :left, :right, :right, :right, :right, :right, :right])
 }
 

@@ -4,7 +4,7 @@
 // that it looks at lies on the origin, and ands that with the origins that are left.
 import ./board { Board, mover }
 import ./games { Masks }
-import ./grid { Bitboard, Cell, cell_at, column_of, each_bit, has, has_bit, row_of, side }
+import ./grid { Bitboard, Cell, column_of, each_cell, has, has_bit, row_of, side, without }
 import ./shape { Pattern, Probe, Shape }
 
 // A bitboard for each Layer. The empty rows below it let one load do a shift by rows.
@@ -107,21 +107,34 @@ pub simd fn screen(wanted: Shape, masks: Masks, edit candidates: List<Candidate>
 // A variant's first appearance at an origin, once `move` moves had been made.
 pub data Sighting { move: Size, variant: Size, origin: Cell }
 
-// Lists where and when the candidates appear, in order of time. It uses up their origins.
+// A stone that was taken off the board by move number `move`.
+pub data Capture { move: Size, cell: Cell }
+
+// What a replay saw. Both lists are in order of time.
+pub data Events { sightings: List<Sighting> = [], captures: List<Capture> = [] }
+
+// Finds where and when the candidates appear. It uses up their origins.
 pub simd fn replay(
   wanted: Shape,
   moves: [Cell],
   edit candidates: List<Candidate>,
-  edit sightings: List<Sighting>,
+  edit events: Events,
 ) {
   var position = Board.new()
   useful = useful_moves(wanted, candidates)
-  sightings.clear()
+  events.sightings.clear()
+  events.captures.clear()
   for made in 0..=moves.size {
     if made > 0 {
       color = mover(made - 1)
       cell = moves[made - 1]
+      enemy_before = position.rows[Int(color.other())]
       captured = position.play(color, cell)
+      if captured > 0 {
+        each_cell(without(enemy_before, position.rows[Int(color.other())]), taken => {
+          events.captures.push(Capture { move: made, cell: taken })
+        })
+      }
 
       // A move can only complete the shape by adding one of its stones, or by freeing a cell.
       is_useful = has_bit(useful[Int(color)][row_of(cell)], column_of(cell))
@@ -132,16 +145,10 @@ pub simd fn replay(
     for edit candidate in candidates {
       found = matches(wanted.variants[candidate.variant].pattern, candidate.origins, stones)
       if is_empty(found) { continue }
-      for row in 0..side {
-        candidate.origins[row] &= ~found[row]
-        each_bit(found[row], column => {
-          sightings.push(Sighting {
-            move: made,
-            variant: candidate.variant,
-            origin: cell_at(row, column),
-          })
-        })
-      }
+      candidate.origins = without(candidate.origins, found)
+      each_cell(found, origin => {
+        events.sightings.push(Sighting { move: made, variant: candidate.variant, origin })
+      })
     }
   }
 }

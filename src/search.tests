@@ -13,9 +13,13 @@ fn search_for(drawn: Str, batch: Games, may_swap: Bool = true) -> Findings {
 fn replies(drawn: Str, record: Str) -> Text {
   search_for(drawn, records.parse(record)).listed
     .map(((_, found)) => {
-      reply =
-        found.reply.map(it => "{it.player.symbol} {grid.name(grid.cell_at(it.row, it.column))}")
-      "{reply else "nothing"}, {found.winner?.symbol else "nobody"} won"
+      next = match found.next {
+        :reply(it) => "{it.player.symbol} {grid.name(grid.cell_at(it.row, it.column))}"
+        :broken(move) => "broken by {move}"
+        :nothing => "nothing"
+      }
+
+      "{next}, {found.winner?.symbol else "nobody"} won"
     })
     .join("; ")
 }
@@ -29,6 +33,9 @@ test replies {
   "?XX?", "W h8 a1 i8 g8"              => "O a1, O won"  // This mirrors the last one.
   "XX?", "W h8 a1 i8 g8"               => "O c1, O won"
   "?XO?", "W h8 i8 a1 g8"              => "O a1, O won"  // X is Black, since it can be.
+  "###/#XO", "B a1 b1 c1 b1"           => "broken by 3, X won"
+  "####/#XO.", "B a1 b1 c1 b1"         => "X c1, X won"  // A capture from inside is a reply.
+  "###/#X?/#??", "B h8 b1 a1 h9 c1 a2" => "O b1, X won"  // Losing a wildcard's stone doesn't break it.
 }
 
 // Cuts a drawing out of a position in the game, so that it has a match, and then blurs it.
@@ -72,7 +79,11 @@ fn as_plain(found: Match) -> PlainMatch {
     move: found.sighting.move,
     origin: found.sighting.origin,
     x_stone: if found.x_color is :black { 'B' } else { 'W' },
-    reply: found.reply.map(it => (it.player.symbol[0], it.row, it.column, it.move)),
+    next: match found.next {
+      :reply(it) => :reply(it.player.symbol[0], it.row, it.column, it.move)
+      :broken(move) => :broken(move)
+      :nothing => :nothing
+    },
   }
 }
 
@@ -99,7 +110,9 @@ test "it finds just what the plain search does" (seed: u64, is_crowded: Bool, ma
   expect findings.totals.overall() == Tally {
     x_wins: expected.count(it => it.x_stone == 'B'),
     o_wins: expected.count(it => it.x_stone == 'W'),
-    at_once: expected.count(it => it.reply is some(reply) and reply.3 == it.move + 1),
+    at_once: expected.count(
+      it => it.next is :reply(_, _, _, move) | :broken(move) and move == it.move + 1
+    ),
   }
 }
 
@@ -115,4 +128,13 @@ test "turning the games doesn't change the statistics" (seed: u64) {
   (rows, edges) = cut_drawing(edit rng, batch.moves_of(0))
   drawn = drawing_text(rows, edges)
   expect search_for(drawn, turned).totals == search_for(drawn, batch).totals
+}
+
+test "no move is reported on top of one of the drawing's stones" (seed: u64) {
+  var rng = random.new(seed)
+  batch = generator.generate(rng.below(1000), 0, 4)
+  (rows, edges) = cut_drawing(edit rng, batch.moves_of(0))
+  for (_, found) in search_for(drawing_text(rows, edges), batch).listed {
+    expect not (found.next is :reply(it) and "XO*".bytes.has(rows[it.row][it.column]))
+  }
 }

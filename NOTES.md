@@ -21,3 +21,15 @@ SPEC.md is a short brief, so these were decided here.
 4. Following moves and results are reported in the orientation and colors of my drawing.
 5. A bad record or a damaged index is refused. It's never skipped, or searched as if it were sound.
 6. A million games are searched within seconds.
+
+## Other rules
+- A record's result is taken as it's written, since a player may have resigned. There are no passes.
+- Matches are printed as they're found. So a bad record late in a large file can come after some
+  have been listed, but no statistics are printed then.
+- Two matches are at the same place if they ask the same of the same cells. Wildcards don't count,
+  so `XX?` finds a pair of stones once, and `#X` finds a corner stone once.
+- If a place can be read with X as either color, as with `XO`, X is Black.
+- A shape with no stones may match the empty board, at move 0.
+- In the diagram, a cell that both players chose shows the better of their two ranks.
+- `show` reads only as far as the game that it shows, so it doesn't notice damage after that.
+- `index` refuses to save over the file that it's reading.

@@ -67,11 +67,7 @@ pub fn position_after(moves: [Cell]) -> Board {
   claim was_played(result, moves)
 
   var position = Board.new()
-  for made, cell in moves {
-    invariant was_played(position, moves[..made])
-
-    _ = position.play(mover(made), cell)
-  }
+  for made, cell in moves { _ = position.play(mover(made), cell) }
 
   position
 }

@@ -35,10 +35,11 @@ That prints:
         none      1,249    8.6%     0.0%  43.5%  45.6%  11.0%
         all      14,603  100.0%    68.4%  44.1%  46.2%   9.7%
 
-In game 32, the shape stood in the top right corner after move 7, with White as X. White then played
-o3, which is c2 in the drawing. To see that position, or to search without any files:
+In game 146, the shape stood in the top left corner after move 41, with White as X, and the next
+move captured one of its stones. Overall the commonest reply was O at the drawing's c2, and O went
+on to win 55.8% of those. To see game 146's position, or to search without any files:
 
-    tmp/shapes show tmp/games.index 32 --move 7
+    tmp/shapes show tmp/games.index 146 --move 41
     echo '?X?/X.X/?X?' | tmp/shapes search - --generate 100000
 
 `search` takes records or an index. `--all` lists every match, and `--fixed-colors` only lets X be
@@ -87,6 +88,7 @@ A million games take these times on four cores, in about 30 MB:
 | examples/corner.txt, in an index | 73% | 0.3 s |
 | The same, in records | 73% | 0.9 s |
 | `XXXXX` | 58% | 0.5 s |
+| `?X?/X.X/?X?` | 33% | 0.6 s |
 | `XO`, which has 28 million matches | none | 2 s |
 | `.`, which has 256 million | none | 6 s |
 

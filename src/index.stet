@@ -8,9 +8,10 @@ import bytes
 import io
 import xxh
 import ./games { Games }
+import ./input { Cursor, Span }
 
 // No game record can begin with this, or with any part of it.
-const signature: [u8] = [0x89, 'S', 'H', 'A', 'P', 'E', 'S', '1']
+pub const signature: [u8] = [0x89, 'S', 'H', 'A', 'P', 'E', 'S', '1']
 const header_size = 16
 
 pub data Damaged {}
@@ -19,68 +20,38 @@ fn checksum(contents: [u8], number: Size) -> u64 { xxh.xxh64(contents, u64(numbe
 
 pub fn encode(batch: Games) -> List<u8> { bytes.encode(batch) }
 
-pub type Writer { blocks_written: Size }
-
-pub fn Writer.start(add: fn([u8]) fails io.Error) -> Writer {
-  add(signature)
-  Writer { blocks_written: 0 }
+// The end of an index is a block with no contents.
+pub fn header(contents: [u8], number: Size) -> List<u8> {
+  concat([u64(contents.size).le_bytes(), checksum(contents, number).le_bytes()])
 }
 
-pub fn Writer.write(edit self, contents: [u8], add: fn([u8]) fails io.Error) {
-  add(u64(contents.size).le_bytes())
-  add(checksum(contents, @blocks_written).le_bytes())
-  add(contents)
-  @blocks_written += 1
+pub type Reader { blocks_read: Size }
+
+// Returns none, and consumes nothing, if the input isn't an index.
+pub fn Reader.open(edit cursor: Cursor, file: io.File?) -> Reader? {
+  if cursor.peek(file, signature.size) != signature { return none }
+  _ = cursor.cut(signature.size)
+  Reader { blocks_read: 0 }
 }
 
-pub fn Writer.finish(edit self, add: fn([u8]) fails io.Error) { @write([], add) }
+// A block that hasn't been read or checked yet.
+pub type Block { number: Size, checksum: u64, contents: Span }
 
-// Returns false, and consumes nothing, if the input isn't an index.
-pub fn skip_signature(edit input: io.Reader) -> Bool {
-  _ = input.fill(signature.size)
-  if not input.buffered().starts_with(signature) { return false }
-  input.skip(signature.size)
-  true
-}
-
-pub unique type Reader { input: io.Reader, blocks_read: Size, has_ended: Bool }
-
-// The input has to be just past the signature.
-pub fn Reader.new(take input: io.Reader) -> Reader {
-  Reader { input, blocks_read: 0, has_ended: false }
-}
-
-// A block that hasn't been checked yet.
-pub type Block { number: Size, checksum: u64, contents: List<u8> }
-
-pub fn Reader.next_block(edit self) -> Block? {
-  if @has_ended { return none }
-  header = @read(header_size)
-  size = Size.of(header.load_le64(0)) else fail Damaged {}
-  block = Block { number: @blocks_read, checksum: header.load_le64(8), contents: @read(size) }
+// Returns none after the last one, and mustn't be called again.
+pub fn Reader.next_block(edit self, edit cursor: Cursor, file: io.File?) -> Block? {
+  fields = (cursor.cut(header_size) else fail Damaged {}).bytes(file)
+  size = Size.of(fields.load_le64(0)) else fail Damaged {}
+  contents = cursor.cut(size) else fail Damaged {}
+  block = Block { number: @blocks_read, checksum: fields.load_le64(8), contents }
   @blocks_read += 1
   if size > 0 { return block }
-  if not block.is_sound() or @input.fill(1) > 0 { fail Damaged {} }
-  @has_ended = true
+  if block.checksum != checksum([], block.number) { fail Damaged {} }
+  if not cursor.peek(file, 1).is_empty() { fail Damaged {} }
   none
 }
 
-// The list grows only as bytes arrive, since a damaged size may be huge.
-fn Reader.read(edit self, size: Size) -> List<u8> {
-  var contents = List<u8>()
-  while contents.size < size {
-    count = min(@input.fill(1), size - contents.size)
-    if count == 0 { fail Damaged {} }
-    contents.extend(@input.buffered()[..count])
-    @input.skip(count)
-  }
-
-  contents
-}
-
-fn Block.is_sound(self) -> Bool { checksum(@contents, @number) == @checksum }
-
-pub fn Block.decode(self) -> Games {
-  if not @is_sound() { fail Damaged {} }
-  bytes.try_decode<Games>(@contents) else fail Damaged {}
+pub fn Block.decode(take self, file: io.File?) -> Games {
+  contents = (take @contents).bytes(file)
+  if checksum(contents, @number) != @checksum { fail Damaged {} }
+  bytes.try_decode<Games>(contents) else fail Damaged {}
 }

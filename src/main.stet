@@ -3,11 +3,11 @@ import cli
 import io
 import system
 import ./drawing
-import ./follow { Places }
 import ./index
+import ./listing
 import ./records
 import ./report
-import ./search { Totals }
+import ./saving
 import ./shape { Shape }
 import ./source { Source }
 
@@ -78,35 +78,7 @@ fn run_search(options: Search) {
   }
 
   most_listed = if options.all { Int.max_value() } else { options.list }
-  print_search(Shape(drawn, not options.fixed_colors), games, most_listed)
-}
-
-fn print_search(wanted: Shape, take games: Source, most_listed: Int) {
-  places = Places(wanted)
-  io.with_stdout(add => {
-    var totals = Totals.new(), listed = 0
-    loop {
-      room = most_listed - listed
-      results = games.next_results(batch => search.search(wanted, places, batch, room))
-      if results.is_empty() { break }
-      for findings in results {
-        for (game, found) in findings.listed.first_items(most_listed - listed) {
-          if listed == 0 { add(report.match_heading()) }
-          add(report.match_line(wanted, totals.games + game + 1, found))
-          listed += 1
-        }
-
-        totals.add(findings.totals)
-      }
-    }
-
-    unlisted = totals.overall().matches() - listed
-    if listed > 0 {
-      add(if unlisted > 0 { "...and {unlisted.with_commas()} more.\n\n" } else { "\n" })
-    }
-
-    add(report.summary(wanted.drawing, totals))
-  })
+  listing.print_search(Shape(drawn, not options.fixed_colors), games, most_listed)
 }
 
 fn show_game(take games: Source, number: Size, move: Size?) {
@@ -115,30 +87,9 @@ fn show_game(take games: Source, number: Size, move: Size?) {
   io.with_stdout(add => add(report.position(made)))
 }
 
-fn write_records(take games: Source, out: Path?) {
-  io.save_or_print(
-    out,
-    add => loop {
-      texts = games.next_results(records.format)
-      if texts.is_empty() { break }
-      for text in texts { add(text) }
-    },
-  )
-}
-
 fn write_index(input: Path?, out: Path) {
   if input is some(path) and io.is_same_file(path, out) { fail WrongArgument.out_is_input }
-  var games = source.open(input)
-  io.save_or_print(out, add => {
-    var writer = index.Writer.start(add)
-    loop {
-      blocks = games.next_results(index.encode)
-      if blocks.is_empty() { break }
-      for block in blocks { writer.write(block, add) }
-    }
-
-    writer.finish(add)
-  })
+  saving.save(source.open(input), :index, out)
 }
 
 fn run(command: Command) {
@@ -147,7 +98,7 @@ fn run(command: Command) {
     :show(games, number, options) => show_game(source.open(games.path()), number, options.move)
     :index(games, options) => write_index(games.path(), options.out.path())
     :generate(count, options) =>
-      write_records(source.generated(options.seed, count), options.out?.path())
+      saving.save(source.generated(options.seed, count), :records, options.out?.path())
   }
 }
 
@@ -163,6 +114,7 @@ fn main() -> u8 {
       records.BadRecord(bad) => complain(1, bad.message())
       index.Damaged(_) => complain(1, "the index is damaged or incomplete, so make it again")
       WrongArgument(wrong) => complain(2, wrong.message)
+      NoAnswer(_) => complain(2, "it was interrupted")
       io.Error(failure) => complain(2, "{failure}")
     }
   }

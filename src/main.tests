@@ -157,17 +157,13 @@ test "an index that's changed, cut short or added to is refused" with scenarios 
 }
 
 test "an index that has lost a block, or has two out of order, is refused" with scenarios {
-  var parts = List<List<u8>>()
-  var writer = index.Writer.start(piece => parts.push(copy piece))
-  for record in ["B a1", "W b2", "D c3"] {
-    var block = List<u8>()
-    writer.write(index.encode(records.parse(record)), piece => block.extend(piece))
-    parts.push(block)
+  var parts = [copy index.signature].list()
+  for number, record in ["B a1", "W b2", "D c3"] {
+    contents = index.encode(records.parse(record))
+    parts.push(index.header(contents, number) + contents)
   }
 
-  var end = List<u8>()
-  writer.finish(piece => end.extend(piece))
-  parts.push(end)
+  parts.push(index.header([], 3))
   with_tool(() => {
     write_file("whole", parts.flatten())
     expect run_command("search corner whole").stdout.starts_with("Searched 3 games.")

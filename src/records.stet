@@ -21,9 +21,9 @@ pub fn BadRecord.message(self) -> Text {
 
 // Reads whole lines, and replays each game to see that it's legal. A file may begin with a
 // byte-order mark.
-pub fn parse(text: [u8], first_line: Int = 1) -> Games {
-  var parsed = Games.new(), moves = List<Cell>(), line_number = first_line
-  unmarked = if first_line == 1 { text.strip_prefix("\u{feff}") else text } else { text }
+pub fn parse(text: [u8], starts_file: Bool = true) -> Games {
+  var parsed = Games.new(), moves = List<Cell>(), line_number = 1
+  unmarked = if starts_file { text.strip_prefix("\u{feff}") else text } else { text }
   for line in unmarked.split('\n') {
     (record, _comment) = line.cut('#')
     outcome = parse_game(record, edit moves) catch problem {

@@ -1,79 +1,121 @@
-// Where games come from. A source is read a piece at a time, so that memory doesn't grow with the
-// number of games, and the pieces are decoded and worked on by all cores.
+// Where games come from. A source is cut into pieces, so that memory doesn't grow with the number
+// of games, and all the cores read, decode and work on pieces at once.
+import cores
 import io
-import parallel
-import streams
-import system
 import ./games { Games }
 import ./generator
 import ./grid { Cell }
 import ./index
-import ./records
+import ./input { Cursor, Input, Span }
+import ./records { BadRecord }
 
-const games_per_piece = 4096
-const pieces_at_once = 16
+const games_per_piece = 2048
+const text_per_piece = 1 << 18
 
-pub unique type Source =
+pub unique type Source { file: io.File?, feed: Feed }
+
+unique type Feed =
   | generated(seed: Int, made: Size, count: Size)
-  | text(io.Reader, streams.LineReader)
-  | indexed(index.Reader)
+  | text(Cursor, has_begun: Bool)
+  | indexed(Cursor, index.Reader)
 
-pub fn generated(seed: Int, count: Size) -> Source { :generated(seed, 0, count) }
+pub fn generated(seed: Int, count: Size) -> Source {
+  Source { file: none, feed: :generated(seed, 0, count) }
+}
 
 // Opens records or an index, whichever the file has. It reads standard input if there's no path.
 pub fn open(path: Path?) -> Source {
-  var input = io.reader_or_stdin(path)
-  if index.skip_signature(edit input) { return :indexed(index.Reader(input)) }
-  :text(input, streams.LineReader.new_batching(system.no_limit))
+  var opened = input.open(path)
+  reader = index.Reader.open(edit opened.cursor, opened.file)
+  Input { file, cursor } = take opened
+  Source {
+    file,
+    feed: if reader is some(it) { :indexed(cursor, it) } else { :text(cursor, false) },
+  }
 }
 
-// A batch of games that hasn't been decoded yet.
+// A batch of games that hasn't been read or decoded yet.
 type Piece =
   | to_generate(seed: Int, first: Size, count: Size)
-  | lines(List<u8>, first_line: Int)
+  | lines(Span, starts_file: Bool)
   | block(index.Block)
 
-fn Source.next_piece(edit self) -> Piece? {
+fn Feed.next_piece(edit self, file: io.File?) -> Piece? {
   match edit self {
     :generated(seed, made, count) => {
-      if made == count { return none }
       first = made
       made = min(count, first + games_per_piece)
-      :to_generate(seed, first, made - first)
+      if made == first { none } else { :to_generate(seed, first, made - first) }
     }
-    :text(reader, lines) => {
-      first_line = lines.number + 1
-      has_more = lines.next(() => reader.next()) catch streams.LineTooLong(_) {
-        panic("lines have no limit")
+    :text(cursor, has_begun) => {
+      starts_file = not replace(edit has_begun, true)
+      if cursor.cut_lines(file, text_per_piece) is some(span) {
+        :lines(span, starts_file)
+      } else {
+        none
       }
-
-      if not has_more { return none }
-      :lines(lines.take_line_with_ending(), first_line)
     }
-    :indexed(reader) => :block(try reader.next_block())
+    :indexed(cursor, reader) => if reader.next_block(edit cursor, file) is some(block) {
+      :block(block)
+    } else {
+      none
+    }
   }
 }
 
-fn Piece.decode(self) -> Games {
-  match self {
-    :to_generate(seed, first, count) => generator.generate(seed, first, count)
-    :lines(text, first_line) => records.parse(text, first_line)
-    :block(block) => block.decode()
+// A piece doesn't know how many lines came before it, so it counts them from its own start.
+type Decoded<T> = sound(T, lines: Int) | bad(BadRecord)
+
+fn Piece.decode<T: Owned>(take self, file: io.File?, work: fn(Games) -> T) -> Decoded<T> {
+  match take self {
+    :to_generate(seed, first, count) => :sound(work(generator.generate(seed, first, count)), 0)
+    :lines(span, starts_file) => {
+      text = span.bytes(file)
+      batch = records.parse(text, starts_file) catch bad { return :bad(bad) }
+      :sound(work(batch), text.count(byte => byte == '\n'))
+    }
+    :block(block) => :sound(work(block.decode(file)), 0)
   }
 }
 
-// Returns the results of `work` on the next few batches, in order. There are none at the end.
-pub fn Source.next_results<T: Owned>(edit self, work: pure fn(Games) -> T) -> List<T> {
-  var pieces = List<Piece>()
-  while pieces.size < pieces_at_once and @next_piece() is some(piece) { pieces.push(piece) }
-  parallel.map(pieces, piece => work(piece.decode()))
+fn Decoded.checked<T: Owned>(take self, edit lines_read: Int) -> T {
+  match take self {
+    :sound(value, lines) => {
+      lines_read += lines
+      value
+    }
+    :bad(bad) => fail BadRecord { ..bad, line: lines_read + bad.line }
+  }
+}
+
+// Runs `work` on each batch of games, on all cores, and passes its results to `add` in order.
+pub fn Source.fold<R: Copy + Owned, S: Owned, E: Copy>(
+  take self,
+  take initial: S,
+  work: concurrent fn(Games) -> R,
+  add: concurrent fn(edit S, take R) fails E,
+) -> S {
+  Source { file, feed } = take self
+  ((total, _), _) = cores.fold_stream(
+    feed,
+    (edit rest) => rest.next_piece(file),
+    :in_order,
+    (initial, 0),
+    (take piece) => piece.decode(file, work),
+    (edit so_far, take decoded) => {
+      result = decoded.checked(edit so_far.1)
+      add(edit so_far.0, result)
+    },
+  )
+
+  total
 }
 
 // Reads on as far as one game. Games are numbered from 1.
 pub fn Source.moves_of(edit self, number: Size) -> List<Cell>? {
-  var to_skip = try Size.of(number - 1)
-  while @next_piece() is some(piece) {
-    batch = piece.decode()
+  var to_skip = try Size.of(number - 1), lines_read = 0
+  while @feed.next_piece(@file) is some(piece) {
+    batch = piece.decode(@file, it => copy it).checked(edit lines_read)
     if to_skip < batch.size() { return copy batch.moves_of(to_skip) }
     to_skip -= batch.size()
   }

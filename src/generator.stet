@@ -1,8 +1,15 @@
 // Makes up games between two casual players. They open in the corners, mostly answer close to the
 // last move, and like to capture, so the same shapes come up again and again.
+part generator_lanes
+
+import masks
 import random
+import ./boards { Boards, Effects, Moves, Words, lanes, zeros }
+import ./dice { Dice, Die, Throw }
+import ./order
+import ./transcripts { Transcripts }
 import ./board { Board, Color, mover }
-import ./games { Games, Outcome }
+import ./games { Outcome }
 import ./grid { Cell, Line, cell_at, column_of, row_of }
 
 const shortest_game = 30
@@ -23,9 +30,11 @@ const reply_steps: List<(Int, Int)> = quarter_of_steps.flat_map(((down, right)) 
 
 const step_count = u64(reply_steps.size)
 
-// A game depends only on the seed and its number, so batches can be made in any order.
-pub fn generate(seed: Int, first: Size, count: Size) -> Games {
-  var batch = Games.new(), moves = List<Cell>()
+const corner_cells: [Cell; 4] = [0x00, 0x0f, 0xf0, 0xff]
+
+// This defines the games. `generate` makes the same ones, much faster.
+fn plain_generate(seed: Int, first: Size, count: Size) -> Transcripts {
+  var batch = Transcripts {}, moves = List<Cell>()
   for number in first..first + count {
     var rng = random.stream(seed, number)
     outcome = play_game(edit rng, edit moves)
@@ -36,7 +45,7 @@ pub fn generate(seed: Int, first: Size, count: Size) -> Games {
 }
 
 fn play_game(edit rng: random.Rng, edit moves: List<Cell>) -> Outcome {
-  var position = Board.new(), captures = [0; 2], corners: [Cell; 4] = [0x00, 0x0f, 0xf0, 0xff]
+  var position = Board.new(), captures = [0; 2], corners = corner_cells
   rng.shuffle(edit corners)
   moves.clear()
   for made in 0..rng.between(shortest_game, longest_game) {
@@ -52,8 +61,11 @@ fn play_game(edit rng: random.Rng, edit moves: List<Cell>) -> Outcome {
     moves.push(cell)
   }
 
-  [by_black, by_white] = captures
-  if by_black > by_white { :black_won } else if by_white > by_black { :white_won } else { :drawn }
+  outcome_of(captures[0] - captures[1])
+}
+
+inline fn outcome_of(black_lead: Int) -> Outcome {
+  if black_lead > 0 { :black_won } else if black_lead < 0 { :white_won } else { :drawn }
 }
 
 fn choose_reply(edit rng: random.Rng, position: Board, color: Color, moves: [Cell]) -> Cell {

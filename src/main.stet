@@ -89,7 +89,7 @@ fn show_game(take games: Source, number: Size, move: Size?) {
 
 fn write_index(input: Path?, out: Path) {
   if input is some(path) and io.is_same_file(path, out) { fail WrongArgument.out_is_input }
-  saving.save(source.open(input), :index, out)
+  saving.save(:index(source.open(input)), out)
 }
 
 fn run(command: Command) {
@@ -97,8 +97,7 @@ fn run(command: Command) {
     :search(options) => run_search(options)
     :show(games, number, options) => show_game(source.open(games.path()), number, options.move)
     :index(games, options) => write_index(games.path(), options.out.path())
-    :generate(count, options) =>
-      saving.save(source.generated(options.seed, count), :records, options.out?.path())
+    :generate(count, options) => saving.save(:records(options.seed, count), options.out?.path())
   }
 }
 

@@ -1,7 +1,9 @@
 // Game records as text. Each line has a result and then the moves, as in `B d4 m13 d5`.
+import arrays
 import ./board { Board, mover }
 import ./games { Games, Outcome }
 import ./grid { Cell }
+import ./transcripts { Transcripts }
 
 // Moves are counted from 1.
 pub type Problem = no_result | not_a_cell(move: Int) | occupied(move: Int, cell: Cell)
@@ -54,15 +56,35 @@ fn parse_game(record: [u8], edit moves: List<Cell>) -> Outcome? {
   outcome
 }
 
-const spaced_names: List<Text> = List.filled_by(256, cell => " {grid.name(u8(cell))}")
+// A space and a cell's name take three or four bytes, which are kept with the first one lowest.
+const spaced_names: [u32; 256] =
+  arrays.filled_by(cell => { u32(" {grid.name(u8(cell))}".bytes.load_le64_padded()) })
 
-pub fn format(batch: Games) -> Text {
-  var text = ""
+pub fn format(batch: Transcripts) -> List<u8> {
+  var text = List.filled(4 * batch.moves.size + 2 * batch.size(), u8(0)), at: Size = 0
   for game, outcome in batch.outcomes {
-    text.add(outcome.letter)
-    for cell in batch.moves_of(game) { text.add(spaced_names[cell]) }
-    text.push('\n')
+    moves = batch.moves_of(game)
+    text[at] = outcome.letter[0]
+    at += 1 + format_moves(moves, edit text[at + 1..at + 1 + 4 * moves.size])
+    text[at] = '\n'
+    at += 1
   }
 
+  text.truncate(at)
   text
+}
+
+// Returns how many bytes it wrote.
+inline fn format_moves(moves: [Cell], edit text: [u8]) -> Size {
+  require text.size == 4 * moves.size
+
+  var at: Size = 0
+  for made, cell in moves {
+    invariant at <= 4 * made
+
+    text.store_le32(at, spaced_names[cell])
+    at += 3 + Int(cell >= grid.cell_at(9, 0))
+  }
+
+  at
 }

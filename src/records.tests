@@ -6,8 +6,8 @@ fn error_in(text: Str) -> Text {
 }
 
 test "comments, blank lines and any spacing are allowed" {
-  expect format(parse("# club night\r\n\n B  d4\tp16 # resigned\r\nD\nW a1"))
-    == "B d4 p16\nD\nW a1\n"
+  expect format(Transcripts.of(parse("# club night\r\n\n B  d4\tp16 # resigned\r\nD\nW a1")))
+    == "B d4 p16\nD\nW a1\n".bytes
   expect parse("").size() == 0
   expect parse("\u{feff}B a1").size() == 1
 }
@@ -32,5 +32,5 @@ test "what's written reads back" (drawn: List<(Outcome, List<u8>, u8)>) {
     batch.add(outcome, model.crowded_game(choices, corner))
   }
 
-  expect parse(format(batch)) == batch
+  expect parse(format(Transcripts.of(batch))) == batch
 }

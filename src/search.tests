@@ -118,7 +118,7 @@ test "it finds just what the plain search does" (seed: u64, is_crowded: Bool, ma
 
 test "turning the games doesn't change the statistics" (seed: u64) {
   var rng = random.new(seed), turned = Games.new()
-  batch = generator.generate(rng.below(1000), 0, 4)
+  batch = generator.generate(rng.below(1000), 0, 4).with_masks()
   for game, outcome in batch.outcomes {
     orientation = rng.below(8)
     turned.add(outcome, batch.moves_of(game)
@@ -132,7 +132,7 @@ test "turning the games doesn't change the statistics" (seed: u64) {
 
 test "no move is reported on top of one of the drawing's stones" (seed: u64) {
   var rng = random.new(seed)
-  batch = generator.generate(rng.below(1000), 0, 4)
+  batch = generator.generate(rng.below(1000), 0, 4).with_masks()
   (rows, edges) = cut_drawing(edit rng, batch.moves_of(0))
   for (_, found) in search_for(drawing_text(rows, edges), batch).listed {
     expect not (found.next is :reply(it) and "XO*".bytes.has(rows[it.row][it.column]))

@@ -9,18 +9,28 @@ import ./index
 import ./input { Cursor, Input, Span }
 import ./records { BadRecord }
 
-const games_per_piece = 2048
+const games_per_piece = 1024
 const text_per_piece = 1 << 18
+
+// The numbers of the games to generate.
+pub data Numbers { count: Size, handed_out: Size = 0 }
+
+// Returns the first number of the next piece, and how many it has.
+pub fn Numbers.next_range(edit self) -> (Size, Size)? {
+  first = @handed_out
+  @handed_out = min(@count, first + games_per_piece)
+  if @handed_out == first { none } else { (first, @handed_out - first) }
+}
 
 pub unique type Source { file: io.File?, feed: Feed }
 
 unique type Feed =
-  | generated(seed: Int, made: Size, count: Size)
+  | generated(seed: Int, Numbers)
   | text(Cursor, has_begun: Bool)
   | indexed(Cursor, index.Reader)
 
 pub fn generated(seed: Int, count: Size) -> Source {
-  Source { file: none, feed: :generated(seed, 0, count) }
+  Source { file: none, feed: :generated(seed, Numbers { count }) }
 }
 
 // Opens records or an index, whichever the file has. It reads standard input if there's no path.
@@ -42,10 +52,9 @@ type Piece =
 
 fn Feed.next_piece(edit self, file: io.File?) -> Piece? {
   match edit self {
-    :generated(seed, made, count) => {
-      first = made
-      made = min(count, first + games_per_piece)
-      if made == first { none } else { :to_generate(seed, first, made - first) }
+    :generated(seed, numbers) => {
+      (first, count) = try numbers.next_range()
+      :to_generate(seed, first, count)
     }
     :text(cursor, has_begun) => {
       starts_file = not replace(edit has_begun, true)
@@ -68,7 +77,8 @@ type Decoded<T> = sound(T, lines: Int) | bad(BadRecord)
 
 fn Piece.decode<T: Owned>(take self, file: io.File?, work: fn(Games) -> T) -> Decoded<T> {
   match take self {
-    :to_generate(seed, first, count) => :sound(work(generator.generate(seed, first, count)), 0)
+    :to_generate(seed, first, count) =>
+      :sound(work(generator.generate(seed, first, count).with_masks()), 0)
     :lines(span, starts_file) => {
       text = span.bytes(file)
       batch = records.parse(text, starts_file) catch bad { return :bad(bad) }

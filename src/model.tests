@@ -1,5 +1,6 @@
 // A slow and plain version of the rules, written from README.md's words, for tests to compare with.
 // It calls none of the program's code.
+import random
 
 // A position has a byte for each cell, in reading order: B, W or a period.
 pub fn empty_position() -> List<u8> { List.filled(256, '.') }
@@ -146,4 +147,22 @@ pub fn turned_cell(row: Int, column: Int, orientation: Int) -> Int {
   var at = (row, if orientation >= 4 { 15 - column } else { column })
   for _ in 0..orientation % 4 { at = (at.1, 15 - at.0) }
   16 * at.0 + at.1
+}
+
+// Makes a legal game in any rectangle of the board. `long_percent` of them are tried for hundreds
+// of moves.
+pub fn any_game(edit rng: random.Rng, long_percent: Int) -> List<u8> {
+  is_long = rng.below(100) < long_percent
+  height = rng.between(if is_long { 12 } else { 1 }, 16)
+  width = rng.between(if is_long { 12 } else { 1 }, if is_long or height < 5 { 16 } else { 6 })
+  corner = 16 * rng.below(17 - height) + rng.below(17 - width)
+  var position = empty_position(), moves = List<u8>()
+  for _ in 0..if is_long { rng.between(200, 700) } else { rng.below(100) } {
+    cell = u8(corner + 16 * rng.below(height) + rng.below(width))
+    if position[cell] != '.' { continue }
+    play(edit position, if moves.size % 2 == 0 { 'B' } else { 'W' }, cell)
+    moves.push(cell)
+  }
+
+  moves
 }

@@ -81,7 +81,7 @@ simd fn play_all(games: Transcripts, by_size: [u32], edit found: Histories) -> B
       found.sizes[game] = size
       if size == long { continue }
       found.starts[game] = u32(found.bytes.size)
-      found.bytes.extend(desk.drafts[lane][..flag_bytes + size])
+      found.bytes.extend(desk.drafts[lane][..flag_bytes + Int(size)])
     }
   }
 

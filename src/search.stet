@@ -87,7 +87,9 @@ pub fn search(wanted: Shape, places: Places, batch: Games, most_listed: Int) -> 
     totals.games_replayed += 1
     if not events.sightings.is_empty() { totals.games_matched += 1 }
     for sighting in events.sightings {
-      found = places.follow(wanted, sighting, moves, events.captures, batch.outcomes[game])
+      layout = places.layout_at(sighting.variant, sighting.origin)
+      sequel = layout.sequel_of(sighting, moves, events.captures)
+      found = layout.match_for(sighting, sequel, batch.outcomes[game])
       totals.count(found)
       if listed.size < most_listed { listed.push((game, found)) }
     }

@@ -99,7 +99,7 @@ inline fn fits_at(reading: Reading, origin: Cell) -> Bool {
 }
 
 // Says how far below and to the right of the origin a point of the drawing lies.
-fn from_origin(reading: Reading, point: Point) -> Point {
+pub fn from_origin(reading: Reading, point: Point) -> Point {
   claim in_drawing(reading, result) == point
 
   turned = reading.turn.apply(point)

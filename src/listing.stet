@@ -1,8 +1,7 @@
 // Runs a search on all cores, and prints its matches in order and then its statistics.
 import io
-import ./follow { Places }
 import ./report
-import ./search { Findings, Totals }
+import ./search { Findings, Query, Totals }
 import ./shape { Shape }
 import ./source { Source }
 
@@ -50,12 +49,12 @@ fn Listing.finish(take self, wanted: Shape) {
 }
 
 pub fn print_search(wanted: Shape, take games: Source, most_listed: Int) {
-  places = Places(wanted)
+  query = Query(wanted)
   with Room = Allowance { left: most_listed } {
     games
       .fold(
         Listing {},
-        batch => search.search(wanted, places, batch, Room.get()),
+        (take batch) => query.search(batch, Room.get()),
         (edit listing, take findings) => {
           listing.add(wanted, findings, most_listed)
           if not findings.listed.is_empty() { Room.set(most_listed - listing.listed) }

@@ -1,7 +1,10 @@
 // These tests run the real main on a simulated machine.
+import codec
 import server/scenarios {
   CommandResult, check_all_or_nothing, read_file, read_file_bytes, run_command, write_file,
 }
+import ./batch
+import ./transcripts { Transcripts }
 
 const club_games = """
   # The corner comes up in all but the third game.
@@ -122,6 +125,28 @@ test "an index gives the same report as its records" with scenarios {
   })
 }
 
+// The first version of the program saved this index of the club's first two games.
+const old_index = """
+  895348415045533183000000000000000e43e37553b82518843407d813d7292fbd461112021e2e2f42030662
+  c0113dc0850d62625004020000000000000000000000000000500004000000000000000000000000000062e9
+  100000004000800000000000000000000000000000000000000000000000000000e910000000000040000000
+  000000000000000000000000000000000000000000000000000000000000004bbea33613baafd5
+  """
+
+test "an index in the first version is still read and checked" with scenarios {
+  with_tool(() => {
+    var saved = codec.from_hex(old_index.replace("\n", "")) else panic("it's hex")
+    write_file("old", saved)
+    expected = run_command("search corner -", input: "B b2 c2 c1\nW o2 o3 p3")
+    expect run_command("search corner old") == expected
+    expect run_command("index old -o new") == CommandResult {}
+    expect run_command("search corner new") == expected
+    saved[40] ^= 1
+    write_file("old", saved)
+    expect run_command("search corner old").exit_code == 1
+  })
+}
+
 test "a failed index leaves the files as they were" with scenarios {
   with_tool(() => {
     expect run_command("index club -o ./club") == refusal(2, "--out is the file of games itself")
@@ -159,7 +184,8 @@ test "an index that's changed, cut short or added to is refused" with scenarios 
 test "an index that has lost a block, or has two out of order, is refused" with scenarios {
   var parts = [copy index.signature].list()
   for number, record in ["B a1", "W b2", "D c3"] {
-    contents = index.encode(records.parse(record))
+    contents =
+      (batch.pack(Transcripts.of(records.parse(record))) else panic("illegal")).into_bytes()
     parts.push(index.header(contents, number) + contents)
   }
 

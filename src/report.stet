@@ -85,7 +85,11 @@ fn results_table(played: [Continuation], totals: Totals) -> Text {
     rows.push(tally_row("{rank + 1}", label, it.tally, overall))
   }
 
-  for (label, tally) in [("broken", totals.broken), ("none", totals.unanswered), ("all", overall)] {
+  for (label, tally) in [
+    ("broken", totals.broken()),
+    ("none", totals.unanswered()),
+    ("all", overall),
+  ] {
     if tally.matches() > 0 { rows.push(tally_row("", label, tally, overall)) }
   }
 

@@ -49,7 +49,7 @@ fn make_parts(take contents: Contents) {
       (edit _nothing, take part) => send(part),
     )
     :index(games) =>
-      games.fold((), batch => index.encode(batch), (edit _nothing, take part) => send(part))
+      games.fold((), (take batch) => batch.into_bytes(), (edit _nothing, take part) => send(part))
   }
 
   queue.close(parts)

@@ -1,8 +1,12 @@
 // Searches a batch of games, and adds up what it finds.
-import ./follow { Match, Places, Player, Reply }
-import ./games { Games }
-import ./grid { Line, side }
-import ./scan { Candidate, Events }
+import ./batch { Batch }
+import ./follow { Layout, Match, Places, Player, Reply }
+import ./games { Outcome }
+import ./grid { Cell, Line, cell_count, side }
+import ./plan { Plan }
+import ./replay { Hit, Replayer }
+import ./scan { Candidate, Sighting }
+import ./screen { Survivors }
 import ./shape { Shape }
 
 // `at_once` counts the matches that were answered or broken by the very next move.
@@ -10,16 +14,11 @@ pub data Tally { x_wins: Int = 0, o_wins: Int = 0, draws: Int = 0, at_once: Int 
 
 pub fn Tally.matches(self) -> Int { @x_wins + @o_wins + @draws }
 
-fn Tally.count(edit self, found: Match) {
-  match found.winner {
-    some(:x) => @x_wins += 1
-    some(:o) => @o_wins += 1
-    none => @draws += 1
-  }
-
-  if found.next is :reply(Reply { move, .. }) | :broken(move) and move == found.sighting.move + 1 {
-    @at_once += 1
-  }
+inline fn Tally.count(edit self, x_won: Bool, o_won: Bool, is_at_once: Bool) {
+  @x_wins += Int(x_won)
+  @o_wins += Int(o_won)
+  @draws += Int(not (x_won | o_won))
+  @at_once += Int(is_at_once)
 }
 
 fn Tally.add(edit self, other: Tally) {
@@ -29,13 +28,15 @@ fn Tally.add(edit self, other: Tally) {
   @at_once += other.at_once
 }
 
+// There's a tally for each player's reply at each cell, and then these two.
+const unanswered_slot = 2 * cell_count
+const broken_slot = unanswered_slot + 1
+
 pub type Totals {
   pub readonly games: Int = 0,
   pub readonly games_replayed: Int = 0,
   pub readonly games_matched: Int = 0,
-  pub readonly broken: Tally = Tally {},
-  pub readonly unanswered: Tally = Tally {},
-  by_reply: List<Tally> = List.filled(2 * side * side, Tally {}),
+  tallies: List<Tally> = List.filled(broken_slot + 1, Tally {}),
 }
 
 pub fn Totals.new() -> Totals { Totals {} }
@@ -45,13 +46,15 @@ fn slot_of(player: Player, row: Line, column: Line) -> Size {
 }
 
 pub fn Totals.after(self, player: Player, row: Line, column: Line) -> Tally {
-  @by_reply[slot_of(player, row, column)]
+  @tallies[slot_of(player, row, column)]
 }
 
+pub fn Totals.broken(self) -> Tally { @tallies[broken_slot] }
+pub fn Totals.unanswered(self) -> Tally { @tallies[unanswered_slot] }
+
 pub fn Totals.overall(self) -> Tally {
-  var sum = @unanswered
-  sum.add(@broken)
-  for tally in @by_reply { sum.add(tally) }
+  var sum = Tally {}
+  for tally in @tallies { sum.add(tally) }
   sum
 }
 
@@ -59,41 +62,106 @@ pub fn Totals.add(edit self, other: Totals) {
   @games += other.games
   @games_replayed += other.games_replayed
   @games_matched += other.games_matched
-  @broken.add(other.broken)
-  @unanswered.add(other.unanswered)
-  for slot, tally in other.by_reply { @by_reply[slot].add(tally) }
+  for slot, tally in other.tallies { @tallies[slot].add(tally) }
 }
 
 fn Totals.count(edit self, found: Match) {
-  match found.next {
-    :reply(reply) => @by_reply[slot_of(reply.player, reply.row, reply.column)].count(found)
-    :broken(_) => @broken.count(found)
-    :nothing => @unanswered.count(found)
+  (slot, next_move) = match found.next {
+    :reply(Reply { player, row, column, move, .. }) => (slot_of(player, row, column), move)
+    :broken(move) => (broken_slot, move)
+    :nothing => (unanswered_slot, 0)
   }
+
+  @tallies[slot].count(found.winner == :x, found.winner == :o, next_move == found.sighting.move + 1)
+}
+
+// This counts a hit just as `count` would its match, but with no branch to mispredict.
+inline fn Totals.count_hit(edit self, hit: Hit, layout: Layout, outcome: u8) {
+  x_color = u8(Int(layout.x_color))
+  player = ((hit.next_move ^ 1) & 1) ^ x_color
+  reply_slot = cell_count * Int(player) + hit.spot.cell
+  other_slot = unanswered_slot + Int(hit.is_broken())
+  slot = other_slot + Int(hit.is_answered()) * (reply_slot - other_slot)
+  @tallies[slot].count(outcome == x_color, outcome == x_color ^ 1, hit.next_move == hit.move + 1)
 }
 
 // Each listed match comes after its game's position in the batch.
 pub data Findings { totals: Totals, listed: List<(Size, Match)> }
 
+// A shape, with all that's worked out about it before a search.
+pub type Query { pub readonly wanted: Shape, places: Places, plan: Plan }
+
+pub fn Query.new(take wanted: Shape) -> Query {
+  Query { places: Places(wanted), plan: Plan(wanted), wanted }
+}
+
 // Counts every match, and lists the first `most_listed`.
-pub fn search(wanted: Shape, places: Places, batch: Games, most_listed: Int) -> Findings {
-  var totals = Totals { games: batch.size() }, listed = List<(Size, Match)>()
-  var candidates = List<Candidate>(), events = Events {}
-  for game, masks in batch.masks {
-    scan.screen(wanted, masks, edit candidates)
-    if candidates.is_empty() { continue }
-    moves = batch.moves_of(game)
-    scan.replay(wanted, moves, edit candidates, edit events)
-    totals.games_replayed += 1
-    if not events.sightings.is_empty() { totals.games_matched += 1 }
-    for sighting in events.sightings {
-      layout = places.layout_at(sighting.variant, sighting.origin)
-      sequel = layout.sequel_of(sighting, moves, events.captures)
-      found = layout.match_for(sighting, sequel, batch.outcomes[game])
-      totals.count(found)
-      if listed.size < most_listed { listed.push((game, found)) }
-    }
+pub fn Query.search(self, batch: Batch, most_listed: Int) -> Findings {
+  var findings = Findings { totals: Totals { games: batch.size() }, listed: [] }
+  @search_groups(batch, most_listed > 0, edit findings)
+  for at, game in batch.long_positions {
+    @search_game(batch.long_games, at, game, most_listed > 0, edit findings)
   }
 
-  Findings { totals, listed }
+  findings.listed.sort_by(((game, found)) => {
+    (game, found.sighting.move, found.sighting.variant, found.sighting.origin)
+  })
+
+  findings.listed.truncate(most_listed)
+  findings
+}
+
+simd fn Query.search_groups(self, batch: Batch, is_listing: Bool, edit findings: Findings) {
+  var layers: screen.Layers = [0; 4 * cell_count], survivors = Survivors {}
+  var events = replay.Events.new(), replayer = Replayer.new()
+  for number in 0..batch.group_count() {
+    group = batch.group(number)
+    replayed = screen.screen(@wanted, group, edit layers, edit survivors)
+    if replayed == 0 { continue }
+    events.unpack(group)
+    outcomes = group.outcomes()
+    var matched: u64 = 0
+    replayer.run(@plan, @places, events, edit survivors, (hit, layout) => {
+      matched |= u64(1) << hit.lane
+      findings.totals.count_hit(hit, layout, outcomes[hit.lane])
+      if is_listing {
+        sighting = Sighting {
+          move: hit.move,
+          variant: screen.variant_of(hit.place),
+          origin: screen.origin_of(hit.place),
+        }
+
+        found = layout.match_for(sighting, hit.sequel(), Outcome.all[outcomes[hit.lane]])
+        findings.listed.push((group.position(hit.lane), found))
+      }
+    })
+
+    findings.totals.games_replayed += replayed.count_ones()
+    findings.totals.games_matched += matched.count_ones()
+  }
+}
+
+// Searches one game by itself, however long it is. It's at `position` in its batch.
+fn Query.search_game(
+  self,
+  among: games.Games,
+  game: Size,
+  position: Size,
+  is_listing: Bool,
+  edit findings: Findings,
+) {
+  var candidates = List<Candidate>(), events = scan.Events {}
+  scan.screen(@wanted, among.masks[game], edit candidates)
+  if candidates.is_empty() { return }
+  moves = among.moves_of(game)
+  scan.replay(@wanted, moves, edit candidates, edit events)
+  findings.totals.games_replayed += 1
+  if not events.sightings.is_empty() { findings.totals.games_matched += 1 }
+  for sighting in events.sightings {
+    layout = @places.layout_at(sighting.variant, sighting.origin)
+    sequel = layout.sequel_of(sighting, moves, events.captures)
+    found = layout.match_for(sighting, sequel, among.outcomes[game])
+    findings.totals.count(found)
+    if is_listing { findings.listed.push((position, found)) }
+  }
 }

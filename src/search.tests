@@ -3,15 +3,16 @@ import ./drawing
 import ./generator
 import ./model { PlainMatch }
 import ./records
+import ./transcripts { Transcripts }
 
-fn search_for(drawn: Str, batch: Games, may_swap: Bool = true) -> Findings {
-  wanted = Shape(drawing.parse(drawn), may_swap)
-  search(wanted, Places(wanted), batch, Int.max_value())
+fn search_for(drawn: Str, played: Transcripts, may_swap: Bool = true) -> Findings {
+  packed = batch.pack(played) else panic("the games are legal")
+  Query(Shape(drawing.parse(drawn), may_swap)).search(packed, Int.max_value())
 }
 
 // Lists each match's reply, at the drawing's cell, and its winner.
 fn replies(drawn: Str, record: Str) -> Text {
-  search_for(drawn, records.parse(record)).listed
+  search_for(drawn, Transcripts.of(records.parse(record))).listed
     .map(((_, found)) => {
       next = match found.next {
         :reply(it) => "{it.player.symbol} {grid.name(grid.cell_at(it.row, it.column))}"
@@ -39,14 +40,18 @@ test replies {
 }
 
 // Cuts a drawing out of a position in the game, so that it has a match, and then blurs it.
-fn cut_drawing(edit rng: random.Rng, moves: [u8]) -> (List<List<u8>>, Text) {
+fn cut_drawing(
+  edit rng: random.Rng,
+  moves: [u8],
+  most: (Int, Int) = (3, 4),
+) -> (List<List<u8>>, Text) {
   var position = model.empty_position()
   for made, cell in moves[..rng.below(moves.size + 1)] {
     model.play(edit position, if made % 2 == 0 { 'B' } else { 'W' }, cell)
   }
 
-  height = rng.between(1, 3)
-  width = rng.between(1, 4)
+  height = rng.between(1, most.0)
+  width = rng.between(1, most.1)
   near = Int(rng.choice(moves) else 0)
   top = (near / 16 - rng.below(height)).clamp(0, 16 - height)
   left = (near % 16 - rng.below(width)).clamp(0, 16 - width)
@@ -89,16 +94,16 @@ fn as_plain(found: Match) -> PlainMatch {
 
 test "it finds just what the plain search does" (seed: u64, is_crowded: Bool, may_swap: Bool) {
   set_time_limit(120s)
-  var rng = random.new(seed), batch = Games.new()
+  var rng = random.new(seed), played = Transcripts {}
   moves = if is_crowded {
     model.crowded_game(rng.bytes(rng.below(50)), u8(rng.below(4)))
   } else {
     copy generator.generate(rng.below(1000), 0, 1).moves_of(0)
   }
 
-  batch.add(:black_won, moves)
+  played.add(:black_won, moves)
   (rows, edges) = cut_drawing(edit rng, moves)
-  findings = search_for(drawing_text(rows, edges), batch, may_swap)
+  findings = search_for(drawing_text(rows, edges), played, may_swap)
   found = findings.listed.map(((_, each_one)) => as_plain(each_one))
   expected = model.plain_search(rows, edges, may_swap, moves)
   expect expected.size > 0
@@ -117,24 +122,50 @@ test "it finds just what the plain search does" (seed: u64, is_crowded: Bool, ma
 }
 
 test "turning the games doesn't change the statistics" (seed: u64) {
-  var rng = random.new(seed), turned = Games.new()
-  batch = generator.generate(rng.below(1000), 0, 4).with_masks()
-  for game, outcome in batch.outcomes {
+  var rng = random.new(seed), turned = Transcripts {}
+  played = generator.generate(rng.below(1000), 0, 4)
+  for game, outcome in played.outcomes {
     orientation = rng.below(8)
-    turned.add(outcome, batch.moves_of(game)
+    turned.add(outcome, played.moves_of(game)
       .map(cell => { u8(model.turned_cell(cell / 16, cell % 16, orientation)) }))
   }
 
-  (rows, edges) = cut_drawing(edit rng, batch.moves_of(0))
+  (rows, edges) = cut_drawing(edit rng, played.moves_of(0))
   drawn = drawing_text(rows, edges)
-  expect search_for(drawn, turned).totals == search_for(drawn, batch).totals
+  expect search_for(drawn, turned).totals == search_for(drawn, played).totals
 }
 
 test "no move is reported on top of one of the drawing's stones" (seed: u64) {
   var rng = random.new(seed)
-  batch = generator.generate(rng.below(1000), 0, 4).with_masks()
-  (rows, edges) = cut_drawing(edit rng, batch.moves_of(0))
-  for (_, found) in search_for(drawing_text(rows, edges), batch).listed {
+  played = generator.generate(rng.below(1000), 0, 4)
+  (rows, edges) = cut_drawing(edit rng, played.moves_of(0))
+  for (_, found) in search_for(drawing_text(rows, edges), played).listed {
     expect not (found.next is :reply(it) and "XO*".bytes.has(rows[it.row][it.column]))
   }
+}
+
+// Searches each game by itself, as a long one is.
+fn Query.search_singly(self, played: Transcripts) -> Findings {
+  var findings = Findings { totals: Totals { games: played.size() }, listed: [] }
+  masked = played.with_masks()
+  for game in 0..played.size() { @search_game(masked, game, game, true, edit findings) }
+  findings
+}
+
+test "searching in lanes finds the same as searching each game" (seed: u64, may_swap: Bool) {
+  set_time_limit(120s)
+  var rng = random.new(seed)
+  var played = generator.generate(rng.below(1000), 0, rng.between(1, 8))
+  for _ in 0..rng.below(if rng.chance(0.2) { 100 } else { 8 }) {
+    played.add(Outcome.all[rng.below(3)], model.any_game(edit rng, 5))
+  }
+
+  most = if rng.chance(0.3) { 16 } else { 5 }
+  (rows, edges) = cut_drawing(edit rng, played.moves_of(rng.below(played.size())), (most, most))
+  query = Query(Shape(drawing.parse(drawing_text(rows, edges)), may_swap))
+  packed = batch.pack(played) else panic("the games are legal")
+  expected = query.search_singly(played)
+  expect query.search(packed, Int.max_value()) == expected
+  expect query.search(packed, 3)
+    == Findings { ..expected, listed: copy expected.listed.first_items(3) }
 }

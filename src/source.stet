@@ -2,7 +2,8 @@
 // of games, and all the cores read, decode and work on pieces at once.
 import cores
 import io
-import ./games { Games }
+import ./batch { Batch }
+import ./transcripts { Transcripts }
 import ./generator
 import ./grid { Cell }
 import ./index
@@ -75,18 +76,20 @@ fn Feed.next_piece(edit self, file: io.File?) -> Piece? {
 // A piece doesn't know how many lines came before it, so it counts them from its own start.
 type Decoded<T> = sound(T, lines: Int) | bad(BadRecord)
 
-fn Piece.decode<T: Owned>(take self, file: io.File?, work: fn(Games) -> T) -> Decoded<T> {
+fn Piece.decode<T: Owned>(take self, file: io.File?, work: fn(take Batch) -> T) -> Decoded<T> {
   match take self {
     :to_generate(seed, first, count) =>
-      :sound(work(generator.generate(seed, first, count).with_masks()), 0)
+      :sound(work(packed(generator.generate(seed, first, count))), 0)
     :lines(span, starts_file) => {
       text = span.bytes(file)
-      batch = records.parse(text, starts_file) catch bad { return :bad(bad) }
-      :sound(work(batch), text.count(byte => byte == '\n'))
+      parsed = records.parse(text, starts_file) catch bad { return :bad(bad) }
+      :sound(work(packed(Transcripts.of(parsed))), text.count(byte => byte == '\n'))
     }
     :block(block) => :sound(work(block.decode(file)), 0)
   }
 }
+
+fn packed(played: Transcripts) -> Batch { batch.pack(played) else panic("the games are legal") }
 
 fn Decoded.checked<T: Owned>(take self, edit lines_read: Int) -> T {
   match take self {
@@ -102,7 +105,7 @@ fn Decoded.checked<T: Owned>(take self, edit lines_read: Int) -> T {
 pub fn Source.fold<R: Copy + Owned, S: Owned, E: Copy>(
   take self,
   take initial: S,
-  work: concurrent fn(Games) -> R,
+  work: concurrent fn(take Batch) -> R,
   add: concurrent fn(edit S, take R) fails E,
 ) -> S {
   Source { file, feed } = take self
@@ -125,9 +128,9 @@ pub fn Source.fold<R: Copy + Owned, S: Owned, E: Copy>(
 pub fn Source.moves_of(edit self, number: Size) -> List<Cell>? {
   var to_skip = try Size.of(number - 1), lines_read = 0
   while @feed.next_piece(@file) is some(piece) {
-    batch = piece.decode(@file, it => copy it).checked(edit lines_read)
-    if to_skip < batch.size() { return copy batch.moves_of(to_skip) }
-    to_skip -= batch.size()
+    games = piece.decode(@file, (take it) => it).checked(edit lines_read)
+    if to_skip < games.size() { return games.moves_of(to_skip) }
+    to_skip -= games.size()
   }
 
   none

@@ -1,0 +1,252 @@
+// Replays the games that pass the screening, with a place in a game in each lane of a vector.
+// Each lane has a bitboard of the cells at its place, which plan.stet describes.
+import masks
+import ./batch { Group }
+import ./follow { Layout, Places, Sequel, Spot }
+import ./grid { Cell }
+import ./plan { Plan, Plane, elsewhere, transposed }
+import ./rows { Lane, Row, lanes, look_up, zeros }
+import ./screen { Place, Survivors, most_places }
+
+// A row for each event, and one for after the last. Any byte can be an index.
+type ByEvent = [Row; 256]
+
+const blank: ByEvent = [zeros; 256]
+
+// An event settles what came after a match if its cell's Role is at least its kind.
+const past_the_end: u8 = 0
+const a_move: u8 = 1
+const a_capture: u8 = 2
+
+// A group's events, with a lane for each game. `moves` has the number of each event's move. A shape
+// can't appear midway through a move, or past the end. The flags have all their bits set or none.
+pub type Events {
+  pub readonly count: u8 = 0,
+  pub readonly cells: ByEvent = blank,
+  pub readonly kinds: ByEvent = blank,
+  moves: ByEvent = blank,
+  is_white: ByEvent = blank,
+  is_midway: ByEvent = blank,
+}
+
+pub inline fn Events.new() -> Events { Events {} }
+
+pub inline fn Events.unpack(edit self, group: Group) {
+  sizes = group.sizes()
+  var made = zeros, is_capture = zeros
+  @count = u8(group.steps)
+  for event in 0..group.steps {
+    cells = group.cells(event)
+    goes_on = group.goes_on(event)
+    for k in 0..lanes {
+      is_over = u8.wrap(event) >= sizes[k]
+      made[k] +%= 1 +% is_capture[k]
+      @cells[event][k] = cells[k]
+      @kinds[event][k] = if is_over { past_the_end } else { a_move -% is_capture[k] }
+      @moves[event][k] = if is_over { 0 } else { made[k] }
+      @is_white[event][k] = ((made[k] & 1) -% 1) ^ is_capture[k]
+      is_capture[k] = if (goes_on >> k) & 1 != 0 { 0xff } else { 0 }
+      @is_midway[event][k] = if is_over { 0xff } else { is_capture[k] }
+    }
+  }
+
+  @kinds[group.steps] = [past_the_end; lanes]
+  @moves[group.steps] = zeros
+}
+
+// A match, and the event that came after it. `spot` is that event's cell in the drawing.
+pub data Hit {
+  lane: Lane,
+  place: Place,
+  move: u8,
+  kind: u8,
+  next_move: u8,
+  next_cell: Cell,
+  spot: Spot,
+}
+
+pub inline fn Hit.is_answered(self) -> Bool { @kind == a_move }
+pub inline fn Hit.is_broken(self) -> Bool { @kind == a_capture }
+
+pub fn Hit.sequel(self) -> Sequel {
+  if @is_answered() { return :played(@next_move, @next_cell) }
+  if @is_broken() { :captured(@next_move) } else { :nothing }
+}
+
+// Space to work in. A candidate is a place in one game, with the game's lane as its low byte.
+pub type Replayer {
+  candidates: [u32; most_places + lanes] = [0; most_places + lanes],
+  offsets: ByEvent = blank,
+  is_o: ByEvent = blank,
+  unmet: ByEvent = blank,
+}
+
+pub inline fn Replayer.new() -> Replayer { Replayer {} }
+
+// Visits each first appearance among the survivors, in no useful order. It uses them up.
+pub inline fn Replayer.run(
+  edit self,
+  plan: Plan,
+  places: Places,
+  events: Events,
+  edit survivors: Survivors,
+  visit: fn(Hit, Layout),
+) {
+  var waiting: Size = 0
+  while survivors.count > 0 {
+    // This takes one game from each place, since a loop for each would often be mispredicted.
+    var left: Size = 0
+    for at in 0..survivors.count {
+      (place, games) = (survivors.places[at], survivors.games[at])
+      @candidates[waiting + at] = (u32(place) << 8) | u32(games.trailing_zeros())
+      others = games & (games -% 1)
+      (survivors.places[left], survivors.games[left]) = (place, others)
+      left += Int(others != 0)
+    }
+
+    waiting += survivors.count
+    survivors.count = left
+    while waiting >= lanes or (left == 0 and waiting > 0) {
+      count = min(waiting, lanes)
+      waiting -= count
+      @run_lanes(plan, places, events, waiting, count, visit)
+    }
+  }
+}
+
+const never_seen: u8 = 255
+
+inline fn Replayer.run_lanes(
+  edit self,
+  plan: Plan,
+  places: Places,
+  events: Events,
+  first: Size,
+  count: Size,
+  visit: fn(Hit, Layout),
+) {
+  var games = zeros, origins = zeros, variants = zeros
+  chosen = @candidates[first..first + lanes]
+  for k in 0..lanes {
+    games[k] = u8.wrap(chosen[k])
+    origins[k] = u8.wrap(chosen[k] >> 8)
+    variants[k] = u8.wrap(chosen[k] >> 16)
+  }
+
+  bases = @turn_back(plan, events, games, variants, origins)
+  if plan.needs_stones {
+    for plane in plan.planes { @replay_plane(plane, events.count) }
+  }
+
+  (seen_at, stop_at) = @find_matches(plan, events.count, bases)
+  var found =
+    masks.bitmask_x64(k => seen_at[k] != never_seen) & (u64.max_value() >> (lanes - count))
+  while found != 0 {
+    k = found.trailing_zeros()
+    found &= found - 1
+    lane = Int(games[k] & 63)
+    layout = places.layout_at(variants[k], origins[k])
+
+    // The lanes only stopped at an event near the drawing, which usually settles it.
+    var next = stop_at[k], spot = layout.spot_at(origins[k], events.cells[next][lane])
+    while Int(spot.role) < events.kinds[next][lane] {
+      next += 1
+      spot = layout.spot_at(origins[k], events.cells[next][lane])
+    }
+
+    hit = Hit {
+      lane,
+      place: (u16(variants[k]) << 8) | origins[k],
+      move: events.moves[seen_at[k]][lane],
+      kind: events.kinds[next][lane],
+      next_move: events.moves[next][lane],
+      next_cell: events.cells[next][lane],
+      spot,
+    }
+
+    visit(hit, layout)
+  }
+}
+
+// Gives each lane its game's events, as offsets from the drawing's origin and in its colors.
+// Returns where that origin is, on the board that has been turned back.
+inline fn Replayer.turn_back(
+  edit self,
+  plan: Plan,
+  events: Events,
+  games: Row,
+  variants: Row,
+  origins: Row,
+) -> Row {
+  transposes = look_up(plan.transposes, variants)
+  swaps_colors = look_up(plan.swaps_colors, variants)
+  flips = look_up(plan.flips, variants)
+  corners = look_up(plan.corners, variants)
+  var bases = zeros
+  for k in 0..lanes {
+    bases[k] = turned(origins[k] +% corners[k], transposes[k], flips[k])
+  }
+
+  for event in 0..Int(events.count) {
+    cells = look_up(events.cells[event], games)
+    is_white = look_up(events.is_white[event], games)
+    for k in 0..lanes {
+      @offsets[event][k] = turned(cells[k], transposes[k], flips[k]) -% bases[k]
+      @is_o[event][k] = is_white[k] ^ swaps_colors[k]
+    }
+
+    @unmet[event] = look_up(events.is_midway[event], games)
+  }
+
+  bases
+}
+
+inline fn turned(cell: Cell, transposes: u8, flips: u8) -> Cell {
+  (if transposes != 0 { transposed(cell) } else { cell }) ^ flips
+}
+
+// Plays the events on one byte of each lane's bitboard, and notes when it has a bit set.
+inline fn Replayer.replay_plane(edit self, plane: Plane, event_count: u8) {
+  (bits, first, for_x, for_o) = (plane.bits, plane.first, plane.for_x, plane.for_o)
+  var unmet = [plane.at_start; lanes]
+  for event in 0..Int(event_count) {
+    var cells = zeros
+    for k in 0..lanes { cells[k] = min(@offsets[event][k] -% first, elsewhere) }
+    touched = look_up(bits, cells)
+    for k in 0..lanes {
+      is_o = @is_o[event][k]
+      unmet[k] ^= touched[k] & ((for_o & is_o) | (for_x & ~is_o))
+      @unmet[event][k] |= unmet[k]
+    }
+  }
+}
+
+// Returns the event at which each lane's shape first appears, and the next event within the
+// drawing's reach. A shape with no stones is there from the start.
+inline fn Replayer.find_matches(self, plan: Plan, event_count: u8, bases: Row) -> (Row, Row) {
+  // The reach is cut to the board. Its cells are then those up to `last`, in columns up to `width`.
+  var to_corner = zeros, last = zeros, width = zeros
+  for k in 0..lanes {
+    (row, column) = (bases[k] >> 4, bases[k] & 15)
+    (up, left) = (min(row, plan.reach.up), min(column, plan.reach.left))
+    to_corner[k] = (up <<% 4) | left
+    width[k] = left +% min(column ^ 15, plan.reach.right)
+    last[k] = ((up +% min(row ^ 15, plan.reach.down)) <<% 4) | width[k]
+  }
+
+  var seen_at = [never_seen; lanes], stop_at = zeros
+  var next_stop = [event_count; lanes], now = [event_count; lanes]
+  for event in reverse 0..Int(event_count) {
+    for k in 0..lanes {
+      now[k] -%= 1
+      is_there = @unmet[event][k] == 0
+      seen_at[k] = if is_there { now[k] } else { seen_at[k] }
+      stop_at[k] = if is_there { next_stop[k] } else { stop_at[k] }
+      cell = @offsets[event][k] +% to_corner[k]
+      is_near = (cell <= last[k]) & (cell & 15 <= width[k])
+      next_stop[k] = if is_near { now[k] } else { next_stop[k] }
+    }
+  }
+
+  if plan.needs_stones { (seen_at, stop_at) } else { ([event_count; lanes], next_stop) }
+}

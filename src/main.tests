@@ -4,7 +4,6 @@ import server/scenarios {
   CommandResult, check_all_or_nothing, read_file, read_file_bytes, run_command, write_file,
 }
 import ./batch
-import ./transcripts { Transcripts }
 
 const club_games = """
   # The corner comes up in all but the third game.
@@ -184,8 +183,7 @@ test "an index that's changed, cut short or added to is refused" with scenarios 
 test "an index that has lost a block, or has two out of order, is refused" with scenarios {
   var parts = [copy index.signature].list()
   for number, record in ["B a1", "W b2", "D c3"] {
-    contents =
-      (batch.pack(Transcripts.of(records.parse(record))) else panic("illegal")).into_bytes()
+    contents = (batch.pack(records.parse(record)) else panic("illegal")).into_bytes()
     parts.push(index.header(contents, number) + contents)
   }
 

@@ -1,8 +1,11 @@
 // Game records as text. Each line has a result and then the moves, as in `B d4 m13 d5`.
 import arrays
+import masks
+import ./batch { Batch }
 import ./board { Board, mover }
-import ./games { Games, Outcome }
+import ./games { Outcome }
 import ./grid { Cell }
+import ./rows { Row, lanes }
 import ./transcripts { Transcripts }
 
 // Moves are counted from 1.
@@ -22,13 +25,32 @@ pub fn BadRecord.message(self) -> Text {
 }
 
 // Reads whole lines, and replays each game to see that it's legal. A file may begin with a
-// byte-order mark.
-pub fn parse(text: [u8], starts_file: Bool = true) -> Games {
-  var parsed = Games.new(), moves = List<Cell>(), line_number = 1
-  unmarked = if starts_file { text.strip_prefix("\u{feff}") else text } else { text }
-  for line in unmarked.split('\n') {
-    (record, _comment) = line.cut('#')
-    outcome = parse_game(record, edit moves) catch problem {
+// byte-order mark. Returns the games, and how many newlines there were.
+pub fn read_batch(text: [u8], starts_file: Bool) -> (Batch, Int) {
+  if transcribe(unmarked(text, starts_file)) is some((played, newlines))
+      and batch.pack(played) is some(packed) {
+    return (packed, newlines)
+  }
+
+  _ = parse(text, starts_file)
+  panic("the plain parser finds every mistake")
+}
+
+fn unmarked(text: [u8], starts_file: Bool) -> [u8] {
+  if starts_file { text.strip_prefix("\u{feff}") else text } else { text }
+}
+
+// The plain parser, which says what the first mistake is.
+pub fn parse(text: [u8], starts_file: Bool = true) -> Transcripts {
+  var parsed = Transcripts {}, moves = List<Cell>(), line_number = 1
+  for line in unmarked(text, starts_file).split('\n') {
+    var position = Board.new()
+    moves.clear()
+    outcome = parse_line(line, cell => {
+      if not position.is_free(cell) { fail Problem.occupied(moves.size + 1, cell) }
+      _ = position.play(mover(moves.size), cell)
+      moves.push(cell)
+    }) catch problem {
       fail BadRecord { line: line_number, problem }
     }
 
@@ -40,20 +62,112 @@ pub fn parse(text: [u8], starts_file: Bool = true) -> Games {
 }
 
 // Returns none for a blank line.
-fn parse_game(record: [u8], edit moves: List<Cell>) -> Outcome? {
-  var words = record.words(), position = Board.new()
+inline fn parse_line(line: [u8], play: fn(Cell) fails Problem) -> Outcome? {
+  (record, _comment) = line.cut('#')
+  var words = record.words(), made = 0
   first = try words.next()
-  outcome =
-    Outcome.all.first_where(each_one => each_one.letter.bytes == first) else fail Problem.no_result
-  moves.clear()
+  [letter] = first else fail Problem.no_result
+  outcome = outcome_for(letter) else fail Problem.no_result
   while words.next() is some(word) {
-    cell = grid.parse_cell(word) else fail Problem.not_a_cell(moves.size + 1)
-    if not position.is_free(cell) { fail Problem.occupied(moves.size + 1, cell) }
-    _ = position.play(mover(moves.size), cell)
-    moves.push(cell)
+    made += 1
+    play(grid.parse_cell(word) else fail Problem.not_a_cell(made))
   }
 
   outcome
+}
+
+const outcomes_by_letter: [Outcome?; 256] = arrays.filled_by(letter => {
+  Outcome.all.first_where(outcome => outcome.letter[0] == letter)
+})
+
+inline fn outcome_for(letter: u8) -> Outcome? { outcomes_by_letter[letter] }
+
+// Reads the games without replaying them, and counts the newlines. Returns none if there's a
+// mistake.
+simd fn transcribe(text: [u8]) -> (Transcripts, Int)? {
+  // A move takes at least three bytes, and moves are written a row at a time.
+  var played = Transcripts { moves: List.filled(text.size / 3 + lanes, 0) }
+  var at: Size = 0, made: Size = 0, newlines = 0
+  while at < text.size {
+    var outcome = outcome_for(text[at]), end: Size = 0
+    if outcome is not none and usual_moves(text, at + 1, edit played.moves[made..]) is some(found) {
+      made += found.0
+      end = found.1
+    } else {
+      end = at + text[at..].find_or_end('\n')
+      outcome = parse_line(text[at..end], cell => {
+        played.moves[made] = cell
+        made += 1
+      }) catch _ {
+        return none
+      }
+    }
+
+    if outcome is some(known) {
+      played.outcomes.push(known)
+      played.ends.push(made)
+    }
+
+    newlines += Int(end < text.size)
+    at = end + 1
+  }
+
+  played.moves.truncate(made)
+  (played, newlines)
+}
+
+// A move that starts in a row's last lane is told by the four bytes after it.
+const window = lanes + 4
+
+// Reads the rest of a line that has just one space before each move, a row of bytes at a time.
+// Returns how many moves it has and where its newline is. It returns none for any other line, and
+// near the end of the text.
+inline fn usual_moves(text: [u8], start: Size, edit moves: [Cell]) -> (Size, Size)? {
+  var at = start, count: Size = 0
+  if text.size - at < window or text[at] > ' ' { return none }
+  loop {
+    if text.size - at < window { return none }
+    bytes = text[at..at + window]
+    var cells = rows.zeros, next = rows.zeros, faults = rows.zeros
+    for k in 0..lanes {
+      column = bytes[k + 1] -% 'a'
+      (digit, second_digit) = (bytes[k + 2] -% '1', bytes[k + 3] -% '0')
+      is_short = bytes[k + 3] <= ' '
+      long_fault = digit | second_digit.saturating_sub(6) | bytes[k + 4].saturating_sub(' ')
+      faults[k] = (column & 0xf0) | if is_short { digit.saturating_sub(8) } else { long_fault }
+      cells[k] = ((if is_short { digit } else { second_digit +% 9 }) <<% 4) | column
+      next[k] = u8(k) + if is_short { 3 } else { 4 }
+    }
+
+    controls = masks.bitmask_x64(k => bytes[k] < ' ')
+    spaces = masks.bitmask_x64(k => bytes[k] == ' ') & (controls -% 1) & ~controls
+    if spaces & masks.bitmask_x64(k => faults[k] != 0) != 0 { return none }
+    rows.store(edit moves, count, rows.look_up(cells, chain(u8(spaces.trailing_zeros()), next)))
+    count += spaces.count_ones()
+    if controls != 0 {
+      end = at + controls.trailing_zeros()
+      newline = end + Int(text[end] == '\r')
+      return if text[newline] == '\n' { (count, newline) } else { none }
+    }
+
+    at += lanes
+  }
+}
+
+// Returns `first`, the lane that's next after it, the one after that and so on, in 32 lanes. Each
+// pass doubles the length of a jump.
+inline fn chain(first: u8, next: Row) -> Row {
+  var reached = [first; lanes], jump = next
+  for bit in 0..5 {
+    farther = rows.look_up(jump, reached)
+    for k in 0..lanes {
+      reached[k] = if (k >> bit) & 1 == 1 { farther[k] } else { reached[k] }
+    }
+
+    jump = rows.look_up(jump, jump)
+  }
+
+  reached
 }
 
 // A space and a cell's name take three or four bytes, which are kept with the first one lowest.

@@ -1,3 +1,4 @@
+import random
 import ./model
 
 fn error_in(text: Str) -> Text {
@@ -6,7 +7,7 @@ fn error_in(text: Str) -> Text {
 }
 
 test "comments, blank lines and any spacing are allowed" {
-  expect format(Transcripts.of(parse("# club night\r\n\n B  d4\tp16 # resigned\r\nD\nW a1")))
+  expect format(parse("# club night\r\n\n B  d4\tp16 # resigned\r\nD\nW a1"))
     == "B d4 p16\nD\nW a1\n".bytes
   expect parse("").size() == 0
   expect parse("\u{feff}B a1").size() == 1
@@ -22,15 +23,61 @@ test error_in {
 }
 
 test "a game's masks keep the stones that were captured" {
-  [black, white] = parse("B a1 b1 c1 p16 b1").masks[0]
+  [black, white] = parse("B a1 b1 c1 p16 b1").with_masks().masks[0]
   expect black[0] == 0b111 and white[0] == 0b010 and white[15] == 0x8000
 }
 
 test "what's written reads back" (drawn: List<(Outcome, List<u8>, u8)>) {
-  var batch = Games.new()
+  var played = Transcripts {}
   for (outcome, choices, corner) in drawn {
-    batch.add(outcome, model.crowded_game(choices, corner))
+    played.add(outcome, model.crowded_game(choices, corner))
   }
 
-  expect parse(format(Transcripts.of(batch))) == batch
+  expect parse(format(played)) == played
+}
+
+// Returns the games that are read, or the message for the mistake.
+fn reading(read_games: fn() -> List<List<Cell>> fails BadRecord) -> Text {
+  "{read_games() catch bad { return bad.message() }}"
+}
+
+const noise = "  \t\r\n\n#BWDXapq`01679:\u{0}\u{e9}"
+
+test "reading in rows agrees with the plain parser, whatever is changed" (seed: u64, changes: u8) {
+  var rng = random.new(seed), played = Transcripts {}
+  for _ in 0..rng.between(1, 5) {
+    played.add(Outcome.all[rng.below(3)], model.any_game(edit rng, 2))
+  }
+
+  var text = format(played)
+  if rng.chance(0.2) { text = text.replace("\n", "\r\n") }
+  for _ in 0..changes % 3 {
+    at = rng.below(text.size)
+    if rng.chance(0.5) { text.remove(at) }
+    if rng.chance(0.8) or text.is_empty() { text.insert(at, noise[rng.below(noise.size)]) }
+  }
+
+  if rng.chance(0.5) { text.extend("#".repeat(70)) }
+  fast = reading(() => {
+    (packed, newlines) = read_batch(text, true)
+    expect newlines == text.count(byte => byte == '\n')
+    expect transcribe(text)?.0 == parse(text)
+    List.filled_by(packed.size(), game => packed.moves_of(game))
+  })
+
+  expect fast == reading(() => {
+    plain = parse(text)
+    List.filled_by(plain.size(), game => copy plain.moves_of(game))
+  })
+}
+
+test "a row takes just the words that are cells" {
+  var moves = [u8(0); 128]
+  for letter in "`apq".bytes {
+    for digits in ["", "0", "1", "9", ":", "1/", "10", "16", "17", "20", "01", "100", "1a1"] {
+      word = concat([[letter], digits])
+      found = usual_moves(concat([" ", word, "\n".repeat(70)]), 0, edit moves)
+      expect (if found is none { none } else { moves[0] }) == grid.parse_cell(word)
+    }
+  }
 }

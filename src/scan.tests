@@ -3,7 +3,11 @@ import ./records
 
 fn candidates_in(drawn: Str, record: Str) -> List<Candidate> {
   var candidates = List<Candidate>()
-  screen(Shape(drawing.parse(drawn), true), records.parse(record).masks[0], edit candidates)
+  screen(
+    Shape(drawing.parse(drawn), true),
+    records.parse(record).with_masks().masks[0],
+    edit candidates,
+  )
   candidates
 }
 

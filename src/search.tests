@@ -12,7 +12,7 @@ fn search_for(drawn: Str, played: Transcripts, may_swap: Bool = true) -> Finding
 
 // Lists each match's reply, at the drawing's cell, and its winner.
 fn replies(drawn: Str, record: Str) -> Text {
-  search_for(drawn, Transcripts.of(records.parse(record))).listed
+  search_for(drawn, records.parse(record)).listed
     .map(((_, found)) => {
       next = match found.next {
         :reply(it) => "{it.player.symbol} {grid.name(grid.cell_at(it.row, it.column))}"

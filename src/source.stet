@@ -82,8 +82,8 @@ fn Piece.decode<T: Owned>(take self, file: io.File?, work: fn(take Batch) -> T) 
       :sound(work(packed(generator.generate(seed, first, count))), 0)
     :lines(span, starts_file) => {
       text = span.bytes(file)
-      parsed = records.parse(text, starts_file) catch bad { return :bad(bad) }
-      :sound(work(packed(Transcripts.of(parsed))), text.count(byte => byte == '\n'))
+      (games, lines) = records.read_batch(text, starts_file) catch bad { return :bad(bad) }
+      :sound(work(games), lines)
     }
     :block(block) => :sound(work(block.decode(file)), 0)
   }

@@ -22,6 +22,14 @@ pub type Next = reply(Reply) | broken(move: Size) | nothing
 // A sighting, as the student reads it. A drawn game has no winner.
 pub data Match { sighting: Sighting, turn: Turn, x_color: Color, next: Next, winner: Player? }
 
+// Returns the number of the move that came next, or else of the one that made the shape.
+pub inline fn Match.last_move(self) -> Size {
+  match @next {
+    :reply(Reply { move, .. }) | :broken(move) => move
+    :nothing => @sighting.move
+  }
+}
+
 // What a cell of the board is to the drawing. The shape needs a stone at some of its cells.
 pub type Role = outside | open | stone
 

@@ -56,7 +56,7 @@ pub inline fn Events.unpack(edit self, group: Group) {
 
 // A match, and the event that came after it. `spot` is that event's cell in the drawing.
 pub data Hit {
-  lane: Lane,
+  lane: u8 where it < lanes,
   place: Place,
   move: u8,
   kind: u8,
@@ -144,7 +144,7 @@ inline fn Replayer.run_lanes(
   while found != 0 {
     k = found.trailing_zeros()
     found &= found - 1
-    lane = Int(games[k] & 63)
+    lane = games[k] & 63
     layout = places.layout_at(variants[k], origins[k])
 
     // The lanes only stopped at an event near the drawing, which usually settles it.

@@ -97,21 +97,39 @@ pub fn Query.new(take wanted: Shape) -> Query {
 
 // Counts every match, and lists the first `most_listed`.
 pub fn Query.search(self, batch: Batch, most_listed: Int) -> Findings {
-  var findings = Findings { totals: Totals { games: batch.size() }, listed: [] }
-  @search_groups(batch, most_listed > 0, edit findings)
+  var totals = Totals { games: batch.size() }, hits = List<GameHit>()
+  @search_groups(batch, most_listed > 0, edit totals, edit hits)
+  hits.sort_by_int(it => (Int(it.game) << 20) | (Int(it.hit.move) << 12) | it.hit.place)
+  listed = hits.first_items(most_listed).map(it => (Size(it.game), @match_for(it)))
+  var findings = Findings { totals, listed }
   for at, game in batch.long_positions {
     @search_game(batch.long_games, at, game, most_listed > 0, edit findings)
   }
 
-  findings.listed.sort_by(((game, found)) => {
-    (game, found.sighting.move, found.sighting.variant, found.sighting.origin)
-  })
+  if not batch.long_positions.is_empty() {
+    findings.listed.sort_by_int(((game, _)) => game)
+    findings.listed.truncate(most_listed)
+  }
 
-  findings.listed.truncate(most_listed)
   findings
 }
 
-simd fn Query.search_groups(self, batch: Batch, is_listing: Bool, edit findings: Findings) {
+data GameHit { game: u32, outcome: u8, hit: Hit }
+
+inline fn Query.match_for(self, found: GameHit) -> Match {
+  hit = found.hit
+  (variant, origin) = (screen.variant_of(hit.place), screen.origin_of(hit.place))
+  sighting = Sighting { move: hit.move, variant, origin }
+  @places.layout_at(variant, origin).match_for(sighting, hit.sequel(), Outcome.all[found.outcome])
+}
+
+simd fn Query.search_groups(
+  self,
+  batch: Batch,
+  is_listing: Bool,
+  edit totals: Totals,
+  edit hits: List<GameHit>,
+) {
   var layers: screen.Layers = [0; 4 * cell_count], survivors = Survivors {}
   var events = replay.Events.new(), replayer = Replayer.new()
   for number in 0..batch.group_count() {
@@ -123,21 +141,14 @@ simd fn Query.search_groups(self, batch: Batch, is_listing: Bool, edit findings:
     var matched: u64 = 0
     replayer.run(@plan, @places, events, edit survivors, (hit, layout) => {
       matched |= u64(1) << hit.lane
-      findings.totals.count_hit(hit, layout, outcomes[hit.lane])
+      totals.count_hit(hit, layout, outcomes[hit.lane])
       if is_listing {
-        sighting = Sighting {
-          move: hit.move,
-          variant: screen.variant_of(hit.place),
-          origin: screen.origin_of(hit.place),
-        }
-
-        found = layout.match_for(sighting, hit.sequel(), Outcome.all[outcomes[hit.lane]])
-        findings.listed.push((group.position(hit.lane), found))
+        hits.push(GameHit { game: group.position(hit.lane), outcome: outcomes[hit.lane], hit })
       }
     })
 
-    findings.totals.games_replayed += replayed.count_ones()
-    findings.totals.games_matched += matched.count_ones()
+    totals.games_replayed += replayed.count_ones()
+    totals.games_matched += matched.count_ones()
   }
 }
 

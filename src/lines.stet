@@ -1,0 +1,144 @@
+// The lines that list a batch's matches. They're what `report.match_line` gives, but put together
+// from tables, since there may be millions.
+//
+// A core writes them before it's known how many games came earlier, so they're numbered later.
+import arrays
+import ./follow { Match }
+import ./grid { Cell, cell_at }
+import ./report
+import ./shape { Shape }
+import ./turn { Turn }
+
+// Up to eight bytes of text, with the first one lowest and spaces after the last.
+data Word { bytes: u64, size: u8 }
+
+fn word(text: Str) -> Word {
+  Word { bytes: text.pad_end(8).bytes.load_le64(0), size: u8(text.size) }
+}
+
+const cell_names: [Word; 256] = arrays.filled_by(cell => word(grid.name(u8(cell))))
+const move_numbers: [Word; 256] = arrays.filled_by(move => word("{move}".pad_start(4)))
+const closing_moves: [Word; 256] = arrays.filled_by(move => word("{move})"))
+const dash = word("-")
+const opening = word(" (")
+const move_label = word(", move ")
+const players = [word("X "), word("O ")]
+const broken = [word("broken ("), word("move ")]
+const no_next = word("none")
+const x_colors = [word("Black"), word("White")]
+const winners = [word("X\n"), word("O\n"), word("draw\n")]
+
+const turn_labels: [[u8; 20]; 8] = arrays.filled_by(turn => {
+  label = Turn.all[turn].label.pad_end(20)
+  arrays.filled_by(at => label[at])
+})
+
+// Where the columns start.
+const number_width = 8
+const move_at = 10
+const place_at = 16
+const turn_at = 25
+const color_at = 46
+const next_at = 53
+const winner_at = 81
+const line_room = 96
+
+// `starts` has where each line begins, and then where the last one ends.
+pub type Lines { text: List<u8>, starts: List<Size>, games: List<Size> }
+
+pub fn Lines.size(self) -> Size { @games.size }
+
+// For each variant, the offset from its origin to the last cell of its place.
+pub fn far_corners(wanted: Shape) -> List<Cell> {
+  wanted.variants.map(variant => {
+    far = variant.pattern.far_corner()
+    cell_at(far.row, far.column)
+  })
+}
+
+pub fn Lines.new(wanted: Shape, corners: [Cell], listed: [(Size, Match)]) -> Lines {
+  var text = List.filled(line_room * listed.size, u8(' ')), starts = List<Size>(), end: Size = 0
+  starts.reserve(listed.size + 1)
+  for (_, found) in listed {
+    starts.push(end)
+    if found.last_move() < move_numbers.size {
+      end += write_line(found, corners[found.sighting.variant], edit text[end..end + line_room])
+    } else {
+      line = report.match_line(wanted, 0, found)
+      text.grow_by(line.size, ' ')
+      text[end..end + line.size].copy_from(line)
+      end += line.size
+    }
+  }
+
+  starts.push(end)
+  Lines { text, starts, games: listed.map(((game, _)) => game) }
+}
+
+inline fn put(edit line: [u8], at: Size, text: Word) -> Size {
+  line.store_le64(at, text.bytes)
+  at + text.size
+}
+
+// The line has to be all spaces. Returns its size.
+inline fn write_line(found: Match, corner: Cell, edit line: [u8]) -> Size {
+  origin = found.sighting.origin
+  _ = put(edit line, move_at, move_numbers[found.sighting.move])
+  var at = put(edit line, place_at, cell_names[origin])
+  at = put(edit line, at, dash)
+  _ = put(edit line, at, cell_names[origin + corner])
+  line[turn_at..turn_at + 20].copy_from(turn_labels[Int(found.turn)])
+  _ = put(edit line, color_at, x_colors[Int(found.x_color)])
+  match found.next {
+    :reply(reply) => {
+      at = put(edit line, next_at, players[Int(reply.player)])
+      at = put(edit line, at, cell_names[cell_at(reply.row, reply.column)])
+      at = put(edit line, at, opening)
+      at = put(edit line, at, cell_names[reply.cell])
+      at = put(edit line, at, move_label)
+      _ = put(edit line, at, closing_moves[reply.move])
+    }
+    :broken(move) => {
+      at = put(edit line, next_at, broken[0])
+      at = put(edit line, at, broken[1])
+      _ = put(edit line, at, closing_moves[move])
+    }
+    :nothing => _ = put(edit line, next_at, no_next)
+  }
+
+  winner = winners[if found.winner is some(player) { Int(player) } else { 2 }]
+  put(edit line, winner_at, winner)
+}
+
+// Returns the first `count` lines. The batch's first game has the number `first_game`.
+pub fn Lines.numbered(take self, first_game: Int, count: Size) -> List<u8> {
+  var text = take @text
+  if count > 0 and first_game + @games[count - 1] >= 100_000_000 {
+    var wider = List<u8>()
+    for line in 0..count {
+      wider.extend("{first_game + @games[line]}".pad_start(number_width))
+      wider.extend(text[@starts[line] + number_width..@starts[line + 1]])
+    }
+
+    return wider
+  }
+
+  for line in 0..count {
+    text.store_le64(@starts[line], padded_digits(u64(first_game + @games[line])))
+  }
+
+  text.truncate(@starts[count])
+  text
+}
+
+// Splits a number into halves, quarters and then digits, all at once. Leading zeros become spaces.
+inline fn padded_digits(number: u64) -> u64 {
+  require 1 <= number < 100_000_000
+
+  fours = (number / 10_000) | ((number % 10_000) << 32)
+  hundreds = ((fours * 5243) >> 19) & 0x0000_007f_0000_007f
+  twos = hundreds | ((fours - 100 * hundreds) << 16)
+  tens = ((twos * 103) >> 10) & 0x000f_000f_000f_000f
+  digits = tens | ((twos - 10 * tens) << 8)
+  digits | 0x2020_2020_2020_2020 | (0x1010_1010_1010_1010 <<% (digits.trailing_zeros() & 56))
+}

@@ -3,10 +3,10 @@
 import masks
 import ./batch { Group }
 import ./follow { Layout, Places, Sequel, Spot }
-import ./grid { Cell }
+import ./grid { Cell, cell_count }
 import ./plan { Plan, Plane, elsewhere, transposed }
 import ./rows { Lane, Row, lanes, look_up, zeros }
-import ./screen { Place, Survivors, most_places }
+import ./screen { Band, Kept, band_size, most_bands }
 
 // A row for each event, and one for after the last. Any byte can be an index.
 type ByEvent = [Row; 256]
@@ -15,7 +15,7 @@ const blank: ByEvent = [zeros; 256]
 
 // An event settles what came after a match if its cell's Role is at least its kind.
 const past_the_end: u8 = 0
-const a_move: u8 = 1
+pub const a_move: u8 = 1
 const a_capture: u8 = 2
 
 // A group's events, with a lane for each game. `moves` has the number of each event's move. A shape
@@ -54,6 +54,12 @@ pub inline fn Events.unpack(edit self, group: Group) {
   @moves[group.steps] = zeros
 }
 
+// A variant's number and an origin.
+pub type Place = u16
+
+pub inline fn variant_of(place: Place) -> u8 { u8(place >> 8) }
+pub inline fn origin_of(place: Place) -> Cell { u8.wrap(place) }
+
 // A match, and the event that came after it. `spot` is that event's cell in the drawing.
 pub data Hit {
   lane: u8 where it < lanes,
@@ -73,43 +79,61 @@ pub fn Hit.sequel(self) -> Sequel {
   if @is_broken() { :captured(@next_move) } else { :nothing }
 }
 
-// Space to work in. A candidate is a place in one game, with the game's lane as its low byte.
+// Space to work in. Each of the `places` has its `games`, until they've become `candidates`.
+// A candidate is a place in one game, with the game's lane as its low byte.
 pub type Replayer {
+  places: [Place; most_places] = [0; most_places],
+  games: [u64; most_places] = [0; most_places],
   candidates: [u32; most_places + lanes] = [0; most_places + lanes],
   offsets: ByEvent = blank,
   is_o: ByEvent = blank,
   unmet: ByEvent = blank,
 }
 
+const most_places = most_bands * band_size
+
 pub inline fn Replayer.new() -> Replayer { Replayer {} }
 
-// Visits each first appearance among the survivors, in no useful order. It uses them up.
+// Visits each first appearance at the places that were kept, in no useful order.
 pub inline fn Replayer.run(
   edit self,
   plan: Plan,
-  places: Places,
+  layouts: Places,
   events: Events,
-  edit survivors: Survivors,
+  bands: [Band],
+  kept: [Kept],
   visit: fn(Hit, Layout),
 ) {
-  var waiting: Size = 0
-  while survivors.count > 0 {
+  var count: Size = 0, waiting: Size = 0
+  for number, band in bands {
+    games = kept[number]
+    first = u16(cell_count * band.variant + band_size * band.quarter)
+    var origins = masks.bitmask_x64(at => games[at] != 0)
+    while origins != 0 {
+      at = origins.trailing_zeros()
+      origins &= origins - 1
+      (@places[count], @games[count]) = (first + u16(at), games[at])
+      count += 1
+    }
+  }
+
+  while count > 0 {
     // This takes one game from each place, since a loop for each would often be mispredicted.
     var left: Size = 0
-    for at in 0..survivors.count {
-      (place, games) = (survivors.places[at], survivors.games[at])
+    for at in 0..count {
+      (place, games) = (@places[at], @games[at])
       @candidates[waiting + at] = (u32(place) << 8) | u32(games.trailing_zeros())
       others = games & (games -% 1)
-      (survivors.places[left], survivors.games[left]) = (place, others)
+      (@places[left], @games[left]) = (place, others)
       left += Int(others != 0)
     }
 
-    waiting += survivors.count
-    survivors.count = left
-    while waiting >= lanes or (left == 0 and waiting > 0) {
-      count = min(waiting, lanes)
-      waiting -= count
-      @run_lanes(plan, places, events, waiting, count, visit)
+    waiting += count
+    count = left
+    while waiting >= lanes or (count == 0 and waiting > 0) {
+      used = min(waiting, lanes)
+      waiting -= used
+      @run_lanes(plan, layouts, events, waiting, used, visit)
     }
   }
 }
@@ -119,7 +143,7 @@ const never_seen: u8 = 255
 inline fn Replayer.run_lanes(
   edit self,
   plan: Plan,
-  places: Places,
+  layouts: Places,
   events: Events,
   first: Size,
   count: Size,
@@ -145,7 +169,7 @@ inline fn Replayer.run_lanes(
     k = found.trailing_zeros()
     found &= found - 1
     lane = games[k] & 63
-    layout = places.layout_at(variants[k], origins[k])
+    layout = layouts.layout_at(variants[k], origins[k])
 
     // The lanes only stopped at an event near the drawing, which usually settles it.
     var next = stop_at[k], spot = layout.spot_at(origins[k], events.cells[next][lane])

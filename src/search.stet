@@ -6,7 +6,8 @@ import ./grid { Cell, Line, cell_count, side }
 import ./plan { Plan }
 import ./replay { Hit, Replayer }
 import ./scan { Candidate, Sighting }
-import ./screen { Survivors }
+import ./screen { Band, band_size, most_bands }
+import ./sieve { Sieve, Times }
 import ./shape { Shape }
 
 // `at_once` counts the matches that were answered or broken by the very next move.
@@ -89,10 +90,17 @@ inline fn Totals.count_hit(edit self, hit: Hit, layout: Layout, outcome: u8) {
 pub data Findings { totals: Totals, listed: List<(Size, Match)> }
 
 // A shape, with all that's worked out about it before a search.
-pub type Query { pub readonly wanted: Shape, places: Places, plan: Plan }
+pub type Query {
+  pub readonly wanted: Shape,
+  places: Places,
+  plan: Plan,
+  bands: List<Band>,
+  sieve: Sieve,
+}
 
 pub fn Query.new(take wanted: Shape) -> Query {
-  Query { places: Places(wanted), plan: Plan(wanted), wanted }
+  bands = screen.bands_of(wanted)
+  Query { places: Places(wanted), plan: Plan(wanted), sieve: Sieve(wanted, bands), bands, wanted }
 }
 
 // Counts every match, and lists the first `most_listed`.
@@ -118,7 +126,7 @@ data GameHit { game: u32, outcome: u8, hit: Hit }
 
 inline fn Query.match_for(self, found: GameHit) -> Match {
   hit = found.hit
-  (variant, origin) = (screen.variant_of(hit.place), screen.origin_of(hit.place))
+  (variant, origin) = (replay.variant_of(hit.place), replay.origin_of(hit.place))
   sighting = Sighting { move: hit.move, variant, origin }
   @places.layout_at(variant, origin).match_for(sighting, hit.sequel(), Outcome.all[found.outcome])
 }
@@ -130,16 +138,20 @@ simd fn Query.search_groups(
   edit totals: Totals,
   edit hits: List<GameHit>,
 ) {
-  var layers: screen.Layers = [0; 4 * cell_count], survivors = Survivors {}
-  var events = replay.Events.new(), replayer = Replayer.new()
+  var layers: screen.Layers = [0; 4 * cell_count], kept = [[u64(0); band_size]; most_bands]
+  var events = replay.Events.new(), replayer = Replayer.new(), times = Times.new()
   for number in 0..batch.group_count() {
     group = batch.group(number)
-    replayed = screen.screen(@wanted, group, edit layers, edit survivors)
-    if replayed == 0 { continue }
+    passed = screen.screen(@wanted, @bands, group, edit layers, edit kept)
+    if passed == 0 { continue }
     events.unpack(group)
+    if @sieve.pays(kept[..@bands.size], group.steps, @plan.planes.size) {
+      @sieve.thin_out(events, edit times, edit kept)
+    }
+
     outcomes = group.outcomes()
     var matched: u64 = 0
-    replayer.run(@plan, @places, events, edit survivors, (hit, layout) => {
+    replayer.run(@plan, @places, events, @bands, kept, (hit, layout) => {
       matched |= u64(1) << hit.lane
       totals.count_hit(hit, layout, outcomes[hit.lane])
       if is_listing {
@@ -147,7 +159,7 @@ simd fn Query.search_groups(
       }
     })
 
-    totals.games_replayed += replayed.count_ones()
+    totals.games_replayed += passed.count_ones()
     totals.games_matched += matched.count_ones()
   }
 }

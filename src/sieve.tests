@@ -1,0 +1,37 @@
+import random
+import ./batch
+import ./drawing
+import ./follow { Places }
+import ./generator
+import ./model
+import ./plan { Plan }
+import ./replay { Hit, Replayer }
+
+const drawings = [
+  "X.", ".X./XO.", "X.X", ".../.*./...", "###/#.X/#o.", "X.../...O", "X./../../../../.O",
+]
+
+test "the sieve drops places, but never a match" (seed: u64) {
+  var rng = random.new(seed), played = generator.generate(rng.below(1000), 0, 2)
+  for _ in 0..3 { played.add(:drawn, model.any_game(edit rng, 0)) }
+  packed = batch.pack(played) else panic("the games are legal")
+  wanted = Shape(drawing.parse(drawings[rng.below(drawings.size)]), true)
+  bands = screen.bands_of(wanted)
+  var layers: screen.Layers = [0; 4 * cell_count], events = Events.new(), replayer = Replayer.new()
+  var kept = List.filled(bands.size, [u64(0); band_size])
+  _ = screen.screen(wanted, bands, packed.group(0), edit layers, edit kept)
+  events.unpack(packed.group(0))
+
+  // An earlier group may have left any times behind.
+  var thinned = copy kept, times = Times.new()
+  times.first.fill(u8(rng.below(256)))
+  Sieve(wanted, bands).thin_out(events, edit times, edit thinned)
+  [before, after] = [kept, thinned].map(places => {
+    var hits = List<Hit>()
+    replayer.run(Plan(wanted), Places(wanted), events, bands, places, (hit, _) => hits.push(hit))
+    hits.sorted_by(hit => (hit.lane, hit.place))
+  }) else panic("there are two")
+
+  expect after == before
+  expect wanted.drawing.marks.size != 9 or thinned != kept
+}

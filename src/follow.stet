@@ -33,58 +33,68 @@ pub inline fn Match.last_move(self) -> Size {
 // What a cell of the board is to the drawing. The shape needs a stone at some of its cells.
 pub type Role = outside | open | stone
 
-// `cell` is the drawing's cell, in the orientation `turn`. It takes four bytes, to be quick to
-// index.
-pub data Spot { role: Role = :outside, turn: Turn = :as_drawn, cell: u16 = 0 }
+// A variant's number and an origin.
+pub type Place = u16 where it < most_places
 
-// A cell is up to 15 rows and columns from an origin, either way.
-const offset_count = 32 * 32
+// A shape has at most 8 orientations in 2 colorings.
+pub const most_places = 16 * cell_count
 
-// How to read the board at an origin of a variant. `usual` is for a match with no reply.
-pub type Layout { pub readonly x_color: Color, usual: Turn, by_offset: [Spot; offset_count] }
+pub inline fn place_of(variant: Size, origin: Cell) -> Place { u16(cell_count * variant + origin) }
+pub inline fn variant_of(place: Place) -> Size { place >> 8 }
+pub inline fn origin_of(place: Place) -> Cell { u8.wrap(place) }
+
+// How to read a cell of the board, for a match at some place. `cell` is the drawing's, in the
+// orientation `turn`.
+pub data Spot { role: Role, turn: Turn, cell: Cell, x_color: Color }
+
+// A layout has a spot for each offset from an origin, which is up to 15 rows and columns either
+// way.
+const layout_size = 32 * 32
 
 inline fn offset_of(row: Int, column: Int) -> Int { 32 * (row + 15) + column + 15 }
 
-pub inline fn Layout.spot_at(self, origin: Cell, cell: Cell) -> Spot {
-  @by_offset[offset_of(row_of(cell) - row_of(origin), column_of(cell) - column_of(origin))]
-}
-
 // A common shape has millions of matches, so the layouts are worked out before the search. Origins
-// share one if the same readings fit there, as they all do for a drawing with no edges.
-pub type Places { layouts: List<Layout> = [], by_origin: List<[u16; cell_count]> = [] }
+// share one if the same readings fit there, as they all do for a drawing with no edges. `starts`
+// says where each place has the spot for a1.
+pub type Places { spots: List<Spot> = [], starts: [u32; most_places] = [0; most_places] }
 
 pub fn Places.new(wanted: Shape) -> Places {
   var places = Places {}
-  for variant in wanted.variants {
-    var known = Map<u16, u16>(), numbers = [u16(0); cell_count]
+  for number, variant in wanted.variants {
+    var layouts = Map<u16, Size>()
     grid.each_cell(variant.origins, origin => {
       var fitting: u16 = 0
       for at, reading in variant.readings { fitting |= u16(fits_at(reading, origin)) << at }
-      if not known.has(fitting) {
-        known[fitting] = u16(places.layouts.size)
+      start = layouts.get_or_insert(fitting, places.spots.size)
+      if start == places.spots.size {
         readings = variant.readings.filter(reading => fits_at(reading, origin))
-        places.layouts.push(layout_of(wanted.drawing, variant.pattern, readings))
+        places.spots.extend(layout_of(wanted.drawing, variant.pattern, readings))
       }
 
-      numbers[origin] = known.get(fitting) else panic("it was just added")
+      places.starts[place_of(number, origin)] =
+        u32(start + offset_of(-row_of(origin), -column_of(origin)))
     })
-
-    places.by_origin.push(numbers)
   }
 
   places
 }
 
-pub inline fn Places.layout_at(self, variant: Size, origin: Cell) -> read Layout {
-  @layouts[@by_origin[variant][origin]]
+pub inline fn Places.spot_at(self, place: Place, cell: Cell) -> Spot {
+  @spots[Int(@starts[place]) + 32 * row_of(cell) + column_of(cell)]
+}
+
+// A layout's last spot is never on the board, so it has the reading for a match with no reply.
+inline fn Places.usual_spot(self, place: Place) -> Spot {
+  @spots[@starts[place] | (layout_size - 1)]
 }
 
 // A symmetric drawing can be read in several ways at one place. X is Black if any of those allows
 // it, and then a reply is put at the earliest cell of the drawing that it can be. So moves that
 // mirror each other are counted together.
-fn layout_of(drawn: Drawing, pattern: Pattern, readings: [Reading]) -> Layout {
+fn layout_of(drawn: Drawing, pattern: Pattern, readings: [Reading]) -> [Spot; layout_size] {
   usual = readings[0]
-  var by_offset = [Spot {}; offset_count]
+  x_color: Color = if usual.swaps_colors { :white } else { :black }
+  var by_offset = [Spot { role: :outside, turn: usual.turn, cell: 0, x_color }; layout_size]
   for row in 0..drawn.height {
     for column in 0..drawn.width {
       for reading in readings {
@@ -92,14 +102,14 @@ fn layout_of(drawn: Drawing, pattern: Pattern, readings: [Reading]) -> Layout {
         offset = from_origin(reading, Point { row, column })
         edit spot = by_offset[offset_of(offset.row, offset.column)]
         if spot.role is :outside {
-          spot = Spot { role: :open, turn: reading.turn, cell: grid.cell_at(row, column) }
+          spot = Spot { role: :open, turn: reading.turn, cell: grid.cell_at(row, column), x_color }
         }
       }
     }
   }
 
   for probe in pattern.required { by_offset[offset_of(probe.row, probe.column)].role = :stone }
-  Layout { x_color: if usual.swaps_colors { :white } else { :black }, usual: usual.turn, by_offset }
+  by_offset
 }
 
 inline fn fits_at(reading: Reading, origin: Cell) -> Bool {
@@ -124,14 +134,15 @@ spec fn in_drawing(reading: Reading, offset: Point) -> Point {
 // What came after a sighting, as it was in the game.
 pub type Sequel = played(move: Size, cell: Cell) | captured(move: Size) | nothing
 
-pub fn Layout.sequel_of(self, sighting: Sighting, moves: [Cell], captures: [Capture]) -> Sequel {
+pub fn Places.sequel_of(self, sighting: Sighting, moves: [Cell], captures: [Capture]) -> Sequel {
+  place = place_of(sighting.variant, sighting.origin)
   var made = sighting.move
-  while made < moves.size and @spot_at(sighting.origin, moves[made]).role is :outside { made += 1 }
+  while made < moves.size and @spot_at(place, moves[made]).role is :outside { made += 1 }
 
   // The moves so far were outside the drawing, so only a capture can have changed it.
   for capture in captures {
     if capture.move > made { break }
-    if capture.move > sighting.move and @spot_at(sighting.origin, capture.cell).role is :stone {
+    if capture.move > sighting.move and @spot_at(place, capture.cell).role is :stone {
       return :captured(capture.move)
     }
   }
@@ -139,25 +150,27 @@ pub fn Layout.sequel_of(self, sighting: Sighting, moves: [Cell], captures: [Capt
   if moves.get(made) is some(cell) { :played(made + 1, cell) } else { :nothing }
 }
 
-pub inline fn Layout.match_for(
+pub inline fn Places.match_for(
   self,
   sighting: Sighting,
   sequel: Sequel,
   outcome: Outcome,
 ) -> Match {
-  var turn = @usual
+  place = place_of(sighting.variant, sighting.origin)
+  usual = @usual_spot(place)
+  var turn = usual.turn
   next: Next = match sequel {
     :played(move, cell) => {
-      spot = @spot_at(sighting.origin, cell)
+      spot = @spot_at(place, cell)
       turn = spot.turn
-      (row, column) = (row_of(u8(spot.cell)), column_of(u8(spot.cell)))
-      :reply(Reply { player: player_of(mover(move - 1), @x_color), row, column, move, cell })
+      (row, column) = (row_of(spot.cell), column_of(spot.cell))
+      :reply(Reply { player: player_of(mover(move - 1), usual.x_color), row, column, move, cell })
     }
     :captured(move) => :broken(move)
     :nothing => :nothing
   }
 
-  Match { sighting, turn, x_color: @x_color, next, winner: winner_of(outcome, @x_color) }
+  Match { sighting, turn, x_color: usual.x_color, next, winner: winner_of(outcome, usual.x_color) }
 }
 
 inline fn player_of(color: Color, x_color: Color) -> Player {

@@ -2,16 +2,14 @@
 // Each lane has a bitboard of the cells at its place, which plan.stet describes.
 import masks
 import ./batch { Group }
-import ./follow { Layout, Places, Sequel, Spot }
+import ./follow { Place, Places, Sequel, Spot, most_places }
 import ./grid { Cell, cell_count }
 import ./plan { Plan, Plane, elsewhere, transposed }
 import ./rows { Lane, Row, lanes, look_up, zeros }
-import ./screen { Band, Kept, band_size, most_bands }
+import ./screen { Band, Kept, band_size }
 
 // A row for each event, and one for after the last. Any byte can be an index.
 type ByEvent = [Row; 256]
-
-const blank: ByEvent = [zeros; 256]
 
 // An event settles what came after a match if its cell's Role is at least its kind.
 const past_the_end: u8 = 0
@@ -22,11 +20,11 @@ const a_capture: u8 = 2
 // can't appear midway through a move, or past the end. The flags have all their bits set or none.
 pub type Events {
   pub readonly count: u8 = 0,
-  pub readonly cells: ByEvent = blank,
-  pub readonly kinds: ByEvent = blank,
-  moves: ByEvent = blank,
-  is_white: ByEvent = blank,
-  is_midway: ByEvent = blank,
+  pub readonly cells: ByEvent = [[0; lanes]; 256],
+  pub readonly kinds: ByEvent = [[0; lanes]; 256],
+  moves: ByEvent = [[0; lanes]; 256],
+  is_white: ByEvent = [[0; lanes]; 256],
+  is_midway: ByEvent = [[0; lanes]; 256],
 }
 
 pub inline fn Events.new() -> Events { Events {} }
@@ -54,12 +52,6 @@ pub inline fn Events.unpack(edit self, group: Group) {
   @moves[group.steps] = zeros
 }
 
-// A variant's number and an origin.
-pub type Place = u16
-
-pub inline fn variant_of(place: Place) -> u8 { u8(place >> 8) }
-pub inline fn origin_of(place: Place) -> Cell { u8.wrap(place) }
-
 // A match, and the event that came after it. `spot` is that event's cell in the drawing.
 pub data Hit {
   lane: u8 where it < lanes,
@@ -85,12 +77,10 @@ pub type Replayer {
   places: [Place; most_places] = [0; most_places],
   games: [u64; most_places] = [0; most_places],
   candidates: [u32; most_places + lanes] = [0; most_places + lanes],
-  offsets: ByEvent = blank,
-  is_o: ByEvent = blank,
-  unmet: ByEvent = blank,
+  offsets: ByEvent = [[0; lanes]; 256],
+  is_o: ByEvent = [[0; lanes]; 256],
+  unmet: ByEvent = [[0; lanes]; 256],
 }
-
-const most_places = most_bands * band_size
 
 pub inline fn Replayer.new() -> Replayer { Replayer {} }
 
@@ -102,7 +92,7 @@ pub inline fn Replayer.run(
   events: Events,
   bands: [Band],
   kept: [Kept],
-  visit: fn(Hit, Layout),
+  visit: fn(Hit),
 ) {
   var count: Size = 0, waiting: Size = 0
   for number, band in bands {
@@ -147,7 +137,7 @@ inline fn Replayer.run_lanes(
   events: Events,
   first: Size,
   count: Size,
-  visit: fn(Hit, Layout),
+  visit: fn(Hit),
 ) {
   var games = zeros, origins = zeros, variants = zeros
   chosen = @candidates[first..first + lanes]
@@ -169,18 +159,18 @@ inline fn Replayer.run_lanes(
     k = found.trailing_zeros()
     found &= found - 1
     lane = games[k] & 63
-    layout = layouts.layout_at(variants[k], origins[k])
+    place = follow.place_of(variants[k], origins[k])
 
     // The lanes only stopped at an event near the drawing, which usually settles it.
-    var next = stop_at[k], spot = layout.spot_at(origins[k], events.cells[next][lane])
+    var next = stop_at[k], spot = layouts.spot_at(place, events.cells[next][lane])
     while Int(spot.role) < events.kinds[next][lane] {
       next += 1
-      spot = layout.spot_at(origins[k], events.cells[next][lane])
+      spot = layouts.spot_at(place, events.cells[next][lane])
     }
 
     hit = Hit {
       lane,
-      place: (u16(variants[k]) << 8) | origins[k],
+      place,
       move: events.moves[seen_at[k]][lane],
       kind: events.kinds[next][lane],
       next_move: events.moves[next][lane],
@@ -188,7 +178,7 @@ inline fn Replayer.run_lanes(
       spot,
     }
 
-    visit(hit, layout)
+    visit(hit)
   }
 }
 

@@ -1,6 +1,6 @@
 // Searches a batch of games, and adds up what it finds.
 import ./batch { Batch }
-import ./follow { Layout, Match, Places, Player, Reply }
+import ./follow { Match, Places, Player, Reply }
 import ./games { Outcome }
 import ./grid { Cell, Line, cell_count, side }
 import ./plan { Plan }
@@ -77,13 +77,13 @@ fn Totals.count(edit self, found: Match) {
 }
 
 // This counts a hit just as `count` would its match, but with no branch to mispredict.
-inline fn Totals.count_hit(edit self, hit: Hit, layout: Layout, outcome: u8) {
-  x_color = u8(Int(layout.x_color))
+inline fn Totals.count_hit(edit self, hit: Hit, outcome: u8) {
+  x_color = u8(Int(hit.spot.x_color))
   player = ((hit.next_move ^ 1) & 1) ^ x_color
   reply_slot = cell_count * Int(player) + hit.spot.cell
-  other_slot = unanswered_slot + Int(hit.is_broken())
-  slot = other_slot + Int(hit.is_answered()) * (reply_slot - other_slot)
-  @tallies[slot].count(outcome == x_color, outcome == x_color ^ 1, hit.next_move == hit.move + 1)
+  slot = if hit.is_answered() { reply_slot } else { unanswered_slot + Int(hit.is_broken()) }
+  is_at_once = Int(hit.next_move) == Int(hit.move) + 1
+  @tallies[slot].count(outcome == x_color, outcome == x_color ^ 1, is_at_once)
 }
 
 // Each listed match comes after its game's position in the batch.
@@ -126,9 +126,9 @@ data GameHit { game: u32, outcome: u8, hit: Hit }
 
 inline fn Query.match_for(self, found: GameHit) -> Match {
   hit = found.hit
-  (variant, origin) = (replay.variant_of(hit.place), replay.origin_of(hit.place))
+  (variant, origin) = (follow.variant_of(hit.place), follow.origin_of(hit.place))
   sighting = Sighting { move: hit.move, variant, origin }
-  @places.layout_at(variant, origin).match_for(sighting, hit.sequel(), Outcome.all[found.outcome])
+  @places.match_for(sighting, hit.sequel(), Outcome.all[found.outcome])
 }
 
 simd fn Query.search_groups(
@@ -151,9 +151,9 @@ simd fn Query.search_groups(
 
     outcomes = group.outcomes()
     var matched: u64 = 0
-    replayer.run(@plan, @places, events, @bands, kept, (hit, layout) => {
+    replayer.run(@plan, @places, events, @bands, kept, hit => {
       matched |= u64(1) << hit.lane
-      totals.count_hit(hit, layout, outcomes[hit.lane])
+      totals.count_hit(hit, outcomes[hit.lane])
       if is_listing {
         hits.push(GameHit { game: group.position(hit.lane), outcome: outcomes[hit.lane], hit })
       }
@@ -181,9 +181,8 @@ fn Query.search_game(
   findings.totals.games_replayed += 1
   if not events.sightings.is_empty() { findings.totals.games_matched += 1 }
   for sighting in events.sightings {
-    layout = @places.layout_at(sighting.variant, sighting.origin)
-    sequel = layout.sequel_of(sighting, moves, events.captures)
-    found = layout.match_for(sighting, sequel, among.outcomes[game])
+    sequel = @places.sequel_of(sighting, moves, events.captures)
+    found = @places.match_for(sighting, sequel, among.outcomes[game])
     findings.totals.count(found)
     if is_listing { findings.listed.push((position, found)) }
   }

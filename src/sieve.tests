@@ -28,7 +28,7 @@ test "the sieve drops places, but never a match" (seed: u64) {
   Sieve(wanted, bands).thin_out(events, edit times, edit thinned)
   [before, after] = [kept, thinned].map(places => {
     var hits = List<Hit>()
-    replayer.run(Plan(wanted), Places(wanted), events, bands, places, (hit, _) => hits.push(hit))
+    replayer.run(Plan(wanted), Places(wanted), events, bands, places, hit => hits.push(hit))
     hits.sorted_by(hit => (hit.lane, hit.place))
   }) else panic("there are two")
 

@@ -11,7 +11,7 @@ import ./input { Cursor, Input, Span }
 import ./records { BadRecord }
 
 const games_per_piece = 1024
-const text_per_piece = 1 << 18
+const text_per_piece = 1 << 19
 
 // The numbers of the games to generate.
 pub data Numbers { count: Size, handed_out: Size = 0 }

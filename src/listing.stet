@@ -17,7 +17,7 @@ locked port Room = Allowance { get, set }
 
 // The first matches wait for this many batches or bytes, so that a small file with a mistake in it
 // prints nothing but the mistake.
-const batches_held = 64
+const batches_held = 32
 const bytes_held = 1 << 16
 
 type Listing {

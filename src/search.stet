@@ -106,9 +106,9 @@ pub fn Query.new(take wanted: Shape) -> Query {
 // Counts every match, and lists the first `most_listed`.
 pub fn Query.search(self, batch: Batch, most_listed: Int) -> Findings {
   var totals = Totals { games: batch.size() }, hits = List<GameHit>()
-  @search_groups(batch, most_listed > 0, edit totals, edit hits)
-  hits.sort_by_int(it => (Int(it.game) << 20) | (Int(it.hit.move) << 12) | it.hit.place)
-  listed = hits.first_items(most_listed).map(it => (Size(it.game), @match_for(it)))
+  @search_groups(batch, most_listed, edit totals, edit hits)
+  keep_first(edit hits, most_listed)
+  listed = hits.map(it => (Size(it.game), @match_for(it)))
   var findings = Findings { totals, listed }
   for at, game in batch.long_positions {
     @search_game(batch.long_games, at, game, most_listed > 0, edit findings)
@@ -124,6 +124,12 @@ pub fn Query.search(self, batch: Batch, most_listed: Int) -> Findings {
 
 data GameHit { game: u32, outcome: u8, hit: Hit }
 
+// Puts the hits in order of their games, moves and places, and drops those that won't be listed.
+fn keep_first(edit hits: List<GameHit>, most_listed: Int) {
+  hits.sort_by_int(it => (Int(it.game) << 20) | (Int(it.hit.move) << 12) | it.hit.place)
+  hits.truncate(most_listed)
+}
+
 inline fn Query.match_for(self, found: GameHit) -> Match {
   hit = found.hit
   (variant, origin) = (follow.variant_of(hit.place), follow.origin_of(hit.place))
@@ -134,12 +140,15 @@ inline fn Query.match_for(self, found: GameHit) -> Match {
 simd fn Query.search_groups(
   self,
   batch: Batch,
-  is_listing: Bool,
+  most_listed: Int,
   edit totals: Totals,
   edit hits: List<GameHit>,
 ) {
   var layers: screen.Layers = [0; 4 * cell_count], kept = [[u64(0); band_size]; most_bands]
   var events = replay.Events.new(), replayer = Replayer.new(), times = Times.new()
+
+  // No match will be listed from this game on.
+  var listed_before = if most_listed > 0 { batch.size() } else { 0 }
   for number in 0..batch.group_count() {
     group = batch.group(number)
     passed = screen.screen(@wanted, @bands, group, edit layers, edit kept)
@@ -154,10 +163,15 @@ simd fn Query.search_groups(
     replayer.run(@plan, @places, events, @bands, kept, hit => {
       matched |= u64(1) << hit.lane
       totals.count_hit(hit, outcomes[hit.lane])
-      if is_listing {
+      if listed_before > 0 and group.position(hit.lane) < listed_before {
         hits.push(GameHit { game: group.position(hit.lane), outcome: outcomes[hit.lane], hit })
       }
     })
+
+    if hits.size / 2 > max(most_listed, 1024) {
+      keep_first(edit hits, most_listed)
+      listed_before = Int(hits[hits.size - 1].game) + 1
+    }
 
     totals.games_replayed += passed.count_ones()
     totals.games_matched += matched.count_ones()

@@ -169,3 +169,11 @@ test "searching in lanes finds the same as searching each game" (seed: u64, may_
   expect query.search(packed, 3)
     == Findings { ..expected, listed: copy expected.listed.first_items(3) }
 }
+
+test "a short list of a very common shape has the first matches" {
+  played = generator.generate(1, 0, 70)
+  query = Query(Shape(drawing.parse("*"), true))
+  packed = batch.pack(played) else panic("the games are legal")
+  most = each(1, 100, 1500)
+  expect query.search(packed, most).listed == query.search_singly(played).listed[..most]
+}

@@ -7,16 +7,17 @@
 import bytes
 import masks
 import ./games { Games, Outcome }
-import ./grid { Cell, cell_count }
+import ./grid { Cell }
 import ./history { Histories, flag_bytes, most_events }
 import ./order
 import ./rows { Lane, Row, lanes }
+import ./screen
 import ./transcripts { Transcripts }
 
 // The header has the numbers of short and long games. It's a row long, to keep the rest in line.
 const header_size = lanes
 
-const positions_at = 8 * 2 * cell_count
+const positions_at = screen.masks_size
 const sizes_at = positions_at + 4 * lanes
 const outcomes_at = sizes_at + lanes
 const cells_at = outcomes_at + lanes
@@ -52,8 +53,6 @@ inline fn group_at(bytes: [u8], count: Size) -> Group {
   Group { bytes, count, steps: bytes[sizes_at + count - 1] }
 }
 
-// For each color and then each cell, there's a word with a bit for each game that ever had such a
-// stone. So a game's masks take 64 bytes.
 pub inline fn Group.masks(self) -> [u8] { @bytes[..positions_at] }
 
 pub inline fn Group.position(self, lane: Lane) -> u32 { @bytes.load_le32(positions_at + 4 * lane) }
@@ -105,17 +104,14 @@ pub fn pack(played: Transcripts) -> Batch? {
 }
 
 simd fn write_group(played: Transcripts, histories: Histories, members: [u32], edit out: [u8]) {
-  var ever_filled = [u64(0); 2 * cell_count], starts = [u32(0); lanes]
+  screen.write_masks(played, members, edit out[..positions_at])
+  var starts = [u32(0); lanes]
   for lane, game in members {
-    add_to_masks(played.moves_of(game), lane, edit ever_filled)
     starts[lane] = histories.starts[game]
     out.store_le32(positions_at + 4 * lane, game)
     out[sizes_at + lane] = histories.sizes[game]
     out[outcomes_at + lane] = u8(Int(played.outcomes[game]))
   }
-
-  edit saved_masks = out[..positions_at]
-  for at in 0..2 * cell_count { saved_masks.store_le64(8 * at, ever_filled[at]) }
 
   // What comes after the end of a game means nothing.
   steps = Int(out[sizes_at + members.size - 1]).round_up(8)
@@ -138,18 +134,6 @@ simd fn write_group(played: Transcripts, histories: Histories, members: [u32], e
     bit = u8(1) << (event % 8)
     out.store_le64(cells_at + lanes * steps + 8 * event, masks.bitmask_x64(k => row[k] & bit != 0))
   }
-}
-
-pub type GroupMasks = [u64; 2 * cell_count]
-
-inline fn add_to_masks(moves: [Cell], lane: Lane, edit ever_filled: GroupMasks) {
-  bit = u64(1) << lane
-  for pair in 0..moves.size / 2 {
-    ever_filled[moves[2 * pair]] |= bit
-    ever_filled[cell_count + Int(moves[2 * pair + 1])] |= bit
-  }
-
-  if moves.size % 2 == 1 { ever_filled[moves[moves.size - 1]] |= bit }
 }
 
 // Returns none unless the bytes have a batch's layout. The masks and moves are trusted.

@@ -124,7 +124,7 @@ inline fn pinched(own: u16, enemy: u16, at: Line) -> u16 {
 
 // The rule, a cell at a time: the stone is between the new one and another of the mover's, with
 // only enemy stones between those two.
-spec fn is_pinched(own: u16, enemy: u16, at: Line, stone: Line) -> Bool {
+pub spec fn is_pinched(own: u16, enemy: u16, at: Line, stone: Line) -> Bool {
   any end in 0..16 {
     has_bit(own, end) and is_between(stone, at, end) and every cell in 0..16 {
       if is_between(cell, at, end) { has_bit(enemy, cell) }
@@ -132,6 +132,6 @@ spec fn is_pinched(own: u16, enemy: u16, at: Line, stone: Line) -> Bool {
   }
 }
 
-spec fn is_between(cell: Int, one_end: Int, other_end: Int) -> Bool {
+pub spec fn is_between(cell: Int, one_end: Int, other_end: Int) -> Bool {
   one_end < cell < other_end or other_end < cell < one_end
 }

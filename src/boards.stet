@@ -1,4 +1,5 @@
 // The rules of Pinch on 32 boards at once, with a game in each lane of a vector.
+import ./board
 import ./grid { side }
 
 pub const lanes = 32
@@ -84,6 +85,15 @@ inline fn pick(lines: [Words; 8], at: Words) -> Words {
 // Returns the stones in one line that a stone at the bit `here` captures. Unlike board.pinched,
 // it needs no count of leading zeros, which vectors of words don't have.
 inline fn pinched(filled: u16, is_enemy: u16, here: u16) -> u16 {
+  claim every at in 0..16 {
+    every stone in 0..16 {
+      if here == grid.bit(at) {
+        grid.has_bit(result, stone)
+          == board.is_pinched(filled & ~is_enemy, filled & is_enemy, at, stone)
+      }
+    }
+  } by bits
+
   enemy = filled & is_enemy
   own = filled & ~is_enemy
   above = here <<% 1
@@ -95,7 +105,10 @@ inline fn pinched(filled: u16, is_enemy: u16, here: u16) -> u16 {
   below = here -% 1
   var ended = own & below
   is_closed = ended > ~filled & below
-  for shift in [1, 2, 4, 8] { ended |= ended >> shift }
+  ended |= ended >> 1
+  ended |= ended >> 2
+  ended |= ended >> 4
+  ended |= ended >> 8
   upper | if is_closed { below & ~ended } else { 0 }
 }
 

@@ -1,4 +1,5 @@
-// Finds a shape in one game: a quick screening of its masks, and then a replay.
+// Finds a shape in a game that's too long for a lane: a quick screening of its masks, and then a
+// replay.
 //
 // Both test a pattern at all 256 origins at once. Each probe shifts a bitboard, so that the cell
 // that it looks at lies on the origin, and ands that with the origins that are left.
@@ -194,7 +195,7 @@ spec fn holds(layers: Layers, stones: [Bitboard; 2]) -> Bool {
 }
 
 // Says whether a probe finds its stone, when the pattern's origin is at this row and column.
-spec fn finds(stones: [Bitboard; 2], probe: Probe, row: Int, column: Int) -> Bool {
+pub spec fn finds(stones: [Bitboard; 2], probe: Probe, row: Int, column: Int) -> Bool {
   black = has(stones[0], row + probe.row, column + probe.column)
   white = has(stones[1], row + probe.row, column + probe.column)
   match probe.layer {
@@ -204,7 +205,7 @@ spec fn finds(stones: [Bitboard; 2], probe: Probe, row: Int, column: Int) -> Boo
   }
 }
 
-spec fn has_all(stones: [Bitboard; 2], probes: [Probe], row: Int, column: Int) -> Bool {
+pub spec fn has_all(stones: [Bitboard; 2], probes: [Probe], row: Int, column: Int) -> Bool {
   every probe in probes { finds(stones, probe, row, column) }
 }
 

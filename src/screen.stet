@@ -1,9 +1,83 @@
 // The quick screening, for 64 games at once. It keeps the places where every stone of the shape was
 // played at some time. It ignores the cells that have to be free, since a cell that was filled may
 // have been free earlier or later.
-import ./batch { Group }
-import ./grid { cell_count }
-import ./shape { Probe, Shape }
+import ./board
+import ./grid { Cell, Line, cell_count }
+import ./rows { Lane, lanes }
+import ./scan
+import ./shape { Layer, Probe, Shape }
+import ./transcripts { Transcripts }
+
+// A group's masks have a word for each color and then each cell, with a bit for each game that ever
+// had such a stone. So a game's masks take 64 bytes.
+const mask_words = 2 * cell_count
+pub const masks_size = 8 * mask_words
+
+spec fn has_lane(word: u64, lane: Lane) -> Bool { (word >> lane) & 1 == 1 }
+
+spec fn word_for(made: Size, cell: Cell) -> Int { cell_count * (made % 2) + cell }
+
+// The members are the positions of the games for each lane.
+pub inline fn write_masks(played: Transcripts, members: [u32], edit saved: [u8]) {
+  require members.size <= lanes, saved.size == masks_size
+  claim every lane, game in members {
+    every made, cell in played.moves_of(game) {
+      has_lane(saved.load_le64(8 * word_for(made, cell)), lane)
+    }
+  }
+
+  var words = [u64(0); mask_words]
+  for lane, game in members {
+    invariant every done in 0..lane {
+      every made, cell in played.moves_of(members[done]) {
+        has_lane(words[word_for(made, cell)], done)
+      }
+    }
+
+    add_game(played.moves_of(game), lane, edit words)
+  }
+
+  store_words(words, edit saved)
+}
+
+inline fn store_words(words: [u64; mask_words], edit saved: [u8]) {
+  require saved.size == masks_size
+  claim every at in 0..mask_words { saved.load_le64(8 * at) == words[at] }
+
+  for at in 0..mask_words {
+    invariant every done in 0..at { saved.load_le64(8 * done) == words[done] }
+
+    saved.store_le64(8 * at, words[at])
+  }
+}
+
+inline fn add_game(moves: [Cell], lane: Lane, edit words: [u64; mask_words]) {
+  claim every made, cell in moves { has_lane(words[word_for(made, cell)], lane) }
+  claim every at in 0..mask_words {
+    every other in 0..lanes {
+      if has_lane((old words)[at], other) { has_lane(words[at], other) }
+    }
+  }
+
+  for pair in 0..moves.size / 2 {
+    words[moves[2 * pair]] = with_lane(words[moves[2 * pair]], lane)
+    white = cell_count + Int(moves[2 * pair + 1])
+    words[white] = with_lane(words[white], lane)
+  }
+
+  if moves.size % 2 == 1 {
+    last = moves[moves.size - 1]
+    words[last] = with_lane(words[last], lane)
+  }
+}
+
+inline fn with_lane(word: u64, lane: Lane) -> u64 {
+  claim every other in 0..lanes {
+    has_lane(result, other) == (other == lane or has_lane(word, other))
+  } by bits
+
+  word | (u64(1) << lane)
+}
 
 // Origins are tested four rows at a time.
 pub const band_size = 64
@@ -18,19 +92,44 @@ pub const most_bands = 16 * cell_count / band_size
 
 // Leaves out the bands where a variant can't be, as most are for a corner.
 pub fn bands_of(wanted: Shape) -> List<Band> {
+  claim every number, variant in wanted.variants {
+    every quarter in 0..4 {
+      every at in 0..band_size {
+        if grid.has(variant.origins, 4 * quarter + at / 16, at % 16) {
+          any band in result {
+            band.variant == number and band.quarter == quarter and has_lane(band.origins, at)
+          }
+        }
+      }
+    }
+  }
+
   var bands = List<Band>()
   for number, variant in wanted.variants {
     for quarter in 0..4 {
-      var origins: u64 = 0
-      for row in 0..4 {
-        origins |= u64(variant.origins[4 * quarter + row]) << (16 * row)
-      }
-
+      first = 4 * quarter
+      origins = joined(
+        variant.origins[first],
+        variant.origins[first + 1],
+        variant.origins[first + 2],
+        variant.origins[first + 3],
+      )
       if origins != 0 { bands.push(Band { variant: number, quarter, origins }) }
     }
   }
 
   bands
+}
+
+inline fn joined(first: u16, second: u16, third: u16, fourth: u16) -> u64 {
+  claim every column in 0..16 {
+    has_lane(result, column) == grid.has_bit(first, column)
+      and has_lane(result, 16 + column) == grid.has_bit(second, column)
+      and has_lane(result, 32 + column) == grid.has_bit(third, column)
+      and has_lane(result, 48 + column) == grid.has_bit(fourth, column)
+  } by bits
+
+  u64(first) | (u64(second) << 16) | (u64(third) << 32) | (u64(fourth) << 48)
 }
 
 // For each origin in a band, a bit for each game in which the shape may appear there.
@@ -40,39 +139,99 @@ pub type Kept = [u64; band_size]
 // an origin where its shape doesn't fit.
 pub type Layers = [u64; 4 * cell_count]
 
-// Returns a bit for each game that isn't ruled out.
+// Screens a group of `count` games, and returns a bit for each one that isn't ruled out.
 pub inline fn screen(
   wanted: Shape,
   bands: [Band],
-  group: Group,
+  saved: [u8],
+  count: Size,
   edit layers: Layers,
   edit kept: [Kept],
 ) -> u64 {
-  saved = group.masks()
+  require 1 <= count <= lanes, saved.size == masks_size
+  claim every number, band in bands {
+    every at in 0..band_size {
+      every lane in 0..count {
+        if may_appear(wanted.variants[band.variant].pattern.required, band, at, saved, lane) {
+          has_lane(kept[number][at], lane) and has_lane(result, lane)
+        }
+      }
+    }
+  }
+
+  fill_layers(saved, edit layers)
+  every_game = first_lanes(count)
+  var passed: u64 = 0
+  for number, band in bands {
+    games = games_with(wanted.variants[band.variant].pattern.required, layers, band, every_game)
+    kept[number] = games
+    passed |= any_of(games)
+  }
+
+  passed
+}
+
+inline fn first_lanes(count: Size) -> u64 {
+  require 1 <= count <= lanes
+  claim every lane in 0..lanes { has_lane(result, lane) == (lane < count) } by bits
+
+  u64.max_value() >> (lanes - count)
+}
+
+inline fn any_of(games: Kept) -> u64 {
+  claim every at in 0..band_size {
+    every lane in 0..lanes {
+      if has_lane(games[at], lane) { has_lane(result, lane) }
+    }
+  }
+
+  var merged: u64 = 0
+  for at in 0..band_size { merged |= games[at] }
+  merged
+}
+
+spec fn mask_of(saved: [u8], layer: Layer, cell: Int) -> u64 {
+  black = saved.load_le64(8 * cell)
+  white = saved.load_le64(8 * (cell_count + cell))
+  match layer {
+    :black => black
+    :white => white
+    :either => black | white
+  }
+}
+
+inline fn fill_layers(saved: [u8], edit layers: Layers) {
+  require saved.size == masks_size
+  claim every cell in 0..cell_count {
+    layers[cell] == mask_of(saved, :black, cell)
+      and layers[cell_count + cell] == mask_of(saved, :white, cell)
+      and layers[2 * cell_count + cell] == mask_of(saved, :either, cell)
+  }
+
   for cell in 0..cell_count {
     (black, white) = (saved.load_le64(8 * cell), saved.load_le64(8 * (cell_count + cell)))
     layers[cell] = black
     layers[cell_count + cell] = white
     layers[2 * cell_count + cell] = black | white
   }
+}
 
-  every_game = u64.max_value() >> (64 - group.count)
-  var in_any = [u64(0); 8]
-  for number, band in bands {
-    games = games_with(wanted.variants[band.variant].pattern.required, layers, band, every_game)
-    kept[number] = games
-    for part in 0..8 {
-      for k in 0..8 { in_any[k] |= games[8 * part + k] }
-    }
-  }
-
-  var passed: u64 = 0
-  for k in 0..8 { passed |= in_any[k] }
-  passed
+// Returns the cell that a probe looks at from a band's first origin.
+inline fn first_cell(probe: Probe, band: Band) -> Int {
+  band_size * band.quarter + 16 * probe.row + probe.column
 }
 
 // For each origin in a band, returns the games that ever had each of the stones.
 inline fn games_with(stones: [Probe], layers: Layers, band: Band, every_game: u64) -> Kept {
+  claim every at in 0..band_size {
+    every lane in 0..lanes {
+      has_lane(result[at], lane)
+        == (has_lane(band.origins, at) and has_lane(every_game, lane) and every probe in stones {
+          has_lane(layers[cell_count * Int(probe.layer) + first_cell(probe, band) + at], lane)
+        })
+    }
+  }
+
   var games = [u64(0); band_size]
   origins = band.origins
   for at in 0..band_size {
@@ -80,9 +239,87 @@ inline fn games_with(stones: [Probe], layers: Layers, band: Band, every_game: u6
   }
 
   for probe in stones {
-    first = cell_count * Int(probe.layer) + 16 * probe.row + probe.column + band_size * band.quarter
+    first = cell_count * Int(probe.layer) + first_cell(probe, band)
     for at in 0..band_size { games[at] &= layers[first + at] }
   }
 
   games
+}
+
+// The variant fits at this origin, and the game's masks have each of its stones.
+spec fn may_appear(stones: [Probe], band: Band, at: Lane, saved: [u8], lane: Lane) -> Bool {
+  has_lane(band.origins, at) and every probe in stones {
+    first_cell(probe, band) + at < cell_count
+      and has_lane(mask_of(saved, probe.layer, first_cell(probe, band) + at), lane)
+  }
+}
+
+proof fn stone_is_in_masks(
+  position: board.Board,
+  moves: [Cell],
+  made: Size,
+  saved: [u8],
+  lane: Lane,
+  probe: Probe,
+  row: Line,
+  column: Line,
+) {
+  require made <= moves.size, saved.size == masks_size, board.was_played(position, moves[..made])
+  require every move, cell in moves { has_lane(saved.load_le64(8 * word_for(move, cell)), lane) }
+
+  spec cell = 16 * (row + probe.row) + column + probe.column
+  claim if scan.finds(position.rows, probe, row, column) {
+    cell < cell_count and has_lane(mask_of(saved, probe.layer, cell), lane)
+  }
+
+  prove if grid.has(position.rows[0], row + probe.row, column + probe.column) {
+    has_lane(saved.load_le64(8 * cell), lane)
+  }
+
+  prove if grid.has(position.rows[1], row + probe.row, column + probe.column) {
+    has_lane(saved.load_le64(8 * (cell_count + cell)), lane)
+  }
+}
+
+// The screening never discards a game that contains the pattern. If a variant's stones are on the
+// board after any number of a game's moves, the screening of its group keeps the game at that
+// place.
+pub fn group_screening_keeps(
+  wanted: Shape,
+  bands: [Band],
+  played: Transcripts,
+  members: [u32],
+  lane: Lane,
+  made: Size,
+  number: Size,
+  at: Lane,
+) -> ProofOnly<Bool> {
+  require lane < members.size <= lanes, number < bands.size <= most_bands
+  claim result
+
+  moves = played.moves_of(members[lane])
+  position = board.position_after(moves[..made])
+  var saved = [u8(0); masks_size], layers: Layers = [0; 4 * cell_count]
+  var kept = [[u64(0); band_size]; most_bands]
+  write_masks(played, members, edit saved)
+  passed = screen(wanted, bands, saved, members.size, edit layers, edit kept)
+  band = bands[number]
+  stones = wanted.variants[band.variant].pattern.required
+  spec row = 4 * band.quarter + at / 16
+  spec column = at % 16
+  prove every probe in stones {
+    if scan.finds(position.rows, probe, row, column) {
+      first_cell(probe, band) + at < cell_count
+        and has_lane(mask_of(saved, probe.layer, first_cell(probe, band) + at), lane)
+    }
+  } by {
+    stone_is_in_masks(position, moves, made, saved, lane, probe, row, column)
+  }
+
+  proof_only(
+    if has_lane(band.origins, at)
+        and scan.has_all(position.rows, stones, 4 * band.quarter + at / 16, at % 16) {
+      has_lane(kept[number][at], lane) and has_lane(passed, lane)
+    }
+  )
 }

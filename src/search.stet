@@ -151,7 +151,7 @@ simd fn Query.search_groups(
   var listed_before = if most_listed > 0 { batch.size() } else { 0 }
   for number in 0..batch.group_count() {
     group = batch.group(number)
-    passed = screen.screen(@wanted, @bands, group, edit layers, edit kept)
+    passed = screen.screen(@wanted, @bands, group.masks(), group.count, edit layers, edit kept)
     if passed == 0 { continue }
     events.unpack(group)
     if @sieve.pays(kept[..@bands.size], group.steps, @plan.planes.size) {

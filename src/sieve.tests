@@ -19,7 +19,7 @@ test "the sieve drops places, but never a match" (seed: u64) {
   bands = screen.bands_of(wanted)
   var layers: screen.Layers = [0; 4 * cell_count], events = Events.new(), replayer = Replayer.new()
   var kept = List.filled(bands.size, [u64(0); band_size])
-  _ = screen.screen(wanted, bands, packed.group(0), edit layers, edit kept)
+  _ = screen.screen(wanted, bands, packed.group(0).masks(), packed.size(), edit layers, edit kept)
   events.unpack(packed.group(0))
 
   // An earlier group may have left any times behind.

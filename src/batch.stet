@@ -87,12 +87,13 @@ pub fn pack(played: Transcripts) -> Batch? {
     done += count
   }
 
-  var long_games = Games.new()
+  var long_ones = Transcripts {}
   for game in by_size[short_count..] {
-    long_games.add(played.outcomes[game], played.moves_of(game))
+    long_ones.add(played.outcomes[game], played.moves_of(game))
     packed.put_le32(game)
   }
 
+  long_games = long_ones.with_masks()
   if long_games.size() > 0 { packed.append(bytes.encode(long_games)) }
   Batch {
     bytes: packed,

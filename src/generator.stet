@@ -4,13 +4,13 @@ part generator_lanes
 
 import masks
 import random
+import ./board { Board, Color, mover }
 import ./boards { Boards, Effects, Moves, Words, lanes, zeros }
 import ./dice { Dice, Die, Throw }
-import ./order
-import ./transcripts { Transcripts }
-import ./board { Board, Color, mover }
 import ./games { Outcome }
 import ./grid { Cell, Line, cell_at, column_of, row_of }
+import ./order
+import ./transcripts { Transcripts }
 
 const shortest_game = 30
 const longest_game = 90

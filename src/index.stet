@@ -9,9 +9,9 @@ import crc
 import io
 import xxh
 import ./batch { Batch }
-import ./transcripts { Transcripts }
 import ./games { Games }
 import ./input { Cursor, Span }
+import ./transcripts { Transcripts }
 
 // No game record can begin with this, or with any part of it.
 pub const signature: [u8] = [0x89, 'S', 'H', 'A', 'P', 'E', 'S', '2']

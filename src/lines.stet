@@ -2,7 +2,6 @@
 // from tables, since there may be millions.
 //
 // A core writes them before it's known how many games came earlier, so they're numbered later.
-import arrays
 import ./follow { Match }
 import ./grid { Cell, cell_at }
 import ./report
@@ -16,9 +15,9 @@ fn word(text: Str) -> Word {
   Word { bytes: text.pad_end(8).bytes.load_le64(0), size: u8(text.size) }
 }
 
-const cell_names: [Word; 256] = arrays.filled_by(cell => word(grid.name(u8(cell))))
-const move_numbers: [Word; 256] = arrays.filled_by(move => word("{move}".pad_start(4)))
-const closing_moves: [Word; 256] = arrays.filled_by(move => word("{move})"))
+const cell_names: List<Word> = List.filled_by(256, cell => word(grid.name(u8(cell))))
+const move_numbers: List<Word> = List.filled_by(256, move => word("{move}".pad_start(4)))
+const closing_moves: List<Word> = List.filled_by(256, move => word("{move})"))
 const dash = word("-")
 const opening = word(" (")
 const move_label = word(", move ")
@@ -28,10 +27,8 @@ const no_next = word("none")
 const x_colors = [word("Black"), word("White")]
 const winners = [word("X\n"), word("O\n"), word("draw\n")]
 
-const turn_labels: [[u8; 20]; 8] = arrays.filled_by(turn => {
-  label = Turn.all[turn].label.pad_end(20)
-  arrays.filled_by(at => label[at])
-})
+const label_width = 20
+const turn_labels: Text = Turn.all.map(turn => turn.label.pad_end(label_width)).join("")
 
 // Where the columns start.
 const number_width = 8
@@ -87,7 +84,9 @@ inline fn write_line(found: Match, corner: Cell, edit line: [u8]) -> Size {
   var at = put(edit line, place_at, cell_names[origin])
   at = put(edit line, at, dash)
   _ = put(edit line, at, cell_names[origin + corner])
-  line[turn_at..turn_at + 20].copy_from(turn_labels[Int(found.turn)])
+  line[turn_at..turn_at + label_width].copy_from(
+    turn_labels.bytes.chunk(Int(found.turn), label_width)
+  )
   _ = put(edit line, color_at, x_colors[Int(found.x_color)])
   match found.next {
     :reply(reply) => {

@@ -1,5 +1,4 @@
 // Game records as text. Each line has a result and then the moves, as in `B d4 m13 d5`.
-import arrays
 import masks
 import ./batch { Batch }
 import ./board { Board, mover }
@@ -76,7 +75,7 @@ inline fn parse_line(line: [u8], play: fn(Cell) fails Problem) -> Outcome? {
   outcome
 }
 
-const outcomes_by_letter: [Outcome?; 256] = arrays.filled_by(letter => {
+const outcomes_by_letter: List<Outcome?> = List.filled_by(256, letter => {
   Outcome.all.first_where(outcome => outcome.letter[0] == letter)
 })
 
@@ -171,8 +170,8 @@ inline fn chain(first: u8, next: Row) -> Row {
 }
 
 // A space and a cell's name take three or four bytes, which are kept with the first one lowest.
-const spaced_names: [u32; 256] =
-  arrays.filled_by(cell => { u32(" {grid.name(u8(cell))}".bytes.load_le64_padded()) })
+const spaced_names: List<u32> =
+  List.filled_by(256, cell => u32(" {grid.name(u8(cell))}".bytes.load_le64_padded()))
 
 pub fn format(batch: Transcripts) -> List<u8> {
   var text = List.filled(4 * batch.moves.size + 2 * batch.size(), u8(0)), at: Size = 0

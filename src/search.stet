@@ -7,8 +7,8 @@ import ./plan { Plan }
 import ./replay { Hit, Replayer }
 import ./scan { Candidate, Sighting }
 import ./screen { Band, band_size, most_bands }
-import ./sieve { Sieve, Times }
 import ./shape { Shape }
+import ./sieve { Sieve, Times }
 
 // `at_once` counts the matches that were answered or broken by the very next move.
 pub data Tally { x_wins: Int = 0, o_wins: Int = 0, draws: Int = 0, at_once: Int = 0 }
@@ -90,13 +90,7 @@ inline fn Totals.count_hit(edit self, hit: Hit, outcome: u8) {
 pub data Findings { totals: Totals, listed: List<(Size, Match)> }
 
 // A shape, with all that's worked out about it before a search.
-pub type Query {
-  pub readonly wanted: Shape,
-  places: Places,
-  plan: Plan,
-  bands: List<Band>,
-  sieve: Sieve,
-}
+pub type Query { wanted: Shape, places: Places, plan: Plan, bands: List<Band>, sieve: Sieve }
 
 pub fn Query.new(take wanted: Shape) -> Query {
   bands = screen.bands_of(wanted)
@@ -110,8 +104,11 @@ pub fn Query.search(self, batch: Batch, most_listed: Int) -> Findings {
   keep_first(edit hits, most_listed)
   listed = hits.map(it => (Size(it.game), @match_for(it)))
   var findings = Findings { totals, listed }
+
+  // The long games are in order among themselves.
   for at, game in batch.long_positions {
-    @search_game(batch.long_games, at, game, most_listed > 0, edit findings)
+    is_listing = findings.listed.size - hits.size < most_listed
+    @search_game(batch.long_games, at, game, is_listing, edit findings)
   }
 
   if not batch.long_positions.is_empty() {

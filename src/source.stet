@@ -3,12 +3,12 @@
 import cores
 import io
 import ./batch { Batch }
-import ./transcripts { Transcripts }
 import ./generator
 import ./grid { Cell }
 import ./index
 import ./input { Cursor, Input, Span }
 import ./records { BadRecord }
+import ./transcripts { Transcripts }
 
 const games_per_piece = 1024
 const text_per_piece = 1 << 19

@@ -4,18 +4,34 @@ set -eu
 
 fail() { echo "$1"; exit 1; }
 
-# A search takes a second or two, so this only catches one that has become far slower.
+# A search takes a few seconds at most, so this only catches one that has become far slower.
 search() { timeout 60 "$PROGRAM" search "$@"; }
 
 echo '#####/#..../#..../#..XO/#..O.' > corner
 "$PROGRAM" generate 1000000 --seed 9 -o games
 "$PROGRAM" index games -o index
 
+# The first version of the program, which had no lanes, gave these games and this list.
+echo '...../.X.../...O./.....' > knight
+[ "$(cksum < games)" = '199078101 209138194' ] || fail "the games have changed"
+[ "$(search knight index --all | cksum)" = '2075235439 62594479' ] || fail "the list has changed"
+
+# The cores take turns to print, or to write through a link, in the same order as to a file.
+"$PROGRAM" generate 1000000 --seed 9 | cmp - games
+ln -s linked link
+"$PROGRAM" index games -o link
+cmp linked index
+
 # Every source of the same games gives the same report.
 search corner index --all > report
 search corner games --all | cmp - report
 search corner --generate 1000000 --seed 9 --all | cmp - report
 cat index | search corner - --all | cmp - report
+STET_CORES=1 "$PROGRAM" search corner index --all | cmp - report
+
+# The cores share what's left of a list's length, and it still has the first matches.
+head -n 5001 report > first
+search corner index -n 5000 | sed '/^\.\.\.and /,$d' | cmp - first
 
 # The screening rules out most games.
 ruled_out=$(sed -n 's/^Searched 1,000,000 games. The screening ruled out \(.*\)\.$/\1/p' report)

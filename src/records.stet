@@ -193,6 +193,7 @@ inline fn format_moves(moves: [Cell], edit text: [u8]) -> Size {
 
   var at: Size = 0
   for made, cell in moves {
+    // So there's always room to store four bytes, even for a name of three.
     invariant at <= 4 * made
 
     text.store_le32(at, spaced_names[cell])

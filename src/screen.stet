@@ -44,11 +44,7 @@ inline fn store_words(words: [u64; mask_words], edit saved: [u8]) {
   require saved.size == masks_size
   claim every at in 0..mask_words { saved.load_le64(8 * at) == words[at] }
 
-  for at in 0..mask_words {
-    invariant every done in 0..at { saved.load_le64(8 * done) == words[done] }
-
-    saved.store_le64(8 * at, words[at])
-  }
+  for at in 0..mask_words { saved.store_le64(8 * at, words[at]) }
 }
 
 inline fn add_game(moves: [Cell], lane: Lane, edit words: [u64; mask_words]) {
@@ -272,6 +268,7 @@ proof fn stone_is_in_masks(
     cell < cell_count and has_lane(mask_of(saved, probe.layer, cell), lane)
   }
 
+  // A black stone was put there by an even move, and a white one by an odd move.
   prove if grid.has(position.rows[0], row + probe.row, column + probe.column) {
     has_lane(saved.load_le64(8 * cell), lane)
   }

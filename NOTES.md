@@ -31,5 +31,8 @@ SPEC.md is a short brief, so these were decided here.
 - If a place can be read with X as either color, as with `XO`, X is Black.
 - A shape with no stones may match the empty board, at move 0.
 - In the diagram, a cell that both players chose shows the better of their two ranks.
-- `show` reads only as far as the game that it shows, so it doesn't notice damage after that.
+- `show` reads only a little past the game that it shows, so it doesn't notice damage after that.
+- A seed gives the same games in every version of the program.
+- An index that an earlier version saved can still be searched, but an earlier version refuses a new
+  one.
 - `index` refuses to save over the file that it's reading.

@@ -76,35 +76,56 @@ of its stones was captured from outside before that. If the drawing is symmetric
 each other are counted together, at the first of their cells.
 
 ## How it works
-Each game has two masks, 64 bytes in all, of the cells that each color ever filled. The screening
-tries the shape's stones against them at all 256 places at once, and only the games that pass are
-replayed. Masks say nothing about when a cell was empty, so a shape of only two or three stones that
-may be anywhere is replayed in nearly every game.
+Games are sorted by length and handled side by side, one in each lane of a vector, on all cores.
 
-A million games take these times on four cores, in about 30 MB:
+1. **Checking** (history.stet) plays each record once, and writes down the stones that it captured.
+   An index keeps those histories in groups of 64 games (batch.stet), in about 165 bytes a game.
+2. **Screening** (screen.stet). Each game has two masks, 64 bytes in all, of the cells that each
+   color ever filled. The shape's stones are tried against them at every place, and only the places
+   that pass are replayed.
+3. **Sieving** (sieve.stet). Masks say nothing about when a cell was empty, so a shape of only a few
+   stones passes at dozens of places in a game. When that happens, places are also dropped if an
+   empty cell was filled for good before the last stone came.
+4. **Replaying** (replay.stet) gives each remaining place a bitboard of the drawing's cells, and
+   plays its game's history on that.
 
-| Search | Ruled out | Time |
-|-|-|-|
-| examples/corner.txt, in an index | 73% | 0.3 s |
-| The same, in records | 73% | 0.9 s |
-| `XXXXX` | 58% | 0.5 s |
-| `?X?/X.X/?X?` | 33% | 0.6 s |
-| `XO`, which has 28 million matches | none | 2 s |
-| `.`, which has 256 million | none | 6 s |
+A game with more than 248 moves and captured stones in all is screened and replayed by itself
+(scan.stet), which is much slower. An index from the first version of the program is still read, but
+takes as long as its records do. `shapes index OLD -o NEW` converts it.
+
+A million games take about these times on four cores with AVX-512, and two to three times as long
+with only AVX2. slow/load.sh times a longer list.
+
+| Job | Ruled out | Time | Memory |
+|-|-|-|-|
+| Generating them | | 0.22 s | 10 MB |
+| Indexing them | | 0.18 s | 19 MB |
+| examples/corner.txt, in records | 73% | 0.15 s | 15 MB |
+| The same, in an index, as are those below | 73% | 0.02 s | 7 MB |
+| `XXXXX` | 58% | 0.03 s | 7 MB |
+| `?X?/X.X/?X?` | 33% | 0.03 s | 7 MB |
+| Listing a million matches in a corner, with `--all` | 6% | 0.06 s | 14 MB |
+| `XO`, which has 28 million matches | none | 0.25 s | 7 MB |
+| `.`, which has 256 million | none | 1.2 s | 9 MB |
 
 ## What's proved
 - The screening never discards a game that contains the pattern: if an orientation's stones are ever
-  on the board together, the game's masks pass at that place. Turning a drawing into its
-  orientations and their places is only tested.
+  on the board together, the game's masks pass at that place. That holds for a group of games, and
+  for a long game by itself. Turning a drawing into its orientations and their places, and keeping
+  each game's masks with its history, are only tested. So is the sieve, which comes afterward.
 - No two of the orientations that are searched for have the same list of tests. That a symmetric
   drawing therefore counts once is only tested.
-- A cell of the drawing that's laid on the board reads back as the same cell, in every orientation.
+- In every orientation, turning the board back takes each cell of the drawing to where it was drawn.
   Choosing the following move, its orientation and its color is only tested.
-- In a row or a column, the bit tricks pick exactly the stones that the rules capture. Taking those
-  off the board is only tested.
+- In a row or a column, the bit tricks pick exactly the stones that the rules capture, for one game
+  or for games side by side. Finding that row and column, and taking the stones off the board, are
+  only tested.
 
 ## What's tested or checked
 - The matches, following moves and results are compared with a plain search that has no masks or
   bitboards, on generated games and drawings. test/million.sh runs a million games.
+- The generator, the reading and checking of records, the search of a group and the list's lines
+  are each compared with a plain version that takes one game or line at a time.
 - Every record is replayed as it's read, and an illegal move is refused.
-- An index is checked against its checksums as it's read. Its masks and moves are then trusted.
+- An index is checked against its checksums as it's read, and so is its layout. Its masks and
+  histories are then trusted.

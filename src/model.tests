@@ -25,6 +25,31 @@ pub fn play(edit position: [u8], stone: u8, cell: u8) {
   }
 }
 
+pub fn position_after(moves: [u8]) -> List<u8> {
+  var position = empty_position()
+  for made, cell in moves {
+    play(edit position, if made % 2 == 0 { 'B' } else { 'W' }, cell)
+  }
+
+  position
+}
+
+// Counts the moves and the stones that they captured.
+pub fn event_count(moves: [u8]) -> Int {
+  2 * moves.size - position_after(moves).count(stone => stone != '.')
+}
+
+// Returns the moves up to the first that's on top of a stone.
+pub fn legal_part(moves: [u8]) -> [u8] {
+  var position = empty_position()
+  for made, cell in moves {
+    if position[cell] != '.' { return moves[..made] }
+    play(edit position, if made % 2 == 0 { 'B' } else { 'W' }, cell)
+  }
+
+  moves
+}
+
 // Makes a legal game of any bytes. It stays in one corner's 4 by 4 cells, so that captures are
 // common.
 pub fn crowded_game(choices: [u8], corner: u8) -> List<u8> {
@@ -39,18 +64,43 @@ pub fn crowded_game(choices: [u8], corner: u8) -> List<u8> {
   moves
 }
 
-// `origin` is the top left of the cells that the drawing asks about. A reply has the player,
-// the drawing's row and column, and the move's number.
-pub data PlainMatch { move: Int, origin: Int, x_stone: u8, next: PlainNext }
+// `origin` is the top left of the cells that the drawing asks about, and the winner is X, O or D. A
+// reply has the player, the drawing's row and column, and the move's number.
+pub data PlainMatch { move: Int, origin: Int, x_stone: u8, next: PlainNext, winner: u8 }
 pub type PlainNext = reply(u8, Int, Int, Int) | broken(Int) | nothing
 
 // A drawing laid on a board that has been turned. `cells` has the real cell under each symbol, or
 // -1 where a wildcard hangs off the board.
-data Placement { cells: List<Int>, x_stone: u8 }
+data Placement { cells: List<Int>, x_stone: u8, orientation: Int }
 
-// Tries the drawing at every offset, on the board in each of its orientations, after every move.
-// `edges` has the first letters of the sides that lie on an edge.
-pub fn plain_search(rows: [List<u8>], edges: Str, may_swap: Bool, moves: [u8]) -> List<PlainMatch> {
+// A place is what's asked of which cells: the two things that each may hold.
+type Asked = List<(Int, u8, u8)>
+
+// Every place where a drawing could be, with the ways to lay it there.
+pub type PlainSearch { width: Int, places: Map<Asked, List<Placement>> }
+
+// Tries the drawing at every offset, on the board in each of its orientations. `edges` has the
+// first letters of the sides that lie on an edge.
+pub fn PlainSearch.new(rows: [List<u8>], edges: Str, may_swap: Bool) -> PlainSearch {
+  var places = Map<Asked, List<Placement>>()
+  symbols = rows.flatten()
+  for placement in placements(rows, edges, may_swap) {
+    var asked: Asked = []
+    for at, symbol in symbols {
+      if symbol == '?' { continue }
+      (one, other) = allowed(symbol, placement.x_stone)
+      asked.push((placement.cells[at], one, other))
+    }
+
+    places.get_or_insert(asked.sorted(), []).push(placement)
+  }
+
+  PlainSearch { width: rows[0].size, places }
+}
+
+// Looks at every place after every move. Each match comes with the orientations that it may be
+// listed in, since a symmetric drawing has several. `result` is B, W or D.
+pub fn PlainSearch.matches(self, result: u8, moves: [u8]) -> List<(PlainMatch, List<Text>)> {
   var positions = [empty_position()].list()
   for made, cell in moves {
     var next = copy positions[made]
@@ -58,42 +108,44 @@ pub fn plain_search(rows: [List<u8>], edges: Str, may_swap: Bool, moves: [u8]) -
     positions.push(next)
   }
 
-  // A place is what's asked of which cells.
-  var places = Map<List<(Int, Text)>, List<Placement>>()
-  symbols = rows.flatten()
-  for placement in placements(rows, edges, may_swap) {
-    var asked = List<(Int, Text)>()
-    for at, symbol in symbols {
-      if symbol != '?' {
-        asked.push((placement.cells[at], allowed(symbol, placement.x_stone)))
-      }
+  var found = List<(PlainMatch, List<Text>)>()
+  for asked, all_ways in @places {
+    move = positions.find_where(position => shows(position, asked)) else continue
+    x_stone: u8 = if all_ways.any(way => way.x_stone == 'B') { 'B' } else { 'W' }
+    var ways = all_ways.filter(way => way.x_stone == x_stone)
+    next = next_after(move, asked, ways, @width, moves, positions)
+    if next is :reply(_, row, column, number) {
+      ways.retain(way => way.cells[row * @width + column] == moves[number - 1])
     }
 
-    if asked.all(((cell, _)) => cell >= 0) {
-      places.get_or_insert(asked.sorted(), []).push(placement)
-    }
-  }
-
-  var found = List<PlainMatch>()
-  for asked, ways in places {
-    is_shown = positions.map(stones => asked.all(((cell, ok)) => ok.bytes.has(stones[cell])))
-    move = is_shown.find(true) else continue
-    x_stone: u8 = if ways.any(way => way.x_stone == 'B') { 'B' } else { 'W' }
-    left = asked.map(((cell, _)) => cell % 16).min() else panic("nothing is asked")
-    next =
-      next_after(move, ways.filter(way => way.x_stone == x_stone), rows[0].size, moves, is_shown)
-    found.push(PlainMatch { move, origin: asked[0].0 / 16 * 16 + left, x_stone, next })
+    left = asked.map(it => it.0 % 16).min() else panic("nothing is asked")
+    winner: u8 = if result == 'D' { 'D' } else if result == x_stone { 'X' } else { 'O' }
+    found.push(
+      (
+        PlainMatch { move, origin: asked[0].0 / 16 * 16 + left, x_stone, next, winner },
+        ways.map(way => orientation_names[way.orientation]),
+      )
+    )
   }
 
   found
 }
 
+fn shows(position: [u8], asked: Asked) -> Bool {
+  for (cell, one, other) in asked {
+    if position[cell] != one and position[cell] != other { return false }
+  }
+
+  true
+}
+
 fn next_after(
   start: Int,
+  asked: Asked,
   ways: [Placement],
   width: Int,
   moves: [u8],
-  is_shown: [Bool],
+  positions: [List<u8>],
 ) -> PlainNext {
   for made in start..moves.size {
     if ways.filter_map(way => way.cells.find(Int(moves[made]))).min() is some(at) {
@@ -101,21 +153,21 @@ fn next_after(
       return :reply(if is_x { 'X' } else { 'O' }, at / width, at % width, made + 1)
     }
 
-    if not is_shown[made + 1] { return :broken(made + 1) }
+    if not shows(positions[made + 1], asked) { return :broken(made + 1) }
   }
 
   :nothing
 }
 
-fn allowed(symbol: u8, x_stone: u8) -> Text {
-  (x, o) = if x_stone == 'B' { ("B", "W") } else { ("W", "B") }
+fn allowed(symbol: u8, x: u8) -> (u8, u8) {
+  o: u8 = if x == 'B' { 'W' } else { 'B' }
   match symbol {
-    'X' => x
-    'O' => o
-    'x' => "{x}."
-    'o' => "{o}."
-    '*' => "BW"
-    else => "."
+    'X' => (x, x)
+    'O' => (o, o)
+    'x' => (x, '.')
+    'o' => (o, '.')
+    '*' => ('B', 'W')
+    else => ('.', '.')
   }
 }
 
@@ -127,19 +179,42 @@ fn placements(rows: [List<u8>], edges: Str, may_swap: Bool) -> List<Placement> {
     if (edges.has('t') and top != 0) or (edges.has('b') and top + height != 16) { continue }
     for left in 1 - width..16 {
       if (edges.has('l') and left != 0) or (edges.has('r') and left + width != 16) { continue }
+      if hangs_off(rows, top, left) { continue }
       for orientation in 0..8 {
         cells = List.filled_by(height * width, at => {
           turned_cell(top + at / width, left + at % width, orientation)
         })
 
-        all.push(Placement { cells, x_stone: 'B' })
-        if may_swap { all.push(Placement { cells, x_stone: 'W' }) }
+        all.push(Placement { cells, x_stone: 'B', orientation })
+        if may_swap { all.push(Placement { cells, x_stone: 'W', orientation }) }
       }
     }
   }
 
   all
 }
+
+// Only wildcards may.
+fn hangs_off(rows: [List<u8>], top: Int, left: Int) -> Bool {
+  for row, symbols in rows {
+    for column, symbol in symbols {
+      if symbol != '?' and turned_cell(top + row, left + column, 0) < 0 { return true }
+    }
+  }
+
+  false
+}
+
+const orientation_names: List<Text> = [
+  "as drawn",
+  "turned right",
+  "turned halfway",
+  "turned left",
+  "mirrored left-right",
+  "mirrored on /",
+  "mirrored top-bottom",
+  "mirrored on \\",
+]
 
 // The orientations are zero to three quarter turns, and then the same of a mirror image.
 pub fn turned_cell(row: Int, column: Int, orientation: Int) -> Int {

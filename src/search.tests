@@ -1,7 +1,7 @@
 import random
 import ./drawing
 import ./generator
-import ./model { PlainMatch }
+import ./model { PlainMatch, PlainSearch }
 import ./records
 import ./transcripts { Transcripts }
 
@@ -45,11 +45,7 @@ fn cut_drawing(
   moves: [u8],
   most: (Int, Int) = (3, 4),
 ) -> (List<List<u8>>, Text) {
-  var position = model.empty_position()
-  for made, cell in moves[..rng.below(moves.size + 1)] {
-    model.play(edit position, if made % 2 == 0 { 'B' } else { 'W' }, cell)
-  }
-
+  position = model.position_after(moves[..rng.below(moves.size + 1)])
   height = rng.between(1, most.0)
   width = rng.between(1, most.1)
   near = Int(rng.choice(moves) else 0)
@@ -79,6 +75,27 @@ fn drawing_text(rows: [List<u8>], edges: Str) -> Text {
   lines.join("/")
 }
 
+// Blurs the cells that differ from their images in a mirror or a half turn, so that what's left is
+// symmetric, perhaps with its colors swapped. A margin may then spoil the outline's symmetry.
+fn made_symmetric(edit rng: random.Rng, rows: [List<u8>]) -> List<List<u8>> {
+  (height, width) = (rows.size - rng.below(min(rows.size, 2)), rows[0].size)
+  (kind, swapped) = (rng.below(4), if rng.chance(0.3) { "OXox*.?" } else { "XOxo*.?" })
+  blurred = List.filled_by(rows.size, row => List.filled_by(width, column => {
+    (image_row, image_column) = match kind {
+      0 => (row, width - 1 - column)
+      1 => (height - 1 - row, column)
+      2 => (height - 1 - row, width - 1 - column)
+      else => (column, row)
+    }
+
+    image = rows.get(image_row)?.get(image_column) else '?'
+    is_kept = rows[row][column] == swapped["XOxo*.?".find(image) else panic("it's a symbol")]
+    if is_kept { rows[row][column] } else { '?' }
+  }))
+
+  if blurred.flatten().all(symbol => symbol == '?') { copy rows } else { blurred }
+}
+
 fn as_plain(found: Match) -> PlainMatch {
   PlainMatch {
     move: found.sighting.move,
@@ -89,36 +106,152 @@ fn as_plain(found: Match) -> PlainMatch {
       :broken(move) => :broken(move)
       :nothing => :nothing
     },
+    winner: (found.winner?.symbol else "D")[0],
+  }
+}
+
+fn plain_tally(matches: [PlainMatch]) -> Tally {
+  Tally {
+    x_wins: matches.count(it => it.winner == 'X'),
+    o_wins: matches.count(it => it.winner == 'O'),
+    draws: matches.count(it => it.winner == 'D'),
+    at_once: matches.count(
+      it => it.next is :reply(_, _, _, move) | :broken(move) and move == it.move + 1
+    ),
+  }
+}
+
+// Compares each game's matches, and every row of the statistics, with the plain search's.
+fn expect_plain_findings(rows: [List<u8>], edges: Str, may_swap: Bool, played: Transcripts) {
+  plain = PlainSearch(rows, edges, may_swap)
+  Findings { totals, listed } = search_for(drawing_text(rows, edges), played, may_swap)
+  var all = List<PlainMatch>(), games_matched = 0
+  for game, outcome in played.outcomes {
+    expected = plain.matches(outcome.letter[0], played.moves_of(game))
+    found = listed.filter(it => it.0 == game).map(it => (as_plain(it.1), it.1.turn.label))
+    expect counts_of(found.map(it => it.0)) == counts_of(expected.map(it => it.0))
+    ways = Set.of(expected.flat_map(((it, names)) => names.map(name => (it, name))))
+    for (it, name) in found { expect ways.has((it, copy name)) }
+    all.extend(expected.map(it => it.0))
+    games_matched += Int(not expected.is_empty())
+  }
+
+  expect all.size > 0 and listed.size == all.size
+  expect listed.map(it => (it.0, it.1.sighting.move)).is_sorted()
+  expect totals.games == played.size() and totals.games_matched == games_matched
+  expect totals.overall() == plain_tally(all)
+  expect totals.broken() == plain_tally(all.filter(it => it.next is :broken(_)))
+  expect totals.unanswered() == plain_tally(all.filter(it => it.next is :nothing))
+  by_reply = all.group_by(it => if it.next is :reply(who, row, column, _) {
+    (who, row, column)
+  } else {
+    none
+  })
+
+  for reply, matches in by_reply {
+    (who, row, column) = reply else continue
+    expect totals.after(if who == 'X' { :x } else { :o }, row, column) == plain_tally(matches)
+  }
+}
+
+fn counts_of(matches: [PlainMatch]) -> Map<PlainMatch, Int> {
+  var counts = Map<PlainMatch, Int>()
+  for it in matches { counts.increment(it) }
+  counts
+}
+
+// Returns the games, and then each again in a random orientation, up to `count` in all. Some begin
+// with an extra move in a corner, which swaps their colors, and some stop early.
+fn with_echoes(edit rng: random.Rng, originals: [List<u8>], count: Size) -> Transcripts {
+  var played = Transcripts {}
+  for game in 0..count {
+    var moves = copy originals[game % originals.size]
+    if game >= originals.size {
+      corner = [u8(0), 15, 240, 255].list().first_where(cell => not moves.has(cell))
+      if corner is some(cell) and rng.chance(0.4) { moves.insert(0, cell) }
+      if rng.chance(0.5) { moves.truncate(rng.below(moves.size + 1)) }
+      orientation = rng.below(8)
+      moves = model.legal_part(moves)
+        .map(cell => u8(model.turned_cell(cell / 16, cell % 16, orientation)))
+    }
+
+    played.add(Outcome.all[rng.below(3)], moves)
+  }
+
+  played
+}
+
+fn compare_with_plain(edit rng: random.Rng, played: Transcripts, most: (Int, Int), may_swap: Bool) {
+  var (rows, edges) = cut_drawing(edit rng, played.moves_of(0), most)
+  if rng.chance(0.3) { rows = made_symmetric(edit rng, rows) }
+  expect_plain_findings(rows, edges, may_swap, played)
+}
+
+fn generated_game(edit rng: random.Rng) -> List<u8> {
+  copy generator.generate(rng.below(1000), 0, 1).moves_of(0)
+}
+
+fn long_game(edit rng: random.Rng) -> List<u8> {
+  loop {
+    moves = model.any_game(edit rng, 100)
+    if model.event_count(moves) > 260 { return moves }
   }
 }
 
 test "it finds just what the plain search does" (seed: u64, is_crowded: Bool, may_swap: Bool) {
   set_time_limit(120s)
-  var rng = random.new(seed), played = Transcripts {}
+  var rng = random.new(seed)
   moves = if is_crowded {
     model.crowded_game(rng.bytes(rng.below(50)), u8(rng.below(4)))
   } else {
-    copy generator.generate(rng.below(1000), 0, 1).moves_of(0)
+    generated_game(edit rng)
   }
 
-  played.add(:black_won, moves)
-  (rows, edges) = cut_drawing(edit rng, moves)
-  findings = search_for(drawing_text(rows, edges), played, may_swap)
-  found = findings.listed.map(((_, each_one)) => as_plain(each_one))
-  expected = model.plain_search(rows, edges, may_swap, moves)
-  expect expected.size > 0
-  expect found.size == expected.size
-  for each_one in expected {
-    expect found.count(it => it == each_one) == expected.count(it => it == each_one)
+  compare_with_plain(edit rng, with_echoes(edit rng, [moves], 1), (3, 4), may_swap)
+}
+
+test "it agrees with the plain search on drawings of any size" (seed: u64, may_swap: Bool) {
+  set_time_limit(120s)
+  var rng = random.new(seed)
+  moves = if rng.chance(0.5) { generated_game(edit rng) } else { model.any_game(edit rng, 0) }
+  compare_with_plain(edit rng, with_echoes(edit rng, [moves], 4), (16, 16), may_swap)
+}
+
+test "it agrees with the plain search on full groups of games" (seed: u64, may_swap: Bool) {
+  set_time_limit(120s)
+  var rng = random.new(seed)
+  originals = List.filled_by(8, _ => copy model.any_game(edit rng, 0).first_items(24))
+  played = with_echoes(edit rng, originals, [64, 65, 128, 140][rng.below(4)])
+  compare_with_plain(edit rng, played, (4, 4), may_swap)
+}
+
+test "it agrees with the plain search on long games" (seed: u64, may_swap: Bool) {
+  set_time_limit(120s)
+  var rng = random.new(seed)
+  played = with_echoes(edit rng, [long_game(edit rng), generated_game(edit rng)], 4)
+  most = if rng.chance(0.3) { 16 } else { 4 }
+  compare_with_plain(edit rng, played, (most, most), may_swap)
+}
+
+test "it agrees with the plain search on games that only just fit in a lane, or don't" {
+  var rng = random.new(1), played = Transcripts {}
+  moves = long_game(edit rng)
+  for made in 0..=moves.size {
+    if 244 <= model.event_count(moves[..made]) <= 257 { played.add(:white_won, moves[..made]) }
   }
 
-  expect findings.totals.overall() == Tally {
-    x_wins: expected.count(it => it.x_stone == 'B'),
-    o_wins: expected.count(it => it.x_stone == 'W'),
-    at_once: expected.count(
-      it => it.next is :reply(_, _, _, move) | :broken(move) and move == it.move + 1
-    ),
-  }
+  counts = List.filled_by(played.size(), game => model.event_count(played.moves_of(game)))
+  expect counts.has(248) and counts.has(249)
+  rows = each("*.", "?XO?", "x.o", "*??????????*").split('/').map(row => copy row.bytes)
+  expect_plain_findings(rows, "", true, played)
+}
+
+test "it agrees with the plain search on a drawing of the whole board" {
+  var rng = random.new(2)
+  moves = generated_game(edit rng)
+  position = model.position_after(moves[..25]).map(stone => "XO."["BW.".find(stone) else 2])
+  rows = position.chunks(16).map(row => copy row)
+  expect_plain_findings(rows, each("", "tlbr"), true, with_echoes(edit rng, [moves], 20))
 }
 
 test "turning the games doesn't change the statistics" (seed: u64) {

@@ -92,9 +92,15 @@ pub data Findings { totals: Totals, listed: List<(Size, Match)> }
 // A shape, with all that's worked out about it before a search.
 pub type Query { wanted: Shape, places: Places, plan: Plan, bands: List<Band>, sieve: Sieve }
 
-pub fn Query.new(take wanted: Shape) -> Query {
+pub fn Query.new(take wanted: Shape, sieving: sieve.Policy = :when_it_pays) -> Query {
   bands = screen.bands_of(wanted)
-  Query { places: Places(wanted), plan: Plan(wanted), sieve: Sieve(wanted, bands), bands, wanted }
+  Query {
+    places: Places(wanted),
+    plan: Plan(wanted),
+    sieve: Sieve(wanted, bands, sieving),
+    bands,
+    wanted,
+  }
 }
 
 // Counts every match, and lists the first `most_listed`.

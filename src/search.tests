@@ -5,9 +5,16 @@ import ./model { PlainMatch, PlainSearch }
 import ./records
 import ./transcripts { Transcripts }
 
+// Every search here is also made with the sieve on for all groups, and with it off.
 fn search_for(drawn: Str, played: Transcripts, may_swap: Bool = true) -> Findings {
   packed = batch.pack(played) else panic("the games are legal")
-  Query(Shape(drawing.parse(drawn), may_swap)).search(packed, Int.max_value())
+  wanted = Shape(drawing.parse(drawn), may_swap)
+  findings = Query(wanted).search(packed, Int.max_value())
+  for sieving in [sieve.Policy.always, :off] {
+    expect Query(wanted, sieving).search(packed, Int.max_value()) == findings
+  }
+
+  findings
 }
 
 // Lists each match's reply, at the drawing's cell, and its winner.
@@ -36,6 +43,7 @@ test replies {
   "?XO?", "W h8 i8 a1 g8"              => "O a1, O won"  // X is Black, since it can be.
   "###/#XO", "B a1 b1 c1 b1"           => "broken by 3, X won"
   "####/#XO.", "B a1 b1 c1 b1"         => "X c1, X won"  // A capture from inside is a reply.
+  "####/#X.X", "B a1 b1 c1 b1"         => "O b1, X won"  // The gap was full, and will be again.
   "###/#X?/#??", "B h8 b1 a1 h9 c1 a2" => "O b1, X won"  // Losing a wildcard's stone doesn't break it.
 }
 
@@ -295,10 +303,12 @@ test "searching in lanes finds the same as searching each game" (seed: u64, may_
 
   most = if rng.chance(0.3) { 16 } else { 5 }
   (rows, edges) = cut_drawing(edit rng, played.moves_of(rng.below(played.size())), (most, most))
-  query = Query(Shape(drawing.parse(drawing_text(rows, edges)), may_swap))
+  wanted = Shape(drawing.parse(drawing_text(rows, edges)), may_swap)
+  query = Query(wanted)
   packed = batch.pack(played) else panic("the games are legal")
   expected = query.search_singly(played)
   expect query.search(packed, Int.max_value()) == expected
+  expect Query(wanted, :always).search(packed, Int.max_value()) == expected
   expect query.search(packed, 3)
     == Findings { ..expected, listed: copy expected.listed.first_items(3) }
 }

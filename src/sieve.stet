@@ -13,12 +13,15 @@ import ./shape { Shape }
 // all the `bands` with this outline, whatever their colors.
 data Outline { stones: List<Cell>, gaps: List<Cell>, quarter: screen.Quarter, origins: u64 }
 
-pub type Sieve { outlines: List<(Outline, List<Size>)>, cycles: Int }
+// A search sieves a group when that looks quicker. Its findings are the same either way.
+pub type Policy = when_it_pays | always | off
+
+pub type Sieve { outlines: List<(Outline, List<Size>)>, cycles: Int, policy: Policy }
 
 // Origins are tested this many at a time.
 const run = 8
 
-pub fn Sieve.new(wanted: Shape, bands: [Band]) -> Sieve {
+pub fn Sieve.new(wanted: Shape, bands: [Band], policy: Policy) -> Sieve {
   var outlines = Map<Outline, List<Size>>(), cycles = 0
   for number, band in bands {
     pattern = wanted.variants[band.variant].pattern
@@ -36,11 +39,12 @@ pub fn Sieve.new(wanted: Shape, bands: [Band]) -> Sieve {
     outlines.get_or_insert(outline, []).push(number)
   }
 
-  Sieve { outlines: outlines.map((outline, numbers) => (outline, numbers)), cycles }
+  Sieve { outlines: outlines.map((outline, numbers) => (outline, numbers)), cycles, policy }
 }
 
 // Compares rough counts of cycles. The sieve usually saves the replay about two places in three.
 pub inline fn Sieve.pays(self, kept: [Kept], events: Size, plane_count: Size) -> Bool {
+  if @policy is not :when_it_pays { return @policy is :always }
   if @outlines.is_empty() { return false }
   cycles_per_place = 8 + events * (18 + 6 * plane_count) / (2 * lanes)
   2 * estimate_places(kept) * cycles_per_place / 3 > @cycles + 3 * lanes * events

@@ -2,8 +2,12 @@
 //
 // Orientations that ask the same of the same cells are merged into one variant. That's why a
 // symmetric drawing counts once at each place.
+part shape_proofs
+
+import ./board { Color }
 import ./drawing { Drawing, Mark }
-import ./grid { Bitboard, Line, bit, side }
+import ./grid { Bitboard, Line, bit, has, side }
+import ./placement { Allowed, Placement, is_on_board, turned_mark }
 import ./turn { Point, Turn }
 
 pub type Layer = black | white | either
@@ -26,33 +30,96 @@ pub data Reading {
 // The readings in which X is Black come first, and `origins` has those of all the readings.
 pub data Variant { pattern: Pattern, origins: Bitboard, readings: List<Reading> }
 
-pub type Shape { pub readonly drawing: Drawing, pub readonly variants: List<Variant> }
+pub type Shape {
+  pub readonly drawing: Drawing,
+  pub readonly may_swap_colors: Bool,
+  pub readonly variants: List<Variant>,
+}
   // No two variants ask for the same, so no place can be found by two of them.
   claim every later in 0..@variants.size {
     every earlier in 0..later { @variants[earlier].pattern != @variants[later].pattern }
   }
+  // The variants are the drawing in every orientation and permitted coloring, and nothing else.
+  claim every variant in @variants { is_variant(@drawing, variant) }
+  claim every turn: Turn {
+    is_read(@variants, turn, false) and is_read(@variants, turn, true) == @may_swap_colors
+  }
 
 pub fn Shape.new(take drawn: Drawing, may_swap_colors: Bool) -> Shape {
-  var shape = Shape { drawing: drawn, variants: [] }
-  for swaps_colors in [false, true] {
-    if swaps_colors and not may_swap_colors { continue }
-    for turn in Turn.all {
-      (pattern, reading) = orient(shape.drawing, turn, swaps_colors)
-      shape.add(pattern, reading)
+  claim result.drawing == old drawn and result.may_swap_colors == may_swap_colors
+
+  var variants = List<Variant>()
+  add_turns(drawn, false, edit variants)
+  if may_swap_colors { add_turns(drawn, true, edit variants) }
+  Shape { drawing: drawn, may_swap_colors, variants }
+}
+
+fn add_turns(drawn: Drawing, swaps_colors: Bool, edit variants: List<Variant>) {
+  proved require are_variants(drawn, variants)
+  proved require every turn: Turn { not is_read(variants, turn, true) }
+  claim are_variants(drawn, variants)
+  claim every turn: Turn {
+    is_read(variants, turn, swaps_colors)
+      and is_read(variants, turn, not swaps_colors) == is_read(old variants, turn, not swaps_colors)
+  }
+
+  for done, turn in Turn.all {
+    invariant are_variants(drawn, variants)
+    invariant every other: Turn {
+      (Int(other) >= done or is_read(variants, other, swaps_colors))
+        and is_read(variants, other, not swaps_colors)
+          == is_read(old variants, other, not swaps_colors)
+    }
+
+    (pattern, reading) = orient(drawn, turn, swaps_colors)
+    add(proof_only(drawn), pattern, reading, edit variants)
+  }
+}
+
+fn add(
+  drawn: ProofOnly<Drawing>,
+  take pattern: Pattern,
+  reading: Reading,
+  edit variants: List<Variant>,
+) {
+  proved require are_variants(drawn, variants) and is_reading(drawn, pattern, reading)
+  proved require reading.swaps_colors or every turn: Turn { not is_read(variants, turn, true) }
+  claim are_variants(drawn, variants)
+  claim every turn: Turn {
+    every swaps_colors: Bool {
+      is_read(variants, turn, swaps_colors)
+        == (is_read(old variants, turn, swaps_colors)
+          or (turn == reading.turn and swaps_colors == reading.swaps_colors))
     }
   }
 
-  shape
+  if variants.find_where(variant => variant.pattern == pattern) is some(at) {
+    prove reading.swaps_colors
+      or every earlier in variants[at].readings { not earlier.swaps_colors }
+    variants[at].add(drawn, reading)
+  } else {
+    variant = Variant { pattern, origins: reading.origins, readings: [reading] }
+    prove is_variant(drawn, variant)
+    variants.push(variant)
+  }
 }
 
-fn Shape.add(edit self, take pattern: Pattern, reading: Reading) {
-  if @variants.find_where(variant => variant.pattern == pattern) is some(at) {
-    edit known = @variants[at]
-    for row in 0..side { known.origins[row] |= reading.origins[row] }
-    known.readings.push(reading)
-  } else {
-    @variants.push(Variant { pattern, origins: reading.origins, readings: [reading] })
+fn Variant.add(edit self, drawn: ProofOnly<Drawing>, reading: Reading) {
+  proved require is_variant(drawn, self) and is_reading(drawn, @pattern, reading)
+  proved require reading.swaps_colors or every earlier in @readings { not earlier.swaps_colors }
+  claim is_variant(drawn, self)
+    and @pattern == old @pattern
+    and @readings == old @readings + [reading]
+
+  for row in 0..side { @origins[row] |= reading.origins[row] }
+  prove every row in 0..side {
+    every column in 0..side {
+      has(@origins, row, column)
+        == (has(old @origins, row, column) or has(reading.origins, row, column))
+    }
   }
+
+  @readings.push(reading)
 }
 
 // Says where a mark looks for a stone if X is Black, and whether it has to find one.
@@ -66,36 +133,93 @@ table test_for(mark: Mark) -> (Layer, Bool)? {
   :anything   => none
 }
 
-data CellTest { at: Point, layer: Layer, is_required: Bool }
-
 fn orient(drawn: Drawing, turn: Turn, swaps_colors: Bool) -> (Pattern, Reading) {
-  var tests = List<CellTest>()
-  for index, mark in drawn.marks {
-    (layer, is_required) = test_for(if swaps_colors { mark.swapped } else { mark }) else continue
-    at = turn.apply(Point { row: index / drawn.width, column: index % drawn.width })
-    tests.push(CellTest { at, layer, is_required })
+  claim is_reading(drawn, result.0, result.1)
+  claim result.1.turn == turn and result.1.swaps_colors == swaps_colors
+
+  anchor = anchor_of(drawn, turn)
+  pattern = pattern_of(drawn, turn, swaps_colors, anchor)
+  far = pattern.far_corner()
+  reading = Reading { turn, swaps_colors, anchor, origins: origins_of(drawn, far, turn, anchor) }
+  prove every row in 0..side {
+    every column in 0..side {
+      has(reading.origins, row, column) == reading.placed_at(row, column).fits(drawn)
+    }
+  } by {
+    far_corner_is_on_board(drawn, pattern, reading, far, row, column)
+    prove is_origin(drawn, far, turn, anchor, row, column)
+      == reading.placed_at(row, column).fits(drawn)
   }
 
-  tests.sort_by(each_test => (each_test.at.row, each_test.at.column))
-  anchor = Point {
-    row: tests[0].at.row,
-    column: tests.map(each_test => each_test.at.column).min() else panic("only wildcards"),
+  (pattern, reading)
+}
+
+// Returns the mark at a point of the turned drawing, or a wildcard if that's outside it.
+fn mark_after(drawn: Drawing, turn: Turn, point: Point) -> Mark {
+  claim result == turned_mark(drawn, turn, point.row, point.column)
+
+  Point { row, column } = turn.undo(point)
+  if 0 <= row < drawn.height and 0 <= column < drawn.width {
+    drawn.mark_at(row, column)
+  } else {
+    :anything
   }
+}
+
+fn anchor_of(drawn: Drawing, turn: Turn) -> Point {
+  claim is_anchor(drawn, turn, result)
+
+  var top = side, left = side
+  for row in 1 - side..side {
+    invariant is_anchor_so_far(drawn, turn, top, left, row, 1 - side)
+
+    for column in 1 - side..side {
+      invariant is_anchor_so_far(drawn, turn, top, left, row, column)
+
+      if mark_after(drawn, turn, Point { row, column }) is :anything { continue }
+      (top, left) = (min(top, row), min(left, column))
+    }
+  }
+
+  if top == side { panic("only wildcards") }
+  Point { row: top, column: left }
+}
+
+fn pattern_of(drawn: Drawing, turn: Turn, swaps_colors: Bool, anchor: Point) -> Pattern {
+  claim is_in_order(result.required) and is_in_order(result.forbidden)
+  claim has_tests(drawn, turn, swaps_colors, anchor, result)
 
   var pattern = Pattern { required: [], forbidden: [] }
-  for CellTest { at, layer, is_required } in tests {
-    edit probes = if is_required { pattern.required } else { pattern.forbidden }
-    probes.push(Probe { row: at.row - anchor.row, column: at.column - anchor.column, layer })
+  for offset in 0..grid.cell_count {
+    invariant is_in_order(pattern.required) and is_in_order(pattern.forbidden)
+    invariant every probe: Probe {
+      pattern.required.has(probe)
+        == (side * probe.row + probe.column < offset
+          and test_at(drawn, turn, swaps_colors, anchor, probe.row, probe.column)
+            == (probe.layer, true))
+    }
+
+    invariant every probe: Probe {
+      pattern.forbidden.has(probe)
+        == (side * probe.row + probe.column < offset
+          and test_at(drawn, turn, swaps_colors, anchor, probe.row, probe.column)
+            == (probe.layer, false))
+    }
+
+    (row, column) = (offset / side, offset % side)
+    mark = mark_after(drawn, turn, Point { row: anchor.row + row, column: anchor.column + column })
+    (layer, is_required) = test_for(if swaps_colors { mark.swapped } else { mark }) else continue
+    probe = Probe { row, column, layer }
+    if is_required { pattern.required.push(probe) } else { pattern.forbidden.push(probe) }
   }
 
-  (
-    pattern,
-    Reading { turn, swaps_colors, anchor, origins: origins_of(drawn, pattern, turn, anchor) },
-  )
+  pattern
 }
 
 // Returns the pattern's last row and column.
 pub fn Pattern.far_corner(self) -> Point {
+  claim is_far_corner(self, result)
+
   var far = Point { row: 0, column: 0 }
   for probe in @required + @forbidden {
     far = Point { row: max(far.row, probe.row), column: max(far.column, probe.column) }
@@ -105,14 +229,37 @@ pub fn Pattern.far_corner(self) -> Point {
 }
 
 // Every probe has to be on the board, but a margin of wildcards may hang off it.
-fn origins_of(drawn: Drawing, pattern: Pattern, turn: Turn, anchor: Point) -> Bitboard {
-  far = pattern.far_corner()
-  var origins = grid.no_cells
-  for row in 0..side - far.row {
-    for column in 0..side - far.column {
-      top_left = Point { row: row - anchor.row, column: column - anchor.column }
-      if meets_edges(drawn, turn, top_left) { origins[row] |= bit(column) }
+fn origins_of(drawn: Drawing, far: Point, turn: Turn, anchor: Point) -> Bitboard {
+  claim every row in 0..side {
+    every column in 0..side {
+      has(result, row, column) == is_origin(drawn, far, turn, anchor, row, column)
     }
+  }
+
+  var origins = grid.no_cells
+  for row in 0..side {
+    invariant every done in 0..row {
+      every column in 0..side {
+        has(origins, done, column) == is_origin(drawn, far, turn, anchor, done, column)
+      }
+    }
+
+    var word: u16 = 0
+    for column in 0..side {
+      invariant every done in 0..side {
+        grid.has_bit(word, done)
+          == (done < column and is_origin(drawn, far, turn, anchor, row, done))
+      }
+
+      top_left = Point { row: row - anchor.row, column: column - anchor.column }
+      if row + far.row < side
+          and column + far.column < side
+          and meets_edges(drawn, turn, top_left) {
+        word |= bit(column)
+      }
+    }
+
+    origins[row] = word
   }
 
   origins
@@ -120,6 +267,11 @@ fn origins_of(drawn: Drawing, pattern: Pattern, turn: Turn, anchor: Point) -> Bi
 
 // `top_left` is where the drawing's first cell lands on the board.
 fn meets_edges(drawn: Drawing, turn: Turn, top_left: Point) -> Bool {
+  claim result
+    == Placement { turn, x_color: :black, row: top_left.row, column: top_left.column }.meets_edges(
+      drawn
+    )
+
   // Turn the board back, so that it lies as the drawing does.
   Point { row, column } = turn.undo(Point {
     row: top_left.row - if turn.reverses_rows { side - 1 } else { 0 },
@@ -130,4 +282,18 @@ fn meets_edges(drawn: Drawing, turn: Turn, top_left: Point) -> Bool {
     and (not drawn.edges.left or column == 0)
     and (not drawn.edges.bottom or row + drawn.height == side)
     and (not drawn.edges.right or column + drawn.width == side)
+}
+
+pub spec fn Reading.x_color(self) -> Color {
+  if @swaps_colors { :white } else { :black }
+}
+
+// How the drawing lies when it's read this way at an origin.
+pub spec fn Reading.placed_at(self, row: Int, column: Int) -> Placement {
+  Placement {
+    turn: @turn,
+    x_color: @x_color(),
+    row: row - @anchor.row,
+    column: column - @anchor.column,
+  }
 }

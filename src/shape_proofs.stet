@@ -1,0 +1,213 @@
+// Why a shape's variants and origins are just the places where its drawing can be.
+part of shape
+
+// The anchor is in the first row and the first column that aren't all wildcards.
+spec fn is_anchor(drawn: Drawing, turn: Turn, anchor: Point) -> Bool {
+  anchor.row < side and is_anchor_so_far(drawn, turn, anchor.row, anchor.column, side, 1 - side)
+}
+
+// Of the marks before this row and column, that is. While all are wildcards, it's past the last.
+spec fn is_anchor_so_far(
+  drawn: Drawing,
+  turn: Turn,
+  top: Int,
+  left: Int,
+  row: Int,
+  column: Int,
+) -> Bool {
+  is_before_all = every down in 1 - side..side {
+    every right in 1 - side..side {
+      if down < row or (down == row and right < column) {
+        turned_mark(drawn, turn, down, right) is :anything or (top <= down and left <= right)
+      }
+    }
+  }
+
+  has_top = any right in 1 - side..side { turned_mark(drawn, turn, top, right) is not :anything }
+  has_left = any down in 1 - side..side { turned_mark(drawn, turn, down, left) is not :anything }
+  is_before_all and ((top == side and left == side) or (has_top and has_left))
+}
+
+spec fn test_at(
+  drawn: Drawing,
+  turn: Turn,
+  swaps_colors: Bool,
+  anchor: Point,
+  row: Int,
+  column: Int,
+) -> (Layer, Bool)? {
+  mark = turned_mark(drawn, turn, anchor.row + row, anchor.column + column)
+  test_for(if swaps_colors { mark.swapped } else { mark })
+}
+
+spec fn has_tests(
+  drawn: Drawing,
+  turn: Turn,
+  swaps_colors: Bool,
+  anchor: Point,
+  pattern: Pattern,
+) -> Bool {
+  every probe: Probe {
+    wanted = test_at(drawn, turn, swaps_colors, anchor, probe.row, probe.column)
+    pattern.required.has(probe) == (wanted == (probe.layer, true))
+      and pattern.forbidden.has(probe) == (wanted == (probe.layer, false))
+  }
+}
+
+spec fn is_in_order(probes: [Probe]) -> Bool {
+  every later in 0..probes.size {
+    every earlier in 0..later {
+      side * probes[earlier].row + probes[earlier].column
+        < side * probes[later].row + probes[later].column
+    }
+  }
+}
+
+// The pattern has just the tests of the turned drawing, and the origins are just where that fits.
+spec fn is_reading(drawn: Drawing, pattern: Pattern, reading: Reading) -> Bool {
+  opaque
+
+  is_anchor(drawn, reading.turn, reading.anchor)
+    and has_tests(drawn, reading.turn, reading.swaps_colors, reading.anchor, pattern)
+    and is_in_order(pattern.required)
+    and is_in_order(pattern.forbidden)
+    and every row in 0..side {
+      every column in 0..side {
+        has(reading.origins, row, column) == reading.placed_at(row, column).fits(drawn)
+      }
+    }
+}
+
+spec fn is_far_corner(pattern: Pattern, far: Point) -> Bool {
+  probes = pattern.required + pattern.forbidden
+  (every probe in probes { probe.row <= far.row and probe.column <= far.column })
+    and (far.row == 0 or any probe in probes { probe.row == far.row })
+    and (far.column == 0 or any probe in probes { probe.column == far.column })
+}
+
+spec fn is_origin(
+  drawn: Drawing,
+  far: Point,
+  turn: Turn,
+  anchor: Point,
+  row: Int,
+  column: Int,
+) -> Bool {
+  laid = Placement { turn, x_color: :black, row: row - anchor.row, column: column - anchor.column }
+  row + far.row < side and column + far.column < side and laid.meets_edges(drawn)
+}
+
+spec fn is_probed(pattern: Pattern, row: Int, column: Int) -> Bool {
+  any probe in pattern.required + pattern.forbidden { probe.row == row and probe.column == column }
+}
+
+spec fn is_variant(drawn: Drawing, variant: Variant) -> Bool {
+  opaque
+
+  readings = variant.readings
+  is_black_first = every later in 0..readings.size {
+    every earlier in 0..later {
+      readings[later].swaps_colors or not readings[earlier].swaps_colors
+    }
+  }
+
+  has_all_origins = every row in 0..side {
+    every column in 0..side {
+      has(variant.origins, row, column)
+        == any reading in readings { has(reading.origins, row, column) }
+    }
+  }
+
+  is_black_first
+    and has_all_origins
+    and every reading in readings { is_reading(drawn, variant.pattern, reading) }
+}
+
+spec fn are_variants(drawn: Drawing, variants: [Variant]) -> Bool {
+  every later, variant in variants {
+    is_variant(drawn, variant)
+      and every earlier in 0..later { variants[earlier].pattern != variant.pattern }
+  }
+}
+
+spec fn is_read(variants: [Variant], turn: Turn, swaps_colors: Bool) -> Bool {
+  any variant in variants {
+    any reading in variant.readings {
+      reading.turn == turn and reading.swaps_colors == swaps_colors
+    }
+  }
+}
+
+// A pattern has a probe for each mark that isn't a wildcard.
+proof fn marks_are_probed(
+  drawn: Drawing,
+  pattern: Pattern,
+  reading: Reading,
+  down: Int,
+  right: Int,
+) {
+  require is_anchor(drawn, reading.turn, reading.anchor)
+  require has_tests(drawn, reading.turn, reading.swaps_colors, reading.anchor, pattern)
+  claim (turned_mark(drawn, reading.turn, down, right) is not :anything)
+    == is_probed(pattern, down - reading.anchor.row, right - reading.anchor.column)
+
+  row = down - reading.anchor.row
+  column = right - reading.anchor.column
+  if test_at(drawn, reading.turn, reading.swaps_colors, reading.anchor, row, column)
+      is some((layer, _)) {
+    prove 1 - side <= down < side and 1 - side <= right < side
+    prove is_on_board(row, column)
+    probe = Probe { row, column, layer }
+    prove pattern.required.has(probe) or pattern.forbidden.has(probe)
+  } else {
+    prove every probe in pattern.required { probe.row != row or probe.column != column } by {
+      prove pattern.required.has(probe)
+    }
+
+    prove every probe in pattern.forbidden { probe.row != row or probe.column != column } by {
+      prove pattern.forbidden.has(probe)
+    }
+  }
+}
+
+proof fn far_corner_is_on_board(
+  drawn: Drawing,
+  pattern: Pattern,
+  reading: Reading,
+  far: Point,
+  row: Line,
+  column: Line,
+) {
+  require is_anchor(drawn, reading.turn, reading.anchor), is_far_corner(pattern, far)
+  require has_tests(drawn, reading.turn, reading.swaps_colors, reading.anchor, pattern)
+  claim reading.placed_at(row, column).is_within_board(drawn)
+    == (row + far.row < side and column + far.column < side)
+
+  anchor = reading.anchor
+  if row + far.row < side and column + far.column < side {
+    prove every down in 1 - side..side {
+      every right in 1 - side..side {
+        turned_mark(drawn, reading.turn, down, right) is :anything
+          or is_on_board(row - anchor.row + down, column - anchor.column + right)
+      }
+    } by {
+      marks_are_probed(drawn, pattern, reading, down, right)
+    }
+  } else if reading.placed_at(row, column).is_within_board(drawn) {
+    prove every probe in pattern.required + pattern.forbidden {
+      row + probe.row < side and column + probe.column < side
+    } by {
+      marks_are_probed(
+        drawn,
+        pattern,
+        reading,
+        anchor.row + probe.row,
+        anchor.column + probe.column,
+      )
+      prove turned_mark(drawn, reading.turn, anchor.row + probe.row, anchor.column + probe.column)
+        is not :anything
+      prove 1 - side <= anchor.row + probe.row < side
+        and 1 - side <= anchor.column + probe.column < side
+    }
+  }
+}

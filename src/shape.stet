@@ -297,3 +297,83 @@ pub spec fn Reading.placed_at(self, row: Int, column: Int) -> Placement {
     column: column - @anchor.column,
   }
 }
+
+// What a pattern asks of the cell that's some rows and columns from its origin.
+pub spec fn Pattern.asks(self, row: Int, column: Int) -> Allowed {
+  opaque
+
+  Allowed {
+    empty: @allows(row, column, none),
+    black: @allows(row, column, :black),
+    white: @allows(row, column, :white),
+  }
+}
+
+spec fn Pattern.allows(self, row: Int, column: Int, stone: Color?) -> Bool {
+  (every probe in @required {
+    if probe.row == row and probe.column == column { probe.sees(stone) }
+  })
+    and every probe in @forbidden {
+      if probe.row == row and probe.column == column { not probe.sees(stone) }
+    }
+}
+
+spec fn Probe.sees(self, stone: Color?) -> Bool {
+  match @layer {
+    :black => stone is some(:black)
+    :white => stone is some(:white)
+    :either => stone is not none
+  }
+}
+
+// The search looks for this variant at this origin, and there it asks just what the placement does.
+pub spec fn Shape.looks_for(self, laid: Placement, number: Int, row: Int, column: Int) -> Bool {
+  0 <= number < @variants.size
+    and has(@variants[number].origins, row, column)
+    and asks_the_same(@drawing, laid, @variants[number].pattern, row, column)
+}
+
+pub spec fn asks_the_same(
+  drawn: Drawing,
+  laid: Placement,
+  pattern: Pattern,
+  row: Int,
+  column: Int,
+) -> Bool {
+  every r in 0..side {
+    every c in 0..side { laid.asks(drawn, r, c) == pattern.asks(r - row, c - column) }
+  }
+}
+
+pub spec fn Shape.permits(self, laid: Placement) -> Bool {
+  laid.fits(@drawing) and (@may_swap_colors or laid.x_color is :black)
+}
+
+// Wherever the drawing fits, in any orientation and permitted coloring, the search looks for it.
+pub proof fn every_place_is_searched(wanted: Shape, laid: Placement) {
+  require wanted.permits(laid)
+  claim any number in 0..wanted.variants.size {
+    any row in 0..side {
+      any column in 0..side { wanted.looks_for(laid, number, row, column) }
+    }
+  }
+
+  found = located(wanted, laid)
+  prove wanted.looks_for(laid, found.number, found.row, found.column) by {
+    is_located(wanted, laid)
+  }
+}
+
+// Whatever the search looks for is the drawing, somewhere that it fits.
+pub proof fn only_places_are_searched(wanted: Shape, number: Size, row: Line, column: Line) {
+  require number < wanted.variants.size, has(wanted.variants[number].origins, row, column)
+  claim any laid: Placement {
+    wanted.permits(laid) and wanted.looks_for(laid, number, row, column)
+  }
+
+  variant = wanted.variants[number]
+  prove is_variant(wanted.drawing, variant)
+  if variant.readings.find_where(reading => has(reading.origins, row, column)) is some(at) {
+    reading_is_placement(wanted, number, at, row, column)
+  }
+}

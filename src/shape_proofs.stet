@@ -211,3 +211,108 @@ proof fn far_corner_is_on_board(
     }
   }
 }
+
+proof fn reading_asks_the_same(
+  drawn: Drawing,
+  pattern: Pattern,
+  reading: Reading,
+  row: Int,
+  column: Int,
+) {
+  require is_reading(drawn, pattern, reading)
+  claim pattern.asks(row, column) == placement.allowed_by(
+    turned_mark(drawn, reading.turn, reading.anchor.row + row, reading.anchor.column + column),
+    reading.x_color(),
+  )
+
+  marks_are_probed(
+    drawn,
+    pattern,
+    reading,
+    reading.anchor.row + row,
+    reading.anchor.column + column,
+  )
+  wanted = test_at(drawn, reading.turn, reading.swaps_colors, reading.anchor, row, column)
+  prove every probe in pattern.required {
+    if probe.row == row and probe.column == column { wanted == (probe.layer, true) }
+  } by {
+    prove pattern.required.has(probe)
+  }
+
+  prove every probe in pattern.forbidden {
+    if probe.row == row and probe.column == column { wanted == (probe.layer, false) }
+  } by {
+    prove pattern.forbidden.has(probe)
+  }
+
+  if wanted is some((layer, is_required)) {
+    probe = Probe { row, column, layer }
+    prove if is_required { pattern.required.has(probe) } else { pattern.forbidden.has(probe) }
+    prove pattern.allows(row, column, none) == (probe.sees(none) == is_required)
+    prove pattern.allows(row, column, :black) == (probe.sees(:black) == is_required)
+    prove pattern.allows(row, column, :white) == (probe.sees(:white) == is_required)
+  }
+}
+
+pub proof fn reading_is_placement(wanted: Shape, number: Size, at: Size, row: Line, column: Line) {
+  require number < wanted.variants.size, at < wanted.variants[number].readings.size
+  require has(wanted.variants[number].readings[at].origins, row, column)
+
+  spec variant = wanted.variants[number]
+  spec reading = variant.readings[at]
+  spec laid = reading.placed_at(row, column)
+  claim wanted.permits(laid) and wanted.looks_for(laid, number, row, column)
+
+  prove is_variant(wanted.drawing, variant)
+  prove is_reading(wanted.drawing, variant.pattern, reading)
+  prove is_read(wanted.variants, reading.turn, reading.swaps_colors)
+  prove laid.fits(wanted.drawing)
+  prove every r in 0..side {
+    every c in 0..side {
+      laid.asks(wanted.drawing, r, c) == variant.pattern.asks(r - row, c - column)
+    }
+  } by {
+    reading_asks_the_same(wanted.drawing, variant.pattern, reading, r - row, c - column)
+  }
+}
+
+// A variant, one of its readings and an origin.
+pub spec data Location { number: Int, reading: Int, row: Int, column: Int }
+
+spec fn is_alike(reading: Reading, laid: Placement) -> Bool {
+  reading.turn == laid.turn and reading.x_color() == laid.x_color
+}
+
+pub spec fn located(wanted: Shape, laid: Placement) -> Location {
+  opaque
+
+  nowhere = Location { number: 0, reading: 0, row: 0, column: 0 }
+  number = wanted.variants.find_where(variant => variant.readings.any(it => is_alike(it, laid)))
+    else return nowhere
+  reading =
+    wanted.variants[number].readings.find_where(it => is_alike(it, laid)) else return nowhere
+  anchor = wanted.variants[number].readings[reading].anchor
+  Location { number, reading, row: laid.row + anchor.row, column: laid.column + anchor.column }
+}
+
+pub proof fn is_located(wanted: Shape, laid: Placement) {
+  require wanted.permits(laid)
+
+  spec found = located(wanted, laid)
+  claim wanted.looks_for(laid, found.number, found.row, found.column)
+  claim 0 <= found.reading < wanted.variants[found.number].readings.size
+  claim wanted.variants[found.number].readings[found.reading].placed_at(found.row, found.column)
+    == laid
+  claim has(wanted.variants[found.number].readings[found.reading].origins, found.row, found.column)
+
+  prove is_read(wanted.variants, laid.turn, laid.x_color is :white)
+  prove 0 <= found.number < wanted.variants.size
+  variant = wanted.variants[found.number]
+  prove 0 <= found.reading < variant.readings.size
+  reading = variant.readings[found.reading]
+  prove reading.placed_at(found.row, found.column) == laid
+  prove is_variant(wanted.drawing, variant)
+  prove is_reading(wanted.drawing, variant.pattern, reading)
+  prove is_on_board(found.row, found.column)
+  reading_is_placement(wanted, found.number, found.reading, found.row, found.column)
+}

@@ -364,6 +364,40 @@ pub proof fn every_place_is_searched(wanted: Shape, laid: Placement) {
   }
 }
 
+// A symmetric drawing is looked for once at each place. If two placements ask the same of the same
+// cells, there's only one variant and one origin for them both.
+pub proof fn each_place_is_searched_once(
+  wanted: Shape,
+  laid: Placement,
+  number: Size,
+  row: Line,
+  column: Line,
+  other_laid: Placement,
+  other_number: Size,
+  other_row: Line,
+  other_column: Line,
+) {
+  require wanted.looks_for(laid, number, row, column)
+  require wanted.looks_for(other_laid, other_number, other_row, other_column)
+  claim placement.is_same_place(wanted.drawing, laid, other_laid)
+    == (number == other_number and row == other_row and column == other_column)
+
+  if placement.is_same_place(wanted.drawing, laid, other_laid) {
+    one = wanted.variants[number].pattern
+    other = wanted.variants[other_number].pattern
+    pattern_is_canonical(wanted, number, row, column)
+    pattern_is_canonical(wanted, other_number, other_row, other_column)
+    prove ask_alike(one, row, column, other, other_row, other_column)
+    prove ask_alike(other, other_row, other_column, one, row, column)
+    has_its_probes(one, row, column, other, other_row, other_column)
+    has_its_probes(other, other_row, other_column, one, row, column)
+    prove row == other_row and column == other_column
+    same_members_are_equal(one.required, other.required)
+    same_members_are_equal(one.forbidden, other.forbidden)
+    prove one == other
+  }
+}
+
 // Whatever the search looks for is the drawing, somewhere that it fits.
 pub proof fn only_places_are_searched(wanted: Shape, number: Size, row: Line, column: Line) {
   require number < wanted.variants.size, has(wanted.variants[number].origins, row, column)

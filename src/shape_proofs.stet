@@ -316,3 +316,150 @@ pub proof fn is_located(wanted: Shape, laid: Placement) {
   prove is_on_board(found.row, found.column)
   reading_is_placement(wanted, found.number, found.reading, found.row, found.column)
 }
+
+spec fn Probe.asks(self, is_required: Bool) -> Allowed {
+  Allowed {
+    empty: @sees(none) == is_required,
+    black: @sees(:black) == is_required,
+    white: @sees(:white) == is_required,
+  }
+}
+
+// A pattern can be rebuilt from what it asks of each cell. Its probes are also all on the board.
+spec fn is_canonical(pattern: Pattern, row: Int, column: Int) -> Bool {
+  has_just_its_tests = every probe: Probe {
+    asked = pattern.asks(probe.row, probe.column)
+    pattern.required.has(probe) == (asked == probe.asks(true))
+      and pattern.forbidden.has(probe) == (asked == probe.asks(false))
+  }
+
+  has_just_its_tests
+    and is_in_order(pattern.required)
+    and is_in_order(pattern.forbidden)
+    and is_probed_in_first_lines(pattern)
+    and pattern.lies_on_board(row, column)
+}
+
+spec fn is_probed_in_first_lines(pattern: Pattern) -> Bool {
+  probes = pattern.required + pattern.forbidden
+  (any probe in probes { probe.row == 0 }) and any probe in probes { probe.column == 0 }
+}
+
+pub spec fn Pattern.lies_on_board(self, row: Int, column: Int) -> Bool {
+  every probe in @required + @forbidden { is_on_board(row + probe.row, column + probe.column) }
+}
+
+pub proof fn pattern_is_canonical(wanted: Shape, number: Size, row: Line, column: Line) {
+  require number < wanted.variants.size, has(wanted.variants[number].origins, row, column)
+  claim is_canonical(wanted.variants[number].pattern, row, column)
+
+  (drawn, variant) = (wanted.drawing, wanted.variants[number])
+  pattern = variant.pattern
+  prove is_variant(drawn, variant)
+  if variant.readings.first_where(reading => has(reading.origins, row, column)) is some(reading) {
+    prove is_reading(drawn, pattern, reading)
+    anchor = reading.anchor
+    prove every probe: Probe {
+      asked = pattern.asks(probe.row, probe.column)
+      pattern.required.has(probe) == (asked == probe.asks(true))
+        and pattern.forbidden.has(probe) == (asked == probe.asks(false))
+    } by {
+      reading_asks_the_same(drawn, pattern, reading, probe.row, probe.column)
+    }
+
+    prove reading.placed_at(row, column).is_within_board(drawn)
+    prove every probe in pattern.required + pattern.forbidden {
+      is_on_board(row + probe.row, column + probe.column)
+    } by {
+      marks_are_probed(
+        drawn,
+        pattern,
+        reading,
+        anchor.row + probe.row,
+        anchor.column + probe.column,
+      )
+      prove turned_mark(drawn, reading.turn, anchor.row + probe.row, anchor.column + probe.column)
+        is not :anything
+      prove 1 - side <= anchor.row + probe.row < side
+        and 1 - side <= anchor.column + probe.column < side
+    }
+
+    prove every at in 1 - side..side {
+      if turned_mark(drawn, reading.turn, anchor.row, at) is not :anything {
+        is_probed(pattern, 0, at - anchor.column)
+      }
+    } by {
+      marks_are_probed(drawn, pattern, reading, anchor.row, at)
+    }
+
+    prove every at in 1 - side..side {
+      if turned_mark(drawn, reading.turn, at, anchor.column) is not :anything {
+        is_probed(pattern, at - anchor.row, 0)
+      }
+    } by {
+      marks_are_probed(drawn, pattern, reading, at, anchor.column)
+    }
+
+    prove is_probed_in_first_lines(pattern)
+  }
+}
+
+spec fn ask_alike(
+  one: Pattern,
+  row: Int,
+  column: Int,
+  other: Pattern,
+  other_row: Int,
+  other_column: Int,
+) -> Bool {
+  every r in 0..side {
+    every c in 0..side {
+      one.asks(r - row, c - column) == other.asks(r - other_row, c - other_column)
+    }
+  }
+}
+
+// A pattern asks nothing of a cell where it has no probe.
+proof fn asks_only_at_probes(pattern: Pattern, row: Int, column: Int) {
+  claim is_on_board(row, column)
+    or pattern.asks(row, column) == Allowed { empty: true, black: true, white: true }
+}
+
+// If two patterns ask alike, the second's origin can't be below or to the right of the first's. If
+// they're at the same origin, the second has all the first's probes.
+proof fn has_its_probes(
+  one: Pattern,
+  row: Line,
+  column: Line,
+  other: Pattern,
+  other_row: Line,
+  other_column: Line,
+) {
+  require is_canonical(one, row, column), is_canonical(other, other_row, other_column)
+  require ask_alike(one, row, column, other, other_row, other_column)
+  claim other_row <= row and other_column <= column
+  claim if row == other_row and column == other_column {
+    (every probe in one.required { other.required.has(probe) })
+      and every probe in one.forbidden { other.forbidden.has(probe) }
+  }
+
+  prove every probe in one.required + one.forbidden {
+    is_on_board(row + probe.row - other_row, column + probe.column - other_column)
+      and one.asks(probe.row, probe.column)
+        == other.asks(row + probe.row - other_row, column + probe.column - other_column)
+  } by {
+    (r, c) = (row + probe.row, column + probe.column)
+    prove is_on_board(r, c)
+    prove one.asks(r - row, c - column) == other.asks(r - other_row, c - other_column)
+    prove one.required.has(probe) or one.forbidden.has(probe)
+    asks_only_at_probes(other, r - other_row, c - other_column)
+  }
+}
+
+proof fn same_members_are_equal(one: [Probe], other: [Probe]) {
+  require is_in_order(one), is_in_order(other)
+  require every probe in one { other.has(probe) }, every probe in other { one.has(probe) }
+  claim one == other
+
+  same_members_sorted(one, other, (a, b) => side * a.row + a.column < side * b.row + b.column)
+}

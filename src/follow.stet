@@ -1,10 +1,13 @@
 // Works out what was played after a sighting, in the orientation and colors of the drawing.
+part follow_proofs
+
 import ./board { Color, mover }
 import ./drawing { Drawing }
 import ./games { Outcome }
 import ./grid { Bitboard, Cell, Line, bit, cell_count, column_of, has_bit, row_of }
 import ./scan { Capture, Sighting }
-import ./shape { Pattern, Reading, Shape }
+import ./placement { Placement, Step, is_inside }
+import ./shape { Reading, Shape, Variant }
 import ./turn { Point, Turn }
 
 pub table Player | symbol: Str {
@@ -59,72 +62,197 @@ inline fn offset_of(row: Int, column: Int) -> Int { 32 * (row + 15) + column + 1
 pub type Places { spots: List<Spot> = [], starts: [u32; most_places] = [0; most_places] }
 
 pub fn Places.new(wanted: Shape) -> Places {
+  claim result.are_for(wanted)
+
   var places = Places {}
   for number, variant in wanted.variants {
+    invariant places.has_layouts(wanted, cell_count * number)
+
     var layouts = Map<u16, Size>()
-    grid.each_cell(variant.origins, origin => {
-      var fitting: u16 = 0
-      for at, reading in variant.readings { fitting |= u16(fits_at(reading, origin)) << at }
-      start = layouts.get_or_insert(fitting, places.spots.size)
-      if start == places.spots.size {
-        readings = variant.readings.filter(reading => fits_at(reading, origin))
-        places.spots.extend(layout_of(wanted.drawing, variant.pattern, readings))
+    for at in 0..cell_count {
+      invariant places.has_layouts(wanted, cell_count * number + at)
+      invariant every fitting, start in layouts {
+        every other: Cell {
+          if are_fitting(variant, other, fitting) {
+            is_layout(wanted.drawing, readings_at(variant, other), places.spots, start)
+          }
+        }
+      }
+
+      origin = u8(at)
+      if not has_origin(variant.origins, origin) { continue }
+      fitting = fitting_at(variant, origin)
+      if not layouts.has(fitting) {
+        layouts[fitting] = places.spots.size
+        readings = variant.readings.filter(reading => has_origin(reading.origins, origin))
+        add_layout(wanted.drawing, readings, edit places.spots)
+        prove every other: Cell {
+          if are_fitting(variant, other, fitting) { readings_at(variant, other) == readings }
+        } by {
+          same_readings_fit(variant, origin, other, fitting)
+        }
       }
 
       places.starts[place_of(number, origin)] =
-        u32(start + offset_of(-row_of(origin), -column_of(origin)))
-    })
+        u32(layouts[fitting] + offset_of(-row_of(origin), -column_of(origin)))
+    }
   }
 
   places
 }
 
+// Returns a bit for each reading that fits.
+fn fitting_at(variant: Variant, origin: Cell) -> u16 {
+  claim are_fitting(variant, origin, result)
+
+  var fitting: u16 = 0
+  for at, reading in variant.readings {
+    invariant at <= 16 and every done in 0..16 {
+      has_bit(fitting, done) == (done < at and has_origin(variant.readings[done].origins, origin))
+    }
+
+    fitting |= u16(has_origin(reading.origins, origin)) << at
+  }
+
+  fitting
+}
+
 pub inline fn Places.spot_at(self, place: Place, cell: Cell) -> Spot {
+  claim result == @spot(place, cell)
+
   @spots[Int(@starts[place]) + 32 * row_of(cell) + column_of(cell)]
+}
+
+// The shape is at this place when its drawing is laid like this.
+pub spec fn lies_at(wanted: Shape, laid: Placement, place: Place) -> Bool {
+  wanted.permits(laid) and wanted.looks_for(laid, place / cell_count, place / 16 % 16, place % 16)
+}
+
+pub spec fn is_searched(wanted: Shape, place: Place) -> Bool {
+  place / cell_count < wanted.variants.size
+    and grid.has(wanted.variants[place / cell_count].origins, place / 16 % 16, place % 16)
+}
+
+// At any place, the table reads a cell of the board back as the cell of the drawing that lies on
+// it.
+pub proof fn cell_reads_back(wanted: Shape, places: Places, place: Place, cell: Cell) {
+  require places.are_for(wanted), is_searched(wanted, place)
+
+  spec spot = places.spot(place, cell)
+  spec (row, column) = (row_of(cell), column_of(cell))
+
+  // The drawing can be laid at the place in the spot's orientation and colors, and then the spot
+  // has its cell, and says whether that needs a stone.
+  claim any laid: Placement {
+    lies_at(wanted, laid, place)
+      and laid.turn == spot.turn
+      and laid.x_color == spot.x_color
+      and (spot.role is :outside or spot.is_under(wanted.drawing, laid, row, column))
+  }
+
+  // Of all the ways to lay it there, none has X as Black unless the spot does. None with the spot's
+  // colors covers the cell with an earlier one of its own, or covers a cell that's called outside.
+  claim every laid: Placement {
+    if lies_at(wanted, laid, place) {
+      under = laid.over(row, column)
+      is_covered = laid.x_color == spot.x_color and is_inside(wanted.drawing, under)
+      (laid.x_color is :white or spot.x_color is :black)
+        and (not is_covered
+          or (spot.role is not :outside and spot.cell <= 16 * under.down + under.right))
+    }
+  } by {
+    placement_is_reading(wanted, laid, place)
+  }
+
+  spot_is_in_table(wanted, places, place, cell)
+  readings = readings_at(wanted.variants[place / cell_count], origin_of(place))
+  (top, left) = (place / 16 % 16, place % 16)
+  prove every reading in readings { lies_at(wanted, reading.placed_at(top, left), place) } by {
+    reading_lies_at(wanted, reading, place)
+  }
+
+  prove any reading in readings {
+    laid = reading.placed_at(top, left)
+    laid.turn == spot.turn
+      and laid.x_color == spot.x_color
+      and (spot.role is :outside or spot.is_under(wanted.drawing, laid, row, column))
+  }
 }
 
 // A layout's last spot is never on the board, so it has the reading for a match with no reply.
 inline fn Places.usual_spot(self, place: Place) -> Spot {
+  claim result == @usual(place)
+
   @spots[@starts[place] | (layout_size - 1)]
 }
 
 // A symmetric drawing can be read in several ways at one place. X is Black if any of those allows
 // it, and then a reply is put at the earliest cell of the drawing that it can be. So moves that
 // mirror each other are counted together.
-fn layout_of(drawn: Drawing, pattern: Pattern, readings: [Reading]) -> [Spot; layout_size] {
+fn spot_for(drawn: Drawing, readings: [Reading], offset: Point) -> Spot {
+  claim is_spot(drawn, readings, readings.size, offset.row, offset.column, result)
+
   usual = readings[0]
   x_color: Color = if usual.swaps_colors { :white } else { :black }
-  var by_offset = [Spot { role: :outside, turn: usual.turn, cell: 0, x_color }; layout_size]
-  for row in 0..drawn.height {
-    for column in 0..drawn.width {
-      for reading in readings {
-        if reading.swaps_colors != usual.swaps_colors { continue }
-        offset = from_origin(reading, Point { row, column })
-        edit spot = by_offset[offset_of(offset.row, offset.column)]
-        if spot.role is :outside {
-          spot = Spot { role: :open, turn: reading.turn, cell: grid.cell_at(row, column), x_color }
-        }
-      }
+  var spot = Spot { role: :outside, turn: usual.turn, cell: 0, x_color }
+  for done, reading in readings {
+    invariant is_spot(drawn, readings, done, offset.row, offset.column, spot)
+
+    if reading.swaps_colors != usual.swaps_colors { continue }
+    Point { row, column } = in_drawing(reading, offset)
+    if not (0 <= row < drawn.height and 0 <= column < drawn.width) { continue }
+    cell = grid.cell_at(row, column)
+    if spot.role is not :outside and spot.cell <= cell { continue }
+    needs_stone = drawn.mark_at(row, column) is :x_stone | :o_stone | :any_stone
+    spot = Spot {
+      role: if needs_stone { :stone } else { :open },
+      turn: reading.turn,
+      cell,
+      x_color,
     }
   }
 
-  for probe in pattern.required { by_offset[offset_of(probe.row, probe.column)].role = :stone }
-  by_offset
+  spot
 }
 
-inline fn fits_at(reading: Reading, origin: Cell) -> Bool {
-  has_bit(reading.origins[row_of(origin)], column_of(origin))
+fn add_layout(drawn: Drawing, readings: [Reading], edit spots: List<Spot>) {
+  claim (old spots).is_prefix_of(spots) and spots.size == old spots.size + layout_size
+  claim if old spots.size % layout_size == 0 { is_layout(drawn, readings, spots, old spots.size) }
+
+  for at in 0..layout_size {
+    invariant (old spots).is_prefix_of(spots) and spots.size == old spots.size + at
+    invariant every done in 0..at {
+      is_spot(
+        drawn,
+        readings,
+        readings.size,
+        done / 32 - 15,
+        done % 32 - 15,
+        spots[old spots.size + done],
+      )
+    }
+
+    spots.push(spot_for(drawn, readings, Point { row: at / 32 - 15, column: at % 32 - 15 }))
+  }
+}
+
+inline fn has_origin(origins: Bitboard, origin: Cell) -> Bool {
+  has_bit(origins[row_of(origin)], column_of(origin))
 }
 
 // Says how far below and to the right of the origin a point of the drawing lies.
 pub fn from_origin(reading: Reading, point: Point) -> Point {
-  claim in_drawing(reading, result) == point
+  claim reading.placed_at(0, 0).over(result.row, result.column)
+    == Step { down: point.row, right: point.column }
 
   turned = reading.turn.apply(point)
   Point { row: turned.row - reading.anchor.row, column: turned.column - reading.anchor.column }
 }
 
-spec fn in_drawing(reading: Reading, offset: Point) -> Point {
+inline fn in_drawing(reading: Reading, offset: Point) -> Point {
+  claim Step { down: result.row, right: result.column }
+    == reading.placed_at(0, 0).over(offset.row, offset.column)
+
   reading.turn.undo(Point {
     row: offset.row + reading.anchor.row,
     column: offset.column + reading.anchor.column,

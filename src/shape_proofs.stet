@@ -463,3 +463,16 @@ proof fn same_members_are_equal(one: [Probe], other: [Probe]) {
 
   same_members_sorted(one, other, (a, b) => side * a.row + a.column < side * b.row + b.column)
 }
+
+pub proof fn black_comes_first(wanted: Shape, number: Size) {
+  require number < wanted.variants.size
+
+  spec readings = wanted.variants[number].readings
+  claim every later in 0..readings.size {
+    every earlier in 0..later {
+      readings[later].swaps_colors or not readings[earlier].swaps_colors
+    }
+  }
+
+  prove is_variant(wanted.drawing, wanted.variants[number])
+}

@@ -284,6 +284,24 @@ pub inline fn Places.match_for(
   sequel: Sequel,
   outcome: Outcome,
 ) -> Match {
+  spec listed_at = place_of(sighting.variant, sighting.origin)
+  claim result.sighting == sighting and result.x_color == @usual(listed_at).x_color
+  claim is_winner(result.winner, outcome, result.x_color)
+  claim match sequel {
+    :played(move, cell) => {
+      spot = @spot(listed_at, cell)
+      result.turn == spot.turn
+        and result.next is :reply(reply)
+        and reply.move == move
+        and reply.cell == cell
+        and is_player(reply.player, move, result.x_color)
+        and reply.row == row_of(spot.cell)
+        and reply.column == column_of(spot.cell)
+    }
+    :captured(move) => result.turn == @usual(listed_at).turn and result.next == :broken(move)
+    :nothing => result.turn == @usual(listed_at).turn and result.next == :nothing
+  }
+
   place = place_of(sighting.variant, sighting.origin)
   usual = @usual_spot(place)
   var turn = usual.turn
@@ -299,6 +317,57 @@ pub inline fn Places.match_for(
   }
 
   Match { sighting, turn, x_color: usual.x_color, next, winner: winner_of(outcome, usual.x_color) }
+}
+
+// Black makes moves 1, 3, 5 and so on.
+pub spec fn is_player(player: Player, move: Int, x_color: Color) -> Bool {
+  (player is :x) == ((move % 2 == 1) == (x_color is :black))
+}
+
+pub spec fn is_winner(winner: Player?, outcome: Outcome, x_color: Color) -> Bool {
+  match winner {
+    some(:x) => if x_color is :black { outcome is :black_won } else { outcome is :white_won }
+    some(:o) => if x_color is :black { outcome is :white_won } else { outcome is :black_won }
+    none => outcome is :drawn
+  }
+}
+
+// A match is listed in an orientation and colors in which the drawing really lies at its place, and
+// its reply, its player and its winner are all given in those.
+pub proof fn match_is_as_drawn(
+  wanted: Shape,
+  places: Places,
+  sighting: Sighting,
+  sequel: Sequel,
+  outcome: Outcome,
+) {
+  require sighting.variant < 16
+
+  spec place = place_of(sighting.variant, sighting.origin)
+
+  require places.are_for(wanted), is_searched(wanted, place)
+  require not (sequel is :played(_, cell) and places.spot(place, cell).role is :outside)
+
+  claim if places.match_for(sighting, sequel, outcome) returns found {
+    any laid: Placement {
+      lies_at(wanted, laid, place)
+        and laid.turn == found.turn
+        and laid.x_color == found.x_color
+        and is_winner(found.winner, outcome, laid.x_color)
+        and if found.next is :reply(reply) {
+          is_player(reply.player, reply.move, laid.x_color)
+            and laid.over(row_of(reply.cell), column_of(reply.cell))
+              == Step { down: reply.row, right: reply.column }
+        }
+    }
+  }
+
+  if sequel is :played(_, cell) {
+    cell_reads_back(wanted, places, place, cell)
+    colors_agree(wanted, places, place, cell)
+  } else {
+    usual_reading_lies_at(wanted, places, place)
+  }
 }
 
 inline fn player_of(color: Color, x_color: Color) -> Player {

@@ -8,7 +8,7 @@ pub spec fn Places.spot(self, place: Place, cell: Cell) -> Spot {
   @spots.get(@starts[place] + 32 * row_of(cell) + column_of(cell)) else no_spot
 }
 
-spec fn Places.usual(self, place: Place) -> Spot {
+pub spec fn Places.usual(self, place: Place) -> Spot {
   @spots.get(@starts[place] | (layout_size - 1)) else no_spot
 }
 
@@ -173,4 +173,31 @@ proof fn placement_is_reading(wanted: Shape, laid: Placement, place: Place) {
   variant = wanted.variants[found.number]
   prove readings.has(variant.readings[found.reading])
   shape.black_comes_first(wanted, found.number)
+}
+
+pub proof fn colors_agree(wanted: Shape, places: Places, place: Place, cell: Cell) {
+  require places.are_for(wanted), is_searched(wanted, place)
+  claim places.spot(place, cell).x_color == places.usual(place).x_color
+
+  spot_is_in_table(wanted, places, place, cell)
+}
+
+proof fn usual_reading_lies_at(wanted: Shape, places: Places, place: Place) {
+  require places.are_for(wanted), is_searched(wanted, place)
+  claim any laid: Placement {
+    lies_at(wanted, laid, place)
+      and laid.turn == places.usual(place).turn
+      and laid.x_color == places.usual(place).x_color
+  }
+
+  spot_is_in_table(wanted, places, place, 0)
+  readings = readings_at(wanted.variants[place / cell_count], origin_of(place))
+  (top, left) = (place / 16 % 16, place % 16)
+  prove every reading in readings { lies_at(wanted, reading.placed_at(top, left), place) } by {
+    reading_lies_at(wanted, reading, place)
+  }
+
+  prove any reading in readings {
+    reading.turn == places.usual(place).turn and reading.x_color() == places.usual(place).x_color
+  }
 }

@@ -66,6 +66,17 @@ pub data Hit {
 pub inline fn Hit.is_answered(self) -> Bool { @kind == a_move }
 pub inline fn Hit.is_broken(self) -> Bool { @kind == a_capture }
 
+// Its spot is the table's. A reply is inside the drawing, and a hit with no sequel has no next
+// move.
+pub spec fn Hit.is_read_from(self, layouts: Places) -> Bool {
+  @spot == layouts.spot(@place, @next_cell)
+    and (if @kind == a_move {
+      @spot.role is not :outside
+    } else {
+      @kind == a_capture or @next_move == 0
+    })
+}
+
 pub fn Hit.sequel(self) -> Sequel {
   if @is_answered() { return :played(@next_move, @next_cell) }
   if @is_broken() { :captured(@next_move) } else { :nothing }

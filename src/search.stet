@@ -22,6 +22,23 @@ inline fn Tally.count(edit self, x_won: Bool, o_won: Bool, is_at_once: Bool) {
   @at_once += Int(is_at_once)
 }
 
+// It has one more match than before if `is_counted`, and is otherwise the same.
+spec fn Tally.has_gained(self, before: Tally, found: Match, is_counted: Bool) -> Bool {
+  is_at_once =
+    found.next is :reply(Reply { move, .. }) | :broken(move) and move == found.sighting.move + 1
+  @x_wins == before.x_wins + Int(is_counted and found.winner is some(:x))
+    and @o_wins == before.o_wins + Int(is_counted and found.winner is some(:o))
+    and @draws == before.draws + Int(is_counted and found.winner is none)
+    and @at_once == before.at_once + Int(is_counted and is_at_once)
+}
+
+spec fn Tally.is_sum(self, one: Tally, other: Tally) -> Bool {
+  @x_wins == one.x_wins + other.x_wins
+    and @o_wins == one.o_wins + other.o_wins
+    and @draws == one.draws + other.draws
+    and @at_once == one.at_once + other.at_once
+}
+
 fn Tally.add(edit self, other: Tally) {
   @x_wins += other.x_wins
   @o_wins += other.o_wins
@@ -39,6 +56,7 @@ pub type Totals {
   pub readonly games_matched: Int = 0,
   tallies: List<Tally> = List.filled(broken_slot + 1, Tally {}),
 }
+  claim @tallies.size == broken_slot + 1
 
 pub fn Totals.new() -> Totals { Totals {} }
 
@@ -60,13 +78,34 @@ pub fn Totals.overall(self) -> Tally {
 }
 
 pub fn Totals.add(edit self, other: Totals) {
+  claim every slot, tally in @tallies { tally.is_sum((old @tallies)[slot], other.tallies[slot]) }
+
   @games += other.games
   @games_replayed += other.games_replayed
   @games_matched += other.games_matched
   for slot, tally in other.tallies { @tallies[slot].add(tally) }
 }
 
+// The match has been added to its own row of the statistics, and to no other.
+spec fn Totals.has_counted(self, before: Totals, found: Match) -> Bool {
+  has_replies = every player: Player {
+    every row in 0..side {
+      every column in 0..side {
+        is_its_row =
+          found.next is :reply(it) and it.player == player and it.row == row and it.column == column
+        @after(player, row, column).has_gained(before.after(player, row, column), found, is_its_row)
+      }
+    }
+  }
+
+  has_replies
+    and @broken().has_gained(before.broken(), found, found.next is :broken(_))
+    and @unanswered().has_gained(before.unanswered(), found, found.next is :nothing)
+}
+
 fn Totals.count(edit self, found: Match) {
+  claim @has_counted(old self, found)
+
   (slot, next_move) = match found.next {
     :reply(Reply { player, row, column, move, .. }) => (slot_of(player, row, column), move)
     :broken(move) => (broken_slot, move)
@@ -86,11 +125,29 @@ inline fn Totals.count_hit(edit self, hit: Hit, outcome: u8) {
   @tallies[slot].count(outcome == x_color, outcome == x_color ^ 1, is_at_once)
 }
 
+// The statistics count a hit under the same reply, player and winner that the list gives it.
+pub fn hit_is_counted_as_listed(
+  query: Query,
+  totals: Totals,
+  hit: Hit,
+  outcome: u8,
+) -> ProofOnly<Bool> {
+  proved require hit.is_read_from(query.places) and follow.is_searched(query.wanted, hit.place)
+  claim result
+
+  found = query.match_for(GameHit { game: 0, outcome, hit })
+  var counted = copy totals
+  counted.count_hit(hit, outcome)
+  proof follow.colors_agree(query.wanted, query.places, hit.place, hit.next_cell)
+  proof_only(counted.has_counted(totals, found))
+}
+
 // Each listed match comes after its game's position in the batch.
 pub data Findings { totals: Totals, listed: List<(Size, Match)> }
 
 // A shape, with all that's worked out about it before a search.
 pub type Query { wanted: Shape, places: Places, plan: Plan, bands: List<Band>, sieve: Sieve }
+  claim @places.are_for(@wanted)
 
 pub fn Query.new(take wanted: Shape, sieving: sieve.Policy = :when_it_pays) -> Query {
   bands = screen.bands_of(wanted)

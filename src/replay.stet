@@ -29,6 +29,15 @@ pub type Events {
 
 pub inline fn Events.new() -> Events { Events {} }
 
+// After a game's first `done` events, a cell has a stone if the last of them there was a move.
+pub spec fn Events.is_filled(self, lane: Lane, done: Int, cell: Int) -> Bool {
+  any event in 0..min(done, @count) {
+    @cells[event][lane] == cell
+      and @kinds[event][lane] == a_move
+      and every later in event + 1..min(done, @count) { @cells[later][lane] != cell }
+  }
+}
+
 pub inline fn Events.unpack(edit self, group: Group) {
   sizes = group.sizes()
   var made = zeros, is_capture = zeros

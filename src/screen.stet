@@ -13,7 +13,7 @@ import ./transcripts { Transcripts }
 const mask_words = 2 * cell_count
 pub const masks_size = 8 * mask_words
 
-spec fn has_lane(word: u64, lane: Lane) -> Bool { (word >> lane) & 1 == 1 }
+pub spec fn has_lane(word: u64, lane: Lane) -> Bool { (word >> lane) & 1 == 1 }
 
 spec fn word_for(made: Size, cell: Cell) -> Int { cell_count * (made % 2) + cell }
 

@@ -147,7 +147,7 @@ pub data Findings { totals: Totals, listed: List<(Size, Match)> }
 
 // A shape, with all that's worked out about it before a search.
 pub type Query { wanted: Shape, places: Places, plan: Plan, bands: List<Band>, sieve: Sieve }
-  claim @places.are_for(@wanted)
+  claim @places.are_for(@wanted) and @sieve.is_for(@wanted, @bands)
 
 pub fn Query.new(take wanted: Shape, sieving: sieve.Policy = :when_it_pays) -> Query {
   bands = screen.bands_of(wanted)
@@ -215,7 +215,7 @@ simd fn Query.search_groups(
     if passed == 0 { continue }
     events.unpack(group)
     if @sieve.pays(kept[..@bands.size], group.steps, @plan.planes.size) {
-      @sieve.thin_out(events, edit times, edit kept)
+      @sieve.thin_out(proof_only(@wanted), proof_only(@bands), events, edit times, edit kept)
     }
 
     outcomes = group.outcomes()

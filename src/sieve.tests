@@ -25,7 +25,8 @@ test "the sieve drops places, but never a match" (seed: u64) {
   // An earlier group may have left any times behind.
   var thinned = copy kept, times = Times.new()
   times.first.fill(u8(rng.below(256)))
-  Sieve(wanted, bands, :always).thin_out(events, edit times, edit thinned)
+  Sieve(wanted, bands, :always)
+    .thin_out(proof_only(wanted), proof_only(bands), events, edit times, edit thinned)
   [before, after] = [kept, thinned].map(places => {
     var hits = List<Hit>()
     replayer.run(Plan(wanted), Places(wanted), events, bands, places, hit => hits.push(hit))

@@ -1,8 +1,13 @@
 // The rules of Pinch on 32 boards at once, with a game in each lane of a vector.
-import ./board
-import ./grid { side }
+part boards_proofs
+
+import ./board { Color }
+import ./grid { Cell, has_bit, side }
+import ./rules
 
 pub const lanes = 32
+
+pub type Lane = Int where 0 <= it < lanes
 
 // A number for each game.
 pub type Words = [u16; lanes]
@@ -27,10 +32,38 @@ pub type Boards { rows: Lines<side> = Lines {}, columns: Lines<side> = Lines {} 
 // Eight of each board's rows and eight of its columns. Line n is kept at n % 8.
 pub type Areas { rows: Lines<8>, columns: Lines<8> }
 
-pub inline fn Boards.new() -> Boards { Boards {} }
+pub inline fn Boards.new() -> Boards {
+  claim every k in 0..lanes { result.show(k, []) }
+
+  Boards {}
+}
+
+// Makes the moves whose `is_played` is 1, and returns what they did.
+pub inline fn Boards.make_moves(edit self, moves: Moves, is_played: Words) -> Effects {
+  claim every k in 0..lanes {
+    every position: List<Color?> {
+      if is_played[k] == 1 and moves.is_valid(k) and (old self).show(k, position) {
+        result.are_right(k, position, moves.color(k), moves.cell(k))
+          and (result.stone[k] == 1
+            or @show(k, rules.after_move(position, moves.color(k), moves.cell(k))))
+      }
+    }
+  } by {
+    effects_are_right(old self, moves, result, k, position)
+    move_is_made(old self, self, moves, result, is_played, k, position)
+  }
+
+  effects = @around(moves.row, moves.column).effects_of(moves)
+  @play(moves, effects, is_played)
+  effects
+}
 
 // Returns the lines from three before a cell to four after it.
 pub inline fn Boards.around(self, row: Words, column: Words) -> Areas {
+  claim every k in 0..lanes {
+    has_line(result.rows, @rows, row[k], k) and has_line(result.columns, @columns, column[k], k)
+  }
+
   Areas {
     rows: Lines { filled: near(@rows.filled, row), white: near(@rows.white, row) },
     columns: Lines { filled: near(@columns.filled, column), white: near(@columns.white, column) },
@@ -38,6 +71,10 @@ pub inline fn Boards.around(self, row: Words, column: Words) -> Areas {
 }
 
 inline fn near(lines: [Words; side], middle: Words) -> [Words; 8] {
+  claim every k in 0..lanes {
+    middle[k] >= side or result[middle[k] % 8][k] == lines[middle[k]][k]
+  }
+
   var chosen = [zeros; 8]
   for line in 0..8 {
     for k in 0..lanes {
@@ -50,12 +87,35 @@ inline fn near(lines: [Words; side], middle: Words) -> [Words; 8] {
 
 // The moves have to be in the areas.
 pub inline fn Areas.effects_of(self, moves: Moves) -> Effects {
+  claim every k in 0..lanes {
+    (row, column) = (moves.row[k] % 8, moves.column[k] % 8)
+    result.follow_from(
+      k,
+      moves,
+      @rows.filled[row][k],
+      @rows.white[row][k],
+      @columns.filled[column][k],
+      @columns.white[column][k],
+    )
+  }
+
   filled_row = pick(@rows.filled, moves.row)
   white_row = pick(@rows.white, moves.row)
   filled_column = pick(@columns.filled, moves.column)
   white_column = pick(@columns.white, moves.column)
   var effects = Effects { stone: zeros, in_row: zeros, in_column: zeros }
   for k in 0..lanes {
+    invariant every done in 0..k {
+      effects.follow_from(
+        done,
+        moves,
+        filled_row[done],
+        white_row[done],
+        filled_column[done],
+        white_column[done],
+      )
+    }
+
     column = bit_at(moves.column[k])
     effects.stone[k] = min(filled_row[k] & column, 1)
     effects.in_row[k] = pinched(filled_row[k], white_row[k] ^ moves.white[k], column)
@@ -70,16 +130,28 @@ inline fn bit_at(line: u16) -> u16 { u16(1) << Int(line & 15) }
 
 // Each lane takes its own line, by halving the choice three times.
 inline fn pick(lines: [Words; 8], at: Words) -> Words {
+  claim every k in 0..lanes { result[k] == lines[at[k] % 8][k] }
+
   var left = lines
-  for half in [4, 2, 1] {
-    for line in 0..half {
-      for k in 0..lanes {
-        left[line][k] = if at[k] & u16(half) != 0 { left[line + half][k] } else { left[line][k] }
-      }
+  halve(edit left, at, 4)
+  halve(edit left, at, 2)
+  halve(edit left, at, 1)
+  left[0]
+}
+
+inline fn halve(edit left: [Words; 8], at: Words, half: Size) {
+  require half <= 4
+  claim every line in 0..half {
+    every k in 0..lanes {
+      left[line][k] == (old left)[if at[k] & u16(half) != 0 { line + half } else { line }][k]
     }
   }
 
-  left[0]
+  for line in 0..half {
+    for k in 0..lanes {
+      left[line][k] = if at[k] & u16(half) != 0 { left[line + half][k] } else { left[line][k] }
+    }
+  }
 }
 
 // Returns the stones in one line that a stone at the bit `here` captures. Unlike board.pinched,
@@ -114,6 +186,8 @@ inline fn pinched(filled: u16, is_enemy: u16, here: u16) -> u16 {
 
 // Makes the moves whose `is_played` is 1, and takes off what they capture.
 pub inline fn Boards.play(edit self, moves: Moves, effects: Effects, is_played: Words) {
+  claim every k in 0..lanes { @are_changed(old self, moves, effects, is_played, k) }
+
   change(
     edit @rows,
     moves.row,
@@ -143,8 +217,53 @@ inline fn change(
   across: Words,
   is_played: Words,
 ) {
-  // A line is chosen by its quarter of the board and its place in that, which takes 8 tests,
-  // not 16.
+  claim every k in 0..lanes {
+    if is_played[k] == 1 {
+      lines_are_changed(lines, old lines, k, line[k], place[k], white[k], along[k], across[k])
+    }
+  }
+
+  planned = Change.of(line, place, along, across, is_played)
+  apply(edit lines, planned, white)
+  prove every k in 0..lanes {
+    is_played[k] != 1
+      or lines_are_changed(lines, old lines, k, line[k], place[k], white[k], along[k], across[k])
+  } by {
+    change_is_made(
+      lines,
+      old lines,
+      planned,
+      k,
+      line[k],
+      place[k],
+      white[k],
+      along[k],
+      across[k],
+      is_played[k],
+    )
+  }
+}
+
+// A line is chosen by its quarter of the board and its place in that, which takes 8 tests, not 16.
+type Change {
+  stone: Words,
+  crossing: Words,
+  in_quarter: [Words; 4],
+  placed: [Words; 4],
+  toggled: [Words; 4],
+}
+
+inline fn Change.of(
+  line: Words,
+  place: Words,
+  along: Words,
+  across: Words,
+  is_played: Words,
+) -> Change {
+  claim every k in 0..lanes {
+    result.is_for(k, line[k], place[k], along[k], across[k], is_played[k])
+  }
+
   var stone = zeros, crossing = zeros
   var in_quarter = [zeros; 4], placed = [zeros; 4], toggled = [zeros; 4]
   for k in 0..lanes {
@@ -160,13 +279,31 @@ inline fn change(
     }
   }
 
-  for at in 0..side {
-    for k in 0..lanes {
-      in_line = toggled[at % 4][k] & in_quarter[at / 4][k]
-      lines.filled[at][k] =
-        (lines.filled[at][k] ^ in_line) ^ (crossing[k].rotate_right(at) & stone[k])
-      new_stone = placed[at % 4][k] & in_quarter[at / 4][k]
-      lines.white[at][k] = (lines.white[at][k] & ~new_stone) | (white[k] & new_stone)
+  Change { stone, crossing, in_quarter, placed, toggled }
+}
+
+inline fn apply(edit lines: Lines<side>, planned: Change, white: Words) {
+  claim every at in 0..side {
+    every k in 0..lanes {
+      lines.filled[at][k] == planned.filled((old lines).filled[at][k], at, k)
+        and lines.white[at][k] == planned.colored((old lines).white[at][k], white[k], at, k)
     }
   }
+
+  for at in 0..side {
+    for k in 0..lanes {
+      lines.filled[at][k] = planned.filled(lines.filled[at][k], at, k)
+      lines.white[at][k] = planned.colored(lines.white[at][k], white[k], at, k)
+    }
+  }
+}
+
+inline fn Change.filled(self, before: u16, at: grid.Line, k: Lane) -> u16 {
+  in_line = @toggled[at % 4][k] & @in_quarter[at / 4][k]
+  (before ^ in_line) ^ (@crossing[k].rotate_right(at) & @stone[k])
+}
+
+inline fn Change.colored(self, before: u16, white: u16, at: grid.Line, k: Lane) -> u16 {
+  new_stone = @placed[at % 4][k] & @in_quarter[at / 4][k]
+  (before & ~new_stone) | (white & new_stone)
 }

@@ -119,8 +119,7 @@ inline fn Desk.play(edit self, first: Lane, longest: u8) -> Bool {
       is_played[k] = if u16(made) < sizes[k] { 1 } else { 0 }
     }
 
-    effects = positions.around(moves.row, moves.column).effects_of(moves)
-    positions.play(moves, effects, is_played)
+    effects = positions.make_moves(moves, is_played)
     var taken = [u32(0); boards.lanes]
     for k in 0..boards.lanes {
       clashes[k] |= effects.stone[k] & is_played[k]

@@ -1,0 +1,442 @@
+// Why each lane's board follows the rules.
+part of boards
+
+// The board in lane `k` has this position.
+pub spec fn Boards.show(self, k: Int, position: [Color?]) -> Bool {
+  opaque
+
+  0 <= k < lanes
+    and lines_show(@rows, k, position, true)
+    and lines_show(@columns, k, position, false)
+}
+
+spec fn lines_show(lines: Lines<side>, k: Int, position: [Color?], is_row: Bool) -> Bool {
+  0 <= k < lanes and every line in 0..side {
+    every place in 0..side {
+      stone = rules.stone_in(position, is_row, line, place)
+      has_bit(lines.filled[line][k], place) == (stone is not none)
+        and (stone is none or has_bit(lines.white[line][k], place) == (stone is some(:white)))
+    }
+  }
+}
+
+pub spec fn Moves.is_valid(self, k: Lane) -> Bool {
+  @row[k] < side and @column[k] < side and @white[k] is 0 | 0xffff
+}
+
+spec fn color_for(white: u16) -> Color {
+  if white == 0 { :black } else { :white }
+}
+
+pub spec fn Moves.color(self, k: Lane) -> Color { color_for(@white[k]) }
+pub spec fn Moves.cell(self, k: Lane) -> Cell { u8((side * @row[k] + @column[k]) % 256) }
+
+pub spec fn Effects.are_right(self, k: Lane, position: [Color?], color: Color, move: Cell) -> Bool {
+  (row, column) = (move / side, move % side)
+  @stone[k] == Int(not rules.is_free(position, move))
+    and rules.are_trapped(position, color, true, row, column, @in_row[k])
+    and rules.are_trapped(position, color, false, column, row, @in_column[k])
+}
+
+spec fn has_line(some_lines: Lines<8>, all: Lines<side>, line: u16, k: Lane) -> Bool {
+  line >= side
+    or (some_lines.filled[line % 8][k] == all.filled[line][k]
+      and some_lines.white[line % 8][k] == all.white[line][k])
+}
+
+spec fn are_pinched(word: u16, filled: u16, is_enemy: u16, at: grid.Line) -> Bool {
+  opaque
+
+  every stone in 0..side {
+    has_bit(word, stone) == board.is_pinched(filled & ~is_enemy, filled & is_enemy, at, stone)
+  }
+}
+
+// The effects are those of a move in a row and a column that have these stones.
+spec fn Effects.follow_from(
+  self,
+  k: Lane,
+  moves: Moves,
+  filled_row: u16,
+  white_row: u16,
+  filled_column: u16,
+  white_column: u16,
+) -> Bool {
+  (row, column) = (Int(moves.row[k] & 15), Int(moves.column[k] & 15))
+  @stone[k] == Int(has_bit(filled_row, column))
+    and are_pinched(@in_row[k], filled_row, white_row ^ moves.white[k], column)
+    and are_pinched(@in_column[k], filled_column, white_column ^ moves.white[k], row)
+}
+
+// The move's line has gained the new stone, and each line has lost those that were captured.
+spec fn lines_are_changed(
+  lines: Lines<side>,
+  before: Lines<side>,
+  k: Lane,
+  line: u16,
+  place: u16,
+  white: u16,
+  along: u16,
+  across: u16,
+) -> Bool {
+  every at in 0..side {
+    is_toggled(
+      lines.filled[at][k],
+      before.filled[at][k],
+      at == line,
+      place & 15,
+      along,
+      has_bit(across, at),
+    ) and is_colored(lines.white[at][k], before.white[at][k], at == line, place & 15, white)
+  }
+}
+
+spec fn is_toggled(
+  filled: u16,
+  before: u16,
+  is_own: Bool,
+  place: Int,
+  along: u16,
+  is_crossed: Bool,
+) -> Bool {
+  opaque
+
+  every bit in 0..16 {
+    is_along = is_own and (bit == place or has_bit(along, bit))
+    has_bit(filled, bit) == (has_bit(before, bit) != (is_along != (is_crossed and bit == place)))
+  }
+}
+
+spec fn is_colored(whites: u16, before: u16, is_own: Bool, place: Int, white: u16) -> Bool {
+  opaque
+
+  every bit in 0..16 {
+    has_bit(whites, bit) == has_bit(if is_own and bit == place { white } else { before }, bit)
+  }
+}
+
+proof fn toggles(
+  filled: u16,
+  in_line: u16,
+  crossing: u16,
+  stone: u16,
+  at: grid.Line,
+  is_own: Bool,
+  place: grid.Line,
+  along: u16,
+  across: u16,
+) {
+  require stone == u16(1) <<% place, crossing == across.rotate_left(place)
+  require if is_own { in_line == stone | along } else { in_line == 0 }
+  claim is_toggled(
+    (filled ^ in_line) ^ (crossing.rotate_right(at) & stone),
+    filled,
+    is_own,
+    place,
+    along,
+    has_bit(across, at),
+  ) by bits
+}
+
+proof fn colors(
+  whites: u16,
+  new_stone: u16,
+  stone: u16,
+  is_own: Bool,
+  place: grid.Line,
+  white: u16,
+) {
+  require stone == u16(1) <<% place, if is_own { new_stone == stone } else { new_stone == 0 }
+  claim is_colored(
+    (whites & ~new_stone) | (white & new_stone),
+    whites,
+    is_own,
+    place,
+    white,
+  ) by bits
+}
+
+spec fn Change.is_for(
+  self,
+  k: Lane,
+  line: u16,
+  place: u16,
+  along: u16,
+  across: u16,
+  is_played: u16,
+) -> Bool {
+  @stone[k] == is_played <<% Int(place & 15)
+    and @crossing[k] == across.rotate_left(Int(place & 15))
+    and every n in 0..4 {
+      @in_quarter[n][k] == (if line >> 2 == n { 0 -% is_played } else { 0 })
+        and @placed[n][k] == (if line & 3 == n { @stone[k] } else { 0 })
+        and @toggled[n][k] == (if line & 3 == n { @stone[k] | along } else { 0 })
+    }
+}
+
+proof fn change_is_made(
+  lines: Lines<side>,
+  before: Lines<side>,
+  planned: Change,
+  k: Lane,
+  line: u16,
+  place: u16,
+  white: u16,
+  along: u16,
+  across: u16,
+  is_played: u16,
+) {
+  require planned.is_for(k, line, place, along, across, is_played)
+  require every at in 0..side {
+    lines.filled[at][k] == planned.filled(before.filled[at][k], at, k)
+      and lines.white[at][k] == planned.colored(before.white[at][k], white, at, k)
+  }
+
+  claim is_played != 1 or lines_are_changed(lines, before, k, line, place, white, along, across)
+
+  if is_played == 1 {
+    prove every at in 0..side {
+      is_toggled(
+        planned.filled(before.filled[at][k], at, k),
+        before.filled[at][k],
+        at == line,
+        place & 15,
+        along,
+        has_bit(across, at),
+      )
+        and is_colored(
+          planned.colored(before.white[at][k], white, at, k),
+          before.white[at][k],
+          at == line,
+          place & 15,
+          white,
+        )
+    } by {
+      line_is_changed(
+        before.filled[at][k],
+        before.white[at][k],
+        planned,
+        at,
+        k,
+        line,
+        place,
+        white,
+        along,
+        across,
+      )
+    }
+  }
+}
+
+proof fn line_is_changed(
+  filled: u16,
+  whites: u16,
+  planned: Change,
+  at: grid.Line,
+  k: Lane,
+  line: u16,
+  place: u16,
+  white: u16,
+  along: u16,
+  across: u16,
+) {
+  require planned.is_for(k, line, place, along, across, 1)
+  claim is_toggled(
+    planned.filled(filled, at, k),
+    filled,
+    at == line,
+    place & 15,
+    along,
+    has_bit(across, at),
+  )
+  claim is_colored(planned.colored(whites, white, at, k), whites, at == line, place & 15, white)
+
+  in_line = planned.toggled[at % 4][k] & planned.in_quarter[at / 4][k]
+  new_stone = planned.placed[at % 4][k] & planned.in_quarter[at / 4][k]
+  prove (at == line) == (line >> 2 == at / 4 and line & 3 == at % 4)
+  toggles(
+    filled,
+    in_line,
+    planned.crossing[k],
+    planned.stone[k],
+    at,
+    at == line,
+    Int(place & 15),
+    along,
+    across,
+  )
+  colors(whites, new_stone, planned.stone[k], at == line, Int(place & 15), white)
+}
+
+spec fn Boards.are_changed(
+  self,
+  before: Boards,
+  moves: Moves,
+  effects: Effects,
+  is_played: Words,
+  k: Lane,
+) -> Bool {
+  (row, column, white) = (moves.row[k], moves.column[k], moves.white[k])
+  (in_row, in_column) = (effects.in_row[k], effects.in_column[k])
+  is_played[k] != 1
+    or (lines_are_changed(@rows, before.rows, k, row, column, white, in_row, in_column)
+      and lines_are_changed(@columns, before.columns, k, column, row, white, in_column, in_row))
+}
+
+proof fn line_is_trapped(
+  lines: Lines<side>,
+  k: Lane,
+  position: [Color?],
+  is_row: Bool,
+  line: grid.Line,
+  at: grid.Line,
+  white: u16,
+  word: u16,
+) {
+  require lines_show(lines, k, position, is_row), white is 0 | 0xffff
+  require are_pinched(word, lines.filled[line][k], lines.white[line][k] ^ white, at)
+
+  claim rules.are_trapped(position, color_for(white), is_row, line, at, word)
+
+  (filled, whites) = (lines.filled[line][k], lines.white[line][k])
+  (own, enemy) = (filled & ~(whites ^ white), filled & (whites ^ white))
+  prove every place in 0..16 {
+    has_bit(own, place) == (has_bit(filled, place) and has_bit(whites, place) == (white != 0))
+      and has_bit(enemy, place)
+        == (has_bit(filled, place) and has_bit(whites, place) != (white != 0))
+  } by bits
+
+  rules.pinched_is_trapped(position, color_for(white), is_row, line, at, own, enemy)
+}
+
+proof fn effects_are_right(
+  positions: Boards,
+  moves: Moves,
+  effects: Effects,
+  k: Lane,
+  position: [Color?],
+) {
+  require moves.is_valid(k), positions.show(k, position)
+
+  spec (row, column) = (Int(moves.row[k]), Int(moves.column[k]))
+
+  require effects.follow_from(
+    k,
+    moves,
+    positions.rows.filled[row][k],
+    positions.rows.white[row][k],
+    positions.columns.filled[column][k],
+    positions.columns.white[column][k],
+  )
+
+  claim effects.are_right(k, position, moves.color(k), moves.cell(k))
+
+  line_is_trapped(positions.rows, k, position, true, row, column, moves.white[k], effects.in_row[k])
+  line_is_trapped(
+    positions.columns,
+    k,
+    position,
+    false,
+    column,
+    row,
+    moves.white[k],
+    effects.in_column[k],
+  )
+}
+
+proof fn move_is_made(
+  before: Boards,
+  after: Boards,
+  moves: Moves,
+  effects: Effects,
+  is_played: Words,
+  k: Lane,
+  position: [Color?],
+) {
+  require moves.is_valid(k), is_played[k] == 1, before.show(k, position)
+  require effects.are_right(k, position, moves.color(k), moves.cell(k))
+  require after.are_changed(before, moves, effects, is_played, k)
+
+  spec next = rules.after_move(position, moves.color(k), moves.cell(k))
+  claim effects.stone[k] == 1 or after.show(k, next)
+
+  if effects.stone[k] != 1 {
+    prove moves.cell(k) / side == moves.row[k] and moves.cell(k) % side == moves.column[k]
+    lines_follow(
+      before.rows,
+      after.rows,
+      k,
+      position,
+      true,
+      moves.color(k),
+      moves.cell(k),
+      moves.white[k],
+      effects.in_row[k],
+      effects.in_column[k],
+    )
+    lines_follow(
+      before.columns,
+      after.columns,
+      k,
+      position,
+      false,
+      moves.color(k),
+      moves.cell(k),
+      moves.white[k],
+      effects.in_column[k],
+      effects.in_row[k],
+    )
+  }
+}
+
+proof fn lines_follow(
+  before: Lines<side>,
+  after: Lines<side>,
+  k: Lane,
+  position: [Color?],
+  is_row: Bool,
+  color: Color,
+  move: Cell,
+  white: u16,
+  along: u16,
+  across: u16,
+) {
+  spec line = if is_row { move / side } else { move % side }
+  spec place = if is_row { move % side } else { move / side }
+
+  require lines_show(before, k, position, is_row), rules.is_free(position, move)
+  require white == (if color is :black { 0 } else { 0xffff })
+  require rules.are_trapped(position, color, is_row, line, place, along)
+  require rules.are_trapped(position, color, not is_row, place, line, across)
+  require lines_are_changed(after, before, k, u16(line), u16(place), white, along, across)
+
+  claim lines_show(after, k, rules.after_move(position, color, move), is_row)
+
+  prove every bit in 0..16 { has_bit(white, bit) == (white != 0) } by bits
+  prove u16(place) & 15 == place
+  prove every at in 0..side {
+    every bit in 0..side {
+      rules.stone_in(rules.after_move(position, color, move), is_row, at, bit)
+        == if at == line and bit == place {
+          some(color)
+        } else if (at == line and has_bit(along, bit)) or (bit == place and has_bit(across, at)) {
+          none
+        } else {
+          rules.stone_in(position, is_row, at, bit)
+        }
+    }
+  } by {
+    cases is_row
+  }
+
+  prove not has_bit(along, place)
+    and not has_bit(across, line)
+    and not has_bit(before.filled[line][k], place)
+  prove every bit in 0..side {
+    not has_bit(along, bit) or has_bit(before.filled[line][k], bit)
+  }
+
+  prove every at in 0..side {
+    not has_bit(across, at) or has_bit(before.filled[at][k], place)
+  }
+}

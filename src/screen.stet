@@ -6,7 +6,7 @@ import ./grid { Cell, Line, cell_count }
 import ./rows { Lane, lanes }
 import ./scan
 import ./shape { Layer, Probe, Shape }
-import ./transcripts { Transcripts }
+import ./transcripts { Transcripts, moves_in }
 
 // A group's masks have a word for each color and then each cell, with a bit for each game that ever
 // had such a stone. So a game's masks take 64 bytes.
@@ -21,7 +21,7 @@ spec fn word_for(made: Size, cell: Cell) -> Int { cell_count * (made % 2) + cell
 pub inline fn write_masks(played: Transcripts, members: [u32], edit saved: [u8]) {
   require members.size <= lanes, saved.size == masks_size
   claim every lane, game in members {
-    every made, cell in played.moves_of(game) {
+    every made, cell in moves_in(played, game) {
       has_lane(saved.load_le64(8 * word_for(made, cell)), lane)
     }
   }
@@ -29,7 +29,7 @@ pub inline fn write_masks(played: Transcripts, members: [u32], edit saved: [u8])
   var words = [u64(0); mask_words]
   for lane, game in members {
     invariant every done in 0..lane {
-      every made, cell in played.moves_of(members[done]) {
+      every made, cell in moves_in(played, members[done]) {
         has_lane(words[word_for(made, cell)], done)
       }
     }

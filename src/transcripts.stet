@@ -12,7 +12,18 @@ pub inline fn Transcripts.start_of(self, game: Size) -> Size {
 }
 
 pub inline fn Transcripts.moves_of(self, game: Size) -> [Cell] {
+  claim game < @size() and result == moves_in(self, game)
+
   @moves[@start_of(game)..@ends[game]]
+}
+
+// This is `moves_of` for claims, since it can't panic.
+pub spec fn moves_in(played: Transcripts, game: Int) -> [Cell] {
+  opaque
+
+  if not (0 <= game < played.ends.size) { return [] }
+  (start, end) = (if game == 0 { 0 } else { played.ends[game - 1] }, played.ends[game])
+  if start <= end <= played.moves.size { played.moves[start..end] } else { [] }
 }
 
 pub fn Transcripts.add(edit self, outcome: Outcome, moves: [Cell]) {

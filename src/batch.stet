@@ -4,6 +4,8 @@
 // The games are sorted by the size of their histories and cut into groups, with a lane for each
 // game. A group has its masks, each lane's position in the batch, size and outcome, a row of cells
 // for each event, and a word of flags for each event. The rare long games follow the groups.
+part batch_proofs
+
 import bytes
 import masks
 import ./games { Games, Outcome }
@@ -12,7 +14,7 @@ import ./history { Histories, flag_bytes, most_events }
 import ./order
 import ./rows { Lane, Row, lanes }
 import ./screen
-import ./transcripts { Transcripts }
+import ./transcripts { Transcripts, moves_in }
 
 // The header has the numbers of short and long games. It's a row long, to keep the rest in line.
 const header_size = lanes
@@ -65,76 +67,221 @@ pub inline fn Group.goes_on(self, event: Size) -> u64 {
   @bytes.load_le64(cells_at + lanes * @steps.round_up(8) + 8 * event)
 }
 
+// Every game is in a lane or among the long ones, and each of those has its own game's masks, moves
+// and result.
+pub spec fn Batch.holds(self, played: Transcripts) -> Bool {
+  opaque
+
+  has_own_games = every number in 0..@group_starts.size {
+    every lane in 0..count_in(number, @short_count) { @has_in_lane(number, lane, played) }
+  }
+
+  has_all_games = every game in 0..played.size() {
+    (any position in @long_positions { position == game }) or any number in 0..@group_starts.size {
+      any lane in 0..lanes { @is_in_lane(game, number, lane) }
+    }
+  }
+
+  @size() == played.size()
+    and has_own_games
+    and has_all_games
+    and has_long_games(@long_games, @long_positions, played)
+}
+
 // Returns none if a move is at a cell that already has a stone.
 pub fn pack(played: Transcripts) -> Batch? {
+  claim if result is some(batch) { batch.holds(played) }
+
   histories = try history.histories_of(played)
   by_size = order.by_size(histories.sizes)
   short_count = by_size.partition_point(game => histories.sizes[game] != history.long)
-  var group_starts = List<Size>(), size: Size = header_size, done: Size = 0
-  while done < short_count {
-    done += games_in(group_starts.size, short_count)
-    group_starts.push(size)
-    size += group_size(histories.sizes[by_size[done - 1]])
-  }
-
-  var packed = List.filled(size, u8(0))
+  (short_ones, long_positions) = (by_size[..short_count], by_size[short_count..])
+  var packed = List.filled(header_size, u8(0))
   packed.store_le64(0, u64(short_count))
-  packed.store_le64(8, u64(by_size.size - short_count))
-  done = 0
-  for number, start in group_starts {
-    count = games_in(number, short_count)
-    write_group(played, histories, by_size[done..done + count], edit packed[start..])
-    done += count
-  }
+  packed.store_le64(8, u64(long_positions.size))
+  packed.reserve(size_of_groups(histories, short_ones))
+  group_starts = add_groups(played, histories, short_ones, edit packed)
 
-  var long_ones = Transcripts {}
-  for game in by_size[short_count..] {
-    long_ones.add(played.outcomes[game], played.moves_of(game))
+  spec with_groups = packed
+  long_games = games_at(played, long_positions)
+  for game in long_positions {
+    invariant with_groups.is_prefix_of(packed)
+
     packed.put_le32(game)
   }
 
-  long_games = long_ones.with_masks()
   if long_games.size() > 0 { packed.append(bytes.encode(long_games)) }
-  Batch {
+  proof groups_stay(with_groups, packed, group_starts, played, short_ones)
+  batch = Batch {
     bytes: packed,
     short_count,
     group_starts,
     long_games,
-    long_positions: copy by_size[short_count..],
+    long_positions: copy long_positions,
   }
+
+  proof batch_holds(batch, played, by_size)
+  batch
+}
+
+fn size_of_groups(histories: Histories, members: [u32]) -> Size {
+  var size: Size = 0
+  for last in max(members.size - 1, 0) % lanes..members.size by lanes {
+    size += group_size(histories.sizes[members[last]])
+  }
+
+  size
+}
+
+// Returns where each group starts.
+fn add_groups(
+  played: Transcripts,
+  histories: Histories,
+  members: [u32],
+  edit packed: List<u8>,
+) -> List<Size> {
+  proved require histories.are_of(played) and are_short_and_in_order(histories, members)
+  claim has_groups(packed, result, played, members)
+    and first_in(result.size, members.size) == members.size
+
+  var starts = List<Size>(), done: Size = 0
+  while done < members.size {
+    invariant has_groups(packed, starts, played, members)
+      and done == first_in(starts.size, members.size)
+    invariant done <= members.size
+
+    spec before = packed
+    group = members[done..done + games_in(starts.size, members.size)]
+    start = packed.size
+    packed.grow_by(group_size(histories.sizes[group[group.size - 1]]), 0)
+    write_group(played, histories, group, edit packed[start..])
+    proof groups_stay(before, packed, starts, played, members)
+    starts.push(start)
+    done += group.size
+  }
+
+  starts
+}
+
+fn games_at(played: Transcripts, positions: [u32]) -> Games {
+  claim has_long_games(result, positions, played)
+
+  var chosen = Games.new()
+  for done, game in positions {
+    invariant has_long_games(chosen, positions[..done], played) and chosen.has_no_spare_moves()
+
+    chosen.add(played.outcomes[game], played.moves_of(game))
+  }
+
+  chosen
 }
 
 simd fn write_group(played: Transcripts, histories: Histories, members: [u32], edit out: [u8]) {
-  screen.write_masks(played, members, edit out[..positions_at])
-  var starts = [u32(0); lanes]
-  for lane, game in members {
-    starts[lane] = histories.starts[game]
-    out.store_le32(positions_at + 4 * lane, game)
-    out[sizes_at + lane] = histories.sizes[game]
-    out[outcomes_at + lane] = u8(Int(played.outcomes[game]))
-  }
+  require 1 <= members.size <= lanes
+  proved require histories.are_of(played) and are_short_and_in_order(histories, members)
+  claim is_group(out, played, members)
 
   // What comes after the end of a game means nothing.
-  steps = Int(out[sizes_at + members.size - 1]).round_up(8)
-  for event in 0..steps by 8 {
-    from = histories.bytes[flag_bytes + event..]
-    rows.transpose(
-      lane => from.load_le64(starts[lane]),
-      edit out[cells_at + lanes * event..][..8 * lanes],
-    )
+  steps = Int(histories.sizes[members[members.size - 1]]).round_up(8)
+  flags_at = cells_at + lanes * steps
+  screen.write_masks(played, members, edit out[..positions_at])
+  spec masks_part = out[..positions_at]
+  starts = write_lanes(played, histories, members, edit out[positions_at..cells_at])
+  spec lanes_part = out[positions_at..cells_at]
+  turn_bytes(histories.bytes[flag_bytes..], starts, steps, edit out[cells_at..flags_at])
+  spec cells_part = out[cells_at..flags_at]
+  write_flags(histories.bytes, starts, steps, edit out[flags_at..flags_at + 8 * steps])
+  prove out[..positions_at] == masks_part
+    and out[positions_at..cells_at] == lanes_part
+    and out[cells_at..flags_at] == cells_part
+  prove every lane, game in members { has_game(out, members.size, lane, game, played) } by {
+    last = members.size - 1
+    prove has_lane_of(lanes_part, last, members[last], played, histories)
+    prove out[sizes_at + last] == histories.sizes[members[last]]
+    prove histories.sizes[game] <= out[sizes_at + last]
+    game_is_written(out, members.size, lane, game, played, histories, starts)
   }
+}
+
+// Writes each lane's position, size and outcome, and returns where its history starts.
+inline fn write_lanes(
+  played: Transcripts,
+  histories: Histories,
+  members: [u32],
+  edit out: [u8],
+) -> [u32; lanes] {
+  require members.size <= lanes, out.size == 6 * lanes
+  claim every lane, game in members {
+    has_lane_of(out, lane, game, played, histories) and histories.starts.get(game) == result[lane]
+  }
+
+  var starts = [u32(0); lanes]
+  for lane, game in members {
+    invariant every done in 0..lane {
+      has_lane_of(out, done, members[done], played, histories)
+        and histories.starts.get(members[done]) == starts[done]
+    }
+
+    starts[lane] = histories.starts[game]
+    out.store_le32(4 * lane, game)
+    out[4 * lanes + lane] = histories.sizes[game]
+    out[5 * lanes + lane] = u8(Int(played.outcomes[game]))
+  }
+
+  starts
+}
+
+// Makes a row of each lane's first byte, a row of its second and so on, eight rows at a time.
+inline fn turn_bytes(from: [u8], starts: [u32; lanes], count: Size, edit out: [u8]) {
+  claim are_turned(out, from, starts, count)
+
+  for first in 0..count by 8 {
+    invariant are_turned(out, from, starts, first)
+
+    spec before = out
+    rest = from[first..]
+    rows.transpose(lane => rest.load_le64(starts[lane]), edit out[lanes * first..][..8 * lanes])
+    prove every row in 0..first + 8 {
+      every lane in 0..lanes { from.get(starts[lane] + row) == out[lanes * row + lane] }
+    } by {
+      if row >= first {
+        loaded_word_has_bytes(rest, starts[lane])
+        prove out[lanes * first..][..8 * lanes][lanes * (row - first) + lane]
+          == byte_of(rest.load_le64(starts[lane]), row - first)
+      } else {
+        prove out[lanes * row + lane] == before[lanes * row + lane]
+      }
+    }
+  }
+}
+
+// Writes a word for each event, with each lane's flag.
+inline fn write_flags(from: [u8], starts: [u32; lanes], steps: Size, edit out: [u8]) {
+  require steps % 8 == 0, out.size == 8 * steps
+  claim have_flags(out, from, starts, steps)
 
   var flags = [u8(0); flag_bytes * lanes]
-  for byte in 0..steps / 8 by 8 {
-    from = histories.bytes[byte..]
-    rows.transpose(lane => from.load_le64(starts[lane]), edit flags[lanes * byte..][..8 * lanes])
+  turn_bytes(from, starts, steps / 8, edit flags)
+  for event in 0..steps {
+    invariant have_flags(out, from, starts, event)
+
+    word = flags_in(rows.load(flags, lanes * (event / 8)), event % 8)
+    prove every lane in 0..lanes {
+      screen.has_lane(word, lane) == history.has_flag(from, starts[lane], event)
+    }
+
+    out.store_le64(8 * event, word)
+  }
+}
+
+inline fn flags_in(row: Row, at: Size) -> u64 {
+  require at < 8
+  claim every lane in 0..lanes {
+    screen.has_lane(result, lane) == ((row[lane] >> at) & 1 == 1)
   }
 
-  for event in 0..steps {
-    row = rows.load(flags, lanes * (event / 8))
-    bit = u8(1) << (event % 8)
-    out.store_le64(cells_at + lanes * steps + 8 * event, masks.bitmask_x64(k => row[k] & bit != 0))
-  }
+  bit = u8(1) << at
+  masks.bitmask_x64(k => row[k] & bit != 0)
 }
 
 // Returns none unless the bytes have a batch's layout. The masks and moves are trusted.

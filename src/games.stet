@@ -44,7 +44,31 @@ pub fn Games.moves_of(self, game: Size) -> [Cell] {
   @moves[(if game == 0 { 0 } else { @ends[game - 1] })..@ends[game]]
 }
 
+// The game is there, and its masks have each of its moves.
+pub spec fn Games.has_game(self, game: Int, outcome: Outcome, moves: [Cell]) -> Bool {
+  0 <= game < @size()
+    and @outcomes[game] == outcome
+    and @moves_of(game) == moves
+    and has_moves(@masks[game], moves)
+}
+
+pub spec fn has_moves(masks: Masks, moves: [Cell]) -> Bool {
+  every made, cell in moves { has(masks[made % 2], row_of(cell), column_of(cell)) }
+}
+
+// Games that were read from a file may have moves after their last end, which `add` would take in.
+pub spec fn Games.has_no_spare_moves(self) -> Bool { @moves.size == (@ends.last() else 0) }
+
 pub fn Games.add(edit self, outcome: Outcome, moves: [Cell]) {
+  proved require @has_no_spare_moves()
+  claim @has_no_spare_moves()
+  claim @size() == old @size() + 1 and @has_game(old @size(), outcome, moves)
+  claim every game in 0..old @size() {
+    @masks[game] == (old @masks)[game]
+      and @outcomes[game] == (old @outcomes)[game]
+      and @moves_of(game) == (old self).moves_of(game)
+  }
+
   @masks.push(masks_of(moves))
   @outcomes.push(outcome)
   @moves.extend(moves)

@@ -17,14 +17,16 @@ pub spec fn has_lane(word: u64, lane: Lane) -> Bool { (word >> lane) & 1 == 1 }
 
 spec fn word_for(made: Size, cell: Cell) -> Int { cell_count * (made % 2) + cell }
 
+// The masks have each of the game's moves, in its lane.
+pub spec fn has_moves(saved: [u8], lane: Lane, moves: [Cell]) -> Bool {
+  saved.size == masks_size
+    and every made, cell in moves { has_lane(saved.load_le64(8 * word_for(made, cell)), lane) }
+}
+
 // The members are the positions of the games for each lane.
 pub inline fn write_masks(played: Transcripts, members: [u32], edit saved: [u8]) {
   require members.size <= lanes, saved.size == masks_size
-  claim every lane, game in members {
-    every made, cell in moves_in(played, game) {
-      has_lane(saved.load_le64(8 * word_for(made, cell)), lane)
-    }
-  }
+  claim every lane, game in members { has_moves(saved, lane, moves_in(played, game)) }
 
   var words = [u64(0); mask_words]
   for lane, game in members {

@@ -48,6 +48,8 @@ fn games_in(group: Size, short_count: Size) -> Size {
 pub type Group { bytes: [u8], pub readonly count: Size, pub readonly steps: Size }
 
 pub inline fn Batch.group(self, number: Size) -> Group {
+  claim @has_group(number, result)
+
   group_at(@bytes[@group_starts[number]..], games_in(number, @short_count))
 }
 
@@ -57,9 +59,20 @@ inline fn group_at(bytes: [u8], count: Size) -> Group {
 
 pub inline fn Group.masks(self) -> [u8] { @bytes[..positions_at] }
 
-pub inline fn Group.position(self, lane: Lane) -> u32 { @bytes.load_le32(positions_at + 4 * lane) }
+pub inline fn Group.position(self, lane: Lane) -> u32 {
+  claim @bytes.size < cells_at or result == position_in(@bytes, lane)
+
+  @bytes.load_le32(positions_at + 4 * lane)
+}
+
 pub inline fn Group.sizes(self) -> Row { rows.load(@bytes, sizes_at) }
-pub inline fn Group.outcomes(self) -> Row { rows.load(@bytes, outcomes_at) }
+
+pub inline fn Group.outcomes(self) -> Row {
+  claim every lane in 0..lanes { result[lane] == @bytes[outcomes_at + lane] }
+
+  rows.load(@bytes, outcomes_at)
+}
+
 pub inline fn Group.cells(self, event: Size) -> Row { rows.load(@bytes, cells_at + lanes * event) }
 
 // Returns a bit for each game whose move goes on to capture a stone after this event.
@@ -86,6 +99,61 @@ pub spec fn Batch.holds(self, played: Transcripts) -> Bool {
     and has_own_games
     and has_all_games
     and has_long_games(@long_games, @long_positions, played)
+}
+
+// These are `masks`, `sizes`, `cells` and `goes_on` for claims, since they can't panic.
+pub spec fn Group.masks_part(self) -> [u8] { @bytes[..min(positions_at, @bytes.size)] }
+pub spec fn Group.size_in(self, lane: Lane) -> u8 { @bytes.get(sizes_at + lane) else 0 }
+
+pub spec fn Group.cell_in(self, event: Int, lane: Lane) -> u8 {
+  @bytes.get(cells_at + lanes * event + lane) else 0
+}
+
+pub spec fn Group.goes_on_in(self, event: Int, lane: Lane) -> Bool {
+  at = cells_at + lanes * padded(@steps) + 8 * event
+  0 <= at <= @bytes.size - 8 and screen.has_lane(@bytes.load_le64(at), lane)
+}
+
+// The lane has this game's masks and history.
+pub spec fn Group.has_moves(self, lane: Lane, moves: [Cell]) -> Bool {
+  events = history.events_of(moves, moves.size)
+  lane < @count <= lanes
+    and screen.has_moves(@masks_part(), lane, moves)
+    and @size_in(lane) == events.size <= @steps
+    and every at, event in events {
+      @cell_in(at, lane) == event.cell and @goes_on_in(at, lane) == history.goes_on(events, at)
+    }
+}
+
+// The lane that a game is in has its position, its result, its masks and its history.
+pub proof fn lane_has_own_game(
+  batch: Batch,
+  played: Transcripts,
+  game: Size,
+  number: Size,
+  lane: Lane,
+  group: Group,
+) {
+  require batch.holds(played), batch.is_in_lane(game, number, lane), batch.has_group(number, group)
+  claim position_in(group.bytes, lane) == game and group.has_moves(lane, moves_in(played, game))
+  claim played.outcomes.get(game) is some(outcome)
+    and group.bytes[outcomes_at + lane] == Int(outcome)
+
+  prove batch.has_in_lane(number, lane, played)
+  prove has_game(group.bytes, group.count, lane, game, played)
+}
+
+pub proof fn no_game_is_lost(batch: Batch, played: Transcripts, game: Size) {
+  require batch.holds(played), game < played.size()
+
+  spec is_long = any at, position in batch.long_positions {
+    position == game
+      and batch.long_games.has_game(at, played.outcomes[game], moves_in(played, game))
+  }
+
+  claim is_long or any number in 0..batch.group_count() {
+    any lane in 0..lanes { batch.is_in_lane(game, number, lane) }
+  }
 }
 
 // Returns none if a move is at a cell that already has a stone.

@@ -63,6 +63,7 @@ pub spec fn Batch.is_in_lane(self, game: Int, number: Int, lane: Lane) -> Bool {
 
   @group_starts.get(number) is some(start)
     and start <= @bytes.size
+    and @short_count > 0
     and lane < count_in(number, @short_count)
     and position_in(@bytes[start..], lane) == game
 }
@@ -243,4 +244,13 @@ proof fn batch_holds(batch: Batch, played: Transcripts, by_size: [u32]) {
       prove batch.long_positions[at - count] == game
     }
   }
+}
+
+pub spec fn Batch.has_group(self, number: Int, group: Group) -> Bool {
+  @group_starts.get(number) is some(start)
+    and start <= @bytes.size
+    and group.bytes == @bytes[start..]
+    and (@short_count == 0 or group.count == count_in(number, @short_count))
+    and group.bytes.get(sizes_at + group.count - 1) is some(steps)
+    and steps == group.steps
 }

@@ -339,3 +339,74 @@ proof fn draft_grows(
     goes_on(told + [capture], at) == (at == told.size - 1 or goes_on(told, at))
   }
 }
+
+// A cell has a stone after some events if the last of them there was a move.
+pub spec fn is_filled(events: [Event], cell: Int) -> Bool {
+  any at, event in events {
+    event.cell == cell
+      and event.is_move
+      and every later in at + 1..events.size { events[later].cell != cell }
+  }
+}
+
+proof fn one_more_event(events: [Event], next: Event, cell: Int) {
+  claim is_filled(events + [next], cell)
+    == if next.cell == cell { next.is_move } else { is_filled(events, cell) }
+
+  prove (events + [next])[events.size] == next
+  prove every at, event in events { (events + [next])[at] == event }
+}
+
+proof fn captures_empty_cells(
+  moves: [Cell],
+  made: Size,
+  count: Size,
+  row: grid.Line,
+  column: grid.Line,
+) {
+  require made < moves.size, count <= 32
+
+  spec (move, cell) = (moves[made], 16 * row + column)
+  spec is_in_row = row == move / 16 and column < count and is_taken(moves, made, column)
+  spec is_in_column = column == move % 16 and 16 + row < count and is_taken(moves, made, 16 + row)
+  claim is_filled(told_before(moves, made, count), cell)
+    == (not is_in_row
+      and not is_in_column
+      and (cell == move or is_filled(events_of(moves, made), cell)))
+
+  if count == 0 {
+    one_more_event(events_of(moves, made), Event { cell: move, is_move: true }, cell)
+  } else {
+    captures_empty_cells(moves, made, count - 1, row, column)
+    capture = Event { cell: taken_cell(move, count - 1), is_move: false }
+    if is_taken(moves, made, count - 1) {
+      prove told_before(moves, made, count) == told_before(moves, made, count - 1) + [capture]
+      one_more_event(told_before(moves, made, count - 1), capture, cell)
+    } else {
+      prove told_before(moves, made, count) == told_before(moves, made, count - 1)
+    }
+  }
+}
+
+// A game's events leave stones on just the cells that the rules do.
+pub proof fn events_give_position(moves: [Cell], made: Size, row: grid.Line, column: grid.Line) {
+  require made <= moves.size
+  claim is_filled(events_of(moves, made), 16 * row + column)
+    == (rules.stone_at(rules.position_at(moves, made), row, column) is not none)
+
+  if made > 0 {
+    events_give_position(moves, made - 1, row, column)
+    captures_empty_cells(moves, made - 1, 32, row, column)
+    prove told_before(moves, made - 1, 32) == events_of(moves, made)
+  }
+}
+
+pub proof fn earlier_events_come_first(moves: [Cell], made: Size, later: Size) {
+  require made <= later <= moves.size
+  claim events_of(moves, made).is_prefix_of(events_of(moves, later))
+  claim later == 0 or (events_of(moves, later).first() is some(first) and first.is_move)
+
+  if later > 0 {
+    earlier_events_come_first(moves, min(made, later - 1), later - 1)
+  }
+}

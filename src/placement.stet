@@ -2,7 +2,8 @@
 // shares no code with the search, so that one slip can't change both.
 import ./board { Color }
 import ./drawing { Drawing, Mark }
-import ./grid { Bitboard, has, side }
+import ./grid { side }
+import ./rules
 import ./turn { Turn }
 
 // A way to lay a drawing on the board. Its first cell lands at this row and column, which may be
@@ -99,14 +100,19 @@ pub spec fn is_same_place(drawn: Drawing, one: Placement, other: Placement) -> B
   }
 }
 
-pub spec fn Allowed.is_met(self, stones: [Bitboard; 2], row: Int, column: Int) -> Bool {
-  if has(stones[0], row, column) { return @black }
-  if has(stones[1], row, column) { @white } else { @empty }
+pub spec fn Allowed.admits(self, stone: Color?) -> Bool {
+  match stone {
+    some(:black) => @black
+    some(:white) => @white
+    none => @empty
+  }
 }
 
-// The drawing is there, among Black's and White's stones.
-pub spec fn Placement.is_shown(self, drawn: Drawing, stones: [Bitboard; 2]) -> Bool {
-  @fits(drawn) and every row in 0..side {
-    every column in 0..side { @asks(drawn, row, column).is_met(stones, row, column) }
+// The position has the drawing in it, laid like this.
+pub spec fn Placement.is_shown(self, drawn: Drawing, position: [Color?]) -> Bool {
+  every row in 0..side {
+    every column in 0..side {
+      @asks(drawn, row, column).admits(rules.stone_at(position, row, column))
+    }
   }
 }

@@ -4,8 +4,10 @@ import masks
 import ./batch { Group }
 import ./follow { Place, Places, Sequel, Spot, most_places }
 import ./grid { Cell, cell_count }
+import ./history
 import ./plan { Plan, Plane, elsewhere, transposed }
 import ./rows { Lane, Row, lanes, look_up, zeros }
+import ./rules
 import ./screen { Band, Kept, band_size }
 
 // A row for each event, and one for after the last. Any byte can be an index.
@@ -38,11 +40,63 @@ pub spec fn Events.is_filled(self, lane: Lane, done: Int, cell: Int) -> Bool {
   }
 }
 
+// The first `count` rows have the group's cells, and say which of them are moves.
+pub spec fn Events.are_unpacked(self, group: Group, count: Int) -> Bool {
+  count <= 255 and every event in 0..count {
+    every k in 0..lanes {
+      kind = if event > 0 and group.goes_on_in(event - 1, k) { a_capture } else { a_move }
+      @cells[event][k] == group.cell_in(event, k)
+        and @kinds[event][k] == if event >= group.size_in(k) { past_the_end } else { kind }
+    }
+  }
+}
+
+// After the events of a game's first `made` moves, its lane has stones just where the rules do.
+pub proof fn lane_gives_position(
+  events: Events,
+  group: Group,
+  lane: Lane,
+  moves: [Cell],
+  made: Size,
+  row: grid.Line,
+  column: grid.Line,
+) {
+  require events.count == group.steps,
+    events.are_unpacked(group, group.steps),
+    group.has_moves(lane, moves),
+    made <= moves.size
+
+  spec told = history.events_of(moves, made)
+  claim told.size <= events.count
+  claim events.is_filled(lane, told.size, 16 * row + column)
+    == (rules.stone_at(rules.position_at(moves, made), row, column) is not none)
+
+  history.earlier_events_come_first(moves, made, moves.size)
+  history.events_give_position(moves, made, row, column)
+  all = history.events_of(moves, moves.size)
+  prove every at, event in told {
+    events.cells[at][lane] == event.cell and (events.kinds[at][lane] == a_move) == event.is_move
+  } by {
+    prove event == all[at]
+    prove at == 0 or group.goes_on_in(at - 1, lane) == history.goes_on(all, at - 1)
+  }
+
+  prove events.is_filled(lane, told.size, 16 * row + column)
+    == history.is_filled(told, 16 * row + column)
+}
+
 pub inline fn Events.unpack(edit self, group: Group) {
+  claim @count == group.steps and @are_unpacked(group, group.steps)
+
   sizes = group.sizes()
   var made = zeros, is_capture = zeros
   @count = u8(group.steps)
   for event in 0..group.steps {
+    invariant @count == group.steps and @are_unpacked(group, event)
+    invariant every k in 0..lanes {
+      is_capture[k] == if event > 0 and group.goes_on_in(event - 1, k) { 0xff } else { 0 }
+    }
+
     cells = group.cells(event)
     goes_on = group.goes_on(event)
     for k in 0..lanes {

@@ -135,3 +135,14 @@ pub proof fn pinched_is_trapped(
     board.is_pinched(own, enemy, at, stone) == is_trapped(position, color, is_row, line, at, stone)
   }
 }
+
+// A stone on the board was put there by one of its color's moves.
+pub proof fn stone_was_played(moves: [Cell], made: Size, row: Int, column: Int) {
+  claim if stone_at(position_at(moves, made), row, column) is some(color) {
+    any earlier in 0..moves.size {
+      color_of(earlier) == color and moves[earlier] == side * row + column
+    }
+  }
+
+  if made > 0 { stone_was_played(moves, made - 1, row, column) }
+}

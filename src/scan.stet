@@ -209,7 +209,7 @@ pub spec fn has_all(stones: [Bitboard; 2], probes: [Probe], row: Int, column: In
   every probe in probes { finds(stones, probe, row, column) }
 }
 
-spec fn is_listed(candidates: [Candidate], variant: Int, row: Int, column: Int) -> Bool {
+pub spec fn is_listed(candidates: [Candidate], variant: Int, row: Int, column: Int) -> Bool {
   any candidate in candidates {
     candidate.variant == variant and has(candidate.origins, row, column)
   }

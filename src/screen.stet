@@ -4,8 +4,9 @@
 import ./board
 import ./grid { Cell, Line, cell_count }
 import ./rows { Lane, lanes }
+import ./rules
 import ./scan
-import ./shape { Layer, Probe, Shape }
+import ./shape { Layer, Pattern, Probe, Shape }
 import ./transcripts { Transcripts, moves_in }
 
 // A group's masks have a word for each color and then each cell, with a bit for each game that ever
@@ -88,19 +89,38 @@ pub data Band { variant: Size, quarter: Quarter, origins: u64 }
 // A shape has at most 8 orientations in 2 colorings.
 pub const most_bands = 16 * cell_count / band_size
 
-// Leaves out the bands where a variant can't be, as most are for a corner.
-pub fn bands_of(wanted: Shape) -> List<Band> {
-  claim every number, variant in wanted.variants {
+// Every origin of every variant is in a band.
+pub spec fn are_bands(bands: [Band], wanted: Shape) -> Bool {
+  every number, variant in wanted.variants {
     every quarter in 0..4 {
       every at in 0..band_size {
         if grid.has(variant.origins, 4 * quarter + at / 16, at % 16) {
-          any band in result {
+          any band in bands {
             band.variant == number and band.quarter == quarter and has_lane(band.origins, at)
           }
         }
       }
     }
   }
+}
+
+pub proof fn origin_is_in_a_band(
+  bands: [Band],
+  wanted: Shape,
+  number: Size,
+  quarter: Quarter,
+  at: Lane,
+) {
+  require are_bands(bands, wanted), number < wanted.variants.size
+  require grid.has(wanted.variants[number].origins, 4 * quarter + at / 16, at % 16)
+  claim any band in bands {
+    band.variant == number and band.quarter == quarter and has_lane(band.origins, at)
+  }
+}
+
+// Leaves out the bands where a variant can't be, as most are for a corner.
+pub fn bands_of(wanted: Shape) -> List<Band> {
+  claim are_bands(result, wanted)
 
   var bands = List<Band>()
   for number, variant in wanted.variants {
@@ -245,10 +265,41 @@ inline fn games_with(stones: [Probe], layers: Layers, band: Band, every_game: u6
 }
 
 // The variant fits at this origin, and the game's masks have each of its stones.
-spec fn may_appear(stones: [Probe], band: Band, at: Lane, saved: [u8], lane: Lane) -> Bool {
+pub spec fn may_appear(stones: [Probe], band: Band, at: Lane, saved: [u8], lane: Lane) -> Bool {
   has_lane(band.origins, at) and every probe in stones {
     first_cell(probe, band) + at < cell_count
       and has_lane(mask_of(saved, probe.layer, first_cell(probe, band) + at), lane)
+  }
+}
+
+// If a pattern is on the board after some of a game's moves, the game's masks have its stones.
+pub proof fn masks_have_pattern(
+  pattern: Pattern,
+  band: Band,
+  at: Lane,
+  saved: [u8],
+  lane: Lane,
+  moves: [Cell],
+  made: Size,
+) {
+  spec (row, column) = (4 * band.quarter + at / 16, at % 16)
+
+  require has_moves(saved, lane, moves),
+    has_lane(band.origins, at),
+    pattern.is_met(rules.position_at(moves, made), row, column)
+
+  claim may_appear(pattern.required, band, at, saved, lane)
+
+  prove every probe in pattern.required {
+    first_cell(probe, band) + at < cell_count
+      and has_lane(mask_of(saved, probe.layer, first_cell(probe, band) + at), lane)
+  } by {
+    cell = first_cell(probe, band) + at
+    stone = rules.stone_at(rules.position_at(moves, made), row + probe.row, column + probe.column)
+    prove cell == 16 * (row + probe.row) + column + probe.column
+    rules.stone_was_played(moves, made, row + probe.row, column + probe.column)
+    prove if stone is some(:black) { has_lane(saved.load_le64(8 * cell), lane) }
+    prove if stone is some(:white) { has_lane(saved.load_le64(8 * (cell_count + cell)), lane) }
   }
 }
 

@@ -1,14 +1,21 @@
 // Searches a batch of games, and adds up what it finds.
-import ./batch { Batch }
+part search_proofs
+
+import ./batch { Batch, Group }
 import ./follow { Match, Places, Player, Reply }
 import ./games { Outcome }
 import ./grid { Cell, Line, cell_count, side }
+import ./placement { Placement }
 import ./plan { Plan }
 import ./replay { Hit, Replayer }
+import ./rows { Lane, lanes }
+import ./rules
 import ./scan { Candidate, Sighting }
-import ./screen { Band, band_size, most_bands }
+import ./screen { Band, Kept, band_size, has_lane, most_bands }
 import ./shape { Shape }
 import ./sieve { Sieve, Times }
+import ./transcripts { Transcripts, moves_in }
+import ./history
 
 // `at_once` counts the matches that were answered or broken by the very next move.
 pub data Tally { x_wins: Int = 0, o_wins: Int = 0, draws: Int = 0, at_once: Int = 0 }
@@ -148,8 +155,11 @@ pub data Findings { totals: Totals, listed: List<(Size, Match)> }
 // A shape, with all that's worked out about it before a search.
 pub type Query { wanted: Shape, places: Places, plan: Plan, bands: List<Band>, sieve: Sieve }
   claim @places.are_for(@wanted) and @sieve.is_for(@wanted, @bands)
+  claim screen.are_bands(@bands, @wanted)
 
 pub fn Query.new(take wanted: Shape, sieving: sieve.Policy = :when_it_pays) -> Query {
+  claim result.wanted == old wanted
+
   bands = screen.bands_of(wanted)
   Query {
     places: Places(wanted),
@@ -211,13 +221,8 @@ simd fn Query.search_groups(
   var listed_before = if most_listed > 0 { batch.size() } else { 0 }
   for number in 0..batch.group_count() {
     group = batch.group(number)
-    passed = screen.screen(@wanted, @bands, group.masks(), group.count, edit layers, edit kept)
+    passed = @sift(group, edit layers, edit times, edit events, edit kept)
     if passed == 0 { continue }
-    events.unpack(group)
-    if @sieve.pays(kept[..@bands.size], group.steps, @plan.planes.size) {
-      @sieve.thin_out(proof_only(@wanted), proof_only(@bands), events, edit times, edit kept)
-    }
-
     outcomes = group.outcomes()
     var matched: u64 = 0
     replayer.run(@plan, @places, events, @bands, kept, hit => {
@@ -236,6 +241,48 @@ simd fn Query.search_groups(
     totals.games_replayed += passed.count_ones()
     totals.games_matched += matched.count_ones()
   }
+}
+
+// All that drops places before a replay. Returns a bit for each game that passed the screening, and
+// if there are any, unpacks the group's events.
+inline fn Query.sift(
+  self,
+  group: Group,
+  edit layers: screen.Layers,
+  edit times: Times,
+  edit events: replay.Events,
+  edit kept: [Kept],
+) -> u64 {
+  claim result == 0
+    or (@bands.size <= kept.size
+      and events.count == group.steps
+      and events.are_unpacked(group, group.steps))
+  claim every number, band in @bands {
+    every at in 0..band_size {
+      every lane in 0..group.count {
+        if screen.may_appear(
+          @wanted.variants[band.variant].pattern.required,
+          band,
+          at,
+          group.masks_part(),
+          lane,
+        ) {
+          has_lane(result, lane)
+            and (has_lane(kept[number][at], lane)
+              or not sieve.ever_appears(@wanted, band, at, events, lane))
+        }
+      }
+    }
+  }
+
+  passed = screen.screen(@wanted, @bands, group.masks(), group.count, edit layers, edit kept)
+  if passed == 0 { return 0 }
+  events.unpack(group)
+  if @sieve.pays(kept[..@bands.size], group.steps, @plan.planes.size) {
+    @sieve.thin_out(proof_only(@wanted), proof_only(@bands), events, edit times, edit kept)
+  }
+
+  passed
 }
 
 // Searches one game by itself, however long it is. It's at `position` in its batch.

@@ -8,6 +8,7 @@ import ./board { Color }
 import ./drawing { Drawing, Mark }
 import ./grid { Bitboard, Line, bit, has, side }
 import ./placement { Allowed, Placement, is_on_board, turned_mark }
+import ./rules
 import ./turn { Point, Turn }
 
 pub type Layer = black | white | either
@@ -318,7 +319,7 @@ spec fn Pattern.allows(self, row: Int, column: Int, stone: Color?) -> Bool {
     }
 }
 
-spec fn Probe.sees(self, stone: Color?) -> Bool {
+pub spec fn Probe.sees(self, stone: Color?) -> Bool {
   match @layer {
     :black => stone is some(:black)
     :white => stone is some(:white)

@@ -476,3 +476,49 @@ pub proof fn black_comes_first(wanted: Shape, number: Size) {
 
   prove is_variant(wanted.drawing, wanted.variants[number])
 }
+
+// With its origin at this row and column, the pattern is on the board and passes all its tests.
+pub spec fn Pattern.is_met(self, position: [Color?], row: Int, column: Int) -> Bool {
+  @lies_on_board(row, column)
+    and (every probe in @required {
+      probe.sees(rules.stone_at(position, row + probe.row, column + probe.column))
+    })
+    and every probe in @forbidden {
+      not probe.sees(rules.stone_at(position, row + probe.row, column + probe.column))
+    }
+}
+
+pub proof fn shown_drawing_meets_pattern(
+  wanted: Shape,
+  laid: Placement,
+  number: Size,
+  row: Line,
+  column: Line,
+  position: [Color?],
+) {
+  require wanted.looks_for(laid, number, row, column), laid.is_shown(wanted.drawing, position)
+  claim wanted.variants[number].pattern.is_met(position, row, column)
+
+  pattern = wanted.variants[number].pattern
+  pattern_is_canonical(wanted, number, row, column)
+  prove every probe in pattern.required + pattern.forbidden {
+    pattern.asks(probe.row, probe.column)
+      .admits(rules.stone_at(position, row + probe.row, column + probe.column))
+  } by {
+    (r, c) = (row + probe.row, column + probe.column)
+    prove is_on_board(r, c)
+    prove laid.asks(wanted.drawing, r, c) == pattern.asks(r - row, c - column)
+  }
+
+  prove every probe in pattern.required {
+    pattern.asks(probe.row, probe.column) == probe.asks(true)
+  } by {
+    prove pattern.required.has(probe)
+  }
+
+  prove every probe in pattern.forbidden {
+    pattern.asks(probe.row, probe.column) == probe.asks(false)
+  } by {
+    prove pattern.forbidden.has(probe)
+  }
+}

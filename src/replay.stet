@@ -2,13 +2,14 @@
 // Each lane has a bitboard of the cells at its place, which plan.stet describes.
 import masks
 import ./batch { Group }
-import ./follow { Place, Places, Sequel, Spot, most_places }
+import ./follow { Place, Places, Sequel, Spot, is_searched, most_places }
 import ./grid { Cell, cell_count }
 import ./history
 import ./plan { Plan, Plane, elsewhere, transposed }
 import ./rows { Lane, Row, lanes, look_up, zeros }
 import ./rules
-import ./screen { Band, Kept, band_size }
+import ./screen { Band, Kept, band_size, has_lane }
+import ./shape { Shape }
 
 // A row for each event, and one for after the last. Any byte can be an index.
 type ByEvent = [Row; 256]
@@ -28,6 +29,9 @@ pub type Events {
   is_white: ByEvent = [[0; lanes]; 256],
   is_midway: ByEvent = [[0; lanes]; 256],
 }
+  claim every event in 0..256 {
+    every k in 0..lanes { @kinds[event][k] is 1 | 2 or @moves[event][k] == 0 }
+  }
 
 pub inline fn Events.new() -> Events { Events {} }
 
@@ -93,6 +97,10 @@ pub inline fn Events.unpack(edit self, group: Group) {
   @count = u8(group.steps)
   for event in 0..group.steps {
     invariant @count == group.steps and @are_unpacked(group, event)
+    invariant every row in 0..256 {
+      every k in 0..lanes { @kinds[row][k] is 1 | 2 or @moves[row][k] == 0 }
+    }
+
     invariant every k in 0..lanes {
       is_capture[k] == if event > 0 and group.goes_on_in(event - 1, k) { 0xff } else { 0 }
     }
@@ -161,6 +169,7 @@ pub inline fn Replayer.new() -> Replayer { Replayer {} }
 // Visits each first appearance at the places that were kept, in no useful order.
 pub inline fn Replayer.run(
   edit self,
+  wanted: ProofOnly<Shape>,
   plan: Plan,
   layouts: Places,
   events: Events,
@@ -168,23 +177,39 @@ pub inline fn Replayer.run(
   kept: [Kept],
   visit: fn(Hit),
 ) {
+  proved require screen.is_within(kept, bands, lanes) and every band in bands { band.is_of(wanted) }
+
   var count: Size = 0, waiting: Size = 0
   for number, band in bands {
+    invariant every done in 0..count { is_searched(wanted, @places.get(done) else 0) }
+
     games = kept[number]
     first = u16(cell_count * band.variant + band_size * band.quarter)
     var origins = masks.bitmask_x64(at => games[at] != 0)
     while origins != 0 {
-      at = origins.trailing_zeros()
-      origins &= origins - 1
+      invariant every done in 0..count { is_searched(wanted, @places.get(done) else 0) }
+      invariant every at in 0..band_size {
+        if has_lane(origins, at) { games[at] != 0 }
+      }
+
+      at = take_lowest(edit origins)
       (@places[count], @games[count]) = (first + u16(at), games[at])
+      proof kept_place_is_searched(wanted, band, games, at)
       count += 1
     }
   }
 
   while count > 0 {
+    invariant every done in 0..count { is_searched(wanted, @places.get(done) else 0) }
+    invariant every done in 0..waiting { is_candidate(wanted, @candidates.get(done) else 0) }
+
     // This takes one game from each place, since a loop for each would often be mispredicted.
     var left: Size = 0
     for at in 0..count {
+      invariant left <= at
+        and every done in 0..count { is_searched(wanted, @places.get(done) else 0) }
+      invariant every done in 0..waiting + at { is_candidate(wanted, @candidates.get(done) else 0) }
+
       (place, games) = (@places[at], @games[at])
       @candidates[waiting + at] = (u32(place) << 8) | u32(games.trailing_zeros())
       others = games & (games -% 1)
@@ -195,17 +220,25 @@ pub inline fn Replayer.run(
     waiting += count
     count = left
     while waiting >= lanes or (count == 0 and waiting > 0) {
+      invariant every done in 0..count { is_searched(wanted, @places.get(done) else 0) }
+      invariant every done in 0..waiting { is_candidate(wanted, @candidates.get(done) else 0) }
+
       used = min(waiting, lanes)
       waiting -= used
-      @run_lanes(plan, layouts, events, waiting, used, visit)
+      @run_lanes(wanted, plan, layouts, events, waiting, used, visit)
     }
   }
+}
+
+spec fn is_candidate(wanted: Shape, candidate: u32) -> Bool {
+  candidate >> 8 < most_places and is_searched(wanted, u16(candidate >> 8))
 }
 
 const never_seen: u8 = 255
 
 inline fn Replayer.run_lanes(
   edit self,
+  wanted: ProofOnly<Shape>,
   plan: Plan,
   layouts: Places,
   events: Events,
@@ -213,46 +246,110 @@ inline fn Replayer.run_lanes(
   count: Size,
   visit: fn(Hit),
 ) {
-  var games = zeros, origins = zeros, variants = zeros
-  chosen = @candidates[first..first + lanes]
-  for k in 0..lanes {
-    games[k] = u8.wrap(chosen[k])
-    origins[k] = u8.wrap(chosen[k] >> 8)
-    variants[k] = u8.wrap(chosen[k] >> 16)
+  require 1 <= count <= lanes
+  proved require every done in 0..first + count {
+    is_candidate(wanted, @candidates.get(done) else 0)
   }
 
+  claim @places == old @places and @candidates == old @candidates
+
+  (games, origins, variants) = split(@candidates[first..first + lanes])
   bases = @turn_back(plan, events, games, variants, origins)
   if plan.needs_stones {
     for plane in plan.planes { @replay_plane(plane, events.count) }
   }
 
   (seen_at, stop_at) = @find_matches(plan, events.count, bases)
-  var found =
-    masks.bitmask_x64(k => seen_at[k] != never_seen) & (u64.max_value() >> (lanes - count))
+  var found = masks.bitmask_x64(k => seen_at[k] != never_seen) & screen.first_lanes(count)
   while found != 0 {
-    k = found.trailing_zeros()
-    found &= found - 1
+    invariant every k in 0..lanes { k < count or not has_lane(found, k) }
+
+    k = take_lowest(edit found)
     lane = games[k] & 63
     place = follow.place_of(variants[k], origins[k])
 
-    // The lanes only stopped at an event near the drawing, which usually settles it.
-    var next = stop_at[k], spot = layouts.spot_at(place, events.cells[next][lane])
-    while Int(spot.role) < events.kinds[next][lane] {
-      next += 1
-      spot = layouts.spot_at(place, events.cells[next][lane])
+    prove is_searched(wanted, place) by {
+      prove is_candidate(wanted, @candidates.get(first + k) else 0)
     }
 
-    hit = Hit {
-      lane,
-      place,
-      move: events.moves[seen_at[k]][lane],
-      kind: events.kinds[next][lane],
-      next_move: events.moves[next][lane],
-      next_cell: events.cells[next][lane],
-      spot,
-    }
+    pass_on(wanted, layouts, hit_at(layouts, events, lane, place, seen_at[k], stop_at[k]), visit)
+  }
+}
 
-    visit(hit)
+// Returns the candidates' games, origins and variants.
+inline fn split(chosen: [u32]) -> (Row, Row, Row) {
+  require chosen.size == lanes
+  claim every k in 0..lanes {
+    chosen[k] >> 8 >= most_places or cell_count * result.2[k] + result.1[k] == chosen[k] >> 8
+  }
+
+  var games = zeros, origins = zeros, variants = zeros
+  for k in 0..lanes {
+    games[k] = u8.wrap(chosen[k])
+    origins[k] = u8.wrap(chosen[k] >> 8)
+    variants[k] = u8.wrap(chosen[k] >> 16)
+  }
+
+  (games, origins, variants)
+}
+
+// Every hit goes through here, so each has what `search.hit_is_counted_as_listed` starts from.
+inline fn pass_on(wanted: ProofOnly<Shape>, layouts: Places, hit: Hit, visit: fn(Hit)) {
+  proved require hit.is_read_from(layouts) and is_searched(wanted, hit.place)
+
+  visit(hit)
+}
+
+inline fn take_lowest(edit word: u64) -> Lane {
+  require word != 0
+  claim every k in 0..lanes {
+    has_lane(old word, k) == (k == result or has_lane(word, k))
+      and not (k == result and has_lane(word, k))
+  } by bits
+
+  lowest = word.trailing_zeros()
+  word &= word - 1
+  lowest
+}
+
+proof fn kept_place_is_searched(wanted: Shape, band: Band, games: Kept, at: Lane) {
+  require band.is_of(wanted), band.variant < 16, games[at] != 0
+  require every lane in 0..lanes {
+    if has_lane(games[at], lane) { has_lane(band.origins, at) }
+  }
+
+  claim is_searched(wanted, u16(cell_count * band.variant + band_size * band.quarter + at))
+
+  word = games[at]
+  prove has_lane(word, word.trailing_zeros()) by bits
+  prove has_lane(band.origins, at)
+}
+
+// The lanes only stopped at an event near the drawing, which usually settles it.
+inline fn hit_at(
+  layouts: Places,
+  events: Events,
+  lane: u8,
+  place: Place,
+  seen_at: u8,
+  stop_at: u8,
+) -> Hit {
+  claim result.place == place and result.is_read_from(layouts)
+
+  var next = stop_at, spot = layouts.spot_at(place, events.cells[next][lane])
+  while Int(spot.role) < events.kinds[next][lane] {
+    next += 1
+    spot = layouts.spot_at(place, events.cells[next][lane])
+  }
+
+  Hit {
+    lane,
+    place,
+    move: events.moves[seen_at][lane],
+    kind: events.kinds[next][lane],
+    next_move: events.moves[next][lane],
+    next_cell: events.cells[next][lane],
+    spot,
   }
 }
 

@@ -104,6 +104,15 @@ pub spec fn are_bands(bands: [Band], wanted: Shape) -> Bool {
   }
 }
 
+// The band has only origins of its variant.
+pub spec fn Band.is_of(self, wanted: Shape) -> Bool {
+  @variant < wanted.variants.size and every at in 0..band_size {
+    if has_lane(@origins, at) {
+      grid.has(wanted.variants[@variant].origins, 4 * @quarter + at / 16, at % 16)
+    }
+  }
+}
+
 pub proof fn origin_is_in_a_band(
   bands: [Band],
   wanted: Shape,
@@ -121,6 +130,7 @@ pub proof fn origin_is_in_a_band(
 // Leaves out the bands where a variant can't be, as most are for a corner.
 pub fn bands_of(wanted: Shape) -> List<Band> {
   claim are_bands(result, wanted)
+  claim every band in result { band.is_of(wanted) }
 
   var bands = List<Band>()
   for number, variant in wanted.variants {
@@ -157,6 +167,17 @@ pub type Kept = [u64; band_size]
 // an origin where its shape doesn't fit.
 pub type Layers = [u64; 4 * cell_count]
 
+// Places are kept only at the bands' origins, and only for the first `count` games.
+pub spec fn is_within(kept: [Kept], bands: [Band], count: Int) -> Bool {
+  bands.size <= kept.size and every number, band in bands {
+    every at in 0..band_size {
+      every lane in 0..lanes {
+        if has_lane(kept[number][at], lane) { has_lane(band.origins, at) and lane < count }
+      }
+    }
+  }
+}
+
 // Screens a group of `count` games, and returns a bit for each one that isn't ruled out.
 pub inline fn screen(
   wanted: Shape,
@@ -177,6 +198,8 @@ pub inline fn screen(
     }
   }
 
+  claim is_within(kept, bands, count)
+
   fill_layers(saved, edit layers)
   every_game = first_lanes(count)
   var passed: u64 = 0
@@ -189,7 +212,7 @@ pub inline fn screen(
   passed
 }
 
-inline fn first_lanes(count: Size) -> u64 {
+pub inline fn first_lanes(count: Size) -> u64 {
   require 1 <= count <= lanes
   claim every lane in 0..lanes { has_lane(result, lane) == (lane < count) } by bits
 

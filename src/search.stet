@@ -155,7 +155,7 @@ pub data Findings { totals: Totals, listed: List<(Size, Match)> }
 // A shape, with all that's worked out about it before a search.
 pub type Query { wanted: Shape, places: Places, plan: Plan, bands: List<Band>, sieve: Sieve }
   claim @places.are_for(@wanted) and @sieve.is_for(@wanted, @bands)
-  claim screen.are_bands(@bands, @wanted)
+  claim screen.are_bands(@bands, @wanted) and every band in @bands { band.is_of(@wanted) }
 
 pub fn Query.new(take wanted: Shape, sieving: sieve.Policy = :when_it_pays) -> Query {
   claim result.wanted == old wanted
@@ -225,7 +225,7 @@ simd fn Query.search_groups(
     if passed == 0 { continue }
     outcomes = group.outcomes()
     var matched: u64 = 0
-    replayer.run(@plan, @places, events, @bands, kept, hit => {
+    replayer.run(proof_only(@wanted), @plan, @places, events, @bands, kept, hit => {
       matched |= u64(1) << hit.lane
       totals.count_hit(hit, outcomes[hit.lane])
       if listed_before > 0 and group.position(hit.lane) < listed_before {
@@ -257,6 +257,7 @@ inline fn Query.sift(
     or (@bands.size <= kept.size
       and events.count == group.steps
       and events.are_unpacked(group, group.steps))
+  claim screen.is_within(kept, @bands, group.count)
   claim every number, band in @bands {
     every at in 0..band_size {
       every lane in 0..group.count {

@@ -16,6 +16,7 @@ test "the sieve drops places, but never a match" (seed: u64) {
   for _ in 0..3 { played.add(:drawn, model.any_game(edit rng, 0)) }
   packed = batch.pack(played) else panic("the games are legal")
   wanted = Shape(drawing.parse(drawings[rng.below(drawings.size)]), true)
+  shape: ProofOnly<Shape> = proof_only(wanted)
   bands = screen.bands_of(wanted)
   var layers: screen.Layers = [0; 4 * cell_count], events = Events.new(), replayer = Replayer.new()
   var kept = List.filled(bands.size, [u64(0); band_size])
@@ -25,11 +26,10 @@ test "the sieve drops places, but never a match" (seed: u64) {
   // An earlier group may have left any times behind.
   var thinned = copy kept, times = Times.new()
   times.first.fill(u8(rng.below(256)))
-  Sieve(wanted, bands, :always)
-    .thin_out(proof_only(wanted), proof_only(bands), events, edit times, edit thinned)
+  Sieve(wanted, bands, :always).thin_out(shape, proof_only(bands), events, edit times, edit thinned)
   [before, after] = [kept, thinned].map(places => {
     var hits = List<Hit>()
-    replayer.run(Plan(wanted), Places(wanted), events, bands, places, hit => hits.push(hit))
+    replayer.run(shape, Plan(wanted), Places(wanted), events, bands, places, hit => hits.push(hit))
     hits.sorted_by(hit => (hit.lane, hit.place))
   }) else panic("there are two")
 

@@ -410,3 +410,34 @@ pub proof fn earlier_events_come_first(moves: [Cell], made: Size, later: Size) {
     earlier_events_come_first(moves, min(made, later - 1), later - 1)
   }
 }
+
+pub spec fn move_count(events: [Event]) -> Int { events.count(event => event.is_move) }
+
+proof fn captures_are_not_moves(moves: [Cell], made: Int, count: Size) {
+  claim every event in captures_of(moves, made, count) { not event.is_move }
+
+  if count > 0 { captures_are_not_moves(moves, made, count - 1) }
+}
+
+// The nth of the events that are moves is the game's nth move.
+pub proof fn moves_are_in_order(moves: [Cell], made: Size, at: Size) {
+  require made <= moves.size
+
+  spec events = events_of(moves, made)
+  claim move_count(events) == made
+  claim if at < events.size and events[at].is_move {
+    number = move_count(events[..at + 1])
+    1 <= number <= made and moves[number - 1] == events[at].cell
+  }
+
+  if made > 0 {
+    moves_are_in_order(moves, made - 1, at)
+    captures_are_not_moves(moves, made - 1, 32)
+    earlier = events_of(moves, made - 1)
+    prove move_count(captures_of(moves, made - 1, 32)) == 0
+    prove if at < earlier.size { events[..at + 1] == earlier[..at + 1] }
+    prove if at == earlier.size {
+      events[..at + 1] == earlier + [Event { cell: moves[made - 1], is_move: true }]
+    }
+  }
+}

@@ -29,6 +29,7 @@ pub type Events {
   is_white: ByEvent = [[0; lanes]; 256],
   is_midway: ByEvent = [[0; lanes]; 256],
 }
+  claim every k in 0..lanes { @kinds[@count][k] == past_the_end }
   claim every event in 0..256 {
     every k in 0..lanes { @kinds[event][k] is 1 | 2 or @moves[event][k] == 0 }
   }
@@ -44,15 +45,27 @@ pub spec fn Events.is_filled(self, lane: Lane, done: Int, cell: Int) -> Bool {
   }
 }
 
+// Counts the moves among a lane's first events.
+spec fn moves_before(group: Group, lane: Lane, count: Int) -> Int {
+  claim 0 <= result <= max(count, 0)
+  decreases max(count, 0)
+
+  if count <= 0 { return 0 }
+  moves_before(group, lane, count - 1) + Int(count == 1 or not group.goes_on_in(count - 2, lane))
+}
+
 // The first `count` rows have the group's cells, and say which of them are moves.
 pub spec fn Events.are_unpacked(self, group: Group, count: Int) -> Bool {
   count <= 255 and every event in 0..count {
-    every k in 0..lanes {
-      kind = if event > 0 and group.goes_on_in(event - 1, k) { a_capture } else { a_move }
-      @cells[event][k] == group.cell_in(event, k)
-        and @kinds[event][k] == if event >= group.size_in(k) { past_the_end } else { kind }
-    }
+    every k in 0..lanes { @is_unpacked(group, event, k) }
   }
+}
+
+spec fn Events.is_unpacked(self, group: Group, event: Int, k: Lane) -> Bool {
+  if not (0 <= event < 256 and @cells[event][k] == group.cell_in(event, k)) { return false }
+  if event >= group.size_in(k) { return @kinds[event][k] == past_the_end }
+  kind = if event > 0 and group.goes_on_in(event - 1, k) { a_capture } else { a_move }
+  @kinds[event][k] == kind and @moves[event][k] == moves_before(group, k, event + 1)
 }
 
 // After the events of a game's first `made` moves, its lane has stones just where the rules do.
@@ -97,6 +110,7 @@ pub inline fn Events.unpack(edit self, group: Group) {
   @count = u8(group.steps)
   for event in 0..group.steps {
     invariant @count == group.steps and @are_unpacked(group, event)
+    invariant every k in 0..lanes { made[k] == moves_before(group, k, event) }
     invariant every row in 0..256 {
       every k in 0..lanes { @kinds[row][k] is 1 | 2 or @moves[row][k] == 0 }
     }
@@ -105,6 +119,7 @@ pub inline fn Events.unpack(edit self, group: Group) {
       is_capture[k] == if event > 0 and group.goes_on_in(event - 1, k) { 0xff } else { 0 }
     }
 
+    spec (before, was_capture, had_made) = (self, is_capture, made)
     cells = group.cells(event)
     goes_on = group.goes_on(event)
     for k in 0..lanes {
@@ -116,6 +131,24 @@ pub inline fn Events.unpack(edit self, group: Group) {
       @is_white[event][k] = ((made[k] & 1) -% 1) ^ is_capture[k]
       is_capture[k] = if (goes_on >> k) & 1 != 0 { 0xff } else { 0 }
       @is_midway[event][k] = if is_over { 0xff } else { is_capture[k] }
+    }
+
+    prove every k in 0..lanes { made[k] == had_made[k] +% (1 +% was_capture[k]) }
+    prove every k in 0..lanes { made[k] == moves_before(group, k, event + 1) }
+    prove every k in 0..lanes { sizes[k] == group.size_in(k) }
+    prove every k in 0..lanes {
+      @kinds[event][k] == if event >= sizes[k] { past_the_end } else { a_move -% was_capture[k] }
+    }
+
+    prove every k in 0..lanes {
+      @moves[event][k] == if event >= sizes[k] { 0 } else { had_made[k] +% (1 +% was_capture[k]) }
+    }
+
+    prove every k in 0..lanes { @is_unpacked(group, event, k) }
+    prove every row in 0..event {
+      every k in 0..lanes {
+        before.is_unpacked(group, row, k) and @is_unpacked(group, row, k)
+      }
     }
   }
 
@@ -146,6 +179,52 @@ pub spec fn Hit.is_read_from(self, layouts: Places) -> Bool {
     } else {
       @kind == a_capture or @next_move == 0
     })
+}
+
+// What came after it is one of its game's events, or the end.
+pub spec fn Hit.is_among(self, events: Events) -> Bool {
+  any event in 0..Int(events.count) + 1 {
+    @kind == events.kinds[event][@lane]
+      and @next_move == events.moves[event][@lane]
+      and @next_cell == events.cells[event][@lane]
+  }
+}
+
+// A reply is the move that its game has under that number, so the number tells its player.
+pub proof fn reply_is_that_move(hit: Hit, events: Events, group: Group, moves: [Cell]) {
+  require events.count == group.steps, events.are_unpacked(group, group.steps)
+  require group.has_moves(hit.lane, moves), hit.is_among(events), hit.is_answered()
+  claim 1 <= hit.next_move <= moves.size and moves[hit.next_move - 1] == hit.next_cell
+
+  all = history.events_of(moves, moves.size)
+  prove every event in 0..Int(events.count) {
+    number = events.moves[event][hit.lane]
+    events.kinds[event][hit.lane] != a_move
+      or (1 <= number <= moves.size and moves[number - 1] == events.cells[event][hit.lane])
+  } by {
+    if events.kinds[event][hit.lane] == a_move {
+      moves_are_counted(group, hit.lane, moves, event + 1)
+      history.moves_are_in_order(moves, moves.size, event)
+      prove all[event].is_move
+    }
+  }
+}
+
+proof fn moves_are_counted(group: Group, lane: Lane, moves: [Cell], count: Size) {
+  spec all = history.events_of(moves, moves.size)
+
+  require group.has_moves(lane, moves), count <= all.size
+
+  claim moves_before(group, lane, count) == history.move_count(all[..count])
+  claim count == 0
+    or all[count - 1].is_move == (count == 1 or not group.goes_on_in(count - 2, lane))
+
+  history.earlier_events_come_first(moves, 0, moves.size)
+  if count > 0 {
+    moves_are_counted(group, lane, moves, count - 1)
+    prove count == 1 or group.goes_on_in(count - 2, lane) == history.goes_on(all, count - 2)
+    prove all[..count] == all[..count - 1] + [all[count - 1]]
+  }
 }
 
 pub fn Hit.sequel(self) -> Sequel {
@@ -272,7 +351,13 @@ inline fn Replayer.run_lanes(
       prove is_candidate(wanted, @candidates.get(first + k) else 0)
     }
 
-    pass_on(wanted, layouts, hit_at(layouts, events, lane, place, seen_at[k], stop_at[k]), visit)
+    pass_on(
+      wanted,
+      layouts,
+      events,
+      hit_at(layouts, events, lane, place, seen_at[k], stop_at[k]),
+      visit,
+    )
   }
 }
 
@@ -293,9 +378,17 @@ inline fn split(chosen: [u32]) -> (Row, Row, Row) {
   (games, origins, variants)
 }
 
-// Every hit goes through here, so each has what `search.hit_is_counted_as_listed` starts from.
-inline fn pass_on(wanted: ProofOnly<Shape>, layouts: Places, hit: Hit, visit: fn(Hit)) {
-  proved require hit.is_read_from(layouts) and is_searched(wanted, hit.place)
+// Every hit goes through here, so each has what the claims about hits start from.
+inline fn pass_on(
+  wanted: ProofOnly<Shape>,
+  layouts: Places,
+  events: Events,
+  hit: Hit,
+  visit: fn(Hit),
+) {
+  proved require hit.is_read_from(layouts)
+    and hit.is_among(events)
+    and is_searched(wanted, hit.place)
 
   visit(hit)
 }
@@ -334,10 +427,13 @@ inline fn hit_at(
   seen_at: u8,
   stop_at: u8,
 ) -> Hit {
-  claim result.place == place and result.is_read_from(layouts)
+  proved require stop_at <= events.count
+  claim result.place == place and result.is_read_from(layouts) and result.is_among(events)
 
   var next = stop_at, spot = layouts.spot_at(place, events.cells[next][lane])
   while Int(spot.role) < events.kinds[next][lane] {
+    invariant next <= events.count
+
     next += 1
     spot = layouts.spot_at(place, events.cells[next][lane])
   }
@@ -409,6 +505,8 @@ inline fn Replayer.replay_plane(edit self, plane: Plane, event_count: u8) {
 // Returns the event at which each lane's shape first appears, and the next event within the
 // drawing's reach. A shape with no stones is there from the start.
 inline fn Replayer.find_matches(self, plan: Plan, event_count: u8, bases: Row) -> (Row, Row) {
+  claim every k in 0..lanes { result.1[k] <= event_count }
+
   // The reach is cut to the board. Its cells are then those up to `last`, in columns up to `width`.
   var to_corner = zeros, last = zeros, width = zeros
   for k in 0..lanes {
@@ -422,6 +520,10 @@ inline fn Replayer.find_matches(self, plan: Plan, event_count: u8, bases: Row) -
   var seen_at = [never_seen; lanes], stop_at = zeros
   var next_stop = [event_count; lanes], now = [event_count; lanes]
   for event in reverse 0..Int(event_count) {
+    invariant every k in 0..lanes {
+      now[k] == event and next_stop[k] <= event_count and stop_at[k] <= event_count
+    }
+
     for k in 0..lanes {
       now[k] -%= 1
       is_there = @unmet[event][k] == 0

@@ -159,6 +159,9 @@ pub proof fn no_game_is_lost(batch: Batch, played: Transcripts, game: Size) {
 // Returns none if a move is at a cell that already has a stone.
 pub fn pack(played: Transcripts) -> Batch? {
   claim if result is some(batch) { batch.holds(played) }
+  claim if result is not none {
+    every game in 0..played.size() { history.is_legal_game(played, game) }
+  }
 
   histories = try history.histories_of(played)
   by_size = order.by_size(histories.sizes)

@@ -36,6 +36,12 @@ pub spec fn events_of(moves: [Cell], made: Int) -> [Event] {
     + captures_of(moves, made - 1, 32)
 }
 
+pub spec fn is_legal_game(games: Transcripts, game: Int) -> Bool {
+  opaque
+
+  rules.is_legal(moves_in(games, game), moves_in(games, game).size)
+}
+
 // Each game has just the events that the rules give it, unless it's marked as long.
 pub spec fn Histories.are_of(self, games: Transcripts) -> Bool {
   @sizes.size == games.size()
@@ -53,6 +59,9 @@ pub spec fn Histories.has_game(self, game: Int, moves: [Cell]) -> Bool {
 // Returns none if a move is at a cell that already has a stone.
 pub fn histories_of(games: Transcripts) -> Histories? {
   claim if result is some(found) { found.are_of(games) }
+  claim if result is not none {
+    every game in 0..games.size() { is_legal_game(games, game) }
+  }
 
   move_counts = List.filled_by(games.size(), game => size_of(games.moves_of(game).size))
   var found = Histories {
@@ -83,8 +92,13 @@ inline fn size_of(events: Size) -> u8 {
 }
 
 fn is_legal(moves: [Cell]) -> Bool {
+  claim result == rules.is_legal(moves, moves.size)
+
   var position = Board.new()
   for made, cell in moves {
+    invariant position.shows(rules.position_at(moves, made)) and rules.is_legal(moves, made)
+
+    prove position.is_free(cell) == rules.is_free(rules.position_at(moves, made), cell)
     if not position.is_free(cell) { return false }
     _ = position.play(mover(made), cell)
   }
@@ -110,14 +124,23 @@ type Draft = [u8; flag_bytes + room]
 simd fn play_all(games: Transcripts, by_size: [u32], edit found: Histories) -> Bool {
   proved require are_in_order(games, by_size) and found.are_of(games)
   claim found.are_of(games)
+  claim if result {
+    every game in by_size { is_legal_game(games, game) }
+  }
 
   var desk = Desk {}
   for start in 0..by_size.size by lanes {
     invariant found.are_of(games)
+      and every done in 0..min(start, by_size.size) { is_legal_game(games, by_size[done]) }
 
     group = by_size[start..min(start + lanes, by_size.size)]
     desk.lay_out(games, group)
     if not desk.play_group(group.size) { return false }
+    prove every done in start..start + group.size { is_legal_game(games, by_size[done]) } by {
+      prove desk.has_finished(done - start)
+        and desk.game(done - start) == moves_in(games, group[done - start])
+    }
+
     for lane, game in group {
       invariant found.are_of(games)
 

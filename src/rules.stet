@@ -146,3 +146,30 @@ pub proof fn stone_was_played(moves: [Cell], made: Size, row: Int, column: Int) 
 
   if made > 0 { stone_was_played(moves, made - 1, row, column) }
 }
+
+// What a move does to the rows, or to the columns. It's at `place` in `line`.
+pub proof fn lines_after_move(
+  position: [Color?],
+  color: Color,
+  move: Cell,
+  is_row: Bool,
+  line: grid.Line,
+  place: grid.Line,
+  along: u16,
+  across: u16,
+) {
+  require move == (if is_row { side * line + place } else { side * place + line })
+  require are_trapped(position, color, is_row, line, place, along),
+    are_trapped(position, color, not is_row, place, line, across)
+  claim every l in 0..side {
+    every p in 0..side {
+      is_taken = (l == line and grid.has_bit(along, p)) or (p == place and grid.has_bit(across, l))
+      stone = stone_in(position, is_row, l, p)
+      (not is_taken or (stone is some(it) and it != color))
+        and stone_in(after_move(position, color, move), is_row, l, p)
+          == if l == line and p == place { some(color) } else if is_taken { none } else { stone }
+    }
+  } by {
+    cases is_row
+  }
+}

@@ -12,8 +12,9 @@ fn any_games(seed: u64, count: Size) -> Transcripts {
 
 test "a batch keeps its games, in order, when it's saved and read" (seed: u64, count: u8) {
   played = any_games(seed, count % 140)
-  saved = (pack(played) else panic("the games are legal")).into_bytes()
-  batch = from_bytes(saved) else panic("it's sound")
+  packed = pack(played) else panic("the games are legal")
+  batch = from_bytes(packed.bytes) else panic("it's sound")
+  expect batch == packed
   expect batch.size() == played.size()
   for game in 0..played.size() { expect batch.moves_of(game) == played.moves_of(game) }
 }
@@ -40,4 +41,20 @@ test "bytes that aren't laid out as a batch are refused" {
   var changed = copy saved
   changed[each(0, 7, 8, 64 + positions_at, 64 + sizes_at, 64 + outcomes_at)] = 250
   expect from_bytes(changed) is none
+}
+
+test "long games that are miscounted or out of place are refused" {
+  var rng = random.new(1), played = Transcripts {}
+  played.add(:drawn, [0])
+  for _ in 0..2 { played.add(:drawn, model.long_game(edit rng)) }
+  packed = pack(played) else panic("the games are legal")
+  expect from_bytes(packed.bytes) == packed
+
+  long_at = packed.bytes.size - bytes.encode(packed.long_games).size
+  expect from_bytes(copy packed.bytes[..long_at]) is none
+  for position in [u32(0), 2, 3] {
+    var changed = copy packed.bytes
+    changed.store_le32(long_at - 8, position)
+    expect from_bytes(changed) is none
+  }
 }

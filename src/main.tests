@@ -69,6 +69,42 @@ test "a shape that's captured from outside has a row of its own" with scenarios 
   })
 }
 
+// O answers twice at the drawing's b1, X once at that cell, and X once at its far end.
+const far_corner_games = """
+  B p16 g15
+  W p1 g2
+  B a1 p1 j2
+  D a16 p8 a15
+  """
+
+const far_corner_summary = """
+  Searched 4 games. The screening ruled out 0.
+  Found 4 matches in 4 games.
+
+     a b c d e f g h i j k         a b c d e f g h i j k
+   1 ? ? ? ? ? ? ? ? ? ? ? #     1 ? 1 ? ? ? ? ? ? ? ? 3 #
+   2 ? ? ? ? ? ? ? ? ? ? X #     2 ? ? ? ? ? ? ? ? ? ? X #
+     # # # # # # # # # # # #       # # # # # # # # # # # #
+
+     next  matches   share  at once   X won  O won   drawn
+  1  O b1        2   50.0%   100.0%   50.0%  50.0%    0.0%
+  2  X b1        1   25.0%     0.0%  100.0%   0.0%    0.0%
+  3  X k1        1   25.0%     0.0%    0.0%   0.0%  100.0%
+     all         4  100.0%    50.0%   50.0%  25.0%   25.0%
+
+  """
+
+test "the diagram has its edges, and the better rank of a cell that both chose" with scenarios {
+  with_tool(() => {
+    write_file("games", far_corner_games)
+    printed = run_command(
+      "search - games -n 0 --fixed-colors",
+      input: "???????????#/??????????X#/############",
+    ).stdout
+    expect printed == far_corner_summary
+  })
+}
+
 test "options shorten the list, and fix the colors" with scenarios {
   with_tool(() => {
     expect run_command("search corner club -n 2").stdout.contains("O\n...and 3 more.\n\nSearched")
@@ -82,6 +118,9 @@ test "searching made-up games is the same as searching their records" with scena
   with_tool(() => {
     _ = run_command("generate 20 --seed 3 -o made")
     expect run_command("search - --generate 20 --seed 3", input: "?XO./?X..")
+      == run_command("search - made", input: "?XO./?X..")
+    _ = run_command("generate 20 -o made")
+    expect run_command("search - --generate 20", input: "?XO./?X..")
       == run_command("search - made", input: "?XO./?X..")
   })
 }
@@ -193,6 +232,20 @@ test "an index that has lost a block, or has two out of order, is refused" with 
     expect run_command("search corner whole").stdout.starts_with("Searched 3 games.")
     order = each([0, 1, 3, 4].list(), [0, 1, 2, 4].list(), [0, 2, 1, 3, 4].list())
     write_file("damaged", order.flat_map(at => parts[at]))
+    expect run_command("search corner damaged")
+      == refusal(1, "the index is damaged or incomplete, so make it again")
+  })
+}
+
+test "a block with the right checksum and the wrong layout is refused" with scenarios {
+  contents = (batch.pack(records.parse("B a1")) else panic("illegal")).into_bytes() + [0]
+  with_tool(() => {
+    write_file("damaged", concat([
+      index.signature,
+      index.header(contents, 0),
+      contents,
+      index.header([], 1),
+    ]))
     expect run_command("search corner damaged")
       == refusal(1, "the index is damaged or incomplete, so make it again")
   })

@@ -241,3 +241,11 @@ pub fn any_game(edit rng: random.Rng, long_percent: Int) -> List<u8> {
 
   moves
 }
+
+// Makes a game with far too many moves and captures for a lane.
+pub fn long_game(edit rng: random.Rng) -> List<u8> {
+  loop {
+    moves = any_game(edit rng, 100)
+    if event_count(moves) > 260 { return moves }
+  }
+}

@@ -81,3 +81,9 @@ test "a row takes just the words that are cells" {
     }
   }
 }
+
+test "a byte-order mark is only allowed at the start of a file" {
+  expect read_batch("\u{feff}B a1\n", true).0.size() == 1
+  expect read_batch("B a1\n", false).0.size() == 1
+  expect read_batch("\u{feff}B a1\n", false) fails BadRecord { line: 1, .. }
+}

@@ -199,13 +199,6 @@ fn generated_game(edit rng: random.Rng) -> List<u8> {
   copy generator.generate(rng.below(1000), 0, 1).moves_of(0)
 }
 
-fn long_game(edit rng: random.Rng) -> List<u8> {
-  loop {
-    moves = model.any_game(edit rng, 100)
-    if model.event_count(moves) > 260 { return moves }
-  }
-}
-
 test "it finds just what the plain search does" (seed: u64, is_crowded: Bool, may_swap: Bool) {
   set_time_limit(120s)
   var rng = random.new(seed)
@@ -236,14 +229,14 @@ test "it agrees with the plain search on full groups of games" (seed: u64, may_s
 test "it agrees with the plain search on long games" (seed: u64, may_swap: Bool) {
   set_time_limit(120s)
   var rng = random.new(seed)
-  played = with_echoes(edit rng, [long_game(edit rng), generated_game(edit rng)], 4)
+  played = with_echoes(edit rng, [model.long_game(edit rng), generated_game(edit rng)], 4)
   most = if rng.chance(0.3) { 16 } else { 4 }
   compare_with_plain(edit rng, played, (most, most), may_swap)
 }
 
 test "it agrees with the plain search on games that only just fit in a lane, or don't" {
   var rng = random.new(1), played = Transcripts {}
-  moves = long_game(edit rng)
+  moves = model.long_game(edit rng)
   for made in 0..=moves.size {
     if 244 <= model.event_count(moves[..made]) <= 257 { played.add(:white_won, moves[..made]) }
   }
@@ -319,4 +312,18 @@ test "a short list of a very common shape has the first matches" {
   packed = batch.pack(played) else panic("the games are legal")
   most = each(1, 100, 1500)
   expect query.search(packed, most).listed == query.search_singly(played).listed[..most]
+}
+
+test "a short list has the first matches, wherever the long games are" {
+  var rng = random.new(3), played = Transcripts {}
+  for is_long in [each(false, true), each(false, true), true, false] {
+    played.add(:drawn, if is_long { model.long_game(edit rng) } else { generated_game(edit rng) })
+  }
+
+  query = Query(Shape(drawing.parse("XO/X."), true))
+  packed = batch.pack(played) else panic("the games are legal")
+  all = query.search_singly(played).listed
+  for most in [0, 1, 2, all.size / 2, all.size - 1, all.size + 1] {
+    expect query.search(packed, most).listed == all.first_items(most)
+  }
 }

@@ -254,3 +254,27 @@ pub spec fn Batch.has_group(self, number: Int, group: Group) -> Bool {
     and group.bytes.get(sizes_at + group.count - 1) is some(steps)
     and steps == group.steps
 }
+
+// These are `masks`, `sizes`, `cells` and `goes_on` for claims, since they can't panic.
+pub spec fn Group.masks_part(self) -> [u8] { @bytes[..min(positions_at, @bytes.size)] }
+pub spec fn Group.size_in(self, lane: Lane) -> u8 { @bytes.get(sizes_at + lane) else 0 }
+
+pub spec fn Group.cell_in(self, event: Int, lane: Lane) -> u8 {
+  @bytes.get(cells_at + lanes * event + lane) else 0
+}
+
+pub spec fn Group.goes_on_in(self, event: Int, lane: Lane) -> Bool {
+  at = cells_at + lanes * padded(@steps) + 8 * event
+  0 <= at <= @bytes.size - 8 and screen.has_lane(@bytes.load_le64(at), lane)
+}
+
+// The lane has this game's masks and history.
+pub spec fn Group.has_moves(self, lane: Lane, moves: [Cell]) -> Bool {
+  events = history.events_of(moves, moves.size)
+  lane < @count <= lanes
+    and screen.has_moves(@masks_part(), lane, moves)
+    and @size_in(lane) == events.size <= @steps
+    and every at, event in events {
+      @cell_in(at, lane) == event.cell and @goes_on_in(at, lane) == history.goes_on(events, at)
+    }
+}

@@ -114,9 +114,6 @@ pub proof fn lane_has_own_game(
   claim position_in(group.bytes, lane) == game and group.has_moves(lane, moves_in(played, game))
   claim played.outcomes.get(game) is some(outcome)
     and group.bytes[outcomes_at + lane] == Int(outcome)
-
-  prove batch.has_in_lane(number, lane, played)
-  prove has_game(group.bytes, group.count, lane, game, played)
 }
 
 pub proof fn no_game_is_lost(batch: Batch, played: Transcripts, game: Size) {
@@ -151,11 +148,7 @@ pub fn pack(played: Transcripts) -> Batch? {
 
   spec with_groups = packed
   long_games = games_at(played, long_positions)
-  for game in long_positions {
-    invariant with_groups.is_prefix_of(packed)
-
-    packed.put_le32(game)
-  }
+  for game in long_positions { packed.put_le32(game) }
 
   if long_games.size() > 0 { packed.append(bytes.encode(long_games)) }
   proof groups_stay(with_groups, packed, group_starts, played, short_ones)
@@ -195,7 +188,6 @@ fn add_groups(
   while done < members.size {
     invariant has_groups(packed, starts, played, members)
       and done == first_in(starts.size, members.size)
-    invariant done <= members.size
 
     spec before = packed
     group = members[done..done + games_in(starts.size, members.size)]
@@ -214,11 +206,7 @@ fn games_at(played: Transcripts, positions: [u32]) -> Games {
   claim has_long_games(result, positions, played)
 
   var chosen = Games.new()
-  for done, game in positions {
-    invariant has_long_games(chosen, positions[..done], played) and chosen.has_no_spare_moves()
-
-    chosen.add(played.outcomes[game], played.moves_of(game))
-  }
+  for game in positions { chosen.add(played.outcomes[game], played.moves_of(game)) }
 
   chosen
 }
@@ -232,20 +220,10 @@ simd fn write_group(played: Transcripts, histories: Histories, members: [u32], e
   steps = Int(histories.sizes[members[members.size - 1]]).round_up(8)
   flags_at = cells_at + lanes * steps
   screen.write_masks(played, members, edit out[..positions_at])
-  spec masks_part = out[..positions_at]
   starts = write_lanes(played, histories, members, edit out[positions_at..cells_at])
-  spec lanes_part = out[positions_at..cells_at]
   turn_bytes(histories.bytes[flag_bytes..], starts, steps, edit out[cells_at..flags_at])
-  spec cells_part = out[cells_at..flags_at]
   write_flags(histories.bytes, starts, steps, edit out[flags_at..flags_at + 8 * steps])
-  prove out[..positions_at] == masks_part
-    and out[positions_at..cells_at] == lanes_part
-    and out[cells_at..flags_at] == cells_part
   prove every lane, game in members { has_game(out, members.size, lane, game, played) } by {
-    last = members.size - 1
-    prove has_lane_of(lanes_part, last, members[last], played, histories)
-    prove out[sizes_at + last] == histories.sizes[members[last]]
-    prove histories.sizes[game] <= out[sizes_at + last]
     game_is_written(out, members.size, lane, game, played, histories, starts)
   }
 }
@@ -264,11 +242,6 @@ inline fn write_lanes(
 
   var starts = [u32(0); lanes]
   for lane, game in members {
-    invariant every done in 0..lane {
-      has_lane_of(out, done, members[done], played, histories)
-        and histories.starts.get(members[done]) == starts[done]
-    }
-
     starts[lane] = histories.starts[game]
     out.store_le32(4 * lane, game)
     out[4 * lanes + lane] = histories.sizes[game]
@@ -283,9 +256,6 @@ inline fn turn_bytes(from: [u8], starts: [u32; lanes], count: Size, edit out: [u
   claim are_turned(out, from, starts, count)
 
   for first in 0..count by 8 {
-    invariant are_turned(out, from, starts, first)
-
-    spec before = out
     rest = from[first..]
     rows.transpose(lane => rest.load_le64(starts[lane]), edit out[lanes * first..][..8 * lanes])
     prove every row in 0..first + 8 {
@@ -295,8 +265,6 @@ inline fn turn_bytes(from: [u8], starts: [u32; lanes], count: Size, edit out: [u
         loaded_word_has_bytes(rest, starts[lane])
         prove out[lanes * first..][..8 * lanes][lanes * (row - first) + lane]
           == byte_of(rest.load_le64(starts[lane]), row - first)
-      } else {
-        prove out[lanes * row + lane] == before[lanes * row + lane]
       }
     }
   }

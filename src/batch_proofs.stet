@@ -144,18 +144,9 @@ proof fn game_is_written(
 
   moves = moves_in(played, game)
   events = history.events_of(moves, moves.size)
-  prove history.is_written(histories.bytes, starts[lane], events)
-  prove position_in(bytes, lane) == game
-  prove every at, event in events { bytes[cells_at + lanes * at + lane] == event.cell } by {
-    prove histories.bytes[flag_bytes..].get(starts[lane] + at)
-      == bytes[cells_at..flags_at][lanes * at + lane]
-  }
 
   prove every at in 0..events.size {
     screen.has_lane(bytes.load_le64(flags_at + 8 * at), lane) == history.goes_on(events, at)
-  } by {
-    prove bytes.load_le64(flags_at + 8 * at)
-      == bytes[flags_at..flags_at + 8 * steps].load_le64(8 * at)
   }
 }
 
@@ -169,10 +160,6 @@ proof fn game_stays(
 ) {
   require bytes.is_prefix_of(longer), has_game(bytes, count, lane, game, played)
   claim has_game(longer, count, lane, game, played)
-
-  prove longer[..positions_at] == bytes[..positions_at]
-  prove position_in(longer, lane) == position_in(bytes, lane)
-  prove every at in 0..bytes.size - 7 { longer.load_le64(at) == bytes.load_le64(at) }
 }
 
 proof fn groups_stay(
@@ -223,10 +210,6 @@ proof fn batch_holds(batch: Batch, played: Transcripts, by_size: [u32]) {
       batch.has_in_lane(number, lane, played)
         and batch.is_in_lane(by_size[first_in(number, count) + lane], number, lane)
     }
-  } by {
-    first = first_in(number, count)
-    group = by_size[..count][first..first + count_in(number, count)]
-    prove has_game(batch.bytes[batch.group_starts[number]..], group.size, lane, group[lane], played)
   }
 
   prove every at, game in by_size {
@@ -239,9 +222,6 @@ proof fn batch_holds(batch: Batch, played: Transcripts, by_size: [u32]) {
       number = (at + lanes - count_in(0, count)) / lanes
       lane = at - first_in(number, count)
       prove 0 <= number < batch.group_starts.size and 0 <= lane < count_in(number, count)
-      prove batch.is_in_lane(game, number, lane)
-    } else {
-      prove batch.long_positions[at - count] == game
     }
   }
 }

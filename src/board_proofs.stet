@@ -43,14 +43,7 @@ proof fn line_follows_rules(
   spec (own, enemy) = (lines[Int(color)][line], lines[1 - Int(color)][line])
   claim rules.are_trapped(position, color, is_row, line, place, pinched(own, enemy, place))
 
-  prove rules.has_line(position, color, is_row, line, own, enemy)
-  prove own & enemy == 0 by { are_apart(own, enemy) }
   rules.pinched_is_trapped(position, color, is_row, line, place, own, enemy)
-}
-
-proof fn are_apart(one: u16, other: u16) {
-  require every at in 0..16 { not (has_bit(one, at) and has_bit(other, at)) }
-  claim one & other == 0 by bits
 }
 
 proof fn move_follows_rules(

@@ -105,17 +105,6 @@ pub inline fn Areas.effects_of(self, moves: Moves) -> Effects {
   white_column = pick(@columns.white, moves.column)
   var effects = Effects { stone: zeros, in_row: zeros, in_column: zeros }
   for k in 0..lanes {
-    invariant every done in 0..k {
-      effects.follow_from(
-        done,
-        moves,
-        filled_row[done],
-        white_row[done],
-        filled_column[done],
-        white_column[done],
-      )
-    }
-
     column = bit_at(moves.column[k])
     effects.stone[k] = min(filled_row[k] & column, 1)
     effects.in_row[k] = pinched(filled_row[k], white_row[k] ^ moves.white[k], column)

@@ -138,24 +138,6 @@ proof fn toggles(
   ) by bits
 }
 
-proof fn colors(
-  whites: u16,
-  new_stone: u16,
-  stone: u16,
-  is_own: Bool,
-  place: grid.Line,
-  white: u16,
-) {
-  require stone == u16(1) <<% place, if is_own { new_stone == stone } else { new_stone == 0 }
-  claim is_colored(
-    (whites & ~new_stone) | (white & new_stone),
-    whites,
-    is_own,
-    place,
-    white,
-  ) by bits
-}
-
 spec fn Change.is_for(
   self,
   k: Lane,
@@ -252,7 +234,6 @@ proof fn line_is_changed(
   claim is_colored(planned.colored(whites, white, at, k), whites, at == line, place & 15, white)
 
   in_line = planned.toggled[at % 4][k] & planned.in_quarter[at / 4][k]
-  new_stone = planned.placed[at % 4][k] & planned.in_quarter[at / 4][k]
   prove (at == line) == (line >> 2 == at / 4 and line & 3 == at % 4)
   toggles(
     filled,
@@ -265,7 +246,6 @@ proof fn line_is_changed(
     along,
     across,
   )
-  colors(whites, new_stone, planned.stone[k], at == line, Int(place & 15), white)
 }
 
 spec fn Boards.are_changed(
@@ -300,11 +280,6 @@ proof fn line_is_trapped(
 
   (filled, whites) = (lines.filled[line][k], lines.white[line][k])
   (own, enemy) = (filled & ~(whites ^ white), filled & (whites ^ white))
-  prove every place in 0..16 {
-    has_bit(own, place) == (has_bit(filled, place) and has_bit(whites, place) == (white != 0))
-      and has_bit(enemy, place)
-        == (has_bit(filled, place) and has_bit(whites, place) != (white != 0))
-  } by bits
 
   rules.pinched_is_trapped(position, color_for(white), is_row, line, at, own, enemy)
 }
@@ -361,7 +336,6 @@ proof fn move_is_made(
   claim effects.stone[k] == 1 or after.show(k, next)
 
   if effects.stone[k] != 1 {
-    prove moves.cell(k) / side == moves.row[k] and moves.cell(k) % side == moves.column[k]
     lines_follow(
       before.rows,
       after.rows,
@@ -412,8 +386,6 @@ proof fn lines_follow(
 
   claim lines_show(after, k, rules.after_move(position, color, move), is_row)
 
-  prove every bit in 0..16 { has_bit(white, bit) == (white != 0) } by bits
-  prove u16(place) & 15 == place
   prove every at in 0..side {
     every bit in 0..side {
       rules.stone_in(rules.after_move(position, color, move), is_row, at, bit)
@@ -425,8 +397,6 @@ proof fn lines_follow(
           rules.stone_in(position, is_row, at, bit)
         }
     }
-  } by {
-    cases is_row
   }
 
   prove not has_bit(along, place)
@@ -434,9 +404,5 @@ proof fn lines_follow(
     and not has_bit(before.filled[line][k], place)
   prove every bit in 0..side {
     not has_bit(along, bit) or has_bit(before.filled[line][k], bit)
-  }
-
-  prove every at in 0..side {
-    not has_bit(across, at) or has_bit(before.filled[at][k], place)
   }
 }

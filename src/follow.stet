@@ -66,8 +66,6 @@ pub fn Places.new(wanted: Shape) -> Places {
 
   var places = Places {}
   for number, variant in wanted.variants {
-    invariant places.has_layouts(wanted, cell_count * number)
-
     var layouts = Map<u16, Size>()
     for at in 0..cell_count {
       invariant places.has_layouts(wanted, cell_count * number + at)
@@ -196,6 +194,7 @@ fn spot_for(drawn: Drawing, readings: [Reading], offset: Point) -> Spot {
   x_color: Color = if usual.swaps_colors { :white } else { :black }
   var spot = Spot { role: :outside, turn: usual.turn, cell: 0, x_color }
   for done, reading in readings {
+    // The spot is the best that the readings so far give.
     invariant is_spot(drawn, readings, done, offset.row, offset.column, spot)
 
     if reading.swaps_colors != usual.swaps_colors { continue }
@@ -220,18 +219,6 @@ fn add_layout(drawn: Drawing, readings: [Reading], edit spots: List<Spot>) {
   claim if old spots.size % layout_size == 0 { is_layout(drawn, readings, spots, old spots.size) }
 
   for at in 0..layout_size {
-    invariant (old spots).is_prefix_of(spots) and spots.size == old spots.size + at
-    invariant every done in 0..at {
-      is_spot(
-        drawn,
-        readings,
-        readings.size,
-        done / 32 - 15,
-        done % 32 - 15,
-        spots[old spots.size + done],
-      )
-    }
-
     spots.push(spot_for(drawn, readings, Point { row: at / 32 - 15, column: at % 32 - 15 }))
   }
 }

@@ -114,29 +114,9 @@ proof fn spot_is_in_table(wanted: Shape, places: Places, place: Place, cell: Cel
   claim is_spot(wanted.drawing, readings, readings.size, 16, 16, places.usual(place))
 
   origin = origin_of(place)
-  prove row_of(origin) == place / 16 % 16 and column_of(origin) == place % 16
-  prove place == cell_count * (place / cell_count) + origin
   start = places.starts[place] - 32 * (15 - row_of(origin)) - (15 - column_of(origin))
   prove is_layout(wanted.drawing, readings, places.spots, start)
-  at = 32 * (down + 15) + right + 15
-  prove at / 32 - 15 == down and at % 32 - 15 == right
-  prove is_spot(
-    wanted.drawing,
-    readings,
-    readings.size,
-    at / 32 - 15,
-    at % 32 - 15,
-    places.spots[start + at],
-  )
   prove places.starts[place] | (layout_size - 1) == start + layout_size - 1
-  prove is_spot(
-    wanted.drawing,
-    readings,
-    readings.size,
-    1023 / 32 - 15,
-    1023 % 32 - 15,
-    places.spots[start + 1023],
-  )
 }
 
 proof fn reading_lies_at(wanted: Shape, reading: Reading, place: Place) {
@@ -195,9 +175,5 @@ proof fn usual_reading_lies_at(wanted: Shape, places: Places, place: Place) {
   (top, left) = (place / 16 % 16, place % 16)
   prove every reading in readings { lies_at(wanted, reading.placed_at(top, left), place) } by {
     reading_lies_at(wanted, reading, place)
-  }
-
-  prove any reading in readings {
-    reading.turn == places.usual(place).turn and reading.x_color() == places.usual(place).x_color
   }
 }

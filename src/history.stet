@@ -75,15 +75,7 @@ pub fn histories_of(games: Transcripts) -> Histories? {
   if not by_size[short_count..].all(game => is_legal(games.moves_of(game))) { return none }
   found.bytes.reserve(games.moves.size * 5 / 4 + flag_bytes * games.size() + most_events)
   if not play_all(games, by_size[..short_count], edit found) { return none }
-  spec written = found.bytes
   found.bytes.grow_by(most_events, 0)
-  prove every game in 0..games.size() { found.has_game(game, moves_in(games, game)) } by {
-    moves = moves_in(games, game)
-    if found.sizes[game] != long {
-      stays_written(written, found.bytes, found.starts[game], events_of(moves, moves.size))
-    }
-  }
-
   found
 }
 
@@ -130,21 +122,10 @@ simd fn play_all(games: Transcripts, by_size: [u32], edit found: Histories) -> B
 
   var desk = Desk {}
   for start in 0..by_size.size by lanes {
-    invariant found.are_of(games)
-      and every done in 0..min(start, by_size.size) { is_legal_game(games, by_size[done]) }
-
     group = by_size[start..min(start + lanes, by_size.size)]
     desk.lay_out(games, group)
     if not desk.play_group(group.size) { return false }
-    prove every done in start..start + group.size { is_legal_game(games, by_size[done]) } by {
-      prove desk.has_finished(done - start)
-        and desk.game(done - start) == moves_in(games, group[done - start])
-    }
-
     for lane, game in group {
-      invariant found.are_of(games)
-
-      prove desk.has_finished(lane) and desk.game(lane) == moves_in(games, game)
       found.add(proof_only(games), game, desk.drafts[lane], desk.sizes[lane], desk.captured[lane])
     }
   }
@@ -175,18 +156,6 @@ inline fn Histories.add(
   if size == long { return }
   @starts[game] = u32(@bytes.size)
   @bytes.extend(draft[..flag_bytes + Int(size)])
-  prove every other in 0..@sizes.size { @has_game(other, moves_in(games, other)) } by {
-    if other == game {
-      draft_is_copied(@bytes, @starts[game], draft, captured, moves_in(games, game))
-    } else if @sizes[other] != long {
-      stays_written(
-        old @bytes,
-        @bytes,
-        @starts[other],
-        events_of(moves_in(games, other), moves_in(games, other).size),
-      )
-    }
-  }
 }
 
 inline fn Desk.play_group(edit self, count: Size) -> Bool {
@@ -198,11 +167,6 @@ inline fn Desk.play_group(edit self, count: Size) -> Bool {
   }
 
   for first in 0..count by boards.lanes {
-    invariant @sizes == old @sizes and @moves == old @moves and @by_move == old @by_move
-    invariant every lane in 0..lanes {
-      if lane < first { @has_finished(lane) } else { @has_played(lane, 0) }
-    }
-
     if not @play(first, @sizes[min(count, first + boards.lanes) - 1]) { return false }
   }
 
@@ -256,17 +220,11 @@ inline fn turn_moves(
   }
 
   for made in 0..Int(count) by 8 {
-    invariant made <= most_events and every done in 0..made {
-      every lane in 0..lanes { by_move[lanes * done + lane] == moves[lane][done] }
-    }
-
     rows.transpose(lane => moves[lane].load_le64(made), edit by_move[lanes * made..][..8 * lanes])
     prove every done in made..made + 8 {
       every lane in 0..lanes { by_move[lanes * done + lane] == moves[lane][done] }
     } by {
       loaded_word_has_bytes(moves[lane], made)
-      prove by_move[lanes * made..][..8 * lanes][lanes * (done - made) + lane]
-        == byte_of(moves[lane].load_le64(made), done - made)
     }
   }
 }
@@ -288,43 +246,14 @@ inline fn Desk.play(edit self, first: Lane, longest: u8) -> Bool {
   for k in 0..boards.lanes { sizes[k] = @sizes[first + k] }
   prove every k in 0..boards.lanes { sizes[k] == @sizes[first + k] }
   for made in 0..Int(longest) {
-    invariant @differs_within(old self, first)
     invariant every k in 0..boards.lanes {
       clashes[k] != 0 or @is_at(first + k, made, positions, k)
     }
 
-    spec (before, were, had_clashed) = (self, positions, clashes)
     (moves, is_played) = moves_at(@by_move[lanes * made + first..][..boards.lanes], made, sizes)
     effects = positions.make_moves(moves, is_played)
     note_clashes(edit clashes, effects.stone, is_played)
     @add_captures(first, made, effects, is_played)
-    prove every k in 0..boards.lanes {
-      clashes[k] != 0 or @is_at(first + k, made + 1, positions, k)
-    } by {
-      if clashes[k] == 0 {
-        game = before.game(first + k)
-        prove @game(first + k) == game
-        prove before.is_at(first + k, made, were, k) and had_clashed[k] == 0
-        if made < game.size {
-          prove is_played[k] == 1 and moves.is_valid(k)
-          prove moves.cell(k) == game[made] and moves.color(k) == rules.color_of(made)
-          prove were.show(k, rules.position_at(game, made))
-          prove effects.are_right(
-            k,
-            rules.position_at(game, made),
-            rules.color_of(made),
-            game[made],
-          )
-          prove effects.stone[k] == 0
-          prove positions.show(k, rules.position_at(game, made + 1))
-          prove before.is_ready(first, k, made, effects)
-          prove @has_played(first + k, made + 1)
-        } else {
-          prove is_played[k] == 0
-          prove @has_played(first + k, game.size)
-        }
-      }
-    }
   }
 
   masks.bitmask_x32(k => clashes[k] != 0) == 0
@@ -422,10 +351,7 @@ inline fn Desk.add_captures(
         @is_capturing(first + other, made, taken[other])
       }
     } by {
-      prove before.is_capturing(first + other, made, was_taken[other])
       if other == k {
-        prove move == @game(first + k)[made]
-        prove cell == taken_cell(move, at)
         goes_on_capturing(
           @drafts[first + k],
           before.drafts[first + k],
@@ -530,7 +456,6 @@ inline fn copy_rows(moves: [Cell; room], start: Size, end: Size, edit draft: Dra
   }
 
   for later in 0..end - start by lanes {
-    invariant every at in 0..min(to, draft.size) { draft[at] == (old draft)[at] }
     invariant every at in start..start + later {
       at < room and to + at - start < draft.size and draft[to + at - start] == moves[at]
     }

@@ -46,11 +46,6 @@ pub spec fn is_written(bytes: [u8], start: Int, events: [Event]) -> Bool {
     }
 }
 
-proof fn stays_written(bytes: [u8], longer: [u8], start: Int, events: [Event]) {
-  require bytes.is_prefix_of(longer), is_written(bytes, start, events)
-  claim is_written(longer, start, events)
-}
-
 // The draft has the events that are `told` of the first `made` moves, and then the other moves.
 // Once the game has turned out to be long, only its captures are counted.
 spec fn is_draft(draft: Draft, captured: Int, moves: [Cell], made: Int, told: [Event]) -> Bool {
@@ -65,20 +60,6 @@ spec fn is_draft(draft: Draft, captured: Int, moves: [Cell], made: Int, told: [E
     or ((every at, event in told { draft[flag_bytes + at] == event.cell })
       and (every later in made..moves.size { draft[flag_bytes + captured + later] == moves[later] })
       and every at in 0..256 { has_flag(draft, 0, at) == goes_on(told, at) })
-}
-
-proof fn draft_is_copied(bytes: [u8], start: Size, draft: Draft, captured: u8, moves: [Cell]) {
-  spec size = moves.size + captured
-
-  require size <= most_events,
-    is_draft(draft, captured, moves, moves.size, events_of(moves, moves.size))
-  require start + flag_bytes + size <= bytes.size,
-    every at in 0..flag_bytes + size { bytes[start + at] == draft[at] }
-
-  claim events_of(moves, moves.size).size == size
-    and is_written(bytes, start, events_of(moves, moves.size))
-
-  prove every at in 0..size { has_flag(bytes, start, at) == has_flag(draft, 0, at) }
 }
 
 spec fn are_in_order(games: Transcripts, listed: [u32]) -> Bool {
@@ -213,24 +194,12 @@ proof fn starts_capturing(
   if is_draft(draft, captured, moves, made, events_of(moves, made))
       and are_effects(effects, k, moves, made)
       and taken == joined(low, high) {
-    halves_are_joined(low, high)
-    prove every at in 0..32 { has_bit(taken, at) == is_taken(moves, made, at) }
     told = events_of(moves, made)
     prove told_before(moves, made, 0) == told + [Event { cell: moves[made], is_move: true }]
     prove every at in 0..256 {
       goes_on(told_before(moves, made, 0), at) == goes_on(told, at)
     }
-
-    prove is_draft(draft, captured, moves, made + 1, told_before(moves, made, 0))
-    prove is_capturing_from(draft, captured, moves, made, taken, 0)
   }
-}
-
-proof fn halves_are_joined(low: u16, high: u16) {
-  claim every at in 0..32 {
-    has_bit(joined(low, high), at)
-      == if at < 16 { grid.has_bit(low, at) } else { grid.has_bit(high, at - 16) }
-  } by bits
 }
 
 proof fn none_are_taken(moves: [Cell], made: Size, from: Size, to: Size) {
@@ -251,9 +220,7 @@ proof fn has_all_captures(draft: Draft, captured: u8, moves: [Cell], made: Size)
     }
   } by {
     if is_capturing_from(draft, captured, moves, made, 0, next) {
-      prove every at in next..32 { not has_bit(0, at) and not is_taken(moves, made, at) }
       none_are_taken(moves, made, next, 32)
-      prove told_before(moves, made, next) == events_of(moves, made + 1)
     }
   }
 }
@@ -305,19 +272,10 @@ proof fn goes_on_capturing(
       or is_capturing_from(draft, captured + 1, moves, made, taken, lowest + 1)
   } by {
     if is_capturing_from(before, captured, moves, made, was_taken, next) {
-      prove next <= lowest and is_taken(moves, made, lowest)
-      prove every at in next..lowest {
-        not has_bit(was_taken, at) and not is_taken(moves, made, at)
-      }
-
       none_are_taken(moves, made, next, lowest)
       told = told_before(moves, made, next)
       capture = Event { cell: taken_cell(moves[made], lowest), is_move: false }
-      prove told_before(moves, made, lowest + 1) == told + [capture]
       draft_grows(draft, before, captured, moves, made, told, capture)
-      prove every at in 0..32 {
-        has_bit(taken, at) == (at > lowest and is_taken(moves, made, at))
-      }
     }
   }
 }
@@ -334,10 +292,6 @@ proof fn draft_grows(
   require is_draft(before, captured, moves, made + 1, told), not capture.is_move
   require is_inserted(draft, before, captured, moves, made, capture.cell)
   claim is_draft(draft, captured + 1, moves, made + 1, told + [capture])
-
-  prove every at in 0..256 {
-    goes_on(told + [capture], at) == (at == told.size - 1 or goes_on(told, at))
-  }
 }
 
 // A cell has a stone after some events if the last of them there was a move.
@@ -347,14 +301,6 @@ pub spec fn is_filled(events: [Event], cell: Int) -> Bool {
       and event.is_move
       and every later in at + 1..events.size { events[later].cell != cell }
   }
-}
-
-proof fn one_more_event(events: [Event], next: Event, cell: Int) {
-  claim is_filled(events + [next], cell)
-    == if next.cell == cell { next.is_move } else { is_filled(events, cell) }
-
-  prove (events + [next])[events.size] == next
-  prove every at, event in events { (events + [next])[at] == event }
 }
 
 proof fn captures_empty_cells(
@@ -374,18 +320,7 @@ proof fn captures_empty_cells(
       and not is_in_column
       and (cell == move or is_filled(events_of(moves, made), cell)))
 
-  if count == 0 {
-    one_more_event(events_of(moves, made), Event { cell: move, is_move: true }, cell)
-  } else {
-    captures_empty_cells(moves, made, count - 1, row, column)
-    capture = Event { cell: taken_cell(move, count - 1), is_move: false }
-    if is_taken(moves, made, count - 1) {
-      prove told_before(moves, made, count) == told_before(moves, made, count - 1) + [capture]
-      one_more_event(told_before(moves, made, count - 1), capture, cell)
-    } else {
-      prove told_before(moves, made, count) == told_before(moves, made, count - 1)
-    }
-  }
+  if count == 0 {} else { captures_empty_cells(moves, made, count - 1, row, column) }
 }
 
 // A game's events leave stones on just the cells that the rules do.
@@ -397,7 +332,6 @@ pub proof fn events_give_position(moves: [Cell], made: Size, row: grid.Line, col
   if made > 0 {
     events_give_position(moves, made - 1, row, column)
     captures_empty_cells(moves, made - 1, 32, row, column)
-    prove told_before(moves, made - 1, 32) == events_of(moves, made)
   }
 }
 
@@ -433,11 +367,5 @@ pub proof fn moves_are_in_order(moves: [Cell], made: Size, at: Size) {
   if made > 0 {
     moves_are_in_order(moves, made - 1, at)
     captures_are_not_moves(moves, made - 1, 32)
-    earlier = events_of(moves, made - 1)
-    prove move_count(captures_of(moves, made - 1, 32)) == 0
-    prove if at < earlier.size { events[..at + 1] == earlier[..at + 1] }
-    prove if at == earlier.size {
-      events[..at + 1] == earlier + [Event { cell: moves[made - 1], is_move: true }]
-    }
   }
 }

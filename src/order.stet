@@ -7,7 +7,6 @@ pub fn by_size(sizes: [u8]) -> List<u32> {
 
   var starts = starts_of(sizes), positions = List.filled(sizes.size, u32(0))
   for position, size in sizes {
-    invariant positions.size == sizes.size
     invariant every other in 0..256 {
       starts[other] == count_below(sizes, other) + sizes[..position].count(it => it == other)
     }
@@ -66,7 +65,6 @@ inline fn starts_of(sizes: [u8]) -> [u32; 257] {
     invariant every done in 0..size + 1 { starts[done] == count_below(sizes, done) }
     invariant every other in size..256 { starts[other + 1] == sizes.count(it => it == other) }
 
-    proof counts_add_up(sizes, size)
     starts[size + 1] += starts[size]
   }
 

@@ -80,7 +80,6 @@ pub inline fn Events.unpack(edit self, group: Group) {
 
     prove every k in 0..lanes { made[k] == had_made[k] +% (1 +% was_capture[k]) }
     prove every k in 0..lanes { made[k] == moves_before(group, k, event + 1) }
-    prove every k in 0..lanes { sizes[k] == group.size_in(k) }
     prove every k in 0..lanes {
       @kinds[event][k] == if event >= sizes[k] { past_the_end } else { a_move -% was_capture[k] }
     }
@@ -90,11 +89,6 @@ pub inline fn Events.unpack(edit self, group: Group) {
     }
 
     prove every k in 0..lanes { @is_unpacked(group, event, k) }
-    prove every row in 0..event {
-      every k in 0..lanes {
-        before.is_unpacked(group, row, k) and @is_unpacked(group, row, k)
-      }
-    }
   }
 
   @kinds[group.steps] = [past_the_end; lanes]
@@ -168,13 +162,10 @@ pub inline fn Replayer.run(
 
   var count: Size = 0, waiting: Size = 0
   for number, band in bands {
-    invariant every done in 0..count { is_searched(wanted, @places.get(done) else 0) }
-
     games = kept[number]
     first = u16(cell_count * band.variant + band_size * band.quarter)
     var origins = masks.bitmask_x64(at => games[at] != 0)
     while origins != 0 {
-      invariant every done in 0..count { is_searched(wanted, @places.get(done) else 0) }
       invariant every at in 0..band_size {
         if has_lane(origins, at) { games[at] != 0 }
       }
@@ -187,7 +178,6 @@ pub inline fn Replayer.run(
   }
 
   while count > 0 {
-    invariant every done in 0..count { is_searched(wanted, @places.get(done) else 0) }
     invariant every done in 0..waiting { is_candidate(wanted, @candidates.get(done) else 0) }
 
     // This takes one game from each place, since a loop for each would often be mispredicted.
@@ -207,9 +197,6 @@ pub inline fn Replayer.run(
     waiting += count
     count = left
     while waiting >= lanes or (count == 0 and waiting > 0) {
-      invariant every done in 0..count { is_searched(wanted, @places.get(done) else 0) }
-      invariant every done in 0..waiting { is_candidate(wanted, @candidates.get(done) else 0) }
-
       used = min(waiting, lanes)
       waiting -= used
       @run_lanes(wanted, plan, layouts, events, waiting, used, visit)

@@ -46,12 +46,8 @@ pub proof fn lane_gives_position(
 
   history.earlier_events_come_first(moves, made, moves.size)
   history.events_give_position(moves, made, row, column)
-  all = history.events_of(moves, moves.size)
   prove every at, event in told {
     events.cells[at][lane] == event.cell and (events.kinds[at][lane] == a_move) == event.is_move
-  } by {
-    prove event == all[at]
-    prove at == 0 or group.goes_on_in(at - 1, lane) == history.goes_on(all, at - 1)
   }
 
   prove events.is_filled(lane, told.size, 16 * row + column)
@@ -64,7 +60,6 @@ pub proof fn reply_is_that_move(hit: Hit, events: Events, group: Group, moves: [
   require group.has_moves(hit.lane, moves), hit.is_among(events), hit.is_answered()
   claim 1 <= hit.next_move <= moves.size and moves[hit.next_move - 1] == hit.next_cell
 
-  all = history.events_of(moves, moves.size)
   prove every event in 0..Int(events.count) {
     number = events.moves[event][hit.lane]
     events.kinds[event][hit.lane] != a_move
@@ -73,7 +68,6 @@ pub proof fn reply_is_that_move(hit: Hit, events: Events, group: Group, moves: [
     if events.kinds[event][hit.lane] == a_move {
       moves_are_counted(group, hit.lane, moves, event + 1)
       history.moves_are_in_order(moves, moves.size, event)
-      prove all[event].is_move
     }
   }
 }
@@ -88,11 +82,7 @@ proof fn moves_are_counted(group: Group, lane: Lane, moves: [Cell], count: Size)
     or all[count - 1].is_move == (count == 1 or not group.goes_on_in(count - 2, lane))
 
   history.earlier_events_come_first(moves, 0, moves.size)
-  if count > 0 {
-    moves_are_counted(group, lane, moves, count - 1)
-    prove count == 1 or group.goes_on_in(count - 2, lane) == history.goes_on(all, count - 2)
-    prove all[..count] == all[..count - 1] + [all[count - 1]]
-  }
+  if count > 0 { moves_are_counted(group, lane, moves, count - 1) }
 }
 
 spec fn is_candidate(wanted: Shape, candidate: u32) -> Bool {
@@ -106,8 +96,4 @@ proof fn kept_place_is_searched(wanted: Shape, band: Band, games: Kept, at: Lane
   }
 
   claim is_searched(wanted, u16(cell_count * band.variant + band_size * band.quarter + at))
-
-  word = games[at]
-  prove has_lane(word, word.trailing_zeros()) by bits
-  prove has_lane(band.origins, at)
 }

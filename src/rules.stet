@@ -169,7 +169,5 @@ pub proof fn lines_after_move(
         and stone_in(after_move(position, color, move), is_row, l, p)
           == if l == line and p == place { some(color) } else if is_taken { none } else { stone }
     }
-  } by {
-    cases is_row
   }
 }

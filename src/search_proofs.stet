@@ -47,7 +47,6 @@ pub fn game_in_lane_is_kept(
       rules.position_at(moves, made),
     )
     (quarter, at) = (found.row / 4, 16 * (found.row % 4) + found.column)
-    prove 4 * quarter + at / 16 == found.row and at % 16 == found.column
     screen.origin_is_in_a_band(query.bands, query.wanted, found.number, quarter, at)
     if query.bands.find_where(
       band => band.variant == found.number
@@ -124,8 +123,6 @@ proof fn history_has_pattern(
       column + probe.column,
     )
   }
-
-  prove sieve.appears(pattern, origin, events, lane, done)
 }
 
 // The same holds for a long game, which is screened by itself and isn't sieved.
@@ -151,7 +148,6 @@ pub fn long_game_is_kept(
   spec is_kept = wanted.looks_for(laid, found.number, found.row, found.column)
     and scan.is_listed(candidates, found.number, found.row, found.column)
   prove if is_match { is_kept } by {
-    prove packed.holds(played)
     prove games.has_moves(masks, moves)
     shape.is_located(wanted, laid)
     shape.shown_drawing_meets_pattern(

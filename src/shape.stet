@@ -65,7 +65,6 @@ fn add_turns(drawn: Drawing, swaps_colors: Bool, edit variants: List<Variant>) {
   }
 
   for done, turn in Turn.all {
-    invariant are_variants(drawn, variants)
     invariant every other: Turn {
       (Int(other) >= done or is_read(variants, other, swaps_colors))
         and is_read(variants, other, not swaps_colors)
@@ -95,13 +94,9 @@ fn add(
   }
 
   if variants.find_where(variant => variant.pattern == pattern) is some(at) {
-    prove reading.swaps_colors
-      or every earlier in variants[at].readings { not earlier.swaps_colors }
     variants[at].add(drawn, reading)
   } else {
-    variant = Variant { pattern, origins: reading.origins, readings: [reading] }
-    prove is_variant(drawn, variant)
-    variants.push(variant)
+    variants.push(Variant { pattern, origins: reading.origins, readings: [reading] })
   }
 }
 
@@ -113,13 +108,6 @@ fn Variant.add(edit self, drawn: ProofOnly<Drawing>, reading: Reading) {
     and @readings == old @readings + [reading]
 
   for row in 0..side { @origins[row] |= reading.origins[row] }
-  prove every row in 0..side {
-    every column in 0..side {
-      has(@origins, row, column)
-        == (has(old @origins, row, column) or has(reading.origins, row, column))
-    }
-  }
-
   @readings.push(reading)
 }
 
@@ -148,8 +136,6 @@ fn orient(drawn: Drawing, turn: Turn, swaps_colors: Bool) -> (Pattern, Reading) 
     }
   } by {
     far_corner_is_on_board(drawn, pattern, reading, far, row, column)
-    prove is_origin(drawn, far, turn, anchor, row, column)
-      == reading.placed_at(row, column).fits(drawn)
   }
 
   (pattern, reading)
@@ -172,8 +158,6 @@ fn anchor_of(drawn: Drawing, turn: Turn) -> Point {
 
   var top = side, left = side
   for row in 1 - side..side {
-    invariant is_anchor_so_far(drawn, turn, top, left, row, 1 - side)
-
     for column in 1 - side..side {
       invariant is_anchor_so_far(drawn, turn, top, left, row, column)
 
@@ -192,7 +176,6 @@ fn pattern_of(drawn: Drawing, turn: Turn, swaps_colors: Bool, anchor: Point) -> 
 
   var pattern = Pattern { required: [], forbidden: [] }
   for offset in 0..grid.cell_count {
-    invariant is_in_order(pattern.required) and is_in_order(pattern.forbidden)
     invariant every probe: Probe {
       pattern.required.has(probe)
         == (side * probe.row + probe.column < offset
@@ -239,12 +222,6 @@ fn origins_of(drawn: Drawing, far: Point, turn: Turn, anchor: Point) -> Bitboard
 
   var origins = grid.no_cells
   for row in 0..side {
-    invariant every done in 0..row {
-      every column in 0..side {
-        has(origins, done, column) == is_origin(drawn, far, turn, anchor, done, column)
-      }
-    }
-
     var word: u16 = 0
     for column in 0..side {
       invariant every done in 0..side {
@@ -387,15 +364,15 @@ pub proof fn each_place_is_searched_once(
     one = wanted.variants[number].pattern
     other = wanted.variants[other_number].pattern
     pattern_is_canonical(wanted, number, row, column)
-    pattern_is_canonical(wanted, other_number, other_row, other_column)
-    prove ask_alike(one, row, column, other, other_row, other_column)
-    prove ask_alike(other, other_row, other_column, one, row, column)
     has_its_probes(one, row, column, other, other_row, other_column)
     has_its_probes(other, other_row, other_column, one, row, column)
+
+    // Each pattern has a probe in its first row and its first column, so the origins are the same.
     prove row == other_row and column == other_column
+
+    // Their probes are in reading order, so the same tests make the same lists.
     same_members_are_equal(one.required, other.required)
     same_members_are_equal(one.forbidden, other.forbidden)
-    prove one == other
   }
 }
 
@@ -407,7 +384,6 @@ pub proof fn only_places_are_searched(wanted: Shape, number: Size, row: Line, co
   }
 
   variant = wanted.variants[number]
-  prove is_variant(wanted.drawing, variant)
   if variant.readings.find_where(reading => has(reading.origins, row, column)) is some(at) {
     reading_is_placement(wanted, number, at, row, column)
   }

@@ -196,18 +196,6 @@ proof fn far_corner_is_on_board(
   } else if reading.placed_at(row, column).is_within_board(drawn) {
     prove every probe in pattern.required + pattern.forbidden {
       row + probe.row < side and column + probe.column < side
-    } by {
-      marks_are_probed(
-        drawn,
-        pattern,
-        reading,
-        anchor.row + probe.row,
-        anchor.column + probe.column,
-      )
-      prove turned_mark(drawn, reading.turn, anchor.row + probe.row, anchor.column + probe.column)
-        is not :anything
-      prove 1 - side <= anchor.row + probe.row < side
-        and 1 - side <= anchor.column + probe.column < side
     }
   }
 }
@@ -235,22 +223,10 @@ proof fn reading_asks_the_same(
   wanted = test_at(drawn, reading.turn, reading.swaps_colors, reading.anchor, row, column)
   prove every probe in pattern.required {
     if probe.row == row and probe.column == column { wanted == (probe.layer, true) }
-  } by {
-    prove pattern.required.has(probe)
   }
 
   prove every probe in pattern.forbidden {
     if probe.row == row and probe.column == column { wanted == (probe.layer, false) }
-  } by {
-    prove pattern.forbidden.has(probe)
-  }
-
-  if wanted is some((layer, is_required)) {
-    probe = Probe { row, column, layer }
-    prove if is_required { pattern.required.has(probe) } else { pattern.forbidden.has(probe) }
-    prove pattern.allows(row, column, none) == (probe.sees(none) == is_required)
-    prove pattern.allows(row, column, :black) == (probe.sees(:black) == is_required)
-    prove pattern.allows(row, column, :white) == (probe.sees(:white) == is_required)
   }
 }
 
@@ -263,10 +239,6 @@ pub proof fn reading_is_placement(wanted: Shape, number: Size, at: Size, row: Li
   spec laid = reading.placed_at(row, column)
   claim wanted.permits(laid) and wanted.looks_for(laid, number, row, column)
 
-  prove is_variant(wanted.drawing, variant)
-  prove is_reading(wanted.drawing, variant.pattern, reading)
-  prove is_read(wanted.variants, reading.turn, reading.swaps_colors)
-  prove laid.fits(wanted.drawing)
   prove every r in 0..side {
     every c in 0..side {
       laid.asks(wanted.drawing, r, c) == variant.pattern.asks(r - row, c - column)
@@ -306,12 +278,9 @@ pub proof fn is_located(wanted: Shape, laid: Placement) {
   claim has(wanted.variants[found.number].readings[found.reading].origins, found.row, found.column)
 
   prove is_read(wanted.variants, laid.turn, laid.x_color is :white)
-  prove 0 <= found.number < wanted.variants.size
   variant = wanted.variants[found.number]
-  prove 0 <= found.reading < variant.readings.size
   reading = variant.readings[found.reading]
   prove reading.placed_at(found.row, found.column) == laid
-  prove is_variant(wanted.drawing, variant)
   prove is_reading(wanted.drawing, variant.pattern, reading)
   prove is_on_board(found.row, found.column)
   reading_is_placement(wanted, found.number, found.reading, found.row, found.column)
@@ -355,7 +324,6 @@ pub proof fn pattern_is_canonical(wanted: Shape, number: Size, row: Line, column
 
   (drawn, variant) = (wanted.drawing, wanted.variants[number])
   pattern = variant.pattern
-  prove is_variant(drawn, variant)
   if variant.readings.first_where(reading => has(reading.origins, row, column)) is some(reading) {
     prove is_reading(drawn, pattern, reading)
     anchor = reading.anchor
@@ -378,26 +346,18 @@ pub proof fn pattern_is_canonical(wanted: Shape, number: Size, row: Line, column
         anchor.row + probe.row,
         anchor.column + probe.column,
       )
-      prove turned_mark(drawn, reading.turn, anchor.row + probe.row, anchor.column + probe.column)
-        is not :anything
-      prove 1 - side <= anchor.row + probe.row < side
-        and 1 - side <= anchor.column + probe.column < side
     }
 
     prove every at in 1 - side..side {
       if turned_mark(drawn, reading.turn, anchor.row, at) is not :anything {
         is_probed(pattern, 0, at - anchor.column)
       }
-    } by {
-      marks_are_probed(drawn, pattern, reading, anchor.row, at)
     }
 
     prove every at in 1 - side..side {
       if turned_mark(drawn, reading.turn, at, anchor.column) is not :anything {
         is_probed(pattern, at - anchor.row, 0)
       }
-    } by {
-      marks_are_probed(drawn, pattern, reading, at, anchor.column)
     }
 
     prove is_probed_in_first_lines(pattern)
@@ -417,12 +377,6 @@ spec fn ask_alike(
       one.asks(r - row, c - column) == other.asks(r - other_row, c - other_column)
     }
   }
-}
-
-// A pattern asks nothing of a cell where it has no probe.
-proof fn asks_only_at_probes(pattern: Pattern, row: Int, column: Int) {
-  claim is_on_board(row, column)
-    or pattern.asks(row, column) == Allowed { empty: true, black: true, white: true }
 }
 
 // If two patterns ask alike, the second's origin can't be below or to the right of the first's. If
@@ -447,12 +401,6 @@ proof fn has_its_probes(
     is_on_board(row + probe.row - other_row, column + probe.column - other_column)
       and one.asks(probe.row, probe.column)
         == other.asks(row + probe.row - other_row, column + probe.column - other_column)
-  } by {
-    (r, c) = (row + probe.row, column + probe.column)
-    prove is_on_board(r, c)
-    prove one.asks(r - row, c - column) == other.asks(r - other_row, c - other_column)
-    prove one.required.has(probe) or one.forbidden.has(probe)
-    asks_only_at_probes(other, r - other_row, c - other_column)
   }
 }
 
@@ -460,8 +408,6 @@ proof fn same_members_are_equal(one: [Probe], other: [Probe]) {
   require is_in_order(one), is_in_order(other)
   require every probe in one { other.has(probe) }, every probe in other { one.has(probe) }
   claim one == other
-
-  same_members_sorted(one, other, (a, b) => side * a.row + a.column < side * b.row + b.column)
 }
 
 pub proof fn black_comes_first(wanted: Shape, number: Size) {
@@ -473,8 +419,6 @@ pub proof fn black_comes_first(wanted: Shape, number: Size) {
       readings[later].swaps_colors or not readings[earlier].swaps_colors
     }
   }
-
-  prove is_variant(wanted.drawing, wanted.variants[number])
 }
 
 // With its origin at this row and column, the pattern is on the board and passes all its tests.
@@ -499,26 +443,5 @@ pub proof fn shown_drawing_meets_pattern(
   require wanted.looks_for(laid, number, row, column), laid.is_shown(wanted.drawing, position)
   claim wanted.variants[number].pattern.is_met(position, row, column)
 
-  pattern = wanted.variants[number].pattern
   pattern_is_canonical(wanted, number, row, column)
-  prove every probe in pattern.required + pattern.forbidden {
-    pattern.asks(probe.row, probe.column)
-      .admits(rules.stone_at(position, row + probe.row, column + probe.column))
-  } by {
-    (r, c) = (row + probe.row, column + probe.column)
-    prove is_on_board(r, c)
-    prove laid.asks(wanted.drawing, r, c) == pattern.asks(r - row, c - column)
-  }
-
-  prove every probe in pattern.required {
-    pattern.asks(probe.row, probe.column) == probe.asks(true)
-  } by {
-    prove pattern.required.has(probe)
-  }
-
-  prove every probe in pattern.forbidden {
-    pattern.asks(probe.row, probe.column) == probe.asks(false)
-  } by {
-    prove pattern.forbidden.has(probe)
-  }
 }

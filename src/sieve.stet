@@ -214,15 +214,6 @@ inline fn Times.test_band(self, outline: Outline) -> Kept {
 
   var in_time = [u64(0); band_size]
   for number in 0..band_size / run {
-    invariant every at in 0..run * number {
-      every lane in 0..lanes {
-        if has_lane(outline.origins, at)
-            and @allow(outline, band_size * outline.quarter + at, lane) {
-          has_lane(in_time[at], lane)
-        }
-      }
-    }
-
     start = run * number
     if is_run_empty(outline.origins, start) { continue }
     @test_run(outline, band_size * outline.quarter + start, edit in_time[start..start + run])
@@ -285,12 +276,8 @@ pub inline fn Sieve.thin_out(
 
   times.note(events)
   for (outline, numbers) in @outlines {
-    invariant is_thinned(kept, old kept, wanted, bands, events)
-
     in_time = times.test_band(outline)
     for number in numbers {
-      invariant is_thinned(kept, old kept, wanted, bands, events)
-
       prove every at in 0..band_size {
         every lane in 0..lanes {
           if ever_appears(wanted, bands[number], at, events, lane) { has_lane(in_time[at], lane) }

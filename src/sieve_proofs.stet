@@ -79,22 +79,14 @@ proof fn appearance_is_allowed(
   require times.are_of(events), outline.is_of(pattern), appears(pattern, origin, events, lane, done)
   claim times.allow(outline, origin, lane)
 
+  // Each stone had been played by the last event that was done.
   time = min(done, events.count) - 1
-  prove every stone in outline.stones { events.is_filled(lane, done, origin + stone) }
-  prove events.is_filled(lane, done, origin + outline.stones[0])
-  prove 0 <= time < too_late
   prove every stone in outline.stones {
     times.first.get(lanes * (origin + stone) + lane) is some(first) and first <= time
   }
 
+  // A gap that had been filled for good by then wouldn't be empty.
   prove every gap in outline.gaps {
     (times.for_good.get(lanes * (origin + gap) + lane) else too_late) > time
-  } by {
-    slot = lanes * (origin + gap) + lane
-    prove not events.is_filled(lane, done, origin + gap)
-    if slot < times.for_good.size {
-      prove slot / lanes == origin + gap and slot % lanes == lane
-      prove is_last(events, events.count, slot, times.for_good[slot])
-    }
   }
 }

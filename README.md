@@ -109,23 +109,44 @@ with only AVX2. slow/load.sh times a longer list.
 | `.`, which has 256 million | none | 1.2 s | 9 MB |
 
 ## What's proved
-- The screening never discards a game that contains the pattern: if an orientation's stones are ever
-  on the board together, the game's masks pass at that place. That holds for a group of games, and
-  for a long game by itself. Turning a drawing into its orientations and their places, and keeping
-  each game's masks with its history, are only tested. So is the sieve, which comes afterward.
-- No two of the orientations that are searched for have the same list of tests. That a symmetric
-  drawing therefore counts once is only tested.
-- In every orientation, turning the board back takes each cell of the drawing to where it was drawn.
-  Choosing the following move, its orientation and its color is only tested.
-- In a row or a column, the bit tricks pick exactly the stones that the rules capture, for one game
-  or for games side by side. Finding that row and column, and taking the stones off the board, are
-  only tested.
+The claims are stated against rules.stet, which has the rules of Pinch, and placement.stet, which
+says when a drawing is on the board. The search runs neither. Each claim is about calls that return,
+so it rules out a wrong answer but not a crash. Lemmas are in the files that end in `_proofs`.
+
+- **The screening never discards a game that contains the pattern, and nor does the sieve.** If the
+  drawing is on the board after any move, in any position, orientation and permitted coloring, the
+  game is kept for the replay at that place. That holds in a group, whether or not it's sieved, and
+  for a long game (search_proofs.stet). It starts from the drawing and the moves as they were
+  parsed. Parsing them, reading an index back, and the replay itself are only tested. So is that the
+  screening rules anything out.
+- **The search looks at every place where the drawing fits, and at no other** (shape.stet). That the
+  replay then finds just the appearances there, at the right move, is only tested.
+- **A symmetric drawing is looked for once at each place.** Two ways to lay it are searched as one
+  exactly when they ask the same of the same cells. That the replay reports a place only once in a
+  game is only tested.
+- **A reply is given in the orientation and colors of the drawing** (follow.stet). At every place,
+  the table that the search looks in reads a cell of the board back as the drawing's cell that lies
+  on it, and calls it outside only if there's none in the match's colors. A symmetric drawing has X
+  as Black if it can, and then the first of the mirrored cells. Picking out the first later move
+  inside the drawing, or the capture that breaks it, is only tested.
+- **The reply's player and the winner are right as X or O, in the list and in the statistics.** A
+  match is added to the one row that has its listed reply, under its listed winner (search.stet). In
+  a group, a reply is proved to have the move number that it had in the game, which gives its
+  player. For a long game, that's only tested. So are handing each match its game's result, and
+  wording the report.
+- **No game is lost in a batch, and each stays with its own masks, history and result**
+  (batch.stet). The history has just the moves and captures that the rules give.
+- **Moves follow the rules,** on one board or on boards side by side, and a batch is never made from
+  games in which a move is on top of a stone. That legal games are accepted is only tested.
 
 ## What's tested or checked
-- The matches, following moves and results are compared with a plain search that has no masks or
-  bitboards, on generated games and drawings. test/million.sh runs a million games.
+- The matches, their orientations, following moves and results, and each row of the statistics are
+  compared with a plain search that shares no code with the program (model.tests). That's done for
+  drawings up to 16 by 16, symmetric ones, full groups of games, long games and games that only just
+  fit in a lane. Each is searched with the sieve on, off, and left to the search to choose.
+- test/million.sh runs a million games through the built program. It only catches a search that has
+  become far slower, and slow/load.sh gives the times.
 - The generator, the reading and checking of records, the search of a group and the list's lines
   are each compared with a plain version that takes one game or line at a time.
-- Every record is replayed as it's read, and an illegal move is refused.
 - An index is checked against its checksums as it's read, and so is its layout. Its masks and
   histories are then trusted.

@@ -24,5 +24,11 @@ expect_exit 0 "$PROGRAM" generate 70000 -o games
 expect_exit 2 "$PROGRAM" generate 1 -o missing/games
 expect_text err 'no such file or folder'
 
+echo 'B b2 c2 c1  # the only copy' > club
+cp club original
+expect_exit 2 "$PROGRAM" index - -o club < club
+expect_text err '--out is the file of games itself'
+cmp club original
+
 expect_exit 0 "$PROGRAM" --help
 expect_text out usage

@@ -93,6 +93,11 @@ fn write_index(input: Path?, out: Path) {
 }
 
 fn run(command: Command) {
+  // Games that are read from somewhere are only saved to a file that was found to be another one.
+  claim before saving.save(contents, out) {
+    contents is :records(_, _) or (out is some(path) and io.is_same_file(_, path) returned false)
+  }
+
   match command {
     :search(options) => run_search(options)
     :show(games, number, options) => show_game(source.open(games.path()), number, options.move)

@@ -30,5 +30,24 @@ expect_exit 2 "$PROGRAM" index - -o club < club
 expect_text err '--out is the file of games itself'
 cmp club original
 
+# However the records get to index, and whatever --out calls their file, they're left as they were.
+by_name() { "$PROGRAM" index club -o "$1"; }
+by_link() { "$PROGRAM" index soft -o "$1"; }
+by_device() { "$PROGRAM" index /dev/stdin -o "$1" < club; }
+redirected() { "$PROGRAM" index - -o "$1" < club; }
+open_to_write_too() { "$PROGRAM" index - -o "$1" <> club; }
+partly_read() { { read -r _; "$PROGRAM" index - -o "$1"; } < club; }
+
+ln -s club soft
+ln club hard
+for way in by_name by_link by_device redirected open_to_write_too partly_read; do
+  for name in club ./club "$PWD/club" soft hard; do
+    expect_exit 2 "$way" "$name"
+    cmp club original
+  done
+
+  expect_exit 0 "$way" another
+done
+
 expect_exit 0 "$PROGRAM" --help
 expect_text out usage

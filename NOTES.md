@@ -35,4 +35,5 @@ SPEC.md is a short brief, so these were decided here.
 - A seed gives the same games in every version of the program.
 - An index that an earlier version saved can still be searched, but an earlier version refuses a new
   one.
-- `index` refuses to save over the file that it's reading.
+- `index` refuses to save over the file that it's reading, even as standard input. It can't tell
+  where a pipe's bytes come from, and it replaces any other file.

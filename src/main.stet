@@ -88,7 +88,7 @@ fn show_game(take games: Source, number: Size, move: Size?) {
 }
 
 fn write_index(input: Path?, out: Path) {
-  if input is some(path) and io.is_same_file(path, out) { fail WrongArgument.out_is_input }
+  if io.is_same_file(input else "/dev/stdin", out) { fail WrongArgument.out_is_input }
   saving.save(:index(source.open(input)), out)
 }
 

@@ -142,6 +142,30 @@ test "bad input is refused" with scenarios {
   })
 }
 
+test "records whose lines end in a bare CR aren't taken for one comment" with scenarios {
+  with_tool(() => {
+    ran = run_command("search corner -", input: club_games.replace("\n", "\r"))
+    expect ran.exit_code == 1 and ran.stdout == ""
+  })
+}
+
+test "an index whose first byte has become # isn't taken for one comment" with scenarios {
+  with_tool(() => {
+    _ = run_command("index - -o saved", input: "B b2 c2 c1")
+    var saved = read_file_bytes("saved") else panic("it wasn't saved")
+    saved[0] = '#'
+    ran = run_command("search corner -", input: saved)
+    expect ran.exit_code == 1 and ran.stdout == ""
+  })
+}
+
+test "a drawing whose rows end in a bare CR isn't taken for one row" with scenarios {
+  with_tool(() => {
+    expect run_command("search - club", input: "XO\r.X\r")
+      == run_command("search - club", input: "XO/.X")
+  })
+}
+
 test "generate prints or saves the same games for the same seed" with scenarios {
   with_tool(() => {
     printed = run_command("generate 3 --seed 5").stdout

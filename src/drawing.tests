@@ -8,6 +8,18 @@ test "edges are taken off, and spaces don't matter" {
   expect parse("x#/##").edges == Edges { top: false, bottom: true, left: false, right: true }
 }
 
+test "every row is a row of its own, whatever ends it" (rows: [[Mark; 3]; 4], ends: [u8; 4]) {
+  row_ends = ["/", "\n", "\r\n", "\n\r", "\r", " \r "]
+  var text = List<u8>()
+  for at, row in rows {
+    text.append(concat(["X", row.map(mark => mark.symbol), row_ends[ends[at] % 6]]))
+  }
+
+  drawn = parse(text)
+  expect drawn.height == 4 and drawn.width == 4
+  for at, row in rows { expect drawn.marks.chunk(at, 4)[1..] == row[..] }
+}
+
 test "a drawing may be as large as the board" {
   row = "#{".".repeat(16)}#/"
   edge = "{"#".repeat(18)}/"

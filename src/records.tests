@@ -41,6 +41,27 @@ fn reading(read_games: fn() -> List<List<Cell>> fails BadRecord) -> Text {
   "{read_games() catch bad { return bad.message() }}"
 }
 
+const line_ends = ["\n", "\r\n", "\r\r\n", "\n\r", "\r", "\u{0}"]
+
+test "no game is skipped, whatever ends the line before it" (seed: u64) {
+  var rng = random.new(seed), games = List<List<Cell>>(), text = List<u8>(), has_newlines = true
+  for _ in 0..rng.between(1, 4) {
+    moves = model.any_game(edit rng, 0)
+    comment = ["", "#", " # B a1", "\n# \u{e9}\t"][rng.below(4)]
+    end = line_ends[rng.below(line_ends.size)]
+    text.extend("D{moves.map(cell => " {grid.name(cell)}").join("")}{comment}{end}")
+    games.push(moves)
+    has_newlines = has_newlines and end.has('\n')
+  }
+
+  (packed, _) = read_batch(text, true) catch _ {
+    expect not has_newlines
+    return
+  }
+
+  expect List.filled_by(packed.size(), game => packed.moves_of(game)) == games
+}
+
 const noise = "  \t\r\n\n#BWDXapq`01679:\u{0}\u{e9}"
 
 test "reading in rows agrees with the plain parser, whatever is changed" (seed: u64, changes: u8) {

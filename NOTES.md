@@ -24,6 +24,8 @@ SPEC.md is a short brief, so these were decided here.
 
 ## Other rules
 - A record's result is taken as it's written, since a player may have resigned. There are no passes.
+- A record's line ends in LF or CR LF. One with a CR or a zero byte inside it is refused, even if
+  that's in a comment. A drawing's row may also end in a bare CR.
 - Matches are printed as they're found. So a bad record late in a large file can come after some
   have been listed, but no statistics are printed then.
 - Two matches are at the same place if they ask the same of the same cells. Wildcards don't count,

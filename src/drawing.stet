@@ -34,10 +34,10 @@ pub table Problem | message: Str {
   only_wildcards  | "the drawing needs a cell that isn't ?"
 }
 
-// Rows end at a newline or a slash. Spaces, blank lines and a byte-order mark are ignored.
+// Rows end at an LF, a CR or a slash. Spaces, blank lines and a byte-order mark are ignored.
 pub fn parse(text: [u8]) -> Drawing {
   unmarked = text.strip_prefix("\u{feff}") else text
-  rows = unmarked.split_in(ascii_set("\n/"))
+  rows = unmarked.split_in(ascii_set("\n\r/"))
     .map(row => row.filter(symbol => not symbol.is_space()))
     .filter(row => not row.is_empty())
   if not rows.all(row => row.all(symbol => symbol == '#' or mark_for(symbol) is not none)) {

@@ -8,13 +8,18 @@ import ./rows { Row, lanes }
 import ./transcripts { Transcripts }
 
 // Moves are counted from 1.
-pub type Problem = no_result | not_a_cell(move: Int) | occupied(move: Int, cell: Cell)
+pub type Problem =
+  | run_together
+  | no_result
+  | not_a_cell(move: Int)
+  | occupied(move: Int, cell: Cell)
 
 // Lines are counted from 1.
 pub data BadRecord { line: Int, problem: Problem }
 
 pub fn BadRecord.message(self) -> Text {
   reason = match @problem {
+    :run_together => "there's a carriage return or a zero byte in the middle of the line"
     :no_result => "a game has to begin with its result: B, W or D"
     :not_a_cell(move) => "move {move} isn't a cell from a1 to p16"
     :occupied(move, cell) => "move {move} is at {grid.name(cell)}, which already has a stone"
@@ -60,8 +65,13 @@ pub fn parse(text: [u8], starts_file: Bool = true) -> Transcripts {
   parsed
 }
 
+// A line with one of these inside it may be several, or not text, and a comment would hide the
+// rest.
+const breaks = ascii_set("\r\u{0}")
+
 // Returns none for a blank line.
 inline fn parse_line(line: [u8], play: fn(Cell) fails Problem) -> Outcome? {
+  if line.trim().find_in(breaks) is not none { fail Problem.run_together }
   (record, _comment) = line.cut('#')
   var words = record.words(), made = 0
   first = try words.next()

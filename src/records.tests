@@ -18,6 +18,7 @@ test error_in {
   "B a1\n\nBW a1" => "line 3: a game has to begin with its result: B, W or D"
   "B a1 q1"       => "line 1: move 2 isn't a cell from a1 to p16"
   "B a1b1"        => "line 1: move 1 isn't a cell from a1 to p16"
+  "B #\rW a1"     => "line 1: there's a carriage return or a zero byte in the middle of the line"
   "B a1 b1 a1"    => "line 1: move 3 is at a1, which already has a stone"
   "B a1 b1 c1 b1" => "none"  // The first stone at b1 was captured.
 }

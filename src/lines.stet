@@ -40,6 +40,9 @@ const next_at = 53
 const winner_at = 81
 const line_room = 96
 
+// Each core has a few batches' lines waiting to be printed, so this is what limits a list's memory.
+pub const most_lines = 1 << 17
+
 // `starts` has where each line begins, and then where the last one ends.
 pub type Lines { text: List<u8>, starts: List<Size>, games: List<Size> }
 
@@ -54,6 +57,8 @@ pub fn far_corners(wanted: Shape) -> List<Cell> {
 }
 
 pub fn Lines.new(wanted: Shape, corners: [Cell], listed: [(Size, Match)]) -> Lines {
+  proved require listed.size <= most_lines
+
   var text = List.filled(line_room * listed.size, u8(' ')), starts = List<Size>(), end: Size = 0
   starts.reserve(listed.size + 1)
   for (_, found) in listed {

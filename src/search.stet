@@ -172,6 +172,8 @@ pub fn Query.new(take wanted: Shape, sieving: sieve.Policy = :when_it_pays) -> Q
 
 // Counts every match, and lists the first `most_listed`.
 pub fn Query.search(self, batch: Batch, most_listed: Int) -> Findings {
+  claim result.listed.size <= most_listed
+
   var totals = Totals { games: batch.size() }, hits = List<GameHit>()
   @search_groups(batch, most_listed, edit totals, edit hits)
   keep_first(edit hits, most_listed)
@@ -196,6 +198,8 @@ data GameHit { game: u32, outcome: u8, hit: Hit }
 
 // Puts the hits in order of their games, moves and places, and drops those that won't be listed.
 fn keep_first(edit hits: List<GameHit>, most_listed: Int) {
+  claim hits.size <= most_listed
+
   hits.sort_by_int(it => (Int(it.game) << 20) | (Int(it.hit.move) << 12) | it.hit.place)
   hits.truncate(most_listed)
 }

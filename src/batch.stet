@@ -356,6 +356,24 @@ pub fn Batch.moves_of(self, game: Size) -> List<Cell> {
   panic("every game has a position")
 }
 
+// Returns each game's result and moves, in the order that they were written.
+pub fn Batch.unpack(self) -> List<(Outcome, List<Cell>)> {
+  var all = List.filled(@size(), (Outcome.drawn, List<Cell>()))
+  for number in 0..@group_count() {
+    group = @group(number)
+    outcomes = group.outcomes()
+    for lane in 0..group.count {
+      all[group.position(lane)] = (Outcome.all[outcomes[lane]], group.moves_of(lane))
+    }
+  }
+
+  for at, game in @long_positions {
+    all[game] = (@long_games.outcomes[at], copy @long_games.moves_of(at))
+  }
+
+  all
+}
+
 fn Group.moves_of(self, lane: Lane) -> List<Cell> {
   var moves = List<Cell>()
   for event in 0..Int(@sizes()[lane]) {

@@ -17,6 +17,8 @@ test "a batch keeps its games, in order, when it's saved and read" (seed: u64, c
   expect batch == packed
   expect batch.size() == played.size()
   for game in 0..played.size() { expect batch.moves_of(game) == played.moves_of(game) }
+  expect batch.unpack()
+    == List.filled_by(played.size(), game => (played.outcomes[game], copy played.moves_of(game)))
 }
 
 test "a group's masks are those of its games" (seed: u64) {

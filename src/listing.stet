@@ -1,10 +1,15 @@
 // Runs a search on all cores, and prints its matches in order and then its statistics.
 import io
-import ./lines { Lines }
+import ./batch { Batch }
+import ./follow
+import ./grid { Cell }
+import ./index
+import ./lines { Lines, most_lines }
 import ./report
 import ./search { Findings, Query, Totals }
 import ./shape { Shape }
 import ./source { Source }
+import ./transcripts { Transcripts }
 
 // How many more matches may be listed. A core asks as it starts on a batch, so that it doesn't
 // collect matches that won't be printed.
@@ -15,25 +20,64 @@ fn Allowance.set(edit self, left: Int) { @left = left }
 
 locked port Room = Allowance { get, set }
 
+type Lister { wanted: Shape, query: Query, corners: List<Cell> }
+
+// A batch that has too many lines to build at once is handed back, to be listed a run at a time.
+type Listed = built(Lines) | crowded(Batch)
+
+// Counts every match, and lists the first `room`.
+fn Lister.search(self, take games: Batch, room: Int) -> (Totals, Listed) {
+  Findings { totals, listed } = @query.search(games, min(room, most_lines))
+  if listed.size < min(room, totals.overall().matches()) { return (totals, :crowded(games)) }
+  (totals, :built(Lines(@wanted, @corners, listed)))
+}
+
+// A game matches at most once at each place, so a run of this many is never crowded.
+const games_per_run = most_lines / follow.most_places
+
 // The first matches wait for this many batches or bytes, so that a small file with a mistake in it
 // prints nothing but the mistake.
 const batches_held = 32
 const bytes_held = 1 << 16
 
 type Listing {
+  most_listed: Int,
   totals: Totals = Totals.new(),
   listed: Int = 0,
   batches: Int = 0,
   held: List<u8> = [],
 }
 
-fn Listing.add(edit self, totals: Totals, take new_lines: Lines, most_listed: Int) {
-  count = min(new_lines.size(), most_listed - @listed)
-  if count > 0 and @listed == 0 { @held.extend(report.match_heading()) }
-  text = new_lines.numbered(@totals.games + 1, count)
-  @listed += count
+fn Listing.room(self) -> Int { @most_listed - @listed }
+
+fn Listing.add(edit self, lister: Lister, totals: Totals, take listed: Listed) {
+  first_game = @totals.games + 1
   @totals.add(totals)
   @batches += 1
+  match take listed {
+    :built(new_lines) => @add_lines(new_lines, first_game)
+    :crowded(games) => @add_runs(lister, games, first_game)
+  }
+}
+
+fn Listing.add_runs(edit self, lister: Lister, games: Batch, first_game: Int) {
+  for number, run in games.unpack().chunks(games_per_run) {
+    if @room() == 0 { break }
+    var played = Transcripts {}
+    for (outcome, moves) in run { played.add(outcome, moves) }
+
+    // Only an index can have games that weren't checked as they were read.
+    packed = batch.pack(played) else fail index.Damaged {}
+    (_, :built(new_lines)) = lister.search(packed, @room()) else panic("a run's lines fit")
+    @add_lines(new_lines, first_game + games_per_run * number)
+  }
+}
+
+fn Listing.add_lines(edit self, take new_lines: Lines, first_game: Int) {
+  count = min(new_lines.size(), @room())
+  if count > 0 and @listed == 0 { @held.extend(report.match_heading()) }
+  text = new_lines.numbered(first_game, count)
+  @listed += count
   waiting = @held.size + text.size
   if waiting < (if @batches < batches_held { bytes_held } else { 1 }) {
     @held.extend(text)
@@ -61,20 +105,16 @@ fn Listing.finish(take self, wanted: Shape) {
 }
 
 pub fn print_search(wanted: Shape, take games: Source, most_listed: Int) {
-  query = Query(wanted)
-  corners = lines.far_corners(wanted)
+  lister = Lister { wanted, query: Query(wanted), corners: lines.far_corners(wanted) }
   with Room = Allowance { left: most_listed } {
     listing = games.fold(
-      Listing {},
-      (take batch) => {
-        Findings { totals, listed } = query.search(batch, Room.get())
-        (totals, Lines(wanted, corners, listed))
-      },
+      Listing { most_listed },
+      (take batch) => lister.search(batch, Room.get()),
       (edit so_far, take found) => {
-        (totals, new_lines) = take found
-        has_lines = new_lines.size() > 0
-        so_far.add(totals, new_lines, most_listed)
-        if has_lines { Room.set(most_listed - so_far.listed) }
+        (totals, listed) = take found
+        room = so_far.room()
+        so_far.add(lister, totals, listed)
+        if so_far.room() < room { Room.set(so_far.room()) }
       },
     )
 

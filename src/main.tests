@@ -1,9 +1,14 @@
 // These tests run the real main on a simulated machine.
 import codec
+import random
 import server/scenarios {
   CommandResult, check_all_or_nothing, read_file, read_file_bytes, run_command, write_file,
 }
 import ./batch
+import ./generator
+import ./lines
+import ./model
+import ./search { Query }
 
 const club_games = """
   # The corner comes up in all but the third game.
@@ -111,6 +116,27 @@ test "options shorten the list, and fix the colors" with scenarios {
     expect run_command("search corner club -n 0").stdout.starts_with("Searched")
     expect run_command("search corner club -n 0 --all").stdout == corner_report
     expect run_command("search corner club --fixed-colors").stdout.contains("4 matches in 4 games")
+  })
+}
+
+test "a batch with too many matches to list at once is still listed in order" with scenarios {
+  set_time_limit(120s)
+  var rng = random.new(1), played = generator.generate(1, 0, 35)
+  played.add(:white_won, model.long_game(edit rng))
+  for _ in 0..5 { played.add(:drawn, model.any_game(edit rng, 0)) }
+  wanted = Shape(drawing.parse("x.o/oxx"), true)
+  packed = batch.pack(played) else panic("the games are legal")
+  listed = Query(wanted).search(packed, Int.max_value()).listed
+  count = listed.size - 1
+  expect count > lines.most_lines
+
+  var expected = report.match_heading().into_bytes()
+  expected.append(lines.Lines(wanted, lines.far_corners(wanted), listed).numbered(1, count))
+  expected.extend("...and 1 more.\n")
+  with_tool(() => {
+    write_file("games", records.format(played))
+    expect run_command("search - games -n {count}", input: "x.o/oxx").stdout.bytes
+      .starts_with(expected)
   })
 }
 

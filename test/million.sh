@@ -33,6 +33,11 @@ STET_CORES=1 "$PROGRAM" search corner index --all | cmp - report
 head -n 5001 report > first
 search corner index -n 5000 | sed '/^\.\.\.and /,$d' | cmp - first
 
+# Two batches have too many matches to list at once, and the third doesn't. This is the list that
+# the program gave when it built each batch's lines whole.
+[ "$(echo . | search - --generate 2500 --seed 9 --all | cksum)" = '1559010782 53310943' ] \
+  || fail "the list of a very common shape has changed"
+
 # The screening rules out most games.
 ruled_out=$(sed -n 's/^Searched 1,000,000 games. The screening ruled out \(.*\)\.$/\1/p' report)
 [ "$(echo "$ruled_out" | tr -d ,)" -gt 500000 ] || fail "only $ruled_out games were ruled out"

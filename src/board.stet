@@ -106,9 +106,17 @@ inline fn take_across(edit stones: Bitboard, place: Line, across: u16) {
 
 pub fn position_after(moves: [Cell]) -> Board {
   claim was_played(result, moves)
+  claim if rules.is_legal(moves, moves.size) { result.shows(rules.position_at(moves, moves.size)) }
 
   var position = Board.new()
-  for made, cell in moves { _ = position.play(mover(made), cell) }
+  for made, cell in moves {
+    invariant was_played(position, moves[..made])
+    invariant if rules.is_legal(moves, moves.size) {
+      position.shows(rules.position_at(moves, made))
+    }
+
+    _ = position.play(mover(made), cell)
+  }
 
   position
 }

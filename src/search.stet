@@ -86,6 +86,9 @@ pub fn Totals.overall(self) -> Tally {
 
 pub fn Totals.add(edit self, other: Totals) {
   claim every slot, tally in @tallies { tally.is_sum((old @tallies)[slot], other.tallies[slot]) }
+  claim @games == old @games + other.games
+    and @games_replayed == old @games_replayed + other.games_replayed
+    and @games_matched == old @games_matched + other.games_matched
 
   @games += other.games
   @games_replayed += other.games_replayed

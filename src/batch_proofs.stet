@@ -141,13 +141,6 @@ proof fn game_is_written(
   require have_flags(bytes[flags_at..flags_at + 8 * steps], histories.bytes, starts, steps)
 
   claim has_game(bytes, count, lane, game, played)
-
-  moves = moves_in(played, game)
-  events = history.events_of(moves, moves.size)
-
-  prove every at in 0..events.size {
-    screen.has_lane(bytes.load_le64(flags_at + 8 * at), lane) == history.goes_on(events, at)
-  }
 }
 
 proof fn game_stays(
@@ -205,12 +198,6 @@ proof fn batch_holds(batch: Batch, played: Transcripts, by_size: [u32]) {
   claim batch.holds(played)
 
   count = batch.short_count
-  prove every number in 0..batch.group_starts.size {
-    every lane in 0..count_in(number, count) {
-      batch.has_in_lane(number, lane, played)
-        and batch.is_in_lane(by_size[first_in(number, count) + lane], number, lane)
-    }
-  }
 
   prove every at, game in by_size {
     (any position in batch.long_positions { position == game })

@@ -326,7 +326,6 @@ inline fn Desk.add_captures(
 
   // This takes one stone in each pass, since a loop for each move would often be mispredicted.
   while capturing != 0 {
-    invariant @differs_within(old self, first)
     invariant every k in 0..boards.lanes {
       (is_played[k] != 0 or (not has_bit(capturing, k) and @has_same_draft(old self, first + k)))
         and (is_played[k] != 1 or has_bit(capturing, k) == (taken[k] != 0))
@@ -362,8 +361,6 @@ inline fn Desk.add_captures(
           taken[k],
           at,
         )
-      } else {
-        prove @has_same_draft(before, first + other)
       }
     }
   }

@@ -196,9 +196,6 @@ proof fn starts_capturing(
       and taken == joined(low, high) {
     told = events_of(moves, made)
     prove told_before(moves, made, 0) == told + [Event { cell: moves[made], is_move: true }]
-    prove every at in 0..256 {
-      goes_on(told_before(moves, made, 0), at) == goes_on(told, at)
-    }
   }
 }
 

@@ -224,11 +224,6 @@ fn origins_of(drawn: Drawing, far: Point, turn: Turn, anchor: Point) -> Bitboard
   for row in 0..side {
     var word: u16 = 0
     for column in 0..side {
-      invariant every done in 0..side {
-        grid.has_bit(word, done)
-          == (done < column and is_origin(drawn, far, turn, anchor, row, done))
-      }
-
       top_left = Point { row: row - anchor.row, column: column - anchor.column }
       if row + far.row < side
           and column + far.column < side

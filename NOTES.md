@@ -12,6 +12,14 @@ SPEC.md is a short brief, so these were decided here.
   If a move outside captures one of the shape's stones first, the match is counted as "broken".
 - **Does "any orientation" include swapped colors?** Yes, since moves are reported in "the colors
   of the user's drawing". An option turns that off.
+- **Does "within seconds" cover a million long games?** It's taken to mean games like the generated
+  ones, of 30 to 90 moves. Games of about 250 moves take up to 45 s for a very common shape. Making
+  those fast would need wider lanes, and a new index format.
+- **Is an empty file a mistake?** No, it's records with no games. So an index that has been cut to
+  nothing gives "Searched 0 games" and exit code 0. The alternative is to refuse an empty input.
+- **Should `index` replace a file that isn't an index?** It does, unless that's its input. So
+  `cat games | shapes index - -o games` loses the records. The alternative is to refuse any `--out`
+  that has something else in it.
 
 ## Rules that must always hold
 1. The quick screening never discards a game that contains my pattern.
@@ -37,5 +45,6 @@ SPEC.md is a short brief, so these were decided here.
 - A seed gives the same games in every version of the program.
 - An index that an earlier version saved can still be searched, but an earlier version refuses a new
   one.
-- `index` refuses to save over the file that it's reading, even as standard input. It can't tell
-  where a pipe's bytes come from, and it replaces any other file.
+- `index` refuses to save over the file that it's reading, even as standard input.
+- A save that's interrupted leaves the old file as it was, and a hidden one beside it, which the
+  next save removes.

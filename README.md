@@ -90,8 +90,13 @@ Games are sorted by length and handled side by side, one in each lane of a vecto
    plays its game's history on that.
 
 A game with more than 248 moves and captured stones in all is screened and replayed by itself
-(scan.stet), which is much slower. An index from the first version of the program is still read, but
-takes as long as its records do. `shapes index OLD -o NEW` converts it.
+(scan.stet), which is much slower. A million games of about 250 moves take 1 s for
+examples/corner.txt, about 10 s for `XO`, and up to 45 s for `x.o/o.*`. An index from the first
+version of the program is still read, but takes as long as its records do.
+`shapes index OLD -o NEW` converts it.
+
+A batch with more than 131,072 matches to list is listed a few games at a time, on one core
+(listing.stet). So even a list of thousands of matches a game takes only about 120 MB.
 
 A million games take about these times on four cores with AVX-512, and two to three times as long
 with only AVX2. slow/load.sh times a longer list.
@@ -117,8 +122,9 @@ so it rules out a wrong answer but not a crash. Lemmas are in the files that end
   drawing is on the board after any move, in any position, orientation and permitted coloring, the
   game is kept for the replay at that place. That holds in a group, whether or not it's sieved, and
   for a long game (search_proofs.stet). It starts from the drawing and the moves as they were
-  parsed. Parsing them, reading an index back, and the replay itself are only tested. So is that the
-  screening rules anything out.
+  parsed. Parsing them, reading an index back, and the replay itself are only tested. So are that
+  the search goes through every batch, group and long game, that it replays all that was kept, and
+  that the screening rules anything out.
 - **The search looks at every place where the drawing fits, and at no other** (shape.stet). That the
   replay then finds just the appearances there, at the right move, is only tested.
 - **A symmetric drawing is looked for once at each place.** Two ways to lay it are searched as one
@@ -132,12 +138,17 @@ so it rules out a wrong answer but not a crash. Lemmas are in the files that end
 - **The reply's player and the winner are right as X or O, in the list and in the statistics.** A
   match is added to the one row that has its listed reply, under its listed winner (search.stet). In
   a group, a reply is proved to have the move number that it had in the game, which gives its
-  player. For a long game, that's only tested. So are handing each match its game's result, and
-  wording the report.
+  player. For a long game, that's only tested. So are handing each match its game's result, counting
+  it just once, the `all` row, the percentages and wording the report.
 - **No game is lost in a batch, and each stays with its own masks, history and result**
   (batch.stet). The history has just the moves and captures that the rules give.
 - **Moves follow the rules,** on one board or on boards side by side, and a batch is never made from
-  games in which a move is on top of a stone. That legal games are accepted is only tested.
+  games in which a move is on top of a stone. That legal games are accepted is only tested, and so
+  is the number of stones that a move on one board is said to capture.
+- **`index` never saves without first checking `--out`** (main.stet). That the check compares it
+  with the input, however that arrives, is only tested.
+- **No more than 131,072 lines of a list are built at once** (lines.stet). That a longer list is
+  still whole and in order is only tested, and slow/memory.sh measures the memory.
 
 ## What's tested or checked
 - The matches, their orientations, following moves and results, and each row of the statistics are

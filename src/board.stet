@@ -44,6 +44,12 @@ pub inline fn Board.is_free(self, cell: Cell) -> Bool {
   not has_bit(@rows[0][row_of(cell)] | @rows[1][row_of(cell)], column_of(cell))
 }
 
+// Puts a stone on a free cell, without capturing any.
+pub fn Board.set_up(edit self, color: Color, cell: Cell) {
+  @rows[Int(color)][row_of(cell)] |= bit(column_of(cell))
+  @columns[Int(color)][column_of(cell)] |= bit(row_of(cell))
+}
+
 // Puts a stone on a free cell, and returns how many stones it captured.
 pub inline fn Board.play(edit self, color: Color, cell: Cell) -> Int {
   // The only stone that a move adds is its own.

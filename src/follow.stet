@@ -1,5 +1,5 @@
 // Works out what was played after a sighting, in the orientation and colors of the drawing.
-part follow_proofs
+part follow_line, follow_proofs
 
 import ./board { Color, mover }
 import ./drawing { Drawing }
@@ -9,6 +9,7 @@ import ./scan { Capture, Sighting }
 import ./placement { Placement, Step, is_inside }
 import ./shape { Reading, Shape, Variant }
 import ./turn { Point, Turn }
+import ./variation { Move }
 
 pub table Player | symbol: Str {
   x              | "X"
@@ -22,14 +23,22 @@ pub data Reply { player: Player, row: Line, column: Line, move: Size, cell: Cell
 // The shape is broken if a move outside the drawing captures one of its stones before any reply.
 pub type Next = reply(Reply) | broken(move: Size) | nothing
 
-// A sighting, as the student reads it. A drawn game has no winner.
-pub data Match { sighting: Sighting, turn: Turn, x_color: Color, next: Next, winner: Player? }
+// A sighting, as the student reads it. A drawn game has no winner. `move` is the number of the
+// line's last move, or of the sighting's if there's no line.
+pub data Match {
+  sighting: Sighting,
+  move: Size,
+  turn: Turn,
+  x_color: Color,
+  next: Next,
+  winner: Player?,
+}
 
-// Returns the number of the move that came next, or else of the one that made the shape.
+// Returns the number of the move that came next, or else the match's own.
 pub inline fn Match.last_move(self) -> Size {
   match @next {
     :reply(Reply { move, .. }) | :broken(move) => move
-    :nothing => @sighting.move
+    :nothing => @move
   }
 }
 
@@ -251,15 +260,22 @@ pub type Sequel = played(move: Size, cell: Cell) | captured(move: Size) | nothin
 
 pub fn Places.sequel_of(self, sighting: Sighting, moves: [Cell], captures: [Capture]) -> Sequel {
   place = place_of(sighting.variant, sighting.origin)
-  var made = sighting.move
-  while made < moves.size and @spot_at(place, moves[made]).role is :outside { made += 1 }
+  sequel_after(sighting.move, moves, captures, cell => @spot_at(place, cell).role)
+}
+
+inline fn sequel_after(
+  start: Size,
+  moves: [Cell],
+  captures: [Capture],
+  role_of: fn(Cell) -> Role,
+) -> Sequel {
+  var made = start
+  while made < moves.size and role_of(moves[made]) is :outside { made += 1 }
 
   // The moves so far were outside the drawing, so only a capture can have changed it.
   for capture in captures {
     if capture.move > made { break }
-    if capture.move > sighting.move and @spot_at(place, capture.cell).role is :stone {
-      return :captured(capture.move)
-    }
+    if capture.move > start and role_of(capture.cell) is :stone { return :captured(capture.move) }
   }
 
   if moves.get(made) is some(cell) { :played(made + 1, cell) } else { :nothing }
@@ -272,7 +288,9 @@ pub inline fn Places.match_for(
   outcome: Outcome,
 ) -> Match {
   spec listed_at = place_of(sighting.variant, sighting.origin)
-  claim result.sighting == sighting and result.x_color == @usual(listed_at).x_color
+  claim result.sighting == sighting
+    and result.move == sighting.move
+    and result.x_color == @usual(listed_at).x_color
   claim is_winner(result.winner, outcome, result.x_color)
   claim match sequel {
     :played(move, cell) => {
@@ -290,11 +308,29 @@ pub inline fn Places.match_for(
   }
 
   place = place_of(sighting.variant, sighting.origin)
-  usual = @usual_spot(place)
+  read_match(
+    sighting,
+    sighting.move,
+    sequel,
+    outcome,
+    @usual_spot(place),
+    cell => @spot_at(place, cell),
+  )
+}
+
+// `usual` is how the match is read if it has no reply.
+inline fn read_match(
+  sighting: Sighting,
+  start: Size,
+  sequel: Sequel,
+  outcome: Outcome,
+  usual: Spot,
+  spot_of: fn(Cell) -> Spot,
+) -> Match {
   var turn = usual.turn
   next: Next = match sequel {
     :played(move, cell) => {
-      spot = @spot_at(place, cell)
+      spot = spot_of(cell)
       turn = spot.turn
       (row, column) = (row_of(spot.cell), column_of(spot.cell))
       :reply(Reply { player: player_of(mover(move - 1), usual.x_color), row, column, move, cell })
@@ -303,7 +339,14 @@ pub inline fn Places.match_for(
     :nothing => :nothing
   }
 
-  Match { sighting, turn, x_color: usual.x_color, next, winner: winner_of(outcome, usual.x_color) }
+  Match {
+    sighting,
+    move: start,
+    turn,
+    x_color: usual.x_color,
+    next,
+    winner: winner_of(outcome, usual.x_color),
+  }
 }
 
 // Black makes moves 1, 3, 5 and so on.

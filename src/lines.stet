@@ -85,7 +85,7 @@ inline fn put(edit line: [u8], at: Size, text: Word) -> Size {
 // The line has to be all spaces. Returns its size.
 inline fn write_line(found: Match, corner: Cell, edit line: [u8]) -> Size {
   origin = found.sighting.origin
-  _ = put(edit line, move_at, move_numbers[found.sighting.move])
+  _ = put(edit line, move_at, move_numbers[found.move])
   var at = put(edit line, place_at, cell_names[origin])
   at = put(edit line, at, dash)
   _ = put(edit line, at, cell_names[origin + corner])

@@ -33,7 +33,7 @@ pub fn match_line(wanted: Shape, game_number: Int, found: Match) -> Text {
 
   match_row([
     "{game_number}",
-    "{found.sighting.move}",
+    "{found.move}",
     "{grid.name(origin)}-{grid.name(last)}",
     found.turn.label,
     if found.x_color is :black { "Black" } else { "White" },

@@ -31,8 +31,7 @@ inline fn Tally.count(edit self, x_won: Bool, o_won: Bool, is_at_once: Bool) {
 
 // It has one more match than before if `is_counted`, and is otherwise the same.
 spec fn Tally.has_gained(self, before: Tally, found: Match, is_counted: Bool) -> Bool {
-  is_at_once =
-    found.next is :reply(Reply { move, .. }) | :broken(move) and move == found.sighting.move + 1
+  is_at_once = found.next is :reply(Reply { move, .. }) | :broken(move) and move == found.move + 1
   @x_wins == before.x_wins + Int(is_counted and found.winner is some(:x))
     and @o_wins == before.o_wins + Int(is_counted and found.winner is some(:o))
     and @draws == before.draws + Int(is_counted and found.winner is none)
@@ -122,7 +121,7 @@ fn Totals.count(edit self, found: Match) {
     :nothing => (unanswered_slot, 0)
   }
 
-  @tallies[slot].count(found.winner == :x, found.winner == :o, next_move == found.sighting.move + 1)
+  @tallies[slot].count(found.winner == :x, found.winner == :o, next_move == found.move + 1)
 }
 
 // This counts a hit just as `count` would its match, but with no branch to mispredict.

@@ -106,7 +106,7 @@ fn made_symmetric(edit rng: random.Rng, rows: [List<u8>]) -> List<List<u8>> {
 
 fn as_plain(found: Match) -> PlainMatch {
   PlainMatch {
-    move: found.sighting.move,
+    move: found.move,
     origin: found.sighting.origin,
     x_stone: if found.x_color is :black { 'B' } else { 'W' },
     next: match found.next {
@@ -145,7 +145,7 @@ fn expect_plain_findings(rows: [List<u8>], edges: Str, may_swap: Bool, played: T
   }
 
   expect all.size > 0 and listed.size == all.size
-  expect listed.map(it => (it.0, it.1.sighting.move)).is_sorted()
+  expect listed.map(it => (it.0, it.1.move)).is_sorted()
   expect totals.games == played.size() and totals.games_matched == games_matched
   expect totals.overall() == plain_tally(all)
   expect totals.broken() == plain_tally(all.filter(it => it.next is :broken(_)))

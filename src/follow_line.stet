@@ -1,0 +1,158 @@
+// Follows a line of play on from a sighting.
+//
+// A symmetric drawing can be read in several ways at one place. Each move of the line leaves only
+// the ways that put it on the cell that was named.
+part of follow
+
+// A move of a line, and the cell that the statistics count it at.
+pub data Stage { move: Move, counted_at: Cell }
+
+// Returns the ways to read a place before any line. X has the same color in them all.
+fn ways_at(variant: Variant, origin: Cell) -> List<Reading> {
+  var ways = variant.readings.filter(reading => has_origin(reading.origins, origin))
+  swaps_colors = ways[0].swaps_colors
+  ways.retain(way => way.swaps_colors == swaps_colors)
+  ways
+}
+
+// Returns the cell of the board that a cell of the drawing lies on, unless it hangs off.
+inline fn on_board(way: Reading, origin: Cell, cell: Cell) -> Cell? {
+  offset = from_origin(way, Point { row: row_of(cell), column: column_of(cell) })
+  row = try Line.of(row_of(origin) + offset.row)
+  column = try Line.of(column_of(origin) + offset.column)
+  grid.cell_at(row, column)
+}
+
+inline fn spot_among(drawn: Drawing, ways: [Reading], origin: Cell, cell: Cell) -> Spot {
+  spot_for(drawn, ways, Point {
+    row: row_of(cell) - row_of(origin),
+    column: column_of(cell) - column_of(origin),
+  })
+}
+
+// A place, and the ways to read it that some game may have left after part of a line.
+data Branch { origin: Cell, ways: List<Reading> }
+
+// Returns the cells of the board that a cell of the drawing may lie on, in order.
+fn Branch.cells_under(self, cell: Cell) -> List<Cell> {
+  var cells = @ways.filter_map(way => on_board(way, @origin, cell))
+  cells.sort()
+  cells.dedup()
+  cells
+}
+
+fn Branch.after(self, drawn: Drawing, stage: Stage) -> List<Branch> {
+  @cells_under(stage.move.cell)
+    .filter(cell => spot_among(drawn, @ways, @origin, cell).cell == stage.counted_at)
+    .map(cell => Branch {
+      origin: @origin,
+      ways: @ways.filter(way => on_board(way, @origin, stage.move.cell) == cell),
+    })
+}
+
+fn first_branches(wanted: Shape) -> List<Branch> {
+  var branches = List<Branch>()
+  for variant in wanted.variants {
+    grid.each_cell(variant.origins, origin => {
+      branches.push(Branch { origin, ways: ways_at(variant, origin) })
+    })
+  }
+
+  branches
+}
+
+// Returns the first of the cells that are always counted together with this one. It isn't enough
+// that they are at some places, as when a drawing of one edge lies in a corner.
+fn first_alike(drawn: Drawing, branches: [Branch], named: Cell) -> Cell {
+  for cell in 0..named {
+    if column_of(cell) < drawn.width
+        and branches.all(branch => branch.cells_under(cell) == branch.cells_under(named)) {
+      return cell
+    }
+  }
+
+  named
+}
+
+pub fn stages_of(wanted: Shape, line: [Move]) -> List<Stage> {
+  if line.is_empty() { return [] }
+
+  var stages = List<Stage>(), branches = first_branches(wanted), named = Set<Cell>()
+  for move in line {
+    // All the ways that are left agree on a cell that was named before.
+    if named.has(move.cell) {
+      stages.push(Stage { move, counted_at: move.cell })
+      continue
+    }
+
+    stage = Stage { move, counted_at: first_alike(wanted.drawing, branches, move.cell) }
+    branches = branches.flat_map(branch => branch.after(wanted.drawing, stage))
+    named.add(move.cell)
+    stages.push(stage)
+  }
+
+  stages
+}
+
+// Says whether the statistics would count a game's move, at this spot, in the stage's row.
+pub inline fn Stage.counts(self, move: Size, spot: Spot) -> Bool {
+  spot.cell == @counted_at and player_of(mover(move - 1), spot.x_color) == @move.player
+}
+
+// A game, with the stones that its moves captured, in order.
+pub data Played { moves: [Cell], captures: [Capture], outcome: Outcome }
+
+// Returns none unless the game goes on to play the whole line.
+pub fn Places.match_after(
+  self,
+  wanted: Shape,
+  stages: [Stage],
+  sighting: Sighting,
+  game: Played,
+) -> Match? {
+  drawn = wanted.drawing
+  origin = sighting.origin
+  place = place_of(sighting.variant, origin)
+  var ways = ways_at(wanted.variants[sighting.variant], origin), made = sighting.move
+  for done, stage in stages {
+    :played(move, cell) =
+      @sequel_among(drawn, ways, place, stages[..done], made, game) else return none
+    if not stage.counts(move, spot_among(drawn, ways, origin, cell)) { return none }
+    ways.retain(way => on_board(way, origin, stage.move.cell) == cell)
+    made = move
+  }
+
+  sequel = @sequel_among(drawn, ways, place, stages, made, game)
+  usual = Spot { ..@usual_spot(place), turn: ways[0].turn }
+  read_match(
+    sighting,
+    made,
+    sequel,
+    game.outcome,
+    usual,
+    cell => spot_among(drawn, ways, origin, cell),
+  )
+}
+
+// Finds what came after a game's first `made` moves, which played the stages that are `done`.
+inline fn Places.sequel_among(
+  self,
+  drawn: Drawing,
+  ways: [Reading],
+  place: Place,
+  done: [Stage],
+  made: Size,
+  game: Played,
+) -> Sequel {
+  later = game.captures[game.captures.partition_point(capture => capture.move <= made)..]
+  sequel_after(made, game.moves, later, cell => {
+    // Most cells are outside however the place is read, and the table is quick to say so.
+    if @spot_at(place, cell).role is :outside { return :outside }
+    spot = spot_among(drawn, ways, origin_of(place), cell)
+    if spot.role is :open and done.any(stage => stage.move.cell == spot.cell) {
+      :stone
+    } else {
+      spot.role
+    }
+  })
+}

@@ -10,6 +10,7 @@ import ./history
 import ./plan { Plan, Plane, elsewhere, transposed }
 import ./rows { Lane, Row, lanes, look_up, zeros }
 import ./rules
+import ./scan { Capture, Sighting }
 import ./screen { Band, Kept, band_size, has_lane }
 import ./shape { Shape }
 
@@ -95,6 +96,23 @@ pub inline fn Events.unpack(edit self, group: Group) {
   @moves[group.steps] = zeros
 }
 
+// Replaces what's in the lists with one game's moves and captures.
+pub fn Events.copy_game(self, lane: Lane, edit moves: List<Cell>, edit captures: List<Capture>) {
+  moves.clear()
+  captures.clear()
+  var event = 0
+  while @kinds[event][lane] != past_the_end {
+    cell = @cells[event][lane]
+    if @kinds[event][lane] == a_move {
+      moves.push(cell)
+    } else {
+      captures.push(Capture { move: moves.size, cell })
+    }
+
+    event += 1
+  }
+}
+
 // A match, and the event that came after it. `spot` is that event's cell in the drawing.
 pub data Hit {
   lane: u8 where it < lanes,
@@ -127,6 +145,10 @@ pub spec fn Hit.is_among(self, events: Events) -> Bool {
       and @next_move == events.moves[event][@lane]
       and @next_cell == events.cells[event][@lane]
   }
+}
+
+pub inline fn Hit.sighting(self) -> Sighting {
+  Sighting { move: @move, variant: follow.variant_of(@place), origin: follow.origin_of(@place) }
 }
 
 pub fn Hit.sequel(self) -> Sequel {

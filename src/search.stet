@@ -2,7 +2,7 @@
 part search_proofs
 
 import ./batch { Batch, Group }
-import ./follow { Match, Places, Player, Reply }
+import ./follow { Match, Places, Played, Player, Reply, Stage }
 import ./games { Outcome }
 import ./grid { Cell, Line, cell_count, side }
 import ./placement { Placement }
@@ -10,12 +10,13 @@ import ./plan { Plan }
 import ./replay { Hit, Replayer }
 import ./rows { Lane, lanes }
 import ./rules
-import ./scan { Candidate, Sighting }
+import ./scan { Candidate, Capture, Sighting }
 import ./screen { Band, Kept, band_size, has_lane, most_bands }
 import ./shape { Shape }
 import ./sieve { Sieve, Times }
 import ./transcripts { Transcripts, moves_in }
 import ./history
+import ./variation { Move }
 
 // `at_once` counts the matches that were answered or broken by the very next move.
 pub data Tally { x_wins: Int = 0, o_wins: Int = 0, draws: Int = 0, at_once: Int = 0 }
@@ -56,10 +57,13 @@ fn Tally.add(edit self, other: Tally) {
 const unanswered_slot = 2 * cell_count
 const broken_slot = unanswered_slot + 1
 
+// The tallies leave out the matches that a line drops. A game is dropped if all its matches are.
 pub type Totals {
   pub readonly games: Int = 0,
   pub readonly games_replayed: Int = 0,
   pub readonly games_matched: Int = 0,
+  pub readonly games_dropped: Int = 0,
+  pub readonly matches_dropped: Int = 0,
   tallies: List<Tally> = List.filled(broken_slot + 1, Tally {}),
 }
   claim @tallies.size == broken_slot + 1
@@ -88,10 +92,14 @@ pub fn Totals.add(edit self, other: Totals) {
   claim @games == old @games + other.games
     and @games_replayed == old @games_replayed + other.games_replayed
     and @games_matched == old @games_matched + other.games_matched
+    and @games_dropped == old @games_dropped + other.games_dropped
+    and @matches_dropped == old @matches_dropped + other.matches_dropped
 
   @games += other.games
   @games_replayed += other.games_replayed
   @games_matched += other.games_matched
+  @games_dropped += other.games_dropped
+  @matches_dropped += other.matches_dropped
   for slot, tally in other.tallies { @tallies[slot].add(tally) }
 }
 
@@ -154,16 +162,28 @@ pub fn hit_is_counted_as_listed(
 // Each listed match comes after its game's position in the batch.
 pub data Findings { totals: Totals, listed: List<(Size, Match)> }
 
-// A shape, with all that's worked out about it before a search.
-pub type Query { wanted: Shape, places: Places, plan: Plan, bands: List<Band>, sieve: Sieve }
+// A shape and any line to follow, with all that's worked out about them before a search.
+pub type Query {
+  wanted: Shape,
+  stages: List<Stage>,
+  places: Places,
+  plan: Plan,
+  bands: List<Band>,
+  sieve: Sieve,
+}
   claim @places.are_for(@wanted) and @sieve.is_for(@wanted, @bands)
   claim screen.are_bands(@bands, @wanted) and every band in @bands { band.is_of(@wanted) }
 
-pub fn Query.new(take wanted: Shape, sieving: sieve.Policy = :when_it_pays) -> Query {
+pub fn Query.new(
+  take wanted: Shape,
+  sieving: sieve.Policy = :when_it_pays,
+  line: [Move] = [],
+) -> Query {
   claim result.wanted == old wanted
 
   bands = screen.bands_of(wanted)
   Query {
+    stages: follow.stages_of(wanted, line),
     places: Places(wanted),
     plan: Plan(wanted),
     sieve: Sieve(wanted, bands, sieving),
@@ -176,15 +196,21 @@ pub fn Query.new(take wanted: Shape, sieving: sieve.Policy = :when_it_pays) -> Q
 pub fn Query.search(self, batch: Batch, most_listed: Int) -> Findings {
   claim result.listed.size <= most_listed
 
-  var totals = Totals { games: batch.size() }, hits = List<GameHit>()
-  @search_groups(batch, most_listed, edit totals, edit hits)
-  keep_first(edit hits, most_listed)
-  listed = hits.map(it => (Size(it.game), @match_for(it)))
-  var findings = Findings { totals, listed }
+  var findings = Findings { totals: Totals { games: batch.size() }, listed: [] }
+  if @stages.is_empty() {
+    var hits = List<GameHit>()
+    @search_groups(batch, most_listed, edit findings.totals, edit hits)
+    keep_first(edit hits, most_listed)
+    findings.listed = hits.map(it => (Size(it.game), @match_for(it)))
+  } else {
+    @follow_groups(batch, most_listed, edit findings)
+    findings.keep_first(most_listed)
+  }
 
   // The long games are in order among themselves.
+  from_groups = findings.listed.size
   for at, game in batch.long_positions {
-    is_listing = findings.listed.size - hits.size < most_listed
+    is_listing = findings.listed.size - from_groups < most_listed
     @search_game(batch.long_games, at, game, is_listing, edit findings)
   }
 
@@ -194,6 +220,17 @@ pub fn Query.search(self, batch: Batch, most_listed: Int) -> Findings {
   }
 
   findings
+}
+
+// Puts the matches in order, and drops those that won't be listed. Those that finish a line at the
+// same move stay as they would be without it.
+fn Findings.keep_first(edit self, most_listed: Int) {
+  claim @listed.size <= most_listed
+
+  @listed.sort_by(
+    ((game, it)) => (game, it.move, it.sighting.move, it.sighting.variant, it.sighting.origin)
+  )
+  @listed.truncate(most_listed)
 }
 
 data GameHit { game: u32, outcome: u8, hit: Hit }
@@ -207,10 +244,7 @@ fn keep_first(edit hits: List<GameHit>, most_listed: Int) {
 }
 
 inline fn Query.match_for(self, found: GameHit) -> Match {
-  hit = found.hit
-  (variant, origin) = (follow.variant_of(hit.place), follow.origin_of(hit.place))
-  sighting = Sighting { move: hit.move, variant, origin }
-  @places.match_for(sighting, hit.sequel(), Outcome.all[found.outcome])
+  @places.match_for(found.hit.sighting(), found.hit.sequel(), Outcome.all[found.outcome])
 }
 
 simd fn Query.search_groups(
@@ -246,6 +280,56 @@ simd fn Query.search_groups(
 
     totals.games_replayed += passed.count_ones()
     totals.games_matched += matched.count_ones()
+  }
+}
+
+// Finds the same hits as `search_groups`, and follows the line from those that it starts with.
+simd fn Query.follow_groups(self, batch: Batch, most_listed: Int, edit findings: Findings) {
+  var layers: screen.Layers = [0; 4 * cell_count], kept = [[u64(0); band_size]; most_bands]
+  var events = replay.Events.new(), replayer = Replayer.new(), times = Times.new()
+  var moves = List.filled(lanes, List<Cell>()), captures = List.filled(lanes, List<Capture>())
+  first_stage = @stages[0]
+  for number in 0..batch.group_count() {
+    group = batch.group(number)
+    passed = @sift(group, edit layers, edit times, edit events, edit kept)
+    if passed == 0 { continue }
+    outcomes = group.outcomes()
+    var matched: u64 = 0, copied: u64 = 0, followed: u64 = 0
+    replayer.run(proof_only(@wanted), @plan, @places, events, @bands, kept, hit => {
+      game_bit = u64(1) << hit.lane
+      matched |= game_bit
+      after_line: Match? = if hit.is_answered() and first_stage.counts(hit.next_move, hit.spot) {
+        lane = hit.lane
+        if copied & game_bit == 0 {
+          events.copy_game(lane, edit moves[lane], edit captures[lane])
+        }
+
+        copied |= game_bit
+        outcome = Outcome.all[outcomes[lane]]
+        game = Played { moves: moves[lane], captures: captures[lane], outcome }
+        @places.match_after(@wanted, @stages, hit.sighting(), game)
+      } else {
+        none
+      }
+
+      if after_line is not none { followed |= game_bit }
+      findings.add(group.position(hit.lane), after_line, most_listed > 0)
+    })
+
+    if findings.listed.size / 2 > max(most_listed, 1024) { findings.keep_first(most_listed) }
+    findings.totals.games_replayed += passed.count_ones()
+    findings.totals.games_matched += matched.count_ones()
+    findings.totals.games_dropped += (matched & ~followed).count_ones()
+  }
+}
+
+// Counts a match, which is none if the line dropped it.
+inline fn Findings.add(edit self, game: Size, found: Match?, is_listing: Bool) {
+  if found is some(it) {
+    @totals.count(it)
+    if is_listing { @listed.push((game, it)) }
+  } else {
+    @totals.matches_dropped += 1
   }
 }
 
@@ -307,11 +391,18 @@ fn Query.search_game(
   moves = among.moves_of(game)
   scan.replay(@wanted, moves, edit candidates, edit events)
   findings.totals.games_replayed += 1
-  if not events.sightings.is_empty() { findings.totals.games_matched += 1 }
-  for sighting in events.sightings {
-    sequel = @places.sequel_of(sighting, moves, events.captures)
-    found = @places.match_for(sighting, sequel, among.outcomes[game])
-    findings.totals.count(found)
-    if is_listing { findings.listed.push((position, found)) }
+  if events.sightings.is_empty() { return }
+  findings.totals.games_matched += 1
+  if @stages.is_empty() {
+    for sighting in events.sightings {
+      sequel = @places.sequel_of(sighting, moves, events.captures)
+      findings.add(position, @places.match_for(sighting, sequel, among.outcomes[game]), is_listing)
+    }
+  } else {
+    played = Played { moves, captures: events.captures, outcome: among.outcomes[game] }
+    var followed = events.sightings.map(it => @places.match_after(@wanted, @stages, it, played))
+    followed.sort_by_int(found => found?.move else 0)
+    for found in followed { findings.add(position, found, is_listing) }
+    if followed.all(found => found is none) { findings.totals.games_dropped += 1 }
   }
 }

@@ -6,12 +6,17 @@ import ./records
 import ./transcripts { Transcripts }
 
 // Every search here is also made with the sieve on for all groups, and with it off.
-fn search_for(drawn: Str, played: Transcripts, may_swap: Bool = true) -> Findings {
+fn search_for(
+  drawn: Str,
+  played: Transcripts,
+  may_swap: Bool = true,
+  line: [Move] = [],
+) -> Findings {
   packed = batch.pack(played) else panic("the games are legal")
   wanted = Shape(drawing.parse(drawn), may_swap)
-  findings = Query(wanted).search(packed, Int.max_value())
+  findings = Query(wanted, line: line).search(packed, Int.max_value())
   for sieving in [sieve.Policy.always, :off] {
-    expect Query(wanted, sieving).search(packed, Int.max_value()) == findings
+    expect Query(wanted, sieving, line).search(packed, Int.max_value()) == findings
   }
 
   findings
@@ -326,4 +331,72 @@ test "a short list has the first matches, wherever the long games are" {
   for most in [0, 1, 2, all.size / 2, all.size - 1, all.size + 1] {
     expect query.search(packed, most).listed == all.first_items(most)
   }
+}
+
+// Games that keep to a few cells, so that lines go on through captures, and perhaps a long one.
+fn fighting_games(edit rng: random.Rng) -> Transcripts {
+  var originals = List.filled_by(3, _ => if rng.chance(0.6) {
+    model.crowded_game(rng.bytes(rng.below(60)), u8(rng.below(4)))
+  } else {
+    model.any_game(edit rng, 0)
+  })
+
+  if rng.chance(0.1) { return with_echoes(edit rng, originals, 70) }
+  if rng.chance(0.2) { originals[0] = model.long_game(edit rng) }
+  with_echoes(edit rng, originals, 6)
+}
+
+fn reply_in(found: Match) -> Move? {
+  :reply(it) = found.next else return none
+  Move { player: it.player, cell: grid.cell_at(it.row, it.column) }
+}
+
+test "adding a row's move to a line keeps exactly that row's matches" (seed: u64, may_swap: Bool) {
+  set_time_limit(120s)
+  var rng = random.new(seed), line = List<Move>()
+  played = fighting_games(edit rng)
+  var (rows, edges) = cut_drawing(edit rng, played.moves_of(0))
+  if rng.chance(0.5) { rows = made_symmetric(edit rng, rows) }
+  wanted = Shape(drawing.parse(drawing_text(rows, edges)), may_swap)
+  packed = batch.pack(played) else panic("the games are legal")
+  var before = Query(wanted).search(packed, Int.max_value())
+  all_found = before.listed.size
+  for _ in 0..4 {
+    move = rng.choice(before.listed.filter_map(it => reply_in(it.1))) else break
+    line.push(move)
+    query = Query(wanted, line: line)
+    after = query.search(packed, Int.max_value())
+    in_row = before.listed.filter(it => reply_in(it.1) == move)
+    expect after.listed.size == in_row.size
+    expect Set.of(after.listed.map(it => (it.0, it.1.sighting, it.1.move)))
+      == Set.of(in_row.map(it => (it.0, it.1.sighting, it.1.last_move())))
+    expect after.totals.matches_dropped == all_found - in_row.size
+
+    // Only `at once` differs, since it now counts from the new move.
+    row = before.totals.after(move.player, grid.row_of(move.cell), grid.column_of(move.cell))
+    expect Tally { ..after.totals.overall(), at_once: row.at_once } == row
+
+    // The order is the same in lanes as game by game, and in a short list.
+    expect after == query.search_singly(played)
+    expect query.search(packed, 3) == Findings { ..after, listed: copy after.listed.first_items(3) }
+    before = after
+  }
+}
+
+test "a line's matches are listed by its last move, and then as they are without it" {
+  var rng = random.new(3), played = generator.generate(1, 0, 100)
+  played.add(:drawn, model.long_game(edit rng))
+  packed = batch.pack(played) else panic("the games are legal")
+  wanted = Shape(drawing.parse("x.o/ox*"), true)
+  line = variation.parse("X b1")
+  expected = Query(wanted)
+    .search(packed, Int.max_value()).listed
+    .filter(it => reply_in(it.1) == line[0])
+    .sorted_by(it => (it.0, it.1.last_move()))
+    .map(it => (it.0, it.1.sighting))
+  expect expected.size > 2500
+
+  most = each(1, 1100, expected.size - 1, expected.size + 1)
+  listed = Query(wanted, line: line).search(packed, most).listed
+  expect listed.map(it => (it.0, it.1.sighting)) == expected.first_items(most)
 }

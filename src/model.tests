@@ -77,7 +77,10 @@ data Placement { cells: List<Int>, x_stone: u8, orientation: Int }
 type Asked = List<(Int, u8, u8)>
 
 // Every place where a drawing could be, with the ways to lay it there.
-pub type PlainSearch { width: Int, places: Map<Asked, List<Placement>> }
+pub type PlainSearch { width: Int, places: Map<Asked, List<Placement>>, line: List<PlainMove> = [] }
+
+// A move of a line. It names the symbol `at`, which is always counted together with those `alike`.
+data PlainMove { player: u8, at: Int, alike: List<Int> }
 
 // Tries the drawing at every offset, on the board in each of its orientations. `edges` has the
 // first letters of the sides that lie on an edge.
@@ -98,6 +101,29 @@ pub fn PlainSearch.new(rows: [List<u8>], edges: Str, may_swap: Bool) -> PlainSea
   PlainSearch { width: rows[0].size, places }
 }
 
+// Two symbols are alike if, however the drawing is laid, it can also be
+// laid with one where the other was, and with the line's earlier moves left where they are.
+pub fn PlainSearch.alike(self, at: Int) -> List<Int> {
+  all_ways = @places.values()
+  var alike = List<Int>()
+  for other in 0..all_ways[0][0].cells.size {
+    is_alike = all_ways.all(ways => ways.all(way => ways.any(image => {
+      image.x_stone == way.x_stone
+        and image.cells[other] == way.cells[at]
+        and @line.all(move => image.cells[move.at] == way.cells[move.at])
+    })))
+
+    if is_alike { alike.push(other) }
+  }
+
+  alike
+}
+
+// Adds a move to the line.
+pub fn PlainSearch.then(edit self, player: u8, at: Int) {
+  @line.push(PlainMove { player, at, alike: @alike(at) })
+}
+
 // Looks at every place after every move. Each match comes with the orientations that it may be
 // listed in, since a symmetric drawing has several. `result` is B, W or D.
 pub fn PlainSearch.matches(self, result: u8, moves: [u8]) -> List<(PlainMatch, List<Text>)> {
@@ -110,10 +136,21 @@ pub fn PlainSearch.matches(self, result: u8, moves: [u8]) -> List<(PlainMatch, L
 
   var found = List<(PlainMatch, List<Text>)>()
   for asked, all_ways in @places {
-    move = positions.find_where(position => shows(position, asked)) else continue
+    seen = positions.find_where(position => shows(position, asked)) else continue
     x_stone: u8 = if all_ways.any(way => way.x_stone == 'B') { 'B' } else { 'W' }
     var ways = all_ways.filter(way => way.x_stone == x_stone)
-    next = next_after(move, asked, ways, @width, moves, positions)
+    var stones = asked.filter(it => it.2 != '.').map(it => it.0)
+    var move = seen, next = next_after(seen, stones, ways, @width, moves, positions), followed = 0
+    for step in @line {
+      :reply(player, row, column, number) = next else break
+      if player != step.player or not step.alike.has(row * @width + column) { break }
+      ways.retain(way => way.cells[step.at] == moves[number - 1])
+      stones.push(moves[number - 1])
+      (move, followed) = (number, followed + 1)
+      next = next_after(move, stones, ways, @width, moves, positions)
+    }
+
+    if followed < @line.size { continue }
     if next is :reply(_, row, column, number) {
       ways.retain(way => way.cells[row * @width + column] == moves[number - 1])
     }
@@ -141,7 +178,7 @@ fn shows(position: [u8], asked: Asked) -> Bool {
 
 fn next_after(
   start: Int,
-  asked: Asked,
+  stones: [Int],
   ways: [Placement],
   width: Int,
   moves: [u8],
@@ -153,7 +190,9 @@ fn next_after(
       return :reply(if is_x { 'X' } else { 'O' }, at / width, at % width, made + 1)
     }
 
-    if not shows(positions[made + 1], asked) { return :broken(made + 1) }
+    if stones.any(cell => positions[made + 1][cell] != positions[made][cell]) {
+      return :broken(made + 1)
+    }
   }
 
   :nothing

@@ -136,8 +136,14 @@ fn plain_tally(matches: [PlainMatch]) -> Tally {
 
 // Compares each game's matches, and every row of the statistics, with the plain search's.
 fn expect_plain_findings(rows: [List<u8>], edges: Str, may_swap: Bool, played: Transcripts) {
-  plain = PlainSearch(rows, edges, may_swap)
-  Findings { totals, listed } = search_for(drawing_text(rows, edges), played, may_swap)
+  findings = search_for(drawing_text(rows, edges), played, may_swap)
+  expect findings.listed.size > 0
+  expect findings.totals.matches_dropped == 0 and findings.totals.games_dropped == 0
+  expect_agreement(PlainSearch(rows, edges, may_swap), findings, played)
+}
+
+fn expect_agreement(plain: PlainSearch, findings: Findings, played: Transcripts) {
+  Findings { totals, listed } = findings
   var all = List<PlainMatch>(), games_matched = 0
   for game, outcome in played.outcomes {
     expected = plain.matches(outcome.letter[0], played.moves_of(game))
@@ -149,9 +155,10 @@ fn expect_plain_findings(rows: [List<u8>], edges: Str, may_swap: Bool, played: T
     games_matched += Int(not expected.is_empty())
   }
 
-  expect all.size > 0 and listed.size == all.size
+  expect listed.size == all.size
   expect listed.map(it => (it.0, it.1.move)).is_sorted()
-  expect totals.games == played.size() and totals.games_matched == games_matched
+  expect totals.games == played.size()
+  expect totals.games_matched - totals.games_dropped == games_matched
   expect totals.overall() == plain_tally(all)
   expect totals.broken() == plain_tally(all.filter(it => it.next is :broken(_)))
   expect totals.unanswered() == plain_tally(all.filter(it => it.next is :nothing))
@@ -399,4 +406,51 @@ test "a line's matches are listed by its last move, and then as they are without
   most = each(1, 1100, expected.size - 1, expected.size + 1)
   listed = Query(wanted, line: line).search(packed, most).listed
   expect listed.map(it => (it.0, it.1.sighting)) == expected.first_items(most)
+}
+
+// Follows replies that were played, and often names another cell for them, which may mirror theirs.
+fn follow_with_plain(
+  edit rng: random.Rng,
+  rows: [List<u8>],
+  edges: Str,
+  may_swap: Bool,
+  played: Transcripts,
+) {
+  wanted = Shape(drawing.parse(drawing_text(rows, edges)), may_swap)
+  packed = batch.pack(played) else panic("the games are legal")
+  without_line = Query(wanted).search(packed, Int.max_value())
+  var plain = PlainSearch(rows, edges, may_swap), line = List<Move>(), findings = copy without_line
+  for _ in 0..4 {
+    reply = rng.choice(findings.listed.filter_map(it => reply_in(it.1))) else break
+    width = rows[0].size
+    alike = plain.alike(grid.row_of(reply.cell) * width + grid.column_of(reply.cell))
+    at = if rng.chance(0.1) { rng.below(rows.size * width) } else { alike[rng.below(alike.size)] }
+    plain.then(reply.player.symbol[0], at)
+    line.push(Move { player: reply.player, cell: grid.cell_at(at / width, at % width) })
+    findings = Query(wanted, sieve.Policy.all[rng.below(3)], line).search(packed, Int.max_value())
+    expect_agreement(plain, findings, played)
+    expect findings.totals.games_replayed == without_line.totals.games_replayed
+    expect findings.totals.games_matched == without_line.totals.games_matched
+    expect findings.totals.matches_dropped + findings.listed.size == without_line.listed.size
+  }
+}
+
+test "it follows a line just as the plain search does" (seed: u64, may_swap: Bool) {
+  set_time_limit(120s)
+  var rng = random.new(seed)
+  played = fighting_games(edit rng)
+  var (rows, edges) = cut_drawing(edit rng, played.moves_of(0), (4, 4))
+  if rng.chance(0.5) { rows = made_symmetric(edit rng, rows) }
+  follow_with_plain(edit rng, rows, edges, may_swap, played)
+}
+
+test "it follows lines from very symmetric drawings just as the plain search does" {
+  set_time_limit(120s)
+  var rng = random.new(each(1..4))
+  rows = each("???/?X?/???", "X?/??", "?X?/???", "*??/???", "?XO?", "XO?/OX?/???", "../..")
+    .split('/')
+    .map(row => copy row.bytes)
+  originals = List.filled_by(12, _ => model.crowded_game(rng.bytes(40), u8(rng.below(4))))
+  played = with_echoes(edit rng, originals, 20)
+  follow_with_plain(edit rng, rows, each("", "t", "b", "tl"), true, played)
 }

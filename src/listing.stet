@@ -10,6 +10,7 @@ import ./search { Findings, Query, Totals }
 import ./shape { Shape }
 import ./source { Source }
 import ./transcripts { Transcripts }
+import ./variation { Move }
 
 // How many more matches may be listed. A core asks as it starts on a batch, so that it doesn't
 // collect matches that won't be printed.
@@ -95,17 +96,17 @@ fn Listing.print(edit self, text: [u8]) {
   @held.clear()
 }
 
-fn Listing.finish(take self, wanted: Shape) {
+fn Listing.finish(take self, wanted: Shape, line: [Move]) {
   unlisted = @totals.overall().matches() - @listed
   if @listed > 0 {
     @held.extend(if unlisted > 0 { "...and {unlisted.with_commas()} more.\n\n" } else { "\n" })
   }
 
-  @print(report.summary(wanted.drawing, @totals))
+  @print(report.summary(wanted.drawing, line, @totals))
 }
 
-pub fn print_search(wanted: Shape, take games: Source, most_listed: Int) {
-  lister = Lister { wanted, query: Query(wanted), corners: lines.far_corners(wanted) }
+pub fn print_search(wanted: Shape, line: [Move], take games: Source, most_listed: Int) {
+  lister = Lister { wanted, query: Query(wanted, line: line), corners: lines.far_corners(wanted) }
   with Room = Allowance { left: most_listed } {
     listing = games.fold(
       Listing { most_listed },
@@ -118,6 +119,6 @@ pub fn print_search(wanted: Shape, take games: Source, most_listed: Int) {
       },
     )
 
-    listing.finish(wanted)
+    listing.finish(wanted, line)
   }
 }

@@ -10,6 +10,7 @@ import ./report
 import ./saving
 import ./shape { Shape }
 import ./source { Source }
+import ./variation
 
 // Finds a shape in recorded games of Pinch, and shows what was played next.
 type Command =
@@ -27,6 +28,7 @@ data Search {
   list: Count = 10,         // list this many matches
   all: Bool,                // list every match
   fixed_colors: Bool,       // only let X be Black
+  then: Text?,              // follow these moves in the drawing, as in "O c2, X d2"
 }
   where (games is none) != (generate is none), "give either a file of games or --generate",
     seed is none or generate is not none, "--seed only goes with --generate",
@@ -62,7 +64,8 @@ Search is cli.Cli {
   games as "GAMES",
   generate as "--generate N",
   seed as "--seed N",
-  list as "-n --list N"
+  list as "-n --list N",
+  then as "--then LINE"
 }
 
 Show is cli.Cli { move as "--move N" }
@@ -70,7 +73,9 @@ Index is cli.Cli { out as "-o --out FILE" }
 Generate is cli.Cli { seed as "--seed N", out as "-o --out FILE" }
 
 fn run_search(options: Search) {
+  line = if options.then is some(text) { variation.parse(text) } else { [] }
   drawn = drawing.parse(io.reader_or_stdin(options.drawing.path()).read_all())
+  variation.check_inside(line, drawn)
   games = if options.generate is some(count) {
     source.generated(options.seed else default_seed, count)
   } else {
@@ -78,7 +83,7 @@ fn run_search(options: Search) {
   }
 
   most_listed = if options.all { Int.max_value() } else { options.list }
-  listing.print_search(Shape(drawn, not options.fixed_colors), games, most_listed)
+  listing.print_search(Shape(drawn, not options.fixed_colors), line, games, most_listed)
 }
 
 fn show_game(take games: Source, number: Size, move: Size?) {
@@ -117,6 +122,7 @@ fn main() -> u8 {
       drawing.Problem(problem) => complain(1, problem.message)
       records.BadRecord(bad) => complain(1, bad.message())
       index.Damaged(_) => complain(1, "the index is damaged or incomplete, so make it again")
+      variation.Problem(problem) => complain(2, "--then: {problem.message()}")
       WrongArgument(wrong) => complain(2, wrong.message)
       NoAnswer(_) => complain(2, "it was interrupted")
       io.Error(failure) => complain(2, "{failure}")

@@ -6,6 +6,7 @@ import ./follow { Match, Player }
 import ./grid { Cell, cell_at, column_of, row_of, side }
 import ./search { Tally, Totals }
 import ./shape { Shape }
+import ./variation { Move }
 
 // Matches are printed as they're found, so their columns have fixed widths.
 fn match_row(cells: [Text; 7]) -> Text {
@@ -62,17 +63,25 @@ fn continuations(drawn: Drawing, totals: Totals) -> List<Continuation> {
   played.sorted_by(it => -it.tally.matches())
 }
 
-pub fn summary(drawn: Drawing, totals: Totals) -> Text {
-  overall = totals.overall()
+pub fn summary(drawn: Drawing, line: [Move], totals: Totals) -> Text {
+  kept = totals.overall().matches()
+  found = kept + totals.matches_dropped
   var text = "Searched {counted(totals.games, "game", "games")}. "
   text.add("The screening ruled out {(totals.games - totals.games_replayed).with_commas()}.\n")
-  if overall.matches() == 0 { return "{text}Found no matches.\n" }
+  text.add("Found {matches_in(found, totals.games_matched)}.\n")
+  if found > 0 and not line.is_empty() {
+    names = line.map(move => move.name()).join(", ")
+    text.add("After {names}: {matches_in(kept, totals.games_matched - totals.games_dropped)}.\n")
+  }
 
-  text.add("Found {counted(overall.matches(), "match", "matches")} ")
-  text.add("in {counted(totals.games_matched, "game", "games")}.\n\n")
+  if kept == 0 { return text }
   played = continuations(drawn, totals)
-  text.add(diagram(drawn, played))
-  "{text}\n{results_table(played, totals)}"
+  "{text}\n{diagram(drawn, line, played)}\n{results_table(played, totals)}"
+}
+
+fn matches_in(matches: Int, games: Int) -> Text {
+  if matches == 0 { return "no matches" }
+  "{counted(matches, "match", "matches")} in {counted(games, "game", "games")}"
 }
 
 fn results_table(played: [Continuation], totals: Totals) -> Text {
@@ -108,10 +117,11 @@ fn counted(count: Int, one: Str, many: Str) -> Text {
   "{count.with_commas()} {if count == 1 { one } else { many }}"
 }
 
-// Repeats the drawing with its coordinates, and beside it numbers the cells of the nine commonest
-// moves. A cell that both players chose has the better of their numbers.
-fn diagram(drawn: Drawing, played: [Continuation]) -> Text {
-  symbols = drawn.marks.map(mark => mark.symbol)
+// Repeats the drawing with its coordinates and the line played on it, and beside it numbers the
+// cells of the nine commonest moves. A cell that both players chose has the better of their
+// numbers.
+fn diagram(drawn: Drawing, moves: [Move], played: [Continuation]) -> Text {
+  symbols = variation.marks_after(moves, drawn).map(mark => mark.symbol)
   var numbered = copy symbols
   for rank, it in reverse played.first_items(9) {
     numbered[row_of(it.cell) * drawn.width + column_of(it.cell)] = u8(Int('1') + rank)

@@ -53,6 +53,29 @@ search corner alone --all | grep -qF -- "$(echo "$last" | cut -c 9-)" || fail "n
 # The commonest shape there is: every cell of every game starts out empty.
 echo . | search - index | grep -qF 'Found 256,000,000 matches in 1,000,000 games.'
 
+# A line keeps its row's matches and results, from every source and however many there are.
+keeps_row() {
+  row=$(search "$1" index -n 0 | awk -v move="$2" '$2 " " $3 == move { print $4, $7, $8, $9 }')
+  all=$(search "$1" index --then "$2" | awk '$1 == "all" { print $2, $5, $6, $7 }')
+  [ -n "$row" ] && [ "$row" = "$all" ] || fail "$2 has $row, but its line has $all"
+}
+
+echo . > cell
+keeps_row corner 'O c2'
+keeps_row cell 'X a1'
+search corner index --then 'O c2, X d2' --all > followed
+search corner games --then 'O c2, X d2' --all | cmp - followed
+search corner --generate 1000000 --seed 9 --then 'O c2, X d2' --all | cmp - followed
+
+# This batch keeps too many matches to list at once, and they're still all there and in order.
+echo x.o/oxx > common
+search common --generate 1024 --all \
+  | awk '/ X a1 \(/ { print $1, $(NF - 1) + 0, $3 }' \
+  | sort -s -n -k 1,1 -k 2,2 > in_row
+[ "$(wc -l < in_row)" -gt 131072 ] || fail "the batch isn't crowded"
+search common --generate 1024 --all --then 'X a1' \
+  | awk '$3 ~ /-/ { print $1, $2, $3 }' | cmp - in_row
+
 # A mistake far into the file is reported with its line.
 echo 'B a1 a1' >> games
 if search corner games > /dev/null 2> err; then fail "a bad record was accepted"; fi

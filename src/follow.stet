@@ -200,8 +200,7 @@ fn spot_for(drawn: Drawing, readings: [Reading], offset: Point) -> Spot {
   claim is_spot(drawn, readings, readings.size, offset.row, offset.column, result)
 
   usual = readings[0]
-  x_color: Color = if usual.swaps_colors { :white } else { :black }
-  var spot = Spot { role: :outside, turn: usual.turn, cell: 0, x_color }
+  var spot = spot_outside(usual)
   for done, reading in readings {
     // The spot is the best that the readings so far give.
     invariant is_spot(drawn, readings, done, offset.row, offset.column, spot)
@@ -216,11 +215,16 @@ fn spot_for(drawn: Drawing, readings: [Reading], offset: Point) -> Spot {
       role: if needs_stone { :stone } else { :open },
       turn: reading.turn,
       cell,
-      x_color,
+      x_color: spot.x_color,
     }
   }
 
   spot
+}
+
+inline fn spot_outside(reading: Reading) -> Spot {
+  x_color: Color = if reading.swaps_colors { :white } else { :black }
+  Spot { role: :outside, turn: reading.turn, cell: 0, x_color }
 }
 
 fn add_layout(drawn: Drawing, readings: [Reading], edit spots: List<Spot>) {

@@ -9,6 +9,12 @@ pub data Stage { move: Move, counted_at: Cell }
 
 // Returns the ways to read a place before any line. X has the same color in them all.
 fn ways_at(variant: Variant, origin: Cell) -> List<Reading> {
+  spec fitting = readings_at(variant, origin)
+  claim fitting.size > 0
+  claim every way in result {
+    fitting.has(way) and way.swaps_colors == fitting[0].swaps_colors
+  }
+
   var ways = variant.readings.filter(reading => has_origin(reading.origins, origin))
   swaps_colors = ways[0].swaps_colors
   ways.retain(way => way.swaps_colors == swaps_colors)
@@ -17,6 +23,10 @@ fn ways_at(variant: Variant, origin: Cell) -> List<Reading> {
 
 // Returns the cell of the board that a cell of the drawing lies on, unless it hangs off.
 inline fn on_board(way: Reading, origin: Cell, cell: Cell) -> Cell? {
+  claim every under: Cell {
+    (result == under) == lies_on(way.placed_at(row_of(origin), column_of(origin)), cell, under)
+  }
+
   offset = from_origin(way, Point { row: row_of(cell), column: column_of(cell) })
   row = try Line.of(row_of(origin) + offset.row)
   column = try Line.of(column_of(origin) + offset.column)
@@ -110,28 +120,83 @@ pub fn Places.match_after(
   sighting: Sighting,
   game: Played,
 ) -> Match? {
+  spec listed_at = place_of(sighting.variant, sighting.origin)
+
+  // There's a way to lay the drawing at the place, in the listed orientation and colors, in which
+  // the game played the line. The reply and the winner are given in that same way.
+  claim if result is some(found) {
+    found.sighting == sighting and any laid: Placement {
+      lies_at(wanted, laid, listed_at)
+        and has_played(laid, stages, stages.size, game.moves, sighting.move, found.move)
+        and found.is_read_as(laid, game.moves, game.outcome)
+    }
+  }
+
+  // X has the color that it has without a line.
+  claim if result is some(found) and @are_for(wanted) { found.x_color == @usual(listed_at).x_color }
+
   drawn = wanted.drawing
   origin = sighting.origin
   place = place_of(sighting.variant, origin)
   var ways = ways_at(wanted.variants[sighting.variant], origin), made = sighting.move
+  spec fitting = readings_at(wanted.variants[sighting.variant], origin)
+  spec (top, left) = (row_of(origin), column_of(origin))
   for done, stage in stages {
-    :played(move, cell) =
-      @sequel_among(drawn, ways, place, stages[..done], made, game) else return none
+    invariant sighting.move <= made
+    invariant every way in ways {
+      fitting.has(way) and way.swaps_colors == fitting[0].swaps_colors
+    }
+
+    invariant every way in ways {
+      has_played(way.placed_at(top, left), stages, done, game.moves, sighting.move, made)
+    }
+
+    sequel = @sequel_among(drawn, ways, place, stages[..done], made, game)
+    :played(move, cell) = sequel else return none
     if not stage.counts(move, spot_among(drawn, ways, origin, cell)) { return none }
     ways.retain(way => on_board(way, origin, stage.move.cell) == cell)
+    prove every way in ways {
+      has_played(way.placed_at(top, left), stages, done + 1, game.moves, sighting.move, move)
+    } by {
+      laid = way.placed_at(top, left)
+      one_more_is_played(laid, stages, done, game.moves, sighting.move, made, move)
+    }
+
     made = move
   }
 
   sequel = @sequel_among(drawn, ways, place, stages, made, game)
-  usual = Spot { ..@usual_spot(place), turn: ways[0].turn }
-  read_match(
-    sighting,
-    made,
-    sequel,
-    game.outcome,
-    usual,
-    cell => spot_among(drawn, ways, origin, cell),
-  )
+  found = read_among(drawn, ways, sighting, made, sequel, game)
+  prove every way in ways { lies_at(wanted, way.placed_at(top, left), place) } by {
+    reading_lies_at(wanted, way, place)
+  }
+
+  prove if @are_for(wanted) { found.x_color == @usual(place).x_color } by {
+    spot_is_in_table(wanted, self, place, 0)
+  }
+
+  found
+}
+
+inline fn read_among(
+  drawn: Drawing,
+  ways: [Reading],
+  sighting: Sighting,
+  made: Size,
+  sequel: Sequel,
+  game: Played,
+) -> Match {
+  proved require every way in ways { way.swaps_colors == ways[0].swaps_colors }
+  proved require is_later_inside(sequel, drawn, ways, sighting.origin, made, game.moves)
+  claim result.sighting == sighting and result.move == made
+  claim any way in ways {
+    laid = way.placed_at(row_of(sighting.origin), column_of(sighting.origin))
+    result.is_read_as(laid, game.moves, game.outcome)
+  }
+
+  read_match(sighting, made, sequel, game.outcome, spot_outside(ways[0]), cell => {
+    spot_among(drawn, ways, sighting.origin, cell)
+  })
 }
 
 // Finds what came after a game's first `made` moves, which played the stages that are `done`.
@@ -144,6 +209,8 @@ inline fn Places.sequel_among(
   made: Size,
   game: Played,
 ) -> Sequel {
+  claim is_later_inside(result, drawn, ways, origin_of(place), made, game.moves)
+
   later = game.captures[game.captures.partition_point(capture => capture.move <= made)..]
   sequel_after(made, game.moves, later, cell => {
     // Most cells are outside however the place is read, and the table is quick to say so.

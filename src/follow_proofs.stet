@@ -120,7 +120,7 @@ proof fn spot_is_in_table(wanted: Shape, places: Places, place: Place, cell: Cel
 }
 
 proof fn reading_lies_at(wanted: Shape, reading: Reading, place: Place) {
-  require is_searched(wanted, place)
+  require place / cell_count < wanted.variants.size
   require readings_at(wanted.variants[place / cell_count], origin_of(place)).has(reading)
   claim lies_at(wanted, reading.placed_at(place / 16 % 16, place % 16), place)
 
@@ -175,5 +175,81 @@ proof fn usual_reading_lies_at(wanted: Shape, places: Places, place: Place) {
   (top, left) = (place / 16 % 16, place % 16)
   prove every reading in readings { lies_at(wanted, reading.placed_at(top, left), place) } by {
     reading_lies_at(wanted, reading, place)
+  }
+}
+
+spec fn lies_on(laid: Placement, of_drawing: Cell, of_board: Cell) -> Bool {
+  laid.over(row_of(of_board), column_of(of_board))
+    == Step { down: row_of(of_drawing), right: column_of(of_drawing) }
+}
+
+// With the drawing laid like this, the game's move with that number is this one.
+spec fn is_move_of(laid: Placement, move: Move, moves: [Cell], number: Int) -> Bool {
+  1 <= number <= moves.size
+    and is_player(move.player, number, laid.x_color)
+    and lies_on(laid, move.cell, moves[number - 1])
+}
+
+// The first `count` stages were played in order after move `start`, and the last was move `end`.
+spec fn has_played(
+  laid: Placement,
+  stages: [Stage],
+  count: Int,
+  moves: [Cell],
+  start: Int,
+  end: Int,
+) -> Bool {
+  decreases max(count, 0)
+
+  if not (0 < count <= stages.size) { return end == start }
+  is_move_of(laid, stages[count - 1].move, moves, end)
+    and any earlier in start..end { has_played(laid, stages, count - 1, moves, start, earlier) }
+}
+
+spec fn Match.is_read_as(self, laid: Placement, moves: [Cell], outcome: Outcome) -> Bool {
+  laid.turn == @turn
+    and laid.x_color == @x_color
+    and is_winner(@winner, outcome, laid.x_color)
+    and if @next is :reply(it) {
+      it.move > @move
+        and is_move_of(
+          laid,
+          Move { player: it.player, cell: grid.cell_at(it.row, it.column) },
+          moves,
+          it.move,
+        )
+        and it.cell == moves[it.move - 1]
+    }
+}
+
+proof fn one_more_is_played(
+  laid: Placement,
+  stages: [Stage],
+  count: Size,
+  moves: [Cell],
+  start: Int,
+  earlier: Int,
+  end: Int,
+) {
+  require count < stages.size, start <= earlier < end
+  require has_played(laid, stages, count, moves, start, earlier)
+  require is_move_of(laid, stages[count].move, moves, end)
+  claim has_played(laid, stages, count + 1, moves, start, end)
+}
+
+// A reply is one of the game's later moves, and one of the ways has it inside the drawing.
+spec fn is_later_inside(
+  sequel: Sequel,
+  drawn: Drawing,
+  ways: [Reading],
+  origin: Cell,
+  made: Int,
+  moves: [Cell],
+) -> Bool {
+  if sequel is :played(move, cell) {
+    0 <= made < move <= moves.size and moves[move - 1] == cell and any way in ways {
+      laid = way.placed_at(row_of(origin), column_of(origin))
+      is_inside(drawn, laid.over(row_of(cell), column_of(cell)))
+    }
   }
 }

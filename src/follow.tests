@@ -18,6 +18,12 @@ test rows_kept {
   "???/?X?/###", "O c2"                   => "a2"
 }
 
+test "a line that only fits in a corner has the corner's symmetry" {
+  drawn = "#X{"?".repeat(15)}{"/#{"?".repeat(16)}".repeat(15)}"
+  expect rows_kept(drawn, "O b2, X a2") == "b2 a2"
+  expect rows_kept(drawn, "O p16, X a2") == "p16 b1"
+}
+
 // Lists each kept match's move, its orientation and what came next.
 fn matches_after(drawn: Str, line: Str, record: Str) -> Text {
   wanted = Shape(drawing.parse(drawn), true)

@@ -362,7 +362,8 @@ test "adding a row's move to a line keeps exactly that row's matches" (seed: u64
   set_time_limit(120s)
   var rng = random.new(seed), line = List<Move>()
   played = fighting_games(edit rng)
-  var (rows, edges) = cut_drawing(edit rng, played.moves_of(0))
+  most = if rng.chance(0.3) { 16 } else { 4 }
+  var (rows, edges) = cut_drawing(edit rng, played.moves_of(0), (most, most))
   if rng.chance(0.5) { rows = made_symmetric(edit rng, rows) }
   wanted = Shape(drawing.parse(drawing_text(rows, edges)), may_swap)
   packed = batch.pack(played) else panic("the games are legal")

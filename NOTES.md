@@ -39,6 +39,7 @@ None.
   games captured, and a later move there replaces it.
 - An empty line, an empty or malformed move, or a cell outside the drawing is refused with exit code
   2, before any games are read.
+- If `--then` is given twice, only the last one counts.
 - `show` reads only a little past the game that it shows, so it doesn't notice damage after that.
 - A seed gives the same games in every version of the program.
 - An index that an earlier version saved can still be searched, but an earlier version refuses a new

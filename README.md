@@ -42,9 +42,9 @@ on to win 55.8% of those. To see game 146's position, or to search without any f
     tmp/shapes show tmp/games.index 146 --move 41
     echo '?X?/X.X/?X?' | tmp/shapes search - --generate 100000
 
-`search` takes records or an index. `--all` lists every match, and `--fixed-colors` only lets X be
-Black. Each command has `--help`. The exit code is 1 for a bad drawing, record or index, and 2 for a
-wrong argument or a file that can't be read or written.
+`search` takes records or an index. `--all` lists every match, `--fixed-colors` only lets X be
+Black, and `--then` follows a line of play. Each command has `--help`. The exit code is 1 for a bad
+drawing, record or index, and 2 for a wrong argument or a file that can't be read or written.
 
 ## Pinch, and its records
 The board is 16 by 16, from a1 at the top left to p16. Black starts, and the players take turns to
@@ -75,6 +75,43 @@ inside the drawing, and `at once` is how often it was the very next move. A shap
 of its stones was captured from outside before that. If the drawing is symmetric, moves that mirror
 each other are counted together, at the first of their cells.
 
+## Following a line
+To see how the fight went on, give `--then` some moves, as the table names them:
+
+    tmp/shapes search examples/corner.txt tmp/games.index -n 2 --then "O c2, X d2"
+
+That prints:
+
+        game  move  place    orientation          X is   next (in the game)          winner
+        2377    16  m13-p16  turned halfway       White  X d4 (m13, move 44)         O
+        5138    11  a1-d4    as drawn             Black  broken (move 12)            O
+    ...and 301 more.
+
+    Searched 1,000,000 games. The screening ruled out 735,049.
+    Found 14,603 matches in 14,536 games.
+    After O c2, X d2: 303 matches in 303 games.
+
+         a b c d         a b c d
+       # # # # #       # # # # #
+     1 # . . . .     1 # . 8 2 1
+     2 # . . O X     2 # . 7 O X
+     3 # . . . O     3 # . 6 4 O
+     4 # . . O .     4 # . . O 3
+
+        next    matches   share  at once   X won   O won  drawn
+     1  O d1         84   27.7%    91.7%   32.1%   60.7%   7.1%
+        ...
+        all         303  100.0%    68.0%   28.7%   62.7%   8.6%
+
+Each move in turn keeps just the matches in its row of the table. So moves elsewhere may come in
+between, and one player may move twice running. `move` is now the line's last move, and `next` and
+`at once` count from there. The line's stones become part of the shape, and a match that's broken
+before the line is finished isn't kept. The diagrams have the line played on them: here, O c2
+captured c3.
+
+Where a symmetric drawing always counts several cells together, you may name any of them. `O b3`
+keeps the same matches as `O c2`, and mirrors all that follows.
+
 ## How it works
 Games are sorted by length and handled side by side, one in each lane of a vector, on all cores.
 
@@ -88,6 +125,8 @@ Games are sorted by length and handled side by side, one in each lane of a vecto
    empty cell was filled for good before the last stone came.
 4. **Replaying** (replay.stet) gives each remaining place a bitboard of the drawing's cells, and
    plays its game's history on that.
+5. **Following** (follow_line.stet). If a match's reply is the line's first move, the rest of its
+   game is read a move at a time, in just the orientations that the line leaves.
 
 A game with more than 248 moves and captured stones in all is screened and replayed by itself
 (scan.stet), which is much slower. A million games of about 250 moves take 1 s for
@@ -112,6 +151,8 @@ with only AVX2. slow/load.sh times a longer list.
 | Listing a million matches in a corner, with `--all` | 6% | 0.06 s | 14 MB |
 | `XO`, which has 28 million matches | none | 0.25 s | 7 MB |
 | `.`, which has 256 million | none | 1.2 s | 9 MB |
+| examples/corner.txt, with `--then "O c2"` | 73% | 0.02 s | 8 MB |
+| `.` with `--then "X a1"`, which keeps 26 million | none | 2.7 s | 9 MB |
 
 ## What's proved
 The claims are stated against rules.stet, which has the rules of Pinch, and placement.stet, which
@@ -140,6 +181,12 @@ so it rules out a wrong answer but not a crash. Lemmas are in the files that end
   a group, a reply is proved to have the move number that it had in the game, which gives its
   player. For a long game, that's only tested. So are handing each match its game's result, counting
   it just once, the `all` row, the percentages and wording the report.
+- **A match that a line keeps has played that line, in the orientation and colors that it's listed
+  in** (follow_line.stet). The game has the line's moves in order, by those players and on the cells
+  named, and `move` is the last of them. The reply and the winner are given in that same orientation
+  and colors, and X has the color that it has without a line. It's only tested that just the row's
+  matches are kept, once each, and that the reply is the first one. So are reading the line, which
+  cells are counted together, handing each match its game's moves, and the diagrams.
 - **No game is lost in a batch, and each stays with its own masks, history and result**
   (batch.stet). The history has just the moves and captures that the rules give.
 - **Moves follow the rules,** on one board or on boards side by side, and a batch is never made from
@@ -155,6 +202,8 @@ so it rules out a wrong answer but not a crash. Lemmas are in the files that end
   compared with a plain search that shares no code with the program (model.tests). That's done for
   drawings up to 16 by 16, symmetric ones, full groups of games, long games and games that only just
   fit in a lane. Each is searched with the sieve on, off, and left to the search to choose.
+- Lines of up to four moves are compared with the plain search too, on drawings up to 4 by 4. On
+  drawings of any size, adding a row's move is checked to keep just that row's matches and results.
 - test/million.sh runs a million games through the built program. It only catches a search that has
   become far slower, and slow/load.sh gives the times.
 - The generator, the reading and checking of records, the search of a group and the list's lines

@@ -85,6 +85,8 @@ fn first_alike(drawn: Drawing, branches: [Branch], named: Cell) -> Cell {
 }
 
 pub fn stages_of(wanted: Shape, line: [Move]) -> List<Stage> {
+  claim result.size == line.size and every at, stage in result { stage.move == line[at] }
+
   if line.is_empty() { return [] }
 
   var stages = List<Stage>(), branches = first_branches(wanted), named = Set<Cell>()

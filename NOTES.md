@@ -31,10 +31,10 @@ None.
 - In the diagram, a cell that both players chose shows the better of their two ranks.
 - In a line, one cell stands for another only if they're counted together at every place where the
   line so far fits. `#X?/#??` counts a2 as b1 only in a corner, so there it's `O b1` that keeps it.
-- With a line, a game's matches are listed by the number of the line's last move. Ties keep the order
-  that they have without a line.
-- A line that keeps no match ends the report with `no matches.` and exit code 0, even if nobody could
-  have played it. If the drawing itself has no matches, the report doesn't mention the line.
+- With a line, a game's matches are listed by the number of the line's last move. Ties keep the
+  order that they have without a line.
+- A line that keeps no match ends the report with `no matches.` and exit code 0, even if nobody
+  could have played it. If the drawing itself has no matches, the report doesn't mention the line.
 - The diagrams play a line with only `X` and `O` as stones. So they may still show a stone that the
   games captured, and a later move there replaces it.
 - An empty line, an empty or malformed move, or a cell outside the drawing is refused with exit code

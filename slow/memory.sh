@@ -25,5 +25,6 @@ measure XO games --all
 measure . index --all
 measure x.o/oxx games --all
 measure x.o/oxx games -n 5000000
+measure x.o/oxx games --all --then 'X a1'
 measure . openings --all
 exit "$failed"

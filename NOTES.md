@@ -1,7 +1,10 @@
 # Notes
 
 ## Open questions
-None.
+1. With `--then`, is `--turn` meant to be the turn where the line starts? That's what it is now. The
+   ticket takes the turn after the list's `move` column, which with a line is the line's last move,
+   but that would break rule 7. In the README's corner, `--turn O` has 2,324 matches in the row for
+   O c2, and adding `--then "O c2"` would keep none, since it's always X's turn after O has moved.
 
 ## Rules that must always hold
 1. The quick screening never discards a game that contains my pattern.
@@ -16,6 +19,7 @@ None.
    count and its results.
 8. Moves after my line are reported in the orientation and colors of my drawing and my line, and a
    match still counts once.
+9. Every match that I get without `--turn` is kept by exactly one of `--turn X` and `--turn O`.
 
 ## Other rules
 - A record's result is taken as it's written, since a player may have resigned. There are no passes.
@@ -39,7 +43,14 @@ None.
   games captured, and a later move there replaces it.
 - An empty line, an empty or malformed move, or a cell outside the drawing is refused with exit code
   2, before any games are read.
-- If `--then` is given twice, only the last one counts.
+- `--turn` goes by the move at which a match first appeared, so it's Black's turn at move 0. A match
+  with the other player to move is left out, even if the shape still stands a move later.
+- `--turn` never changes which color X is. So where X could be either, `--turn X` is Black's turn.
+- With both `--turn` and `--then`, the `Found` line counts the matches that the turn keeps, and the
+  `After` line those of them that played the line. If the turn keeps none, the report ends with
+  `Found no matches with O to play.` and exit code 0, and doesn't mention the line.
+- Any `--turn` but `X` or `O` is refused with exit code 2, before any games are read.
+- If `--then` or `--turn` is given twice, only the last one counts.
 - `show` reads only a little past the game that it shows, so it doesn't notice damage after that.
 - A seed gives the same games in every version of the program.
 - An index that an earlier version saved can still be searched, but an earlier version refuses a new

@@ -193,6 +193,11 @@ inline fn Places.usual_spot(self, place: Place) -> Spot {
   @spots[@starts[place] | (layout_size - 1)]
 }
 
+// Says whose turn it was when the shape appeared.
+pub fn Places.to_play(self, sighting: Sighting) -> Player {
+  player_after(sighting.move, @usual_spot(place_of(sighting.variant, sighting.origin)).x_color)
+}
+
 // A symmetric drawing can be read in several ways at one place. X is Black if any of those allows
 // it, and then a reply is put at the earliest cell of the drawing that it can be. So moves that
 // mirror each other are counted together.
@@ -403,6 +408,9 @@ pub proof fn match_is_as_drawn(
     usual_reading_lies_at(wanted, places, place)
   }
 }
+
+// Says whose turn it is after this many moves.
+pub inline fn player_after(made: Size, x_color: Color) -> Player { player_of(mover(made), x_color) }
 
 inline fn player_of(color: Color, x_color: Color) -> Player {
   if color == x_color { :x } else { :o }

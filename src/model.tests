@@ -76,8 +76,13 @@ data Placement { cells: List<Int>, x_stone: u8, orientation: Int }
 // A place is what's asked of which cells: the two things that each may hold.
 type Asked = List<(Int, u8, u8)>
 
-// Every place where a drawing could be, with the ways to lay it there.
-pub type PlainSearch { width: Int, places: Map<Asked, List<Placement>>, line: List<PlainMove> = [] }
+// Every place where a drawing could be, with the ways to lay it there. `to_play` is X or O.
+pub type PlainSearch {
+  width: Int,
+  places: Map<Asked, List<Placement>>,
+  line: List<PlainMove> = [],
+  pub to_play: u8? = none,
+}
 
 // A move of a line. It names the symbol `at`, which is always counted together with those `alike`.
 data PlainMove { player: u8, at: Int, alike: List<Int> }
@@ -138,6 +143,8 @@ pub fn PlainSearch.matches(self, result: u8, moves: [u8]) -> List<(PlainMatch, L
   for asked, all_ways in @places {
     seen = positions.find_where(position => shows(position, asked)) else continue
     x_stone: u8 = if all_ways.any(way => way.x_stone == 'B') { 'B' } else { 'W' }
+    stone_to_play: u8 = if seen % 2 == 0 { 'B' } else { 'W' }
+    if @to_play is some(player) and (player == 'X') != (stone_to_play == x_stone) { continue }
     var ways = all_ways.filter(way => way.x_stone == x_stone)
     var stones = asked.filter(it => it.2 != '.').map(it => it.0)
     var move = seen, next = next_after(seen, stones, ways, @width, moves, positions), followed = 0

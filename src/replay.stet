@@ -4,7 +4,7 @@ part replay_proofs
 
 import masks
 import ./batch { Group }
-import ./follow { Place, Places, Sequel, Spot, is_searched, most_places }
+import ./follow { Place, Places, Player, Sequel, Spot, is_searched, most_places }
 import ./grid { Cell, cell_count }
 import ./history
 import ./plan { Plan, Plane, elsewhere, transposed }
@@ -126,6 +126,7 @@ pub data Hit {
 
 pub inline fn Hit.is_answered(self) -> Bool { @kind == a_move }
 pub inline fn Hit.is_broken(self) -> Bool { @kind == a_capture }
+pub inline fn Hit.to_play(self) -> Player { follow.player_after(@move, @spot.x_color) }
 
 // Its spot is the table's. A reply is inside the drawing, and a hit with no sequel has no next
 // move.

@@ -58,6 +58,7 @@ const unanswered_slot = 2 * cell_count
 const broken_slot = unanswered_slot + 1
 
 // The tallies leave out the matches that a line drops. A game is dropped if all its matches are.
+// A match with the wrong player to move isn't counted at all.
 pub type Totals {
   pub readonly games: Int = 0,
   pub readonly games_replayed: Int = 0,
@@ -162,9 +163,11 @@ pub fn hit_is_counted_as_listed(
 // Each listed match comes after its game's position in the batch.
 pub data Findings { totals: Totals, listed: List<(Size, Match)> }
 
-// A shape and any line to follow, with all that's worked out about them before a search.
+// A shape, any player who has to be to move and any line to follow, with all that's worked out
+// about them before a search.
 pub type Query {
   wanted: Shape,
+  to_play: Player?,
   stages: List<Stage>,
   places: Places,
   plan: Plan,
@@ -178,6 +181,7 @@ pub fn Query.new(
   take wanted: Shape,
   sieving: sieve.Policy = :when_it_pays,
   line: [Move] = [],
+  to_play: Player? = none,
 ) -> Query {
   claim result.wanted == old wanted
 
@@ -189,8 +193,13 @@ pub fn Query.new(
     sieve: Sieve(wanted, bands, sieving),
     bands,
     wanted,
+    to_play,
   }
 }
+
+// Says whether a match counts, given whose turn it was when the shape appeared. That's before any
+// line, so that a line still keeps just the matches in its rows.
+inline fn Query.keeps(self, player: Player) -> Bool { @to_play is none or @to_play == player }
 
 // Counts every match, and lists the first `most_listed`.
 pub fn Query.search(self, batch: Batch, most_listed: Int) -> Findings {
@@ -266,6 +275,7 @@ simd fn Query.search_groups(
     outcomes = group.outcomes()
     var matched: u64 = 0
     replayer.run(proof_only(@wanted), @plan, @places, events, @bands, kept, hit => {
+      if not @keeps(hit.to_play()) { return }
       matched |= u64(1) << hit.lane
       totals.count_hit(hit, outcomes[hit.lane])
       if listed_before > 0 and group.position(hit.lane) < listed_before {
@@ -296,6 +306,7 @@ simd fn Query.follow_groups(self, batch: Batch, most_listed: Int, edit findings:
     outcomes = group.outcomes()
     var matched: u64 = 0, copied: u64 = 0, followed: u64 = 0
     replayer.run(proof_only(@wanted), @plan, @places, events, @bands, kept, hit => {
+      if not @keeps(hit.to_play()) { return }
       game_bit = u64(1) << hit.lane
       matched |= game_bit
       after_line: Match? = if hit.is_answered() and first_stage.counts(hit.next_move, hit.spot) {
@@ -391,6 +402,7 @@ fn Query.search_game(
   moves = among.moves_of(game)
   scan.replay(@wanted, moves, edit candidates, edit events)
   findings.totals.games_replayed += 1
+  events.sightings.retain(it => @keeps(@places.to_play(it)))
   if events.sightings.is_empty() { return }
   findings.totals.games_matched += 1
   if @stages.is_empty() {

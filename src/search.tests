@@ -11,12 +11,13 @@ fn search_for(
   played: Transcripts,
   may_swap: Bool = true,
   line: [Move] = [],
+  to_play: Player? = none,
 ) -> Findings {
   packed = batch.pack(played) else panic("the games are legal")
   wanted = Shape(drawing.parse(drawn), may_swap)
-  findings = Query(wanted, line: line).search(packed, Int.max_value())
+  findings = Query(wanted, line: line, to_play: to_play).search(packed, Int.max_value())
   for sieving in [sieve.Policy.always, :off] {
-    expect Query(wanted, sieving, line).search(packed, Int.max_value()) == findings
+    expect Query(wanted, sieving, line, to_play).search(packed, Int.max_value()) == findings
   }
 
   findings
@@ -358,8 +359,7 @@ fn reply_in(found: Match) -> Move? {
   Move { player: it.player, cell: grid.cell_at(it.row, it.column) }
 }
 
-test "adding a row's move to a line keeps exactly that row's matches" (seed: u64, may_swap: Bool) {
-  set_time_limit(120s)
+fn add_rows_to_line(seed: u64, may_swap: Bool, to_play: Player?) {
   var rng = random.new(seed), line = List<Move>()
   played = fighting_games(edit rng)
   most = if rng.chance(0.3) { 16 } else { 4 }
@@ -367,12 +367,12 @@ test "adding a row's move to a line keeps exactly that row's matches" (seed: u64
   if rng.chance(0.5) { rows = made_symmetric(edit rng, rows) }
   wanted = Shape(drawing.parse(drawing_text(rows, edges)), may_swap)
   packed = batch.pack(played) else panic("the games are legal")
-  var before = Query(wanted).search(packed, Int.max_value())
+  var before = Query(wanted, to_play: to_play).search(packed, Int.max_value())
   all_found = before.listed.size
   for _ in 0..4 {
     move = rng.choice(before.listed.filter_map(it => reply_in(it.1))) else break
     line.push(move)
-    query = Query(wanted, line: line)
+    query = Query(wanted, line: line, to_play: to_play)
     after = query.search(packed, Int.max_value())
     in_row = before.listed.filter(it => reply_in(it.1) == move)
     expect after.listed.size == in_row.size
@@ -389,6 +389,16 @@ test "adding a row's move to a line keeps exactly that row's matches" (seed: u64
     expect query.search(packed, 3) == Findings { ..after, listed: copy after.listed.first_items(3) }
     before = after
   }
+}
+
+test "adding a row's move to a line keeps exactly that row's matches" (seed: u64, may_swap: Bool) {
+  set_time_limit(120s)
+  add_rows_to_line(seed, may_swap, none)
+}
+
+test "a line keeps its row's matches with a turn too" (seed: u64, may_swap: Bool, to_play: Player) {
+  set_time_limit(120s)
+  add_rows_to_line(seed, may_swap, to_play)
 }
 
 test "a line's matches are listed by its last move, and then as they are without it" {
@@ -454,4 +464,60 @@ test "it follows lines from very symmetric drawings just as the plain search doe
   originals = List.filled_by(12, _ => model.crowded_game(rng.bytes(40), u8(rng.below(4))))
   played = with_echoes(edit rng, originals, 20)
   follow_with_plain(edit rng, rows, each("", "t", "b", "tl"), true, played)
+}
+
+test "it keeps a turn's matches just as the plain search does" (seed: u64, may_swap: Bool) {
+  set_time_limit(120s)
+  var rng = random.new(seed), line = List<Move>()
+  played = fighting_games(edit rng)
+  var (rows, edges) = cut_drawing(edit rng, played.moves_of(0), (4, 4))
+  if rng.chance(0.5) { rows = made_symmetric(edit rng, rows) }
+  to_play = Player.all[rng.below(2)]
+  var plain = PlainSearch(rows, edges, may_swap)
+  plain.to_play = to_play.symbol[0]
+  for _ in 0..2 {
+    findings = search_for(drawing_text(rows, edges), played, may_swap, line, to_play)
+    expect_agreement(plain, findings, played)
+    reply = rng.choice(findings.listed.filter_map(it => reply_in(it.1))) else break
+    at = grid.row_of(reply.cell) * rows[0].size + grid.column_of(reply.cell)
+    plain.then(reply.player.symbol[0], at)
+    line.push(reply)
+  }
+}
+
+test "each match is kept by exactly one turn, as it is and in order" (seed: u64, may_swap: Bool) {
+  set_time_limit(120s)
+  var rng = random.new(seed), line = List<Move>()
+  played = fighting_games(edit rng)
+  most = if rng.chance(0.3) { 16 } else { 4 }
+  var (rows, edges) = cut_drawing(edit rng, played.moves_of(0), (most, most))
+  if rng.chance(0.5) { rows = made_symmetric(edit rng, rows) }
+  wanted = Shape(drawing.parse(drawing_text(rows, edges)), may_swap)
+  packed = batch.pack(played) else panic("the games are legal")
+  for _ in 0..2 {
+    all = Query(wanted, line: line).search(packed, Int.max_value())
+    (for_x, for_o) =
+      (Query(wanted, line: line, to_play: :x), Query(wanted, line: line, to_play: :o))
+    (x, o) = (for_x.search(packed, Int.max_value()), for_o.search(packed, Int.max_value()))
+    kept_by_x = Set.of(x.listed)
+    expect x.listed == all.listed.filter(it => kept_by_x.has(it))
+    expect o.listed == all.listed.filter(it => not kept_by_x.has(it))
+    expect for_x.search(packed, 3) == Findings { ..x, listed: copy x.listed.first_items(3) }
+
+    var both = copy x.totals
+    both.add(o.totals)
+    expect both.tallies == all.totals.tallies and both.matches_dropped == all.totals.matches_dropped
+    expect [x, o].all(it => it.totals.games_replayed == all.totals.games_replayed)
+    line.push(rng.choice(all.listed.filter_map(it => reply_in(it.1))) else break)
+  }
+}
+
+test "a short list of a very common shape has the first matches of its turn" {
+  var rng = random.new(3), played = generator.generate(1, 0, 70)
+  played.add(:drawn, model.long_game(edit rng))
+  query = Query(Shape(drawing.parse("*"), true), to_play: each(Player.all))
+  packed = batch.pack(played) else panic("the games are legal")
+  all = query.search_singly(played).listed
+  most = each(1, 100, all.size - 1)
+  expect query.search(packed, most).listed == all[..most]
 }

@@ -1,6 +1,7 @@
 // Works out what was played after a sighting, in the orientation and colors of the drawing.
 part follow_line, follow_proofs
 
+import cli
 import ./board { Color, mover }
 import ./drawing { Drawing }
 import ./games { Outcome }
@@ -15,6 +16,8 @@ pub table Player | symbol: Str {
   x              | "X"
   o              | "O"
 }
+
+pub Player is cli.Cli { x as "X", o as "O" }
 
 // The first later move inside the drawing. Its row and column are the drawing's, and `move` and
 // `cell` say when and where it was in the game.

@@ -1,7 +1,7 @@
 // Runs a search on all cores, and prints its matches in order and then its statistics.
 import io
 import ./batch { Batch }
-import ./follow
+import ./follow { Player }
 import ./grid { Cell }
 import ./index
 import ./lines { Lines, most_lines }
@@ -96,17 +96,24 @@ fn Listing.print(edit self, text: [u8]) {
   @held.clear()
 }
 
-fn Listing.finish(take self, wanted: Shape, line: [Move]) {
+fn Listing.finish(take self, wanted: Shape, to_play: Player?, line: [Move]) {
   unlisted = @totals.overall().matches() - @listed
   if @listed > 0 {
     @held.extend(if unlisted > 0 { "...and {unlisted.with_commas()} more.\n\n" } else { "\n" })
   }
 
-  @print(report.summary(wanted.drawing, line, @totals))
+  @print(report.summary(wanted.drawing, to_play, line, @totals))
 }
 
-pub fn print_search(wanted: Shape, line: [Move], take games: Source, most_listed: Int) {
-  lister = Lister { wanted, query: Query(wanted, line: line), corners: lines.far_corners(wanted) }
+pub fn print_search(
+  wanted: Shape,
+  to_play: Player?,
+  line: [Move],
+  take games: Source,
+  most_listed: Int,
+) {
+  query = Query(wanted, line: line, to_play: to_play)
+  lister = Lister { wanted, query, corners: lines.far_corners(wanted) }
   with Room = Allowance { left: most_listed } {
     listing = games.fold(
       Listing { most_listed },
@@ -119,6 +126,6 @@ pub fn print_search(wanted: Shape, line: [Move], take games: Source, most_listed
       },
     )
 
-    listing.finish(wanted, line)
+    listing.finish(wanted, to_play, line)
   }
 }

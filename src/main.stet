@@ -3,6 +3,7 @@ import cli
 import io
 import system
 import ./drawing
+import ./follow { Player }
 import ./index
 import ./listing
 import ./records
@@ -28,6 +29,7 @@ data Search {
   list: Count = 10,         // list this many matches
   all: Bool,                // list every match
   fixed_colors: Bool,       // only let X be Black
+  turn: Player?,            // keep only the matches with this player to move
   then: Text?,              // follow these moves in the drawing, as in "O c2, X d2"
 }
   where (games is none) != (generate is none), "give either a file of games or --generate",
@@ -65,6 +67,7 @@ Search is cli.Cli {
   generate as "--generate N",
   seed as "--seed N",
   list as "-n --list N",
+  turn as "--turn PLAYER",
   then as "--then LINE"
 }
 
@@ -83,7 +86,8 @@ fn run_search(options: Search) {
   }
 
   most_listed = if options.all { Int.max_value() } else { options.list }
-  listing.print_search(Shape(drawn, not options.fixed_colors), line, games, most_listed)
+  wanted = Shape(drawn, not options.fixed_colors)
+  listing.print_search(wanted, options.turn, line, games, most_listed)
 }
 
 fn show_game(take games: Source, number: Size, move: Size?) {

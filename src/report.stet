@@ -63,12 +63,13 @@ fn continuations(drawn: Drawing, totals: Totals) -> List<Continuation> {
   played.sorted_by(it => -it.tally.matches())
 }
 
-pub fn summary(drawn: Drawing, line: [Move], totals: Totals) -> Text {
+pub fn summary(drawn: Drawing, to_play: Player?, line: [Move], totals: Totals) -> Text {
   kept = totals.overall().matches()
   found = kept + totals.matches_dropped
   var text = "Searched {counted(totals.games, "game", "games")}. "
   text.add("The screening ruled out {(totals.games - totals.games_replayed).with_commas()}.\n")
-  text.add("Found {matches_in(found, totals.games_matched)}.\n")
+  turn = if to_play is some(player) { " with {player.symbol} to play" } else { "" }
+  text.add("Found {matches_in(found, totals.games_matched)}{turn}.\n")
   if found > 0 and not line.is_empty() {
     names = line.map(move => move.name()).join(", ")
     text.add("After {names}: {matches_in(kept, totals.games_matched - totals.games_dropped)}.\n")

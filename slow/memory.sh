@@ -26,5 +26,6 @@ measure . index --all
 measure x.o/oxx games --all
 measure x.o/oxx games -n 5000000
 measure x.o/oxx games --all --then 'X a1'
+measure x.o/oxx games --all --turn X
 measure . openings --all
 exit "$failed"

@@ -55,14 +55,16 @@ echo . | search - index | grep -qF 'Found 256,000,000 matches in 1,000,000 games
 
 # A line keeps its row's matches and results, from every source and however many there are.
 keeps_row() {
-  row=$(search "$1" index -n 0 | awk -v move="$2" '$2 " " $3 == move { print $4, $7, $8, $9 }')
-  all=$(search "$1" index --then "$2" | awk '$1 == "all" { print $2, $5, $6, $7 }')
-  [ -n "$row" ] && [ "$row" = "$all" ] || fail "$2 has $row, but its line has $all"
+  move=$1
+  shift
+  row=$(search "$@" -n 0 | awk -v move="$move" '$2 " " $3 == move { print $4, $7, $8, $9 }')
+  all=$(search "$@" --then "$move" | awk '$1 == "all" { print $2, $5, $6, $7 }')
+  [ -n "$row" ] && [ "$row" = "$all" ] || fail "$move has $row, but its line has $all"
 }
 
 echo . > cell
-keeps_row corner 'O c2'
-keeps_row cell 'X a1'
+keeps_row 'O c2' corner index
+keeps_row 'X a1' cell index
 search corner index --then 'O c2, X d2' --all > followed
 search corner games --then 'O c2, X d2' --all | cmp - followed
 search corner --generate 1000000 --seed 9 --then 'O c2, X d2' --all | cmp - followed
@@ -75,6 +77,24 @@ search common --generate 1024 --all \
 [ "$(wc -l < in_row)" -gt 131072 ] || fail "the batch isn't crowded"
 search common --generate 1024 --all --then 'X a1' \
   | awk '$3 ~ /-/ { print $1, $2, $3 }' | cmp - in_row
+
+# A turn keeps just its own lines of the whole list, from every source, and a line keeps its rows.
+listed() { awk '$3 ~ /-/'; }
+to_play() { listed | awk -v player="$1" '(($2 % 2 == 0) == / Black /) == (player == "X")'; }
+
+for player in X O; do
+  to_play "$player" < report > of_turn
+  search corner index --turn "$player" --all > kept
+  listed < kept | cmp - of_turn
+  search corner games --turn "$player" --all | cmp - kept
+  search corner --generate 1000000 --seed 9 --turn "$player" --all | cmp - kept
+  keeps_row 'O c2' corner index --turn "$player"
+done
+
+# So it does in a batch that still has too many matches to list at once.
+search common --generate 1024 --all | to_play X > of_turn
+[ "$(wc -l < of_turn)" -gt 131072 ] || fail "the batch isn't crowded with X to play"
+search common --generate 1024 --all --turn X | listed | cmp - of_turn
 
 # A mistake far into the file is reported with its line.
 echo 'B a1 a1' >> games

@@ -183,7 +183,7 @@ pub fn Query.new(
   line: [Move] = [],
   to_play: Player? = none,
 ) -> Query {
-  claim result.wanted == old wanted
+  claim result.wanted == old wanted and result.to_play == to_play
 
   bands = screen.bands_of(wanted)
   Query {

@@ -1,4 +1,5 @@
-// The first rule, from a drawing and a game's moves to the places that are replayed.
+// The first rule, from a drawing and a game's moves to the places that are replayed, and then which
+// of their matches a turn keeps.
 part of search
 
 // After `made` moves, the game has the drawing in it, laid in a way that the search permits.
@@ -166,4 +167,58 @@ pub fn long_game_is_kept(
   }
 
   proof_only(if is_match { is_kept })
+}
+
+// Any player who was asked for would make the move after the one at which the shape appeared.
+spec fn Query.asks_for(self, found: Match) -> Bool {
+  if @to_play is some(player) {
+    follow.is_player(player, found.sighting.move + 1, found.x_color)
+  }
+}
+
+// A hit is kept exactly when it's the turn that was asked for, going by the move and the color that
+// the list gives it. Nobody is shown an immediate reply by the player who wasn't to move.
+pub proof fn hit_is_kept_on_its_turn(query: Query, hit: Hit, outcome: Outcome) {
+  require hit.is_read_from(query.places), follow.is_searched(query.wanted, hit.place)
+
+  claim if query.places.match_for(hit.sighting(), hit.sequel(), outcome) returns found {
+    found.move == found.sighting.move and query.keeps(hit.to_play()) == query.asks_for(found)
+  }
+
+  claim if query.places.match_for(hit.sighting(), hit.sequel(), outcome) returns found {
+    if query.to_play is some(player) and query.keeps(hit.to_play()) and found.next is :reply(it) {
+      it.move != found.move + 1 or it.player == player
+    }
+  }
+
+  // So the lemma below also covers a hit that a line is followed from.
+  claim query.places.to_play(hit.sighting()) == hit.to_play()
+
+  follow.colors_agree(query.wanted, query.places, hit.place, hit.next_cell)
+}
+
+// In a long game, and with a line, a match is also kept by the turn when its shape appeared.
+pub proof fn sighting_is_kept_on_its_turn(
+  query: Query,
+  sighting: Sighting,
+  sequel: follow.Sequel,
+  game: Played,
+) {
+  claim if query.places.to_play(sighting) returns player {
+    if query.places.match_for(sighting, sequel, game.outcome) returns found {
+      query.keeps(player) == query.asks_for(found)
+    }
+  }
+
+  claim if query.places.to_play(sighting) returns player {
+    if query.places.match_after(query.wanted, query.stages, sighting, game) returns some(found) {
+      query.keeps(player) == query.asks_for(found)
+    }
+  }
+}
+
+// Whoever is to move, a match is kept without a turn, and by exactly one of the two turns.
+pub proof fn one_turn_keeps_it(for_both: Query, for_x: Query, for_o: Query, player: Player) {
+  require for_both.to_play is none, for_x.to_play == :x, for_o.to_play == :o
+  claim for_both.keeps(player) and for_x.keeps(player) != for_o.keeps(player)
 }

@@ -43,8 +43,9 @@ on to win 55.8% of those. To see game 146's position, or to search without any f
     echo '?X?/X.X/?X?' | tmp/shapes search - --generate 100000
 
 `search` takes records or an index. `--all` lists every match, `--fixed-colors` only lets X be
-Black, and `--then` follows a line of play. Each command has `--help`. The exit code is 1 for a bad
-drawing, record or index, and 2 for a wrong argument or a file that can't be read or written.
+Black, `--turn` chooses whose turn it is, and `--then` follows a line of play. Each command has
+`--help`. The exit code is 1 for a bad drawing, record or index, and 2 for a wrong argument or a
+file that can't be read or written.
 
 ## Pinch, and its records
 The board is 16 by 16, from a1 at the top left to p16. Black starts, and the players take turns to
@@ -111,6 +112,39 @@ captured c3.
 
 Where a symmetric drawing always counts several cells together, you may name any of them. `O b3`
 keeps the same matches as `O c2`, and mirrors all that follows.
+
+## Choosing whose turn it is
+`--turn X` or `--turn O` keeps only the matches in which that player was to move:
+
+    tmp/shapes search examples/corner.txt tmp/games.index -n 2 --turn O
+
+That prints:
+
+        game  move  place    orientation          X is   next (in the game)          winner
+         489    56  a13-d16  turned left          White  O c1 (a14, move 57)         O
+         496    26  a13-d16  turned left          White  O c2 (b14, move 27)         X
+    ...and 4,689 more.
+
+    Searched 1,000,000 games. The screening ruled out 735,049.
+    Found 4,691 matches in 4,688 games with O to play.
+
+         a b c d         a b c d
+       # # # # #       # # # # #
+     1 # . . . .     1 # . 7 4 5
+     2 # . . . .     2 # . 6 1 2
+     3 # . . X O     3 # . . X O
+     4 # . . O .     4 # . . O 3
+
+        next    matches   share  at once  X won  O won  drawn
+     1  O c2      2,324   49.5%    97.4%  35.4%  55.7%   9.0%
+        ...
+        all       4,691  100.0%    74.9%  39.9%  51.0%   9.1%
+
+The turn is the one after the move at which the shape first appeared: Black's after an even number,
+and White's after an odd one. `next` may still be X's move, if O played elsewhere.
+
+With `--then`, it's the turn where the line starts, and not after the line's last move. So adding
+`--then "O c2"` here keeps that row's 2,324 matches.
 
 ## How it works
 Games are sorted by length and handled side by side, one in each lane of a vector, on all cores.
@@ -187,6 +221,11 @@ so it rules out a wrong answer but not a crash. Lemmas are in the files that end
   and colors, and X has the color that it has without a line. It's only tested that just the row's
   matches are kept, once each, and that the reply is the first one. So are reading the line, which
   cells are counted together, handing each match its game's moves, and the diagrams.
+- **The test that `--turn` makes passes a match exactly when that player was to move** as the shape
+  appeared, with X in its listed color (search_proofs.stet). So it passes for exactly one of X and
+  O, and for every match if there's no `--turn`. In a group and without a line, an immediate reply
+  is then that player's. It's only tested that the search makes that test of every match, and counts
+  and lists just those that pass. So is reading the option.
 - **No game is lost in a batch, and each stays with its own masks, history and result**
   (batch.stet). The history has just the moves and captures that the rules give.
 - **Moves follow the rules,** on one board or on boards side by side, and a batch is never made from
@@ -204,6 +243,9 @@ so it rules out a wrong answer but not a crash. Lemmas are in the files that end
   fit in a lane. Each is searched with the sieve on, off, and left to the search to choose.
 - Lines of up to four moves are compared with the plain search too, on drawings up to 4 by 4. On
   drawings of any size, adding a row's move is checked to keep just that row's matches and results.
+- Each turn's matches are compared with the plain search too, with and without a line. On drawings
+  of any size, the two turns are checked to share out the list and each row of the statistics, and a
+  line to keep its row's matches under either.
 - test/million.sh runs a million games through the built program. It only catches a search that has
   become far slower, and slow/load.sh gives the times.
 - The generator, the reading and checking of records, the search of a group and the list's lines

@@ -190,51 +190,54 @@ with only AVX2. slow/load.sh times a longer list.
 
 ## What's proved
 The claims are stated against rules.stet, which has the rules of Pinch, and placement.stet, which
-says when a drawing is on the board. The search runs neither. Each claim is about calls that return,
-so it rules out a wrong answer but not a crash. Lemmas are in the files that end in `_proofs`.
+says when a drawing is on the board. The search runs neither. A claim rules out a wrong answer, but
+not a crash. Lemmas are in the files that end in `_proofs`.
 
+The rules below rely on these jobs, which are **only tested**:
+- Reading the options, the drawing and the records, and saving an index and reading it back.
+- The replay: that it finds each appearance of the shape, once and at the right move, and no other.
+- Picking out what came next, which is the first later move inside the drawing, or the capture that
+  broke the shape.
+- Joining the steps up: that every game is screened, that every place that's kept is replayed, and
+  that each match gets its own game's moves and result, and is counted once.
+- Printing the list, the diagrams and the table, with its `all` row and percentages.
+
+These are proved, except where they say otherwise:
 - **The screening never discards a game that contains the pattern, and nor does the sieve.** If the
   drawing is on the board after any move, in any position, orientation and permitted coloring, the
-  game is kept for the replay at that place. That holds in a group, whether or not it's sieved, and
-  for a long game (search_proofs.stet). It starts from the drawing and the moves as they were
-  parsed. Parsing them, reading an index back, and the replay itself are only tested. So are that
-  the search goes through every batch, group and long game, that it replays all that was kept, and
-  that the screening rules anything out.
-- **The search looks at every place where the drawing fits, and at no other** (shape.stet). That the
-  replay then finds just the appearances there, at the right move, is only tested.
+  game is kept for the replay at that place, however long it is (search_proofs.stet). That the
+  screening rules anything out is only tested.
+- **The search looks at every place where the drawing fits, and at no other** (shape.stet).
 - **A symmetric drawing is looked for once at each place.** Two ways to lay it are searched as one
-  exactly when they ask the same of the same cells. That the replay reports a place only once in a
-  game is only tested.
-- **A reply is given in the orientation and colors of the drawing** (follow.stet). At every place,
-  the table that the search looks in reads a cell of the board back as the drawing's cell that lies
-  on it, and calls it outside only if there's none in the match's colors. A symmetric drawing has X
-  as Black if it can, and then the first of the mirrored cells. Picking out the first later move
-  inside the drawing, or the capture that breaks it, is only tested.
-- **The reply's player and the winner are right as X or O, in the list and in the statistics.** A
-  match is added to the one row that has its listed reply, under its listed winner (search.stet). In
-  a group, a reply is proved to have the move number that it had in the game, which gives its
-  player. For a long game, that's only tested. So are handing each match its game's result, counting
-  it just once, the `all` row, the percentages and wording the report.
+  exactly when they ask the same of the same cells.
+- **A reply is given in the orientation and colors of the drawing** (follow.stet). It's named by the
+  drawing's cell that it was played on. If a symmetric drawing leaves a choice, X is Black if it can
+  be, and the reply is at the first of the mirrored cells.
+- **The reply's player and the winner are right as X or O.** The statistics count a match under the
+  same reply and winner that the list gives it (search.stet). The player is worked out from the
+  reply's move number. In a game with more than 248 moves and captured stones, that number is only
+  tested.
 - **A match that a line keeps has played that line, in the orientation and colors that it's listed
   in** (follow_line.stet). The game has the line's moves in order, by those players and on the cells
   named, and `move` is the last of them. The reply and the winner are given in that same orientation
-  and colors, and X has the color that it has without a line. It's only tested that just the row's
-  matches are kept, once each, and that the reply is the first one. So are reading the line, which
-  cells are counted together, handing each match its game's moves, and the diagrams.
-- **The test that `--turn` makes passes a match exactly when that player was to move** as the shape
-  appeared, with X in its listed color (search_proofs.stet). So it passes for exactly one of X and
-  O, and for every match if there's no `--turn`. In a group and without a line, an immediate reply
-  is then that player's. It's only tested that the search makes that test of every match, and counts
-  and lists just those that pass. So is reading the option.
-- **No game is lost in a batch, and each stays with its own masks, history and result**
-  (batch.stet). The history has just the moves and captures that the rules give.
-- **Moves follow the rules,** on one board or on boards side by side, and a batch is never made from
-  games in which a move is on top of a stone. That legal games are accepted is only tested, and so
-  is the number of stones that a move on one board is said to capture.
-- **`index` never saves without first checking `--out`** (main.stet). That the check compares it
-  with the input, however that arrives, is only tested.
-- **No more than 131,072 lines of a list are built at once** (lines.stet). That a longer list is
-  still whole and in order is only tested, and slow/memory.sh measures the memory.
+  and colors, and X has the color that it has without a line. It's only tested that a line keeps all
+  of its row's matches and no others, and that mirrored cells can stand for each other in it.
+- **`--turn` keeps a match exactly when that player was to move,** so exactly one of X and O keeps
+  it. What's proved is the choice for one match, given X's color and the move at which the replay
+  says that the shape appeared (search_proofs.stet). It's only tested that this is the right move,
+  and that the search counts and lists just the matches that were chosen.
+- **Packing games into a batch loses none, and keeps each with its own masks, moves and result**
+  (batch.stet). Where a game's captures are stored too, they're just those that the rules give.
+  Taking a game out again, for `show` or for a very long list, is only tested.
+- **Games are checked by the rules of Pinch.** Each move captures just the stones that it should,
+  and a game with a move on top of a stone never gets into a batch. It's only tested that legal
+  games are accepted, and that `generate` writes legal games with the right results.
+- **`index` doesn't save over the file that it's reading.** What's proved is that it only saves
+  after comparing `--out` with some file, and finding that they aren't the same one (main.stet).
+  That this file is its input is only tested. Records that come through a pipe aren't protected.
+- **A list is built in parts of at most 131,072 lines** (lines.stet). Each core may hold a few
+  parts, so this doesn't prove a limit on memory, which slow/memory.sh measures. That the list is
+  whole and in order is only tested.
 
 ## What's tested or checked
 - The matches, their orientations, following moves and results, and each row of the statistics are

@@ -1,10 +1,7 @@
 # Notes
 
 ## Open questions
-1. With `--then`, is `--turn` meant to be the turn where the line starts? That's what it is now. The
-   ticket takes the turn after the list's `move` column, which with a line is the line's last move,
-   but that would break rule 7. In the README's corner, `--turn O` has 2,324 matches in the row for
-   O c2, and adding `--then "O c2"` would keep none, since it's always X's turn after O has moved.
+None.
 
 ## Rules that must always hold
 1. The quick screening never discards a game that contains my pattern.

@@ -19,6 +19,7 @@ const club_games = """
   B c15 b15 h8 c16
   D b2 c2 h8 b1
   W b2 c2
+
   """
 
 const corner = """
@@ -225,7 +226,7 @@ test "an index in the first version is still read and checked" with scenarios {
   with_tool(() => {
     var saved = codec.from_hex(old_index.replace("\n", "")) else panic("it's hex")
     write_file("old", saved)
-    expected = run_command("search corner -", input: "B b2 c2 c1\nW o2 o3 p3")
+    expected = run_command("search corner -", input: "B b2 c2 c1\nW o2 o3 p3\n")
     expect run_command("search corner old") == expected
     expect run_command("index old -o new") == CommandResult {}
     expect run_command("search corner new") == expected
@@ -334,6 +335,7 @@ const fights = """
   D c3 d3 m13 c4 d2 c2
   W h8 c2 h9 d3 h10 c4 c3
   B c3 d3 m13 c4 m12 b3 c3 h8 h9 c2
+
   """
 
 test "a line keeps its row's matches, and the diagrams show its capture" with scenarios {
@@ -426,7 +428,7 @@ test "a line may play a captured cell again, and goes with other options" with s
 }
 
 test "a match is broken if a stone of the line is captured" with scenarios {
-  games = "B a1 b2 b1 a2 a3\nW a1 b2 b1 h8 b3 a2\nW a1 b2 b1 a2 h8 h9"
+  games = "B a1 b2 b1 a2 a3\nW a1 b2 b1 h8 b3 a2\nW a1 b2 b1 a2 h8 h9\n"
   stdout = """
         game  move  place    orientation          X is   next (in the game)          winner
            1     4  a1-b2    as drawn             White  broken (move 5)             O
@@ -453,7 +455,7 @@ test "a match is broken if a stone of the line is captured" with scenarios {
 }
 
 test "one player may move twice running, and the last move orders the list" with scenarios {
-  games = "B a1 p16 h8 o15 h9 p15 b2 h10 b1 a2"
+  games = "B a1 p16 h8 o15 h9 p15 b2 h10 b1 a2\n"
   stdout = """
         game  move  place    orientation          X is   next (in the game)          winner
            1     6  o15-p16  mirrored on /        White  none                        O
@@ -480,7 +482,7 @@ test "one player may move twice running, and the last move orders the list" with
 }
 
 test "a cell that's only counted with another in a corner doesn't stand for it" with scenarios {
-  games = "B a1 a2\nW a5 a4 b4"
+  games = "B a1 a2\nW a5 a4 b4\n"
   stdout = """
         game  move  place    orientation          X is   next (in the game)          winner
            2     2  a5-a5    mirrored top-bottom  Black  X b2 (b4, move 3)           O
@@ -541,6 +543,7 @@ const both_turns = """
   B c3 d3 h8 c4 d2
   W h8 c4 h9 d3 c3 h1 d4
   B h8 h9
+
   """
 
 test "a turn keeps the matches with that player to move, whoever replies" with scenarios {
@@ -627,7 +630,7 @@ test "a turn goes with fixed colors" with scenarios {
 }
 
 test "a match isn't kept for the other turn, even if its shape still stands" with scenarios {
-  games = "W c3 d3 m13 c4 m12 m11 h8 c2"
+  games = "W c3 d3 m13 c4 m12 m11 h8 c2\n"
   stdout = """
     Searched 1 game. The screening ruled out 0.
     Found no matches with O to play.
@@ -639,7 +642,7 @@ test "a match isn't kept for the other turn, even if its shape still stands" wit
 }
 
 test "a turn doesn't change X's color where it could be either" with scenarios {
-  games = "B d4 e4 h8 h9 h10\nW a1 k5 k6 k7\nD m2 m3"
+  games = "B d4 e4 h8 h9 h10\nW a1 k5 k6 k7\nD m2 m3\n"
   stdout = """
         game  move  place    orientation          X is   next (in the game)          winner
            2     3  k5-k6    turned left          Black  O a1 (k7, move 4)           O
@@ -683,7 +686,7 @@ test "it's Black's turn on the empty board" with scenarios {
 
     """
   with_tool(() => {
-    expect run_search_of("##/#.", "B a1 p16 h8", "--turn X") == CommandResult { stdout }
+    expect run_search_of("##/#.", "B a1 p16 h8\n", "--turn X") == CommandResult { stdout }
   })
 }
 
@@ -714,7 +717,7 @@ test "with a line, the turn is the one where the line starts" with scenarios {
     expect run_search_of(fight, both_turns, "--turn O --then 'O c2'") == CommandResult { stdout }
     expect run_search_of(fight, both_turns, "--turn O --then 'X d2'").stdout
       .ends_with("Found 3 matches in 3 games with O to play.\nAfter X d2: no matches.\n")
-    expect run_search_of(fight, "W c3 d3 m13 c4 m12 c2", "--turn O --then 'O c2'").stdout
+    expect run_search_of(fight, "W c3 d3 m13 c4 m12 c2\n", "--turn O --then 'O c2'").stdout
       == "Searched 1 game. The screening ruled out 0.\nFound no matches with O to play.\n"
   })
 }

@@ -169,6 +169,37 @@ test "bad input is refused" with scenarios {
   })
 }
 
+const cut_warning =
+  "shapes: warning: the records don't end in a newline, so they may have been cut short\n"
+
+test "records without their last line feed are searched and indexed, with a warning"
+    with scenarios {
+  stdout = """
+        game  move  place    orientation          X is   next (in the game)          winner
+           1     2  c3-d3    as drawn             Black  none                        O
+           2     2  a1-b1    as drawn             Black  none                        X
+
+    Searched 2 games. The screening ruled out 0.
+    Found 2 matches in 2 games.
+
+       a b       a b
+     1 X O     1 X O
+
+      next  matches   share  at once  X won  O won  drawn
+      none        2  100.0%     0.0%  50.0%  50.0%   0.0%
+      all         2  100.0%     0.0%  50.0%  50.0%   0.0%
+
+    """
+  with_tool(() => {
+    write_file("games", "W c3 d3\nB a1 b1")
+    expect run_command("search - games", input: "XO")
+      == CommandResult { stdout, stderr: cut_warning }
+    expect run_command("index - -o saved", input: "W c3 d3\nB a1 b1")
+      == CommandResult { stderr: cut_warning }
+    expect run_command("search - saved", input: "XO") == CommandResult { stdout }
+  })
+}
+
 test "records whose lines end in a bare CR aren't taken for one comment" with scenarios {
   with_tool(() => {
     ran = run_command("search corner -", input: club_games.replace("\n", "\r"))

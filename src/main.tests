@@ -9,6 +9,7 @@ import ./generator
 import ./lines
 import ./model
 import ./search { Query }
+import ./grid
 
 const club_games = """
   # The corner comes up in all but the third game.
@@ -197,6 +198,54 @@ test "records without their last line feed are searched and indexed, with a warn
     expect run_command("index - -o saved", input: "W c3 d3\nB a1 b1")
       == CommandResult { stderr: cut_warning }
     expect run_command("search - saved", input: "XO") == CommandResult { stdout }
+  })
+}
+
+// Returns a few sound lines of every kind, each with its line feed.
+fn any_records(edit rng: random.Rng) -> List<u8> {
+  var text = List<u8>()
+  if rng.chance(0.5) { text.extend("\u{feff}") }
+  for _ in 0..rng.between(1, 4) {
+    if rng.chance(0.7) {
+      text.extend(["B", "W", " D"][rng.below(3)])
+      for cell in model.any_game(edit rng, 0).first_items(rng.below(30)) {
+        text.extend(" {grid.name(cell)}")
+      }
+    }
+
+    text.extend(["", "", " ", "# caf\u{e9}"][rng.below(4)])
+    text.extend(["\n", "\r\n"][rng.below(2)])
+  }
+
+  text
+}
+
+test "wherever records are cut in a line, they're refused or get one warning" (seed: u64)
+    with scenarios {
+  var rng = random.new(seed)
+  whole = any_records(edit rng)
+  kept = whole[..rng.below(whole.size + 1)]
+  is_between_lines = kept.is_empty() or kept.last() == '\n'
+  completed = if is_between_lines { copy kept } else { concat([kept, "\n"]) }
+  with_tool(() => {
+    write_file("shape", "X")
+    for command in [
+      "search shape games",
+      "search shape -",
+      "index games -o saved",
+      "index - -o saved",
+    ] {
+      write_file("games", completed)
+      var expected = run_command(command, input: completed)
+      saved = read_file_bytes("saved")
+      if expected.exit_code == 0 {
+        expected.stderr = if is_between_lines { "" } else { cut_warning }
+      }
+
+      write_file("games", kept)
+      expect run_command(command, input: kept) == expected
+      expect read_file_bytes("saved") == saved
+    }
   })
 }
 

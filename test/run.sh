@@ -49,5 +49,30 @@ for way in by_name by_link by_device redirected open_to_write_too partly_read; d
   expect_exit 0 "$way" another
 done
 
+# Records are read in pieces of 524,288 bytes and the rest of a line. However they arrive, and
+# wherever the last piece ends, there's one warning just if they end in the middle of a line.
+echo XO > shape
+from_file() { "$PROGRAM" "$@" cut; }
+from_input() { "$PROGRAM" "$@" - < cut; }
+from_pipe() { cat cut | "$PROGRAM" "$@" -; }
+
+for size in 524287 524288 524289 524290 524295 524296 524297 1048591 1048592 1048593 8000004; do
+  # These lines have 8 bytes, and are sound wherever they're cut.
+  yes 'B    # ' | head -c "$size" > cut
+  warnings=$((size % 8 != 0))
+  for way in from_file from_input from_pipe; do
+    for command in 'search shape' 'index -o saved'; do
+      expect_exit 0 "$way" $command
+      [ "$(wc -l < err)" -eq "$warnings" ] || { echo "$way $command, $size: $(cat err)"; exit 1; }
+      [ "$warnings" -eq 0 ] || expect_text err 'cut short'
+    done
+  done
+done
+
+# The warning comes before the cut game's matches, so a reader that stops early can't lose it.
+{ head -n 1000 games; printf 'B a1 b1'; } > cut
+"$PROGRAM" search shape cut --all 2> err | head -n 1 > out
+expect_text err 'cut short'
+
 expect_exit 0 "$PROGRAM" --help
 expect_text out usage

@@ -1,7 +1,9 @@
 # Notes
 
 ## Open questions
-None.
+1. Should `show` warn too, when records don't end in a line feed? It doesn't now, since the ticket
+   only names `search` and `index`, and `show` stops reading soon after its game. So it may show a
+   last game that was cut short without a word.
 
 ## Rules that must always hold
 1. The quick screening never discards a game that contains my pattern.
@@ -17,11 +19,14 @@ None.
 8. Moves after my line are reported in the orientation and colors of my drawing and my line, and a
    match still counts once.
 9. Every match that I get without `--turn` is kept by exactly one of `--turn X` and `--turn O`.
+10. If my records don't end in a line feed, `search` and `index` warn me or refuse them.
 
 ## Other rules
 - A record's result is taken as it's written, since a player may have resigned. There are no passes.
 - A record's line ends in LF or CR LF. One with a CR or a zero byte inside it is refused, even if
   that's in a comment. A drawing's row may also end in a bare CR.
+- Records get the warning that they may have been cut short even if their last line is a comment,
+  or ends in a CR. In a long list, it comes before the last games' matches, and not at the end.
 - An empty file is records with no games, even if it's an index that has been cut to nothing.
 - Matches are printed as they're found. So a bad record late in a large file can come after some
   have been listed, but no statistics are printed then.

@@ -59,6 +59,9 @@ comment. Games are numbered from 1.
 
     B d4 e4 f4 m13  # Black's second move captures e4.
 
+If the last line has no newline, `search` and `index` still use it, but warn on standard error that
+the records may have been cut short. A cut exactly between two lines can't be noticed.
+
 ## Drawings
 A drawing is a rectangle of these symbols. Rows end at a newline or a `/`, and spaces are ignored.
 

@@ -74,18 +74,18 @@ fn Feed.next_piece(edit self, file: io.File?) -> Piece? {
 }
 
 // A piece doesn't know how many lines came before it, so it counts them from its own start.
-type Decoded<T> = sound(T, lines: Int) | bad(BadRecord)
+type Decoded<T> = sound(T, lines: Int, ends_mid_line: Bool) | bad(BadRecord)
 
 fn Piece.decode<T: Owned>(take self, file: io.File?, work: fn(take Batch) -> T) -> Decoded<T> {
   match take self {
     :to_generate(seed, first, count) =>
-      :sound(work(packed(generator.generate(seed, first, count))), 0)
+      :sound(work(packed(generator.generate(seed, first, count))), 0, false)
     :lines(span, starts_file) => {
       text = span.bytes(file)
       (games, lines) = records.read_batch(text, starts_file) catch bad { return :bad(bad) }
-      :sound(work(games), lines)
+      :sound(work(games), lines, text.last() != '\n')
     }
-    :block(block) => :sound(work(block.decode(file)), 0)
+    :block(block) => :sound(work(block.decode(file)), 0, false)
   }
 }
 
@@ -93,7 +93,7 @@ fn packed(played: Transcripts) -> Batch { batch.pack(played) else panic("the gam
 
 fn Decoded.checked<T: Owned>(take self, edit lines_read: Int) -> T {
   match take self {
-    :sound(value, lines) => {
+    :sound(value, lines, _) => {
       lines_read += lines
       value
     }
@@ -101,7 +101,13 @@ fn Decoded.checked<T: Owned>(take self, edit lines_read: Int) -> T {
   }
 }
 
-// Runs `work` on each batch of games, on all cores, and passes its results to `add` in order.
+fn warn_of_cut() {
+  Log.line("shapes: warning: the records don't end in a newline, so they may have been cut short")
+}
+
+// Runs `work` on each batch of games, on all cores, and passes its results to `add` in order. If
+// records end in the middle of a line, it warns before it passes on their last batch, since the
+// program may be stopped while it prints that.
 pub fn Source.fold<R: Copy + Owned, S: Owned, E: Copy>(
   take self,
   take initial: S,
@@ -116,6 +122,7 @@ pub fn Source.fold<R: Copy + Owned, S: Owned, E: Copy>(
     (initial, 0),
     (take piece) => piece.decode(file, work),
     (edit so_far, take decoded) => {
+      if decoded is :sound(_, _, true) { warn_of_cut() }
       result = decoded.checked(edit so_far.1)
       add(edit so_far.0, result)
     },

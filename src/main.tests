@@ -316,6 +316,23 @@ test "an index in the first version is still read and checked" with scenarios {
   })
 }
 
+// The second version saved this index of the same two games, with each in a block of its own.
+const second_index: [u8] = embed "../test/second_version.index"
+
+test "an index in the second version is still read and checked" with scenarios {
+  with_tool(() => {
+    var saved = copy second_index
+    write_file("old", saved)
+    expected = run_command("search corner -", input: "B b2 c2 c1\nW o2 o3 p3\n")
+    expect run_command("search corner old") == expected
+    expect run_command("index old -o new") == CommandResult {}
+    expect run_command("search corner new") == expected
+    saved[each(40, saved.size - 40, saved.size - 1)] ^= 1
+    write_file("old", saved)
+    expect run_command("search corner old").exit_code == 1
+  })
+}
+
 test "a failed index leaves the files as they were" with scenarios {
   with_tool(() => {
     expect run_command("index club -o ./club") == refusal(2, "--out is the file of games itself")

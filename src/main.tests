@@ -5,6 +5,7 @@ import server/scenarios {
   CommandResult, check_all_or_nothing, read_file, read_file_bytes, run_command, write_file,
 }
 import ./batch
+import ./games { Outcome }
 import ./generator
 import ./lines
 import ./model
@@ -382,6 +383,55 @@ test "an index that has lost a block, or has two out of order, is refused" with 
     write_file("damaged", order.flat_map(at => parts[at]))
     expect run_command("search corner damaged")
       == refusal(1, "the index is damaged or incomplete, so make it again")
+  })
+}
+
+// Saves an index with a block for each result. A long comment fills each piece of the records.
+fn index_of(results: [Outcome]) -> List<u8> {
+  moves = ["b2 c2 c1", "o2 o3 p3"]
+  var games = List<Text>()
+  for number, result in results { games.push("{result.letter} {moves[number % 2]}\n") }
+  write_file("games", games.join("#{" ".repeat(1 << 19)}\n"))
+  expect run_command("index games -o saved") == CommandResult {}
+  read_file_bytes("saved") else panic("it wasn't saved")
+}
+
+// Tries every file that has the front of one index and then the rest of the other. Moving the join
+// past a byte that they share would give the same file again.
+fn expect_joins_refused(front: [u8], back: [u8]) {
+  for at in 0..=min(front.size, back.size) {
+    joined = if at > 0 and front[at - 1] != back[at - 1] {
+      concat([front[..at], back[at..]])
+    } else {
+      continue
+    }
+
+    if joined == front or joined == back { continue }
+    write_file("joined", joined)
+    for command in ["search corner joined", "index joined -o converted"] {
+      ran = run_command(command)
+      expect ran.exit_code == 1 and ran.stdout == "" and ran.stderr.contains("damaged")
+    }
+  }
+
+  expect read_file_bytes("converted") is none
+}
+
+type Results = List<Outcome> where it.size <= 4
+
+test "wherever two indexes are joined, a file that's neither is refused" (
+  first: Results,
+  second: Results,
+) with scenarios {
+  set_time_limit(120s)
+  with_tool(() => expect_joins_refused(index_of(first), index_of(second)))
+}
+
+test "so is one that's joined from a new index and an old one" with scenarios {
+  with_tool(() => {
+    saved = index_of([each(Outcome.all), each(Outcome.all)])
+    expect_joins_refused(saved, second_index)
+    expect_joins_refused(second_index, saved)
   })
 }
 

@@ -26,3 +26,27 @@ sed '88s/^./D/; 99958s/^./D/' games | "$PROGRAM" index - -o new
 refuses search corner joined
 refuses index joined -o converted
 [ ! -e converted ] || fail "the joined index was converted"
+
+# The index is overwritten while the search waits to print its first matches. Two cores only read a
+# few blocks ahead. The new file may be as long, longer, shorter, or not yet copied at all.
+echo '...../.X.../...O./.....' > knight
+{ sed '88s/^./D/' games; head -n 10000 games; } | "$PROGRAM" index - -o longer
+sed '88s/^./D/' games | head -n 1000 | "$PROGRAM" index - -o shorter
+: > empty
+
+in_place() { dd if="$1" of="$2" bs=1048576 conv=notrunc 2> /dev/null; }
+
+search_during() {
+  cp old live
+  { STET_CORES=2 "$PROGRAM" search knight live --all 2> err && echo 0 > code || echo $? > code; } \
+    | { read -r _; "$@" live; cat > out; }
+}
+
+for change in 'in_place new' 'in_place longer' 'cp new' 'cp longer' 'cp shorter' 'cp empty'; do
+  search_during $change
+  expect_damaged "$(cat code)" "$change"
+done
+
+# Nothing is mixed if the bytes stay the same.
+search_during in_place old
+[ "$(cat code)" -eq 0 ] || fail "the same bytes were refused: $(cat err)"

@@ -20,6 +20,7 @@
    match still counts once.
 9. Every match that I get without `--turn` is kept by exactly one of `--turn X` and `--turn O`.
 10. If my records don't end in a line feed, `search` and `index` warn me or refuse them.
+11. A newly saved index gives me the games of one save, or is refused.
 
 ## Other rules
 - A record's result is taken as it's written, since a player may have resigned. There are no passes.
@@ -57,6 +58,8 @@
 - A seed gives the same games in every version of the program.
 - An index that an earlier version saved can still be searched, but an earlier version refuses a new
   one.
+- A new index that becomes shorter while it's read is refused as damaged, even if `cp` was only
+  copying the same index over it. Records or an older index get `it's busy`, and exit code 2.
 - `index` refuses to save over the file that it's reading, even as standard input. It replaces any
   other file, so `cat games | shapes index - -o games` loses the records.
 - A save that's interrupted leaves the old file as it was, and a hidden one beside it, which the

@@ -62,6 +62,16 @@ comment. Games are numbered from 1.
 If the last line has no newline, `search` and `index` still use it, but warn on standard error that
 the records may have been cut short. A cut exactly between two lines can't be noticed.
 
+## Indexes
+Each of an index's checksums covers all of its games so far. So a file that's joined from two
+indexes, as by a resumed download, is refused as damaged. So is the mixture that a search reads if
+its index is overwritten meanwhile.
+
+Older indexes, which begin with `SHAPES1` or `SHAPES2` after their first byte, still open. But they
+**aren't protected against mixing until they're converted**, by `shapes index OLD -o NEW`. That
+can't tell whether one was mixed already, so if in doubt, index the records again. A `SHAPES1` index
+also takes as long to search as its records do.
+
 ## Drawings
 A drawing is a rectangle of these symbols. Rows end at a newline or a `/`, and spaces are ignored.
 
@@ -167,9 +177,7 @@ Games are sorted by length and handled side by side, one in each lane of a vecto
 
 A game with more than 248 moves and captured stones in all is screened and replayed by itself
 (scan.stet), which is much slower. A million games of about 250 moves take 1 s for
-examples/corner.txt, about 10 s for `XO`, and up to 45 s for `x.o/o.*`. An index from the first
-version of the program is still read, but takes as long as its records do.
-`shapes index OLD -o NEW` converts it.
+examples/corner.txt, about 10 s for `XO`, and up to 45 s for `x.o/o.*`.
 
 A batch with more than 131,072 matches to list is listed a few games at a time, on one core
 (listing.stet). So even a list of thousands of matches a game takes only about 120 MB.

@@ -2,8 +2,8 @@
 // replay them all.
 //
 // After a signature come blocks, and the last block is empty. Each has its size, its checksum and
-// a batch of games. The checksum is seeded with the block's number, so that a block that's lost or
-// out of place is noticed too.
+// a batch of games. The checksum covers the signature and all the batches so far, so that a block
+// that's lost, out of place or from another index is noticed too.
 import bytes
 import crc
 import io
@@ -14,58 +14,86 @@ import ./input { Cursor, Span }
 import ./transcripts { Transcripts }
 
 // No game record can begin with this, or with any part of it.
-pub const signature: [u8] = [0x89, 'S', 'H', 'A', 'P', 'E', 'S', '2']
+pub const signature: [u8] = [0x89, 'S', 'H', 'A', 'P', 'E', 'S', '3']
 
-// The first version's blocks had a Games each. They're still read, and packed as they arrive.
+// Earlier versions are still read. Their checksums only cover one block and its number. The first
+// version's blocks had a Games each, and are packed as they arrive.
 const first_signature: [u8] = [0x89, 'S', 'H', 'A', 'P', 'E', 'S', '1']
+const second_signature: [u8] = [0x89, 'S', 'H', 'A', 'P', 'E', 'S', '2']
 const header_size = 16
 
 pub data Damaged {}
 
-pub type Version = first | second
+pub type Version = first | second | third
 
-fn Version.checksum(self, contents: [u8], number: Size) -> u64 {
+// The seed is the checksum of what came before, or in an earlier version the block's number.
+fn Version.checksum(self, contents: [u8], seed: u64) -> u64 {
   match self {
-    :first => xxh.xxh64(contents, u64(number))
-    :second => crc.crc64(u64(number), contents)
+    :first => xxh.xxh64(contents, seed)
+    :second | :third => crc.crc64(seed, contents)
   }
 }
 
-// The end of an index is a block with no contents.
-pub fn header(contents: [u8], number: Size) -> List<u8> {
-  concat([u64(contents.size).le_bytes(), Version.second.checksum(contents, number).le_bytes()])
+fn first_seed() -> u64 { Version.third.checksum(signature, 0) }
+
+pub type Writer { checksum: u64 }
+
+pub fn Writer.new() -> Writer { Writer { checksum: first_seed() } }
+
+// Returns the next block's header. The end of an index is a block with no contents.
+pub fn Writer.header(edit self, contents: [u8]) -> List<u8> {
+  @checksum = Version.third.checksum(contents, @checksum)
+  concat([u64(contents.size).le_bytes(), @checksum.le_bytes()])
 }
 
-pub type Reader { version: Version, blocks_read: Size }
+pub type Reader { version: Version, seed: u64 }
 
 // Returns none, and consumes nothing, if the input isn't an index.
 pub fn Reader.open(edit cursor: Cursor, file: io.File?) -> Reader? {
   start = cursor.peek(file, signature.size)
-  if start != signature and start != first_signature { return none }
+  reader = if start == signature {
+    Reader { version: :third, seed: first_seed() }
+  } else if start == second_signature {
+    Reader { version: :second, seed: 0 }
+  } else if start == first_signature {
+    Reader { version: :first, seed: 0 }
+  } else {
+    return none
+  }
+
   _ = cursor.cut(signature.size)
-  Reader { version: if start == signature { :second } else { :first }, blocks_read: 0 }
+  reader
 }
 
-// A block that hasn't been read or checked yet.
-pub type Block { version: Version, number: Size, checksum: u64, contents: Span }
+// An index that has become shorter since it was opened has been overwritten.
+fn Version.bytes_of(self, take span: Span, file: io.File?) -> List<u8> {
+  span.bytes(file) catch e {
+    if self is :third and e.reason is :busy { fail Damaged {} }
+    fail e
+  }
+}
+
+// A block that hasn't been read or checked yet. Its seed comes from the header before it, so it's
+// only known to be sound once the earlier blocks have been decoded too.
+pub type Block { version: Version, seed: u64, checksum: u64, contents: Span }
 
 // Returns none after the last one, and mustn't be called again.
 pub fn Reader.next_block(edit self, edit cursor: Cursor, file: io.File?) -> Block? {
-  fields = (cursor.cut(header_size) else fail Damaged {}).bytes(file)
+  fields = @version.bytes_of(cursor.cut(header_size) else fail Damaged {}, file)
   size = Size.of(fields.load_le64(0)) else fail Damaged {}
   contents = cursor.cut(size) else fail Damaged {}
-  block = Block { version: @version, number: @blocks_read, checksum: fields.load_le64(8), contents }
-  @blocks_read += 1
+  block = Block { version: @version, seed: @seed, checksum: fields.load_le64(8), contents }
+  @seed = if @version is :third { block.checksum } else { @seed + 1 }
   if size > 0 { return block }
-  if block.checksum != @version.checksum([], block.number) { fail Damaged {} }
+  if block.checksum != @version.checksum([], block.seed) { fail Damaged {} }
   if not cursor.peek(file, 1).is_empty() { fail Damaged {} }
   none
 }
 
 pub fn Block.decode(take self, file: io.File?) -> Batch {
-  contents = (take @contents).bytes(file)
-  if @version.checksum(contents, @number) != @checksum { fail Damaged {} }
-  if @version is :second { return batch.from_bytes(contents) else fail Damaged {} }
+  contents = @version.bytes_of(take @contents, file)
+  if @version.checksum(contents, @seed) != @checksum { fail Damaged {} }
+  if @version is not :first { return batch.from_bytes(contents) else fail Damaged {} }
   saved = bytes.try_decode<Games>(contents) else fail Damaged {}
   batch.pack(Transcripts.of(saved)) else fail Damaged {}
 }

@@ -369,13 +369,13 @@ test "an index that's changed, cut short or added to is refused" with scenarios 
 }
 
 test "an index that has lost a block, or has two out of order, is refused" with scenarios {
-  var parts = [copy index.signature].list()
-  for number, record in ["B a1", "W b2", "D c3"] {
+  var parts = [copy index.signature].list(), writer = index.Writer.new()
+  for record in ["B a1", "W b2", "D c3"] {
     contents = (batch.pack(records.parse(record)) else panic("illegal")).into_bytes()
-    parts.push(index.header(contents, number) + contents)
+    parts.push(writer.header(contents) + contents)
   }
 
-  parts.push(index.header([], 3))
+  parts.push(writer.header([]))
   with_tool(() => {
     write_file("whole", parts.flatten())
     expect run_command("search corner whole").stdout.starts_with("Searched 3 games.")
@@ -437,13 +437,10 @@ test "so is one that's joined from a new index and an old one" with scenarios {
 
 test "a block with the right checksum and the wrong layout is refused" with scenarios {
   contents = (batch.pack(records.parse("B a1")) else panic("illegal")).into_bytes() + [0]
+  var writer = index.Writer.new()
+  saved = concat([index.signature, writer.header(contents), contents, writer.header([])])
   with_tool(() => {
-    write_file("damaged", concat([
-      index.signature,
-      index.header(contents, 0),
-      contents,
-      index.header([], 1),
-    ]))
+    write_file("damaged", saved)
     expect run_command("search corner damaged")
       == refusal(1, "the index is damaged or incomplete, so make it again")
   })

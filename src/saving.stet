@@ -34,17 +34,16 @@ fn Contents.fold<S: Owned, E: Copy>(
     :index(games) => {
       var start = initial
       add(edit start, copy index.signature)
-      var (out, count) = games.fold(
-        (start, Size(0)),
+      var (out, writer) = games.fold(
+        (start, index.Writer.new()),
         (take batch) => batch.into_bytes(),
         (edit so_far, take block) => {
-          add(edit so_far.0, index.header(block, so_far.1))
+          add(edit so_far.0, so_far.1.header(block))
           add(edit so_far.0, block)
-          so_far.1 += 1
         },
       )
 
-      add(edit out, index.header([], count))
+      add(edit out, writer.header([]))
       out
     }
   }

@@ -74,5 +74,9 @@ done
 "$PROGRAM" search shape cut --all 2> err | head -n 1 > out
 expect_text err 'cut short'
 
+# The drawing and the games can't both be standard input.
+echo XO | expect_exit 2 "$PROGRAM" search - /dev/stdin
+expect_text err 'standard input'
+
 expect_exit 0 "$PROGRAM" --help
 expect_text out usage

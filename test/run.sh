@@ -78,5 +78,38 @@ expect_text err 'cut short'
 echo XO | expect_exit 2 "$PROGRAM" search - /dev/stdin
 expect_text err 'standard input'
 
+# That's so whatever they call it, and whatever kind of file it is. Either one alone may be.
+echo 'B a1 b1' > game
+expect_exit 2 "$PROGRAM" search - - < shape
+mv err refusal
+expect_exit 0 "$PROGRAM" search shape game
+mv out report
+
+piped() { file=$1; shift; cat "$file" | "$PROGRAM" search "$@" 3<&0; }
+given() { file=$1; shift; "$PROGRAM" search "$@" < "$file" 3<&0; }
+given_to_write_too() { file=$1; shift; "$PROGRAM" search "$@" <> "$file" 3<&0; }
+
+ln -s /dev/stdin input
+names='- /dev/stdin /dev/fd/0 /dev/fd/3 /dev/../dev/stdin input'
+for way in piped given given_to_write_too; do
+  for name in $names; do
+    for other in $names; do
+      expect_exit 2 "$way" shape "$name" "$other"
+      cmp err refusal
+      cmp out /dev/null
+    done
+
+    expect_exit 0 "$way" shape "$name" game
+    cmp out report
+    expect_exit 0 "$way" game shape "$name"
+    cmp out report
+    expect_exit 0 "$way" shape "$name" --generate 1
+  done
+done
+
+# Another pipe isn't standard input.
+cat game | { cat shape | expect_exit 0 "$PROGRAM" search - /dev/fd/3; } 3<&0
+cmp out report
+
 expect_exit 0 "$PROGRAM" --help
 expect_text out usage

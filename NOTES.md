@@ -54,6 +54,8 @@
   `Found no matches with O to play.` and exit code 0, and doesn't mention the line.
 - Any `--turn` but `X` or `O` is refused with exit code 2, before any games are read.
 - If `--then` or `--turn` is given twice, only the last one counts.
+- The drawing and the games can't both be standard input, which is refused with exit code 2 before
+  either is read. Any name for the same file counts, so `search - games < games` is refused too.
 - `show` reads only a little past the game that it shows, so it doesn't notice damage after that.
 - A seed gives the same games in every version of the program.
 - An index that an earlier version saved can still be searched, but an earlier version refuses a new

@@ -33,8 +33,7 @@ data Search {
   then: Text?,              // follow these moves in the drawing, as in "O c2, X d2"
 }
   where (games is none) != (generate is none), "give either a file of games or --generate",
-    seed is none or generate is not none, "--seed only goes with --generate",
-    drawing.text() != "-" or games?.text() != "-", "only one input can be standard input"
+    seed is none or generate is not none, "--seed only goes with --generate"
 
 data Show {
   move: Count?,  // stop after this move, instead of at the end
@@ -75,7 +74,17 @@ Show is cli.Cli { move as "--move N" }
 Index is cli.Cli { out as "-o --out FILE" }
 Generate is cli.Cli { seed as "--seed N", out as "-o --out FILE" }
 
+// If the path can't be looked at, opening it will say why.
+fn is_stdin(path: Path?) -> Bool {
+  some(named) = path else return true
+  io.is_same_file(named, "/dev/stdin") catch _ { false }
+}
+
 fn run_search(options: Search) {
+  if options.games is some(games) and is_stdin(options.drawing.path()) and is_stdin(games.path()) {
+    fail cli.invalid("shapes", "only one input can be standard input")
+  }
+
   line = if options.then is some(text) { variation.parse(text) } else { [] }
   drawn = drawing.parse(io.reader_or_stdin(options.drawing.path()).read_all())
   variation.check_inside(line, drawn)
@@ -123,6 +132,7 @@ fn main() -> u8 {
   command = cli.read<Command>("shapes") catch e { return cli.report(e) }
   run(command) catch e {
     return match e {
+      cli.Error(wrong) => cli.report(wrong)
       drawing.Problem(problem) => complain(1, problem.message)
       records.BadRecord(bad) => complain(1, bad.message())
       index.Damaged(_) => complain(1, "the index is damaged or incomplete, so make it again")

@@ -873,8 +873,21 @@ test "a turn that isn't X or O is refused, and the help shows the option" with s
       expect ran.exit_code == 2 and ran.stdout == "" and ran.stderr.contains("--turn")
     }
 
-    expect run_command("search corner club --turn X --turn O")
-      == run_command("search corner club --turn O")
     expect run_command("search --help").stdout.contains("--turn PLAYER")
+  })
+}
+
+test "a second --then or --turn is refused, before any games are read" with scenarios {
+  with_tool(() => {
+    for (option, first, second) in [
+      ("--then", "O c2", "X d2"),
+      ("--turn", "X", "O"),
+      ("--turn", "x", "O"),
+    ] {
+      options = "{option} '{first}' {option} '{second}'"
+      ran = run_search_of(fight, both_turns, options)
+      expect ran.exit_code == 2 and ran.stdout == "" and ran.stderr.contains(option)
+      expect run_command("search - lost {options}", input: fight) == ran
+    }
   })
 }

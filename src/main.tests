@@ -891,3 +891,35 @@ test "a second --then or --turn is refused, before any games are read" with scen
     }
   })
 }
+
+// Each is an option's name, one way to give it, and what the report says if it's used.
+const some_options = [
+  ("--then", "--then 'O c2'", "After O c2:"),
+  ("--then", "--then='O c2'", "After O c2:"),
+  ("--then", "--then 'X d2'", "After X d2:"),
+  ("--turn", "--turn X", "with X to play."),
+  ("--turn", "--turn=X", "with X to play."),
+  ("--turn", "--turn O", "with O to play."),
+  ("-n", "-n 1", ""),
+  ("-n", "--list 2", ""),
+  ("--fixed-colors", "--fixed-colors", ""),
+]
+
+test "each --then and --turn is used or refused, and other options may be repeated" (
+  choices: List<u8>,
+) with scenarios {
+  given = choices.first_items(5).map(choice => some_options[choice % some_options.size])
+  repeated = ["--then", "--turn"].filter(name => given.count(option => option.0 == name) > 1)
+  with_tool(() => {
+    ran = run_search_of(fight, both_turns, given.map(option => option.1).join(" "))
+    if not repeated.is_empty() {
+      expect ran.exit_code == 2 and ran.stdout == ""
+      expect repeated.any(name => ran.stderr.contains(name))
+      return
+    }
+
+    expect ran.exit_code == 0 and given.all(option => ran.stdout.contains(option.2))
+    last_of_each = Map.of(given, option => (Text(option.0), Text(option.1))).values()
+    expect run_search_of(fight, both_turns, last_of_each.join(" ")) == ran
+  })
+}

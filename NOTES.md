@@ -21,6 +21,7 @@
 9. Every match that I get without `--turn` is kept by exactly one of `--turn X` and `--turn O`.
 10. If my records don't end in a line feed, `search` and `index` warn me or refuse them.
 11. A newly saved index gives me the games of one save, or is refused.
+12. Each `--then` or `--turn` that I give is used or refused.
 
 ## Other rules
 - A record's result is taken as it's written, since a player may have resigned. There are no passes.
@@ -53,7 +54,8 @@
   `After` line those of them that played the line. If the turn keeps none, the report ends with
   `Found no matches with O to play.` and exit code 0, and doesn't mention the line.
 - Any `--turn` but `X` or `O` is refused with exit code 2, before any games are read.
-- If `--then` or `--turn` is given twice, only the last one counts.
+- A second `--then` or `--turn` is refused with exit code 2, before any games are read, even if it
+  has the same value. If any other option is given twice, the last one counts.
 - The drawing and the games can't both be standard input, which is refused with exit code 2 before
   either is read. Any name for the same file counts, so `search - games < games` is refused too.
 - `show` reads only a little past the game that it shows, so it doesn't notice damage after that.

@@ -90,7 +90,7 @@ of its stones was captured from outside before that. If the drawing is symmetric
 each other are counted together, at the first of their cells.
 
 ## Following a line
-To see how the fight went on, give `--then` some moves, as the table names them:
+To see how the fight went on, give one `--then` all the moves, as the table names them:
 
     tmp/shapes search examples/corner.txt tmp/games.index -n 2 --then "O c2, X d2"
 

@@ -80,7 +80,21 @@ fn is_stdin(path: Path?) -> Bool {
   io.is_same_file(named, "/dev/stdin") catch _ { false }
 }
 
+// `cli.read` keeps just an option's last value. It could refuse every repeat, but only these two
+// mustn't be repeated, and if they were lists its help would say that they can be. It never takes a
+// word like these for a value, so before `--` each of them is the option.
+fn refuse_repeats() {
+  words = Env.args()
+  options = words[..words.find_where(word => word == "--") else words.size]
+  for name in ["--then", "--turn"] {
+    if options.count(word => word.cut('=').0 == name) > 1 {
+      fail cli.invalid("shapes", "{system.unquoted_line(name)} can only be given once")
+    }
+  }
+}
+
 fn run_search(options: Search) {
+  refuse_repeats()
   if options.games is some(games) and is_stdin(options.drawing.path()) and is_stdin(games.path()) {
     fail cli.invalid("shapes", "only one input can be standard input")
   }

@@ -889,6 +889,11 @@ test "a second --then or --turn is refused, before any games are read" with scen
       expect ran.exit_code == 2 and ran.stdout == "" and ran.stderr.contains(option)
       expect run_command("search - lost {options}", input: fight) == ran
     }
+
+    // After `--`, the same word is a file's name.
+    write_file("--turn", both_turns)
+    expect run_command("search --turn O - -- --turn", input: fight)
+      == run_search_of(fight, both_turns, "--turn O")
   })
 }
 

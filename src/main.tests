@@ -250,6 +250,30 @@ test "wherever records are cut in a line, they're refused or get one warning" (s
   })
 }
 
+test "records may have a byte-order mark at the start of any line" with scenarios {
+  games = "\u{feff}B a1 b1\n\u{feff}W c3 d3\r\n\u{feff}# the third club\n\u{feff}\nD h8 h9\n"
+  stdout = """
+        game  move  place    orientation          X is   next (in the game)          winner
+           1     2  a1-b1    as drawn             Black  none                        X
+           2     2  c3-d3    as drawn             Black  none                        O
+           3     2  h8-h9    turned right         Black  none                        draw
+
+    Searched 3 games. The screening ruled out 0.
+    Found 3 matches in 3 games.
+
+       a b       a b
+     1 X O     1 X O
+
+      next  matches   share  at once  X won  O won  drawn
+      none        3  100.0%     0.0%  33.3%  33.3%  33.3%
+      all         3  100.0%     0.0%  33.3%  33.3%  33.3%
+
+    """
+  with_tool(() => {
+    expect run_search_of("XO", games, "") == CommandResult { stdout }
+  })
+}
+
 test "records whose lines end in a bare CR aren't taken for one comment" with scenarios {
   with_tool(() => {
     ran = run_command("search corner -", input: club_games.replace("\n", "\r"))

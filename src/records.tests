@@ -104,6 +104,33 @@ test "a row takes just the words that are cells" {
   }
 }
 
+const line_parts = ["", "\u{feff}", "\u{feff}", "B a1", "W", " c3", " ", "\r", "#"]
+
+// Returns its games' moves, or else the line and the kind of its first mistake.
+fn verdict_on(text: Str) -> (List<List<Cell>>, BadRecord?) {
+  (packed, _) = read_batch(text, true) catch bad { return ([], bad) }
+  (List.filled_by(packed.size(), game => packed.moves_of(game)), none)
+}
+
+test "a line means the same after other lines as it does in a file of its own" (
+  choices: List<[u8; 3]>,
+) {
+  var joined = "", count = 0, games = List<List<Cell>>()
+  for chosen in choices {
+    line = chosen.map(choice => line_parts[choice % line_parts.size]).join("") + "\n"
+    (own_games, mistake) = verdict_on(line)
+    if mistake is some(bad) {
+      expect verdict_on(joined + line) == ([], BadRecord { ..bad, line: count + 1 })
+      continue
+    }
+
+    joined.add(line)
+    count += 1
+    games.extend(own_games)
+    expect verdict_on(joined) == (games, none)
+  }
+}
+
 test "a byte-order mark is only allowed at the start of a file" {
   expect read_batch("\u{feff}B a1\n", true).0.size() == 1
   expect read_batch("B a1\n", false).0.size() == 1

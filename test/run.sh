@@ -74,6 +74,12 @@ done
 "$PROGRAM" search shape cut --all 2> err | head -n 1 > out
 expect_text err 'cut short'
 
+# Every line has a byte-order mark, so every piece begins with one too.
+sed "s/^/$(printf '\357\273\277')/" games > marked
+expect_exit 0 "$PROGRAM" search shape games
+"$PROGRAM" search shape marked | cmp - out
+cat marked | "$PROGRAM" search shape - | cmp - out
+
 # The drawing and the games can't both be standard input.
 echo XO | expect_exit 2 "$PROGRAM" search - /dev/stdin
 expect_text err 'standard input'

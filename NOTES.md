@@ -27,6 +27,8 @@
 - A record's result is taken as it's written, since a player may have resigned. There are no passes.
 - A record's line ends in LF or CR LF. One with a CR or a zero byte inside it is refused, even if
   that's in a comment. A drawing's row may also end in a bare CR.
+- Only one byte-order mark is ignored on a line of records, and only as its very first bytes. Any
+  other is refused, unless it's in a comment. A drawing may only have one at the start of its file.
 - Records get the warning that they may have been cut short even if their last line is a comment,
   or ends in a CR. In a long list, it comes before the last games' matches, and not at the end.
 - An empty file is records with no games, even if it's an index that has been cut to nothing.

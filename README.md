@@ -55,7 +55,7 @@ between two enemy stones. When the players agree to stop, whoever captured more 
 resigned.
 
 A record is one line, with the result (`B`, `W` or `D` for a draw) and then the moves. `#` starts a
-comment. Games are numbered from 1.
+comment. A byte-order mark at the start of a line is ignored. Games are numbered from 1.
 
     B d4 e4 f4 m13  # Black's second move captures e4.
 

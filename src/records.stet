@@ -28,26 +28,21 @@ pub fn BadRecord.message(self) -> Text {
   "line {@line}: {reason}"
 }
 
-// Reads whole lines, and replays each game to see that it's legal. A file may begin with a
-// byte-order mark. Returns the games, and how many newlines there were.
-pub fn read_batch(text: [u8], starts_file: Bool) -> (Batch, Int) {
-  if transcribe(unmarked(text, starts_file)) is some((played, newlines))
-      and batch.pack(played) is some(packed) {
+// Reads whole lines, and replays each game to see that it's legal. Returns the games, and how many
+// newlines there were.
+pub fn read_batch(text: [u8]) -> (Batch, Int) {
+  if transcribe(text) is some((played, newlines)) and batch.pack(played) is some(packed) {
     return (packed, newlines)
   }
 
-  _ = parse(text, starts_file)
+  _ = parse(text)
   panic("the plain parser finds every mistake")
 }
 
-fn unmarked(text: [u8], starts_file: Bool) -> [u8] {
-  if starts_file { text.strip_prefix("\u{feff}") else text } else { text }
-}
-
 // The plain parser, which says what the first mistake is.
-pub fn parse(text: [u8], starts_file: Bool = true) -> Transcripts {
+pub fn parse(text: [u8]) -> Transcripts {
   var parsed = Transcripts {}, moves = List<Cell>(), line_number = 1
-  for line in unmarked(text, starts_file).split('\n') {
+  for line in text.split('\n') {
     var position = Board.new()
     moves.clear()
     outcome = parse_line(line, cell => {
@@ -69,8 +64,9 @@ pub fn parse(text: [u8], starts_file: Bool = true) -> Transcripts {
 // rest.
 const breaks = ascii_set("\r\u{0}")
 
-// Returns none for a blank line.
-inline fn parse_line(line: [u8], play: fn(Cell) fails Problem) -> Outcome? {
+// Returns none for a blank line. Any line may begin with a byte-order mark, since files get joined.
+inline fn parse_line(written: [u8], play: fn(Cell) fails Problem) -> Outcome? {
+  line = written.strip_prefix("\u{feff}") else written
   if line.trim().find_in(breaks) is not none { fail Problem.run_together }
   (record, _comment) = line.cut('#')
   var words = record.words(), made = 0

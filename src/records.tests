@@ -55,7 +55,7 @@ test "no game is skipped, whatever ends the line before it" (seed: u64) {
     has_newlines = has_newlines and end.has('\n')
   }
 
-  (packed, _) = read_batch(text, true) catch _ {
+  (packed, _) = read_batch(text) catch _ {
     expect not has_newlines
     return
   }
@@ -81,7 +81,7 @@ test "reading in rows agrees with the plain parser, whatever is changed" (seed: 
 
   if rng.chance(0.5) { text.extend("#".repeat(70)) }
   fast = reading(() => {
-    (packed, newlines) = read_batch(text, true)
+    (packed, newlines) = read_batch(text)
     expect newlines == text.count(byte => byte == '\n')
     expect transcribe(text)?.0 == parse(text)
     List.filled_by(packed.size(), game => packed.moves_of(game))
@@ -108,7 +108,7 @@ const line_parts = ["", "\u{feff}", "\u{feff}", "B a1", "W", " c3", " ", "\r", "
 
 // Returns its games' moves, or else the line and the kind of its first mistake.
 fn verdict_on(text: Str) -> (List<List<Cell>>, BadRecord?) {
-  (packed, _) = read_batch(text, true) catch bad { return ([], bad) }
+  (packed, _) = read_batch(text) catch bad { return ([], bad) }
   (List.filled_by(packed.size(), game => packed.moves_of(game)), none)
 }
 
@@ -131,8 +131,15 @@ test "a line means the same after other lines as it does in a file of its own" (
   }
 }
 
-test "a byte-order mark is only allowed at the start of a file" {
-  expect read_batch("\u{feff}B a1\n", true).0.size() == 1
-  expect read_batch("B a1\n", false).0.size() == 1
-  expect read_batch("\u{feff}B a1\n", false) fails BadRecord { line: 1, .. }
+test "a byte-order mark is only allowed at the start of a line, or in a comment" {
+  expect read_batch("\u{feff}B a1\n\u{feff}W a1 #\u{feff}\n").0.size() == 2
+  for line in [
+    " \u{feff}B a1",
+    "\u{feff}\u{feff}B a1",
+    "B \u{feff}a1",
+    "B a1\u{feff}",
+    "\r\u{feff}B",
+  ] {
+    expect read_batch("B a1\n{line}\n") fails BadRecord { line: 2, .. }
+  }
 }

@@ -25,10 +25,7 @@ pub fn Numbers.next_range(edit self) -> (Size, Size)? {
 
 pub unique type Source { file: io.File?, feed: Feed }
 
-unique type Feed =
-  | generated(seed: Int, Numbers)
-  | text(Cursor, has_begun: Bool)
-  | indexed(Cursor, index.Reader)
+unique type Feed = generated(seed: Int, Numbers) | text(Cursor) | indexed(Cursor, index.Reader)
 
 pub fn generated(seed: Int, count: Size) -> Source {
   Source { file: none, feed: :generated(seed, Numbers { count }) }
@@ -39,17 +36,11 @@ pub fn open(path: Path?) -> Source {
   var opened = input.open(path)
   reader = index.Reader.open(edit opened.cursor, opened.file)
   Input { file, cursor } = take opened
-  Source {
-    file,
-    feed: if reader is some(it) { :indexed(cursor, it) } else { :text(cursor, false) },
-  }
+  Source { file, feed: if reader is some(it) { :indexed(cursor, it) } else { :text(cursor) } }
 }
 
 // A batch of games that hasn't been read or decoded yet.
-type Piece =
-  | to_generate(seed: Int, first: Size, count: Size)
-  | lines(Span, starts_file: Bool)
-  | block(index.Block)
+type Piece = to_generate(seed: Int, first: Size, count: Size) | lines(Span) | block(index.Block)
 
 fn Feed.next_piece(edit self, file: io.File?) -> Piece? {
   match edit self {
@@ -57,14 +48,7 @@ fn Feed.next_piece(edit self, file: io.File?) -> Piece? {
       (first, count) = try numbers.next_range()
       :to_generate(seed, first, count)
     }
-    :text(cursor, has_begun) => {
-      starts_file = not replace(edit has_begun, true)
-      if cursor.cut_lines(file, text_per_piece) is some(span) {
-        :lines(span, starts_file)
-      } else {
-        none
-      }
-    }
+    :text(cursor) => :lines(try cursor.cut_lines(file, text_per_piece))
     :indexed(cursor, reader) => if reader.next_block(edit cursor, file) is some(block) {
       :block(block)
     } else {
@@ -80,9 +64,9 @@ fn Piece.decode<T: Owned>(take self, file: io.File?, work: fn(take Batch) -> T) 
   match take self {
     :to_generate(seed, first, count) =>
       :sound(work(packed(generator.generate(seed, first, count))), 0, false)
-    :lines(span, starts_file) => {
+    :lines(span) => {
       text = span.bytes(file)
-      (games, lines) = records.read_batch(text, starts_file) catch bad { return :bad(bad) }
+      (games, lines) = records.read_batch(text) catch bad { return :bad(bad) }
       :sound(work(games), lines, text.last() != '\n')
     }
     :block(block) => :sound(work(block.decode(file)), 0, false)

@@ -19,7 +19,7 @@
 8. Moves after my line are reported in the orientation and colors of my drawing and my line, and a
    match still counts once.
 9. Every match that I get without `--turn` is kept by exactly one of `--turn X` and `--turn O`.
-10. If my records don't end in a line feed, `search` and `index` warn me or refuse them.
+10. If my records don't end in a line feed, I'm warned or they're refused (but see question 1).
 11. A newly saved index gives me the games of one save, or is refused.
 12. Each `--then` or `--turn` that I give is used or refused.
 

@@ -265,4 +265,8 @@ These are proved, except where they say otherwise:
 - The generator, the reading and checking of records, the search of a group and the list's lines
   are each compared with a plain version that takes one game or line at a time.
 - An index is checked against its checksums as it's read, and so is its layout. Its masks and
-  histories are then trusted.
+  histories are then trusted. The checksums are 64-bit CRCs, which catch accidents but not forgery.
+- Small indexes are joined at every byte, and must be refused. test/joined.sh joins large ones, and
+  overwrites one during a search.
+- The warning for records that were cut short, the refusal of a second `--then` or `--turn`, and
+  byte-order marks are tested on drawn cases. test/run.sh tries pairs of names for standard input.

@@ -1,62 +1,15 @@
 // These tests run the real main on a simulated machine.
-import codec
 import random
-import server/scenarios {
-  CommandResult, check_all_or_nothing, read_file, read_file_bytes, run_command, write_file,
-}
+import server/scenarios { CommandResult, read_file, read_file_bytes, run_command, write_file }
 import ./batch
-import ./games { Outcome }
+import ./main_helpers {
+  club_games, corner, corner_report, fight, refusal, run_search_of, with_tool,
+}
 import ./generator
 import ./lines
 import ./model
 import ./search { Query }
 import ./grid
-
-const club_games = """
-  # The corner comes up in all but the third game.
-  B b2 c2 c1
-  W o2 o3 p3
-  D h8 h9
-
-  B c15 b15 h8 c16
-  D b2 c2 h8 b1
-  W b2 c2
-
-  """
-
-const corner = """
-  # # # #
-  # . . .
-  # . X O
-  """
-
-fn with_tool(scene: fn()) {
-  scenarios.run(main, autostart: false, files: [("club", club_games), ("corner", corner)], scene)
-}
-
-const corner_report = """
-      game  move  place    orientation          X is   next (in the game)          winner
-         1     2  a1-c2    as drawn             Black  X c1 (c1, move 3)           X
-         2     2  o1-p3    turned right         Black  X c1 (p3, move 3)           O
-         4     2  a15-c16  mirrored top-bottom  White  X c1 (c16, move 4)          O
-         5     2  a1-c2    as drawn             Black  O b1 (b1, move 4)           draw
-         6     2  a1-c2    as drawn             Black  none                        O
-
-  Searched 6 games. The screening ruled out 1.
-  Found 5 matches in 5 games.
-
-       a b c         a b c
-     # # # #       # # # #
-   1 # . . .     1 # . 2 1
-   2 # . X O     2 # . X O
-
-     next  matches   share  at once  X won   O won   drawn
-  1  X c1        3   60.0%    66.7%  33.3%   66.7%    0.0%
-  2  O b1        1   20.0%     0.0%   0.0%    0.0%  100.0%
-     none        1   20.0%     0.0%   0.0%  100.0%    0.0%
-     all         5  100.0%    40.0%  20.0%   60.0%   20.0%
-
-  """
 
 test "search lists the matches, the following moves and their results" with scenarios {
   with_tool(() => {
@@ -152,10 +105,6 @@ test "searching made-up games is the same as searching their records" with scena
     expect run_command("search - --generate 20", input: "?XO./?X..")
       == run_command("search - made", input: "?XO./?X..")
   })
-}
-
-fn refusal(exit_code: u8, message: Str) -> CommandResult {
-  CommandResult { exit_code, stderr: "shapes: {message}\n" }
 }
 
 test "bad input is refused" with scenarios {
@@ -281,16 +230,6 @@ test "records whose lines end in a bare CR aren't taken for one comment" with sc
   })
 }
 
-test "an index whose first byte has become # isn't taken for one comment" with scenarios {
-  with_tool(() => {
-    _ = run_command("index - -o saved", input: "B b2 c2 c1")
-    var saved = read_file_bytes("saved") else panic("it wasn't saved")
-    saved[0] = '#'
-    ran = run_command("search corner -", input: saved)
-    expect ran.exit_code == 1 and ran.stdout == ""
-  })
-}
-
 test "a drawing whose rows end in a bare CR isn't taken for one row" with scenarios {
   with_tool(() => {
     expect run_command("search - club", input: "XO\r.X\r")
@@ -310,166 +249,6 @@ test "generate prints or saves the same games for the same seed" with scenarios 
   })
 }
 
-test "an index gives the same report as its records" with scenarios {
-  with_tool(() => {
-    expect run_command("index club -o club.index") == CommandResult {}
-    expect run_command("search corner club.index") == CommandResult { stdout: corner_report }
-    expect run_command("index - -o empty.index", input: "") == CommandResult {}
-    expect run_command("search corner empty.index").stdout.starts_with("Searched 0 games.")
-  })
-}
-
-// The first version of the program saved this index of the club's first two games.
-const old_index = """
-  895348415045533183000000000000000e43e37553b82518843407d813d7292fbd461112021e2e2f42030662
-  c0113dc0850d62625004020000000000000000000000000000500004000000000000000000000000000062e9
-  100000004000800000000000000000000000000000000000000000000000000000e910000000000040000000
-  000000000000000000000000000000000000000000000000000000000000004bbea33613baafd5
-  """
-
-test "an index in the first version is still read and checked" with scenarios {
-  with_tool(() => {
-    var saved = codec.from_hex(old_index.replace("\n", "")) else panic("it's hex")
-    write_file("old", saved)
-    expected = run_command("search corner -", input: "B b2 c2 c1\nW o2 o3 p3\n")
-    expect run_command("search corner old") == expected
-    expect run_command("index old -o new") == CommandResult {}
-    expect run_command("search corner new") == expected
-    saved[40] ^= 1
-    write_file("old", saved)
-    expect run_command("search corner old").exit_code == 1
-  })
-}
-
-// The second version saved this index of the same two games, with each in a block of its own.
-const second_index: [u8] = embed "../test/second_version.index"
-
-test "an index in the second version is still read and checked" with scenarios {
-  with_tool(() => {
-    var saved = copy second_index
-    write_file("old", saved)
-    expected = run_command("search corner -", input: "B b2 c2 c1\nW o2 o3 p3\n")
-    expect run_command("search corner old") == expected
-    expect run_command("index old -o new") == CommandResult {}
-    expect run_command("search corner new") == expected
-    saved[each(40, saved.size - 40, saved.size - 1)] ^= 1
-    write_file("old", saved)
-    expect run_command("search corner old").exit_code == 1
-  })
-}
-
-test "a failed index leaves the files as they were" with scenarios {
-  with_tool(() => {
-    expect run_command("index club -o ./club") == refusal(2, "--out is the file of games itself")
-    expect run_command("index - -o club", input: "B a1\nB z1")
-      == refusal(1, "line 2: move 1 isn't a cell from a1 to p16")
-    expect read_file("club") == club_games
-  })
-}
-
-test "whatever fails, an index is saved whole or not at all" with scenarios {
-  with_tool(() => check_all_or_nothing("index club -o saved", reads: ["search corner saved"]))
-}
-
-test "an index that's changed, cut short or added to is refused" with scenarios {
-  set_time_limit(120s)
-  with_tool(() => {
-    _ = run_command("index - -o sound", input: "B b2 c2 c1")
-    sound = read_file_bytes("sound") else panic("it wasn't saved")
-    var damaged = [sound + [0], sound + sound].list()
-    for at in 0..sound.size {
-      var changed = copy sound
-      changed[at] ^= 0x10
-      damaged.push(changed)
-      if at > 0 { damaged.push(copy sound[..at]) }
-    }
-
-    for contents in damaged {
-      write_file("damaged", contents)
-      ran = run_command("search corner damaged")
-      expect ran.exit_code == 1 and ran.stdout == ""
-    }
-  })
-}
-
-test "an index that has lost a block, or has two out of order, is refused" with scenarios {
-  var parts = [copy index.signature].list(), writer = index.Writer.new()
-  for record in ["B a1", "W b2", "D c3"] {
-    contents = (batch.pack(records.parse(record)) else panic("illegal")).into_bytes()
-    parts.push(writer.header(contents) + contents)
-  }
-
-  parts.push(writer.header([]))
-  with_tool(() => {
-    write_file("whole", parts.flatten())
-    expect run_command("search corner whole").stdout.starts_with("Searched 3 games.")
-    order = each([0, 1, 3, 4].list(), [0, 1, 2, 4].list(), [0, 2, 1, 3, 4].list())
-    write_file("damaged", order.flat_map(at => parts[at]))
-    expect run_command("search corner damaged")
-      == refusal(1, "the index is damaged or incomplete, so make it again")
-  })
-}
-
-// Saves an index with a block for each result. A long comment fills each piece of the records.
-fn index_of(results: [Outcome]) -> List<u8> {
-  moves = ["b2 c2 c1", "o2 o3 p3"]
-  var games = List<Text>()
-  for number, result in results { games.push("{result.letter} {moves[number % 2]}\n") }
-  write_file("games", games.join("#{" ".repeat(1 << 19)}\n"))
-  expect run_command("index games -o saved") == CommandResult {}
-  read_file_bytes("saved") else panic("it wasn't saved")
-}
-
-// Tries every file that has the front of one index and then the rest of the other. Moving the join
-// past a byte that they share would give the same file again.
-fn expect_joins_refused(front: [u8], back: [u8]) {
-  for at in 0..=min(front.size, back.size) {
-    joined = if at > 0 and front[at - 1] != back[at - 1] {
-      concat([front[..at], back[at..]])
-    } else {
-      continue
-    }
-
-    if joined == front or joined == back { continue }
-    write_file("joined", joined)
-    for command in ["search corner joined", "index joined -o converted"] {
-      ran = run_command(command)
-      expect ran.exit_code == 1 and ran.stdout == "" and ran.stderr.contains("damaged")
-    }
-  }
-
-  expect read_file_bytes("converted") is none
-}
-
-type Results = List<Outcome> where it.size <= 4
-
-test "wherever two indexes are joined, a file that's neither is refused" (
-  first: Results,
-  second: Results,
-) with scenarios {
-  set_time_limit(120s)
-  with_tool(() => expect_joins_refused(index_of(first), index_of(second)))
-}
-
-test "so is one that's joined from a new index and an old one" with scenarios {
-  with_tool(() => {
-    saved = index_of([each(Outcome.all), each(Outcome.all)])
-    expect_joins_refused(saved, second_index)
-    expect_joins_refused(second_index, saved)
-  })
-}
-
-test "a block with the right checksum and the wrong layout is refused" with scenarios {
-  contents = (batch.pack(records.parse("B a1")) else panic("illegal")).into_bytes() + [0]
-  var writer = index.Writer.new()
-  saved = concat([index.signature, writer.header(contents), contents, writer.header([])])
-  with_tool(() => {
-    write_file("damaged", saved)
-    expect run_command("search corner damaged")
-      == refusal(1, "the index is damaged or incomplete, so make it again")
-  })
-}
-
 test "show draws a game's board" with scenarios {
   with_tool(() => {
     expect run_command("show club 2 --move 2").stdout.lines()[..4] == [
@@ -484,17 +263,6 @@ test "show draws a game's board" with scenarios {
       == refusal(2, "the game doesn't have that many moves")
   })
 }
-
-// Searches the records, and expects the same from their index.
-fn run_search_of(drawn: Str, games: Str, options: Str) -> CommandResult {
-  write_file("games", games)
-  ran = run_command("search - games {options}", input: drawn)
-  expect run_command("index games -o saved") == CommandResult {}
-  expect run_command("search - saved {options}", input: drawn) == ran
-  ran
-}
-
-const fight = "#####/#..../#..../#..XO/#..O."
 
 const fights = """
   W c3 d3 m13 c4 m12 c2 c3 b3

@@ -46,6 +46,18 @@ pub const corner_report = """
 
 pub const fight = "#####/#..../#..../#..XO/#..O."
 
+// The fight comes up three times with X to play, and three times with O.
+pub const both_turns = """
+  W c3 d3 m13 c4 m12 c2
+  W h8 c3 d3 h9 c4 h10 c2
+  B h8 c4 h9 d3 c3 c2
+  D n13 h8 m14 n14 n15
+  B c3 d3 h8 c4 d2
+  W h8 c4 h9 d3 c3 h1 d4
+  B h8 h9
+
+  """
+
 pub fn with_tool(scene: fn()) {
   scenarios.run(
     main.main,

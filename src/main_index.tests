@@ -1,5 +1,4 @@
 // Saving indexes, and reading new, old and damaged ones.
-import codec
 import server/scenarios {
   CommandResult, check_all_or_nothing, read_file, read_file_bytes, run_command, write_file,
 }
@@ -9,15 +8,9 @@ import ./index
 import ./main_helpers { club_games, corner_report, refusal, with_tool }
 import ./records
 
-// The first version of the program saved this index of the club's first two games.
-const old_index = """
-  895348415045533183000000000000000e43e37553b82518843407d813d7292fbd461112021e2e2f42030662
-  c0113dc0850d62625004020000000000000000000000000000500004000000000000000000000000000062e9
-  100000004000800000000000000000000000000000000000000000000000000000e910000000000040000000
-  000000000000000000000000000000000000000000000000000000000000004bbea33613baafd5
-  """
-
-// The second version saved this index of the same two games, with each in a block of its own.
+// Earlier versions of the program saved these indexes of the club's first two games. The second has
+// each game in a block of its own.
+const first_index: [u8] = embed "../test/first_version.index"
 const second_index: [u8] = embed "../test/second_version.index"
 
 type Results = List<Outcome> where it.size <= 4
@@ -75,23 +68,9 @@ test "whatever fails, an index is saved whole or not at all" with scenarios {
   with_tool(() => check_all_or_nothing("index club -o saved", reads: ["search corner saved"]))
 }
 
-test "an index in the first version is still read and checked" with scenarios {
+test "an index in an earlier version is still read and checked" with scenarios {
   with_tool(() => {
-    var saved = codec.from_hex(old_index.replace("\n", "")) else panic("it's hex")
-    write_file("old", saved)
-    expected = run_command("search corner -", input: "B b2 c2 c1\nW o2 o3 p3\n")
-    expect run_command("search corner old") == expected
-    expect run_command("index old -o new") == CommandResult {}
-    expect run_command("search corner new") == expected
-    saved[40] ^= 1
-    write_file("old", saved)
-    expect run_command("search corner old").exit_code == 1
-  })
-}
-
-test "an index in the second version is still read and checked" with scenarios {
-  with_tool(() => {
-    var saved = copy second_index
+    var saved = copy each(first_index, second_index)
     write_file("old", saved)
     expected = run_command("search corner -", input: "B b2 c2 c1\nW o2 o3 p3\n")
     expect run_command("search corner old") == expected

@@ -78,6 +78,36 @@ test "the diagram has its edges, and the better rank of a cell that both chose" 
   })
 }
 
+test "a corner matches twice if the mirror image asks something else of it" with scenarios {
+  games = "B a1 b1 a2\nW b1 a1 h8 b2\nD b2 p16 a1 o16\nB h8 h9\n"
+  stdout = """
+        game  move  place    orientation          X is   next (in the game)          winner
+           1     1  a1-b2    as drawn             Black  O b1 (b1, move 2)           X
+           1     1  a1-b2    mirrored on \\        Black  O a2 (b1, move 2)           X
+           2     2  a1-b2    as drawn             Black  O b2 (b2, move 4)           O
+           3     2  o15-p16  turned halfway       Black  O b1 (o16, move 4)          draw
+           3     2  o15-p16  mirrored on /        Black  O a2 (o16, move 4)          draw
+
+    Searched 4 games. The screening ruled out 1.
+    Found 5 matches in 3 games.
+
+         a b         a b
+       # # #       # # #
+     1 # * x     1 # * 1
+     2 # o .     2 # 2 3
+
+       next  matches   share  at once  X won   O won  drawn
+    1  O b1        2   40.0%    50.0%  50.0%    0.0%  50.0%
+    2  O a2        2   40.0%    50.0%  50.0%    0.0%  50.0%
+    3  O b2        1   20.0%     0.0%   0.0%  100.0%   0.0%
+       all         5  100.0%    40.0%  40.0%   20.0%  40.0%
+
+    """
+  with_tool(() => {
+    expect run_search_of("###/#*x/#o.", games, "") == CommandResult { stdout }
+  })
+}
+
 test "options shorten the list, and fix the colors" with scenarios {
   with_tool(() => {
     expect run_command("search corner club -n 2").stdout.contains("O\n...and 3 more.\n\nSearched")
@@ -112,8 +142,12 @@ test "bad input is refused" with scenarios {
   with_tool(() => {
     expect run_command("search - club", input: "XO/X")
       == refusal(1, "the drawing's rows aren't all the same length")
+    expect run_command("search - club", input: "#XO#\n")
+      == refusal(1, "opposite edges of the board have to be 16 cells apart")
     expect run_command("search corner -", input: "B b2 c2\nW a1 a1")
       == refusal(1, "line 2: move 2 is at a1, which already has a stone")
+    expect run_command("search corner -", input: "B a1 b1 c1 b1\n\nW a1 b1 a1\n")
+      == refusal(1, "line 3: move 3 is at a1, which already has a stone")
     expect run_command("search corner lost") == refusal(2, "\"lost\": no such file or folder")
     for wrong in ["corner", "corner club --generate 1", "corner club --seed 1", "- -"] {
       expect run_command("search {wrong}").exit_code == 2

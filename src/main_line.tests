@@ -179,6 +179,31 @@ test "a cell that's only counted with another in a corner doesn't stand for it" 
   })
 }
 
+// In the game, O a2 captures a1 with a stone outside the drawing, so X c1 doesn't capture b1.
+test "the diagrams play a line on the drawing alone, so they may hide a stone" with scenarios {
+  games = "B d4 d3 p16 e4 p1 d5 f4\n"
+  stdout = """
+        game  move  place    orientation          X is   next (in the game)          winner
+           1     7  d4-f5    as drawn             Black  none                        X
+
+    Searched 1 game. The screening ruled out 0.
+    Found 8 matches in 1 game.
+    After O a2, X c1: 1 match in 1 game.
+
+       a b c       a b c
+     1 X . X     1 X . X
+     2 O . .     2 O . .
+
+      next  matches   share  at once   X won  O won  drawn
+      none        1  100.0%     0.0%  100.0%   0.0%   0.0%
+      all         1  100.0%     0.0%  100.0%   0.0%   0.0%
+
+    """
+  with_tool(() => {
+    expect run_search_of("XO./...", games, "--then 'O a2, X c1'") == CommandResult { stdout }
+  })
+}
+
 test "the report ends early if the line or the drawing has no matches" with scenarios {
   stdout = """
     Searched 6 games. The screening ruled out 0.

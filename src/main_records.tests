@@ -40,6 +40,23 @@ test "generate prints or saves the same games for the same seed" with scenarios 
   })
 }
 
+test "generate prints the games that a seed has always given" with scenarios {
+  first = """
+    B m13 n3 c3 d13 d11 d10 c8 l15 j16 i16 m12 k13 o4 n2 p3 p4 o3 n4 m4 p5 p6 o6 n6 n7 m3 n5 m5 n3
+    o4 p4 o9 n11 m11 l11 j12 o2 m1 n1 o1 p2 p3 p1 m2 k1 j1 n4 l4 k4 l13 m15 l14 n15 o7 o5 k11 l12
+    k12 c2 c1 l5 l6 m4 m5 n6 m8 l8 m7 n8 o6 p8 i1 l7 k5 k7 k6 l6 m6 n7 j3 i4 h2 h4 g5 h7 i7 j9 k8 p5
+    m8
+    """
+  second = """
+    W d4 m13 m3 d14 e15 d16 c15 a16 b15 b14 c14 d13 e14 e16 f15 g14 h14 i15 j15 i14 j13 l13 l15 d15
+    e13 e12 d10 d11 c10 e11 d12 c12 b10 n14 m15 k15 j15 k15 c13 a12 b13 a15
+    """
+  stdout = "{first.replace("\n", " ")}\n{second.replace("\n", " ")}\n"
+  with_tool(() => {
+    expect run_command("generate 2 --seed 7") == CommandResult { stdout }
+  })
+}
+
 test "searching made-up games is the same as searching their records" with scenarios {
   with_tool(() => {
     _ = run_command("generate 20 --seed 3 -o made")

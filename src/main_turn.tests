@@ -1,5 +1,6 @@
 // Choosing whose turn it is, with --turn.
 import server/scenarios { CommandResult, run_command }
+import ./grid
 import ./main_helpers { both_turns, fight, run_search_of, with_tool }
 
 test "a turn keeps the matches with that player to move, whoever replies" with scenarios {
@@ -186,5 +187,39 @@ test "a turn that isn't X or O is refused, and the help shows the option" with s
     }
 
     expect run_command("search --help").stdout.contains("--turn PLAYER")
+  })
+}
+
+test "a turn, a line and a short list all apply to a long game too" with scenarios {
+  // Black fills the left half of the board, and White answers each move at the opposite cell.
+  left_half = List.filled_by(128, at => grid.cell_at(at / 8, at % 8))
+  moves = left_half.map(cell => "{grid.name(cell)} {grid.name(255 - cell)}").join(" ")
+  games = "W a1 h8 a2 b2\nB {moves}\nD h8 p1 h9 o1 p2\n"
+  stdout = """
+        game  move  place    orientation          X is   next (in the game)          winner
+           1     3  a1-b2    mirrored on \\        Black  O b2 (b2, move 4)           O
+           2     3  a1-b2    as drawn             Black  X a2 (a2, move 17)          X
+           2     4  o15-p16  turned halfway       White  X a2 (p15, move 18)         O
+    ...and 1 more.
+
+    Searched 3 games. The screening ruled out 0.
+    Found 4 matches in 3 games with O to play.
+    After X b1: 4 matches in 3 games.
+
+         a b         a b
+       # # #       # # #
+     1 # X X     1 # X X
+     2 # . .     2 # 1 3
+
+       next  matches   share  at once  X won   O won   drawn
+    1  X a2        2   50.0%     0.0%  50.0%   50.0%    0.0%
+    2  O a2        1   25.0%   100.0%   0.0%    0.0%  100.0%
+    3  O b2        1   25.0%   100.0%   0.0%  100.0%    0.0%
+       all         4  100.0%    50.0%  25.0%   50.0%   25.0%
+
+    """
+  with_tool(() => {
+    expect run_search_of("###/#X./#..", games, "--turn O --then 'X b1' -n 1 -n 3")
+      == CommandResult { stdout }
   })
 }

@@ -1,8 +1,8 @@
 import random
-import ./batch
 import ./drawing
 import ./games { Outcome }
 import ./model
+import ./samples { batch_of }
 import ./search { Query }
 import ./transcripts { Transcripts }
 
@@ -18,7 +18,7 @@ test "the lines are the plain ones" (seed: u64) {
   }
 
   wanted = Shape(drawing.parse(["XO?/.??", "*", "X??????????/???????????"][rng.below(3)]), true)
-  packed = batch.pack(played) else panic("the games are legal")
+  packed = batch_of(played)
   listed = Query(wanted).search(packed, Int.max_value()).listed
   first_game = [1, 99_999_997, 99_999_999, 1 << 40][rng.below(4)]
   count = if rng.chance(0.5) { listed.size } else { rng.below(listed.size + 1) }

@@ -1,13 +1,13 @@
 // A search's report and options. The other tests of whole commands are in the main_*.tests files.
 import random
 import server/scenarios { CommandResult, run_command, write_file }
-import ./batch
 import ./main_helpers {
   both_turns, club_games, corner, corner_report, fight, refusal, run_search_of, with_tool,
 }
 import ./generator
 import ./lines
 import ./model
+import ./samples { batch_of }
 import ./search { Query }
 
 // O answers twice at the drawing's b1, X once at that cell, and X once at its far end.
@@ -123,7 +123,7 @@ test "a batch with too many matches to list at once is still listed in order" wi
   played.add(:white_won, model.long_game(edit rng))
   for _ in 0..5 { played.add(:drawn, model.any_game(edit rng, 0)) }
   wanted = Shape(drawing.parse("x.o/oxx"), true)
-  packed = batch.pack(played) else panic("the games are legal")
+  packed = batch_of(played)
   listed = Query(wanted).search(packed, Int.max_value()).listed
   count = listed.size - 1
   expect count > lines.most_lines

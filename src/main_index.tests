@@ -2,11 +2,11 @@
 import server/scenarios {
   CommandResult, check_all_or_nothing, read_file, read_file_bytes, run_command, write_file,
 }
-import ./batch
 import ./games { Outcome }
 import ./index
 import ./main_helpers { club_games, corner_report, refusal, with_tool }
 import ./records
+import ./samples { batch_of }
 
 // Earlier versions of the program saved these indexes of the club's first two games. The second has
 // each game in a block of its own.
@@ -116,7 +116,7 @@ test "an index whose first byte has become # isn't taken for one comment" with s
 test "an index that has lost a block, or has two out of order, is refused" with scenarios {
   var parts = [copy index.signature].list(), writer = index.Writer.new()
   for record in ["B a1", "W b2", "D c3"] {
-    contents = (batch.pack(records.parse(record)) else panic("illegal")).into_bytes()
+    contents = batch_of(records.parse(record)).into_bytes()
     parts.push(writer.header(contents) + contents)
   }
 
@@ -132,7 +132,7 @@ test "an index that has lost a block, or has two out of order, is refused" with 
 }
 
 test "a block with the right checksum and the wrong layout is refused" with scenarios {
-  contents = (batch.pack(records.parse("B a1")) else panic("illegal")).into_bytes() + [0]
+  contents = batch_of(records.parse("B a1")).into_bytes() + [0]
   var writer = index.Writer.new()
   saved = concat([index.signature, writer.header(contents), contents, writer.header([])])
   with_tool(() => {

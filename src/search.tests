@@ -3,6 +3,9 @@ import ./drawing
 import ./generator
 import ./model { PlainMatch, PlainSearch }
 import ./records
+import ./samples {
+  Fight, any_drawing, any_fight, batch_of, cut_drawing, drawing_text, generated_game, with_echoes,
+}
 import ./transcripts { Transcripts }
 
 // Every search here is also made with the sieve on for all groups, and with it off.
@@ -13,7 +16,7 @@ fn search_for(
   line: [Move] = [],
   to_play: Player? = none,
 ) -> Findings {
-  packed = batch.pack(played) else panic("the games are legal")
+  packed = batch_of(played)
   wanted = Shape(drawing.parse(drawn), may_swap)
   findings = Query(wanted, line: line, to_play: to_play).search(packed, Int.max_value())
   for sieving in [sieve.Policy.always, :off] {
@@ -51,63 +54,6 @@ test replies {
   "####/#XO.", "B a1 b1 c1 b1"         => "X c1, X won"  // A capture from inside is a reply.
   "####/#X.X", "B a1 b1 c1 b1"         => "O b1, X won"  // The gap was full, and will be again.
   "###/#X?/#??", "B h8 b1 a1 h9 c1 a2" => "O b1, X won"  // Losing a wildcard's stone doesn't break it.
-}
-
-// Cuts a drawing out of a position in the game, so that it has a match, and then blurs it.
-fn cut_drawing(
-  edit rng: random.Rng,
-  moves: [u8],
-  most: (Int, Int) = (3, 4),
-) -> (List<List<u8>>, Text) {
-  position = model.position_after(moves[..rng.below(moves.size + 1)])
-  height = rng.between(1, most.0)
-  width = rng.between(1, most.1)
-  near = Int(rng.choice(moves) else 0)
-  top = (near / 16 - rng.below(height)).clamp(0, 16 - height)
-  left = (near % 16 - rng.below(width)).clamp(0, 16 - width)
-  kept = rng.below(height * width)
-  rows = List.filled_by(height, row => List.filled_by(width, column => {
-    symbols = match model.stone_at(position, top + row, left + column) {
-      'B' => "XXXXx*??"
-      'W' => "OOOOo*??"
-      else => "....xo??"
-    }
-
-    symbols[rng.below(if row * width + column == kept { 6 } else { 8 })]
-  }))
-
-  sides = [("t", top == 0), ("l", left == 0), ("b", top + height == 16), ("r", left + width == 16)]
-  (rows, sides.filter(((_, touches)) => touches and rng.chance(0.6)).map(it => it.0).join(""))
-}
-
-fn drawing_text(rows: [List<u8>], edges: Str) -> Text {
-  left = if edges.has('l') { "#" } else { "" }
-  right = if edges.has('r') { "#" } else { "" }
-  var lines = rows.map(row => "{left}{row.utf8_lossy()}{right}")
-  if edges.has('t') { lines.insert(0, "#".repeat(lines[0].size)) }
-  if edges.has('b') { lines.push("#".repeat(lines[0].size)) }
-  lines.join("/")
-}
-
-// Blurs the cells that differ from their images in a mirror or a half turn, so that what's left is
-// symmetric, perhaps with its colors swapped. A margin may then spoil the outline's symmetry.
-fn made_symmetric(edit rng: random.Rng, rows: [List<u8>]) -> List<List<u8>> {
-  (height, width) = (rows.size - rng.below(min(rows.size, 2)), rows[0].size)
-  (kind, swapped) = (rng.below(4), if rng.chance(0.3) { "OXox*.?" } else { "XOxo*.?" })
-  blurred = List.filled_by(rows.size, row => List.filled_by(width, column => {
-    (image_row, image_column) = match kind {
-      0 => (row, width - 1 - column)
-      1 => (height - 1 - row, column)
-      2 => (height - 1 - row, width - 1 - column)
-      else => (column, row)
-    }
-
-    image = rows.get(image_row)?.get(image_column) else '?'
-    is_kept = rows[row][column] == swapped["XOxo*.?".find(image) else panic("it's a symbol")]
-    if is_kept { rows[row][column] } else { '?' }
-  }))
-
-  if blurred.flatten().all(symbol => symbol == '?') { copy rows } else { blurred }
 }
 
 fn as_plain(found: Match) -> PlainMatch {
@@ -181,35 +127,9 @@ fn counts_of(matches: [PlainMatch]) -> Map<PlainMatch, Int> {
   counts
 }
 
-// Returns the games, and then each again in a random orientation, up to `count` in all. Some begin
-// with an extra move in a corner, which swaps their colors, and some stop early.
-fn with_echoes(edit rng: random.Rng, originals: [List<u8>], count: Size) -> Transcripts {
-  var played = Transcripts {}
-  for game in 0..count {
-    var moves = copy originals[game % originals.size]
-    if game >= originals.size {
-      corner = [u8(0), 15, 240, 255].list().first_where(cell => not moves.has(cell))
-      if corner is some(cell) and rng.chance(0.4) { moves.insert(0, cell) }
-      if rng.chance(0.5) { moves.truncate(rng.below(moves.size + 1)) }
-      orientation = rng.below(8)
-      moves = model.legal_part(moves)
-        .map(cell => u8(model.turned_cell(cell / 16, cell % 16, orientation)))
-    }
-
-    played.add(Outcome.all[rng.below(3)], moves)
-  }
-
-  played
-}
-
 fn compare_with_plain(edit rng: random.Rng, played: Transcripts, most: (Int, Int), may_swap: Bool) {
-  var (rows, edges) = cut_drawing(edit rng, played.moves_of(0), most)
-  if rng.chance(0.3) { rows = made_symmetric(edit rng, rows) }
+  (rows, edges) = any_drawing(edit rng, played, most, symmetry_chance: 0.3)
   expect_plain_findings(rows, edges, may_swap, played)
-}
-
-fn generated_game(edit rng: random.Rng) -> List<u8> {
-  copy generator.generate(rng.below(1000), 0, 1).moves_of(0)
 }
 
 test "it finds just what the plain search does" (seed: u64, is_crowded: Bool, may_swap: Bool) {
@@ -311,7 +231,7 @@ test "searching in lanes finds the same as searching each game" (seed: u64, may_
   (rows, edges) = cut_drawing(edit rng, played.moves_of(rng.below(played.size())), (most, most))
   wanted = Shape(drawing.parse(drawing_text(rows, edges)), may_swap)
   query = Query(wanted)
-  packed = batch.pack(played) else panic("the games are legal")
+  packed = batch_of(played)
   expected = query.search_singly(played)
   expect query.search(packed, Int.max_value()) == expected
   expect Query(wanted, :always).search(packed, Int.max_value()) == expected
@@ -322,7 +242,7 @@ test "searching in lanes finds the same as searching each game" (seed: u64, may_
 test "a short list of a very common shape has the first matches" {
   played = generator.generate(1, 0, 70)
   query = Query(Shape(drawing.parse("*"), true))
-  packed = batch.pack(played) else panic("the games are legal")
+  packed = batch_of(played)
   most = each(1, 100, 1500)
   expect query.search(packed, most).listed == query.search_singly(played).listed[..most]
 }
@@ -334,24 +254,11 @@ test "a short list has the first matches, wherever the long games are" {
   }
 
   query = Query(Shape(drawing.parse("XO/X."), true))
-  packed = batch.pack(played) else panic("the games are legal")
+  packed = batch_of(played)
   all = query.search_singly(played).listed
   for most in [0, 1, 2, all.size / 2, all.size - 1, all.size + 1] {
     expect query.search(packed, most).listed == all.first_items(most)
   }
-}
-
-// Games that keep to a few cells, so that lines go on through captures, and perhaps a long one.
-fn fighting_games(edit rng: random.Rng) -> Transcripts {
-  var originals = List.filled_by(3, _ => if rng.chance(0.6) {
-    model.crowded_game(rng.bytes(rng.below(60)), u8(rng.below(4)))
-  } else {
-    model.any_game(edit rng, 0)
-  })
-
-  if rng.chance(0.1) { return with_echoes(edit rng, originals, 70) }
-  if rng.chance(0.2) { originals[0] = model.long_game(edit rng) }
-  with_echoes(edit rng, originals, 6)
 }
 
 fn reply_in(found: Match) -> Move? {
@@ -361,12 +268,9 @@ fn reply_in(found: Match) -> Move? {
 
 fn add_rows_to_line(seed: u64, may_swap: Bool, to_play: Player?) {
   var rng = random.new(seed), line = List<Move>()
-  played = fighting_games(edit rng)
-  most = if rng.chance(0.3) { 16 } else { 4 }
-  var (rows, edges) = cut_drawing(edit rng, played.moves_of(0), (most, most))
-  if rng.chance(0.5) { rows = made_symmetric(edit rng, rows) }
+  Fight { played, rows, edges } = any_fight(edit rng, may_be_large: true)
   wanted = Shape(drawing.parse(drawing_text(rows, edges)), may_swap)
-  packed = batch.pack(played) else panic("the games are legal")
+  packed = batch_of(played)
   var before = Query(wanted, to_play: to_play).search(packed, Int.max_value())
   all_found = before.listed.size
   for _ in 0..4 {
@@ -404,7 +308,7 @@ test "a line keeps its row's matches with a turn too" (seed: u64, may_swap: Bool
 test "a line's matches are listed by its last move, and then as they are without it" {
   var rng = random.new(3), played = generator.generate(1, 0, 100)
   played.add(:drawn, model.long_game(edit rng))
-  packed = batch.pack(played) else panic("the games are legal")
+  packed = batch_of(played)
   wanted = Shape(drawing.parse("x.o/ox*"), true)
   line = variation.parse("X b1")
   expected = Query(wanted)
@@ -428,7 +332,7 @@ fn follow_with_plain(
   played: Transcripts,
 ) {
   wanted = Shape(drawing.parse(drawing_text(rows, edges)), may_swap)
-  packed = batch.pack(played) else panic("the games are legal")
+  packed = batch_of(played)
   without_line = Query(wanted).search(packed, Int.max_value())
   var plain = PlainSearch(rows, edges, may_swap), line = List<Move>(), findings = copy without_line
   for _ in 0..4 {
@@ -449,9 +353,7 @@ fn follow_with_plain(
 test "it follows a line just as the plain search does" (seed: u64, may_swap: Bool) {
   set_time_limit(120s)
   var rng = random.new(seed)
-  played = fighting_games(edit rng)
-  var (rows, edges) = cut_drawing(edit rng, played.moves_of(0), (4, 4))
-  if rng.chance(0.5) { rows = made_symmetric(edit rng, rows) }
+  Fight { played, rows, edges } = any_fight(edit rng, may_be_large: false)
   follow_with_plain(edit rng, rows, edges, may_swap, played)
 }
 
@@ -469,9 +371,7 @@ test "it follows lines from very symmetric drawings just as the plain search doe
 test "it keeps a turn's matches just as the plain search does" (seed: u64, may_swap: Bool) {
   set_time_limit(120s)
   var rng = random.new(seed), line = List<Move>()
-  played = fighting_games(edit rng)
-  var (rows, edges) = cut_drawing(edit rng, played.moves_of(0), (4, 4))
-  if rng.chance(0.5) { rows = made_symmetric(edit rng, rows) }
+  Fight { played, rows, edges } = any_fight(edit rng, may_be_large: false)
   to_play = Player.all[rng.below(2)]
   var plain = PlainSearch(rows, edges, may_swap)
   plain.to_play = to_play.symbol[0]
@@ -488,12 +388,9 @@ test "it keeps a turn's matches just as the plain search does" (seed: u64, may_s
 test "each match is kept by exactly one turn, as it is and in order" (seed: u64, may_swap: Bool) {
   set_time_limit(120s)
   var rng = random.new(seed), line = List<Move>()
-  played = fighting_games(edit rng)
-  most = if rng.chance(0.3) { 16 } else { 4 }
-  var (rows, edges) = cut_drawing(edit rng, played.moves_of(0), (most, most))
-  if rng.chance(0.5) { rows = made_symmetric(edit rng, rows) }
+  Fight { played, rows, edges } = any_fight(edit rng, may_be_large: true)
   wanted = Shape(drawing.parse(drawing_text(rows, edges)), may_swap)
-  packed = batch.pack(played) else panic("the games are legal")
+  packed = batch_of(played)
   for _ in 0..2 {
     all = Query(wanted, line: line).search(packed, Int.max_value())
     (for_x, for_o) =
@@ -516,7 +413,7 @@ test "a short list of a very common shape has the first matches of its turn" {
   var rng = random.new(3), played = generator.generate(1, 0, 70)
   played.add(:drawn, model.long_game(edit rng))
   query = Query(Shape(drawing.parse("*"), true), to_play: each(Player.all))
-  packed = batch.pack(played) else panic("the games are legal")
+  packed = batch_of(played)
   all = query.search_singly(played).listed
   most = each(1, 100, all.size - 1)
   expect query.search(packed, most).listed == all[..most]

@@ -1,11 +1,11 @@
 import random
-import ./batch
 import ./drawing
 import ./follow { Places }
 import ./generator
 import ./model
 import ./plan { Plan }
 import ./replay { Hit, Replayer }
+import ./samples { batch_of }
 
 const drawings = [
   "X.", ".X./XO.", "X.X", ".../.*./...", "###/#.X/#o.", "X.../...O", "X./../../../../.O",
@@ -14,7 +14,7 @@ const drawings = [
 test "the sieve drops places, but never a match" (seed: u64) {
   var rng = random.new(seed), played = generator.generate(rng.below(1000), 0, 2)
   for _ in 0..3 { played.add(:drawn, model.any_game(edit rng, 0)) }
-  packed = batch.pack(played) else panic("the games are legal")
+  packed = batch_of(played)
   wanted = Shape(drawing.parse(drawings[rng.below(drawings.size)]), true)
   shape: ProofOnly<Shape> = proof_only(wanted)
   bands = screen.bands_of(wanted)

@@ -9,7 +9,7 @@ import ./samples {
 import ./transcripts { Transcripts }
 
 // Every search here is also made with the sieve on for all groups, and with it off.
-fn search_for(
+pub fn search_for(
   drawn: Str,
   played: Transcripts,
   may_swap: Bool = true,
@@ -26,35 +26,20 @@ fn search_for(
   findings
 }
 
-// Lists each match's reply, at the drawing's cell, and its winner.
-fn replies(drawn: Str, record: Str) -> Text {
-  search_for(drawn, records.parse(record)).listed
-    .map(((_, found)) => {
-      next = match found.next {
-        :reply(it) => "{it.player.symbol} {grid.name(grid.cell_at(it.row, it.column))}"
-        :broken(move) => "broken by {move}"
-        :nothing => "nothing"
-      }
-
-      "{next}, {found.winner?.symbol else "nobody"} won"
-    })
-    .join("; ")
+// Searches each game by itself, as a long one is.
+pub fn search_singly(query: Query, played: Transcripts) -> Findings {
+  var findings = Findings { totals: Totals { games: played.size() }, listed: [] }
+  masked = played.with_masks()
+  for game in 0..played.size() { query.search_game(masked, game, game, true, edit findings) }
+  findings
 }
 
-test replies {
-  "####/#.../#.XO", "B b2 c2 c1"       => "X c1, X won"
-  "####/#.../#.XO", "B o2 o3 p3"       => "X c1, X won"  // It's turned right.
-  "####/#.../#.XO", "B c15 b15 h8 c16" => "X c1, O won"  // It's flipped, and X is White.
-  "####/#.../#.XO", "D b2 c2 h8 h9"    => "nothing, nobody won"
-  "?XX?", "W h8 a1 i8 j8"              => "O a1, O won"
-  "?XX?", "W h8 a1 i8 g8"              => "O a1, O won"  // This mirrors the last one.
-  "XX?", "W h8 a1 i8 g8"               => "O c1, O won"
-  "?XO?", "W h8 i8 a1 g8"              => "O a1, O won"  // X is Black, since it can be.
-  "###/#XO", "B a1 b1 c1 b1"           => "broken by 3, X won"
-  "####/#XO.", "B a1 b1 c1 b1"         => "X c1, X won"  // A capture from inside is a reply.
-  "####/#X.X", "B a1 b1 c1 b1"         => "O b1, X won"  // The gap was full, and will be again.
-  "###/#X?/#??", "B h8 b1 a1 h9 c1 a2" => "O b1, X won"  // Losing a wildcard's stone doesn't break it.
+pub fn reply_in(found: Match) -> Move? {
+  :reply(it) = found.next else return none
+  Move { player: it.player, cell: grid.cell_at(it.row, it.column) }
 }
+
+pub fn tallies_of(totals: Totals) -> [Tally] { totals.tallies }
 
 fn as_plain(found: Match) -> PlainMatch {
   PlainMatch {
@@ -81,15 +66,13 @@ fn plain_tally(matches: [PlainMatch]) -> Tally {
   }
 }
 
-// Compares each game's matches, and every row of the statistics, with the plain search's.
-fn expect_plain_findings(rows: [List<u8>], edges: Str, may_swap: Bool, played: Transcripts) {
-  findings = search_for(drawing_text(rows, edges), played, may_swap)
-  expect findings.listed.size > 0
-  expect findings.totals.matches_dropped == 0 and findings.totals.games_dropped == 0
-  expect_agreement(PlainSearch(rows, edges, may_swap), findings, played)
+fn counts_of(matches: [PlainMatch]) -> Map<PlainMatch, Int> {
+  var counts = Map<PlainMatch, Int>()
+  for it in matches { counts.increment(it) }
+  counts
 }
 
-fn expect_agreement(plain: PlainSearch, findings: Findings, played: Transcripts) {
+pub fn expect_agreement(plain: PlainSearch, findings: Findings, played: Transcripts) {
   Findings { totals, listed } = findings
   var all = List<PlainMatch>(), games_matched = 0
   for game, outcome in played.outcomes {
@@ -121,15 +104,47 @@ fn expect_agreement(plain: PlainSearch, findings: Findings, played: Transcripts)
   }
 }
 
-fn counts_of(matches: [PlainMatch]) -> Map<PlainMatch, Int> {
-  var counts = Map<PlainMatch, Int>()
-  for it in matches { counts.increment(it) }
-  counts
+// Compares each game's matches, and every row of the statistics, with the plain search's.
+fn expect_plain_findings(rows: [List<u8>], edges: Str, may_swap: Bool, played: Transcripts) {
+  findings = search_for(drawing_text(rows, edges), played, may_swap)
+  expect findings.listed.size > 0
+  expect findings.totals.matches_dropped == 0 and findings.totals.games_dropped == 0
+  expect_agreement(PlainSearch(rows, edges, may_swap), findings, played)
 }
 
 fn compare_with_plain(edit rng: random.Rng, played: Transcripts, most: (Int, Int), may_swap: Bool) {
   (rows, edges) = any_drawing(edit rng, played, most, symmetry_chance: 0.3)
   expect_plain_findings(rows, edges, may_swap, played)
+}
+
+// Lists each match's reply, at the drawing's cell, and its winner.
+fn replies(drawn: Str, record: Str) -> Text {
+  search_for(drawn, records.parse(record)).listed
+    .map(((_, found)) => {
+      next = match found.next {
+        :reply(it) => "{it.player.symbol} {grid.name(grid.cell_at(it.row, it.column))}"
+        :broken(move) => "broken by {move}"
+        :nothing => "nothing"
+      }
+
+      "{next}, {found.winner?.symbol else "nobody"} won"
+    })
+    .join("; ")
+}
+
+test replies {
+  "####/#.../#.XO", "B b2 c2 c1"       => "X c1, X won"
+  "####/#.../#.XO", "B o2 o3 p3"       => "X c1, X won"  // It's turned right.
+  "####/#.../#.XO", "B c15 b15 h8 c16" => "X c1, O won"  // It's flipped, and X is White.
+  "####/#.../#.XO", "D b2 c2 h8 h9"    => "nothing, nobody won"
+  "?XX?", "W h8 a1 i8 j8"              => "O a1, O won"
+  "?XX?", "W h8 a1 i8 g8"              => "O a1, O won"  // This mirrors the last one.
+  "XX?", "W h8 a1 i8 g8"               => "O c1, O won"
+  "?XO?", "W h8 i8 a1 g8"              => "O a1, O won"  // X is Black, since it can be.
+  "###/#XO", "B a1 b1 c1 b1"           => "broken by 3, X won"
+  "####/#XO.", "B a1 b1 c1 b1"         => "X c1, X won"  // A capture from inside is a reply.
+  "####/#X.X", "B a1 b1 c1 b1"         => "O b1, X won"  // The gap was full, and will be again.
+  "###/#X?/#??", "B h8 b1 a1 h9 c1 a2" => "O b1, X won"  // Losing a wildcard's stone doesn't break it.
 }
 
 test "it finds just what the plain search does" (seed: u64, is_crowded: Bool, may_swap: Bool) {
@@ -211,14 +226,6 @@ test "no move is reported on top of one of the drawing's stones" (seed: u64) {
   }
 }
 
-// Searches each game by itself, as a long one is.
-fn Query.search_singly(self, played: Transcripts) -> Findings {
-  var findings = Findings { totals: Totals { games: played.size() }, listed: [] }
-  masked = played.with_masks()
-  for game in 0..played.size() { @search_game(masked, game, game, true, edit findings) }
-  findings
-}
-
 test "searching in lanes finds the same as searching each game" (seed: u64, may_swap: Bool) {
   set_time_limit(120s)
   var rng = random.new(seed)
@@ -232,7 +239,7 @@ test "searching in lanes finds the same as searching each game" (seed: u64, may_
   wanted = Shape(drawing.parse(drawing_text(rows, edges)), may_swap)
   query = Query(wanted)
   packed = batch_of(played)
-  expected = query.search_singly(played)
+  expected = search_singly(query, played)
   expect query.search(packed, Int.max_value()) == expected
   expect Query(wanted, :always).search(packed, Int.max_value()) == expected
   expect query.search(packed, 3)
@@ -244,7 +251,7 @@ test "a short list of a very common shape has the first matches" {
   query = Query(Shape(drawing.parse("*"), true))
   packed = batch_of(played)
   most = each(1, 100, 1500)
-  expect query.search(packed, most).listed == query.search_singly(played).listed[..most]
+  expect query.search(packed, most).listed == search_singly(query, played).listed[..most]
 }
 
 test "a short list has the first matches, wherever the long games are" {
@@ -255,166 +262,8 @@ test "a short list has the first matches, wherever the long games are" {
 
   query = Query(Shape(drawing.parse("XO/X."), true))
   packed = batch_of(played)
-  all = query.search_singly(played).listed
+  all = search_singly(query, played).listed
   for most in [0, 1, 2, all.size / 2, all.size - 1, all.size + 1] {
     expect query.search(packed, most).listed == all.first_items(most)
   }
-}
-
-fn reply_in(found: Match) -> Move? {
-  :reply(it) = found.next else return none
-  Move { player: it.player, cell: grid.cell_at(it.row, it.column) }
-}
-
-fn add_rows_to_line(seed: u64, may_swap: Bool, to_play: Player?) {
-  var rng = random.new(seed), line = List<Move>()
-  Fight { played, rows, edges } = any_fight(edit rng, may_be_large: true)
-  wanted = Shape(drawing.parse(drawing_text(rows, edges)), may_swap)
-  packed = batch_of(played)
-  var before = Query(wanted, to_play: to_play).search(packed, Int.max_value())
-  all_found = before.listed.size
-  for _ in 0..4 {
-    move = rng.choice(before.listed.filter_map(it => reply_in(it.1))) else break
-    line.push(move)
-    query = Query(wanted, line: line, to_play: to_play)
-    after = query.search(packed, Int.max_value())
-    in_row = before.listed.filter(it => reply_in(it.1) == move)
-    expect after.listed.size == in_row.size
-    expect Set.of(after.listed.map(it => (it.0, it.1.sighting, it.1.move)))
-      == Set.of(in_row.map(it => (it.0, it.1.sighting, it.1.last_move())))
-    expect after.totals.matches_dropped == all_found - in_row.size
-
-    // Only `at once` differs, since it now counts from the new move.
-    row = before.totals.after(move.player, grid.row_of(move.cell), grid.column_of(move.cell))
-    expect Tally { ..after.totals.overall(), at_once: row.at_once } == row
-
-    // The order is the same in lanes as game by game, and in a short list.
-    expect after == query.search_singly(played)
-    expect query.search(packed, 3) == Findings { ..after, listed: copy after.listed.first_items(3) }
-    before = after
-  }
-}
-
-test "adding a row's move to a line keeps exactly that row's matches" (seed: u64, may_swap: Bool) {
-  set_time_limit(120s)
-  add_rows_to_line(seed, may_swap, none)
-}
-
-test "a line keeps its row's matches with a turn too" (seed: u64, may_swap: Bool, to_play: Player) {
-  set_time_limit(120s)
-  add_rows_to_line(seed, may_swap, to_play)
-}
-
-test "a line's matches are listed by its last move, and then as they are without it" {
-  var rng = random.new(3), played = generator.generate(1, 0, 100)
-  played.add(:drawn, model.long_game(edit rng))
-  packed = batch_of(played)
-  wanted = Shape(drawing.parse("x.o/ox*"), true)
-  line = variation.parse("X b1")
-  expected = Query(wanted)
-    .search(packed, Int.max_value()).listed
-    .filter(it => reply_in(it.1) == line[0])
-    .sorted_by(it => (it.0, it.1.last_move()))
-    .map(it => (it.0, it.1.sighting))
-  expect expected.size > 2500
-
-  most = each(1, 1100, expected.size - 1, expected.size + 1)
-  listed = Query(wanted, line: line).search(packed, most).listed
-  expect listed.map(it => (it.0, it.1.sighting)) == expected.first_items(most)
-}
-
-// Follows replies that were played, and often names another cell for them, which may mirror theirs.
-fn follow_with_plain(
-  edit rng: random.Rng,
-  rows: [List<u8>],
-  edges: Str,
-  may_swap: Bool,
-  played: Transcripts,
-) {
-  wanted = Shape(drawing.parse(drawing_text(rows, edges)), may_swap)
-  packed = batch_of(played)
-  without_line = Query(wanted).search(packed, Int.max_value())
-  var plain = PlainSearch(rows, edges, may_swap), line = List<Move>(), findings = copy without_line
-  for _ in 0..4 {
-    reply = rng.choice(findings.listed.filter_map(it => reply_in(it.1))) else break
-    width = rows[0].size
-    alike = plain.alike(grid.row_of(reply.cell) * width + grid.column_of(reply.cell))
-    at = if rng.chance(0.1) { rng.below(rows.size * width) } else { alike[rng.below(alike.size)] }
-    plain.then(reply.player.symbol[0], at)
-    line.push(Move { player: reply.player, cell: grid.cell_at(at / width, at % width) })
-    findings = Query(wanted, sieve.Policy.all[rng.below(3)], line).search(packed, Int.max_value())
-    expect_agreement(plain, findings, played)
-    expect findings.totals.games_replayed == without_line.totals.games_replayed
-    expect findings.totals.games_matched == without_line.totals.games_matched
-    expect findings.totals.matches_dropped + findings.listed.size == without_line.listed.size
-  }
-}
-
-test "it follows a line just as the plain search does" (seed: u64, may_swap: Bool) {
-  set_time_limit(120s)
-  var rng = random.new(seed)
-  Fight { played, rows, edges } = any_fight(edit rng, may_be_large: false)
-  follow_with_plain(edit rng, rows, edges, may_swap, played)
-}
-
-test "it follows lines from very symmetric drawings just as the plain search does" {
-  set_time_limit(120s)
-  var rng = random.new(each(1..4))
-  rows = each("???/?X?/???", "X?/??", "?X?/???", "*??/???", "?XO?", "XO?/OX?/???", "../..")
-    .split('/')
-    .map(row => copy row.bytes)
-  originals = List.filled_by(12, _ => model.crowded_game(rng.bytes(40), u8(rng.below(4))))
-  played = with_echoes(edit rng, originals, 20)
-  follow_with_plain(edit rng, rows, each("", "t", "b", "tl"), true, played)
-}
-
-test "it keeps a turn's matches just as the plain search does" (seed: u64, may_swap: Bool) {
-  set_time_limit(120s)
-  var rng = random.new(seed), line = List<Move>()
-  Fight { played, rows, edges } = any_fight(edit rng, may_be_large: false)
-  to_play = Player.all[rng.below(2)]
-  var plain = PlainSearch(rows, edges, may_swap)
-  plain.to_play = to_play.symbol[0]
-  for _ in 0..2 {
-    findings = search_for(drawing_text(rows, edges), played, may_swap, line, to_play)
-    expect_agreement(plain, findings, played)
-    reply = rng.choice(findings.listed.filter_map(it => reply_in(it.1))) else break
-    at = grid.row_of(reply.cell) * rows[0].size + grid.column_of(reply.cell)
-    plain.then(reply.player.symbol[0], at)
-    line.push(reply)
-  }
-}
-
-test "each match is kept by exactly one turn, as it is and in order" (seed: u64, may_swap: Bool) {
-  set_time_limit(120s)
-  var rng = random.new(seed), line = List<Move>()
-  Fight { played, rows, edges } = any_fight(edit rng, may_be_large: true)
-  wanted = Shape(drawing.parse(drawing_text(rows, edges)), may_swap)
-  packed = batch_of(played)
-  for _ in 0..2 {
-    all = Query(wanted, line: line).search(packed, Int.max_value())
-    (for_x, for_o) =
-      (Query(wanted, line: line, to_play: :x), Query(wanted, line: line, to_play: :o))
-    (x, o) = (for_x.search(packed, Int.max_value()), for_o.search(packed, Int.max_value()))
-    kept_by_x = Set.of(x.listed)
-    expect x.listed == all.listed.filter(it => kept_by_x.has(it))
-    expect o.listed == all.listed.filter(it => not kept_by_x.has(it))
-    expect for_x.search(packed, 3) == Findings { ..x, listed: copy x.listed.first_items(3) }
-
-    var both = copy x.totals
-    both.add(o.totals)
-    expect both.tallies == all.totals.tallies and both.matches_dropped == all.totals.matches_dropped
-    expect [x, o].all(it => it.totals.games_replayed == all.totals.games_replayed)
-    line.push(rng.choice(all.listed.filter_map(it => reply_in(it.1))) else break)
-  }
-}
-
-test "a short list of a very common shape has the first matches of its turn" {
-  var rng = random.new(3), played = generator.generate(1, 0, 70)
-  played.add(:drawn, model.long_game(edit rng))
-  query = Query(Shape(drawing.parse("*"), true), to_play: each(Player.all))
-  packed = batch_of(played)
-  all = query.search_singly(played).listed
-  most = each(1, 100, all.size - 1)
-  expect query.search(packed, most).listed == all[..most]
 }

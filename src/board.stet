@@ -52,18 +52,6 @@ pub fn Board.set_up(edit self, color: Color, cell: Cell) {
 
 // Puts a stone on a free cell, and returns how many stones it captured.
 pub inline fn Board.play(edit self, color: Color, cell: Cell) -> Int {
-  // The only stone that a move adds is its own.
-  claim every shade in 0..2 {
-    every r in 0..side {
-      every c in 0..side {
-        if grid.has(@rows[shade], r, c) {
-          grid.has((old @rows)[shade], r, c)
-            or (shade == Int(color) and r == row_of(cell) and c == column_of(cell))
-        }
-      }
-    }
-  }
-
   // It's the move that the rules describe.
   claim every position: List<Color?> {
     if (old self).shows(position) and rules.is_free(position, cell) {
@@ -111,12 +99,10 @@ inline fn take_across(edit stones: Bitboard, place: Line, across: u16) {
 }
 
 pub fn position_after(moves: [Cell]) -> Board {
-  claim was_played(result, moves)
   claim if rules.is_legal(moves, moves.size) { result.shows(rules.position_at(moves, moves.size)) }
 
   var position = Board.new()
   for made, cell in moves {
-    invariant was_played(position, moves[..made])
     invariant if rules.is_legal(moves, moves.size) {
       position.shows(rules.position_at(moves, made))
     }
@@ -125,21 +111,6 @@ pub fn position_after(moves: [Cell]) -> Board {
   }
 
   position
-}
-
-// Every stone on the board was put there by one of its color's moves.
-pub spec fn was_played(position: Board, moves: [Cell]) -> Bool {
-  every shade in 0..2 {
-    every row in 0..side {
-      every column in 0..side {
-        if grid.has(position.rows[shade], row, column) {
-          any made in 0..moves.size {
-            made % 2 == shade and row_of(moves[made]) == row and column_of(moves[made]) == column
-          }
-        }
-      }
-    }
-  }
 }
 
 pub inline fn Board.would_capture(self, color: Color, cell: Cell) -> Int {

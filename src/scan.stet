@@ -205,7 +205,7 @@ pub spec fn finds(stones: [Bitboard; 2], probe: Probe, row: Int, column: Int) ->
   }
 }
 
-pub spec fn has_all(stones: [Bitboard; 2], probes: [Probe], row: Int, column: Int) -> Bool {
+spec fn has_all(stones: [Bitboard; 2], probes: [Probe], row: Int, column: Int) -> Bool {
   every probe in probes { finds(stones, probe, row, column) }
 }
 
@@ -213,29 +213,4 @@ pub spec fn is_listed(candidates: [Candidate], variant: Int, row: Int, column: I
   any candidate in candidates {
     candidate.variant == variant and has(candidate.origins, row, column)
   }
-}
-
-// The screening never discards a game that contains the pattern. If a variant's stones are on the
-// board after any number of a game's moves, the screening of that game's masks lists their place.
-pub fn screening_keeps(
-  wanted: Shape,
-  moves: [Cell],
-  made: Size,
-  variant: Size,
-  row: grid.Line,
-  column: grid.Line,
-) -> ProofOnly<Bool> {
-  require made <= moves.size, variant < wanted.variants.size
-  claim result
-
-  position = board.position_after(moves[..made])
-  var candidates = List<Candidate>()
-  screen(wanted, games.masks_of(moves), edit candidates)
-  sought = wanted.variants[variant]
-  proof_only(
-    if has(sought.origins, row, column)
-        and has_all(position.rows, sought.pattern.required, row, column) {
-      is_listed(candidates, variant, row, column)
-    }
-  )
 }

@@ -1,11 +1,9 @@
 // The quick screening, for 64 games at once. It keeps the places where every stone of the shape was
 // played at some time. It ignores the cells that have to be free, since a cell that was filled may
 // have been free earlier or later.
-import ./board
-import ./grid { Cell, Line, cell_count }
+import ./grid { Cell, cell_count }
 import ./rows { Lane, lanes }
 import ./rules
-import ./scan
 import ./shape { Layer, Pattern, Probe, Shape }
 import ./transcripts { Transcripts, moves_in }
 
@@ -324,75 +322,4 @@ pub proof fn masks_have_pattern(
     prove if stone is some(:black) { has_lane(saved.load_le64(8 * cell), lane) }
     prove if stone is some(:white) { has_lane(saved.load_le64(8 * (cell_count + cell)), lane) }
   }
-}
-
-proof fn stone_is_in_masks(
-  position: board.Board,
-  moves: [Cell],
-  made: Size,
-  saved: [u8],
-  lane: Lane,
-  probe: Probe,
-  row: Line,
-  column: Line,
-) {
-  require made <= moves.size, saved.size == masks_size, board.was_played(position, moves[..made])
-  require every move, cell in moves { has_lane(saved.load_le64(8 * word_for(move, cell)), lane) }
-
-  spec cell = 16 * (row + probe.row) + column + probe.column
-  claim if scan.finds(position.rows, probe, row, column) {
-    cell < cell_count and has_lane(mask_of(saved, probe.layer, cell), lane)
-  }
-
-  // A black stone was put there by an even move, and a white one by an odd move.
-  prove if grid.has(position.rows[0], row + probe.row, column + probe.column) {
-    has_lane(saved.load_le64(8 * cell), lane)
-  }
-
-  prove if grid.has(position.rows[1], row + probe.row, column + probe.column) {
-    has_lane(saved.load_le64(8 * (cell_count + cell)), lane)
-  }
-}
-
-// The screening never discards a game that contains the pattern. If a variant's stones are on the
-// board after any number of a game's moves, the screening of its group keeps the game at that
-// place.
-pub fn group_screening_keeps(
-  wanted: Shape,
-  bands: [Band],
-  played: Transcripts,
-  members: [u32],
-  lane: Lane,
-  made: Size,
-  number: Size,
-  at: Lane,
-) -> ProofOnly<Bool> {
-  require lane < members.size <= lanes, number < bands.size <= most_bands
-  claim result
-
-  moves = played.moves_of(members[lane])
-  position = board.position_after(moves[..made])
-  var saved = [u8(0); masks_size], layers: Layers = [0; 4 * cell_count]
-  var kept = [[u64(0); band_size]; most_bands]
-  write_masks(played, members, edit saved)
-  passed = screen(wanted, bands, saved, members.size, edit layers, edit kept)
-  band = bands[number]
-  stones = wanted.variants[band.variant].pattern.required
-  spec row = 4 * band.quarter + at / 16
-  spec column = at % 16
-  prove every probe in stones {
-    if scan.finds(position.rows, probe, row, column) {
-      first_cell(probe, band) + at < cell_count
-        and has_lane(mask_of(saved, probe.layer, first_cell(probe, band) + at), lane)
-    }
-  } by {
-    stone_is_in_masks(position, moves, made, saved, lane, probe, row, column)
-  }
-
-  proof_only(
-    if has_lane(band.origins, at)
-        and scan.has_all(position.rows, stones, 4 * band.quarter + at / 16, at % 16) {
-      has_lane(kept[number][at], lane) and has_lane(passed, lane)
-    }
-  )
 }

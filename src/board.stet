@@ -1,11 +1,13 @@
 // The rules of Pinch, on bitboards.
 //
-// Black and White take turns to put a stone on an empty cell. An unbroken line of enemy stones,
+// Black and White take turns to put a stone on an empty cell. An unbroken run of enemy stones,
 // along a row or a column, is captured if it has the new stone at one end and another of the
 // mover's stones at the other.
+//
+// Rows and columns are treated alike, and either one is called a strip.
 part board_proofs
 
-import ./grid { Bitboard, Cell, Line, bit, column_of, each_bit, has_bit, row_of, side }
+import ./grid { Bitboard, Cell, Coordinate, bit, column_of, each_bit, has_bit, row_of, side }
 import ./rules
 
 pub type Color = black | white
@@ -33,7 +35,7 @@ pub fn Board.new() -> Board {
 }
 
 pub spec fn Board.shows(self, position: [Color?]) -> Bool {
-  lines_show(@rows, position, true) and lines_show(@columns, position, false)
+  strips_show(@rows, position, true) and strips_show(@columns, position, false)
 }
 
 pub inline fn Board.has(self, color: Color, cell: Cell) -> Bool {
@@ -69,33 +71,33 @@ pub inline fn Board.play(edit self, color: Color, cell: Cell) -> Int {
   in_row.count_ones() + in_column.count_ones()
 }
 
-// Adds a stone to one line, and takes off those that it captured along that line and across it.
+// Adds a stone to one strip, and takes off those that it captured along that strip and across it.
 inline fn change(
-  edit lines: [Bitboard; 2],
+  edit strips: [Bitboard; 2],
   color: Color,
-  line: Line,
-  place: Line,
+  strip: Coordinate,
+  place: Coordinate,
   along: u16,
   across: u16,
 ) {
-  claim is_changed(lines, old lines, color, line, place, along, across)
+  claim is_changed(strips, old strips, color, strip, place, along, across)
 
-  lines[Int(color)][line] |= bit(place)
+  strips[Int(color)][strip] |= bit(place)
   if along | across == 0 { return }
-  edit enemy = lines[Int(color.other())]
-  enemy[line] &= ~along
+  edit enemy = strips[Int(color.other())]
+  enemy[strip] &= ~along
   take_across(edit enemy, place, across)
 }
 
-inline fn take_across(edit stones: Bitboard, place: Line, across: u16) {
-  claim every line in 0..side {
+inline fn take_across(edit stones: Bitboard, place: Coordinate, across: u16) {
+  claim every strip in 0..side {
     every at in 0..side {
-      has_bit(stones[line], at)
-        == (has_bit((old stones)[line], at) and not (at == place and has_bit(across, line)))
+      has_bit(stones[strip], at)
+        == (has_bit((old stones)[strip], at) and not (at == place and has_bit(across, strip)))
     }
   }
 
-  each_bit(across, line => { stones[line] &= ~bit(place) })
+  each_bit(across, strip => { stones[strip] &= ~bit(place) })
 }
 
 pub fn position_after(moves: [Cell]) -> Board {
@@ -130,8 +132,8 @@ inline fn Board.pinched_by(self, color: Color, cell: Cell) -> (u16, u16) {
   )
 }
 
-// Returns the enemy stones in one line that a new stone captures.
-inline fn pinched(own: u16, enemy: u16, at: Line) -> u16 {
+// Returns the enemy stones in one strip that a new stone captures.
+inline fn pinched(own: u16, enemy: u16, at: Coordinate) -> u16 {
   claim if own & enemy == 0 {
     every stone in 0..16 { has_bit(result, stone) == is_pinched(own, enemy, at, stone) }
   } by bits
@@ -150,7 +152,7 @@ inline fn pinched(own: u16, enemy: u16, at: Line) -> u16 {
 
 // The rule, a cell at a time: the stone is between the new one and another of the mover's, with
 // only enemy stones between those two.
-pub spec fn is_pinched(own: u16, enemy: u16, at: Line, stone: Line) -> Bool {
+pub spec fn is_pinched(own: u16, enemy: u16, at: Coordinate, stone: Coordinate) -> Bool {
   any end in 0..16 {
     has_bit(own, end) and is_between(stone, at, end) and every cell in 0..16 {
       if is_between(cell, at, end) { has_bit(enemy, cell) }

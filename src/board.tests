@@ -18,7 +18,7 @@ test captured_by {
   "h8", "f8 j8 h6 h10", "g8 i8 h7 h9" => 4
   "d1", "a1", "b1"                    => 0  // There's a gap.
   "b1", "", "a1"                      => 0  // The edge doesn't pinch.
-  "o1", "a2", "p1"                    => 0  // A line doesn't go on to the next row.
+  "o1", "a2", "p1"                    => 0  // A run doesn't go on to the next row.
   "c3", "a1", "b2"                    => 0  // Diagonals don't count.
   "b1", "", "a1 c1"                   => 0
 }

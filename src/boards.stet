@@ -20,17 +20,18 @@ pub data Moves { row: Words, column: Words, white: Words }
 // What some moves would do. `stone` is 1 where the cell already has one.
 pub data Effects { stone: Words, in_row: Words, in_column: Words }
 
-// The stones in some rows or columns. A bit of `white` means nothing unless that cell is filled.
-type Lines<count> {
+// The stones in some strips, which are rows or columns. A bit of `white` means nothing unless that
+// cell is filled.
+type Strips<count> {
   filled: [Words; count] = [zeros; count],
   white: [Words; count] = [zeros; count],
 }
 
 // As in a Board, the stones are kept both by rows and by columns.
-pub type Boards { rows: Lines<side> = Lines {}, columns: Lines<side> = Lines {} }
+pub type Boards { rows: Strips<side> = Strips {}, columns: Strips<side> = Strips {} }
 
-// Eight of each board's rows and eight of its columns. Line n is kept at n % 8.
-pub type Areas { rows: Lines<8>, columns: Lines<8> }
+// Eight of each board's rows and eight of its columns. Strip n is kept at n % 8.
+pub type Areas { rows: Strips<8>, columns: Strips<8> }
 
 pub inline fn Boards.new() -> Boards {
   claim every k in 0..lanes { result.show(k, []) }
@@ -58,27 +59,31 @@ pub inline fn Boards.make_moves(edit self, moves: Moves, is_played: Words) -> Ef
   effects
 }
 
-// Returns the lines from three before a cell to four after it.
+// Returns the strips from three before a cell to four after it.
 pub inline fn Boards.around(self, row: Words, column: Words) -> Areas {
   claim every k in 0..lanes {
-    has_line(result.rows, @rows, row[k], k) and has_line(result.columns, @columns, column[k], k)
+    has_strip(result.rows, @rows, row[k], k) and has_strip(result.columns, @columns, column[k], k)
   }
 
   Areas {
-    rows: Lines { filled: near(@rows.filled, row), white: near(@rows.white, row) },
-    columns: Lines { filled: near(@columns.filled, column), white: near(@columns.white, column) },
+    rows: Strips { filled: near(@rows.filled, row), white: near(@rows.white, row) },
+    columns: Strips { filled: near(@columns.filled, column), white: near(@columns.white, column) },
   }
 }
 
-inline fn near(lines: [Words; side], middle: Words) -> [Words; 8] {
+inline fn near(strips: [Words; side], middle: Words) -> [Words; 8] {
   claim every k in 0..lanes {
-    middle[k] >= side or result[middle[k] % 8][k] == lines[middle[k]][k]
+    middle[k] >= side or result[middle[k] % 8][k] == strips[middle[k]][k]
   }
 
   var chosen = [zeros; 8]
-  for line in 0..8 {
+  for strip in 0..8 {
     for k in 0..lanes {
-      chosen[line][k] = if middle[k] >= u16(line + 4) { lines[line + 8][k] } else { lines[line][k] }
+      chosen[strip][k] = if middle[k] >= u16(strip + 4) {
+        strips[strip + 8][k]
+      } else {
+        strips[strip][k]
+      }
     }
   }
 
@@ -115,13 +120,13 @@ pub inline fn Areas.effects_of(self, moves: Moves) -> Effects {
   effects
 }
 
-inline fn bit_at(line: u16) -> u16 { u16(1) << Int(line & 15) }
+inline fn bit_at(strip: u16) -> u16 { u16(1) << Int(strip & 15) }
 
-// Each lane takes its own line, by halving the choice three times.
-inline fn pick(lines: [Words; 8], at: Words) -> Words {
-  claim every k in 0..lanes { result[k] == lines[at[k] % 8][k] }
+// Each lane takes its own strip, by halving the choice three times.
+inline fn pick(strips: [Words; 8], at: Words) -> Words {
+  claim every k in 0..lanes { result[k] == strips[at[k] % 8][k] }
 
-  var left = lines
+  var left = strips
   halve(edit left, at, 4)
   halve(edit left, at, 2)
   halve(edit left, at, 1)
@@ -130,20 +135,20 @@ inline fn pick(lines: [Words; 8], at: Words) -> Words {
 
 inline fn halve(edit left: [Words; 8], at: Words, half: Size) {
   require half <= 4
-  claim every line in 0..half {
+  claim every strip in 0..half {
     every k in 0..lanes {
-      left[line][k] == (old left)[if at[k] & u16(half) != 0 { line + half } else { line }][k]
+      left[strip][k] == (old left)[if at[k] & u16(half) != 0 { strip + half } else { strip }][k]
     }
   }
 
-  for line in 0..half {
+  for strip in 0..half {
     for k in 0..lanes {
-      left[line][k] = if at[k] & u16(half) != 0 { left[line + half][k] } else { left[line][k] }
+      left[strip][k] = if at[k] & u16(half) != 0 { left[strip + half][k] } else { left[strip][k] }
     }
   }
 }
 
-// Returns the stones in one line that a stone at the bit `here` captures. Unlike board.pinched,
+// Returns the stones in one strip that a stone at the bit `here` captures. Unlike board.pinched,
 // it needs no count of leading zeros, which vectors of words don't have.
 inline fn pinched(filled: u16, is_enemy: u16, here: u16) -> u16 {
   claim every at in 0..16 {
@@ -198,8 +203,8 @@ pub inline fn Boards.play(edit self, moves: Moves, effects: Effects, is_played: 
 }
 
 inline fn change(
-  edit lines: Lines<side>,
-  line: Words,
+  edit strips: Strips<side>,
+  strip: Words,
   place: Words,
   white: Words,
   along: Words,
@@ -208,22 +213,31 @@ inline fn change(
 ) {
   claim every k in 0..lanes {
     if is_played[k] == 1 {
-      lines_are_changed(lines, old lines, k, line[k], place[k], white[k], along[k], across[k])
+      strips_are_changed(strips, old strips, k, strip[k], place[k], white[k], along[k], across[k])
     }
   }
 
-  planned = Change.of(line, place, along, across, is_played)
-  apply(edit lines, planned, white)
+  planned = Change.of(strip, place, along, across, is_played)
+  apply(edit strips, planned, white)
   prove every k in 0..lanes {
     is_played[k] != 1
-      or lines_are_changed(lines, old lines, k, line[k], place[k], white[k], along[k], across[k])
+      or strips_are_changed(
+        strips,
+        old strips,
+        k,
+        strip[k],
+        place[k],
+        white[k],
+        along[k],
+        across[k],
+      )
   } by {
     change_is_made(
-      lines,
-      old lines,
+      strips,
+      old strips,
       planned,
       k,
-      line[k],
+      strip[k],
       place[k],
       white[k],
       along[k],
@@ -233,7 +247,7 @@ inline fn change(
   }
 }
 
-// A line is chosen by its quarter of the board and its place in that, which takes 8 tests, not 16.
+// A strip is chosen by its quarter of the board and its place in that, which takes 8 tests, not 16.
 type Change {
   stone: Words,
   crossing: Words,
@@ -243,14 +257,14 @@ type Change {
 }
 
 inline fn Change.of(
-  line: Words,
+  strip: Words,
   place: Words,
   along: Words,
   across: Words,
   is_played: Words,
 ) -> Change {
   claim every k in 0..lanes {
-    result.is_for(k, line[k], place[k], along[k], across[k], is_played[k])
+    result.is_for(k, strip[k], place[k], along[k], across[k], is_played[k])
   }
 
   var stone = zeros, crossing = zeros
@@ -262,37 +276,37 @@ inline fn Change.of(
 
   for n in 0..4 {
     for k in 0..lanes {
-      in_quarter[n][k] = if line[k] >> 2 == u16(n) { 0 -% is_played[k] } else { 0 }
-      placed[n][k] = if line[k] & 3 == u16(n) { stone[k] } else { 0 }
-      toggled[n][k] = if line[k] & 3 == u16(n) { stone[k] | along[k] } else { 0 }
+      in_quarter[n][k] = if strip[k] >> 2 == u16(n) { 0 -% is_played[k] } else { 0 }
+      placed[n][k] = if strip[k] & 3 == u16(n) { stone[k] } else { 0 }
+      toggled[n][k] = if strip[k] & 3 == u16(n) { stone[k] | along[k] } else { 0 }
     }
   }
 
   Change { stone, crossing, in_quarter, placed, toggled }
 }
 
-inline fn apply(edit lines: Lines<side>, planned: Change, white: Words) {
+inline fn apply(edit strips: Strips<side>, planned: Change, white: Words) {
   claim every at in 0..side {
     every k in 0..lanes {
-      lines.filled[at][k] == planned.filled((old lines).filled[at][k], at, k)
-        and lines.white[at][k] == planned.colored((old lines).white[at][k], white[k], at, k)
+      strips.filled[at][k] == planned.filled((old strips).filled[at][k], at, k)
+        and strips.white[at][k] == planned.colored((old strips).white[at][k], white[k], at, k)
     }
   }
 
   for at in 0..side {
     for k in 0..lanes {
-      lines.filled[at][k] = planned.filled(lines.filled[at][k], at, k)
-      lines.white[at][k] = planned.colored(lines.white[at][k], white[k], at, k)
+      strips.filled[at][k] = planned.filled(strips.filled[at][k], at, k)
+      strips.white[at][k] = planned.colored(strips.white[at][k], white[k], at, k)
     }
   }
 }
 
-inline fn Change.filled(self, before: u16, at: grid.Line, k: Lane) -> u16 {
-  in_line = @toggled[at % 4][k] & @in_quarter[at / 4][k]
-  (before ^ in_line) ^ (@crossing[k].rotate_right(at) & @stone[k])
+inline fn Change.filled(self, before: u16, at: grid.Coordinate, k: Lane) -> u16 {
+  in_strip = @toggled[at % 4][k] & @in_quarter[at / 4][k]
+  (before ^ in_strip) ^ (@crossing[k].rotate_right(at) & @stone[k])
 }
 
-inline fn Change.colored(self, before: u16, white: u16, at: grid.Line, k: Lane) -> u16 {
+inline fn Change.colored(self, before: u16, white: u16, at: grid.Coordinate, k: Lane) -> u16 {
   new_stone = @placed[at % 4][k] & @in_quarter[at / 4][k]
   (before & ~new_stone) | (white & new_stone)
 }

@@ -6,16 +6,16 @@ pub spec fn Boards.show(self, k: Int, position: [Color?]) -> Bool {
   opaque
 
   0 <= k < lanes
-    and lines_show(@rows, k, position, true)
-    and lines_show(@columns, k, position, false)
+    and strips_show(@rows, k, position, true)
+    and strips_show(@columns, k, position, false)
 }
 
-spec fn lines_show(lines: Lines<side>, k: Int, position: [Color?], is_row: Bool) -> Bool {
-  0 <= k < lanes and every line in 0..side {
+spec fn strips_show(strips: Strips<side>, k: Int, position: [Color?], is_row: Bool) -> Bool {
+  0 <= k < lanes and every strip in 0..side {
     every place in 0..side {
-      stone = rules.stone_in(position, is_row, line, place)
-      has_bit(lines.filled[line][k], place) == (stone is not none)
-        and (stone is none or has_bit(lines.white[line][k], place) == (stone is some(:white)))
+      stone = rules.stone_in(position, is_row, strip, place)
+      has_bit(strips.filled[strip][k], place) == (stone is not none)
+        and (stone is none or has_bit(strips.white[strip][k], place) == (stone is some(:white)))
     }
   }
 }
@@ -38,13 +38,13 @@ pub spec fn Effects.are_right(self, k: Lane, position: [Color?], color: Color, m
     and rules.are_trapped(position, color, false, column, row, @in_column[k])
 }
 
-spec fn has_line(some_lines: Lines<8>, all: Lines<side>, line: u16, k: Lane) -> Bool {
-  line >= side
-    or (some_lines.filled[line % 8][k] == all.filled[line][k]
-      and some_lines.white[line % 8][k] == all.white[line][k])
+spec fn has_strip(some_strips: Strips<8>, all: Strips<side>, strip: u16, k: Lane) -> Bool {
+  strip >= side
+    or (some_strips.filled[strip % 8][k] == all.filled[strip][k]
+      and some_strips.white[strip % 8][k] == all.white[strip][k])
 }
 
-spec fn are_pinched(word: u16, filled: u16, is_enemy: u16, at: grid.Line) -> Bool {
+spec fn are_pinched(word: u16, filled: u16, is_enemy: u16, at: grid.Coordinate) -> Bool {
   opaque
 
   every stone in 0..side {
@@ -68,12 +68,12 @@ spec fn Effects.follow_from(
     and are_pinched(@in_column[k], filled_column, white_column ^ moves.white[k], row)
 }
 
-// The move's line has gained the new stone, and each line has lost those that were captured.
-spec fn lines_are_changed(
-  lines: Lines<side>,
-  before: Lines<side>,
+// The move's strip has gained the new stone, and each strip has lost those that were captured.
+spec fn strips_are_changed(
+  strips: Strips<side>,
+  before: Strips<side>,
   k: Lane,
-  line: u16,
+  strip: u16,
   place: u16,
   white: u16,
   along: u16,
@@ -81,13 +81,13 @@ spec fn lines_are_changed(
 ) -> Bool {
   every at in 0..side {
     is_toggled(
-      lines.filled[at][k],
+      strips.filled[at][k],
       before.filled[at][k],
-      at == line,
+      at == strip,
       place & 15,
       along,
       has_bit(across, at),
-    ) and is_colored(lines.white[at][k], before.white[at][k], at == line, place & 15, white)
+    ) and is_colored(strips.white[at][k], before.white[at][k], at == strip, place & 15, white)
   }
 }
 
@@ -117,19 +117,19 @@ spec fn is_colored(whites: u16, before: u16, is_own: Bool, place: Int, white: u1
 
 proof fn toggles(
   filled: u16,
-  in_line: u16,
+  in_strip: u16,
   crossing: u16,
   stone: u16,
-  at: grid.Line,
+  at: grid.Coordinate,
   is_own: Bool,
-  place: grid.Line,
+  place: grid.Coordinate,
   along: u16,
   across: u16,
 ) {
   require stone == u16(1) <<% place, crossing == across.rotate_left(place)
-  require if is_own { in_line == stone | along } else { in_line == 0 }
+  require if is_own { in_strip == stone | along } else { in_strip == 0 }
   claim is_toggled(
-    (filled ^ in_line) ^ (crossing.rotate_right(at) & stone),
+    (filled ^ in_strip) ^ (crossing.rotate_right(at) & stone),
     filled,
     is_own,
     place,
@@ -141,7 +141,7 @@ proof fn toggles(
 spec fn Change.is_for(
   self,
   k: Lane,
-  line: u16,
+  strip: u16,
   place: u16,
   along: u16,
   across: u16,
@@ -150,38 +150,38 @@ spec fn Change.is_for(
   @stone[k] == is_played <<% Int(place & 15)
     and @crossing[k] == across.rotate_left(Int(place & 15))
     and every n in 0..4 {
-      @in_quarter[n][k] == (if line >> 2 == n { 0 -% is_played } else { 0 })
-        and @placed[n][k] == (if line & 3 == n { @stone[k] } else { 0 })
-        and @toggled[n][k] == (if line & 3 == n { @stone[k] | along } else { 0 })
+      @in_quarter[n][k] == (if strip >> 2 == n { 0 -% is_played } else { 0 })
+        and @placed[n][k] == (if strip & 3 == n { @stone[k] } else { 0 })
+        and @toggled[n][k] == (if strip & 3 == n { @stone[k] | along } else { 0 })
     }
 }
 
 proof fn change_is_made(
-  lines: Lines<side>,
-  before: Lines<side>,
+  strips: Strips<side>,
+  before: Strips<side>,
   planned: Change,
   k: Lane,
-  line: u16,
+  strip: u16,
   place: u16,
   white: u16,
   along: u16,
   across: u16,
   is_played: u16,
 ) {
-  require planned.is_for(k, line, place, along, across, is_played)
+  require planned.is_for(k, strip, place, along, across, is_played)
   require every at in 0..side {
-    lines.filled[at][k] == planned.filled(before.filled[at][k], at, k)
-      and lines.white[at][k] == planned.colored(before.white[at][k], white, at, k)
+    strips.filled[at][k] == planned.filled(before.filled[at][k], at, k)
+      and strips.white[at][k] == planned.colored(before.white[at][k], white, at, k)
   }
 
-  claim is_played != 1 or lines_are_changed(lines, before, k, line, place, white, along, across)
+  claim is_played != 1 or strips_are_changed(strips, before, k, strip, place, white, along, across)
 
   if is_played == 1 {
     prove every at in 0..side {
       is_toggled(
         planned.filled(before.filled[at][k], at, k),
         before.filled[at][k],
-        at == line,
+        at == strip,
         place & 15,
         along,
         has_bit(across, at),
@@ -189,18 +189,18 @@ proof fn change_is_made(
         and is_colored(
           planned.colored(before.white[at][k], white, at, k),
           before.white[at][k],
-          at == line,
+          at == strip,
           place & 15,
           white,
         )
     } by {
-      line_is_changed(
+      strip_is_changed(
         before.filled[at][k],
         before.white[at][k],
         planned,
         at,
         k,
-        line,
+        strip,
         place,
         white,
         along,
@@ -210,38 +210,38 @@ proof fn change_is_made(
   }
 }
 
-proof fn line_is_changed(
+proof fn strip_is_changed(
   filled: u16,
   whites: u16,
   planned: Change,
-  at: grid.Line,
+  at: grid.Coordinate,
   k: Lane,
-  line: u16,
+  strip: u16,
   place: u16,
   white: u16,
   along: u16,
   across: u16,
 ) {
-  require planned.is_for(k, line, place, along, across, 1)
+  require planned.is_for(k, strip, place, along, across, 1)
   claim is_toggled(
     planned.filled(filled, at, k),
     filled,
-    at == line,
+    at == strip,
     place & 15,
     along,
     has_bit(across, at),
   )
-  claim is_colored(planned.colored(whites, white, at, k), whites, at == line, place & 15, white)
+  claim is_colored(planned.colored(whites, white, at, k), whites, at == strip, place & 15, white)
 
-  in_line = planned.toggled[at % 4][k] & planned.in_quarter[at / 4][k]
-  prove (at == line) == (line >> 2 == at / 4 and line & 3 == at % 4)
+  in_strip = planned.toggled[at % 4][k] & planned.in_quarter[at / 4][k]
+  prove (at == strip) == (strip >> 2 == at / 4 and strip & 3 == at % 4)
   toggles(
     filled,
-    in_line,
+    in_strip,
     planned.crossing[k],
     planned.stone[k],
     at,
-    at == line,
+    at == strip,
     Int(place & 15),
     along,
     across,
@@ -259,29 +259,29 @@ spec fn Boards.are_changed(
   (row, column, white) = (moves.row[k], moves.column[k], moves.white[k])
   (in_row, in_column) = (effects.in_row[k], effects.in_column[k])
   is_played[k] != 1
-    or (lines_are_changed(@rows, before.rows, k, row, column, white, in_row, in_column)
-      and lines_are_changed(@columns, before.columns, k, column, row, white, in_column, in_row))
+    or (strips_are_changed(@rows, before.rows, k, row, column, white, in_row, in_column)
+      and strips_are_changed(@columns, before.columns, k, column, row, white, in_column, in_row))
 }
 
-proof fn line_is_trapped(
-  lines: Lines<side>,
+proof fn strip_is_trapped(
+  strips: Strips<side>,
   k: Lane,
   position: [Color?],
   is_row: Bool,
-  line: grid.Line,
-  at: grid.Line,
+  strip: grid.Coordinate,
+  at: grid.Coordinate,
   white: u16,
   word: u16,
 ) {
-  require lines_show(lines, k, position, is_row), white is 0 | 0xffff
-  require are_pinched(word, lines.filled[line][k], lines.white[line][k] ^ white, at)
+  require strips_show(strips, k, position, is_row), white is 0 | 0xffff
+  require are_pinched(word, strips.filled[strip][k], strips.white[strip][k] ^ white, at)
 
-  claim rules.are_trapped(position, color_for(white), is_row, line, at, word)
+  claim rules.are_trapped(position, color_for(white), is_row, strip, at, word)
 
-  (filled, whites) = (lines.filled[line][k], lines.white[line][k])
+  (filled, whites) = (strips.filled[strip][k], strips.white[strip][k])
   (own, enemy) = (filled & ~(whites ^ white), filled & (whites ^ white))
 
-  rules.pinched_is_trapped(position, color_for(white), is_row, line, at, own, enemy)
+  rules.pinched_is_trapped(position, color_for(white), is_row, strip, at, own, enemy)
 }
 
 proof fn effects_are_right(
@@ -306,8 +306,17 @@ proof fn effects_are_right(
 
   claim effects.are_right(k, position, moves.color(k), moves.cell(k))
 
-  line_is_trapped(positions.rows, k, position, true, row, column, moves.white[k], effects.in_row[k])
-  line_is_trapped(
+  strip_is_trapped(
+    positions.rows,
+    k,
+    position,
+    true,
+    row,
+    column,
+    moves.white[k],
+    effects.in_row[k],
+  )
+  strip_is_trapped(
     positions.columns,
     k,
     position,
@@ -336,7 +345,7 @@ proof fn move_is_made(
   claim effects.stone[k] == 1 or after.show(k, next)
 
   if effects.stone[k] != 1 {
-    lines_follow(
+    strips_follow(
       before.rows,
       after.rows,
       k,
@@ -348,7 +357,7 @@ proof fn move_is_made(
       effects.in_row[k],
       effects.in_column[k],
     )
-    lines_follow(
+    strips_follow(
       before.columns,
       after.columns,
       k,
@@ -363,9 +372,9 @@ proof fn move_is_made(
   }
 }
 
-proof fn lines_follow(
-  before: Lines<side>,
-  after: Lines<side>,
+proof fn strips_follow(
+  before: Strips<side>,
+  after: Strips<side>,
   k: Lane,
   position: [Color?],
   is_row: Bool,
@@ -375,23 +384,23 @@ proof fn lines_follow(
   along: u16,
   across: u16,
 ) {
-  spec line = if is_row { move / side } else { move % side }
+  spec strip = if is_row { move / side } else { move % side }
   spec place = if is_row { move % side } else { move / side }
 
-  require lines_show(before, k, position, is_row), rules.is_free(position, move)
+  require strips_show(before, k, position, is_row), rules.is_free(position, move)
   require white == (if color is :black { 0 } else { 0xffff })
-  require rules.are_trapped(position, color, is_row, line, place, along)
-  require rules.are_trapped(position, color, not is_row, place, line, across)
-  require lines_are_changed(after, before, k, u16(line), u16(place), white, along, across)
+  require rules.are_trapped(position, color, is_row, strip, place, along)
+  require rules.are_trapped(position, color, not is_row, place, strip, across)
+  require strips_are_changed(after, before, k, u16(strip), u16(place), white, along, across)
 
-  claim lines_show(after, k, rules.after_move(position, color, move), is_row)
+  claim strips_show(after, k, rules.after_move(position, color, move), is_row)
 
   prove every at in 0..side {
     every bit in 0..side {
       rules.stone_in(rules.after_move(position, color, move), is_row, at, bit)
-        == if at == line and bit == place {
+        == if at == strip and bit == place {
           some(color)
-        } else if (at == line and has_bit(along, bit)) or (bit == place and has_bit(across, at)) {
+        } else if (at == strip and has_bit(along, bit)) or (bit == place and has_bit(across, at)) {
           none
         } else {
           rules.stone_in(position, is_row, at, bit)
@@ -400,9 +409,9 @@ proof fn lines_follow(
   }
 
   prove not has_bit(along, place)
-    and not has_bit(across, line)
-    and not has_bit(before.filled[line][k], place)
+    and not has_bit(across, strip)
+    and not has_bit(before.filled[strip][k], place)
   prove every bit in 0..side {
-    not has_bit(along, bit) or has_bit(before.filled[line][k], bit)
+    not has_bit(along, bit) or has_bit(before.filled[strip][k], bit)
   }
 }

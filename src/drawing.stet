@@ -1,5 +1,5 @@
 // The pattern that a student draws.
-import ./grid { Line, side }
+import ./grid { Coordinate, side }
 
 pub table Mark | symbol: u8 | swapped: Mark {
   x_stone      | 'X'        | :o_stone
@@ -68,4 +68,6 @@ pub fn parse(text: [u8]) -> Drawing {
 
 fn mark_for(symbol: u8) -> Mark? { Mark.all.first_where(mark => mark.symbol == symbol) }
 
-pub fn Drawing.mark_at(self, row: Line, column: Line) -> Mark { @marks[row * @width + column] }
+pub fn Drawing.mark_at(self, row: Coordinate, column: Coordinate) -> Mark {
+  @marks[row * @width + column]
+}

@@ -5,7 +5,7 @@ import cli
 import ./board { Color, mover }
 import ./drawing { Drawing }
 import ./games { Outcome }
-import ./grid { Bitboard, Cell, Line, bit, cell_count, column_of, has_bit, row_of }
+import ./grid { Bitboard, Cell, Coordinate, bit, cell_count, column_of, has_bit, row_of }
 import ./scan { Capture, Sighting }
 import ./placement { Placement, Step, is_inside }
 import ./shape { Reading, Shape, Variant }
@@ -21,7 +21,7 @@ pub Player is cli.Cli { x as "X", o as "O" }
 
 // The first later move inside the drawing. Its row and column are the drawing's, and `move` and
 // `cell` say when and where it was in the game.
-pub data Reply { player: Player, row: Line, column: Line, move: Size, cell: Cell }
+pub data Reply { player: Player, row: Coordinate, column: Coordinate, move: Size, cell: Cell }
 
 // The shape is broken if a move outside the drawing captures one of its stones before any reply.
 pub type Next = reply(Reply) | broken(move: Size) | nothing

@@ -28,8 +28,8 @@ inline fn on_board(way: Reading, origin: Cell, cell: Cell) -> Cell? {
   }
 
   offset = from_origin(way, Point { row: row_of(cell), column: column_of(cell) })
-  row = try Line.of(row_of(origin) + offset.row)
-  column = try Line.of(column_of(origin) + offset.column)
+  row = try Coordinate.of(row_of(origin) + offset.row)
+  column = try Coordinate.of(column_of(origin) + offset.column)
   grid.cell_at(row, column)
 }
 

@@ -8,7 +8,7 @@ import ./board { Board, Color, mover }
 import ./boards { Boards, Effects, Moves, Words, lanes, zeros }
 import ./dice { Dice, Die, Throw }
 import ./games { Outcome }
-import ./grid { Cell, Line, cell_at, column_of, row_of }
+import ./grid { Cell, Coordinate, cell_at, column_of, row_of }
 import ./order
 import ./transcripts { Transcripts }
 
@@ -78,8 +78,8 @@ fn choose_reply(edit rng: random.Rng, position: Board, color: Color, moves: [Cel
     for _ in 0..cells_considered {
       (down, right) = reply_steps[Int(dice % step_count)]
       dice /= step_count
-      row = Line.of(row_of(focus) + down) else continue
-      column = Line.of(column_of(focus) + right) else continue
+      row = Coordinate.of(row_of(focus) + down) else continue
+      column = Coordinate.of(column_of(focus) + right) else continue
       cell = cell_at(row, column)
       captured = if position.is_free(cell) { position.would_capture(color, cell) } else { -1 }
       if captured > most_captured { (best, most_captured) = (cell, captured) }

@@ -4,7 +4,7 @@ pub const side = 16
 pub const cell_count = side * side
 
 // A row, counted from the top, or a column, counted from the left.
-pub type Line = Int where 0 <= it < side
+pub type Coordinate = Int where 0 <= it < side
 
 // The row is the high four bits and the column is the low four, so every byte is a cell.
 pub type Cell = u8
@@ -14,18 +14,18 @@ pub type Bitboard = [u16; side]
 
 pub const no_cells: Bitboard = [0; side]
 
-pub inline fn cell_at(row: Line, column: Line) -> Cell { u8(side * row + column) }
-pub inline fn row_of(cell: Cell) -> Line { Int(cell >> 4) }
-pub inline fn column_of(cell: Cell) -> Line { Int(cell & 15) }
+pub inline fn cell_at(row: Coordinate, column: Coordinate) -> Cell { u8(side * row + column) }
+pub inline fn row_of(cell: Cell) -> Coordinate { Int(cell >> 4) }
+pub inline fn column_of(cell: Cell) -> Coordinate { Int(cell & 15) }
 
-pub inline fn bit(at: Line) -> u16 { u16(1) << at }
-pub inline fn has_bit(word: u16, at: Line) -> Bool { (word >> at) & 1 == 1 }
+pub inline fn bit(at: Coordinate) -> u16 { u16(1) << at }
+pub inline fn has_bit(word: u16, at: Coordinate) -> Bool { (word >> at) & 1 == 1 }
 
 pub spec fn has(cells: Bitboard, row: Int, column: Int) -> Bool {
   0 <= row < side and 0 <= column < side and has_bit(cells[row], column)
 }
 
-pub inline fn each_bit(word: u16, visit: fn(Line)) {
+pub inline fn each_bit(word: u16, visit: fn(Coordinate)) {
   var remaining = word
   while remaining != 0 {
     visit(remaining.trailing_zeros())
@@ -49,7 +49,7 @@ pub inline fn without(cells: Bitboard, removed: Bitboard) -> Bitboard {
   left
 }
 
-pub fn column_letter(column: Line) -> Char { Char(u8(Int('a') + column)) }
+pub fn column_letter(column: Coordinate) -> Char { Char(u8(Int('a') + column)) }
 
 // Names run from a1, at the top left, to p16.
 pub fn name(cell: Cell) -> Text { "{column_letter(column_of(cell))}{row_of(cell) + 1}" }

@@ -304,8 +304,8 @@ proof fn captures_empty_cells(
   moves: [Cell],
   made: Size,
   count: Size,
-  row: grid.Line,
-  column: grid.Line,
+  row: grid.Coordinate,
+  column: grid.Coordinate,
 ) {
   require made < moves.size, count <= 32
 
@@ -321,7 +321,12 @@ proof fn captures_empty_cells(
 }
 
 // A game's events leave stones on just the cells that the rules do.
-pub proof fn events_give_position(moves: [Cell], made: Size, row: grid.Line, column: grid.Line) {
+pub proof fn events_give_position(
+  moves: [Cell],
+  made: Size,
+  row: grid.Coordinate,
+  column: grid.Coordinate,
+) {
   require made <= moves.size
   claim is_filled(events_of(moves, made), 16 * row + column)
     == (rules.stone_at(rules.position_at(moves, made), row, column) is not none)

@@ -31,8 +31,8 @@ pub proof fn lane_gives_position(
   lane: Lane,
   moves: [Cell],
   made: Size,
-  row: grid.Line,
-  column: grid.Line,
+  row: grid.Coordinate,
+  column: grid.Coordinate,
 ) {
   require events.count == group.steps,
     events.are_unpacked(group, group.steps),

@@ -8,8 +8,9 @@ pub spec fn stone_at(position: [Color?], row: Int, column: Int) -> Color? {
   if 0 <= row < side and 0 <= column < side and at < position.size { position[at] } else { none }
 }
 
-pub spec fn stone_in(position: [Color?], is_row: Bool, line: Int, place: Int) -> Color? {
-  if is_row { stone_at(position, line, place) } else { stone_at(position, place, line) }
+// A strip is a row or a column.
+pub spec fn stone_in(position: [Color?], is_row: Bool, strip: Int, place: Int) -> Color? {
+  if is_row { stone_at(position, strip, place) } else { stone_at(position, place, strip) }
 }
 
 // In one row or column, the stone is between the new one and another of the mover's, with only
@@ -18,22 +19,22 @@ pub spec fn is_trapped(
   position: [Color?],
   color: Color,
   is_row: Bool,
-  line: Int,
+  strip: Int,
   at: Int,
   stone: Int,
 ) -> Bool {
   opaque
 
   claim if result {
-    stone != at and stone_in(position, is_row, line, stone) is some(it) and it != color
+    stone != at and stone_in(position, is_row, strip, stone) is some(it) and it != color
   }
 
   0 <= at < side and any end in 0..side {
-    stone_in(position, is_row, line, end) == color
+    stone_in(position, is_row, strip, end) == color
       and is_between(stone, at, end)
       and every place in 0..side {
         if is_between(place, at, end) {
-          stone_in(position, is_row, line, place) is some(it) and it != color
+          stone_in(position, is_row, strip, place) is some(it) and it != color
         }
       }
   }
@@ -92,16 +93,16 @@ pub spec fn is_legal(moves: [Cell], count: Int) -> Bool {
 }
 
 // The two words have the mover's stones and the enemy's, in one row or column.
-pub spec fn has_line(
+pub spec fn has_strip(
   position: [Color?],
   color: Color,
   is_row: Bool,
-  line: Int,
+  strip: Int,
   own: u16,
   enemy: u16,
 ) -> Bool {
   every place in 0..side {
-    stone = stone_in(position, is_row, line, place)
+    stone = stone_in(position, is_row, strip, place)
     grid.has_bit(own, place) == (stone == color)
       and grid.has_bit(enemy, place) == (stone is some(it) and it != color)
   }
@@ -112,12 +113,12 @@ pub spec fn are_trapped(
   position: [Color?],
   color: Color,
   is_row: Bool,
-  line: Int,
+  strip: Int,
   at: Int,
   word: u16,
 ) -> Bool {
   every stone in 0..side {
-    grid.has_bit(word, stone) == is_trapped(position, color, is_row, line, at, stone)
+    grid.has_bit(word, stone) == is_trapped(position, color, is_row, strip, at, stone)
   }
 }
 
@@ -125,14 +126,14 @@ pub proof fn pinched_is_trapped(
   position: [Color?],
   color: Color,
   is_row: Bool,
-  line: grid.Line,
-  at: grid.Line,
+  strip: grid.Coordinate,
+  at: grid.Coordinate,
   own: u16,
   enemy: u16,
 ) {
-  require has_line(position, color, is_row, line, own, enemy)
+  require has_strip(position, color, is_row, strip, own, enemy)
   claim every stone in 0..side {
-    board.is_pinched(own, enemy, at, stone) == is_trapped(position, color, is_row, line, at, stone)
+    board.is_pinched(own, enemy, at, stone) == is_trapped(position, color, is_row, strip, at, stone)
   }
 }
 
@@ -147,27 +148,27 @@ pub proof fn stone_was_played(moves: [Cell], made: Size, row: Int, column: Int) 
   if made > 0 { stone_was_played(moves, made - 1, row, column) }
 }
 
-// What a move does to the rows, or to the columns. It's at `place` in `line`.
-pub proof fn lines_after_move(
+// What a move does to the rows, or to the columns. It's at `place` in `strip`.
+pub proof fn strips_after_move(
   position: [Color?],
   color: Color,
   move: Cell,
   is_row: Bool,
-  line: grid.Line,
-  place: grid.Line,
+  strip: grid.Coordinate,
+  place: grid.Coordinate,
   along: u16,
   across: u16,
 ) {
-  require move == (if is_row { side * line + place } else { side * place + line })
-  require are_trapped(position, color, is_row, line, place, along),
-    are_trapped(position, color, not is_row, place, line, across)
+  require move == (if is_row { side * strip + place } else { side * place + strip })
+  require are_trapped(position, color, is_row, strip, place, along),
+    are_trapped(position, color, not is_row, place, strip, across)
   claim every l in 0..side {
     every p in 0..side {
-      is_taken = (l == line and grid.has_bit(along, p)) or (p == place and grid.has_bit(across, l))
+      is_taken = (l == strip and grid.has_bit(along, p)) or (p == place and grid.has_bit(across, l))
       stone = stone_in(position, is_row, l, p)
       (not is_taken or (stone is some(it) and it != color))
         and stone_in(after_move(position, color, move), is_row, l, p)
-          == if l == line and p == place { some(color) } else if is_taken { none } else { stone }
+          == if l == strip and p == place { some(color) } else if is_taken { none } else { stone }
     }
   }
 }

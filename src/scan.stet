@@ -24,7 +24,7 @@ inline fn layers_of(stones: [Bitboard; 2]) -> Layers {
   layers
 }
 
-inline fn seen_by(probe: Probe, layers: Layers, row: grid.Line) -> u16 {
+inline fn seen_by(probe: Probe, layers: Layers, row: grid.Coordinate) -> u16 {
   layers[Int(probe.layer)][row + probe.row] >> probe.column
 }
 

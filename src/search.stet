@@ -4,7 +4,7 @@ part search_proofs
 import ./batch { Batch, Group }
 import ./follow { Match, Places, Played, Player, Reply, Stage }
 import ./games { Outcome }
-import ./grid { Cell, Line, cell_count, side }
+import ./grid { Cell, Coordinate, cell_count, side }
 import ./placement { Placement }
 import ./plan { Plan }
 import ./replay { Hit, Replayer }
@@ -71,11 +71,11 @@ pub type Totals {
 
 pub fn Totals.new() -> Totals { Totals {} }
 
-fn slot_of(player: Player, row: Line, column: Line) -> Size {
+fn slot_of(player: Player, row: Coordinate, column: Coordinate) -> Size {
   (Int(player) * side + row) * side + column
 }
 
-pub fn Totals.after(self, player: Player, row: Line, column: Line) -> Tally {
+pub fn Totals.after(self, player: Player, row: Coordinate, column: Coordinate) -> Tally {
   @tallies[slot_of(player, row, column)]
 }
 

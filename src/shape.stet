@@ -6,7 +6,7 @@ part shape_proofs
 
 import ./board { Color }
 import ./drawing { Drawing, Mark }
-import ./grid { Bitboard, Line, bit, has, side }
+import ./grid { Bitboard, Coordinate, bit, has, side }
 import ./placement { Allowed, Placement, is_on_board, turned_mark }
 import ./rules
 import ./turn { Point, Turn }
@@ -15,7 +15,7 @@ pub type Layer = black | white | either
 
 // A test for a stone, some rows below and columns to the right of a variant's origin. The origin is
 // the top left of the smallest rectangle that holds all the probes.
-pub data Probe { row: Line, column: Line, layer: Layer }
+pub data Probe { row: Coordinate, column: Coordinate, layer: Layer }
 
 // Each list is in reading order, so that two patterns that ask for the same are equal.
 pub data Pattern { required: List<Probe>, forbidden: List<Probe> }
@@ -343,12 +343,12 @@ pub proof fn each_place_is_searched_once(
   wanted: Shape,
   laid: Placement,
   number: Size,
-  row: Line,
-  column: Line,
+  row: Coordinate,
+  column: Coordinate,
   other_laid: Placement,
   other_number: Size,
-  other_row: Line,
-  other_column: Line,
+  other_row: Coordinate,
+  other_column: Coordinate,
 ) {
   require wanted.looks_for(laid, number, row, column)
   require wanted.looks_for(other_laid, other_number, other_row, other_column)
@@ -372,7 +372,12 @@ pub proof fn each_place_is_searched_once(
 }
 
 // Whatever the search looks for is the drawing, somewhere that it fits.
-pub proof fn only_places_are_searched(wanted: Shape, number: Size, row: Line, column: Line) {
+pub proof fn only_places_are_searched(
+  wanted: Shape,
+  number: Size,
+  row: Coordinate,
+  column: Coordinate,
+) {
   require number < wanted.variants.size, has(wanted.variants[number].origins, row, column)
   claim any laid: Placement {
     wanted.permits(laid) and wanted.looks_for(laid, number, row, column)

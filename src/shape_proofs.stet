@@ -175,8 +175,8 @@ proof fn far_corner_is_on_board(
   pattern: Pattern,
   reading: Reading,
   far: Point,
-  row: Line,
-  column: Line,
+  row: Coordinate,
+  column: Coordinate,
 ) {
   require is_anchor(drawn, reading.turn, reading.anchor), is_far_corner(pattern, far)
   require has_tests(drawn, reading.turn, reading.swaps_colors, reading.anchor, pattern)
@@ -230,7 +230,13 @@ proof fn reading_asks_the_same(
   }
 }
 
-pub proof fn reading_is_placement(wanted: Shape, number: Size, at: Size, row: Line, column: Line) {
+pub proof fn reading_is_placement(
+  wanted: Shape,
+  number: Size,
+  at: Size,
+  row: Coordinate,
+  column: Coordinate,
+) {
   require number < wanted.variants.size, at < wanted.variants[number].readings.size
   require has(wanted.variants[number].readings[at].origins, row, column)
 
@@ -318,7 +324,12 @@ pub spec fn Pattern.lies_on_board(self, row: Int, column: Int) -> Bool {
   every probe in @required + @forbidden { is_on_board(row + probe.row, column + probe.column) }
 }
 
-pub proof fn pattern_is_canonical(wanted: Shape, number: Size, row: Line, column: Line) {
+pub proof fn pattern_is_canonical(
+  wanted: Shape,
+  number: Size,
+  row: Coordinate,
+  column: Coordinate,
+) {
   require number < wanted.variants.size, has(wanted.variants[number].origins, row, column)
   claim is_canonical(wanted.variants[number].pattern, row, column)
 
@@ -383,11 +394,11 @@ spec fn ask_alike(
 // they're at the same origin, the second has all the first's probes.
 proof fn has_its_probes(
   one: Pattern,
-  row: Line,
-  column: Line,
+  row: Coordinate,
+  column: Coordinate,
   other: Pattern,
-  other_row: Line,
-  other_column: Line,
+  other_row: Coordinate,
+  other_column: Coordinate,
 ) {
   require is_canonical(one, row, column), is_canonical(other, other_row, other_column)
   require ask_alike(one, row, column, other, other_row, other_column)
@@ -436,8 +447,8 @@ pub proof fn shown_drawing_meets_pattern(
   wanted: Shape,
   laid: Placement,
   number: Size,
-  row: Line,
-  column: Line,
+  row: Coordinate,
+  column: Coordinate,
   position: [Color?],
 ) {
   require wanted.looks_for(laid, number, row, column), laid.is_shown(wanted.drawing, position)

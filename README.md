@@ -246,7 +246,7 @@ These are proved, except where they say otherwise:
 - **`index` doesn't save over the file that it's reading.** What's proved is that it only saves
   after comparing `--out` with some file, and finding that they aren't the same one (main.stet).
   That this file is its input is only tested. Records that come through a pipe aren't protected.
-- **A list is built in parts of at most 131,072 lines** (lines.stet). Each core may hold a few
+- **A list is built in parts of at most 131,072 lines** (entries.stet). Each core may hold a few
   parts, so this doesn't prove a limit on memory, which slow/memory.sh measures. That the list is
   whole and in order is only tested.
 

@@ -3,7 +3,7 @@
 # program in $PROGRAM. It needs GNU time.
 set -eu
 
-# Each core holds a few batches' lines.
+# Each core holds a few batches' entries.
 export STET_CORES=4
 most_mb=400
 failed=0

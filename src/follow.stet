@@ -10,7 +10,7 @@ import ./scan { Capture, Sighting }
 import ./placement { Placement, Step, is_inside }
 import ./shape { Reading, Shape, Variant }
 import ./turn { Point, Turn }
-import ./variation { Move }
+import ./line_of_play { Move }
 
 pub table Player | symbol: Str {
   x              | "X"

@@ -2,7 +2,7 @@ import ./records
 
 // Names the row of the statistics that each move of the line keeps.
 fn rows_kept(drawn: Str, line: Str) -> Text {
-  stages_of(Shape(drawing.parse(drawn), true), variation.parse(line))
+  stages_of(Shape(drawing.parse(drawn), true), line_of_play.parse(line))
     .map(stage => grid.name(stage.counted_at))
     .join(" ")
 }
@@ -27,7 +27,7 @@ test "a line that only fits in a corner has the corner's symmetry" {
 // Lists each kept match's move, its orientation and what came next.
 fn matches_after(drawn: Str, line: Str, record: Str) -> Text {
   wanted = Shape(drawing.parse(drawn), true)
-  (places, stages) = (Places(wanted), stages_of(wanted, variation.parse(line)))
+  (places, stages) = (Places(wanted), stages_of(wanted, line_of_play.parse(line)))
   recorded = records.parse(record).with_masks()
   var candidates = List<scan.Candidate>(), events = scan.Events {}
   scan.screen(wanted, recorded.masks[0], edit candidates)

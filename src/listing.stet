@@ -4,13 +4,13 @@ import ./batch { Batch }
 import ./follow { Player }
 import ./grid { Cell }
 import ./index
-import ./lines { Lines, most_lines }
+import ./entries { Entries, most_entries }
 import ./report
 import ./search { Findings, Query, Totals }
 import ./shape { Shape }
 import ./source { Source }
 import ./transcripts { Transcripts }
-import ./variation { Move }
+import ./line_of_play { Move }
 
 // How many more matches may be listed. A core asks as it starts on a batch, so that it doesn't
 // collect matches that won't be printed.
@@ -23,18 +23,18 @@ locked port Room = Allowance { get, set }
 
 type Lister { wanted: Shape, query: Query, corners: List<Cell> }
 
-// A batch that has too many lines to build at once is handed back, to be listed a run at a time.
-type Listed = built(Lines) | crowded(Batch)
+// A batch that has too many entries to build at once is handed back, to be listed a run at a time.
+type Listed = built(Entries) | crowded(Batch)
 
 // Counts every match, and lists the first `room`.
 fn Lister.search(self, take games: Batch, room: Int) -> (Totals, Listed) {
-  Findings { totals, listed } = @query.search(games, min(room, most_lines))
+  Findings { totals, listed } = @query.search(games, min(room, most_entries))
   if listed.size < min(room, totals.overall().matches()) { return (totals, :crowded(games)) }
-  (totals, :built(Lines(@wanted, @corners, listed)))
+  (totals, :built(Entries(@wanted, @corners, listed)))
 }
 
 // A game matches at most once at each place, so a run of this many is never crowded.
-const games_per_run = most_lines / follow.most_places
+const games_per_run = most_entries / follow.most_places
 
 // The first matches wait for this many batches or bytes, so that a small file with a mistake in it
 // prints nothing but the mistake.
@@ -56,7 +56,7 @@ fn Listing.add(edit self, lister: Lister, totals: Totals, take listed: Listed) {
   @totals.add(totals)
   @batches += 1
   match take listed {
-    :built(new_lines) => @add_lines(new_lines, first_game)
+    :built(new_entries) => @add_entries(new_entries, first_game)
     :crowded(games) => @add_runs(lister, games, first_game)
   }
 }
@@ -69,15 +69,15 @@ fn Listing.add_runs(edit self, lister: Lister, games: Batch, first_game: Int) {
 
     // Only an index can have games that weren't checked as they were read.
     packed = batch.pack(played) else fail index.Damaged {}
-    (_, :built(new_lines)) = lister.search(packed, @room()) else panic("a run's lines fit")
-    @add_lines(new_lines, first_game + games_per_run * number)
+    (_, :built(new_entries)) = lister.search(packed, @room()) else panic("a run's entries fit")
+    @add_entries(new_entries, first_game + games_per_run * number)
   }
 }
 
-fn Listing.add_lines(edit self, take new_lines: Lines, first_game: Int) {
-  count = min(new_lines.size(), @room())
+fn Listing.add_entries(edit self, take new_entries: Entries, first_game: Int) {
+  count = min(new_entries.size(), @room())
   if count > 0 and @listed == 0 { @held.extend(report.match_heading()) }
-  text = new_lines.numbered(first_game, count)
+  text = new_entries.numbered(first_game, count)
   @listed += count
   waiting = @held.size + text.size
   if waiting < (if @batches < batches_held { bytes_held } else { 1 }) {
@@ -113,7 +113,7 @@ pub fn print_search(
   most_listed: Int,
 ) {
   query = Query(wanted, line: line, to_play: to_play)
-  lister = Lister { wanted, query, corners: lines.far_corners(wanted) }
+  lister = Lister { wanted, query, corners: entries.far_corners(wanted) }
   with Room = Allowance { left: most_listed } {
     listing = games.fold(
       Listing { most_listed },

@@ -11,7 +11,7 @@ import ./report
 import ./saving
 import ./shape { Shape }
 import ./source { Source }
-import ./variation
+import ./line_of_play
 
 // Finds a shape in recorded games of Pinch, and shows what was played next.
 type Command =
@@ -99,9 +99,9 @@ fn run_search(options: Search) {
     fail cli.invalid("shapes", "only one input can be standard input")
   }
 
-  line = if options.then is some(text) { variation.parse(text) } else { [] }
+  line = if options.then is some(text) { line_of_play.parse(text) } else { [] }
   drawn = drawing.parse(io.reader_or_stdin(options.drawing.path()).read_all())
-  variation.check_inside(line, drawn)
+  line_of_play.check_inside(line, drawn)
   games = if options.generate is some(count) {
     source.generated(options.seed else default_seed, count)
   } else {
@@ -150,7 +150,7 @@ fn main() -> u8 {
       drawing.Problem(problem) => complain(1, problem.message)
       records.BadRecord(bad) => complain(1, bad.message())
       index.Damaged(_) => complain(1, "the index is damaged or incomplete, so make it again")
-      variation.Problem(problem) => complain(2, "--then: {problem.message()}")
+      line_of_play.Problem(problem) => complain(2, "--then: {problem.message()}")
       WrongArgument(wrong) => complain(2, wrong.message)
       NoAnswer(_) => complain(2, "it was interrupted")
       io.Error(failure) => complain(2, "{failure}")

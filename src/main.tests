@@ -5,7 +5,7 @@ import ./main_helpers {
   both_turns, club_games, corner, corner_report, fight, refusal, run_search_of, with_tool,
 }
 import ./generator
-import ./lines
+import ./entries
 import ./model
 import ./samples { batch_of }
 import ./search { Query }
@@ -126,10 +126,10 @@ test "a batch with too many matches to list at once is still listed in order" wi
   packed = batch_of(played)
   listed = Query(wanted).search(packed, Int.max_value()).listed
   count = listed.size - 1
-  expect count > lines.most_lines
+  expect count > entries.most_entries
 
   var expected = report.match_heading().into_bytes()
-  expected.append(lines.Lines(wanted, lines.far_corners(wanted), listed).numbered(1, count))
+  expected.append(entries.Entries(wanted, entries.far_corners(wanted), listed).numbered(1, count))
   expected.extend("...and 1 more.\n")
   with_tool(() => {
     write_file("games", records.format(played))

@@ -6,7 +6,7 @@ import ./follow { Match, Player }
 import ./grid { Cell, cell_at, column_of, row_of, side }
 import ./search { Tally, Totals }
 import ./shape { Shape }
-import ./variation { Move }
+import ./line_of_play { Move }
 
 // Matches are printed as they're found, so their columns have fixed widths.
 fn match_row(cells: [Text; 7]) -> Text {
@@ -19,7 +19,7 @@ pub fn match_heading() -> Text {
   match_row(["game", "move", "place", "orientation", "X is", "next (in the game)", "winner"])
 }
 
-pub fn match_line(wanted: Shape, game_number: Int, found: Match) -> Text {
+pub fn match_entry(wanted: Shape, game_number: Int, found: Match) -> Text {
   origin = found.sighting.origin
   far = wanted.variants[found.sighting.variant].pattern.far_corner()
   last = cell_at(row_of(origin) + far.row, column_of(origin) + far.column)
@@ -121,8 +121,8 @@ fn counted(count: Int, one: Str, many: Str) -> Text {
 // Repeats the drawing with its coordinates and the line played on it, and beside it numbers the
 // cells of the nine commonest moves. A cell that both players chose has the better of their
 // numbers.
-fn diagram(drawn: Drawing, moves: [Move], played: [Continuation]) -> Text {
-  symbols = variation.marks_after(moves, drawn).map(mark => mark.symbol)
+fn diagram(drawn: Drawing, line: [Move], played: [Continuation]) -> Text {
+  symbols = line_of_play.marks_after(line, drawn).map(mark => mark.symbol)
   var numbered = copy symbols
   for rank, it in reverse played.first_items(9) {
     numbered[row_of(it.cell) * drawn.width + column_of(it.cell)] = u8(Int('1') + rank)
@@ -130,9 +130,9 @@ fn diagram(drawn: Drawing, moves: [Move], played: [Continuation]) -> Text {
 
   left = picture(drawn, symbols)
   right = picture(drawn, numbered)
-  width = left.map(line => line.size).max() else 0
+  width = left.map(row => row.size).max() else 0
   var text = ""
-  for at, line in left { text.add("{line.pad_end(width)}    {right[at]}\n") }
+  for at, row in left { text.add("{row.pad_end(width)}    {right[at]}\n") }
   text
 }
 
@@ -141,15 +141,15 @@ fn picture(drawn: Drawing, symbols: [u8]) -> List<Text> {
   right = if drawn.edges.right { " #" } else { "" }
   edge = "  {left}{" #".repeat(drawn.width)}{right}"
   letters = List.filled_by(drawn.width, column => " {grid.column_letter(column)}").join("")
-  var lines = ["  {" ".repeat(left.size)}{letters}"].list()
-  if drawn.edges.top { lines.push(edge) }
+  var rows = ["  {" ".repeat(left.size)}{letters}"].list()
+  if drawn.edges.top { rows.push(edge) }
   for row in 0..drawn.height {
     cells = symbols.chunk(row, drawn.width).map(symbol => " {Char(symbol)}").join("")
-    lines.push("{"{row + 1}".pad_start(2)}{left}{cells}{right}")
+    rows.push("{"{row + 1}".pad_start(2)}{left}{cells}{right}")
   }
 
-  if drawn.edges.bottom { lines.push(edge) }
-  lines
+  if drawn.edges.bottom { rows.push(edge) }
+  rows
 }
 
 // Draws the board after some moves. The last stone that was played is in brackets.

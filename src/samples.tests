@@ -35,7 +35,7 @@ pub fn with_echoes(edit rng: random.Rng, originals: [List<u8>], count: Size) -> 
   played
 }
 
-// Games that keep to a few cells, so that lines go on through captures, and perhaps a long one.
+// Games that keep to a few cells, so that framed go on through captures, and perhaps a long one.
 fn fighting_games(edit rng: random.Rng) -> Transcripts {
   var originals = List.filled_by(3, _ => if rng.chance(0.6) {
     model.crowded_game(rng.bytes(rng.below(60)), u8(rng.below(4)))
@@ -110,13 +110,13 @@ pub fn any_drawing(
 pub fn drawing_text(rows: [List<u8>], edges: Str) -> Text {
   left = if edges.has('l') { "#" } else { "" }
   right = if edges.has('r') { "#" } else { "" }
-  var lines = rows.map(row => "{left}{row.utf8_lossy()}{right}")
-  if edges.has('t') { lines.insert(0, "#".repeat(lines[0].size)) }
-  if edges.has('b') { lines.push("#".repeat(lines[0].size)) }
-  lines.join("/")
+  var framed = rows.map(row => "{left}{row.utf8_lossy()}{right}")
+  if edges.has('t') { framed.insert(0, "#".repeat(framed[0].size)) }
+  if edges.has('b') { framed.push("#".repeat(framed[0].size)) }
+  framed.join("/")
 }
 
-// Some games, and a drawing from them that has lines to follow.
+// Some games, and a drawing from them that has framed to follow.
 pub data Fight { played: Transcripts, rows: List<List<u8>>, edges: Text }
 
 // Its drawing is at most 4 by 4, unless it may be large.

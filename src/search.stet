@@ -16,7 +16,7 @@ import ./shape { Shape }
 import ./sieve { Sieve, Times }
 import ./transcripts { Transcripts, moves_in }
 import ./history
-import ./variation { Move }
+import ./line_of_play { Move }
 
 // `at_once` counts the matches that were answered or broken by the very next move.
 pub data Tally { x_wins: Int = 0, o_wins: Int = 0, draws: Int = 0, at_once: Int = 0 }

@@ -10,7 +10,7 @@ import ./search { Findings, Query, Tally, expect_agreement, reply_in, search_sin
 import ./shape { Shape }
 import ./sieve
 import ./transcripts { Transcripts }
-import ./variation { Move }
+import ./line_of_play { Move }
 
 fn add_rows_to_line(seed: u64, may_swap: Bool, to_play: Player?) {
   var rng = random.new(seed), line = List<Move>()
@@ -83,7 +83,7 @@ test "a line's matches are listed by its last move, and then as they are without
   played.add(:drawn, model.long_game(edit rng))
   packed = batch_of(played)
   wanted = Shape(drawing.parse("x.o/ox*"), true)
-  line = variation.parse("X b1")
+  line = line_of_play.parse("X b1")
   expected = Query(wanted)
     .search(packed, Int.max_value()).listed
     .filter(it => reply_in(it.1) == line[0])

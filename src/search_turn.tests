@@ -10,7 +10,7 @@ import ./search {
   Findings, Query, expect_agreement, reply_in, search_for, search_singly, tallies_of,
 }
 import ./shape { Shape }
-import ./variation { Move }
+import ./line_of_play { Move }
 
 test "it keeps a turn's matches just as the plain search does" (seed: u64, may_swap: Bool) {
   set_time_limit(120s)

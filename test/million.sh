@@ -34,7 +34,7 @@ head -n 5001 report > first
 search corner index -n 5000 | sed '/^\.\.\.and /,$d' | cmp - first
 
 # Two batches have too many matches to list at once, and the third doesn't. This is the list that
-# the program gave when it built each batch's lines whole.
+# the program gave when it built each batch's entries whole.
 [ "$(echo . | search - --generate 2500 --seed 9 --all | cksum)" = '1559010782 53310943' ] \
   || fail "the list of a very common shape has changed"
 
@@ -78,7 +78,7 @@ search common --generate 1024 --all \
 search common --generate 1024 --all --then 'X a1' \
   | awk '$3 ~ /-/ { print $1, $2, $3 }' | cmp - in_row
 
-# A turn keeps just its own lines of the whole list, from every source, and a line keeps its rows.
+# A turn keeps just its own entries of the whole list, from every source, and a line keeps its rows.
 listed() { awk '$3 ~ /-/'; }
 to_play() { listed | awk -v player="$1" '(($2 % 2 == 0) == / Black /) == (player == "X")'; }
 

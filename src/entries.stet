@@ -1,5 +1,5 @@
-// The lines that list a batch's matches. They're what `report.match_line` gives, but put together
-// from tables, since there may be millions.
+// The printed list of a batch's matches, with an entry for each. They're what `report.match_entry`
+// gives, but put together from tables, since there may be millions.
 //
 // A core writes them before it's known how many games came earlier, so they're numbered later.
 import ./follow { Match }
@@ -38,15 +38,16 @@ const turn_at = 25
 const color_at = 46
 const next_at = 53
 const winner_at = 81
-const line_room = 96
+const entry_room = 96
 
-// Each core has a few batches' lines waiting to be printed, so this is what limits a list's memory.
-pub const most_lines = 1 << 17
+// Each core has a few batches' entries waiting to be printed, so this is what limits a list's
+// memory.
+pub const most_entries = 1 << 17
 
-// `starts` has where each line begins, and then where the last one ends.
-pub type Lines { text: List<u8>, starts: List<Size>, games: List<Size> }
+// `starts` has where each entry begins, and then where the last one ends.
+pub type Entries { text: List<u8>, starts: List<Size>, games: List<Size> }
 
-pub fn Lines.size(self) -> Size { @games.size }
+pub fn Entries.size(self) -> Size { @games.size }
 
 // For each variant, the offset from its origin to the last cell of its place.
 pub fn far_corners(wanted: Shape) -> List<Cell> {
@@ -56,79 +57,79 @@ pub fn far_corners(wanted: Shape) -> List<Cell> {
   })
 }
 
-pub fn Lines.new(wanted: Shape, corners: [Cell], listed: [(Size, Match)]) -> Lines {
-  proved require listed.size <= most_lines
+pub fn Entries.new(wanted: Shape, corners: [Cell], listed: [(Size, Match)]) -> Entries {
+  proved require listed.size <= most_entries
 
-  var text = List.filled(line_room * listed.size, u8(' ')), starts = List<Size>(), end: Size = 0
+  var text = List.filled(entry_room * listed.size, u8(' ')), starts = List<Size>(), end: Size = 0
   starts.reserve(listed.size + 1)
   for (_, found) in listed {
     starts.push(end)
     if found.last_move() < move_numbers.size {
-      end += write_line(found, corners[found.sighting.variant], edit text[end..end + line_room])
+      end += write_entry(found, corners[found.sighting.variant], edit text[end..end + entry_room])
     } else {
-      line = report.match_line(wanted, 0, found)
-      text.grow_by(line.size, ' ')
-      text[end..end + line.size].copy_from(line)
-      end += line.size
+      entry = report.match_entry(wanted, 0, found)
+      text.grow_by(entry.size, ' ')
+      text[end..end + entry.size].copy_from(entry)
+      end += entry.size
     }
   }
 
   starts.push(end)
-  Lines { text, starts, games: listed.map(((game, _)) => game) }
+  Entries { text, starts, games: listed.map(((game, _)) => game) }
 }
 
-inline fn put(edit line: [u8], at: Size, text: Word) -> Size {
-  line.store_le64(at, text.bytes)
+inline fn put(edit entry: [u8], at: Size, text: Word) -> Size {
+  entry.store_le64(at, text.bytes)
   at + text.size
 }
 
-// The line has to be all spaces. Returns its size.
-inline fn write_line(found: Match, corner: Cell, edit line: [u8]) -> Size {
+// The entry has to be all spaces. Returns its size.
+inline fn write_entry(found: Match, corner: Cell, edit entry: [u8]) -> Size {
   origin = found.sighting.origin
-  _ = put(edit line, move_at, move_numbers[found.move])
-  var at = put(edit line, place_at, cell_names[origin])
-  at = put(edit line, at, dash)
-  _ = put(edit line, at, cell_names[origin + corner])
-  line[turn_at..turn_at + label_width].copy_from(
+  _ = put(edit entry, move_at, move_numbers[found.move])
+  var at = put(edit entry, place_at, cell_names[origin])
+  at = put(edit entry, at, dash)
+  _ = put(edit entry, at, cell_names[origin + corner])
+  entry[turn_at..turn_at + label_width].copy_from(
     turn_labels.bytes.chunk(Int(found.turn), label_width)
   )
-  _ = put(edit line, color_at, x_colors[Int(found.x_color)])
+  _ = put(edit entry, color_at, x_colors[Int(found.x_color)])
   match found.next {
     :reply(reply) => {
-      at = put(edit line, next_at, players[Int(reply.player)])
-      at = put(edit line, at, cell_names[cell_at(reply.row, reply.column)])
-      at = put(edit line, at, opening)
-      at = put(edit line, at, cell_names[reply.cell])
-      at = put(edit line, at, move_label)
-      _ = put(edit line, at, closing_moves[reply.move])
+      at = put(edit entry, next_at, players[Int(reply.player)])
+      at = put(edit entry, at, cell_names[cell_at(reply.row, reply.column)])
+      at = put(edit entry, at, opening)
+      at = put(edit entry, at, cell_names[reply.cell])
+      at = put(edit entry, at, move_label)
+      _ = put(edit entry, at, closing_moves[reply.move])
     }
     :broken(move) => {
-      at = put(edit line, next_at, broken[0])
-      at = put(edit line, at, broken[1])
-      _ = put(edit line, at, closing_moves[move])
+      at = put(edit entry, next_at, broken[0])
+      at = put(edit entry, at, broken[1])
+      _ = put(edit entry, at, closing_moves[move])
     }
-    :nothing => _ = put(edit line, next_at, no_next)
+    :nothing => _ = put(edit entry, next_at, no_next)
   }
 
   winner = winners[if found.winner is some(player) { Int(player) } else { 2 }]
-  put(edit line, winner_at, winner)
+  put(edit entry, winner_at, winner)
 }
 
-// Returns the first `count` lines. The batch's first game has the number `first_game`.
-pub fn Lines.numbered(take self, first_game: Int, count: Size) -> List<u8> {
+// Returns the first `count` entries. The batch's first game has the number `first_game`.
+pub fn Entries.numbered(take self, first_game: Int, count: Size) -> List<u8> {
   var text = take @text
   if count > 0 and first_game + @games[count - 1] >= 100_000_000 {
     var wider = List<u8>()
-    for line in 0..count {
-      wider.extend("{first_game + @games[line]}".pad_start(number_width))
-      wider.extend(text[@starts[line] + number_width..@starts[line + 1]])
+    for entry in 0..count {
+      wider.extend("{first_game + @games[entry]}".pad_start(number_width))
+      wider.extend(text[@starts[entry] + number_width..@starts[entry + 1]])
     }
 
     return wider
   }
 
-  for line in 0..count {
-    text.store_le64(@starts[line], padded_digits(u64(first_game + @games[line])))
+  for entry in 0..count {
+    text.store_le64(@starts[entry], padded_digits(u64(first_game + @games[entry])))
   }
 
   text.truncate(@starts[count])

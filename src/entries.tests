@@ -11,7 +11,7 @@ test "a game's number is padded with spaces" (drawn: u32, shift: u8) {
   expect padded_digits(number).le_bytes()[..] == "{number}".pad_start(8).bytes
 }
 
-test "the lines are the plain ones" (seed: u64) {
+test "the entries are the plain ones" (seed: u64) {
   var rng = random.new(seed), played = Transcripts {}
   for _ in 0..3 {
     played.add(Outcome.all[rng.below(3)], model.any_game(edit rng, 10))
@@ -23,7 +23,7 @@ test "the lines are the plain ones" (seed: u64) {
   first_game = [1, 99_999_997, 99_999_999, 1 << 40][rng.below(4)]
   count = if rng.chance(0.5) { listed.size } else { rng.below(listed.size + 1) }
   expected =
-    listed[..count].map(((game, found)) => report.match_line(wanted, first_game + game, found))
-  expect Lines(wanted, far_corners(wanted), listed).numbered(first_game, count)
+    listed[..count].map(((game, found)) => report.match_entry(wanted, first_game + game, found))
+  expect Entries(wanted, far_corners(wanted), listed).numbered(first_game, count)
     == expected.join("").bytes
 }

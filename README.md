@@ -176,7 +176,7 @@ Games are sorted by length and handled side by side, one in each lane of a vecto
    game is read a move at a time, in just the orientations that the line leaves.
 
 A game with more than 248 moves and captured stones in all is screened and replayed by itself
-(scan.stet), which is much slower. A million games of about 250 moves take 1 s for
+(long_game.stet), which is much slower. A million games of about 250 moves take 1 s for
 examples/corner.txt, about 10 s for `XO`, and up to 45 s for `x.o/o.*`.
 
 A batch with more than 131,072 matches to list is listed a few games at a time, on one core

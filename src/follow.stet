@@ -6,11 +6,11 @@ import ./board { Color, mover }
 import ./drawing { Drawing }
 import ./games { Outcome }
 import ./grid { Bitboard, Cell, Coordinate, bit, cell_count, column_of, has_bit, row_of }
-import ./scan { Capture, Sighting }
+import ./line_of_play { Move }
+import ./long_game
 import ./placement { Placement, Step, is_inside }
 import ./shape { Reading, Shape, Variant }
 import ./turn { Point, Turn }
-import ./line_of_play { Move }
 
 pub table Player | symbol: Str {
   x              | "X"
@@ -18,6 +18,12 @@ pub table Player | symbol: Str {
 }
 
 pub Player is cli.Cli { x as "X", o as "O" }
+
+// A variant's first appearance at an origin, once `move` moves had been made.
+pub data Sighting { move: Size, variant: Size, origin: Cell }
+
+// A stone that was taken off the board by move number `move`.
+pub data Capture { move: Size, cell: Cell }
 
 // The first later move inside the drawing. Its row and column are the drawing's, and `move` and
 // `cell` say when and where it was in the game.

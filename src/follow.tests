@@ -29,11 +29,11 @@ fn matches_after(drawn: Str, line: Str, record: Str) -> Text {
   wanted = Shape(drawing.parse(drawn), true)
   (places, stages) = (Places(wanted), stages_of(wanted, line_of_play.parse(line)))
   recorded = records.parse(record).with_masks()
-  var candidates = List<scan.Candidate>(), events = scan.Events {}
-  scan.screen(wanted, recorded.masks[0], edit candidates)
-  scan.replay(wanted, recorded.moves_of(0), edit candidates, edit events)
-  game = Played { moves: recorded.moves_of(0), captures: events.captures, outcome: :drawn }
-  events.sightings
+  var candidates = List<long_game.Candidate>(), seen = long_game.Observations {}
+  long_game.screen(wanted, recorded.masks[0], edit candidates)
+  long_game.replay(wanted, recorded.moves_of(0), edit candidates, edit seen)
+  game = Played { moves: recorded.moves_of(0), captures: seen.captures, outcome: :drawn }
+  seen.sightings
     .filter_map(sighting => places.match_after(wanted, stages, sighting, game))
     .map(found => {
       next = match found.next {

@@ -1,16 +1,16 @@
 // Runs a search on all cores, and prints its matches in order and then its statistics.
 import io
 import ./batch { Batch }
+import ./entries { Entries, most_entries }
 import ./follow { Player }
 import ./grid { Cell }
 import ./index
-import ./entries { Entries, most_entries }
+import ./line_of_play { Move }
 import ./report
 import ./search { Findings, Query, Totals }
 import ./shape { Shape }
 import ./source { Source }
 import ./transcripts { Transcripts }
-import ./line_of_play { Move }
 
 // How many more matches may be listed. A core asks as it starts on a batch, so that it doesn't
 // collect matches that won't be printed.

@@ -5,13 +5,13 @@ import system
 import ./drawing
 import ./follow { Player }
 import ./index
+import ./line_of_play
 import ./listing
 import ./records
 import ./report
 import ./saving
 import ./shape { Shape }
 import ./source { Source }
-import ./line_of_play
 
 // Finds a shape in recorded games of Pinch, and shows what was played next.
 type Command =

@@ -1,11 +1,11 @@
 // A search's report and options. The other tests of whole commands are in the main_*.tests files.
 import random
 import server/scenarios { CommandResult, run_command, write_file }
+import ./entries
+import ./generator
 import ./main_helpers {
   both_turns, club_games, corner, corner_report, fight, refusal, run_search_of, with_tool,
 }
-import ./generator
-import ./entries
 import ./model
 import ./samples { batch_of }
 import ./search { Query }

@@ -7,10 +7,10 @@ import ./batch { Group }
 import ./follow { Place, Places, Player, Sequel, Spot, is_searched, most_places }
 import ./grid { Cell, cell_count }
 import ./history
+import ./long_game
 import ./plan { Plan, Plane, elsewhere, transposed }
 import ./rows { Lane, Row, lanes, look_up, zeros }
 import ./rules
-import ./scan { Capture, Sighting }
 import ./screen { Band, Kept, band_size, has_lane }
 import ./shape { Shape }
 
@@ -97,7 +97,12 @@ pub inline fn Events.unpack(edit self, group: Group) {
 }
 
 // Replaces what's in the lists with one game's moves and captures.
-pub fn Events.copy_game(self, lane: Lane, edit moves: List<Cell>, edit captures: List<Capture>) {
+pub fn Events.copy_game(
+  self,
+  lane: Lane,
+  edit moves: List<Cell>,
+  edit captures: List<follow.Capture>,
+) {
   moves.clear()
   captures.clear()
   var event = 0
@@ -106,7 +111,7 @@ pub fn Events.copy_game(self, lane: Lane, edit moves: List<Cell>, edit captures:
     if @kinds[event][lane] == a_move {
       moves.push(cell)
     } else {
-      captures.push(Capture { move: moves.size, cell })
+      captures.push(follow.Capture { move: moves.size, cell })
     }
 
     event += 1
@@ -148,8 +153,12 @@ pub spec fn Hit.is_among(self, events: Events) -> Bool {
   }
 }
 
-pub inline fn Hit.sighting(self) -> Sighting {
-  Sighting { move: @move, variant: follow.variant_of(@place), origin: follow.origin_of(@place) }
+pub inline fn Hit.sighting(self) -> follow.Sighting {
+  follow.Sighting {
+    move: @move,
+    variant: follow.variant_of(@place),
+    origin: follow.origin_of(@place),
+  }
 }
 
 pub fn Hit.sequel(self) -> Sequel {

@@ -5,18 +5,18 @@ import ./batch { Batch, Group }
 import ./follow { Match, Places, Played, Player, Reply, Stage }
 import ./games { Outcome }
 import ./grid { Cell, Coordinate, cell_count, side }
+import ./history
+import ./line_of_play { Move }
+import ./long_game { Candidate }
 import ./placement { Placement }
 import ./plan { Plan }
 import ./replay { Hit, Replayer }
 import ./rows { Lane, lanes }
 import ./rules
-import ./scan { Candidate, Capture, Sighting }
 import ./screen { Band, Kept, band_size, has_lane, most_bands }
 import ./shape { Shape }
 import ./sieve { Sieve, Times }
 import ./transcripts { Transcripts, moves_in }
-import ./history
-import ./line_of_play { Move }
 
 // `at_once` counts the matches that were answered or broken by the very next move.
 pub data Tally { x_wins: Int = 0, o_wins: Int = 0, draws: Int = 0, at_once: Int = 0 }
@@ -297,7 +297,8 @@ simd fn Query.search_groups(
 simd fn Query.follow_groups(self, batch: Batch, most_listed: Int, edit findings: Findings) {
   var layers: screen.Layers = [0; 4 * cell_count], kept = [[u64(0); band_size]; most_bands]
   var events = replay.Events.new(), replayer = Replayer.new(), times = Times.new()
-  var moves = List.filled(lanes, List<Cell>()), captures = List.filled(lanes, List<Capture>())
+  var moves = List.filled(lanes, List<Cell>())
+  var captures = List.filled(lanes, List<follow.Capture>())
   first_stage = @stages[0]
   for number in 0..batch.group_count() {
     group = batch.group(number)
@@ -396,23 +397,23 @@ fn Query.search_game(
   is_listing: Bool,
   edit findings: Findings,
 ) {
-  var candidates = List<Candidate>(), events = scan.Events {}
-  scan.screen(@wanted, among.masks[game], edit candidates)
+  var candidates = List<Candidate>(), seen = long_game.Observations {}
+  long_game.screen(@wanted, among.masks[game], edit candidates)
   if candidates.is_empty() { return }
   moves = among.moves_of(game)
-  scan.replay(@wanted, moves, edit candidates, edit events)
+  long_game.replay(@wanted, moves, edit candidates, edit seen)
   findings.totals.games_replayed += 1
-  events.sightings.retain(it => @keeps(@places.to_play(it)))
-  if events.sightings.is_empty() { return }
+  seen.sightings.retain(it => @keeps(@places.to_play(it)))
+  if seen.sightings.is_empty() { return }
   findings.totals.games_matched += 1
   if @stages.is_empty() {
-    for sighting in events.sightings {
-      sequel = @places.sequel_of(sighting, moves, events.captures)
+    for sighting in seen.sightings {
+      sequel = @places.sequel_of(sighting, moves, seen.captures)
       findings.add(position, @places.match_for(sighting, sequel, among.outcomes[game]), is_listing)
     }
   } else {
-    played = Played { moves, captures: events.captures, outcome: among.outcomes[game] }
-    var followed = events.sightings.map(it => @places.match_after(@wanted, @stages, it, played))
+    played = Played { moves, captures: seen.captures, outcome: among.outcomes[game] }
+    var followed = seen.sightings.map(it => @places.match_after(@wanted, @stages, it, played))
     followed.sort_by_int(found => found?.move else 0)
     for found in followed { findings.add(position, found, is_listing) }
     if followed.all(found => found is none) { findings.totals.games_dropped += 1 }

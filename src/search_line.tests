@@ -4,13 +4,13 @@ import ./drawing
 import ./follow { Player }
 import ./generator
 import ./grid
+import ./line_of_play { Move }
 import ./model { PlainSearch }
 import ./samples { Fight, any_fight, batch_of, drawing_text, with_echoes }
 import ./search { Findings, Query, Tally, expect_agreement, reply_in, search_singly }
 import ./shape { Shape }
 import ./sieve
 import ./transcripts { Transcripts }
-import ./line_of_play { Move }
 
 fn add_rows_to_line(seed: u64, may_swap: Bool, to_play: Player?) {
   var rng = random.new(seed), line = List<Move>()

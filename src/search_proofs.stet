@@ -140,14 +140,14 @@ pub fn long_game_is_kept(
 
   packed = batch.pack(played) else return proof_only(true)
   masks = packed.long_games.masks[at]
-  scan.screen(wanted, masks, edit candidates)
+  long_game.screen(wanted, masks, edit candidates)
   spec moves = moves_in(played, game)
   spec is_match = packed.long_positions.get(at) is some(position)
     and position == game
     and has_match(wanted, laid, moves, made)
   spec found = shape.located(wanted, laid)
   spec is_kept = wanted.looks_for(laid, found.number, found.row, found.column)
-    and scan.is_listed(candidates, found.number, found.row, found.column)
+    and long_game.is_listed(candidates, found.number, found.row, found.column)
   prove if is_match { is_kept } by {
     prove games.has_moves(masks, moves)
     shape.is_located(wanted, laid)
@@ -160,7 +160,7 @@ pub fn long_game_is_kept(
       rules.position_at(moves, made),
     )
     prove every probe in wanted.variants[found.number].pattern.required {
-      scan.finds(masks, probe, found.row, found.column)
+      long_game.finds(masks, probe, found.row, found.column)
     } by {
       rules.stone_was_played(moves, made, found.row + probe.row, found.column + probe.column)
     }
@@ -200,7 +200,7 @@ pub proof fn hit_is_kept_on_its_turn(query: Query, hit: Hit, outcome: Outcome) {
 // In a long game, and with a line, a match is also kept by the turn when its shape appeared.
 pub proof fn sighting_is_kept_on_its_turn(
   query: Query,
-  sighting: Sighting,
+  sighting: follow.Sighting,
   sequel: follow.Sequel,
   game: Played,
 ) {

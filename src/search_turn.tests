@@ -4,13 +4,13 @@ import ./drawing
 import ./follow { Player }
 import ./generator
 import ./grid
+import ./line_of_play { Move }
 import ./model { PlainSearch }
 import ./samples { Fight, any_fight, batch_of, drawing_text }
 import ./search {
   Findings, Query, expect_agreement, reply_in, search_for, search_singly, tallies_of,
 }
 import ./shape { Shape }
-import ./line_of_play { Move }
 
 test "it keeps a turn's matches just as the plain search does" (seed: u64, may_swap: Bool) {
   set_time_limit(120s)

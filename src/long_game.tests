@@ -13,10 +13,10 @@ fn candidates_in(drawn: Str, record: Str) -> List<Candidate> {
 
 // Lists each sighting as its move and its origin.
 fn sightings_in(drawn: Str, record: Str) -> Text {
-  var candidates = candidates_in(drawn, record), events = Events {}
+  var candidates = candidates_in(drawn, record), seen = Observations {}
   wanted = Shape(drawing.parse(drawn), true)
-  replay(wanted, records.parse(record).moves_of(0), edit candidates, edit events)
-  events.sightings.map(each_one => "{each_one.move}:{grid.name(each_one.origin)}").join(" ")
+  replay(wanted, records.parse(record).moves_of(0), edit candidates, edit seen)
+  seen.sightings.map(each_one => "{each_one.move}:{grid.name(each_one.origin)}").join(" ")
 }
 
 test "the screening rules out a game that never had the stones" {

@@ -7,6 +7,7 @@ import ./board { Board, mover }
 import ./games { Masks }
 import ./grid { Bitboard, Cell, column_of, each_cell, has, has_bit, row_of, side, without }
 import ./shape { Pattern, Probe, Shape }
+import ./follow
 
 // A bitboard for each Layer. The empty rows below it let one load do a shift by rows.
 type Layers = [[u16; 2 * side]; 3]
@@ -105,26 +106,20 @@ pub simd fn screen(wanted: Shape, masks: Masks, edit candidates: List<Candidate>
   }
 }
 
-// A variant's first appearance at an origin, once `move` moves had been made.
-pub data Sighting { move: Size, variant: Size, origin: Cell }
-
-// A stone that was taken off the board by move number `move`.
-pub data Capture { move: Size, cell: Cell }
-
 // What a replay saw. Both lists are in order of time.
-pub data Events { sightings: List<Sighting> = [], captures: List<Capture> = [] }
+pub data Observations { sightings: List<follow.Sighting> = [], captures: List<follow.Capture> = [] }
 
 // Finds where and when the candidates appear. It uses up their origins.
 pub simd fn replay(
   wanted: Shape,
   moves: [Cell],
   edit candidates: List<Candidate>,
-  edit events: Events,
+  edit seen: Observations,
 ) {
   var position = Board.new()
   useful = useful_moves(wanted, candidates)
-  events.sightings.clear()
-  events.captures.clear()
+  seen.sightings.clear()
+  seen.captures.clear()
   for made in 0..=moves.size {
     if made > 0 {
       color = mover(made - 1)
@@ -133,7 +128,7 @@ pub simd fn replay(
       captured = position.play(color, cell)
       if captured > 0 {
         each_cell(without(enemy_before, position.rows[Int(color.other())]), taken => {
-          events.captures.push(Capture { move: made, cell: taken })
+          seen.captures.push(follow.Capture { move: made, cell: taken })
         })
       }
 
@@ -148,7 +143,7 @@ pub simd fn replay(
       if is_empty(found) { continue }
       candidate.origins = without(candidate.origins, found)
       each_cell(found, origin => {
-        events.sightings.push(Sighting { move: made, variant: candidate.variant, origin })
+        seen.sightings.push(follow.Sighting { move: made, variant: candidate.variant, origin })
       })
     }
   }

@@ -237,18 +237,18 @@ proof fn one_more_is_played(
   claim has_played(laid, stages, count + 1, moves, start, end)
 }
 
-// A reply is one of the game's later moves, and one of the ways has it inside the drawing.
+// A reply is one of the game's later moves, and one of the readings has it inside the drawing.
 spec fn is_later_inside(
   sequel: Sequel,
   drawn: Drawing,
-  ways: [Reading],
+  readings: [Reading],
   origin: Cell,
   made: Int,
   moves: [Cell],
 ) -> Bool {
   if sequel is :played(move, cell) {
-    0 <= made < move <= moves.size and moves[move - 1] == cell and any way in ways {
-      laid = way.placed_at(row_of(origin), column_of(origin))
+    0 <= made < move <= moves.size and moves[move - 1] == cell and any reading in readings {
+      laid = reading.placed_at(row_of(origin), column_of(origin))
       is_inside(drawn, laid.over(row_of(cell), column_of(cell)))
     }
   }

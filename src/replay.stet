@@ -135,8 +135,8 @@ pub inline fn Hit.to_play(self) -> Player { follow.player_after(@move, @spot.x_c
 
 // Its spot is the table's. A reply is inside the drawing, and a hit with no sequel has no next
 // move.
-pub spec fn Hit.is_read_from(self, layouts: Places) -> Bool {
-  @spot == layouts.spot(@place, @next_cell)
+pub spec fn Hit.is_read_from(self, places: Places) -> Bool {
+  @spot == places.spot(@place, @next_cell)
     and (if @kind == a_move {
       @spot.role is not :outside
     } else {
@@ -166,11 +166,11 @@ pub fn Hit.sequel(self) -> Sequel {
   if @is_broken() { :captured(@next_move) } else { :nothing }
 }
 
-// Space to work in. Each of the `places` has its `games`, until they've become `candidates`.
+// Space to work in. Each pending place has its pending games, until they've become `candidates`.
 // A candidate is a place in one game, with the game's lane as its low byte.
 pub type Replayer {
-  places: [Place; most_places] = [0; most_places],
-  games: [u64; most_places] = [0; most_places],
+  pending_places: [Place; most_places] = [0; most_places],
+  pending_games: [u64; most_places] = [0; most_places],
   candidates: [u32; most_places + lanes] = [0; most_places + lanes],
   offsets: ByEvent = [[0; lanes]; 256],
   is_o: ByEvent = [[0; lanes]; 256],
@@ -184,7 +184,7 @@ pub inline fn Replayer.run(
   edit self,
   wanted: ProofOnly<Shape>,
   plan: Plan,
-  layouts: Places,
+  places: Places,
   events: Events,
   bands: [Band],
   kept: [Kept],
@@ -203,7 +203,7 @@ pub inline fn Replayer.run(
       }
 
       at = take_lowest(edit origins)
-      (@places[count], @games[count]) = (first + u16(at), games[at])
+      (@pending_places[count], @pending_games[count]) = (first + u16(at), games[at])
       proof kept_place_is_searched(wanted, band, games, at)
       count += 1
     }
@@ -216,13 +216,13 @@ pub inline fn Replayer.run(
     var left: Size = 0
     for at in 0..count {
       invariant left <= at
-        and every done in 0..count { is_searched(wanted, @places.get(done) else 0) }
+        and every done in 0..count { is_searched(wanted, @pending_places.get(done) else 0) }
       invariant every done in 0..waiting + at { is_candidate(wanted, @candidates.get(done) else 0) }
 
-      (place, games) = (@places[at], @games[at])
+      (place, games) = (@pending_places[at], @pending_games[at])
       @candidates[waiting + at] = (u32(place) << 8) | u32(games.trailing_zeros())
       others = games & (games -% 1)
-      (@places[left], @games[left]) = (place, others)
+      (@pending_places[left], @pending_games[left]) = (place, others)
       left += Int(others != 0)
     }
 
@@ -231,7 +231,7 @@ pub inline fn Replayer.run(
     while waiting >= lanes or (count == 0 and waiting > 0) {
       used = min(waiting, lanes)
       waiting -= used
-      @run_lanes(wanted, plan, layouts, events, waiting, used, visit)
+      @run_lanes(wanted, plan, places, events, waiting, used, visit)
     }
   }
 }
@@ -242,7 +242,7 @@ inline fn Replayer.run_lanes(
   edit self,
   wanted: ProofOnly<Shape>,
   plan: Plan,
-  layouts: Places,
+  places: Places,
   events: Events,
   first: Size,
   count: Size,
@@ -253,7 +253,7 @@ inline fn Replayer.run_lanes(
     is_candidate(wanted, @candidates.get(done) else 0)
   }
 
-  claim @places == old @places and @candidates == old @candidates
+  claim @pending_places == old @pending_places and @candidates == old @candidates
 
   (games, origins, variants) = split(@candidates[first..first + lanes])
   bases = @turn_back(plan, events, games, variants, origins)
@@ -276,9 +276,9 @@ inline fn Replayer.run_lanes(
 
     pass_on(
       wanted,
-      layouts,
+      places,
       events,
-      hit_at(layouts, events, lane, place, seen_at[k], stop_at[k]),
+      hit_at(places, events, lane, place, seen_at[k], stop_at[k]),
       visit,
     )
   }
@@ -304,12 +304,12 @@ inline fn split(chosen: [u32]) -> (Row, Row, Row) {
 // Every hit goes through here, so each has what the claims about hits start from.
 inline fn pass_on(
   wanted: ProofOnly<Shape>,
-  layouts: Places,
+  places: Places,
   events: Events,
   hit: Hit,
   visit: fn(Hit),
 ) {
-  proved require hit.is_read_from(layouts)
+  proved require hit.is_read_from(places)
     and hit.is_among(events)
     and is_searched(wanted, hit.place)
 
@@ -330,7 +330,7 @@ inline fn take_lowest(edit word: u64) -> Lane {
 
 // The lanes only stopped at an event near the drawing, which usually settles it.
 inline fn hit_at(
-  layouts: Places,
+  places: Places,
   events: Events,
   lane: u8,
   place: Place,
@@ -338,14 +338,14 @@ inline fn hit_at(
   stop_at: u8,
 ) -> Hit {
   proved require stop_at <= events.count
-  claim result.place == place and result.is_read_from(layouts) and result.is_among(events)
+  claim result.place == place and result.is_read_from(places) and result.is_among(events)
 
-  var next = stop_at, spot = layouts.spot_at(place, events.cells[next][lane])
+  var next = stop_at, spot = places.spot_at(place, events.cells[next][lane])
   while Int(spot.role) < events.kinds[next][lane] {
     invariant next <= events.count
 
     next += 1
-    spot = layouts.spot_at(place, events.cells[next][lane])
+    spot = places.spot_at(place, events.cells[next][lane])
   }
 
   Hit {

@@ -27,9 +27,9 @@ test "the sieve drops places, but never a match" (seed: u64) {
   var thinned = copy kept, times = Times.new()
   times.first.fill(u8(rng.below(256)))
   Sieve(wanted, bands, :always).thin_out(shape, proof_only(bands), events, edit times, edit thinned)
-  [before, after] = [kept, thinned].map(places => {
+  [before, after] = [kept, thinned].map(left => {
     var hits = List<Hit>()
-    replayer.run(shape, Plan(wanted), Places(wanted), events, bands, places, hit => hits.push(hit))
+    replayer.run(shape, Plan(wanted), Places(wanted), events, bands, left, hit => hits.push(hit))
     hits.sorted_by(hit => (hit.lane, hit.place))
   }) else panic("there are two")
 

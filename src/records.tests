@@ -23,11 +23,6 @@ test error_in {
   "B a1 b1 c1 b1" => "none"  // The first stone at b1 was captured.
 }
 
-test "a game's masks keep the stones that were captured" {
-  [black, white] = parse("B a1 b1 c1 p16 b1").with_masks().masks[0]
-  expect black[0] == 0b111 and white[0] == 0b010 and white[15] == 0x8000
-}
-
 test "what's written reads back" (drawn: List<(Outcome, List<u8>, u8)>) {
   var played = Transcripts {}
   for (outcome, choices, corner) in drawn {

@@ -6,15 +6,14 @@
 // for each event, and a word of flags for each event. The rare long games follow the groups.
 part batch_proofs
 
-import bytes
 import masks
-import ./games { Games, Outcome }
 import ./grid { Cell }
 import ./history { Histories, flag_bytes, most_events }
+import ./masked_games { MaskedGames }
 import ./order
 import ./rows { Lane, Row, lanes }
 import ./screen
-import ./transcripts { Transcripts, moves_in }
+import ./transcripts { Outcome, Transcripts, moves_in }
 
 // The header has the numbers of short and long games. It's a row long, to keep the rest in line.
 const header_size = lanes
@@ -31,7 +30,7 @@ pub type Batch {
   pub readonly bytes: List<u8>,
   short_count: Size,
   group_starts: List<Size>,
-  pub readonly long_games: Games,
+  pub readonly long_games: MaskedGames,
   pub readonly long_positions: List<u32>,
 }
 
@@ -150,7 +149,7 @@ pub fn pack(played: Transcripts) -> Batch? {
   long_games = games_at(played, long_positions)
   for game in long_positions { packed.put_le32(game) }
 
-  if long_games.size() > 0 { packed.append(bytes.encode(long_games)) }
+  if long_games.size() > 0 { packed.append(long_games.encode()) }
   proof groups_stay(with_groups, packed, group_starts, played, short_ones)
   batch = Batch {
     bytes: packed,
@@ -202,10 +201,10 @@ fn add_groups(
   starts
 }
 
-fn games_at(played: Transcripts, positions: [u32]) -> Games {
+fn games_at(played: Transcripts, positions: [u32]) -> MaskedGames {
   claim has_long_games(result, positions, played)
 
-  var chosen = Games.new()
+  var chosen = MaskedGames.new()
   for game in positions { chosen.add(played.outcomes[game], played.moves_of(game)) }
 
   chosen
@@ -319,7 +318,8 @@ pub fn from_bytes(take packed: List<u8>) -> Batch? {
   long_positions = (try packed.slice(at, at + 4 * long_count)).load_le32s(position => position)
   for position in long_positions { try take_position(edit is_taken, position) }
   rest = packed[at + 4 * long_count..]
-  long_games = if rest.is_empty() { Games.new() } else { try bytes.try_decode<Games>(rest) }
+  long_games = if rest.is_empty() { MaskedGames.new() } else { try MaskedGames.decode(rest) }
+
   if long_games.size() != long_count { return none }
   Batch { bytes: packed, short_count, group_starts, long_games, long_positions }
 }
@@ -345,7 +345,7 @@ inline fn Group.is_sound(self) -> Bool {
 pub fn Batch.moves_of(self, game: Size) -> List<Cell> {
   require game < @size()
 
-  if @long_positions.find(u32(game)) is some(at) { return copy @long_games.moves_of(at) }
+  if @long_positions.find(u32(game)) is some(at) { return copy @long_games.played.moves_of(at) }
   for number in 0..@group_count() {
     group = @group(number)
     for lane in 0..group.count {
@@ -368,7 +368,7 @@ pub fn Batch.unpack(self) -> List<(Outcome, List<Cell>)> {
   }
 
   for at, game in @long_positions {
-    all[game] = (@long_games.outcomes[at], copy @long_games.moves_of(at))
+    all[game] = (@long_games.played.outcomes[at], copy @long_games.played.moves_of(at))
   }
 
   all

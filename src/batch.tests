@@ -27,7 +27,7 @@ test "a group's masks are those of its games" (seed: u64) {
   for number in 0..batch.group_count() {
     group = batch.group(number)
     for lane in 0..group.count {
-      expected = games.masks_of(played.moves_of(group.position(lane)))
+      expected = masked_games.masks_of(played.moves_of(group.position(lane)))
       for at in 0..512 {
         is_set = (group.masks().load_le64(8 * at) >> lane) & 1 == 1
         expect is_set == ((expected[at / 256][at / 16 % 16] >> (at % 16)) & 1 == 1)
@@ -52,7 +52,7 @@ test "long games that are miscounted or out of place are refused" {
   packed = pack(played) else panic("the games are legal")
   expect from_bytes(packed.bytes) == packed
 
-  long_at = packed.bytes.size - bytes.encode(packed.long_games).size
+  long_at = packed.bytes.size - packed.long_games.encode().size
   expect from_bytes(copy packed.bytes[..long_at]) is none
   for position in [u32(0), 2, 3] {
     var changed = copy packed.bytes

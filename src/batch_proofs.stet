@@ -51,7 +51,7 @@ spec fn has_groups(bytes: [u8], starts: [Size], played: Transcripts, members: [u
   }
 }
 
-spec fn has_long_games(long_games: Games, positions: [u32], played: Transcripts) -> Bool {
+spec fn has_long_games(long_games: MaskedGames, positions: [u32], played: Transcripts) -> Bool {
   long_games.size() == positions.size and every at, game in positions {
     played.outcomes.get(game) is some(outcome)
       and long_games.has_game(at, outcome, moves_in(played, game))

@@ -1,10 +1,9 @@
 import random
 import ./drawing
-import ./games { Outcome }
 import ./model
 import ./samples { batch_of }
 import ./search { Query }
-import ./transcripts { Transcripts }
+import ./transcripts { Outcome, Transcripts }
 
 test "a game's number is padded with spaces" (drawn: u32, shift: u8) {
   number = max(1, (drawn % 100_000_000) >> (shift % 27))

@@ -4,12 +4,12 @@ part follow_line, follow_proofs
 import cli
 import ./board { Color, mover }
 import ./drawing { Drawing }
-import ./games { Outcome }
 import ./grid { Bitboard, Cell, Coordinate, bit, cell_count, column_of, has_bit, row_of }
 import ./line_of_play { Move }
 import ./long_game
 import ./placement { Placement, Step, is_inside }
 import ./shape { Reading, Shape, Variant }
+import ./transcripts { Outcome }
 import ./turn { Point, Turn }
 
 pub table Player | symbol: Str {

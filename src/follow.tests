@@ -1,3 +1,4 @@
+import ./masked_games
 import ./records
 
 // Names the row of the statistics that each move of the line keeps.
@@ -28,11 +29,11 @@ test "a line that only fits in a corner has the corner's symmetry" {
 fn matches_after(drawn: Str, line: Str, record: Str) -> Text {
   wanted = Shape(drawing.parse(drawn), true)
   (places, stages) = (Places(wanted), stages_of(wanted, line_of_play.parse(line)))
-  recorded = records.parse(record).with_masks()
+  moves = records.parse(record).moves_of(0)
   var candidates = List<long_game.Candidate>(), seen = long_game.Observations {}
-  long_game.screen(wanted, recorded.masks[0], edit candidates)
-  long_game.replay(wanted, recorded.moves_of(0), edit candidates, edit seen)
-  game = Played { moves: recorded.moves_of(0), captures: seen.captures, outcome: :drawn }
+  long_game.screen(wanted, masked_games.masks_of(moves), edit candidates)
+  long_game.replay(wanted, moves, edit candidates, edit seen)
+  game = Played { moves, captures: seen.captures, outcome: :drawn }
   seen.sightings
     .filter_map(sighting => places.match_after(wanted, stages, sighting, game))
     .map(found => {

@@ -7,10 +7,9 @@ import random
 import ./board { Board, Color, mover }
 import ./boards { Boards, Effects, Moves, Words, lanes, zeros }
 import ./dice { Dice, Die, Throw }
-import ./games { Outcome }
 import ./grid { Cell, Coordinate, cell_at, column_of, row_of }
 import ./order
-import ./transcripts { Transcripts }
+import ./transcripts { Outcome, Transcripts }
 
 const shortest_game = 30
 const longest_game = 90

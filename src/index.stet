@@ -4,20 +4,18 @@
 // After a signature come blocks, and the last block is empty. Each has its size, its checksum and
 // a batch of games. The checksum covers the signature and all the batches so far, so that a block
 // that's lost, out of place or from another index is noticed too.
-import bytes
 import crc
 import io
 import xxh
 import ./batch { Batch }
-import ./games { Games }
 import ./input { Cursor, Span }
-import ./transcripts { Transcripts }
+import ./masked_games { MaskedGames }
 
 // No game record can begin with this, or with any part of it.
 pub const signature: [u8] = [0x89, 'S', 'H', 'A', 'P', 'E', 'S', '3']
 
 // Earlier versions are still read. Their checksums only cover one block and its number. The first
-// version's blocks had a Games each, and are packed as they arrive.
+// version's blocks had MaskedGames, and are packed as they arrive.
 const first_signature: [u8] = [0x89, 'S', 'H', 'A', 'P', 'E', 'S', '1']
 const second_signature: [u8] = [0x89, 'S', 'H', 'A', 'P', 'E', 'S', '2']
 const header_size = 16
@@ -94,6 +92,6 @@ pub fn Block.decode(take self, file: io.File?) -> Batch {
   contents = @version.bytes_of(take @contents, file)
   if @version.checksum(contents, @seed) != @checksum { fail Damaged {} }
   if @version is not :first { return batch.from_bytes(contents) else fail Damaged {} }
-  saved = bytes.try_decode<Games>(contents) else fail Damaged {}
-  batch.pack(Transcripts.of(saved)) else fail Damaged {}
+  saved = MaskedGames.decode(contents) else fail Damaged {}
+  batch.pack(saved.played) else fail Damaged {}
 }

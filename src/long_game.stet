@@ -4,10 +4,10 @@
 // Both test a pattern at all 256 origins at once. Each probe shifts a bitboard, so that the cell
 // that it looks at lies on the origin, and ands that with the origins that are left.
 import ./board { Board, mover }
-import ./games { Masks }
-import ./grid { Bitboard, Cell, column_of, each_cell, has, has_bit, row_of, side, without }
-import ./shape { Pattern, Probe, Shape }
 import ./follow
+import ./grid { Bitboard, Cell, column_of, each_cell, has, has_bit, row_of, side, without }
+import ./masked_games { Masks }
+import ./shape { Pattern, Probe, Shape }
 
 // A bitboard for each Layer. The empty rows below it let one load do a shift by rows.
 type Layers = [[u16; 2 * side]; 3]

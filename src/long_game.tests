@@ -5,7 +5,7 @@ fn candidates_in(drawn: Str, record: Str) -> List<Candidate> {
   var candidates = List<Candidate>()
   screen(
     Shape(drawing.parse(drawn), true),
-    records.parse(record).with_masks().masks[0],
+    masked_games.masks_of(records.parse(record).moves_of(0)),
     edit candidates,
   )
   candidates

@@ -2,11 +2,11 @@
 import server/scenarios {
   CommandResult, check_all_or_nothing, read_file, read_file_bytes, run_command, write_file,
 }
-import ./games { Outcome }
 import ./index
 import ./main_helpers { club_games, corner_report, refusal, with_tool }
 import ./records
 import ./samples { batch_of }
+import ./transcripts { Outcome }
 
 // Earlier versions of the program saved these indexes of the club's first two games. The second has
 // each game in a block of its own.

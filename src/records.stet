@@ -2,10 +2,9 @@
 import masks
 import ./batch { Batch }
 import ./board { Board, mover }
-import ./games { Outcome }
 import ./grid { Cell }
 import ./rows { Row, lanes }
-import ./transcripts { Transcripts }
+import ./transcripts { Outcome, Transcripts }
 
 // Moves are counted from 1.
 pub type Problem =

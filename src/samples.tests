@@ -1,10 +1,9 @@
 // Random games and drawings, for the tests that search them.
 import random
 import ./batch { Batch }
-import ./games { Outcome }
 import ./generator
 import ./model
-import ./transcripts { Transcripts }
+import ./transcripts { Outcome, Transcripts }
 
 pub fn batch_of(played: Transcripts) -> Batch {
   batch.pack(played) else panic("the games are legal")

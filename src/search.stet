@@ -3,11 +3,11 @@ part search_proofs
 
 import ./batch { Batch, Group }
 import ./follow { Match, Places, Played, Player, Reply, Stage }
-import ./games { Outcome }
 import ./grid { Cell, Coordinate, cell_count, side }
 import ./history
 import ./line_of_play { Move }
 import ./long_game { Candidate }
+import ./masked_games
 import ./placement { Placement }
 import ./plan { Plan }
 import ./replay { Hit, Replayer }
@@ -16,7 +16,7 @@ import ./rules
 import ./screen { Band, Kept, band_size, has_lane, most_bands }
 import ./shape { Shape }
 import ./sieve { Sieve, Times }
-import ./transcripts { Transcripts, moves_in }
+import ./transcripts { Outcome, Transcripts, moves_in }
 
 // `at_once` counts the matches that were answered or broken by the very next move.
 pub data Tally { x_wins: Int = 0, o_wins: Int = 0, draws: Int = 0, at_once: Int = 0 }
@@ -391,7 +391,7 @@ inline fn Query.sift(
 // Searches one game by itself, however long it is. It's at `position` in its batch.
 fn Query.search_game(
   self,
-  among: games.Games,
+  among: masked_games.MaskedGames,
   game: Size,
   position: Size,
   is_listing: Bool,
@@ -400,7 +400,7 @@ fn Query.search_game(
   var candidates = List<Candidate>(), seen = long_game.Observations {}
   long_game.screen(@wanted, among.masks[game], edit candidates)
   if candidates.is_empty() { return }
-  moves = among.moves_of(game)
+  moves = among.played.moves_of(game)
   long_game.replay(@wanted, moves, edit candidates, edit seen)
   findings.totals.games_replayed += 1
   seen.sightings.retain(it => @keeps(@places.to_play(it)))
@@ -409,10 +409,14 @@ fn Query.search_game(
   if @stages.is_empty() {
     for sighting in seen.sightings {
       sequel = @places.sequel_of(sighting, moves, seen.captures)
-      findings.add(position, @places.match_for(sighting, sequel, among.outcomes[game]), is_listing)
+      findings.add(
+        position,
+        @places.match_for(sighting, sequel, among.played.outcomes[game]),
+        is_listing,
+      )
     }
   } else {
-    played = Played { moves, captures: seen.captures, outcome: among.outcomes[game] }
+    played = Played { moves, captures: seen.captures, outcome: among.played.outcomes[game] }
     var followed = seen.sightings.map(it => @places.match_after(@wanted, @stages, it, played))
     followed.sort_by_int(found => found?.move else 0)
     for found in followed { findings.add(position, found, is_listing) }

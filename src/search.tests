@@ -29,8 +29,12 @@ pub fn search_for(
 // Searches each game by itself, as a long one is.
 pub fn search_singly(query: Query, played: Transcripts) -> Findings {
   var findings = Findings { totals: Totals { games: played.size() }, listed: [] }
-  masked = played.with_masks()
-  for game in 0..played.size() { query.search_game(masked, game, game, true, edit findings) }
+  var masked = masked_games.MaskedGames.new()
+  for game, outcome in played.outcomes {
+    masked.add(outcome, played.moves_of(game))
+    query.search_game(masked, game, game, true, edit findings)
+  }
+
   findings
 }
 

@@ -149,7 +149,7 @@ pub fn long_game_is_kept(
   spec is_kept = wanted.looks_for(laid, found.number, found.row, found.column)
     and long_game.is_listed(candidates, found.number, found.row, found.column)
   prove if is_match { is_kept } by {
-    prove games.has_moves(masks, moves)
+    prove masked_games.has_moves(masks, moves)
     shape.is_located(wanted, laid)
     shape.shown_drawing_meets_pattern(
       wanted,

@@ -1,6 +1,11 @@
 // Games as they're written down, with only their results and moves.
-import ./games { Games, Outcome }
 import ./grid { Cell }
+
+pub table Outcome | letter: Str {
+  black_won       | "B"
+  white_won       | "W"
+  drawn           | "D"
+}
 
 // The games' moves are end to end in one list, and `ends` says where each game's moves stop.
 pub data Transcripts { outcomes: List<Outcome> = [], ends: List<Size> = [], moves: List<Cell> = [] }
@@ -26,20 +31,18 @@ pub spec fn moves_in(played: Transcripts, game: Int) -> [Cell] {
   if start <= end <= played.moves.size { played.moves[start..end] } else { [] }
 }
 
+// Each game has a result, and its moves come after those of the game before.
+pub spec fn Transcripts.is_consistent(self) -> Bool {
+  @outcomes.size == @ends.size
+    and (every end in @ends { end <= @moves.size })
+    and every game in 1..@ends.size { @ends[game - 1] <= @ends[game] }
+}
+
+// Games that were read from a file may have moves after their last end, which `add` would take in.
+pub spec fn Transcripts.has_no_spare_moves(self) -> Bool { @moves.size == (@ends.last() else 0) }
+
 pub fn Transcripts.add(edit self, outcome: Outcome, moves: [Cell]) {
   @outcomes.push(outcome)
   @moves.extend(moves)
   @ends.push(@moves.size)
-}
-
-pub fn Transcripts.with_masks(self) -> Games {
-  var batch = Games.new()
-  for game, outcome in @outcomes { batch.add(outcome, @moves_of(game)) }
-  batch
-}
-
-pub fn Transcripts.of(batch: Games) -> Transcripts {
-  var written = Transcripts {}
-  for game, outcome in batch.outcomes { written.add(outcome, batch.moves_of(game)) }
-  written
 }

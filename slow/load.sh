@@ -1,5 +1,6 @@
 #!/bin/sh
-# Times the load in TICKET.md. Run it in an empty folder, with the built program in $PROGRAM.
+# Times generating a million games, indexing them and searching them for a dozen drawings.
+# Run it in an empty folder, with the built program in $PROGRAM.
 # Each step leaves what it printed in a file, so the folders of two builds can be compared.
 set -eu
 

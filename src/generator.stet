@@ -33,14 +33,14 @@ const corner_cells: [Cell; 4] = [0x00, 0x0f, 0xf0, 0xff]
 
 // This defines the games. `generate` makes the same ones, much faster.
 fn plain_generate(seed: Int, first: Size, count: Size) -> Transcripts {
-  var batch = Transcripts {}, moves = List<Cell>()
+  var played = Transcripts {}, moves = List<Cell>()
   for number in first..first + count {
     var rng = random.stream(seed, number)
     outcome = play_game(edit rng, edit moves)
-    batch.add(outcome, moves)
+    played.add(outcome, moves)
   }
 
-  batch
+  played
 }
 
 fn play_game(edit rng: random.Rng, edit moves: List<Cell>) -> Outcome {

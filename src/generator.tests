@@ -2,10 +2,10 @@ import ./model
 import ./records
 
 test "games are legal, and whoever captured more has won" (seed: Int) {
-  batch = generate(seed, 0, 3)
-  for game, outcome in batch.outcomes {
+  played = generate(seed, 0, 3)
+  for game, outcome in played.outcomes {
     var position = model.empty_position()
-    moves = batch.moves_of(game)
+    moves = played.moves_of(game)
     expect 30 <= moves.size <= 90
     for made, cell in moves {
       expect position[cell] == '.'

@@ -178,10 +178,10 @@ inline fn chain(first: u8, next: Row) -> Row {
 const spaced_names: List<u32> =
   List.filled_by(256, cell => u32(" {grid.name(u8(cell))}".bytes.load_le64_padded()))
 
-pub fn format(batch: Transcripts) -> List<u8> {
-  var text = List.filled(4 * batch.moves.size + 2 * batch.size(), u8(0)), at: Size = 0
-  for game, outcome in batch.outcomes {
-    moves = batch.moves_of(game)
+pub fn format(played: Transcripts) -> List<u8> {
+  var text = List.filled(4 * played.moves.size + 2 * played.size(), u8(0)), at: Size = 0
+  for game, outcome in played.outcomes {
+    moves = played.moves_of(game)
     text[at] = outcome.letter[0]
     at += 1 + format_moves(moves, edit text[at + 1..at + 1 + 4 * moves.size])
     text[at] = '\n'

@@ -4,7 +4,7 @@
 // Both test a pattern at all 256 origins at once. Each probe shifts a bitboard, so that the cell
 // that it looks at lies on the origin, and ands that with the origins that are left.
 import ./board { Board, mover }
-import ./follow
+import ./follow { Capture, Sighting }
 import ./grid { Bitboard, Cell, column_of, each_cell, has, has_bit, row_of, side, without }
 import ./masked_games { Masks }
 import ./shape { Pattern, Probe, Shape }
@@ -107,7 +107,7 @@ pub simd fn screen(wanted: Shape, masks: Masks, edit candidates: List<Candidate>
 }
 
 // What a replay saw. Both lists are in order of time.
-pub data Observations { sightings: List<follow.Sighting> = [], captures: List<follow.Capture> = [] }
+pub data Observations { sightings: List<Sighting> = [], captures: List<Capture> = [] }
 
 // Finds where and when the candidates appear. It uses up their origins.
 pub simd fn replay(
@@ -128,7 +128,7 @@ pub simd fn replay(
       captured = position.play(color, cell)
       if captured > 0 {
         each_cell(without(enemy_before, position.rows[Int(color.other())]), taken => {
-          seen.captures.push(follow.Capture { move: made, cell: taken })
+          seen.captures.push(Capture { move: made, cell: taken })
         })
       }
 
@@ -143,7 +143,7 @@ pub simd fn replay(
       if is_empty(found) { continue }
       candidate.origins = without(candidate.origins, found)
       each_cell(found, origin => {
-        seen.sightings.push(follow.Sighting { move: made, variant: candidate.variant, origin })
+        seen.sightings.push(Sighting { move: made, variant: candidate.variant, origin })
       })
     }
   }

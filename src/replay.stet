@@ -4,7 +4,7 @@ part replay_proofs
 
 import masks
 import ./batch { Group }
-import ./follow { Place, Places, Player, Sequel, Spot, is_searched, most_places }
+import ./follow { Capture, Place, Places, Player, Sequel, Sighting, Spot, is_searched, most_places }
 import ./grid { Cell, cell_count }
 import ./history
 import ./long_game
@@ -97,12 +97,7 @@ pub inline fn Events.unpack(edit self, group: Group) {
 }
 
 // Replaces what's in the lists with one game's moves and captures.
-pub fn Events.copy_game(
-  self,
-  lane: Lane,
-  edit moves: List<Cell>,
-  edit captures: List<follow.Capture>,
-) {
+pub fn Events.copy_game(self, lane: Lane, edit moves: List<Cell>, edit captures: List<Capture>) {
   moves.clear()
   captures.clear()
   var event = 0
@@ -111,7 +106,7 @@ pub fn Events.copy_game(
     if @kinds[event][lane] == a_move {
       moves.push(cell)
     } else {
-      captures.push(follow.Capture { move: moves.size, cell })
+      captures.push(Capture { move: moves.size, cell })
     }
 
     event += 1
@@ -153,12 +148,8 @@ pub spec fn Hit.is_among(self, events: Events) -> Bool {
   }
 }
 
-pub inline fn Hit.sighting(self) -> follow.Sighting {
-  follow.Sighting {
-    move: @move,
-    variant: follow.variant_of(@place),
-    origin: follow.origin_of(@place),
-  }
+pub inline fn Hit.sighting(self) -> Sighting {
+  Sighting { move: @move, variant: follow.variant_of(@place), origin: follow.origin_of(@place) }
 }
 
 pub fn Hit.sequel(self) -> Sequel {

@@ -2,7 +2,7 @@
 part search_proofs
 
 import ./batch { Batch, Group }
-import ./follow { Match, Places, Played, Player, Reply, Stage }
+import ./follow { Capture, Match, Places, Played, Player, Reply, Sighting, Stage }
 import ./grid { Cell, Coordinate, cell_count, side }
 import ./history
 import ./line_of_play { Move }
@@ -298,7 +298,7 @@ simd fn Query.follow_groups(self, batch: Batch, most_listed: Int, edit findings:
   var layers: screen.Layers = [0; 4 * cell_count], kept = [[u64(0); band_size]; most_bands]
   var events = replay.Events.new(), replayer = Replayer.new(), times = Times.new()
   var moves = List.filled(lanes, List<Cell>())
-  var captures = List.filled(lanes, List<follow.Capture>())
+  var captures = List.filled(lanes, List<Capture>())
   first_stage = @stages[0]
   for number in 0..batch.group_count() {
     group = batch.group(number)

@@ -200,7 +200,7 @@ pub proof fn hit_is_kept_on_its_turn(query: Query, hit: Hit, outcome: Outcome) {
 // In a long game, and with a line, a match is also kept by the turn when its shape appeared.
 pub proof fn sighting_is_kept_on_its_turn(
   query: Query,
-  sighting: follow.Sighting,
+  sighting: Sighting,
   sequel: follow.Sequel,
   game: Played,
 ) {

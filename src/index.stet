@@ -11,87 +11,117 @@ import ./batch { Batch }
 import ./input { Cursor, Span }
 import ./masked_games { MaskedGames }
 
-// No game record can begin with this, or with any part of it.
-pub const signature: [u8] = [0x89, 'S', 'H', 'A', 'P', 'E', 'S', '3']
-
-// Earlier versions are still read. Their checksums only cover one block and its number. The first
-// version's blocks had MaskedGames, and are packed as they arrive.
-const first_signature: [u8] = [0x89, 'S', 'H', 'A', 'P', 'E', 'S', '1']
-const second_signature: [u8] = [0x89, 'S', 'H', 'A', 'P', 'E', 'S', '2']
-const header_size = 16
-
 pub data Damaged {}
 
-pub type Version = first | second | third
+const signature_size = 8
+const header_size = 16
 
-// The seed is the checksum of what came before, or in an earlier version the block's number.
-fn Version.checksum(self, contents: [u8], seed: u64) -> u64 {
-  match self {
-    :first => xxh.xxh64(contents, seed)
-    :second | :third => crc.crc64(seed, contents)
-  }
+// The blocks before some point in an index. It has their number, and the last one's checksum, or
+// the signature's if there are none.
+data Earlier { blocks: u64, checksum: u64 }
+
+fn Earlier.new(signature: [u8]) -> Earlier {
+  Earlier { blocks: 0, checksum: crc.crc64(0, signature) }
 }
 
-fn first_seed() -> u64 { Version.third.checksum(signature, 0) }
+fn Earlier.add_block(edit self, checksum: u64) {
+  @blocks += 1
+  @checksum = checksum
+}
 
-pub type Writer { checksum: u64 }
+// All that differs between the versions of the format.
+data Version {
+  signature: [u8; signature_size],  // No game record can begin with this, or with any part of it.
+  checksum: fn([u8], Earlier) -> u64,
+  decode: fn(take List<u8>) -> Batch?,
+  shrinking_is_damage: Bool,  // Otherwise a file that shrinks while it's read is only busy.
+}
 
-pub fn Writer.new() -> Writer { Writer { checksum: first_seed() } }
+// This is the one that's written.
+const third_version = Version {
+  signature: [0x89, 'S', 'H', 'A', 'P', 'E', 'S', '3'],
+  checksum: chained_crc,
+  decode: batch.from_bytes,
+  shrinking_is_damage: true,
+}
+
+const second_version = Version {
+  signature: [0x89, 'S', 'H', 'A', 'P', 'E', 'S', '2'],
+  checksum: numbered_crc,
+  decode: batch.from_bytes,
+  shrinking_is_damage: false,
+}
+
+const first_version = Version {
+  signature: [0x89, 'S', 'H', 'A', 'P', 'E', 'S', '1'],
+  checksum: numbered_xxh,
+  decode: pack_masked_games,
+  shrinking_is_damage: false,
+}
+
+const versions = [first_version, second_version, third_version]
+
+// A chained checksum covers all the blocks so far, and a numbered one just a block and its number.
+fn chained_crc(contents: [u8], earlier: Earlier) -> u64 { crc.crc64(earlier.checksum, contents) }
+fn numbered_crc(contents: [u8], earlier: Earlier) -> u64 { crc.crc64(earlier.blocks, contents) }
+fn numbered_xxh(contents: [u8], earlier: Earlier) -> u64 { xxh.xxh64(contents, earlier.blocks) }
+
+fn pack_masked_games(take contents: List<u8>) -> Batch? {
+  saved = try MaskedGames.decode(contents)
+  batch.pack(saved.played)
+}
+
+pub type Writer { earlier: Earlier }
+
+// A new index begins with this, before the Writer's first block.
+pub const new_signature: [u8] = third_version.signature
+
+pub fn Writer.new() -> Writer { Writer { earlier: Earlier(new_signature) } }
 
 // Returns the next block's header. The end of an index is a block with no contents.
 pub fn Writer.header(edit self, contents: [u8]) -> List<u8> {
-  @checksum = Version.third.checksum(contents, @checksum)
-  concat([u64(contents.size).le_bytes(), @checksum.le_bytes()])
+  checksum = third_version.checksum(contents, @earlier)
+  @earlier.add_block(checksum)
+  concat([u64(contents.size).le_bytes(), checksum.le_bytes()])
 }
 
-pub type Reader { version: Version, seed: u64 }
+pub type Reader { version: Version, earlier: Earlier }
 
 // Returns none, and consumes nothing, if the input isn't an index.
 pub fn Reader.open(edit cursor: Cursor, file: io.File?) -> Reader? {
-  start = cursor.peek(file, signature.size)
-  reader = if start == signature {
-    Reader { version: :third, seed: first_seed() }
-  } else if start == second_signature {
-    Reader { version: :second, seed: 0 }
-  } else if start == first_signature {
-    Reader { version: :first, seed: 0 }
-  } else {
-    return none
-  }
-
-  _ = cursor.cut(signature.size)
-  reader
+  start = cursor.peek(file, signature_size)
+  version = try versions.first_where(it => it.signature[..] == start)
+  _ = cursor.cut(signature_size)
+  Reader { version, earlier: Earlier(start) }
 }
 
 // An index that has become shorter since it was opened has been overwritten.
 fn Version.bytes_of(self, take span: Span, file: io.File?) -> List<u8> {
   span.bytes(file) catch e {
-    if self is :third and e.reason is :busy { fail Damaged {} }
+    if @shrinking_is_damage and e.reason is :busy { fail Damaged {} }
     fail e
   }
 }
 
-// A block that hasn't been read or checked yet. Its seed comes from the header before it, so it's
+// A block that hasn't been read or checked yet. `earlier` comes from the header before it, so it's
 // only known to be sound once the earlier blocks have been decoded too.
-pub type Block { version: Version, seed: u64, checksum: u64, contents: Span }
+pub type Block { version: Version, earlier: Earlier, checksum: u64, contents: Span }
 
 // Returns none after the last one, and mustn't be called again.
 pub fn Reader.next_block(edit self, edit cursor: Cursor, file: io.File?) -> Block? {
   fields = @version.bytes_of(cursor.cut(header_size) else fail Damaged {}, file)
   size = Size.of(fields.load_le64(0)) else fail Damaged {}
   contents = cursor.cut(size) else fail Damaged {}
-  block = Block { version: @version, seed: @seed, checksum: fields.load_le64(8), contents }
-  @seed = if @version is :third { block.checksum } else { @seed + 1 }
+  block = Block { version: @version, earlier: @earlier, checksum: fields.load_le64(8), contents }
+  @earlier.add_block(block.checksum)
   if size > 0 { return block }
-  if block.checksum != @version.checksum([], block.seed) { fail Damaged {} }
+  if block.checksum != @version.checksum([], block.earlier) { fail Damaged {} }
   if not cursor.peek(file, 1).is_empty() { fail Damaged {} }
   none
 }
 
 pub fn Block.decode(take self, file: io.File?) -> Batch {
   contents = @version.bytes_of(take @contents, file)
-  if @version.checksum(contents, @seed) != @checksum { fail Damaged {} }
-  if @version is not :first { return batch.from_bytes(contents) else fail Damaged {} }
-  saved = MaskedGames.decode(contents) else fail Damaged {}
-  batch.pack(saved.played) else fail Damaged {}
+  if @version.checksum(contents, @earlier) != @checksum { fail Damaged {} }
+  @version.decode(contents) else fail Damaged {}
 }

@@ -114,7 +114,7 @@ test "an index whose first byte has become # isn't taken for one comment" with s
 }
 
 test "an index that has lost a block, or has two out of order, is refused" with scenarios {
-  var parts = [copy index.signature].list(), writer = index.Writer.new()
+  var parts = [copy index.new_signature].list(), writer = index.Writer.new()
   for record in ["B a1", "W b2", "D c3"] {
     contents = batch_of(records.parse(record)).into_bytes()
     parts.push(writer.header(contents) + contents)
@@ -134,7 +134,7 @@ test "an index that has lost a block, or has two out of order, is refused" with 
 test "a block with the right checksum and the wrong layout is refused" with scenarios {
   contents = batch_of(records.parse("B a1")).into_bytes() + [0]
   var writer = index.Writer.new()
-  saved = concat([index.signature, writer.header(contents), contents, writer.header([])])
+  saved = concat([index.new_signature, writer.header(contents), contents, writer.header([])])
   with_tool(() => {
     write_file("damaged", saved)
     expect run_command("search corner damaged")

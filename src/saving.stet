@@ -33,7 +33,7 @@ fn Contents.fold<S: Owned, E: Copy>(
     }
     :index(games) => {
       var start = initial
-      add(edit start, copy index.signature)
+      add(edit start, copy index.new_signature)
       var (out, writer) = games.fold(
         (start, index.Writer.new()),
         (take batch) => batch.into_bytes(),

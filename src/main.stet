@@ -80,9 +80,8 @@ fn is_stdin(path: Path?) -> Bool {
   io.is_same_file(named, "/dev/stdin") catch _ { false }
 }
 
-// `cli.read` keeps just an option's last value. It could refuse every repeat, but only these two
-// mustn't be repeated, and if they were lists its help would say that they can be. It never takes a
-// word like these for a value, so before `--` each of them is the option.
+// Fails if --then or --turn was given more than once. It counts them in the arguments before any
+// `--`, since `cli.read` keeps just an option's last value.
 fn refuse_repeats() {
   words = Env.args()
   options = words[..words.find_where(word => word == "--") else words.size]

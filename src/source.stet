@@ -57,19 +57,21 @@ fn Feed.next_piece(edit self, file: io.File?) -> Piece? {
   }
 }
 
-// A piece doesn't know how many lines came before it, so it counts them from its own start.
-type Decoded<T> = sound(T, lines: Int, ends_mid_line: Bool) | bad(BadRecord)
+// A piece of records doesn't know how many lines came before it, so it counts from its own start.
+data Extent { newlines: Int, ends_mid_line: Bool }
+
+// What the work gave for a piece. Only records have an extent, or a bad record.
+type Decoded<T> = games(T) | records(T, Extent) | bad(BadRecord)
 
 fn Piece.decode<T: Owned>(take self, file: io.File?, work: fn(take Batch) -> T) -> Decoded<T> {
   match take self {
-    :to_generate(seed, first, count) =>
-      :sound(work(packed(generator.generate(seed, first, count))), 0, false)
+    :to_generate(seed, first, count) => :games(work(packed(generator.generate(seed, first, count))))
     :lines(span) => {
       text = span.bytes(file)
-      (games, lines) = records.read_batch(text) catch bad { return :bad(bad) }
-      :sound(work(games), lines, text.last() != '\n')
+      (games, newlines) = records.read_batch(text) catch bad { return :bad(bad) }
+      :records(work(games), Extent { newlines, ends_mid_line: text.last() != '\n' })
     }
-    :block(block) => :sound(work(block.decode(file)), 0, false)
+    :block(block) => :games(work(block.decode(file)))
   }
 }
 
@@ -77,8 +79,9 @@ fn packed(played: Transcripts) -> Batch { batch.pack(played) else panic("the gam
 
 fn Decoded.checked<T: Owned>(take self, edit lines_read: Int) -> T {
   match take self {
-    :sound(value, lines, _) => {
-      lines_read += lines
+    :games(value) => value
+    :records(value, extent) => {
+      lines_read += extent.newlines
       value
     }
     :bad(bad) => fail BadRecord { ..bad, line: lines_read + bad.line }
@@ -106,7 +109,7 @@ pub fn Source.fold<R: Copy + Owned, S: Owned, E: Copy>(
     (initial, 0),
     (take piece) => piece.decode(file, work),
     (edit so_far, take decoded) => {
-      if decoded is :sound(_, _, true) { warn_of_cut() }
+      if decoded is :records(_, extent) and extent.ends_mid_line { warn_of_cut() }
       result = decoded.checked(edit so_far.1)
       add(edit so_far.0, result)
     },

@@ -2,6 +2,7 @@
 // gives, but put together from tables, since there may be millions.
 //
 // A core writes them before it's known how many games came earlier, so they're numbered later.
+import ./findings { GameMatch }
 import ./follow { Match }
 import ./grid { Cell, cell_at }
 import ./report
@@ -57,12 +58,12 @@ pub fn far_corners(wanted: Shape) -> List<Cell> {
   })
 }
 
-pub fn Entries.new(wanted: Shape, corners: [Cell], listed: [(Size, Match)]) -> Entries {
+pub fn Entries.new(wanted: Shape, corners: [Cell], listed: [GameMatch]) -> Entries {
   proved require listed.size <= most_entries
 
   var text = List.filled(entry_room * listed.size, u8(' ')), starts = List<Size>(), end: Size = 0
   starts.reserve(listed.size + 1)
-  for (_, found) in listed {
+  for GameMatch { found, .. } in listed {
     starts.push(end)
     if found.last_move() < move_numbers.size {
       end += write_entry(found, corners[found.sighting.variant], edit text[end..end + entry_room])
@@ -75,7 +76,7 @@ pub fn Entries.new(wanted: Shape, corners: [Cell], listed: [(Size, Match)]) -> E
   }
 
   starts.push(end)
-  Entries { text, starts, games: listed.map(((game, _)) => game) }
+  Entries { text, starts, games: listed.map(it => it.game) }
 }
 
 inline fn put(edit entry: [u8], at: Size, text: Word) -> Size {

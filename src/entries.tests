@@ -21,8 +21,7 @@ test "the entries are the plain ones" (seed: u64) {
   listed = Query(wanted).search(packed, Int.max_value()).listed
   first_game = [1, 99_999_997, 99_999_999, 1 << 40][rng.below(4)]
   count = if rng.chance(0.5) { listed.size } else { rng.below(listed.size + 1) }
-  expected =
-    listed[..count].map(((game, found)) => report.match_entry(wanted, first_game + game, found))
+  expected = listed[..count].map(it => report.match_entry(wanted, first_game + it.game, it.found))
   expect Entries(wanted, far_corners(wanted), listed).numbered(first_game, count)
     == expected.join("").bytes
 }

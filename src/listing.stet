@@ -2,14 +2,16 @@
 import io
 import ./batch { Batch }
 import ./entries { Entries, most_entries }
+import ./findings { Findings }
 import ./follow { Player }
 import ./grid { Cell }
 import ./index
 import ./line_of_play { Move }
 import ./report
-import ./search { Findings, Query, Totals }
+import ./search { Query }
 import ./shape { Shape }
 import ./source { Source }
+import ./statistics { Totals }
 import ./transcripts { Transcripts }
 
 // How many more matches may be listed. A core asks as it starts on a batch, so that it doesn't

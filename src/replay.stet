@@ -4,7 +4,9 @@ part replay_proofs
 
 import masks
 import ./batch { Group }
-import ./follow { Capture, Place, Places, Player, Sequel, Sighting, Spot, is_searched, most_places }
+import ./follow {
+  Capture, Match, Place, Places, Player, Sequel, Sighting, Spot, is_searched, most_places,
+}
 import ./grid { Cell, cell_count }
 import ./history
 import ./long_game
@@ -13,6 +15,7 @@ import ./rows { Lane, Row, lanes, look_up, zeros }
 import ./rules
 import ./screen { Band, Kept, band_size, has_lane }
 import ./shape { Shape }
+import ./transcripts { Outcome }
 
 // A row for each event, and one for after the last. Any byte can be an index.
 type ByEvent = [Row; 256]
@@ -157,6 +160,10 @@ pub fn Hit.sequel(self) -> Sequel {
   if @is_broken() { :captured(@next_move) } else { :nothing }
 }
 
+pub inline fn Hit.as_match(self, places: Places, outcome: u8) -> Match {
+  places.match_for(@sighting(), @sequel(), Outcome.all[outcome])
+}
+
 // Space to work in. Each pending place has its pending games, until they've become `candidates`.
 // A candidate is a place in one game, with the game's lane as its low byte.
 pub type Replayer {
@@ -262,6 +269,7 @@ inline fn Replayer.run_lanes(
     place = follow.place_of(variants[k], origins[k])
 
     prove is_searched(wanted, place) by {
+      prove k < count
       prove is_candidate(wanted, @candidates.get(first + k) else 0)
     }
 

@@ -5,8 +5,8 @@ import ./drawing { Drawing }
 import ./follow { Match, Player }
 import ./grid { Cell, cell_at, column_of, row_of, side }
 import ./line_of_play { Move }
-import ./search { Tally, Totals }
 import ./shape { Shape }
+import ./statistics { Tally, Totals }
 
 // Matches are printed as they're found, so their columns have fixed widths.
 fn match_row(cells: [Text; 7]) -> Text {

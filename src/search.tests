@@ -1,11 +1,13 @@
 import random
 import ./drawing
+import ./findings { GameMatch }
 import ./generator
 import ./model { PlainMatch, PlainSearch }
 import ./records
 import ./samples {
   Fight, any_drawing, any_fight, batch_of, cut_drawing, drawing_text, generated_game, with_echoes,
 }
+import ./statistics { Tally }
 import ./transcripts { Transcripts }
 
 // Every search here is also made with the sieve on for all groups, and with it off.
@@ -26,15 +28,22 @@ pub fn search_for(
   findings
 }
 
+fn plain_order(listed: GameMatch) -> (Int, Int, Int, Int, Int) {
+  Match { move, sighting, .. } = listed.found
+  (listed.game, move, sighting.move, sighting.variant, sighting.origin)
+}
+
 // Searches each game by itself, as a long one is.
 pub fn search_singly(query: Query, played: Transcripts) -> Findings {
-  var findings = Findings { totals: Totals { games: played.size() }, listed: [] }
-  var masked = masked_games.MaskedGames.new()
+  var collector = Collector(played.size(), Int.max_value()), masked = MaskedGames.new()
   for game, outcome in played.outcomes {
     masked.add(outcome, played.moves_of(game))
-    query.search_game(masked, game, game, true, edit findings)
+    query.search_long_game(masked, game, u32(game), edit collector)
   }
 
+  // Both searches order their lists with the same code, so this checks it by the plain rule.
+  findings = collector.finish(query.places)
+  expect findings.listed.map(plain_order).is_sorted()
   findings
 }
 
@@ -42,8 +51,6 @@ pub fn reply_in(found: Match) -> Move? {
   :reply(it) = found.next else return none
   Move { player: it.player, cell: grid.cell_at(it.row, it.column) }
 }
-
-pub fn tallies_of(totals: Totals) -> [Tally] { totals.tallies }
 
 fn as_plain(found: Match) -> PlainMatch {
   PlainMatch {
@@ -81,7 +88,8 @@ pub fn expect_agreement(plain: PlainSearch, findings: Findings, played: Transcri
   var all = List<PlainMatch>(), games_matched = 0
   for game, outcome in played.outcomes {
     expected = plain.matches(outcome.letter[0], played.moves_of(game))
-    found = listed.filter(it => it.0 == game).map(it => (as_plain(it.1), it.1.turn.label))
+    found =
+      listed.filter(it => it.game == game).map(it => (as_plain(it.found), it.found.turn.label))
     expect counts_of(found.map(it => it.0)) == counts_of(expected.map(it => it.0))
     ways = Set.of(expected.flat_map(((it, names)) => names.map(name => (it, name))))
     for (it, name) in found { expect ways.has((it, copy name)) }
@@ -90,7 +98,7 @@ pub fn expect_agreement(plain: PlainSearch, findings: Findings, played: Transcri
   }
 
   expect listed.size == all.size
-  expect listed.map(it => (it.0, it.1.move)).is_sorted()
+  expect listed.map(it => (it.game, it.found.move)).is_sorted()
   expect totals.games == played.size()
   expect totals.games_matched - totals.games_dropped == games_matched
   expect totals.overall() == plain_tally(all)
@@ -124,7 +132,7 @@ fn compare_with_plain(edit rng: random.Rng, played: Transcripts, most: (Int, Int
 // Lists each match's reply, at the drawing's cell, and its winner.
 fn replies(drawn: Str, record: Str) -> Text {
   search_for(drawn, records.parse(record)).listed
-    .map(((_, found)) => {
+    .map((GameMatch { found, .. }) => {
       next = match found.next {
         :reply(it) => "{it.player.symbol} {grid.name(grid.cell_at(it.row, it.column))}"
         :broken(move) => "broken by {move}"
@@ -225,7 +233,7 @@ test "no move is reported on top of one of the drawing's stones" (seed: u64) {
   var rng = random.new(seed)
   played = generator.generate(rng.below(1000), 0, 4)
   (rows, edges) = cut_drawing(edit rng, played.moves_of(0))
-  for (_, found) in search_for(drawing_text(rows, edges), played).listed {
+  for GameMatch { found, .. } in search_for(drawing_text(rows, edges), played).listed {
     expect not (found.next is :reply(it) and "XO*".bytes.has(rows[it.row][it.column]))
   }
 }

@@ -1,15 +1,17 @@
 // Searches that follow a line of play.
 import random
 import ./drawing
+import ./findings { Findings }
 import ./follow { Player }
 import ./generator
 import ./grid
 import ./line_of_play { Move }
 import ./model { PlainSearch }
 import ./samples { Fight, any_fight, batch_of, drawing_text, with_echoes }
-import ./search { Findings, Query, Tally, expect_agreement, reply_in, search_singly }
+import ./search { Query, expect_agreement, reply_in, search_singly }
 import ./shape { Shape }
 import ./sieve
+import ./statistics { Tally }
 import ./transcripts { Transcripts }
 
 fn add_rows_to_line(seed: u64, may_swap: Bool, to_play: Player?) {
@@ -20,14 +22,14 @@ fn add_rows_to_line(seed: u64, may_swap: Bool, to_play: Player?) {
   var before = Query(wanted, to_play: to_play).search(packed, Int.max_value())
   all_found = before.listed.size
   for _ in 0..4 {
-    move = rng.choice(before.listed.filter_map(it => reply_in(it.1))) else break
+    move = rng.choice(before.listed.filter_map(it => reply_in(it.found))) else break
     line.push(move)
     query = Query(wanted, line: line, to_play: to_play)
     after = query.search(packed, Int.max_value())
-    in_row = before.listed.filter(it => reply_in(it.1) == move)
+    in_row = before.listed.filter(it => reply_in(it.found) == move)
     expect after.listed.size == in_row.size
-    expect Set.of(after.listed.map(it => (it.0, it.1.sighting, it.1.move)))
-      == Set.of(in_row.map(it => (it.0, it.1.sighting, it.1.last_move())))
+    expect Set.of(after.listed.map(it => (it.game, it.found.sighting, it.found.move)))
+      == Set.of(in_row.map(it => (it.game, it.found.sighting, it.found.last_move())))
     expect after.totals.matches_dropped == all_found - in_row.size
 
     // Only `at once` differs, since it now counts from the new move.
@@ -54,7 +56,7 @@ fn follow_with_plain(
   without_line = Query(wanted).search(packed, Int.max_value())
   var plain = PlainSearch(rows, edges, may_swap), line = List<Move>(), findings = copy without_line
   for _ in 0..4 {
-    reply = rng.choice(findings.listed.filter_map(it => reply_in(it.1))) else break
+    reply = rng.choice(findings.listed.filter_map(it => reply_in(it.found))) else break
     width = rows[0].size
     alike = plain.alike(grid.row_of(reply.cell) * width + grid.column_of(reply.cell))
     at = if rng.chance(0.1) { rng.below(rows.size * width) } else { alike[rng.below(alike.size)] }
@@ -86,14 +88,14 @@ test "a line's matches are listed by its last move, and then as they are without
   line = line_of_play.parse("X b1")
   expected = Query(wanted)
     .search(packed, Int.max_value()).listed
-    .filter(it => reply_in(it.1) == line[0])
-    .sorted_by(it => (it.0, it.1.last_move()))
-    .map(it => (it.0, it.1.sighting))
+    .filter(it => reply_in(it.found) == line[0])
+    .sorted_by(it => (it.game, it.found.last_move()))
+    .map(it => (it.game, it.found.sighting))
   expect expected.size > 2500
 
   most = each(1, 1100, expected.size - 1, expected.size + 1)
   listed = Query(wanted, line: line).search(packed, most).listed
-  expect listed.map(it => (it.0, it.1.sighting)) == expected.first_items(most)
+  expect listed.map(it => (it.game, it.found.sighting)) == expected.first_items(most)
 }
 
 test "it follows a line just as the plain search does" (seed: u64, may_swap: Bool) {

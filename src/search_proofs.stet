@@ -1,5 +1,5 @@
-// The first rule, from a drawing and a game's moves to the places that are replayed, and then which
-// of their matches a turn keeps.
+// The first rule, from a drawing and a game's moves to the places that are replayed. Then which
+// of their matches a turn keeps, and how they're counted.
 part of search
 
 // After `made` moves, the game has the drawing in it, laid in a way that the search permits.
@@ -221,4 +221,21 @@ pub proof fn sighting_is_kept_on_its_turn(
 pub proof fn one_turn_keeps_it(for_both: Query, for_x: Query, for_o: Query, player: Player) {
   require for_both.to_play is none, for_x.to_play == :x, for_o.to_play == :o
   claim for_both.keeps(player) and for_x.keeps(player) != for_o.keeps(player)
+}
+
+// The statistics count a hit under the same reply, player and winner that the list gives it.
+pub fn hit_is_counted_as_listed(
+  query: Query,
+  totals: Totals,
+  hit: Hit,
+  outcome: u8,
+) -> ProofOnly<Bool> {
+  proved require hit.is_read_from(query.places) and follow.is_searched(query.wanted, hit.place)
+  claim result
+
+  found = hit.as_match(query.places, outcome)
+  var counted = copy totals
+  counted.count_hit(hit, outcome)
+  proof follow.colors_agree(query.wanted, query.places, hit.place, hit.next_cell)
+  proof_only(counted.has_counted(totals, found))
 }

@@ -1,16 +1,16 @@
 // Searches that choose whose turn it is.
 import random
 import ./drawing
+import ./findings { Findings }
 import ./follow { Player }
 import ./generator
 import ./grid
 import ./line_of_play { Move }
 import ./model { PlainSearch }
 import ./samples { Fight, any_fight, batch_of, drawing_text }
-import ./search {
-  Findings, Query, expect_agreement, reply_in, search_for, search_singly, tallies_of,
-}
+import ./search { Query, expect_agreement, reply_in, search_for, search_singly }
 import ./shape { Shape }
+import ./statistics { tallies_of }
 
 test "it keeps a turn's matches just as the plain search does" (seed: u64, may_swap: Bool) {
   set_time_limit(120s)
@@ -22,7 +22,7 @@ test "it keeps a turn's matches just as the plain search does" (seed: u64, may_s
   for _ in 0..2 {
     findings = search_for(drawing_text(rows, edges), played, may_swap, line, to_play)
     expect_agreement(plain, findings, played)
-    reply = rng.choice(findings.listed.filter_map(it => reply_in(it.1))) else break
+    reply = rng.choice(findings.listed.filter_map(it => reply_in(it.found))) else break
     at = grid.row_of(reply.cell) * rows[0].size + grid.column_of(reply.cell)
     plain.then(reply.player.symbol[0], at)
     line.push(reply)
@@ -50,7 +50,7 @@ test "each match is kept by exactly one turn, as it is and in order" (seed: u64,
     expect tallies_of(both) == tallies_of(all.totals)
     expect both.matches_dropped == all.totals.matches_dropped
     expect [x, o].all(it => it.totals.games_replayed == all.totals.games_replayed)
-    line.push(rng.choice(all.listed.filter_map(it => reply_in(it.1))) else break)
+    line.push(rng.choice(all.listed.filter_map(it => reply_in(it.found))) else break)
   }
 }
 

@@ -3,13 +3,11 @@ import io
 import ./batch { Batch }
 import ./entries { Entries, most_entries }
 import ./findings { Findings }
-import ./follow { Player }
+import ./follow
 import ./grid { Cell }
 import ./index
-import ./line_of_play { Move }
 import ./report
 import ./search { Query }
-import ./shape { Shape }
 import ./source { Source }
 import ./statistics { Totals }
 import ./transcripts { Transcripts }
@@ -23,7 +21,7 @@ fn Allowance.set(edit self, left: Int) { @left = left }
 
 locked port Room = Allowance { get, set }
 
-type Lister { wanted: Shape, query: Query, corners: List<Cell> }
+type Lister { query: Query, corners: List<Cell> }
 
 // A batch that has too many entries to build at once is handed back, to be listed a run at a time.
 type Listed = built(Entries) | crowded(Batch)
@@ -32,7 +30,7 @@ type Listed = built(Entries) | crowded(Batch)
 fn Lister.search(self, take games: Batch, room: Int) -> (Totals, Listed) {
   Findings { totals, listed } = @query.search(games, min(room, most_entries))
   if listed.size < min(room, totals.overall().matches()) { return (totals, :crowded(games)) }
-  (totals, :built(Entries(@wanted, @corners, listed)))
+  (totals, :built(Entries(@query.wanted, @corners, listed)))
 }
 
 // A game matches at most once at each place, so a run of this many is never crowded.
@@ -98,24 +96,17 @@ fn Listing.print(edit self, text: [u8]) {
   @held.clear()
 }
 
-fn Listing.finish(take self, wanted: Shape, to_play: Player?, line: [Move]) {
+fn Listing.finish(take self, query: Query) {
   unlisted = @totals.overall().matches() - @listed
   if @listed > 0 {
     @held.extend(if unlisted > 0 { "...and {unlisted.with_commas()} more.\n\n" } else { "\n" })
   }
 
-  @print(report.summary(wanted.drawing, to_play, line, @totals))
+  @print(report.summary(query, @totals))
 }
 
-pub fn print_search(
-  wanted: Shape,
-  to_play: Player?,
-  line: [Move],
-  take games: Source,
-  most_listed: Int,
-) {
-  query = Query(wanted, line: line, to_play: to_play)
-  lister = Lister { wanted, query, corners: entries.far_corners(wanted) }
+pub fn print_search(take query: Query, take games: Source, most_listed: Int) {
+  lister = Lister { corners: entries.far_corners(query.wanted), query }
   with Room = Allowance { left: most_listed } {
     listing = games.fold(
       Listing { most_listed },
@@ -128,6 +119,6 @@ pub fn print_search(
       },
     )
 
-    listing.finish(wanted, to_play, line)
+    listing.finish(lister.query)
   }
 }

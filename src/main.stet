@@ -10,6 +10,7 @@ import ./listing
 import ./records
 import ./report
 import ./saving
+import ./search { Query }
 import ./shape { Shape }
 import ./source { Source }
 
@@ -109,7 +110,7 @@ fn run_search(options: Search) {
 
   most_listed = if options.all { Int.max_value() } else { options.list }
   wanted = Shape(drawn, not options.fixed_colors)
-  listing.print_search(wanted, options.turn, line, games, most_listed)
+  listing.print_search(Query(wanted, line: line, to_play: options.turn), games, most_listed)
 }
 
 fn show_game(take games: Source, number: Size, move: Size?) {

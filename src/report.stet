@@ -5,6 +5,7 @@ import ./drawing { Drawing }
 import ./follow { Match, Player }
 import ./grid { Cell, cell_at, column_of, row_of, side }
 import ./line_of_play { Move }
+import ./search { Query }
 import ./shape { Shape }
 import ./statistics { Tally, Totals }
 
@@ -63,12 +64,14 @@ fn continuations(drawn: Drawing, totals: Totals) -> List<Continuation> {
   played.sorted_by(it => -it.tally.matches())
 }
 
-pub fn summary(drawn: Drawing, to_play: Player?, line: [Move], totals: Totals) -> Text {
+pub fn summary(query: Query, totals: Totals) -> Text {
+  drawn = query.wanted.drawing
+  line = query.line()
   kept = totals.overall().matches()
   found = kept + totals.matches_dropped
   var text = "Searched {counted(totals.games, "game", "games")}. "
   text.add("The screening ruled out {(totals.games - totals.games_replayed).with_commas()}.\n")
-  turn = if to_play is some(player) { " with {player.symbol} to play" } else { "" }
+  turn = if query.to_play is some(player) { " with {player.symbol} to play" } else { "" }
   text.add("Found {matches_in(found, totals.games_matched)}{turn}.\n")
   if found > 0 and not line.is_empty() {
     names = line.map(move => move.name()).join(", ")

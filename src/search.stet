@@ -23,8 +23,8 @@ import ./transcripts { Outcome, Transcripts, moves_in }
 // A shape, any player who has to be to move and any line to follow, with all that's worked out
 // about them before a search.
 pub type Query {
-  wanted: Shape,
-  to_play: Player?,
+  pub readonly wanted: Shape,
+  pub readonly to_play: Player?,
   stages: List<Stage>,
   places: Places,
   plan: Plan,
@@ -53,6 +53,8 @@ pub fn Query.new(
     to_play,
   }
 }
+
+pub fn Query.line(self) -> List<Move> { @stages.map(stage => stage.move) }
 
 // Says whether a match counts, given whose turn it was when the shape appeared. That's before any
 // line, so that a line still keeps just the matches in its rows.

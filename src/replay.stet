@@ -9,7 +9,6 @@ import ./follow {
 }
 import ./grid { Cell, cell_count }
 import ./history
-import ./long_game
 import ./plan { Plan, Plane, elsewhere, transposed }
 import ./rows { Lane, Row, lanes, look_up, zeros }
 import ./rules

@@ -4,9 +4,7 @@ import ./findings { GameMatch }
 import ./generator
 import ./model { PlainMatch, PlainSearch }
 import ./records
-import ./samples {
-  Fight, any_drawing, any_fight, batch_of, cut_drawing, drawing_text, generated_game, with_echoes,
-}
+import ./samples { any_drawing, batch_of, cut_drawing, drawing_text, generated_game, with_echoes }
 import ./statistics { Tally }
 import ./transcripts { Transcripts }
 

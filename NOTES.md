@@ -45,8 +45,7 @@
   line so far fits. `#X?/#??` counts a2 as b1 only in a corner, so there it's `O b1` that keeps it.
 - With a line, a game's matches are listed by the number of the line's last move. Ties keep the
   order that they have without a line.
-- The diagrams play a line with only `X` and `O` as stones. So they may still show a stone that the
-  games captured, and a later move there replaces it.
+- If a line's diagram still shows a stone that the games captured, a later move there replaces it.
 - A match that appeared with the other player to move is left out by `--turn`, even if the shape
   still stands a move later.
 - The report's `Found` counts the matches that any turn keeps, and its `After` those of them that
@@ -62,7 +61,7 @@
 - A new index that becomes shorter while it's read is refused as damaged, even if `cp` was only
   copying the same index over it. Records or an older index get `it's busy`, and exit code 2.
 - An earlier version of the program refuses a new index.
-- `index` refuses to save over the file that it's reading, even as standard input. It replaces any
-  other file, so `cat games | shapes index - -o games` loses the records.
+- `index` replaces any file but its input, and a file that's given as standard input counts as that.
+  So `index - -o games < games` is refused, but `cat games | shapes index - -o games` loses them.
 - A save that's interrupted leaves the old file as it was, and a hidden one beside it, which the
   next save removes.

@@ -79,8 +79,9 @@ proof fn appearance_is_allowed(
   require times.are_of(events), outline.is_of(pattern), appears(pattern, origin, events, lane, done)
   claim times.allow(outline, origin, lane)
 
-  // Each stone had been played by the last event that was done.
   time = min(done, events.count) - 1
+
+  // Each stone had been played by the last event that was done.
   prove every stone in outline.stones {
     times.first.get(lanes * (origin + stone) + lane) is some(first) and first <= time
   }
